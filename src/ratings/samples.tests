@@ -1,5 +1,5 @@
 // Short ways for tests to write matches.
-import ./matches { Match, Seat }
+import ./matches { Match, Points, Seat }
 
 pub fn won(player: Str, before: Int, after: Int, party: Text? = none) -> Seat {
   Seat { player, team: "winners", party, place: 1, before, after }
@@ -10,3 +10,17 @@ pub fn lost(player: Str, before: Int, after: Int, party: Text? = none) -> Seat {
 }
 
 pub fn played(id: Str, seats: [Seat]) -> Match { Match { id, seats: copy seats } }
+
+// A match between two players at 1,000, for 16 points.
+pub fn duel(id: Str, winner: Str, loser: Str) -> Match {
+  played(id, [won(winner, 1000, 1016), lost(loser, 1000, 984)])
+}
+
+// A formula whose corrections carry far, and are easy to work out by hand. Each player gets 16
+// for a win or -16 for a loss, plus half of the other side's lead in total rating.
+pub fn steep(seats: [Seat]) -> List<Points> {
+  seats.map(seat => {
+    lead = seats.sum(other => if other.team == seat.team { -other.before } else { other.before })
+    Points((if seat.place == 1 { 16 } else { -16 }) + lead / 2)
+  })
+}

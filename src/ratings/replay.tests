@@ -1,0 +1,74 @@
+import ./samples { duel, lost, played, steep, won }
+
+fn annulling(ids: [Text]) -> Scope { Scope { annulled: Set.of(ids), cheaters: Set.of(["cheat"]) } }
+
+fn totals(history: [Match], scope: Scope, max_hops: Size) -> Text {
+  accounts = replay(history, scope, Policy { max_hops }, steep)
+  accounts.map((player, account) => "{player} {account.points}").join(", ")
+}
+
+fn chain() -> List<Match> {
+  [
+    duel("early", "ann", "old"),
+    duel("m0", "cheat", "ann"),
+    duel("apart", "old", "cy"),
+    duel("m1", "bo", "ann"),
+    duel("m2", "cy", "bo"),
+    duel("m3", "di", "cy"),
+  ]
+}
+
+test "a correction goes forward in time, as many hops as the policy allows" {
+  expect totals(chain(), annulling(["m0"]), 0) == "ann 16"
+  expect totals(chain(), annulling(["m0"]), 1) == "ann 8, bo 8"
+  expect totals(chain(), annulling(["m0"]), 2) == "ann 8, bo 4, cy 4"
+  expect totals(chain(), annulling(["m0"]), 99) == "ann 8, bo 4, cy 2, di 2"
+}
+
+test "a shorter chain that comes later lets a player carry the correction on" {
+  history = chain()[..5] + [duel("short", "cy", "ann"), duel("m3", "di", "cy")]
+  expect totals(history, annulling(["m0"]), 2) == "ann 6, bo 4, cy 3, di 3"
+}
+
+test "an account names each match, and the annulled ones behind it" {
+  history = [
+    duel("a", "cheat", "ann"),
+    duel("b", "cheat", "ann"),
+    duel("later", "bo", "ann"),
+    duel("c", "cheat", "ann"),
+  ]
+
+  accounts = replay(history, annulling(["a", "b", "c"]), Policy { max_hops: 1 }, steep)
+  expect accounts["bo"].sources == Set.of([0, 1])
+  expect accounts["ann"].sources == Set.of([0, 1, 3])
+  expect accounts["ann"].entries == [
+    Entry { match_id: "a", points: 16, role: :opponent },
+    Entry { match_id: "b", points: 16, role: :opponent },
+    Entry { match_id: "later", points: -16 },
+    Entry { match_id: "c", points: 16, role: :opponent },
+  ]
+}
+
+test "a partner gives back a win that an assigned teammate keeps" {
+  seats = [won("cheat", 0, 9, "p"), won("pal", 0, 9, "p"), won("solo", 0, 9), lost("ann", 0, -7)]
+  expect totals([played("m", seats)], annulling(["m"]), 1) == "pal -9, ann 7"
+}
+
+test "cheaters get nothing from a replay, and a match that was annulled earlier isn't replayed" {
+  history = [duel("m0", "cheat", "ann"), duel("m1", "cheat", "ann"), duel("m2", "bo", "ann")]
+  scope = annulling(["m0"])
+  expect totals(history, scope, 1) == "ann 4, bo 4"
+  expect totals(history, Scope { ..scope, removed_earlier: Set.of(["bo"]) }, 1) == "ann 4"
+  expect totals(history, Scope { ..scope, annulled_earlier: Set.of(["m1"]) }, 1) == "ann 8, bo 8"
+}
+
+test "a formula that leaves out a seat is refused" {
+  expect replay(chain(), annulling(["m0"]), Policy { max_hops: 1 }, _ => [
+    1,
+  ]) fails ReplayError.wrong_formula("m1")
+}
+
+test "a correction that's too large is refused" {
+  history = [played("m", [won("cheat", 0, 0), lost("ann", 2_000_000_000, -2_000_000_000)])]
+  expect totals(history, annulling(["m"]), 0) fails ReplayError.too_large("ann")
+}
