@@ -3,6 +3,7 @@
 // Only differences are worked out: a later match is rated twice, at the corrected ratings and at
 // the recorded ones. So whatever the formula doesn't know of, such as a bonus or decay, is kept.
 import json { Json }
+import ./chains { is_linked, more_hops_reach_further, plays_in }
 import ./matches { Match, Points, Seat }
 import ./policy { Policy, Role, role_of }
 
@@ -51,8 +52,32 @@ pub fn replay(
   policy: Policy,
   formula: pure fn([Seat]) -> List<Points>,
 ) -> Accounts {
+  claim if succeeds {
+    every player, _ in result {
+      is_linked(player, history, history.size, scope.annulled, policy.max_hops)
+    }
+  }
+
+  claim if succeeds {
+    every player, _ in result { not scope.leaves_out(player) }
+  }
+
+  claim if succeeds {
+    every _, account in result { account.points == account.entries.sum(entry => entry.points) }
+  }
+
   var accounts = Accounts()
   for position, game in history {
+    invariant every player, account in accounts {
+      is_linked(player, history, position, scope.annulled, account.hops)
+        and 0 <= account.hops <= policy.max_hops
+    }
+
+    invariant every player, _ in accounts { not scope.leaves_out(player) }
+    invariant every _, account in accounts {
+      account.points == account.entries.sum(entry => entry.points)
+    }
+
     if scope.annulled.has(game.id) {
       changes = undoing(game, position, scope, policy)
       post(edit accounts, game, changes, scope)
@@ -62,6 +87,14 @@ pub fn replay(
         post(edit accounts, game, changes, scope)
       }
     }
+  }
+
+  prove every player, account in accounts {
+    is_linked(player, history, history.size, scope.annulled, policy.max_hops)
+  } by {
+    more_hops_reach_further(
+      player, history, history.size, scope.annulled, account.hops, policy.max_hops,
+    )
   }
 
   accounts
@@ -82,6 +115,12 @@ fn undoing(game: Match, position: Int, scope: Scope, policy: Policy) -> Changes 
 
 // Returns the fewest hops of any player who brings a corrected rating to the match.
 fn nearest_carrier(game: Match, accounts: Accounts) -> Int? {
+  claim if result is some(hops) {
+    any seat in game.seats {
+      accounts.get(seat.player) is some(account) and account.hops == hops
+    }
+  }
+
   var nearest: Int? = none
   for seat in game.seats {
     account = accounts.get(seat.player) else continue
@@ -120,6 +159,11 @@ fn rerating(
 }
 
 fn post(edit accounts: Accounts, game: Match, changes: Changes, scope: Scope) {
+  claim every player, account in accounts {
+    ((old accounts).get(player) is some(was) and account.hops == was.hops)
+      or (plays_in(player, game) and account.hops == changes.hops)
+  }
+
   for index, seat in game.seats {
     correction = changes.corrections[index]
     if correction.points == 0 or scope.leaves_out(seat.player) { continue }
