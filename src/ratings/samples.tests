@@ -1,5 +1,6 @@
-// Short ways for tests to write matches.
+// Short ways for tests to write matches and rules.
 import ./matches { Match, Points, Seat }
+import ./tiers { Tier }
 
 pub fn won(player: Str, before: Int, after: Int, party: Text? = none) -> Seat {
   Seat { player, team: "winners", party, place: 1, before, after }
@@ -23,4 +24,12 @@ pub fn steep(seats: [Seat]) -> List<Points> {
     lead = seats.sum(other => if other.team == seat.team { -other.before } else { other.before })
     Points((if seat.place == 1 { 16 } else { -16 }) + lead / 2)
   })
+}
+
+pub fn ladder() -> List<Tier> {
+  [
+    Tier { name: "Silver", from: 990 },
+    Tier { name: "Gold", from: 1010, reward: "banner" },
+    Tier { name: "Master", from: 1030, reward: "crown" },
+  ]
 }

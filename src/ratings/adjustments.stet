@@ -1,0 +1,63 @@
+// Turns a player's corrections into the points, promotions and rewards that they get.
+import json { Json }
+import ./policy { Policy }
+import ./replay { Entry }
+import ./tiers { Tiers, names_between, rewards_between }
+
+pub data Rules { tiers: Tiers, policy: Policy }
+
+// A player holds the reward of every tier that `peak` reaches.
+pub data Standing { rating: Int, peak: Int }
+
+// What the replay found for one player.
+pub data Finding {
+  player: Text,
+  is_partner: Bool,
+  standing: Standing,
+  corrected_peak: Int,
+  because: List<Text>,
+  entries: List<Entry>,
+}
+
+pub data Adjustment {
+  player: Text,
+  is_partner: Bool,  // They queued with a cheater in a match that this repair annuls.
+  points: Int,       // Add this to the player's rating. It's the entries' sum, plus `waived`.
+  waived: Int,       // A loss that an innocent player is let off.
+  before: Standing,
+  after: Standing,
+  promotions: List<Text>,
+  demotions: List<Text>,
+  rewards_earned: List<Text>,
+  rewards_revoked: List<Text>,
+  because: List<Text>,   // The annulled matches that the corrections came from.
+  entries: List<Entry>,  // Each match whose points changed.
+}
+
+pub Adjustment is Json
+
+pub fn settle(take finding: Finding, rules: Rules) -> Adjustment {
+  Finding { player, is_partner, standing, corrected_peak, because, entries } = take finding
+  total = entries.sum(entry => entry.points)
+  may_lose = is_partner or rules.policy.deduct_from_innocents
+  points = if may_lose { total } else { max(total, 0) }
+  after = Standing {
+    rating: standing.rating + points,
+    peak: if is_partner { corrected_peak } else { max(standing.peak, corrected_peak) },
+  }
+
+  Adjustment {
+    player,
+    is_partner,
+    points,
+    waived: points - total,
+    before: standing,
+    after,
+    promotions: names_between(rules.tiers, standing.rating, after.rating),
+    demotions: names_between(rules.tiers, after.rating, standing.rating),
+    rewards_earned: rewards_between(rules.tiers, standing.peak, after.peak),
+    rewards_revoked: rewards_between(rules.tiers, after.peak, standing.peak),
+    because,
+    entries,
+  }
+}
