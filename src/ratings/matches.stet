@@ -36,8 +36,6 @@ pub Flaw is Shown {
   }
 }
 
-pub fn Match.has_player(self, player: Str) -> Bool { @seats.any(seat => seat.player == player) }
-
 pub fn Match.flaw(self) -> Flaw? {
   var players = Set<Text>(), places = Map<Text, Int>()
   for seat in @seats {

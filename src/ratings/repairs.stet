@@ -1,0 +1,17 @@
+// A request to annul matches, and the answer to it.
+import json { Json }
+import ./adjustments { Adjustment }
+
+// Each of the matches has to have one of the cheaters in it.
+pub data Ban { cheaters: List<Text>, matches: List<Text> }
+
+pub data Repair {
+  number: Int,                   // A season's first repair is 1.
+  matches_played: Int,           // How long the history was when it was made.
+  removed: List<Text>,           // The cheaters that no earlier repair had removed.
+  annulled: List<Text>,          // The matches that no earlier repair had annulled.
+  already_annulled: List<Text>,  // The ban's other matches, which change nothing.
+  adjustments: List<Adjustment>,
+}
+
+pub Repair is Json

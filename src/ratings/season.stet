@@ -1,0 +1,150 @@
+// The library's entry point: record a season's matches, and then annul some of them.
+import ./adjustments { Adjustment, Finding, Rules, Standing, settle }
+import ./matches { Flaw, Match, Points, Seat }
+import ./policy { role_of }
+import ./repairs { Ban, Repair }
+import ./replay { Account, Entry, Scope, replay }
+
+pub type Season {
+  pub readonly rules: Rules,
+  pub readonly history: List<Match> = [],
+  pub readonly standings: Map<Text, Standing> = Map(),
+  positions: Map<Text, Int> = Map(),             // Where each match is in the history.
+  careers: Map<Text, List<Appearance>> = Map(),  // Each player's seats, in the order of play.
+}
+
+data Appearance { position: Int, seat: Int }
+
+pub type RecordError = flawed(Flaw) | recorded_twice(match_id: Text)
+
+pub RecordError is Shown {
+  fn text(self) -> Text {
+    match self {
+      :flawed(flaw) => flaw.text()
+      :recorded_twice(id) => "match {id} is already in the history"
+    }
+  }
+}
+
+pub type BanError = unknown_player(Text) | unknown_match(Text) | no_cheater_in(Text)
+
+pub BanError is Shown {
+  fn text(self) -> Text {
+    match self {
+      :unknown_player(player) => "player {player} isn't in the history"
+      :unknown_match(id) => "match {id} isn't in the history"
+      :no_cheater_in(id) => "none of the cheaters played in match {id}"
+    }
+  }
+}
+
+pub fn Season.new(take rules: Rules) -> Season { Season { rules } }
+
+// Adds the next match that was played. A match that's refused changes nothing.
+pub fn Season.record(edit self, take game: Match) {
+  if game.flaw() is some(flaw) { fail RecordError.flawed(flaw) }
+  if @positions.has(game.id) { fail RecordError.recorded_twice(game.id) }
+  position = @history.size
+  for index, seat in game.seats {
+    peak = max(seat.before, seat.after)
+    edit standing = @standings.get_or_insert(seat.player, Standing { rating: seat.after, peak })
+    standing = Standing { rating: seat.after, peak: max(standing.peak, peak) }
+    @careers.get_or_insert(seat.player, []).push(Appearance { position, seat: index })
+  }
+
+  @positions[game.id] = position
+  @history.push(game)
+}
+
+// Returns a ban on every match that the cheaters played.
+pub fn Season.ban_all_matches(self, cheaters: [Text]) -> Ban {
+  banned = Set.of(cheaters)
+  var matches = List<Text>()
+  for game in @history {
+    if game.seats.any(seat => banned.has(seat.player)) { matches.push(game.id) }
+  }
+
+  Ban { cheaters: copy cheaters, matches }
+}
+
+// Works out what the ban would do, and changes nothing. `formula` returns the points that each seat
+// of a match wins, going by the seats' `before` ratings.
+pub fn Season.plan(self, ban: Ban, formula: pure fn([Seat]) -> List<Points>) -> Repair {
+  @check(ban)
+  scope = Scope { annulled: Set.of(ban.matches), cheaters: Set.of(ban.cheaters) }
+  partners = partners_in(@history, scope)
+  accounts = replay(@history, scope, @rules.policy, formula)
+  var adjustments = List<Adjustment>()
+  for player, account in accounts {
+    adjustments.push(settle(@finding(player, account, partners.has(player)), @rules))
+  }
+
+  Repair {
+    number: 1,
+    matches_played: @history.size,
+    removed: scope.cheaters.keys(),
+    annulled: scope.annulled.keys(),
+    already_annulled: [],
+    adjustments,
+  }
+}
+
+fn Season.check(self, ban: Ban) {
+  for cheater in ban.cheaters {
+    if not @standings.has(cheater) { fail BanError.unknown_player(cheater) }
+  }
+
+  cheaters = Set.of(ban.cheaters)
+  for id in ban.matches {
+    position = @positions.get(id) else fail BanError.unknown_match(id)
+    if not @history[position].seats.any(seat => cheaters.has(seat.player)) {
+      fail BanError.no_cheater_in(id)
+    }
+  }
+}
+
+fn partners_in(history: [Match], scope: Scope) -> Set<Text> {
+  var partners = Set<Text>()
+  for game in history {
+    if not scope.annulled.has(game.id) { continue }
+    for seat in game.seats {
+      if role_of(seat, game, scope.cheaters) == :partner { partners.add(seat.player) }
+    }
+  }
+
+  partners
+}
+
+fn Season.finding(self, player: Str, account: Account, is_partner: Bool) -> Finding {
+  career = @corrected_career(player, account.entries) else panic("entries follow the history")
+  peak = career.map(step => max(step.before, step.after)).max() else panic("the player has played")
+  Finding {
+    player,
+    is_partner,
+    standing: @standings[player],
+    corrected_peak: peak,
+    because: account.sources.keys().sorted().map(position => @history[position].id),
+    entries: account.entries,
+  }
+}
+
+// A player's corrected ratings around one match.
+data Step { appearance: Appearance, before: Int, after: Int }
+
+// Returns none unless the entries are for the player's own matches, in the order of play.
+fn Season.corrected_career(self, player: Str, entries: [Entry]) -> List<Step>? {
+  var steps = List<Step>(), offset = 0, used = 0
+  for appearance in try @careers.get(player) {
+    game = @history[appearance.position]
+    seat = game.seats[appearance.seat]
+    before = seat.before + offset
+    if entries.get(used) is some(entry) and entry.match_id == game.id {
+      offset += entry.points
+      used += 1
+    }
+
+    steps.push(Step { appearance, before, after: seat.after + offset })
+  }
+
+  if used == entries.size { steps } else { none }
+}

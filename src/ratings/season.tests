@@ -1,0 +1,85 @@
+import ./policy { Policy }
+import ./samples { duel, ladder, lost, played, steep, won }
+
+fn season_of(history: [Match], policy: Policy = Policy { max_hops: 2 }) -> Season {
+  var season = Season.new(Rules { tiers: ladder(), policy })
+  for game in history { season.record(game) }
+  season
+}
+
+fn ban_on(matches: [Text]) -> Ban { Ban { cheaters: ["cheat"], matches: copy matches } }
+
+test "a victim gets the points, the promotion and the reward that the loss cost" {
+  season = season_of([
+    duel("m1", "cheat", "ann"),
+    played("m2", [won("ann", 984, 1008), lost("bo", 1000, 976)]),
+  ])
+
+  repair = season.plan(ban_on(["m1"]), steep)
+  expect repair.annulled == ["m1"]
+  expect repair.adjustments.map(each => (each.player, each.points)) == [("ann", 8), ("bo", 8)]
+  expect repair.adjustments[0] == Adjustment {
+    player: "ann",
+    is_partner: false,
+    points: 8,
+    waived: 0,
+    before: Standing { rating: 1008, peak: 1008 },
+    after: Standing { rating: 1016, peak: 1016 },
+    promotions: ["Gold"],
+    demotions: [],
+    rewards_earned: ["banner"],
+    rewards_revoked: [],
+    because: ["m1"],
+    entries: [
+      Entry { match_id: "m1", points: 16, role: :opponent },
+      Entry { match_id: "m2", points: -8 },
+    ],
+  }
+}
+
+test "a refund doesn't raise a peak from before the loss" {
+  season = season_of([played("m", [won("cheat", 1000, 1016), lost("ann", 1009, 993)])])
+  expect season.plan(ban_on(["m"]), steep).adjustments[0].after
+    == Standing { rating: 1009, peak: 1009 }
+}
+
+test "a partner loses the win's reward, and an assigned teammate keeps it" {
+  season = season_of([
+    played("m", [
+      won("cheat", 1000, 1016, "p"),
+      won("pal", 1000, 1016, "p"),
+      won("solo", 1000, 1016),
+      lost("ann", 1000, 1000),
+    ]),
+  ])
+
+  [pal] = season.plan(ban_on(["m"]), steep).adjustments else panic("only the partner changes")
+  expect (pal.player, pal.is_partner, pal.points) == ("pal", true, -16)
+  expect pal.demotions == ["Gold"]
+  expect pal.rewards_revoked == ["banner"]
+}
+
+test "a match that a ban names twice is annulled once" {
+  season = season_of([duel("m", "cheat", "ann")])
+  expect season.plan(ban_on(["m", "m"]), steep) == season.plan(ban_on(["m"]), steep)
+}
+
+test "a ban can cover all of a cheater's matches" {
+  season = season_of([duel("a", "cheat", "ann"), duel("b", "bo", "ann"), duel("c", "bo", "cheat")])
+  expect season.ban_all_matches(["cheat"]) == ban_on(["a", "c"])
+}
+
+test "a ban that doesn't fit the history is refused" {
+  season = season_of([duel("a", "cheat", "ann"), duel("b", "bo", "ann")])
+  expect season.plan(ban_on(["a", "z"]), steep) fails BanError.unknown_match("z")
+  expect season.plan(ban_on(["a", "b"]), steep) fails BanError.no_cheater_in("b")
+  expect season.plan(season.ban_all_matches(["zed"]), steep) fails BanError.unknown_player("zed")
+}
+
+test "a match that's refused changes nothing" {
+  before = season_of([duel("a", "bo", "ann")])
+  var season = copy before
+  expect season.record(duel("a", "cy", "di")) fails RecordError.recorded_twice("a")
+  expect season.record(duel("b", "cy", "cy")) fails RecordError.flawed(:seated_twice("cy"))
+  expect season == before
+}
