@@ -15,3 +15,8 @@ pub data Repair {
 }
 
 pub Repair is Json
+
+// An empty repair only repeats earlier ones. It doesn't use up its number, and needn't be saved.
+pub fn Repair.is_empty(self) -> Bool {
+  @removed.is_empty() and @annulled.is_empty() and @adjustments.is_empty()
+}

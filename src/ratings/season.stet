@@ -1,4 +1,7 @@
 // The library's entry point: record a season's matches, and then annul some of them.
+//
+// A repair amends the history to what it should have been. So a later repair starts from the
+// corrected ratings, and only has to follow its own matches.
 import ./adjustments { Adjustment, Finding, Rules, Standing, settle }
 import ./matches { Flaw, Match, Points, Seat }
 import ./policy { role_of }
@@ -9,6 +12,9 @@ pub type Season {
   pub readonly rules: Rules,
   pub readonly history: List<Match> = [],
   pub readonly standings: Map<Text, Standing> = Map(),
+  pub readonly annulled: Set<Text> = Set(),
+  pub readonly removed: Set<Text> = Set(),
+  repair_count: Int = 0,
   positions: Map<Text, Int> = Map(),             // Where each match is in the history.
   careers: Map<Text, List<Appearance>> = Map(),  // Each player's seats, in the order of play.
 }
@@ -71,7 +77,14 @@ pub fn Season.ban_all_matches(self, cheaters: [Text]) -> Ban {
 // of a match wins, going by the seats' `before` ratings.
 pub fn Season.plan(self, ban: Ban, formula: pure fn([Seat]) -> List<Points>) -> Repair {
   @check(ban)
-  scope = Scope { annulled: Set.of(ban.matches), cheaters: Set.of(ban.cheaters) }
+  named = Set.of(ban.matches)
+  scope = Scope {
+    annulled: named.difference(@annulled),
+    cheaters: Set.of(ban.cheaters),
+    annulled_earlier: @annulled,
+    removed_earlier: @removed,
+  }
+
   partners = partners_in(@history, scope)
   accounts = replay(@history, scope, @rules.policy, formula)
   var adjustments = List<Adjustment>()
@@ -80,12 +93,42 @@ pub fn Season.plan(self, ban: Ban, formula: pure fn([Seat]) -> List<Points>) -> 
   }
 
   Repair {
-    number: 1,
+    number: @repair_count + 1,
     matches_played: @history.size,
-    removed: scope.cheaters.keys(),
+    removed: scope.cheaters.difference(@removed).keys(),
     annulled: scope.annulled.keys(),
-    already_annulled: [],
+    already_annulled: named.intersection(@annulled).keys(),
     adjustments,
+  }
+}
+
+// Plans the repair, and makes it part of the season. A ban that's refused changes nothing.
+pub fn Season.annul(edit self, ban: Ban, formula: pure fn([Seat]) -> List<Points>) -> Repair {
+  repair = @plan(ban, formula)
+  @commit(repair)
+  repair
+}
+
+fn Season.commit(edit self, repair: Repair) {
+  if repair.is_empty() { return }
+  for adjustment in repair.adjustments {
+    @standings[adjustment.player] = adjustment.after
+
+    // A loss that's waived never happened, so a later repair mustn't refund it.
+    if adjustment.waived == 0 { @amend(adjustment.player, adjustment.entries) }
+  }
+
+  @annulled.extend(repair.annulled)
+  @removed.extend(repair.removed)
+  @repair_count += 1
+}
+
+fn Season.amend(edit self, player: Str, entries: [Entry]) {
+  career = @corrected_career(player, entries) else panic("entries follow the history")
+  for step in career {
+    edit seat = @history[step.appearance.position].seats[step.appearance.seat]
+    seat.before = step.before
+    seat.after = step.after
   }
 }
 

@@ -83,3 +83,69 @@ test "a match that's refused changes nothing" {
   expect season.record(duel("b", "cy", "cy")) fails RecordError.flawed(:seated_twice("cy"))
   expect season == before
 }
+
+fn points_of(repair: Repair) -> Text {
+  repair.adjustments.map(each => "{each.player} {each.points}").join(", ")
+}
+
+test "annulling a match again gives nothing, even after more play" {
+  var season = season_of([duel("m1", "cheat", "ann")])
+  expect points_of(season.annul(ban_on(["m1"]), steep)) == "ann 16"
+  expect season.standings["ann"].rating == 1000
+  season.record(duel("m2", "bo", "ann"))
+  before = copy season
+  again = season.annul(ban_on(["m1"]), steep)
+  expect again.is_empty() and again.already_annulled == ["m1"]
+  expect season == before
+}
+
+test "a ban that overlaps an earlier one pays only for what's new" {
+  var season = season_of([duel("m1", "cheat", "ann"), duel("m2", "cheat", "bo")])
+  _ = season.annul(ban_on(["m1"]), steep)
+  repair = season.annul(ban_on(["m1", "m2"]), steep)
+  expect (repair.number, points_of(repair)) == (2, "bo 16")
+  expect repair.annulled == ["m2"] and repair.removed.is_empty()
+}
+
+test "a refund goes by the match as an earlier repair corrected it" {
+  var season =
+    season_of([duel("m1", "cheat", "ann"), duel("m2", "ann", "bo"), duel("m3", "other", "bo")])
+  expect points_of(season.annul(ban_on(["m1"]), steep)) == "ann 8, bo 4, other 4"
+  expect points_of(season.annul(Ban { cheaters: ["other"], matches: ["m3"] }, steep)) == "bo 20"
+  expect season.history[2].seats[1].before == season.history[2].seats[1].after
+}
+
+test "a loss that was waived isn't refunded" {
+  var season = season_of([
+    duel("m1", "cheat", "ann"),
+    played("m2", [won("other", 2000, 2016), lost("ann", 984, 968), lost("bo", 1000, 984)]),
+  ])
+
+  first = season.annul(ban_on(["m1"]), steep)
+  expect points_of(first) == "ann 8, other 8, bo 0" and first.adjustments[2].waived == 8
+  second = season.annul(Ban { cheaters: ["other"], matches: ["m2"] }, steep)
+  expect points_of(second) == "ann 24, bo 16"
+  expect season.standings["ann"].rating == 1000 and season.standings["bo"].rating == 1000
+}
+
+test "a removed cheater gets nothing for losing to another" {
+  var season = season_of([duel("m1", "cheat", "ann"), duel("m2", "other", "cheat")])
+  _ = season.annul(ban_on(["m1"]), steep)
+  expect points_of(season.annul(season.ban_all_matches(["other"]), steep)) == ""
+}
+
+test "a reward that a repair granted isn't granted again" {
+  var season = season_of(
+    [
+      duel("m1", "cheat", "ann"),
+      played("m2", [won("other", 1000, 1016), lost("ann", 984, 980)]),
+      played("m3", [won("ann", 980, 1000), lost("bo", 1000, 980)]),
+    ],
+    Policy { max_hops: 0 },
+  )
+
+  expect season.annul(ban_on(["m1"]), steep).adjustments[0].rewards_earned == ["banner"]
+  [ann] =
+    season.annul(season.ban_all_matches(["other"]), steep).adjustments else panic("one victim")
+  expect ann.points == 4 and ann.rewards_earned.is_empty()
+}
