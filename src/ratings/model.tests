@@ -1,4 +1,5 @@
 // Compares the library with plain models, on generated seasons.
+import random
 import ./adjustments { Rules }
 import ./elo { Elo }
 import ./matches { Match, Points, Seat }
@@ -7,7 +8,7 @@ import ./repairs { Ban, Repair }
 import ./samples { ladder }
 import ./season { Season }
 
-type Player = ann | bo | cy | di | ed | flo
+type Player = ann | bo | cy | di | ed | flo | gus | hal | ida | jo | kit | lee | mo | ned | oz | pia
 type Result = home | away | draw
 
 // Whoever is drawn twice keeps the first seat.
@@ -73,9 +74,8 @@ fn run_season(events: [Event], policy: Policy, check: fn(Season, Repair, Season)
   }
 }
 
-test "with no limit and no mercy, ratings are as if the cheaters had never played" (
-  events: List<Event>,
-) {
+// With no limit and no mercy, ratings are as if the cheaters had never played.
+fn check_full_replay(events: [Event]) {
   policy = Policy {
     max_hops: Int.max_value(),
     opponents: :undo_both,
@@ -101,10 +101,8 @@ fn rewards_at(peak: Int) -> Set<Text> {
   Set.of(ladder().filter(tier => peak >= tier.from).filter_map(tier => tier.reward))
 }
 
-test "whatever the policy, innocents keep their rewards and nobody is paid twice" (
-  events: List<Event>,
-  policy: Policy,
-) {
+// Whatever the policy, innocents keep their rewards and nobody is paid twice.
+fn check_no_harm(events: [Event], policy: Policy) {
   run_season(events, policy, (before, repair, after) => {
     expect after.plan(
       Ban { cheaters: after.removed.keys(), matches: after.annulled.keys() },
@@ -179,14 +177,8 @@ fn fair_season(history: [Match], annulled: [Text], policy: Policy) -> Map<Text, 
   players
 }
 
-type FewHops = Int where 0 <= it <= 3
-
-test "a repair agrees with playing the season again under the policy" (
-  plays: List<(Play, Bool)>,
-  drawn_policy: Policy,
-  max_hops: FewHops,
-) {
-  policy = Policy { ..drawn_policy, max_hops }
+// A repair agrees with playing the season again under the policy.
+fn check_one_repair(plays: [(Play, Bool)], policy: Policy) {
   var season = Season.new(Rules { tiers: ladder(), policy }), annulled = List<Text>()
   for (drawn, is_annulled) in plays {
     play(edit season, drawn)
@@ -205,4 +197,37 @@ test "a repair agrees with playing the season again under the policy" (
     expect now.rating == if may_lose { fair.rating } else { max(fair.rating, was.rating) }
     expect now.peak == if fair.is_partner { fair.peak } else { max(fair.peak, was.peak) }
   }
+}
+
+type FewHops = Int where 0 <= it <= 4
+
+test "a full replay is exact" (events: List<Event>) { check_full_replay(events) }
+test "no policy does harm" (events: List<Event>, policy: Policy) { check_no_harm(events, policy) }
+
+test "a repair follows the policy" (plays: List<(Play, Bool)>, policy: Policy, max_hops: FewHops) {
+  check_one_repair(plays, Policy { ..policy, max_hops })
+}
+
+fn random_play(edit rng: random.Rng) -> Play {
+  players = List.filled_by(4, _ => Player.all[rng.below(Player.all.size)])
+  is_duel = rng.below(3) > 0
+  Play {
+    home: [players[0], players[if is_duel { 0 } else { 1 }]],
+    away: [players[2], players[if is_duel { 2 } else { 3 }]],
+    home_is_party: rng.below(2) == 0,
+    result: Result.all[rng.below(3)],
+  }
+}
+
+// Generated seasons are too short for a chain of three hops, or for many bans.
+test "long seasons pass the same checks" (seed: u32, drawn: Policy, max_hops: FewHops) {
+  var rng = random.new(seed)
+  policy = Policy { ..drawn, max_hops }
+  check_one_repair(List.filled_by(50, index => (random_play(edit rng), index < 15)), policy)
+  events = List.filled_by(50, index => {
+    if index % 16 == 15 { Event.ban(Player.all[index / 16]) } else { :play(random_play(edit rng)) }
+  })
+
+  check_full_replay(events)
+  check_no_harm(events, policy)
 }
