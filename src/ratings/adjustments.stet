@@ -36,6 +36,15 @@ pub data Adjustment {
 
 pub Adjustment is Json
 
+// Whether an adjustment that was read from outside is one that `settle` could have made.
+pub fn Adjustment.adds_up(self) -> Bool {
+  total = @entries.sum(entry => entry.points)
+  @points.checked_sub(@waived) == total
+    and (@waived == 0 or (@waived > 0 and @points == 0))
+    and @before.rating.checked_add(@points) == @after.rating
+    and (@is_partner or @after.peak >= @before.peak)
+}
+
 pub fn settle(take finding: Finding, rules: Rules) -> Adjustment {
   Finding { player, is_partner, standing, corrected_peak, because, entries } = take finding
   total = entries.sum(entry => entry.points)

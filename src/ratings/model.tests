@@ -1,4 +1,5 @@
 // Compares the library with plain models, on generated seasons.
+import json
 import random
 import ./adjustments { Rules }
 import ./elo { Elo }
@@ -108,6 +109,9 @@ fn check_no_harm(events: [Event], policy: Policy) {
       Ban { cheaters: after.removed.keys(), matches: after.annulled.keys() },
       formula,
     ).is_empty()
+    var restored = copy before
+    restored.restore(json.decode_strict<Repair>(json.encode(repair)))
+    expect restored == after
     for player, was in before.standings {
       now = after.standings[player]
       adjustment = repair.adjustments.first_where(each => each.player == player) else {

@@ -44,6 +44,14 @@ pub BanError is Shown {
   }
 }
 
+pub data Misfit { number: Int }
+
+pub Misfit is Shown {
+  fn text(self) -> Text {
+    "repair {@number} doesn't fit the history and the repairs before it"
+  }
+}
+
 pub fn Season.new(take rules: Rules) -> Season { Season { rules } }
 
 // Adds the next match that was played. A match that's refused changes nothing.
@@ -107,6 +115,25 @@ pub fn Season.annul(edit self, ban: Ban, formula: pure fn([Seat]) -> List<Points
   repair = @plan(ban, formula)
   @commit(repair)
   repair
+}
+
+// Makes a saved repair part of the season. Call this when the history is as long as it was for that
+// repair. One that doesn't fit, or is already part of the season, is refused and changes nothing.
+pub fn Season.restore(edit self, repair: Repair) {
+  if not @fits(repair) { fail Misfit { number: repair.number } }
+  @commit(repair)
+}
+
+fn Season.fits(self, repair: Repair) -> Bool {
+  repair.number == @repair_count + 1
+    and repair.matches_played == @history.size
+    and repair.annulled.all(id => @positions.has(id) and not @annulled.has(id))
+    and Set.of(repair.adjustments.map(each => each.player)).size == repair.adjustments.size
+    and repair.adjustments.all(each => {
+      @standings.get(each.player) == each.before
+        and @corrected_career(each.player, each.entries) is not none
+        and each.adds_up()
+    })
 }
 
 fn Season.commit(edit self, repair: Repair) {

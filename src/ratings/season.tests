@@ -149,3 +149,32 @@ test "a reward that a repair granted isn't granted again" {
     season.annul(season.ban_all_matches(["other"]), steep).adjustments else panic("one victim")
   expect ann.points == 4 and ann.rewards_earned.is_empty()
 }
+
+test "a saved repair can be restored once" {
+  var season = season_of([duel("m1", "cheat", "ann")])
+  saved = season.plan(ban_on(["m1"]), steep)
+  season.restore(saved)
+  expect season.annul(ban_on(["m1"]), steep).is_empty()
+  expect season.restore(saved) fails Misfit { number: 1 }
+  expect season.standings["ann"].rating == 1000
+}
+
+test "a repair that was damaged, or made for another history, is refused" {
+  before = season_of([duel("m1", "cheat", "ann"), duel("m2", "bo", "ann")])
+  var repair = before.plan(ban_on(["m1"]), steep)
+  match each(0..9) {
+    0 => repair.number = 2
+    1 => repair.matches_played = 1
+    2 => repair.annulled = ["gone"]
+    3 => repair.adjustments += repair.adjustments
+    4 => repair.adjustments[0].before.peak += 1
+    5 => repair.adjustments[0].entries.reverse()
+    6 => repair.adjustments[0].points = Int.min_value()
+    7 => repair.adjustments[0].after.rating += 1
+    else => repair.adjustments[0].after.peak = 0
+  }
+
+  var season = copy before
+  expect season.restore(repair) fails Misfit { .. }
+  expect season == before
+}
