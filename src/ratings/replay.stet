@@ -66,6 +66,8 @@ pub fn replay(
     every _, account in result { account.points == account.entries.sum(entry => entry.points) }
   }
 
+  claim if succeeds and scope.annulled.is_empty() { result.is_empty() }
+
   var accounts = Accounts()
   for position, game in history {
     invariant every player, account in accounts {

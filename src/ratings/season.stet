@@ -3,6 +3,7 @@
 // A repair amends the history to what it should have been. So a later repair starts from the
 // corrected ratings, and only has to follow its own matches.
 import ./adjustments { Adjustment, Finding, Rules, Standing, settle }
+import ./chains { is_linked }
 import ./matches { Flaw, Match, Points, Seat }
 import ./policy { role_of }
 import ./repairs { Ban, Repair }
@@ -18,6 +19,10 @@ pub type Season {
   positions: Map<Text, Int> = Map(),             // Where each match is in the history.
   careers: Map<Text, List<Appearance>> = Map(),  // Each player's seats, in the order of play.
 }
+  // No annulled match or removed cheater is ever forgotten.
+  claim every method {
+    @annulled.has_all(old @annulled) and @removed.has_all(old @removed)
+  }
 
 data Appearance { position: Int, seat: Int }
 
@@ -56,6 +61,13 @@ pub fn Season.new(take rules: Rules) -> Season { Season { rules } }
 
 // Adds the next match that was played. A match that's refused changes nothing.
 pub fn Season.record(edit self, take game: Match) {
+  claim if fails { identical(self, old self) }
+
+  // Playing on never costs a reward.
+  claim every player, was in old @standings {
+    @standings.get(player) is some(now) and now.peak >= was.peak
+  }
+
   if game.flaw() is some(flaw) { fail RecordError.flawed(flaw) }
   if @positions.has(game.id) { fail RecordError.recorded_twice(game.id) }
   position = @history.size
@@ -81,9 +93,54 @@ pub fn Season.ban_all_matches(self, cheaters: [Text]) -> Ban {
   Ban { cheaters: copy cheaters, matches }
 }
 
+// Whether a chain within the policy's limit leads to the player from a match that's newly annulled.
+pub spec fn Season.is_reached(self, player: Text, ban: Ban) -> Bool {
+  fresh = Set.of(ban.matches).difference(@annulled)
+  is_linked(player, @history, @history.size, fresh, @rules.policy.max_hops)
+}
+
+// Whether the player queued with one of the ban's cheaters in one of its matches.
+pub spec fn Season.is_partner(self, player: Text, ban: Ban) -> Bool {
+  any game in @history {
+    ban.matches.has(game.id) and any seat in game.seats {
+      seat.player == player and seat.party is not none and any other in game.seats {
+        ban.cheaters.has(other.player) and other.team == seat.team and other.party == seat.party
+      }
+    }
+  }
+}
+
+// All that's promised of an adjustment that the ban leads to.
+pub spec fn Season.allows(self, adjustment: Adjustment, ban: Ban) -> Bool {
+  player = adjustment.player
+  @is_reached(player, ban)
+    and not ban.cheaters.has(player)
+    and not @removed.has(player)
+    and @standings.get(player) == adjustment.before
+    and adjustment.after.rating == adjustment.before.rating + adjustment.points
+    and adjustment.points == adjustment.entries.sum(entry => entry.points) + adjustment.waived
+    and (@is_partner(player, ban)
+      or (adjustment.rewards_revoked.is_empty()
+        and adjustment.after.peak >= adjustment.before.peak
+        and (adjustment.points >= 0 or @rules.policy.deduct_from_innocents)))
+}
+
 // Works out what the ban would do, and changes nothing. `formula` returns the points that each seat
 // of a match wins, going by the seats' `before` ratings.
 pub fn Season.plan(self, ban: Ban, formula: pure fn([Seat]) -> List<Points>) -> Repair {
+  claim if succeeds {
+    every adjustment in result.adjustments { @allows(adjustment, ban) }
+  }
+
+  claim if succeeds and ban.matches.all(id => @annulled.has(id)) { result.adjustments.is_empty() }
+  claim if succeeds {
+    every id in ban.matches { @annulled.has(id) or result.annulled.has(id) }
+  }
+
+  claim if succeeds {
+    every id in ban.cheaters { @removed.has(id) or result.removed.has(id) }
+  }
+
   @check(ban)
   named = Set.of(ban.matches)
   scope = Scope {
@@ -112,6 +169,35 @@ pub fn Season.plan(self, ban: Ban, formula: pure fn([Seat]) -> List<Points>) -> 
 
 // Plans the repair, and makes it part of the season. A ban that's refused changes nothing.
 pub fn Season.annul(edit self, ban: Ban, formula: pure fn([Seat]) -> List<Points>) -> Repair {
+  claim if fails { identical(self, old self) }
+  claim if succeeds {
+    every adjustment in result.adjustments { (old self).allows(adjustment, ban) }
+  }
+
+  // A player who isn't reached doesn't change, and nor does a cheater.
+  claim every player: Text {
+    if not (old self).is_reached(player, ban)
+        or ban.cheaters.has(player)
+        or (old @removed).has(player) {
+      @standings.get(player) == (old @standings).get(player)
+    }
+  }
+
+  // An innocent player keeps every reward.
+  claim every player, was in old @standings {
+    (old self).is_partner(player, ban)
+      or (@standings.get(player) is some(now) and now.peak >= was.peak)
+  }
+
+  // The ban is remembered, and annulling its matches again changes nobody's standing.
+  claim if succeeds {
+    ban.matches.all(id => @annulled.has(id)) and ban.cheaters.all(id => @removed.has(id))
+  }
+
+  claim if succeeds and ban.matches.all(id => (old @annulled).has(id)) {
+    result.adjustments.is_empty() and identical(@standings, old @standings)
+  }
+
   repair = @plan(ban, formula)
   @commit(repair)
   repair
@@ -120,6 +206,13 @@ pub fn Season.annul(edit self, ban: Ban, formula: pure fn([Seat]) -> List<Points
 // Makes a saved repair part of the season. Call this when the history is as long as it was for that
 // repair. One that doesn't fit, or is already part of the season, is refused and changes nothing.
 pub fn Season.restore(edit self, repair: Repair) {
+  claim if fails { identical(self, old self) }
+  claim if succeeds {
+    repair.annulled.all(id => @annulled.has(id) and not (old @annulled).has(id))
+  }
+
+  claim if succeeds { repair.removed.all(id => @removed.has(id)) }
+
   if not @fits(repair) { fail Misfit { number: repair.number } }
   @commit(repair)
 }
@@ -137,6 +230,12 @@ fn Season.fits(self, repair: Repair) -> Bool {
 }
 
 fn Season.commit(edit self, repair: Repair) {
+  claim every player: Text {
+    @standings.get(player) == (old @standings).get(player) or any adjustment in repair.adjustments {
+      adjustment.player == player and @standings.get(player) == adjustment.after
+    }
+  }
+
   if repair.is_empty() { return }
   for adjustment in repair.adjustments {
     @standings[adjustment.player] = adjustment.after
@@ -174,6 +273,14 @@ fn Season.check(self, ban: Ban) {
 }
 
 fn partners_in(history: [Match], scope: Scope) -> Set<Text> {
+  claim every player in result {
+    any game in history {
+      scope.annulled.has(game.id) and any seat in game.seats {
+        seat.player == player and role_of(seat, game, scope.cheaters) == :partner
+      }
+    }
+  }
+
   var partners = Set<Text>()
   for game in history {
     if not scope.annulled.has(game.id) { continue }
