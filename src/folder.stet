@@ -1,4 +1,5 @@
-// Reads a season from its folder, which has rules.json and matches.jsonl.
+// A season's folder. The game's team writes rules.json and matches.jsonl, and the command keeps
+// every repair in ledger.json. The ledger has a fixed name so that a typo can't pay anyone twice.
 import io
 import json { Json }
 import ./ratings/adjustments { Rules }
@@ -6,12 +7,14 @@ import ./ratings/elo { Elo }
 import ./ratings/matches { Match }
 import ./ratings/policy { Policy }
 import ./ratings/repairs { Ban, Repair }
-import ./ratings/season { Season }
+import ./ratings/season { Misfit, Season }
 import ./ratings/tiers { Tiers }
 
 data RulesFile { elo: Elo, tiers: Tiers, policy: Policy }
+data Ledger { repairs: List<Repair> }
 
 RulesFile is Json
+Ledger is Json { is_saved = true }
 
 // A file whose contents are wrong. The message says where and why.
 pub data Invalid { message: Text }
@@ -20,20 +23,44 @@ pub Invalid is Shown {
   fn text(self) -> Text { @message }
 }
 
+pub fn saved_repairs(folder: Path) -> List<Repair> {
+  if not io.exists(folder) { fail io.error(folder, :missing) }
+  saved = io.read("{folder}/ledger.json") catch io.Error { reason: :missing, .. } { return [] }
+  ledger = json.decode_saved<Ledger>(saved) catch e { fail Invalid { message: "ledger.json: {e}" } }
+  ledger.repairs
+}
+
 // With no matches, the ban is on all that the cheaters played.
-pub fn plan(folder: Path, ban: Ban) -> Repair {
+pub fn plan(folder: Path, ban: Ban) -> Repair { plan_after(saved_repairs(folder), folder, ban) }
+
+// Saves the repair before anyone sees it, so that one that's been paid is never forgotten. Other
+// runs wait from the read of the ledger to its save.
+pub fn annul(folder: Path, ban: Ban) -> Repair {
+  claim if succeeds { io.save returned _ }
+
+  _lock = io.lock("{folder}/")
+  var repairs = saved_repairs(folder)
+  repair = plan_after(repairs, folder, ban)
+  if not repair.is_empty() { repairs.push(repair) }
+
+  // This saves even if nothing is new, since an earlier run may have died before its save was safe.
+  io.save("{folder}/ledger.json", json.encode(Ledger { repairs }))
+  repair
+}
+
+fn plan_after(earlier: [Repair], folder: Path, ban: Ban) -> Repair {
   rules = json.decode_strict<RulesFile>(io.read("{folder}/rules.json")) catch json.Error(e) {
     fail Invalid { message: "rules.json: {e}" }
   }
 
-  var season = Season.new(Rules { tiers: rules.tiers, policy: rules.policy })
-  read_history(edit season, folder)
+  season = load(Rules { tiers: rules.tiers, policy: rules.policy }, earlier, folder)
   full_ban = if ban.matches.is_empty() { season.ban_all_matches(ban.cheaters) } else { ban }
   season.plan(full_ban, seats => elo.points(seats, rules.elo))
 }
 
-fn read_history(edit season: Season, folder: Path) {
-  var line_number = 0
+// Records the history, and restores each repair at the point where it was made.
+fn load(take rules: Rules, repairs: [Repair], folder: Path) -> Season {
+  var season = Season.new(rules), line_number = 0, restored = 0
   io.reader("{folder}/matches.jsonl").each_line(line => {
     line_number += 1
     if line.trim().is_empty() { return }
@@ -42,5 +69,13 @@ fn read_history(edit season: Season, folder: Path) {
     season.record(json.decode_strict<Match>(line)) catch e {
       fail Invalid { message: "matches.jsonl, line {line_number}: {e}" }
     }
+
+    while repairs.get(restored) is some(repair) and repair.matches_played <= season.history.size {
+      season.restore(repair)
+      restored += 1
+    }
   })
+
+  if repairs.get(restored) is some(repair) { fail Misfit { number: repair.number } }
+  season
 }

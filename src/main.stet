@@ -4,7 +4,7 @@ import io
 import json
 import system
 import ./folder
-import ./ratings/repairs { Ban }
+import ./ratings/repairs { Ban, Repair }
 import ./report
 
 // Repairs ratings and season rewards after a cheater's matches are annulled.
@@ -14,7 +14,9 @@ data Options {
 }
 
 type Command =
-  | plan(season: cli.File, BanOptions)  // print what annulling would do, and save nothing
+  | plan(season: cli.File, BanOptions)   // print what annulling would do, and save nothing
+  | annul(season: cli.File, BanOptions)  // save the repair in the season's ledger, and print it
+  | show(season: cli.File)               // print the repairs in the ledger
 
 data BanOptions {
   cheaters: Cheaters,   // a player to remove
@@ -29,22 +31,28 @@ BanOptions is cli.Cli { cheaters as "--cheater PLAYER", matches as "--match ID" 
 
 fn BanOptions.ban(self) -> Ban { Ban { cheaters: @cheaters, matches: @matches } }
 
+fn run(command: Command) -> List<Repair> {
+  match command {
+    :plan(season, request) => [folder.plan(season.path(), request.ban())]
+    :annul(season, request) => [folder.annul(season.path(), request.ban())]
+    :show(season) => folder.saved_repairs(season.path())
+  }
+}
+
 fn main() -> u8 {
   options = cli.read<Options>("ratings") catch e { return cli.report(e) }
-  repairs = match options.command {
-    :plan(season, request) => [folder.plan(season.path(), request.ban())]
-  } catch e {
+  repairs = run(options.command) catch e {
     return io.report(1, "ratings: {system.unquoted_line("{e}")}")
   }
 
-  pages = repairs.map(repair => if options.as_json {
-    json.encode(repair) + "\n"
+  output = if options.as_json {
+    repairs.map(repair => json.encode(repair) + "\n").join("")
   } else {
-    report.describe(repair)
-  })
+    repairs.map(report.describe).join("\n")
+  }
 
-  io.write_stdout(pages.join(if options.as_json { "" } else { "\n" })) catch e {
-    return io.report(3, "ratings: output was lost: {e}")
+  io.write_stdout(output) catch e {
+    return io.report(3, "ratings: output was lost, but `show` prints what was saved: {e}")
   }
 
   0

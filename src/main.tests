@@ -1,6 +1,8 @@
 // These tests run the real main on a simulated machine.
 import json
-import server/scenarios { CommandResult, run_command, write_file }
+import server/scenarios {
+  CommandResult, check_all_or_nothing, check_concurrent, read_file, run_command, write_file,
+}
 import ./ratings/repairs { Repair }
 
 const rules: [u8] = embed "../demo/rules.json"
@@ -70,7 +72,7 @@ test "wrong input is refused, with where and why" with scenarios {
     expect run_command("plan demo --cheater vex --match m2")
       == refusal("none of the cheaters played in match m2")
     expect run_command("plan gone --cheater vex --all-matches")
-      == refusal(`"gone/rules.json": no such file or folder`)
+      == refusal(`"gone": no such file or folder`)
     write_file("demo/matches.jsonl", concat([history, "\n", history]))
     expect run_command(command)
       == refusal("matches.jsonl, line 6: match m1 is already in the history")
@@ -93,4 +95,83 @@ test "a player's name can't forge a line of the report" with scenarios {
     write_file("demo/matches.jsonl", history.replace(`"bo"`, `"bo\nx"`))
     expect run_command("plan demo --cheater vex --all-matches").stdout.contains("bo\u{fffd}x: +20")
   })
+}
+
+const annul_vex = "annul demo --cheater vex --all-matches"
+
+const next_match = `{"id":"m5","seats":[`
+  + `{"player":"di","team":"red","place":1,"before":1475,"after":1497},`
+  + `{"player":"ann","team":"blue","place":2,"before":1503,"after":1481}]}`
+
+test "a repair is saved, and never paid again" with scenarios {
+  with_demo(() => {
+    _ = run_command("plan demo --cheater vex --all-matches")
+    expect run_command("show demo") == CommandResult {}
+    expect run_command(annul_vex) == CommandResult { stdout: demo_report }
+    ledger = read_file("demo/ledger.json")
+    nothing = CommandResult { stdout: "Nothing to repair\n  already annulled: m1\n" }
+    expect run_command(annul_vex) == nothing
+    write_file("demo/matches.jsonl", concat([history, next_match]))
+    write_file("demo/rules.json", rules.replace(`"max_hops": 2`, `"max_hops": 9`))
+    expect run_command(annul_vex) == nothing
+    expect run_command("plan demo --cheater vex --match m1") == nothing
+    expect read_file("demo/ledger.json") == ledger
+    expect run_command("show demo") == CommandResult { stdout: demo_report }
+  })
+}
+
+test "a later repair starts from the earlier ones, and the matches since" with scenarios {
+  with_demo(() => {
+    _ = run_command(annul_vex)
+    write_file("demo/matches.jsonl", concat([history, next_match]))
+    second = run_command("annul demo --cheater di --match m5").stdout
+    expect second == """
+      Repair 2
+        removed: di
+        annulled: m5
+
+      ann: +22, 1481 -> 1503
+        promoted to: Gold
+        because of: m5
+          +22  m5 annulled, as opponent
+
+      """
+    expect run_command("show demo").stdout == "{demo_report}\n{second}"
+    expect run_command("show demo --json").stdout.count("\n") == 2
+  })
+}
+
+test "a history that no longer fits the ledger is refused" with scenarios {
+  with_demo(() => {
+    _ = run_command(annul_vex)
+    lines = history.split('\n').list()
+    changed = match each(0..3) {
+      0 => lines[..3].join("\n".bytes)
+      1 => history.replace(`"m1"`, `"renamed"`)
+      else => history.replace("1485", "1486")
+    }
+
+    write_file("demo/matches.jsonl", changed)
+    expect run_command(annul_vex)
+      == refusal("repair 1 doesn't fit the history and the repairs before it")
+  })
+}
+
+test "a damaged ledger is refused, and left as it is" with scenarios {
+  with_demo(() => {
+    damaged = each("", "\{}", `{"repairs":[`)
+    write_file("demo/ledger.json", damaged)
+    result = run_command(annul_vex)
+    expect result.exit_code == 1 and result.stderr.starts_with("ratings: ledger.json: ")
+    expect read_file("demo/ledger.json") == damaged
+  })
+}
+
+test "two bans at once act as if one came after the other" with scenarios {
+  other = each(annul_vex, "annul demo --cheater ed --all-matches", "show demo")
+  with_demo(() => check_concurrent(annul_vex, other, reads: ["show demo"]))
+}
+
+test "whatever fails, a repair is saved whole or not at all" with scenarios {
+  with_demo(() => check_all_or_nothing(annul_vex, reads: ["show demo"]))
 }
