@@ -29,7 +29,7 @@ const demo_report = """
     earns: gold banner
     because of: m1
       +20  m1 annulled, as opponent
-       -2  m3 replayed
+       -2  m3 replayed, after m1
 
   bo: +20, 1430 -> 1450
     because of: m1
@@ -42,7 +42,7 @@ const demo_report = """
 
   di: +2, 1473 -> 1475
     because of: m1
-       +2  m3 replayed
+       +2  m3 replayed, after m1
 
   """
 

@@ -27,7 +27,12 @@ fn add_adjustment(edit lines: List<Text>, adjustment: Adjustment) {
   add_list(edit lines, "loses", adjustment.rewards_revoked)
   add_list(edit lines, "because of", adjustment.because)
   for entry in adjustment.entries {
-    cause = if entry.role is some(role) { "annulled, as {role.name}" } else { "replayed" }
+    cause = if entry.role is some(role) {
+      "annulled, as {role.name}"
+    } else {
+      "replayed, after {entry.source}"
+    }
+
     lines.push("  {signed(entry.points).pad_start(5)}  {entry.match_id} {cause}")
   }
 

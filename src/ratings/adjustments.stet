@@ -15,7 +15,6 @@ pub data Finding {
   is_partner: Bool,
   standing: Standing,
   corrected_peak: Int,
-  because: List<Text>,
   entries: List<Entry>,
 }
 
@@ -30,7 +29,7 @@ pub data Adjustment {
   demotions: List<Text>,
   rewards_earned: List<Text>,
   rewards_revoked: List<Text>,
-  because: List<Text>,   // The annulled matches that the corrections came from.
+  because: List<Text>,   // The annulled matches that are the entries' sources.
   entries: List<Entry>,  // Each match whose points changed.
 }
 
@@ -46,7 +45,7 @@ pub fn Adjustment.adds_up(self) -> Bool {
 }
 
 pub fn settle(take finding: Finding, rules: Rules) -> Adjustment {
-  Finding { player, is_partner, standing, corrected_peak, because, entries } = take finding
+  Finding { player, is_partner, standing, corrected_peak, entries } = take finding
   total = entries.sum(entry => entry.points)
   may_lose = is_partner or rules.policy.deduct_from_innocents
   points = if may_lose { total } else { max(total, 0) }
@@ -66,7 +65,7 @@ pub fn settle(take finding: Finding, rules: Rules) -> Adjustment {
     demotions: names_between(rules.tiers, after.rating, standing.rating),
     rewards_earned: rewards_between(rules.tiers, standing.peak, after.peak),
     rewards_revoked: rewards_between(rules.tiers, after.peak, standing.peak),
-    because,
+    because: Set.of(entries.map(entry => copy entry.source)).keys(),
     entries,
   }
 }

@@ -13,8 +13,7 @@ fn settled(
     is_partner,
     standing: Standing { rating: 1000, peak: 1020 },
     corrected_peak,
-    because: ["m"],
-    entries: [Entry { match_id: "m", points }],
+    entries: [Entry { match_id: "m", points, source: "m" }],
   }
 
   policy = Policy { max_hops: 0, deduct_from_innocents: deducts }

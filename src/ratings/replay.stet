@@ -20,16 +20,21 @@ pub data Entry {
   match_id: Text,
   points: Points,
   role: Role? = none,  // It's none if the match was replayed, and not annulled.
+  source: Text,        // The annulled match at the start of the shortest chain that leads here.
 }
 
 pub Entry is Json { match_id as "match" }
 
+// A chain of `hops` matches after the annulled match `source`. Only the shortest to each player is
+// kept. After a wave of bans, the list of all sources would be nearly every match, for every
+// player.
+pub data Chain { source: Text, hops: Int }
+
 // All of one player's corrections.
 pub data Account {
-  hops: Int,                  // How far the nearest correction came from an annulled match.
+  chain: Chain,
   points: Int = 0,            // The corrected rating, less the recorded one.
   entries: List<Entry> = [],  // These are in the order of play.
-  sources: Set<Int> = Set(),  // Where the annulled matches behind them are in the history.
 }
 
 pub type Accounts = Map<Text, Account>
@@ -71,8 +76,8 @@ pub fn replay(
   var accounts = Accounts()
   for position, game in history {
     invariant every player, account in accounts {
-      is_linked(player, history, position, scope.annulled, account.hops)
-        and 0 <= account.hops <= policy.max_hops
+      is_linked(player, history, position, scope.annulled, account.chain.hops)
+        and 0 <= account.chain.hops <= policy.max_hops
     }
 
     invariant every player, _ in accounts { not scope.leaves_out(player) }
@@ -81,11 +86,11 @@ pub fn replay(
     }
 
     if scope.annulled.has(game.id) {
-      changes = undoing(game, position, scope, policy)
+      changes = undoing(game, scope, policy)
       post(edit accounts, game, changes, scope)
     } else if not scope.annulled_earlier.has(game.id) {
-      if nearest_carrier(game, accounts) is some(hops) and hops < policy.max_hops {
-        changes = rerating(game, hops + 1, accounts, formula)
+      if nearest_carrier(game, accounts) is some(chain) and chain.hops < policy.max_hops {
+        changes = rerating(game, Chain { ..chain, hops: chain.hops + 1 }, accounts, formula)
         post(edit accounts, game, changes, scope)
       }
     }
@@ -95,7 +100,7 @@ pub fn replay(
     is_linked(player, history, history.size, scope.annulled, policy.max_hops)
   } by {
     more_hops_reach_further(
-      player, history, history.size, scope.annulled, account.hops, policy.max_hops,
+      player, history, history.size, scope.annulled, account.chain.hops, policy.max_hops,
     )
   }
 
@@ -103,30 +108,38 @@ pub fn replay(
 }
 
 // What one match does to the accounts. There's a correction for each seat.
-data Changes { hops: Int, sources: Set<Int>, corrections: List<Correction> }
+data Changes { chain: Chain, corrections: List<Correction> }
 data Correction { points: Int, role: Role? }
 
-fn undoing(game: Match, position: Int, scope: Scope, policy: Policy) -> Changes {
+fn undoing(game: Match, scope: Scope, policy: Policy) -> Changes {
   corrections = game.seats.map(seat => {
     role = role_of(seat, game, scope.cheaters)
     Correction { points: policy.correction(role, seat.after - seat.before), role }
   })
 
-  Changes { hops: 0, sources: Set.of([position]), corrections }
+  Changes { chain: Chain { source: game.id, hops: 0 }, corrections }
 }
 
-// Returns the fewest hops of any player who brings a corrected rating to the match.
-fn nearest_carrier(game: Match, accounts: Accounts) -> Int? {
-  claim if result is some(hops) {
+// Returns the shortest chain of any player who brings a corrected rating to the match. In a tie,
+// it's that of the larger correction.
+fn nearest_carrier(game: Match, accounts: Accounts) -> Chain? {
+  claim if result is some(chain) {
     any seat in game.seats {
-      accounts.get(seat.player) is some(account) and account.hops == hops
+      accounts.get(seat.player) is some(account) and account.chain.hops == chain.hops
     }
   }
 
-  var nearest: Int? = none
+  var nearest: Chain? = none, nearest_size = 0
   for seat in game.seats {
     account = accounts.get(seat.player) else continue
-    if account.points != 0 { nearest = min(nearest else account.hops, account.hops) }
+    size = account.points.abs()
+    if size == 0 { continue }
+    if nearest is some(chain) and (chain.hops, -nearest_size) <= (account.chain.hops, -size) {
+      continue
+    }
+
+    nearest = account.chain
+    nearest_size = size
   }
 
   nearest
@@ -134,16 +147,15 @@ fn nearest_carrier(game: Match, accounts: Accounts) -> Int? {
 
 fn rerating(
   game: Match,
-  hops: Int,
+  take chain: Chain,
   accounts: Accounts,
   formula: pure fn([Seat]) -> List<Points>,
 ) -> Changes {
-  var seats = copy game.seats, sources = Set<Int>()
+  var seats = copy game.seats
   for edit seat in seats {
     account = accounts.get(seat.player) else continue
     seat.before += account.points
     seat.after += account.points
-    if account.points != 0 { sources.add_all(account.sources) }
   }
 
   recorded = formula(game.seats)
@@ -157,24 +169,28 @@ fn rerating(
     role: none,
   })
 
-  Changes { hops, sources, corrections }
+  Changes { chain, corrections }
 }
 
 fn post(edit accounts: Accounts, game: Match, changes: Changes, scope: Scope) {
   claim every player, account in accounts {
-    ((old accounts).get(player) is some(was) and account.hops == was.hops)
-      or (plays_in(player, game) and account.hops == changes.hops)
+    ((old accounts).get(player) is some(was) and account.chain.hops == was.chain.hops)
+      or (plays_in(player, game) and account.chain.hops == changes.chain.hops)
   }
 
   for index, seat in game.seats {
     correction = changes.corrections[index]
     if correction.points == 0 or scope.leaves_out(seat.player) { continue }
     points = Points.of(correction.points) else fail ReplayError.too_large(seat.player)
-    edit account = accounts.get_or_insert(seat.player, Account { hops: changes.hops })
-    account.hops = min(account.hops, changes.hops)
+    edit account = accounts.get_or_insert(seat.player, Account { chain: changes.chain })
+    if changes.chain.hops <= account.chain.hops { account.chain = changes.chain }
     account.points += points
-    account.entries.push(Entry { match_id: game.id, points, role: correction.role })
-    account.sources.add_all(changes.sources)
+    account.entries.push(Entry {
+      match_id: game.id,
+      points,
+      role: correction.role,
+      source: changes.chain.source,
+    })
   }
 }
 

@@ -30,7 +30,7 @@ test "a shorter chain that comes later lets a player carry the correction on" {
   expect totals(history, annulling(["m0"]), 2) == "ann 6, bo 4, cy 3, di 3"
 }
 
-test "an account names each match, and the annulled ones behind it" {
+test "an account names each match, and the nearest annulled one behind it" {
   history = [
     duel("a", "cheat", "ann"),
     duel("b", "cheat", "ann"),
@@ -39,14 +39,28 @@ test "an account names each match, and the annulled ones behind it" {
   ]
 
   accounts = replay(history, annulling(["a", "b", "c"]), Policy { max_hops: 1 }, steep)
-  expect accounts["bo"].sources == Set.of([0, 1])
-  expect accounts["ann"].sources == Set.of([0, 1, 3])
+  expect accounts["bo"].entries == [Entry { match_id: "later", points: 16, source: "b" }]
   expect accounts["ann"].entries == [
-    Entry { match_id: "a", points: 16, role: :opponent },
-    Entry { match_id: "b", points: 16, role: :opponent },
-    Entry { match_id: "later", points: -16 },
-    Entry { match_id: "c", points: 16, role: :opponent },
+    Entry { match_id: "a", points: 16, role: :opponent, source: "a" },
+    Entry { match_id: "b", points: 16, role: :opponent, source: "b" },
+    Entry { match_id: "later", points: -16, source: "b" },
+    Entry { match_id: "c", points: 16, role: :opponent, source: "c" },
   ]
+}
+
+test "where two chains meet, the shorter is the source, or else the larger correction" {
+  history = [
+    duel("small", "cheat", "ann"),
+    played("large", [won("cheat", 1000, 1040), lost("bo", 1000, 960)]),
+    duel("tie", "ann", "bo"),
+    duel("far", "cy", "bo"),
+    played("near", [won("cheat", 1000, 1002), lost("di", 1000, 998)]),
+    duel("meeting", "cy", "di"),
+  ]
+
+  accounts = replay(history, annulling(["small", "large", "near"]), Policy { max_hops: 9 }, steep)
+  expect accounts["ann"].entries.map(entry => entry.source) == ["small", "large"]
+  expect accounts["cy"].entries.map(entry => entry.source) == ["large", "near"]
 }
 
 test "a partner gives back a win that an assigned teammate keeps" {

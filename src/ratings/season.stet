@@ -300,7 +300,6 @@ fn Season.finding(self, player: Str, account: Account, is_partner: Bool) -> Find
     is_partner,
     standing: @standings[player],
     corrected_peak: peak,
-    because: account.sources.keys().sorted().map(position => @history[position].id),
     entries: account.entries,
   }
 }

@@ -31,8 +31,8 @@ test "a victim gets the points, the promotion and the reward that the loss cost"
     rewards_revoked: [],
     because: ["m1"],
     entries: [
-      Entry { match_id: "m1", points: 16, role: :opponent },
-      Entry { match_id: "m2", points: -8 },
+      Entry { match_id: "m1", points: 16, role: :opponent, source: "m1" },
+      Entry { match_id: "m2", points: -8, source: "m1" },
     ],
   }
 }
