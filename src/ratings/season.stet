@@ -154,7 +154,13 @@ pub fn Season.plan(self, ban: Ban, formula: pure fn([Seat]) -> List<Points>) -> 
   accounts = replay(@history, scope, @rules.policy, formula)
   var adjustments = List<Adjustment>()
   for player, account in accounts {
-    adjustments.push(settle(@finding(player, account, partners.has(player)), @rules))
+    invariant every adjustment in adjustments { @allows(adjustment, ban) }
+
+    adjustment = settle(@finding(player, account, partners.has(player)), @rules)
+    prove @is_reached(player, ban)
+    prove if partners.has(player) { @is_partner(player, ban) }
+    prove @allows(adjustment, ban)
+    adjustments.push(adjustment)
   }
 
   Repair {
