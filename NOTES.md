@@ -13,3 +13,20 @@
 4. My adjustment is whole points, and the matches listed with it account for every one.
 5. If I lost to a cheater, I get those points back. If I was only put on a cheater's team, I'm not treated as their partner.
 6. A removed cheater gets nothing.
+
+## Other rules
+- Everyone is innocent but the cheaters and their partners. That's decided for each repair, so a partner in one ban is innocent in the next, unless they were a partner there too.
+- A party is within one team. The same party name on another team is another party.
+- A match is replayed if someone brings a corrected rating to it, and is fewer than `max_hops` from an annulled match. Everyone in it then counts at their corrected rating. A player at the limit keeps their correction whole, since their later matches aren't replayed on their account.
+- A replay changes points, and never who won or who met. A bonus or decay that the formula doesn't know of is kept.
+- A cheater's rating is left as it was recorded, also when their other matches are replayed.
+- An entry names one source: the annulled match at the start of the shortest chain to it. Other annulled matches may have had a part. In a tie it's that of the larger correction, and a player carries their latest.
+- Everyone whose points from some match changed is listed, even if that comes to 0.
+- A player's rating is the one after their last match, plus the repairs since. They hold the reward of every tier that they've reached in the history, counting the rating that they started with.
+- A promotion or a demotion compares the rating now with the adjusted one. A reward can be earned without a promotion, by a corrected peak earlier in the season.
+- A loss that's waived is gone for good. A later repair neither collects nor refunds it.
+- A change of policy only affects later repairs.
+- A ban is refused whole if it names an unknown player or match, or a match that has none of its cheaters.
+- Ratings, and the correction for one match, have to fit in 32 bits. There's no floor, so a partner's rating can go below 0.
+- Elo rates a team at its mean, and rounds half a point away from 0. With more than two teams, a team's result is the mean of its results against the others.
+- An unknown field in rules.json or matches.jsonl is refused.

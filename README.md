@@ -1,3 +1,90 @@
 # Ratings After Annulled Matches
 
-A library that repairs a game's rankings and season rewards after a cheater's matches are annulled.
+A library that repairs a game's rankings and season rewards after a cheater's matches are annulled, and a small command that drives it.
+
+It undoes the annulled matches, and carries the corrections through later ones as far as your policy allows. For each player it returns a whole-point adjustment, the promotions and rewards that follow, and the matches responsible.
+
+## The command
+
+    stet build
+    cp -r demo tmp/season
+    tmp/main plan tmp/season --cheater vex --match m1      # prints the repair, and saves nothing
+    tmp/main annul tmp/season --cheater vex --all-matches  # saves it, and prints it
+    tmp/main annul tmp/season --cheater vex --all-matches  # "Nothing to repair"
+    tmp/main show tmp/season --json                        # prints every saved repair again
+
+`--cheater` and `--match` can be repeated, and `--json` works with each command. One player's part of the repair reads:
+
+    ann: +18, 1485 -> 1503
+      promoted to: Gold
+      earns: gold banner
+      because of: m1
+        +20  m1 annulled, as opponent
+         -2  m3 replayed, after m1
+
+Ann gets back the 20 points that she lost to Vex. With them she'd have been the favorite in m3, and won 2 fewer.
+
+The exit code is 1 if the input is refused or a file can't be used, 2 for a wrong command line, and 3 if the output was lost. A million matches of five against five, with 200 cheaters and two hops, took 13 seconds and 3 GB.
+
+### A season's folder
+**matches.jsonl** has one match on each line, in the order of play. A match has an `id` and `seats`. Each seat has its `player`, `team` and `place` (lower is better, and equal is a draw), and the rating `before` and `after` as the game recorded them. Teammates who queued together share a `party`.
+
+**rules.json** has `elo` (`k`, and `scale`, which is 400 unless you set it), the `tiers` from the lowest up (`name`, `from` and an optional `reward`), and the `policy`:
+
+| Setting | Default | Meaning |
+|-|-|-|
+| `max_hops` | required | How many later matches a correction may pass through. At 0 nothing is replayed. At 1 the later matches of those who were in an annulled one are, at 2 those of the people they met, and so on. |
+| `opponents` | `refund_loss` | What's undone for those who played against a cheater. |
+| `teammates` | `refund_loss` | The same, for teammates who were assigned at random. |
+| `partners` | `take_back_gain` | The same, for teammates in a cheater's party. |
+| `deduct_from_innocents` | `false` | Whether anyone but a partner can lose points overall. |
+
+The other treatments are `undo_both` and `undo_neither`.
+
+**ledger.json** is written by `annul`, and is what stops a second payment, so keep it. Apply each repair to your game once, by its `number`, before its players play again. Then only add lines to matches.jsonl, and leave the annulled matches in it.
+
+## The library
+It's in src/ratings/, and reads and writes nothing. The formula is any function from a match's seats to the points that each wins, and Elo's is provided.
+
+```stet
+import ./ratings/adjustments { Rules }
+import ./ratings/elo { Elo }
+import ./ratings/matches { Match, Seat }
+import ./ratings/policy { Policy }
+import ./ratings/repairs { Ban }
+import ./ratings/season { Season }
+import ./ratings/tiers { Tier }
+
+test "a victim is refunded once" {
+  gold = Tier { name: "Gold", from: 1500, reward: "banner" }
+  var season = Season.new(Rules { tiers: [gold], policy: Policy { max_hops: 2 } })
+  vex = Seat { player: "vex", team: "red", place: 1, before: 1500, after: 1516 }
+  ann = Seat { player: "ann", team: "blue", place: 2, before: 1500, after: 1484 }
+  season.record(Match { id: "m1", seats: [vex, ann] })
+
+  ban = Ban { cheaters: ["vex"], matches: ["m1"] }
+  repair = season.annul(ban, seats => elo.points(seats, Elo { k: 32 }))
+  expect repair.adjustments[0].points == 16
+  expect repair.adjustments[0].promotions == ["Gold"]
+  expect season.annul(ban, seats => elo.points(seats, Elo { k: 32 })).is_empty()
+}
+```
+
+`plan` returns the same repair and changes nothing. Save each repair that isn't empty. To rebuild a season, `record` its matches again, and `restore` each repair once `matches_played` of them are in.
+
+## What's proved, and what's tested
+Proved, for every history, ban and policy, with Elo's formula, whenever a call returns:
+- A player isn't adjusted, and their rating and rewards stay as they are, unless a chain of at most `max_hops` later matches leads to them from a match that's newly annulled.
+- A player who didn't queue with a cheater in one of the ban's matches loses no reward. They lose no points either, unless the policy says that they may.
+- A season never forgets an annulled match, and annulling only such matches again adjusts nobody.
+- An adjustment is a whole number, and equals the points of its listed matches plus what was waived.
+- A cheater who is named in the ban, or was removed earlier, gets no adjustment.
+- In an annulled match, the default policy's correction gives back an opponent's or an assigned teammate's whole loss, and takes back a partner's whole gain.
+
+Only tested:
+- The amounts, and that everyone who's owed something is found. They're compared with playing the season again, under generated policies and over several bans, and once in Python on 50,000 matches.
+- Elo's formula, the promotions and newly earned rewards, and which annulled matches are named as the cause.
+- That a ban which overlaps an earlier one pays only for what's new.
+- The command: its files and its output, and that the ledger survives crashes, power cuts and runs at the same time.
+
+Checked on every run: each match is well formed, and each saved repair still fits the history.
