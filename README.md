@@ -77,7 +77,7 @@ Proved, for every history, ban and policy, with Elo's formula, whenever a call r
 - A player isn't adjusted, and their rating and rewards stay as they are, unless a chain of at most `max_hops` later matches leads to them from a match that's newly annulled.
 - A player who didn't queue with a cheater in one of the ban's matches loses no reward. They lose no points either, unless the policy says that they may.
 - A season never forgets an annulled match, and annulling only such matches again adjusts nobody.
-- An adjustment is a whole number, and equals the points of its listed matches plus what was waived.
+- An adjustment is a whole number. It equals the points of its listed matches, or is 0 where those come to a loss that was waived.
 - A cheater who is named in the ban, or was removed earlier, gets no adjustment.
 - In an annulled match, the default policy's correction gives back an opponent's or an assigned teammate's whole loss, and takes back a partner's whole gain.
 

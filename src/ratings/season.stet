@@ -119,6 +119,7 @@ pub spec fn Season.allows(self, adjustment: Adjustment, ban: Ban) -> Bool {
     and @standings.get(player) == adjustment.before
     and adjustment.after.rating == adjustment.before.rating + adjustment.points
     and adjustment.points == adjustment.entries.sum(entry => entry.points) + adjustment.waived
+    and (adjustment.waived == 0 or (adjustment.waived > 0 and adjustment.points == 0))
     and (@is_partner(player, ban)
       or (adjustment.rewards_revoked.is_empty()
         and adjustment.after.peak >= adjustment.before.peak
