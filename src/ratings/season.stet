@@ -99,10 +99,10 @@ pub spec fn Season.is_reached(self, player: Text, ban: Ban) -> Bool {
   is_linked(player, @history, @history.size, fresh, @rules.policy.max_hops)
 }
 
-// Whether the player queued with one of the ban's cheaters in one of its matches.
+// Whether the player queued with one of the ban's cheaters in a match that's newly annulled.
 pub spec fn Season.is_partner(self, player: Text, ban: Ban) -> Bool {
   any game in @history {
-    ban.matches.has(game.id) and any seat in game.seats {
+    ban.matches.has(game.id) and not @annulled.has(game.id) and any seat in game.seats {
       seat.player == player and seat.party is not none and any other in game.seats {
         ban.cheaters.has(other.player) and other.team == seat.team and other.party == seat.party
       }

@@ -107,6 +107,21 @@ test "a ban that overlaps an earlier one pays only for what's new" {
   expect repair.annulled == ["m2"] and repair.removed.is_empty()
 }
 
+test "a partner in a match that's already annulled is innocent when a ban names it again" {
+  var season = season_of([
+    played("m1", [won("cheat", 1000, 1000, "p"), won("pal", 1000, 1000, "p"), lost("cy", 0, 0)]),
+    duel("m2", "cheat", "ann"),
+    played("m3", [won("pal", 1016, 1032), won("ann", 984, 1000), lost("cy", 1000, 984)]),
+  ])
+
+  _ = season.annul(ban_on(["m1"]), steep)
+  repair = season.annul(ban_on(["m1", "m2"]), steep)
+  pal = repair.adjustments.first_where(each => each.player == "pal") else panic("pal is reached")
+  expect (pal.is_partner, pal.points, pal.waived) == (false, 0, 8)
+  expect pal.rewards_revoked.is_empty()
+  expect season.standings["pal"] == Standing { rating: 1032, peak: 1032 }
+}
+
 test "a refund goes by the match as an earlier repair corrected it" {
   var season =
     season_of([duel("m1", "cheat", "ann"), duel("m2", "ann", "bo"), duel("m3", "other", "bo")])
