@@ -1,0 +1,133 @@
+// Generated matches, and a game that plays them and records them in a season.
+import arrays
+import random
+import ./adjustments { Rules }
+import ./elo { Elo }
+import ./matches { Match, Points, Seat }
+import ./policy { Policy }
+import ./samples { ladder }
+import ./season { Season }
+
+pub type Player =
+  | ann
+  | bo
+  | cy
+  | di
+  | ed
+  | flo
+  | gus
+  | hal
+  | ida
+  | jo
+  | kit
+  | lee
+  | mo
+  | ned
+  | oz
+  | pia
+
+pub type Team = red | blue | green | gold
+pub type Party = first | second  // Every team uses the same names.
+pub type Place = Int where 1 <= it <= 3
+pub type FewPoints = Int where 0 <= it <= 9
+pub type SeatCount = Int where 2 <= it <= 6
+
+// The game takes `decay` before the match, and adds `bonus` to its points. No formula knows of
+// them.
+pub data Entrant { player: Player, team: Team, party: Party?, decay: FewPoints, bonus: FewPoints }
+
+// The first `size` entrants play. Whoever is drawn twice keeps the first seat.
+pub data Play { entrants: [Entrant; 6], size: SeatCount, places: [Place; 4] }
+
+pub type Formula = team_elo | personal | erratic
+
+pub fn Formula.points(self, seats: [Seat]) -> List<Points> {
+  match self {
+    // The small scale makes a correction carry through several matches.
+    :team_elo => elo.points(seats, Elo { k: 32, scale: 40 })
+
+    // Teammates get different points, and a match's points don't add up to 0.
+    :personal => {
+      mean = seats.sum(seat => seat.before) / seats.size
+      seats.map(seat => Points(30 - 14 * seat.place + (mean - seat.before) / 3))
+    }
+
+    // Any change to a rating can move anyone's points either way, and a winner can lose some.
+    :erratic => {
+      total = seats.sum(seat => seat.before)
+      seats.map(seat => Points((total * 7 + seat.before * seat.place).floor_mod(41) - 20))
+    }
+  }
+}
+
+// A match that was played, apart from its ratings. There's an entrant for each seat.
+pub data Fixture { game: Match, entrants: List<Entrant> }
+
+pub type Ratings = Map<Text, Int>
+
+pub fn starting_ratings() -> Ratings { Map.of(Player.all, player => (copy player.name, 1000)) }
+
+// Returns the match as it goes between players with these ratings.
+pub fn Fixture.rated(self, ratings: Ratings, formula: Formula) -> Match {
+  var seats = copy @game.seats
+  for index, edit seat in seats { seat.before = ratings[seat.player] - @entrants[index].decay }
+  gains = formula.points(seats)
+  for index, edit seat in seats {
+    seat.after = seat.before + gains[index] + @entrants[index].bonus
+  }
+
+  Match { id: @game.id, seats }
+}
+
+pub data Game { season: Season, formula: Formula, fixtures: List<Fixture> = [] }
+
+pub fn Game.new(policy: Policy, formula: Formula) -> Game {
+  Game { season: Season.new(Rules { tiers: ladder(), policy }), formula }
+}
+
+// Plays a match at the season's current ratings, without the cheaters that it has removed.
+pub fn Game.play(edit self, drawn: Play) {
+  var entrants = List<Entrant>()
+  for entrant in drawn.entrants[..drawn.size] {
+    is_seated = entrants.any(other => other.player == entrant.player)
+    if not is_seated and not @season.removed.has(entrant.player.name) { entrants.push(entrant) }
+  }
+
+  if entrants.all(entrant => entrant.team == entrants[0].team) { return }
+  seats = entrants.map(entrant => Seat {
+    player: entrant.player.name,
+    team: entrant.team.name,
+    party: entrant.party.map(party => copy party.name),
+    place: drawn.places[Int(entrant.team)],
+    before: 0,
+    after: 0,
+  })
+
+  var ratings = starting_ratings()
+  for player, standing in @season.standings { ratings[player] = standing.rating }
+  fixture = Fixture { game: Match { id: "m{@fixtures.size}", seats }, entrants }
+  @season.record(fixture.rated(ratings, @formula))
+  @fixtures.push(fixture)
+}
+
+pub fn has_player(game: Match, player: Str) -> Bool {
+  game.seats.any(seat => seat.player == player)
+}
+
+pub fn random_player(edit rng: random.Rng) -> Player { Player.all[rng.below(Player.all.size)] }
+
+// Most are duels, since a crowded season links everyone within a hop or two.
+pub fn random_play(edit rng: random.Rng) -> Play {
+  team_count = rng.between(2, 4)
+  Play {
+    entrants: arrays.map([0, 1, 2, 3, 4, 5], index => Entrant {
+      player: random_player(edit rng),
+      team: Team.all[index % team_count],
+      party: Party.all.get([0, 0, 1, 2][rng.below(4)]),
+      decay: if rng.chance(0.2) { rng.below(10) } else { 0 },
+      bonus: if rng.chance(0.2) { rng.below(10) } else { 0 },
+    }),
+    size: if rng.chance(0.6) { 2 } else { rng.between(3, 6) },
+    places: arrays.map([0; 4], _ => Place(rng.between(1, 3))),
+  }
+}
