@@ -1,10 +1,11 @@
-// Generated matches, and a game that plays them and records them in a season.
+// Generated matches and bans, and a game that records them in a season.
 import arrays
 import random
 import ./adjustments { Rules }
 import ./elo { Elo }
 import ./matches { Match, Points, Seat }
 import ./policy { Policy }
+import ./repairs { Ban }
 import ./samples { ladder }
 import ./season { Season }
 
@@ -38,6 +39,12 @@ pub data Entrant { player: Player, team: Team, party: Party?, decay: FewPoints, 
 
 // The first `size` entrants play. Whoever is drawn twice keeps the first seat.
 pub data Play { entrants: [Entrant; 6], size: SeatCount, places: [Place; 4] }
+
+// A ban on the first `size` suspects. It leaves out each match whose bit is set in `spared`.
+pub data Charge { suspects: [Player; 3], size: CheaterCount, spared: u8 }
+
+pub type CheaterCount = Int where 1 <= it <= 3
+pub type Event = play(Play) | play_two(Play, Play) | ban(Charge)
 
 pub type Formula = team_elo | personal | erratic
 
@@ -110,14 +117,30 @@ pub fn Game.play(edit self, drawn: Play) {
   @fixtures.push(fixture)
 }
 
+// The ban may repeat a cheater or a match, from itself or from an earlier one.
+pub fn Game.ban_for(self, charge: Charge) -> Ban {
+  cheaters = charge.suspects[..charge.size]
+    .map(suspect => copy suspect.name)
+    .filter(name => @season.standings.has(name))
+  var matches = List<Text>()
+  for position, game in @season.history {
+    if (charge.spared >> (position % 8)) & 1 == 1 { continue }
+    for cheater in cheaters {
+      if has_player(game, cheater) { matches.push(game.id) }
+    }
+  }
+
+  Ban { cheaters, matches }
+}
+
 pub fn has_player(game: Match, player: Str) -> Bool {
   game.seats.any(seat => seat.player == player)
 }
 
-pub fn random_player(edit rng: random.Rng) -> Player { Player.all[rng.below(Player.all.size)] }
+fn random_player(edit rng: random.Rng) -> Player { Player.all[rng.below(Player.all.size)] }
 
 // Most are duels, since a crowded season links everyone within a hop or two.
-pub fn random_play(edit rng: random.Rng) -> Play {
+fn random_play(edit rng: random.Rng) -> Play {
   team_count = rng.between(2, 4)
   Play {
     entrants: arrays.map([0, 1, 2, 3, 4, 5], index => Entrant {
@@ -130,4 +153,18 @@ pub fn random_play(edit rng: random.Rng) -> Play {
     size: if rng.chance(0.6) { 2 } else { rng.between(3, 6) },
     places: arrays.map([0; 4], _ => Place(rng.between(1, 3))),
   }
+}
+
+// Half of the bans are on someone who was in the last one, so that they overlap.
+pub fn random_events(edit rng: random.Rng, count: Size) -> List<Event> {
+  var last = Player.ann
+  List.filled_by(count, index => {
+    if index % 10 != 9 { return Event.play(random_play(edit rng)) }
+    if rng.chance(0.5) { last = random_player(edit rng) }
+    :ban(Charge {
+      suspects: [last, random_player(edit rng), random_player(edit rng)],
+      size: [1, 1, 2, 3][rng.below(4)],
+      spared: if rng.chance(0.5) { u8(rng.below(256)) } else { 0 },
+    })
+  })
 }

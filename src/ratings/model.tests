@@ -1,16 +1,22 @@
 // Compares the library with plain models, on generated seasons.
 import json
 import random
-import ./generated { Formula, Game, Play, Player, has_player, random_play, starting_ratings }
-import ./policy { Policy, Treatment }
+import ./adjustments { Standing }
+import ./generated { Charge, Event, Formula, Game, has_player, random_events, starting_ratings }
+import ./matches { Match, Seat }
+import ./policy { Policy, Role, Treatment }
 import ./repairs { Ban, Repair }
+import ./replay { Chain, Entry }
 import ./samples { ladder }
 import ./season { Season }
 
-type Event = play(Play) | play_two(Play, Play) | ban(Player)
-
-// Calls `check` with each repair, the season before it and the game after it.
-fn run_season(events: [Event], policy: Policy, formula: Formula, check: fn(Season, Repair, Game)) {
+// Calls `check` with each ban and its repair, the season before them and the game after.
+fn run_season(
+  events: [Event],
+  policy: Policy,
+  formula: Formula,
+  check: fn(Season, Ban, Repair, Game),
+) {
   var game = Game.new(policy, formula)
   for event in events {
     match event {
@@ -19,11 +25,13 @@ fn run_season(events: [Event], policy: Policy, formula: Formula, check: fn(Seaso
         game.play(first)
         game.play(second)
       }
-      :ban(cheater) => if game.season.standings.has(cheater.name) {
+      :ban(charge) => {
         before = copy game.season
-        repair =
-          game.season.annul(before.ban_all_matches([cheater.name]), seats => formula.points(seats))
-        check(before, repair, game)
+        ban = game.ban_for(charge)
+        expect charge.spared != 0
+          or Set.of(ban.matches).keys() == before.ban_all_matches(ban.cheaters).matches
+        repair = game.season.annul(ban, seats => formula.points(seats))
+        check(before, ban, repair, game)
       }
     }
   }
@@ -39,7 +47,11 @@ fn check_full_replay(events: [Event], formula: Formula) {
     deduct_from_innocents: true,
   }
 
-  run_season(events, policy, formula, (_, _, game) => {
+  unsparing = events.map(event => {
+    if event is :ban(charge) { Event.ban(Charge { ..charge, spared: 0 }) } else { event }
+  })
+
+  run_season(unsparing, policy, formula, (_, _, _, game) => {
     season = game.season
     var ratings = starting_ratings()
     for fixture in game.fixtures {
@@ -62,7 +74,7 @@ fn rewards_at(peak: Int) -> Set<Text> {
 
 // Whatever the policy, innocents keep their rewards and nobody is paid twice.
 fn check_no_harm(events: [Event], policy: Policy, formula: Formula) {
-  run_season(events, policy, formula, (before, repair, game) => {
+  run_season(events, policy, formula, (before, _, repair, game) => {
     after = game.season
     expect after
       .plan(
@@ -97,7 +109,16 @@ fn check_no_harm(events: [Event], policy: Policy, formula: Formula) {
 }
 
 // A player, as the model sees them in the season as it should have been.
-data Fair { rating: Int = 1000, peak: Int = 0, hops: Int? = none, is_partner: Bool = false }
+data Fair {
+  rating: Int = 0,
+  recorded: Int = 0,  // Their rating at the same point in the season as it was.
+  peak: Int = Int.min_value(),
+  chain: Chain? = none,
+  is_partner: Bool = false,
+  entries: List<Entry> = [],
+}
+
+data FairSeason { history: List<Match> = [], players: Map<Text, Fair> = Map() }
 
 fn kept_gain(gain: Int, treatment: Treatment) -> Int {
   if gain > 0 and treatment is :take_back_gain | :undo_both { return 0 }
@@ -105,67 +126,128 @@ fn kept_gain(gain: Int, treatment: Treatment) -> Int {
   gain
 }
 
-// Plays the season again from the start, with these matches of Ann's annulled.
-fn fair_season(played: Game, annulled: [Text], policy: Policy) -> Map<Text, Fair> {
-  var players = Map.of(Player.all, player => (copy player.name, Fair {}))
-  for position, game in played.season.history {
-    fixture = played.fixtures[position]
-    ratings = Map.of_pairs(players.map((name, fair) => (copy name, fair.rating)))
-    replayed = fixture.rated(ratings, played.formula)
-    is_annulled = annulled.has(game.id)
-    var hops: Int? = if is_annulled { 0 } else { none }
-    for index, seat in game.seats {
-      edit fair = players[seat.player]
-      fair.rating = replayed.seats[index].before
-      fair.peak = max(fair.peak, fair.rating)
-      if fair.rating != seat.before and fair.hops is some(n) and n < policy.max_hops {
-        hops = min(hops else (n + 1), n + 1)
-      }
-    }
-
-    for index, seat in game.seats {
-      edit fair = players[seat.player]
-      recorded = seat.after - seat.before
-      var gain = recorded
-      if seat.player != "ann" and is_annulled {
-        ann = game.seats.first_where(other => other.player == "ann") else panic("Ann played")
-        is_partner = ann.team == seat.team and ann.party is not none and ann.party == seat.party
-        if is_partner { fair.is_partner = true }
-        others = if ann.team == seat.team { policy.teammates } else { policy.opponents }
-        gain = kept_gain(recorded, if is_partner { policy.partners } else { others })
-      } else if seat.player != "ann" and hops is not none {
-        gain = replayed.seats[index].after - replayed.seats[index].before
-      }
-
-      if gain != recorded and hops is some(n) { fair.hops = min(fair.hops else n, n) }
-      fair.rating += gain
-      fair.peak = max(fair.peak, fair.rating)
-    }
+fn plain_role(seat: Seat, game: Match, ban: Ban) -> Role {
+  var role = Role.opponent
+  for other in game.seats {
+    if other.team != seat.team or not ban.cheaters.has(other.player) { continue }
+    if seat.party is not none and seat.party == other.party { return :partner }
+    role = :teammate
   }
 
-  players
+  role
 }
 
-// A repair agrees with playing the season again under the policy.
-fn check_one_repair(plays: [(Play, Bool)], policy: Policy, formula: Formula) {
-  var game = Game.new(policy, formula), annulled = List<Text>()
-  for (drawn, is_annulled) in plays {
-    game.play(drawn)
-    if is_annulled and game.season.history.last() is some(last) and has_player(last, "ann") {
-      annulled.push(last.id)
+// Plays the season again from the start, with the ban's new matches annulled.
+fn fair_season(season: Season, ban: Ban, formula: Formula) -> FairSeason {
+  policy = season.rules.policy
+  var history = List<Match>()
+  var players = Map.of_pairs(season.standings.map((name, _) => (copy name, Fair {})))
+  for game in season.history {
+    var seats = copy game.seats, carried = List<(Chain, Int)>()
+    for edit seat in seats {
+      fair = players[seat.player]
+      decay = fair.recorded - seat.before
+      seat.before = fair.rating - decay
+      if fair.rating != fair.recorded
+          and fair.chain is some(chain)
+          and chain.hops < policy.max_hops {
+        carried.push((Chain { ..chain, hops: chain.hops + 1 }, (fair.rating - fair.recorded).abs()))
+      }
     }
+
+    is_annulled = ban.matches.has(game.id)
+    chain = if season.annulled.has(game.id) {
+      none
+    } else if is_annulled {
+      some(Chain { source: game.id, hops: 0 })
+    } else {
+      carried.min_by(((each, size)) => (each.hops, -size)).map(((each, _)) => copy each)
+    }
+
+    (as_played, as_replayed) = (formula.points(game.seats), formula.points(seats))
+    for index, was in game.seats {
+      edit fair = players[was.player]
+      recorded = was.after - was.before
+      var gain = recorded
+      if chain is some(cause)
+          and not ban.cheaters.has(was.player)
+          and not season.removed.has(was.player) {
+        role: Role? = if is_annulled { plain_role(was, game, ban) } else { none }
+        bonus = recorded - as_played[index]
+        gain = match role {
+          some(:partner) => kept_gain(recorded, policy.partners)
+          some(:teammate) => kept_gain(recorded, policy.teammates)
+          some(_) => kept_gain(recorded, policy.opponents)
+          none => as_replayed[index] + bonus
+        }
+
+        if role == :partner { fair.is_partner = true }
+        if gain != recorded {
+          fair.entries.push(Entry {
+            match_id: game.id,
+            points: gain - recorded,
+            role,
+            source: cause.source,
+          })
+
+          if fair.chain is not some(known) or cause.hops <= known.hops { fair.chain = cause }
+        }
+      }
+
+      seats[index].after = seats[index].before + gain
+      fair.rating = seats[index].after
+      fair.recorded = was.after
+      fair.peak = max(fair.peak, max(seats[index].before, fair.rating))
+    }
+
+    history.push(Match { id: game.id, seats })
   }
 
-  if annulled.is_empty() { return }
-  var season = copy game.season
-  _ = season.annul(Ban { cheaters: ["ann"], matches: annulled }, seats => formula.points(seats))
-  for player, fair in fair_season(game, annulled, policy) {
-    was = game.season.standings.get(player) else continue
-    now = season.standings[player]
-    may_lose = fair.is_partner or policy.deduct_from_innocents
-    expect now.rating == if may_lose { fair.rating } else { max(fair.rating, was.rating) }
-    expect now.peak == if fair.is_partner { fair.peak } else { max(fair.peak, was.peak) }
-  }
+  FairSeason { history, players }
+}
+
+fn tiers_at(rating: Int) -> Set<Text> {
+  Set.of(ladder().filter(tier => rating >= tier.from).map(tier => tier.name))
+}
+
+fn seats_of(player: Str, history: [Match]) -> List<Seat> {
+  history.flat_map(game => game.seats.filter(seat => seat.player == player))
+}
+
+// Each repair agrees with playing the season again under the policy.
+fn check_repairs(events: [Event], policy: Policy, formula: Formula) {
+  run_season(events, policy, formula, (before, ban, repair, game) => {
+    model = fair_season(before, ban, formula)
+    expect repair.adjustments.size == model.players.count((_, fair) => not fair.entries.is_empty())
+    for player, fair in model.players {
+      was = before.standings[player]
+      total = fair.rating - fair.recorded
+      is_waived = total < 0 and not fair.is_partner and not policy.deduct_from_innocents
+      now = Standing {
+        rating: if is_waived { was.rating } else { was.rating + total },
+        peak: if fair.is_partner and not fair.entries.is_empty() {
+          fair.peak
+        } else {
+          max(fair.peak, was.peak)
+        },
+      }
+
+      expect game.season.standings[player] == now
+      expect seats_of(player, game.season.history)
+        == seats_of(player, if is_waived { before.history } else { model.history })
+      adjustment = repair.adjustments.first_where(each => each.player == player) else {
+        expect fair.entries.is_empty()
+        continue
+      }
+
+      expect (adjustment.is_partner, adjustment.before, adjustment.after)
+        == (fair.is_partner, was, now)
+      expect adjustment.entries == fair.entries
+      expect adjustment.because == Set.of(fair.entries.map(entry => entry.source)).keys()
+      expect Set.of(adjustment.promotions) == tiers_at(now.rating).difference(tiers_at(was.rating))
+      expect Set.of(adjustment.demotions) == tiers_at(was.rating).difference(tiers_at(now.rating))
+    }
+  })
 }
 
 type FewHops = Int where 0 <= it <= 4
@@ -179,12 +261,12 @@ test "no policy does harm" (events: List<Event>, policy: Policy, formula: Formul
 }
 
 test "a repair follows the policy" (
-  plays: List<(Play, Bool)>,
+  events: List<Event>,
   policy: Policy,
   max_hops: FewHops,
   formula: Formula,
 ) {
-  check_one_repair(plays, Policy { ..policy, max_hops }, formula)
+  check_repairs(events, Policy { ..policy, max_hops }, formula)
 }
 
 // Generated seasons are too short for a chain of three hops, or for many bans.
@@ -196,15 +278,8 @@ test "long seasons pass the same checks" (
 ) {
   var rng = random.new(seed)
   policy = Policy { ..drawn, max_hops }
-  check_one_repair(
-    List.filled_by(50, index => (random_play(edit rng), index < 15)),
-    policy,
-    formula,
-  )
-  events = List.filled_by(50, index => {
-    if index % 16 == 15 { Event.ban(Player.all[index / 16]) } else { :play(random_play(edit rng)) }
-  })
-
+  events = random_events(edit rng, 60)
+  check_repairs(events, policy, formula)
   check_full_replay(events, formula)
   check_no_harm(events, policy, formula)
 }
