@@ -23,6 +23,7 @@
 - An entry names one source: the annulled match at the start of the shortest chain to it. Other annulled matches may have had a part. In a tie it's that of the larger correction, and a player carries their latest.
 - Everyone whose points from some match changed is listed, even if that comes to 0.
 - A player's rating is the one after their last match, plus the repairs since. They hold the reward of every tier that they've reached in the history, counting the rating that they started with.
+- A partner's peak falls by as much as this repair lowers their highest rating in the history, and no more. So they don't lose what an earlier repair spared them as an innocent.
 - A promotion or a demotion compares the rating now with the adjusted one. A reward can be earned without a promotion, by a corrected peak earlier in the season.
 - A loss that's waived is gone for good. A later repair neither collects nor refunds it.
 - A change of policy only affects later repairs.

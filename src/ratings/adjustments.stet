@@ -14,6 +14,7 @@ pub data Finding {
   player: Text,
   is_partner: Bool,
   standing: Standing,
+  recorded_peak: Int,  // The highest rating in the history, as earlier repairs left it.
   corrected_peak: Int,
   entries: List<Entry>,
 }
@@ -45,13 +46,17 @@ pub fn Adjustment.adds_up(self) -> Bool {
 }
 
 pub fn settle(take finding: Finding, rules: Rules) -> Adjustment {
-  Finding { player, is_partner, standing, corrected_peak, entries } = take finding
+  Finding { player, is_partner, standing, recorded_peak, corrected_peak, entries } = take finding
   total = entries.sum(entry => entry.points)
   may_lose = is_partner or rules.policy.deduct_from_innocents
   points = if may_lose { total } else { max(total, 0) }
+
+  // The peak that's held can be above the history's, if an earlier repair spared an innocent
+  // player. Being a partner now only costs what this repair takes off.
+  drop = if is_partner { max(recorded_peak - corrected_peak, 0) } else { 0 }
   after = Standing {
     rating: standing.rating + points,
-    peak: if is_partner { corrected_peak } else { max(standing.peak, corrected_peak) },
+    peak: max(standing.peak - drop, corrected_peak),
   }
 
   Adjustment {

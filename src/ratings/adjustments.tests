@@ -12,6 +12,7 @@ fn settled(
     player: "ann",
     is_partner,
     standing: Standing { rating: 1000, peak: 1020 },
+    recorded_peak: 1020,
     corrected_peak,
     entries: [Entry { match_id: "m", points, source: "m" }],
   }

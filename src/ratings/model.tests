@@ -103,6 +103,7 @@ fn check_no_harm(events: [Event], policy: Policy, formula: Formula) {
         == rewards_at(was.peak).difference(rewards_at(now.peak))
       expect rewards_at(now.peak).has_all(rewards_at(now.rating))
       expect adjustment.is_partner or adjustment.rewards_revoked.is_empty()
+      expect now.peak >= was.peak + adjustment.entries.sum(entry => min(entry.points, 0))
       expect adjustment.is_partner or policy.deduct_from_innocents or adjustment.points >= 0
     }
   })
@@ -223,13 +224,16 @@ fn check_repairs(events: [Event], policy: Policy, formula: Formula) {
       was = before.standings[player]
       total = fair.rating - fair.recorded
       is_waived = total < 0 and not fair.is_partner and not policy.deduct_from_innocents
+      recorded_peak =
+        seats_of(player, before.history).flat_map(seat => [seat.before, seat.after]).max()
+      kept_peak = match recorded_peak {
+        some(peak) if fair.is_partner and fair.peak < peak => fair.peak + (was.peak - peak)
+        else => max(fair.peak, was.peak)
+      }
+
       now = Standing {
         rating: if is_waived { was.rating } else { was.rating + total },
-        peak: if fair.is_partner and not fair.entries.is_empty() {
-          fair.peak
-        } else {
-          max(fair.peak, was.peak)
-        },
+        peak: kept_peak,
       }
 
       expect game.season.standings[player] == now

@@ -301,18 +301,19 @@ fn partners_in(history: [Match], scope: Scope) -> Set<Text> {
 
 fn Season.finding(self, player: Str, account: Account, is_partner: Bool) -> Finding {
   career = @corrected_career(player, account.entries) else panic("entries follow the history")
-  peak = career.map(step => max(step.before, step.after)).max() else panic("the player has played")
   Finding {
     player,
     is_partner,
     standing: @standings[player],
-    corrected_peak: peak,
+    recorded_peak: career.map(step => step.recorded_high).max() else panic("they have played"),
+    corrected_peak: career.map(step => max(step.before, step.after)).max()
+      else panic("they have played"),
     entries: account.entries,
   }
 }
 
-// A player's corrected ratings around one match.
-data Step { appearance: Appearance, before: Int, after: Int }
+// A player's corrected ratings around one match, and the higher of the two that were recorded.
+data Step { appearance: Appearance, before: Int, after: Int, recorded_high: Int }
 
 // Returns none unless the entries are for the player's own matches, in the order of play.
 fn Season.corrected_career(self, player: Str, entries: [Entry]) -> List<Step>? {
@@ -326,7 +327,8 @@ fn Season.corrected_career(self, player: Str, entries: [Entry]) -> List<Step>? {
       used += 1
     }
 
-    steps.push(Step { appearance, before, after: seat.after + offset })
+    recorded_high = max(seat.before, seat.after)
+    steps.push(Step { appearance, before, after: seat.after + offset, recorded_high })
   }
 
   if used == entries.size { steps } else { none }

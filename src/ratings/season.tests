@@ -165,6 +165,26 @@ test "a reward that a repair granted isn't granted again" {
   expect ann.points == 4 and ann.rewards_earned.is_empty()
 }
 
+test "a partner keeps a reward that owes nothing to the cheater that they queued with" {
+  var season = season_of(
+    [
+      duel("m1", "cheat", "ann"),
+      played("m2", [won("pal", 1000, 1012), lost("bo", 1000, 988)]),
+      played("m3", [won("pal", 1012, 1032), won("ann", 984, 1004), lost("cy", 1000, 980)]),
+      duel("m4", "cheat", "di"),
+      played("m5", [won("di", 984, 1000), lost("pal", 1032, 900)]),
+      played("m6", [won("other", 900, 905, "p"), won("pal", 900, 905, "p"), lost("ed", 900, 895)]),
+    ],
+    Policy { max_hops: 1, deduct_from_innocents: each(false, true) },
+  )
+
+  // Without the first cheater, Pal would have peaked at 1,024. But Pal was innocent then.
+  _ = season.annul(season.ban_all_matches(["cheat"]), steep)
+  pal = season.annul(season.ban_all_matches(["other"]), steep).adjustments[0]
+  expect (pal.player, pal.is_partner, pal.points) == ("pal", true, -5)
+  expect pal.rewards_revoked.is_empty() and pal.after.peak == 1032
+}
+
 test "a saved repair can be restored once" {
   var season = season_of([duel("m1", "cheat", "ann")])
   saved = season.plan(ban_on(["m1"]), steep)
