@@ -50,6 +50,17 @@ pub ReplayError is Shown {
   }
 }
 
+// Whether the entry is for a match that the player was in, and blames one that's being annulled.
+pub spec fn is_own_entry(
+  entry: Entry,
+  player: Text,
+  history: [Match],
+  annulled: Set<Text>,
+) -> Bool {
+  annulled.has(entry.source)
+    and any game in history { game.id == entry.match_id and plays_in(player, game) }
+}
+
 // Returns an account for each player whose points from some match change.
 pub fn replay(
   history: [Match],
@@ -71,6 +82,13 @@ pub fn replay(
     every _, account in result { account.points == account.entries.sum(entry => entry.points) }
   }
 
+  claim if succeeds {
+    every player, account in result {
+      not account.entries.is_empty()
+        and every entry in account.entries { is_own_entry(entry, player, history, scope.annulled) }
+    }
+  }
+
   claim if succeeds and scope.annulled.is_empty() { result.is_empty() }
 
   var accounts = Accounts()
@@ -83,6 +101,14 @@ pub fn replay(
     invariant every player, _ in accounts { not scope.leaves_out(player) }
     invariant every _, account in accounts {
       account.points == account.entries.sum(entry => entry.points)
+    }
+
+    invariant every _, account in accounts {
+      scope.annulled.has(account.chain.source) and not account.entries.is_empty()
+    }
+
+    invariant every player, account in accounts {
+      every entry in account.entries { is_own_entry(entry, player, history, scope.annulled) }
     }
 
     if scope.annulled.has(game.id) {
@@ -125,7 +151,7 @@ fn undoing(game: Match, scope: Scope, policy: Policy) -> Changes {
 fn nearest_carrier(game: Match, accounts: Accounts) -> Chain? {
   claim if result is some(chain) {
     any seat in game.seats {
-      accounts.get(seat.player) is some(account) and account.chain.hops == chain.hops
+      accounts.get(seat.player) is some(account) and account.chain == chain
     }
   }
 
@@ -174,8 +200,17 @@ fn rerating(
 
 fn post(edit accounts: Accounts, game: Match, changes: Changes, scope: Scope) {
   claim every player, account in accounts {
-    ((old accounts).get(player) is some(was) and account.chain.hops == was.chain.hops)
-      or (plays_in(player, game) and account.chain.hops == changes.chain.hops)
+    ((old accounts).get(player) is some(was) and account.chain == was.chain)
+      or (plays_in(player, game) and account.chain == changes.chain)
+  }
+
+  claim every player, account in accounts {
+    every entry in account.entries {
+      ((old accounts).get(player) is some(was) and was.entries.has(entry))
+        or (plays_in(player, game)
+          and entry.match_id == game.id
+          and entry.source == changes.chain.source)
+    }
   }
 
   for index, seat in game.seats {

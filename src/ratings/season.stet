@@ -7,7 +7,7 @@ import ./chains { is_linked }
 import ./matches { Flaw, Match, Points, Seat }
 import ./policy { role_of }
 import ./repairs { Ban, Repair }
-import ./replay { Account, Entry, Scope, replay }
+import ./replay { Account, Entry, Scope, is_own_entry, replay }
 
 pub type Season {
   pub readonly rules: Rules,
@@ -93,10 +93,14 @@ pub fn Season.ban_all_matches(self, cheaters: [Text]) -> Ban {
   Ban { cheaters: copy cheaters, matches }
 }
 
+// The ban's matches that no earlier repair annulled.
+pub spec fn Season.newly_annulled(self, ban: Ban) -> Set<Text> {
+  Set.of(ban.matches).difference(@annulled)
+}
+
 // Whether a chain within the policy's limit leads to the player from a match that's newly annulled.
 pub spec fn Season.is_reached(self, player: Text, ban: Ban) -> Bool {
-  fresh = Set.of(ban.matches).difference(@annulled)
-  is_linked(player, @history, @history.size, fresh, @rules.policy.max_hops)
+  is_linked(player, @history, @history.size, @newly_annulled(ban), @rules.policy.max_hops)
 }
 
 // Whether the player queued with one of the ban's cheaters in a match that's newly annulled.
@@ -114,6 +118,7 @@ pub spec fn Season.is_partner(self, player: Text, ban: Ban) -> Bool {
 pub spec fn Season.allows(self, adjustment: Adjustment, ban: Ban) -> Bool {
   player = adjustment.player
   @is_reached(player, ban)
+    and @is_explained(adjustment, ban)
     and not ban.cheaters.has(player)
     and not @removed.has(player)
     and @standings.get(player) == adjustment.before
@@ -126,6 +131,15 @@ pub spec fn Season.allows(self, adjustment: Adjustment, ban: Ban) -> Bool {
         and (adjustment.points >= 0 or @rules.policy.deduct_from_innocents)))
 }
 
+// Whether the adjustment says truly who its player is, and which matches are responsible.
+pub spec fn Season.is_explained(self, adjustment: Adjustment, ban: Ban) -> Bool {
+  adjustment.is_partner == @is_partner(adjustment.player, ban)
+    and not adjustment.entries.is_empty()
+    and every entry in adjustment.entries {
+      is_own_entry(entry, adjustment.player, @history, @newly_annulled(ban))
+    }
+}
+
 // Works out what the ban would do, and changes nothing. `formula` returns the points that each seat
 // of a match wins, going by the seats' `before` ratings.
 pub fn Season.plan(self, ban: Ban, formula: pure fn([Seat]) -> List<Points>) -> Repair {
@@ -133,6 +147,7 @@ pub fn Season.plan(self, ban: Ban, formula: pure fn([Seat]) -> List<Points>) -> 
     every adjustment in result.adjustments { @allows(adjustment, ban) }
   }
 
+  claim if succeeds { result.adjusts_nobody_twice() }
   claim if succeeds and ban.matches.all(id => @annulled.has(id)) { result.adjustments.is_empty() }
   claim if succeeds {
     every id in ban.matches { @annulled.has(id) or result.annulled.has(id) }
@@ -156,10 +171,16 @@ pub fn Season.plan(self, ban: Ban, formula: pure fn([Seat]) -> List<Points>) -> 
   var adjustments = List<Adjustment>()
   for player, account in accounts {
     invariant every adjustment in adjustments { @allows(adjustment, ban) }
+    invariant every adjustment in adjustments { not _rest.has(adjustment.player) }
+    invariant every j in 0..adjustments.size {
+      every i in 0..j { adjustments[i].player != adjustments[j].player }
+    }
 
     adjustment = settle(@finding(player, account, partners.has(player)), @rules)
     prove @is_reached(player, ban)
     prove if partners.has(player) { @is_partner(player, ban) }
+    prove if @is_partner(player, ban) { partners.has(player) }
+    prove @is_explained(adjustment, ban)
     prove @allows(adjustment, ban)
     adjustments.push(adjustment)
   }
@@ -180,6 +201,8 @@ pub fn Season.annul(edit self, ban: Ban, formula: pure fn([Seat]) -> List<Points
   claim if succeeds {
     every adjustment in result.adjustments { (old self).allows(adjustment, ban) }
   }
+
+  claim if succeeds { result.adjusts_nobody_twice() }
 
   // A player who isn't reached doesn't change, and nor does a cheater.
   claim every player: Text {
@@ -284,6 +307,14 @@ fn partners_in(history: [Match], scope: Scope) -> Set<Text> {
     any game in history {
       scope.annulled.has(game.id) and any seat in game.seats {
         seat.player == player and role_of(seat, game, scope.cheaters) == :partner
+      }
+    }
+  }
+
+  claim every game in history {
+    every seat in game.seats {
+      if scope.annulled.has(game.id) and role_of(seat, game, scope.cheaters) == :partner {
+        result.has(seat.player)
       }
     }
   }
