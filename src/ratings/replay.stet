@@ -4,6 +4,7 @@
 // the recorded ones. So whatever the formula doesn't know of, such as a bonus or decay, is kept.
 import json { Json }
 import ./chains { is_linked, more_hops_reach_further, plays_in }
+import ./debts { is_owed, owed, pays, true_role }
 import ./matches { Match, Points, Seat }
 import ./policy { Policy, Role, role_of }
 
@@ -89,6 +90,17 @@ pub fn replay(
     }
   }
 
+  claim if succeeds {
+    every game in history {
+      every seat in game.seats {
+        if is_owed(seat, game, scope, policy) {
+          result.get(seat.player) is some(account)
+            and pays(account.entries, seat, game, scope.cheaters, policy)
+        }
+      }
+    }
+  }
+
   claim if succeeds and scope.annulled.is_empty() { result.is_empty() }
 
   var accounts = Accounts()
@@ -109,6 +121,15 @@ pub fn replay(
 
     invariant every player, account in accounts {
       every entry in account.entries { is_own_entry(entry, player, history, scope.annulled) }
+    }
+
+    invariant every earlier in history[..position] {
+      every seat in earlier.seats {
+        if is_owed(seat, earlier, scope, policy) {
+          accounts.get(seat.player) is some(account)
+            and pays(account.entries, seat, earlier, scope.cheaters, policy)
+        }
+      }
     }
 
     if scope.annulled.has(game.id) {
@@ -138,6 +159,14 @@ data Changes { chain: Chain, corrections: List<Correction> }
 data Correction { points: Int, role: Role? }
 
 fn undoing(game: Match, scope: Scope, policy: Policy) -> Changes {
+  claim result.corrections.size == game.seats.size
+  claim every index, seat in game.seats {
+    role = true_role(seat, game, scope.cheaters)
+    scope.cheaters.has(seat.player)
+      or (result.corrections[index].role == role
+        and result.corrections[index].points == owed(seat, role, policy))
+  }
+
   corrections = game.seats.map(seat => {
     role = role_of(seat, game, scope.cheaters)
     Correction { points: policy.correction(role, seat.after - seat.before), role }
@@ -210,6 +239,24 @@ fn post(edit accounts: Accounts, game: Match, changes: Changes, scope: Scope) {
         or (plays_in(player, game)
           and entry.match_id == game.id
           and entry.source == changes.chain.source)
+    }
+  }
+
+  claim every player, was in old accounts {
+    accounts.get(player) is some(account)
+      and every entry in was.entries { account.entries.has(entry) }
+  }
+
+  claim if succeeds {
+    every index, seat in game.seats {
+      changes.corrections.get(index) is some(correction)
+        and (correction.points == 0
+          or scope.leaves_out(seat.player)
+          or (accounts.get(seat.player) is some(account) and any entry in account.entries {
+            entry.match_id == game.id
+              and entry.role == correction.role
+              and entry.points == correction.points
+          }))
     }
   }
 

@@ -4,6 +4,7 @@
 // corrected ratings, and only has to follow its own matches.
 import ./adjustments { Adjustment, Finding, Rules, Standing, settle }
 import ./chains { is_linked }
+import ./debts { is_owed, pays }
 import ./matches { Flaw, Match, Points, Seat }
 import ./policy { role_of }
 import ./repairs { Ban, Repair }
@@ -98,6 +99,15 @@ pub spec fn Season.newly_annulled(self, ban: Ban) -> Set<Text> {
   Set.of(ban.matches).difference(@annulled)
 }
 
+pub spec fn Season.scope_of(self, ban: Ban) -> Scope {
+  Scope {
+    annulled: @newly_annulled(ban),
+    cheaters: Set.of(ban.cheaters),
+    annulled_earlier: @annulled,
+    removed_earlier: @removed,
+  }
+}
+
 // Whether a chain within the policy's limit leads to the player from a match that's newly annulled.
 pub spec fn Season.is_reached(self, player: Text, ban: Ban) -> Bool {
   is_linked(player, @history, @history.size, @newly_annulled(ban), @rules.policy.max_hops)
@@ -140,6 +150,20 @@ pub spec fn Season.is_explained(self, adjustment: Adjustment, ban: Ban) -> Bool 
     }
 }
 
+// Whether everyone in a newly annulled match has an entry for what the policy owes them from it.
+pub spec fn Season.is_paid_in_full(self, repair: Repair, ban: Ban) -> Bool {
+  every game in @history {
+    every seat in game.seats {
+      if is_owed(seat, game, @scope_of(ban), @rules.policy) {
+        any adjustment in repair.adjustments {
+          adjustment.player == seat.player
+            and pays(adjustment.entries, seat, game, Set.of(ban.cheaters), @rules.policy)
+        }
+      }
+    }
+  }
+}
+
 // Works out what the ban would do, and changes nothing. `formula` returns the points that each seat
 // of a match wins, going by the seats' `before` ratings.
 pub fn Season.plan(self, ban: Ban, formula: pure fn([Seat]) -> List<Points>) -> Repair {
@@ -147,7 +171,31 @@ pub fn Season.plan(self, ban: Ban, formula: pure fn([Seat]) -> List<Points>) -> 
     every adjustment in result.adjustments { @allows(adjustment, ban) }
   }
 
-  claim if succeeds { result.adjusts_nobody_twice() }
+  claim if succeeds {
+    result.adjusts_nobody_twice() and @is_paid_in_full(result, ban)
+  }
+
+  // Under the default policy, an innocent player gets back all that they lost in an annulled match.
+  claim if succeeds
+      and @rules.policy.opponents == :refund_loss
+      and @rules.policy.teammates == :refund_loss {
+    every game in @history {
+      every seat in game.seats {
+        if result.annulled.has(game.id)
+            and seat.after < seat.before
+            and not ban.cheaters.has(seat.player)
+            and not @removed.has(seat.player)
+            and not @is_partner(seat.player, ban) {
+          any adjustment in result.adjustments {
+            adjustment.player == seat.player and any entry in adjustment.entries {
+              entry.match_id == game.id and seat.after + entry.points == seat.before
+            }
+          }
+        }
+      }
+    }
+  }
+
   claim if succeeds and ban.matches.all(id => @annulled.has(id)) { result.adjustments.is_empty() }
   claim if succeeds {
     every id in ban.matches { @annulled.has(id) or result.annulled.has(id) }
@@ -172,6 +220,12 @@ pub fn Season.plan(self, ban: Ban, formula: pure fn([Seat]) -> List<Points>) -> 
   for player, account in accounts {
     invariant every adjustment in adjustments { @allows(adjustment, ban) }
     invariant every adjustment in adjustments { not _rest.has(adjustment.player) }
+    invariant every name, done in accounts {
+      _rest.has(name) or any adjustment in adjustments {
+        adjustment.player == name and adjustment.entries == done.entries
+      }
+    }
+
     invariant every j in 0..adjustments.size {
       every i in 0..j { adjustments[i].player != adjustments[j].player }
     }
@@ -202,7 +256,9 @@ pub fn Season.annul(edit self, ban: Ban, formula: pure fn([Seat]) -> List<Points
     every adjustment in result.adjustments { (old self).allows(adjustment, ban) }
   }
 
-  claim if succeeds { result.adjusts_nobody_twice() }
+  claim if succeeds {
+    result.adjusts_nobody_twice() and (old self).is_paid_in_full(result, ban)
+  }
 
   // A player who isn't reached doesn't change, and nor does a cheater.
   claim every player: Text {
