@@ -1,5 +1,6 @@
-// What annulling a match owes each of its players. Only claims use this, and it shares no code with
-// the policy's own methods, so that one slip can't change both.
+// What annulling a match owes each of its players, and what an entry may say. Only claims use this.
+// It shares no code with the policy's own methods, so that one slip can't change both.
+import ./chains { plays_in }
 import ./matches { Match, Seat }
 import ./policy { Policy, Role, Treatment }
 import ./replay { Entry, Scope }
@@ -54,4 +55,49 @@ pub spec fn is_owed(seat: Seat, game: Match, scope: Scope, policy: Policy) -> Bo
     and not scope.cheaters.has(seat.player)
     and not scope.removed_earlier.has(seat.player)
     and owed(seat, true_role(seat, game, scope.cheaters), policy) != 0
+}
+
+// All that the policy owes the player from the annulled matches, before any later one is replayed.
+pub spec fn total_owed(player: Text, history: [Match], scope: Scope, policy: Policy) -> Int {
+  history.sum(game => if scope.annulled.has(game.id) {
+    owed_from(player, game.seats, game, scope.cheaters, policy)
+  } else {
+    0
+  })
+}
+
+pub spec fn owed_from(
+  player: Text,
+  seats: [Seat],
+  game: Match,
+  cheaters: Set<Text>,
+  policy: Policy,
+) -> Int {
+  seats.sum(seat => if seat.player == player {
+    owed(seat, true_role(seat, game, cheaters), policy)
+  } else {
+    0
+  })
+}
+
+// The points of the entries that undo a match, and don't replay one.
+pub spec fn total_undone(entries: [Entry]) -> Int {
+  entries.sum(entry => if entry.role is none { 0 } else { entry.points })
+}
+
+// Whether the entry is for a match that the player was in, and blames one that's being annulled.
+pub spec fn is_own_entry(
+  entry: Entry,
+  player: Text,
+  history: [Match],
+  annulled: Set<Text>,
+) -> Bool {
+  annulled.has(entry.source)
+    and any game in history { game.id == entry.match_id and plays_in(player, game) }
+}
+
+// An entry undoes a match that's being annulled, or else replays one that still counts.
+pub spec fn is_in_scope(entry: Entry, scope: Scope, policy: Policy) -> Bool {
+  if scope.annulled.has(entry.match_id) { return entry.role is not none }
+  entry.role is none and policy.max_hops > 0 and not scope.annulled_earlier.has(entry.match_id)
 }

@@ -2,9 +2,13 @@
 //
 // Only differences are worked out: a later match is rated twice, at the corrected ratings and at
 // the recorded ones. So whatever the formula doesn't know of, such as a bonus or decay, is kept.
+part proofs/replay
+
 import json { Json }
 import ./chains { is_linked, more_hops_reach_further, plays_in }
-import ./debts { is_owed, owed, pays, true_role }
+import ./debts {
+  is_in_scope, is_owed, is_own_entry, owed, owed_from, pays, total_owed, total_undone, true_role,
+}
 import ./matches { Match, Points, Seat }
 import ./policy { Policy, Role, role_of }
 
@@ -51,17 +55,6 @@ pub ReplayError is Shown {
   }
 }
 
-// Whether the entry is for a match that the player was in, and blames one that's being annulled.
-pub spec fn is_own_entry(
-  entry: Entry,
-  player: Text,
-  history: [Match],
-  annulled: Set<Text>,
-) -> Bool {
-  annulled.has(entry.source)
-    and any game in history { game.id == entry.match_id and plays_in(player, game) }
-}
-
 // Returns an account for each player whose points from some match change.
 pub fn replay(
   history: [Match],
@@ -75,29 +68,12 @@ pub fn replay(
     }
   }
 
-  claim if succeeds {
-    every player, _ in result { not scope.leaves_out(player) }
-  }
-
-  claim if succeeds {
-    every _, account in result { account.points == account.entries.sum(entry => entry.points) }
-  }
-
+  claim if succeeds { are_well_kept(result, scope) }
+  claim if succeeds { are_justified(result, history, scope, policy) }
+  claim if succeeds { have_paid(result, history, scope, policy) }
   claim if succeeds {
     every player, account in result {
-      not account.entries.is_empty()
-        and every entry in account.entries { is_own_entry(entry, player, history, scope.annulled) }
-    }
-  }
-
-  claim if succeeds {
-    every game in history {
-      every seat in game.seats {
-        if is_owed(seat, game, scope, policy) {
-          result.get(seat.player) is some(account)
-            and pays(account.entries, seat, game, scope.cheaters, policy)
-        }
-      }
+      total_undone(account.entries) == total_owed(player, history, scope, policy)
     }
   }
 
@@ -110,30 +86,23 @@ pub fn replay(
         and 0 <= account.chain.hops <= policy.max_hops
     }
 
-    invariant every player, _ in accounts { not scope.leaves_out(player) }
-    invariant every _, account in accounts {
-      account.points == account.entries.sum(entry => entry.points)
-    }
-
-    invariant every _, account in accounts {
-      scope.annulled.has(account.chain.source) and not account.entries.is_empty()
-    }
-
-    invariant every player, account in accounts {
-      every entry in account.entries { is_own_entry(entry, player, history, scope.annulled) }
-    }
-
-    invariant every earlier in history[..position] {
-      every seat in earlier.seats {
-        if is_owed(seat, earlier, scope, policy) {
-          accounts.get(seat.player) is some(account)
-            and pays(account.entries, seat, earlier, scope.cheaters, policy)
-        }
-      }
+    invariant every _, account in accounts { scope.annulled.has(account.chain.source) }
+    invariant are_well_kept(accounts, scope)
+    invariant are_justified(accounts, history, scope, policy)
+    invariant have_paid(accounts, history[..position], scope, policy)
+    invariant every player: Text {
+      scope.leaves_out(player)
+        or undone_in(accounts, player) == total_owed(player, history[..position], scope, policy)
     }
 
     if scope.annulled.has(game.id) {
       changes = undoing(game, scope, policy)
+      prove every player: Text {
+        scope.leaves_out(player)
+          or undone_by(changes, game, game.seats.size, player)
+            == owed_from(player, game.seats, game, scope.cheaters, policy)
+      }
+
       post(edit accounts, game, changes, scope)
     } else if not scope.annulled_earlier.has(game.id) {
       if nearest_carrier(game, accounts) is some(chain) and chain.hops < policy.max_hops {
@@ -160,6 +129,7 @@ data Correction { points: Int, role: Role? }
 
 fn undoing(game: Match, scope: Scope, policy: Policy) -> Changes {
   claim result.corrections.size == game.seats.size
+  claim every correction in result.corrections { correction.role is not none }
   claim every index, seat in game.seats {
     role = true_role(seat, game, scope.cheaters)
     scope.cheaters.has(seat.player)
@@ -206,6 +176,10 @@ fn rerating(
   accounts: Accounts,
   formula: pure fn([Seat]) -> List<Points>,
 ) -> Changes {
+  claim if succeeds {
+    result.chain == chain and every correction in result.corrections { correction.role is none }
+  }
+
   var seats = copy game.seats
   for edit seat in seats {
     account = accounts.get(seat.player) else continue
@@ -228,6 +202,7 @@ fn rerating(
 }
 
 fn post(edit accounts: Accounts, game: Match, changes: Changes, scope: Scope) {
+  claim if are_well_kept(old accounts, scope) { are_well_kept(accounts, scope) }
   claim every player, account in accounts {
     ((old accounts).get(player) is some(was) and account.chain == was.chain)
       or (plays_in(player, game) and account.chain == changes.chain)
@@ -238,7 +213,8 @@ fn post(edit accounts: Accounts, game: Match, changes: Changes, scope: Scope) {
       ((old accounts).get(player) is some(was) and was.entries.has(entry))
         or (plays_in(player, game)
           and entry.match_id == game.id
-          and entry.source == changes.chain.source)
+          and entry.source == changes.chain.source
+          and any correction in changes.corrections { correction.role == entry.role })
     }
   }
 
@@ -248,19 +224,26 @@ fn post(edit accounts: Accounts, game: Match, changes: Changes, scope: Scope) {
   }
 
   claim if succeeds {
-    every index, seat in game.seats {
-      changes.corrections.get(index) is some(correction)
-        and (correction.points == 0
-          or scope.leaves_out(seat.player)
-          or (accounts.get(seat.player) is some(account) and any entry in account.entries {
-            entry.match_id == game.id
-              and entry.role == correction.role
-              and entry.points == correction.points
-          }))
+    every index in 0..game.seats.size { is_posted(accounts, game, changes, index, scope) }
+  }
+
+  claim if succeeds {
+    every player: Text {
+      scope.leaves_out(player)
+        or undone_in(accounts, player)
+          == undone_in(old accounts, player) + undone_by(changes, game, game.seats.size, player)
     }
   }
 
   for index, seat in game.seats {
+    invariant every player: Text {
+      scope.leaves_out(player)
+        or undone_in(accounts, player)
+          == undone_in(old accounts, player) + undone_by(changes, game, index, player)
+    }
+
+    invariant every at in 0..index { is_posted(accounts, game, changes, at, scope) }
+
     correction = changes.corrections[index]
     if correction.points == 0 or scope.leaves_out(seat.player) { continue }
     points = Points.of(correction.points) else fail ReplayError.too_large(seat.player)

@@ -4,11 +4,11 @@
 // corrected ratings, and only has to follow its own matches.
 import ./adjustments { Adjustment, Finding, Rules, Standing, settle }
 import ./chains { is_linked }
-import ./debts { is_owed, pays }
+import ./debts { is_in_scope, is_owed, is_own_entry, pays, total_owed, total_undone }
 import ./matches { Flaw, Match, Points, Seat }
 import ./policy { role_of }
 import ./repairs { Ban, Repair }
-import ./replay { Account, Entry, Scope, is_own_entry, replay }
+import ./replay { Account, Entry, Scope, replay }
 
 pub type Season {
   pub readonly rules: Rules,
@@ -129,6 +129,7 @@ pub spec fn Season.allows(self, adjustment: Adjustment, ban: Ban) -> Bool {
   player = adjustment.player
   @is_reached(player, ban)
     and @is_explained(adjustment, ban)
+    and @undoes_what_is_owed(adjustment, ban)
     and not ban.cheaters.has(player)
     and not @removed.has(player)
     and @standings.get(player) == adjustment.before
@@ -148,6 +149,15 @@ pub spec fn Season.is_explained(self, adjustment: Adjustment, ban: Ban) -> Bool 
     and every entry in adjustment.entries {
       is_own_entry(entry, adjustment.player, @history, @newly_annulled(ban))
     }
+}
+
+// Whether the adjustment undoes exactly what the policy owes from the newly annulled matches, and
+// takes nothing from a match that was annulled earlier. With no hops, that's all that it does.
+pub spec fn Season.undoes_what_is_owed(self, adjustment: Adjustment, ban: Ban) -> Bool {
+  debt = total_owed(adjustment.player, @history, @scope_of(ban), @rules.policy)
+  total_undone(adjustment.entries) == debt
+    and (@rules.policy.max_hops > 0 or adjustment.points == debt + adjustment.waived)
+    and every entry in adjustment.entries { is_in_scope(entry, @scope_of(ban), @rules.policy) }
 }
 
 // Whether everyone in a newly annulled match has an entry for what the policy owes them from it.
@@ -235,6 +245,7 @@ pub fn Season.plan(self, ban: Ban, formula: pure fn([Seat]) -> List<Points>) -> 
     prove if partners.has(player) { @is_partner(player, ban) }
     prove if @is_partner(player, ban) { partners.has(player) }
     prove @is_explained(adjustment, ban)
+    prove @undoes_what_is_owed(adjustment, ban)
     prove @allows(adjustment, ban)
     adjustments.push(adjustment)
   }

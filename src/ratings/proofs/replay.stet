@@ -1,0 +1,74 @@
+// Terms for the proof of `replay`.
+part of replay
+
+// No cheater has an account, and each one is the sum of one or more entries.
+pub spec fn are_well_kept(accounts: Accounts, scope: Scope) -> Bool {
+  every player, account in accounts {
+    not scope.cheaters.has(player)
+      and not scope.removed_earlier.has(player)
+      and not account.entries.is_empty()
+      and account.points == account.entries.sum(entry => entry.points)
+  }
+}
+
+// Each entry is for a match of the player's that may be corrected.
+pub spec fn are_justified(
+  accounts: Accounts,
+  history: [Match],
+  scope: Scope,
+  policy: Policy,
+) -> Bool {
+  every player, account in accounts {
+    every entry in account.entries {
+      is_own_entry(entry, player, history, scope.annulled) and is_in_scope(entry, scope, policy)
+    }
+  }
+}
+
+// Whatever is owed from these matches is in an account.
+pub spec fn have_paid(accounts: Accounts, games: [Match], scope: Scope, policy: Policy) -> Bool {
+  every game in games {
+    every seat in game.seats {
+      if is_owed(seat, game, scope, policy) {
+        accounts.get(seat.player) is some(account)
+          and pays(account.entries, seat, game, scope.cheaters, policy)
+      }
+    }
+  }
+}
+
+spec fn undone_in(accounts: Accounts, player: Text) -> Int {
+  if accounts.get(player) is some(account) { total_undone(account.entries) } else { 0 }
+}
+
+// What the corrections for the match's first `count` seats undo for the player.
+spec fn undone_by(changes: Changes, game: Match, count: Int, player: Text) -> Int {
+  range_list(0, count).sum(index => {
+    if game.seats.get(index) is some(seat)
+        and seat.player == player
+        and changes.corrections.get(index) is some(correction)
+        and correction.role is not none {
+      correction.points
+    } else {
+      0
+    }
+  })
+}
+
+// Whether the correction for that seat is in its player's account, if it has to be.
+spec fn is_posted(
+  accounts: Accounts,
+  game: Match,
+  changes: Changes,
+  index: Int,
+  scope: Scope,
+) -> Bool {
+  seat = game.seats.get(index) else return false
+  correction = changes.corrections.get(index) else return false
+  if correction.points == 0 or scope.leaves_out(seat.player) { return true }
+  accounts.get(seat.player) is some(account) and any entry in account.entries {
+    entry.match_id == game.id
+      and entry.role == correction.role
+      and entry.points == correction.points
+  }
+}
