@@ -2,7 +2,7 @@
 import json { Json }
 import ./policy { Policy }
 import ./replay { Entry }
-import ./tiers { Tiers, names_between, rewards_between }
+import ./tiers { Tier, Tiers, lists_rewards, lists_tiers, names_between, rewards_between }
 
 pub data Rules { tiers: Tiers, policy: Policy }
 
@@ -45,7 +45,37 @@ pub fn Adjustment.adds_up(self) -> Bool {
     and (@is_partner or @after.peak >= @before.peak)
 }
 
+// Whether the adjustment lists exactly the tiers that its rating crosses, and the rewards of those
+// that its peak does.
+pub spec fn Adjustment.follows(self, tiers: [Tier]) -> Bool {
+  lists_tiers(@promotions, tiers, @before.rating, @after.rating)
+    and lists_tiers(@demotions, tiers, @after.rating, @before.rating)
+    and lists_rewards(@rewards_earned, tiers, @before.peak, @after.peak)
+    and lists_rewards(@rewards_revoked, tiers, @after.peak, @before.peak)
+}
+
+// Whether the points, the tiers and the rewards agree with the entries, and spare the innocent.
+pub spec fn Adjustment.keeps(self, rules: Rules) -> Bool {
+  may_lose = @is_partner or rules.policy.deduct_from_innocents
+  @follows(rules.tiers)
+    and @after.rating == @before.rating + @points
+    and @points == @entries.sum(entry => entry.points) + @waived
+    and (@waived == 0 or (@waived > 0 and @points == 0 and not may_lose))
+    and (may_lose or @points >= 0)
+    and (@is_partner or (@rewards_revoked.is_empty() and @after.peak >= @before.peak))
+}
+
+pub spec fn has_no_player_twice(adjustments: [Adjustment]) -> Bool {
+  every j in 0..adjustments.size {
+    every i in 0..j { adjustments[i].player != adjustments[j].player }
+  }
+}
+
 pub fn settle(take finding: Finding, rules: Rules) -> Adjustment {
+  claim result.player == finding.player and result.is_partner == finding.is_partner
+  claim result.before == finding.standing and result.entries == finding.entries
+  claim result.keeps(rules)
+
   Finding { player, is_partner, standing, recorded_peak, corrected_peak, entries } = take finding
   total = entries.sum(entry => entry.points)
   may_lose = is_partner or rules.policy.deduct_from_innocents

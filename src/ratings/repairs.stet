@@ -20,9 +20,3 @@ pub Repair is Json
 pub fn Repair.is_empty(self) -> Bool {
   @removed.is_empty() and @annulled.is_empty() and @adjustments.is_empty()
 }
-
-pub spec fn Repair.adjusts_nobody_twice(self) -> Bool {
-  every j in 0..@adjustments.size {
-    every i in 0..j { @adjustments[i].player != @adjustments[j].player }
-  }
-}

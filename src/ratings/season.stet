@@ -2,13 +2,15 @@
 //
 // A repair amends the history to what it should have been. So a later repair starts from the
 // corrected ratings, and only has to follow its own matches.
-import ./adjustments { Adjustment, Finding, Rules, Standing, settle }
+part promises, proofs/season
+
+import ./adjustments { Adjustment, Finding, Rules, Standing, has_no_player_twice, settle }
 import ./chains { is_linked }
-import ./debts { is_in_scope, is_owed, is_own_entry, pays, total_owed, total_undone }
+import ./debts { is_in_scope, is_owed, is_own_entry, pays, total_owed, total_undone, true_role }
 import ./matches { Flaw, Match, Points, Seat }
-import ./policy { role_of }
+import ./policy { Policy, role_of }
 import ./repairs { Ban, Repair }
-import ./replay { Account, Entry, Scope, replay }
+import ./replay { Account, Accounts, Entry, Scope, have_paid, replay }
 
 pub type Season {
   pub readonly rules: Rules,
@@ -94,86 +96,6 @@ pub fn Season.ban_all_matches(self, cheaters: [Text]) -> Ban {
   Ban { cheaters: copy cheaters, matches }
 }
 
-// The ban's matches that no earlier repair annulled.
-pub spec fn Season.newly_annulled(self, ban: Ban) -> Set<Text> {
-  Set.of(ban.matches).difference(@annulled)
-}
-
-pub spec fn Season.scope_of(self, ban: Ban) -> Scope {
-  Scope {
-    annulled: @newly_annulled(ban),
-    cheaters: Set.of(ban.cheaters),
-    annulled_earlier: @annulled,
-    removed_earlier: @removed,
-  }
-}
-
-// Whether a chain within the policy's limit leads to the player from a match that's newly annulled.
-pub spec fn Season.is_reached(self, player: Text, ban: Ban) -> Bool {
-  is_linked(player, @history, @history.size, @newly_annulled(ban), @rules.policy.max_hops)
-}
-
-// Whether the player queued with one of the ban's cheaters in a match that's newly annulled.
-pub spec fn Season.is_partner(self, player: Text, ban: Ban) -> Bool {
-  any game in @history {
-    ban.matches.has(game.id) and not @annulled.has(game.id) and any seat in game.seats {
-      seat.player == player and seat.party is not none and any other in game.seats {
-        ban.cheaters.has(other.player) and other.team == seat.team and other.party == seat.party
-      }
-    }
-  }
-}
-
-// All that's promised of an adjustment that the ban leads to.
-pub spec fn Season.allows(self, adjustment: Adjustment, ban: Ban) -> Bool {
-  player = adjustment.player
-  @is_reached(player, ban)
-    and @is_explained(adjustment, ban)
-    and @undoes_what_is_owed(adjustment, ban)
-    and not ban.cheaters.has(player)
-    and not @removed.has(player)
-    and @standings.get(player) == adjustment.before
-    and adjustment.after.rating == adjustment.before.rating + adjustment.points
-    and adjustment.points == adjustment.entries.sum(entry => entry.points) + adjustment.waived
-    and (adjustment.waived == 0 or (adjustment.waived > 0 and adjustment.points == 0))
-    and (@is_partner(player, ban)
-      or (adjustment.rewards_revoked.is_empty()
-        and adjustment.after.peak >= adjustment.before.peak
-        and (adjustment.points >= 0 or @rules.policy.deduct_from_innocents)))
-}
-
-// Whether the adjustment says truly who its player is, and which matches are responsible.
-pub spec fn Season.is_explained(self, adjustment: Adjustment, ban: Ban) -> Bool {
-  adjustment.is_partner == @is_partner(adjustment.player, ban)
-    and not adjustment.entries.is_empty()
-    and every entry in adjustment.entries {
-      is_own_entry(entry, adjustment.player, @history, @newly_annulled(ban))
-    }
-}
-
-// Whether the adjustment undoes exactly what the policy owes from the newly annulled matches, and
-// takes nothing from a match that was annulled earlier. With no hops, that's all that it does.
-pub spec fn Season.undoes_what_is_owed(self, adjustment: Adjustment, ban: Ban) -> Bool {
-  debt = total_owed(adjustment.player, @history, @scope_of(ban), @rules.policy)
-  total_undone(adjustment.entries) == debt
-    and (@rules.policy.max_hops > 0 or adjustment.points == debt + adjustment.waived)
-    and every entry in adjustment.entries { is_in_scope(entry, @scope_of(ban), @rules.policy) }
-}
-
-// Whether everyone in a newly annulled match has an entry for what the policy owes them from it.
-pub spec fn Season.is_paid_in_full(self, repair: Repair, ban: Ban) -> Bool {
-  every game in @history {
-    every seat in game.seats {
-      if is_owed(seat, game, @scope_of(ban), @rules.policy) {
-        any adjustment in repair.adjustments {
-          adjustment.player == seat.player
-            and pays(adjustment.entries, seat, game, Set.of(ban.cheaters), @rules.policy)
-        }
-      }
-    }
-  }
-}
-
 // Works out what the ban would do, and changes nothing. `formula` returns the points that each seat
 // of a match wins, going by the seats' `before` ratings.
 pub fn Season.plan(self, ban: Ban, formula: pure fn([Seat]) -> List<Points>) -> Repair {
@@ -182,7 +104,7 @@ pub fn Season.plan(self, ban: Ban, formula: pure fn([Seat]) -> List<Points>) -> 
   }
 
   claim if succeeds {
-    result.adjusts_nobody_twice() and @is_paid_in_full(result, ban)
+    has_no_player_twice(result.adjustments) and @is_paid_in_full(result, ban)
   }
 
   // Under the default policy, an innocent player gets back all that they lost in an annulled match.
@@ -224,33 +146,23 @@ pub fn Season.plan(self, ban: Ban, formula: pure fn([Seat]) -> List<Points>) -> 
     removed_earlier: @removed,
   }
 
+  prove identical(scope, @scope_of(ban))
+  prove if ban.matches.all(id => @annulled.has(id)) { scope.annulled.is_empty() }
   partners = partners_in(@history, scope)
   accounts = replay(@history, scope, @rules.policy, formula)
-  var adjustments = List<Adjustment>()
-  for player, account in accounts {
-    invariant every adjustment in adjustments { @allows(adjustment, ban) }
-    invariant every adjustment in adjustments { not _rest.has(adjustment.player) }
-    invariant every name, done in accounts {
-      _rest.has(name) or any adjustment in adjustments {
-        adjustment.player == name and adjustment.entries == done.entries
-      }
-    }
-
-    invariant every j in 0..adjustments.size {
-      every i in 0..j { adjustments[i].player != adjustments[j].player }
-    }
-
-    adjustment = settle(@finding(player, account, partners.has(player)), @rules)
-    prove @is_reached(player, ban)
-    prove if partners.has(player) { @is_partner(player, ban) }
-    prove if @is_partner(player, ban) { partners.has(player) }
-    prove @is_explained(adjustment, ban)
-    prove @undoes_what_is_owed(adjustment, ban)
-    prove @allows(adjustment, ban)
-    adjustments.push(adjustment)
+  adjustments = @settle_all(accounts, partners)
+  prove every adjustment in adjustments {
+    adjustment.is_partner == @is_partner(adjustment.player, ban)
+  } by {
+    @partners_agree(adjustment.player, ban, scope)
   }
 
-  Repair {
+  prove every adjustment in adjustments { @is_explained(adjustment, ban) }
+  prove every adjustment in adjustments { @undoes_what_is_owed(adjustment, ban) } by {
+    without_hops_all_is_undone(adjustment.entries, scope, @rules.policy)
+  }
+
+  repair = Repair {
     number: @repair_count + 1,
     matches_played: @history.size,
     removed: scope.cheaters.difference(@removed).keys(),
@@ -258,6 +170,9 @@ pub fn Season.plan(self, ban: Ban, formula: pure fn([Seat]) -> List<Points>) -> 
     already_annulled: named.intersection(@annulled).keys(),
     adjustments,
   }
+
+  proof @settling_pays(repair, ban, accounts, partners)
+  repair
 }
 
 // Plans the repair, and makes it part of the season. A ban that's refused changes nothing.
@@ -268,7 +183,7 @@ pub fn Season.annul(edit self, ban: Ban, formula: pure fn([Seat]) -> List<Points
   }
 
   claim if succeeds {
-    result.adjusts_nobody_twice() and (old self).is_paid_in_full(result, ban)
+    has_no_player_twice(result.adjustments) and (old self).is_paid_in_full(result, ban)
   }
 
   // A player who isn't reached doesn't change, and nor does a cheater.
@@ -370,21 +285,7 @@ fn Season.check(self, ban: Ban) {
 }
 
 fn partners_in(history: [Match], scope: Scope) -> Set<Text> {
-  claim every player in result {
-    any game in history {
-      scope.annulled.has(game.id) and any seat in game.seats {
-        seat.player == player and role_of(seat, game, scope.cheaters) == :partner
-      }
-    }
-  }
-
-  claim every game in history {
-    every seat in game.seats {
-      if scope.annulled.has(game.id) and role_of(seat, game, scope.cheaters) == :partner {
-        result.has(seat.player)
-      }
-    }
-  }
+  claim every player: Text { result.has(player) == is_partner_in(player, history, scope) }
 
   var partners = Set<Text>()
   for game in history {
@@ -395,6 +296,31 @@ fn partners_in(history: [Match], scope: Scope) -> Set<Text> {
   }
 
   partners
+}
+
+// Returns one adjustment for each account.
+fn Season.settle_all(self, accounts: Accounts, partners: Set<Text>) -> List<Adjustment> {
+  claim has_no_player_twice(result)
+  claim every adjustment in result { @is_settlement(adjustment, accounts, partners) }
+  claim every player, _ in accounts {
+    any adjustment in result { adjustment.player == player }
+  }
+
+  var adjustments = List<Adjustment>()
+  for player, account in accounts {
+    invariant has_no_player_twice(adjustments)
+    invariant every adjustment in adjustments {
+      @is_settlement(adjustment, accounts, partners) and not _rest.has(adjustment.player)
+    }
+
+    invariant every name, _ in accounts {
+      _rest.has(name) or any adjustment in adjustments { adjustment.player == name }
+    }
+
+    adjustments.push(settle(@finding(player, account, partners.has(player)), @rules))
+  }
+
+  adjustments
 }
 
 fn Season.finding(self, player: Str, account: Account, is_partner: Bool) -> Finding {

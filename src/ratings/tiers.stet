@@ -22,10 +22,33 @@ fn has_distinct_rewards(tiers: [Tier]) -> Bool {
 
 // Returns the tiers that a rating of `high` has reached and one of `low` hasn't.
 pub fn names_between(tiers: [Tier], low: Int, high: Int) -> List<Text> {
+  claim lists_tiers(result, tiers, low, high)
+
   tiers.filter(tier => low < tier.from <= high).map(tier => tier.name)
 }
 
 // Returns the rewards of those tiers.
 pub fn rewards_between(tiers: [Tier], low: Int, high: Int) -> List<Text> {
+  claim lists_rewards(result, tiers, low, high)
+  claim low < high or result.is_empty()
+
   tiers.filter(tier => low < tier.from <= high).filter_map(tier => tier.reward)
+}
+
+spec fn Tier.is_reached_by(self, rating: Int) -> Bool { rating >= @from }
+
+pub spec fn lists_tiers(names: [Text], tiers: [Tier], low: Int, high: Int) -> Bool {
+  every name: Text {
+    names.has(name) == any tier in tiers {
+      tier.name == name and tier.is_reached_by(high) and not tier.is_reached_by(low)
+    }
+  }
+}
+
+pub spec fn lists_rewards(rewards: [Text], tiers: [Tier], low: Int, high: Int) -> Bool {
+  every reward: Text {
+    rewards.has(reward) == any tier in tiers {
+      tier.reward == reward and tier.is_reached_by(high) and not tier.is_reached_by(low)
+    }
+  }
 }

@@ -1,0 +1,76 @@
+// What a season promises of a repair. Only claims use this.
+part of season
+
+// The ban's matches that no earlier repair annulled.
+pub spec fn Season.newly_annulled(self, ban: Ban) -> Set<Text> {
+  Set.of(ban.matches).difference(@annulled)
+}
+
+pub spec fn Season.scope_of(self, ban: Ban) -> Scope {
+  Scope {
+    annulled: @newly_annulled(ban),
+    cheaters: Set.of(ban.cheaters),
+    annulled_earlier: @annulled,
+    removed_earlier: @removed,
+  }
+}
+
+// Whether a chain within the policy's limit leads to the player from a match that's newly annulled.
+pub spec fn Season.is_reached(self, player: Text, ban: Ban) -> Bool {
+  is_linked(player, @history, @history.size, @newly_annulled(ban), @rules.policy.max_hops)
+}
+
+// Whether the player queued with one of the ban's cheaters in a match that's newly annulled.
+pub spec fn Season.is_partner(self, player: Text, ban: Ban) -> Bool {
+  any game in @history {
+    ban.matches.has(game.id) and not @annulled.has(game.id) and any seat in game.seats {
+      seat.player == player and seat.party is not none and any other in game.seats {
+        ban.cheaters.has(other.player) and other.team == seat.team and other.party == seat.party
+      }
+    }
+  }
+}
+
+// All that's promised of an adjustment that the ban leads to.
+pub spec fn Season.allows(self, adjustment: Adjustment, ban: Ban) -> Bool {
+  player = adjustment.player
+  @is_reached(player, ban)
+    and @is_explained(adjustment, ban)
+    and @undoes_what_is_owed(adjustment, ban)
+    and not ban.cheaters.has(player)
+    and not @removed.has(player)
+    and @standings.get(player) == adjustment.before
+    and adjustment.keeps(@rules)
+}
+
+// Whether the adjustment says truly who its player is, and which matches are responsible.
+pub spec fn Season.is_explained(self, adjustment: Adjustment, ban: Ban) -> Bool {
+  adjustment.is_partner == @is_partner(adjustment.player, ban)
+    and not adjustment.entries.is_empty()
+    and every entry in adjustment.entries {
+      is_own_entry(entry, adjustment.player, @history, @newly_annulled(ban))
+    }
+}
+
+// Whether the adjustment undoes exactly what the policy owes from the newly annulled matches, and
+// takes nothing from a match that was annulled earlier. With no hops, that's all that it does.
+pub spec fn Season.undoes_what_is_owed(self, adjustment: Adjustment, ban: Ban) -> Bool {
+  debt = total_owed(adjustment.player, @history, @scope_of(ban), @rules.policy)
+  total_undone(adjustment.entries) == debt
+    and (@rules.policy.max_hops > 0 or adjustment.points == debt + adjustment.waived)
+    and every entry in adjustment.entries { is_in_scope(entry, @scope_of(ban), @rules.policy) }
+}
+
+// Whether everyone in a newly annulled match has an entry for what the policy owes them from it.
+pub spec fn Season.is_paid_in_full(self, repair: Repair, ban: Ban) -> Bool {
+  every game in @history {
+    every seat in game.seats {
+      if is_owed(seat, game, @scope_of(ban), @rules.policy) {
+        any adjustment in repair.adjustments {
+          adjustment.player == seat.player
+            and pays(adjustment.entries, seat, game, @scope_of(ban).cheaters, @rules.policy)
+        }
+      }
+    }
+  }
+}
