@@ -1,6 +1,25 @@
 // What a season promises of a repair. Only claims use this.
 part of season
 
+// Whether the ban names only players and matches that are known, and a cheater was in each match.
+pub spec fn Season.is_valid(self, ban: Ban) -> Bool {
+  every cheater in ban.cheaters { @standings.has(cheater) } and every id in ban.matches {
+    any game in @history {
+      game.id == id and any seat in game.seats { ban.cheaters.has(seat.player) }
+    }
+  }
+}
+
+// Whether the repair annuls and removes all that's new in the ban, and nothing else.
+pub spec fn Season.is_recorded_in(self, repair: Repair, ban: Ban) -> Bool {
+  every id: Text {
+    repair.annulled.has(id) == (ban.matches.has(id) and not @annulled.has(id))
+  }
+    and every name: Text {
+      repair.removed.has(name) == (ban.cheaters.has(name) and not @removed.has(name))
+    }
+}
+
 // The ban's matches that no earlier repair annulled.
 pub spec fn Season.newly_annulled(self, ban: Ban) -> Set<Text> {
   Set.of(ban.matches).difference(@annulled)

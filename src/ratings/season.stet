@@ -5,7 +5,7 @@
 part promises, proofs/season
 
 import ./adjustments { Adjustment, Finding, Rules, Standing, has_no_player_twice, settle }
-import ./chains { is_linked }
+import ./chains { is_linked, plays_in }
 import ./debts { is_in_scope, is_owed, is_own_entry, pays, total_owed, total_undone, true_role }
 import ./matches { Flaw, Match, Points, Seat }
 import ./policy { Policy, role_of }
@@ -22,6 +22,10 @@ pub type Season {
   positions: Map<Text, Int> = Map(),             // Where each match is in the history.
   careers: Map<Text, List<Appearance>> = Map(),  // Each player's seats, in the order of play.
 }
+  // The indexes agree with the history, in which no two matches share an id.
+  claim every position, game in @history { @positions.get(game.id) == position }
+  claim every id, position in @positions { @history.get(position) is some(game) and game.id == id }
+
   // No annulled match or removed cheater is ever forgotten.
   claim every method {
     @annulled.has_all(old @annulled) and @removed.has_all(old @removed)
@@ -65,6 +69,18 @@ pub fn Season.new(take rules: Rules) -> Season { Season { rules } }
 // Adds the next match that was played. A match that's refused changes nothing.
 pub fn Season.record(edit self, take game: Match) {
   claim if fails { identical(self, old self) }
+  claim fails == (game.flaw() is not none or (old @history).any(earlier => earlier.id == game.id))
+  claim if succeeds { @history == old @history + [game] }
+  claim every player: Text {
+    plays_in(player, game) or @standings.get(player) == (old @standings).get(player)
+  }
+
+  // Each player holds the rewards of the ratings that the match began and ended with.
+  claim if succeeds {
+    every seat in game.seats {
+      @standings.get(seat.player) is some(now) and now.peak >= max(seat.before, seat.after)
+    }
+  }
 
   // Playing on never costs a reward.
   claim every player, was in old @standings {
@@ -99,6 +115,7 @@ pub fn Season.ban_all_matches(self, cheaters: [Text]) -> Ban {
 // Works out what the ban would do, and changes nothing. `formula` returns the points that each seat
 // of a match wins, going by the seats' `before` ratings.
 pub fn Season.plan(self, ban: Ban, formula: pure fn([Seat]) -> List<Points>) -> Repair {
+  claim (fails BanError) == not @is_valid(ban)
   claim if succeeds {
     every adjustment in result.adjustments { @allows(adjustment, ban) }
   }
@@ -129,13 +146,7 @@ pub fn Season.plan(self, ban: Ban, formula: pure fn([Seat]) -> List<Points>) -> 
   }
 
   claim if succeeds and ban.matches.all(id => @annulled.has(id)) { result.adjustments.is_empty() }
-  claim if succeeds {
-    every id in ban.matches { @annulled.has(id) or result.annulled.has(id) }
-  }
-
-  claim if succeeds {
-    every id in ban.cheaters { @removed.has(id) or result.removed.has(id) }
-  }
+  claim if succeeds { @is_recorded_in(result, ban) }
 
   @check(ban)
   named = Set.of(ban.matches)
@@ -148,6 +159,10 @@ pub fn Season.plan(self, ban: Ban, formula: pure fn([Seat]) -> List<Points>) -> 
 
   prove identical(scope, @scope_of(ban))
   prove if ban.matches.all(id => @annulled.has(id)) { scope.annulled.is_empty() }
+  prove every id: Text {
+    scope.annulled.has(id) == (ban.matches.has(id) and not @annulled.has(id))
+  }
+
   partners = partners_in(@history, scope)
   accounts = replay(@history, scope, @rules.policy, formula)
   adjustments = @settle_all(accounts, partners)
@@ -171,6 +186,7 @@ pub fn Season.plan(self, ban: Ban, formula: pure fn([Seat]) -> List<Points>) -> 
     adjustments,
   }
 
+  prove every id: Text { repair.annulled.has(id) == scope.annulled.has(id) }
   proof @settling_pays(repair, ban, accounts, partners)
   repair
 }
@@ -185,6 +201,9 @@ pub fn Season.annul(edit self, ban: Ban, formula: pure fn([Seat]) -> List<Points
   claim if succeeds {
     has_no_player_twice(result.adjustments) and (old self).is_paid_in_full(result, ban)
   }
+
+  claim (fails BanError) == not (old self).is_valid(ban)
+  claim if succeeds { (old self).is_recorded_in(result, ban) }
 
   // A player who isn't reached doesn't change, and nor does a cheater.
   claim every player: Text {
@@ -271,6 +290,8 @@ fn Season.amend(edit self, player: Str, entries: [Entry]) {
 }
 
 fn Season.check(self, ban: Ban) {
+  claim succeeds == @is_valid(ban)
+
   for cheater in ban.cheaters {
     if not @standings.has(cheater) { fail BanError.unknown_player(cheater) }
   }
