@@ -27,6 +27,7 @@
 - A promotion or a demotion compares the rating now with the adjusted one. A reward can be earned without a promotion, by a corrected peak earlier in the season.
 - A loss that's waived is gone for good. A later repair neither collects nor refunds it.
 - A change of policy only affects later repairs.
+- A saved repair is refused if it adjusts a removed cheater, blames a match that it doesn't annul, or takes a reward from someone who didn't queue with a removed cheater in one of its matches.
 - A ban is refused whole if it names an unknown player or match, or a match that has none of its cheaters.
 - Ratings, and the correction for one match, have to fit in 32 bits. There's no floor, so a partner's rating can go below 0.
 - Elo rates a team at its mean, and rounds half a point away from 0. With more than two teams, a team's result is the mean of its results against the others.

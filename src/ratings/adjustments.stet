@@ -39,10 +39,11 @@ pub Adjustment is Json
 // Whether an adjustment that was read from outside is one that `settle` could have made.
 pub fn Adjustment.adds_up(self) -> Bool {
   total = @entries.sum(entry => entry.points)
-  @points.checked_sub(@waived) == total
+  not @entries.is_empty()
+    and @points.checked_sub(@waived) == total
     and (@waived == 0 or (@waived > 0 and @points == 0))
     and @before.rating.checked_add(@points) == @after.rating
-    and (@is_partner or @after.peak >= @before.peak)
+    and (@is_partner or (@after.peak >= @before.peak and @rewards_revoked.is_empty()))
 }
 
 // Whether the adjustment lists exactly the tiers that its rating crosses, and the rewards of those

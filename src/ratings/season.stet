@@ -248,16 +248,29 @@ pub fn Season.restore(edit self, repair: Repair) {
   @commit(repair)
 }
 
+// The policy and the tiers may have changed since, so this only checks what holds under any rules.
 fn Season.fits(self, repair: Repair) -> Bool {
-  repair.number == @repair_count + 1
-    and repair.matches_played == @history.size
-    and repair.annulled.all(id => @positions.has(id) and not @annulled.has(id))
-    and Set.of(repair.adjustments.map(each => each.player)).size == repair.adjustments.size
-    and repair.adjustments.all(each => {
-      @standings.get(each.player) == each.before
-        and @corrected_career(each.player, each.entries) is not none
-        and each.adds_up()
-    })
+  if repair.number != @repair_count + 1 or repair.matches_played != @history.size { return false }
+  if not repair.annulled.all(id => @positions.has(id) and not @annulled.has(id)) { return false }
+  scope = Scope {
+    annulled: Set.of(repair.annulled),
+    cheaters: @removed.union(Set.of(repair.removed)),
+  }
+
+  partners = partners_in(repair.annulled.map(id => @history[@positions[id]]), scope)
+  var adjusted = Set<Text>()
+  for each in repair.adjustments {
+    is_sound = adjusted.add(each.player)
+      and not scope.cheaters.has(each.player)
+      and (not each.is_partner or partners.has(each.player))
+      and @standings.get(each.player) == each.before
+      and each.entries.all(entry => scope.annulled.has(entry.source))
+      and @corrected_career(each.player, each.entries) is not none
+      and each.adds_up()
+    if not is_sound { return false }
+  }
+
+  true
 }
 
 fn Season.commit(edit self, repair: Repair) {

@@ -213,3 +213,49 @@ test "a repair that was damaged, or made for another history, is refused" {
   expect season.restore(repair) fails Misfit { .. }
   expect season == before
 }
+
+test "a saved repair that would break a rule is refused, even if it adds up" {
+  before = season_of([
+    played("m1", [
+      won("cheat", 1000, 1016, "p"),
+      won("solo", 1000, 1016),
+      lost("ann", 1020, 1004, "p"),
+    ]),
+    duel("m2", "bo", "cy"),
+  ])
+
+  var repair = before.plan(ban_on(["m1"]), steep)
+  ann = copy repair.adjustments[0]
+  match each(0..6) {
+    0 => repair.removed.push("ann")
+    1 => repair.annulled = []
+    2 => repair.annulled = ["m2"]
+    3 => repair.adjustments[0] = Adjustment {
+      ..ann,
+      is_partner: true,
+      after: Standing { ..ann.after, peak: 0 },
+    }
+    4 => repair.adjustments[0].rewards_revoked = ["banner"]
+    else => repair.adjustments[0] = Adjustment {
+      ..ann,
+      points: 0,
+      after: Standing { ..ann.before, peak: 2000 },
+      entries: [],
+    }
+  }
+
+  var season = copy before
+  expect season.restore(repair) fails Misfit { .. }
+  expect season == before
+}
+
+test "a saved repair can't pay a cheater who was removed earlier, or pay for a match again" {
+  var season = season_of([duel("m1", "cheat", "ann"), duel("m2", "other", "cheat")])
+  second = Repair { ..season.plan(Ban { cheaters: ["other"], matches: ["m2"] }, steep), number: 2 }
+  first = season.annul(ban_on(["m1"]), steep)
+  expect season.restore(second) fails Misfit { number: 2 }
+
+  ann = first.adjustments[0]
+  again = Adjustment { ..ann, before: ann.after, after: Standing { rating: 1016, peak: 1016 } }
+  expect season.restore(Repair { ..second, adjustments: [again] }) fails Misfit { number: 2 }
+}
