@@ -93,3 +93,38 @@ pub spec fn Season.is_paid_in_full(self, repair: Repair, ban: Ban) -> Bool {
     }
   }
 }
+
+// Whether this is the season `earlier` with just that repair made. Each listed player's rating has
+// moved by their points, and nobody else's standing has changed.
+pub spec fn Season.has_applied(self, repair: Repair, earlier: Season) -> Bool {
+  every adjustment in repair.adjustments {
+    earlier.standings.get(adjustment.player) == adjustment.before
+      and @standings.get(adjustment.player) == adjustment.after
+      and adjustment.after.rating == adjustment.before.rating + adjustment.points
+      and adjustment.points == adjustment.entries.sum(entry => entry.points) + adjustment.waived
+  }
+    and every player: Text {
+      @standings.get(player) == earlier.standings.get(player)
+        or any adjustment in repair.adjustments { adjustment.player == player }
+    }
+    and every id: Text {
+      @annulled.has(id) == (earlier.annulled.has(id) or repair.annulled.has(id))
+    }
+    and every name: Text {
+      @removed.has(name) == (earlier.removed.has(name) or repair.removed.has(name))
+    }
+}
+
+// Whether the player queued with a cheater in one of the repair's matches. A repair doesn't say
+// which of the cheaters who were removed earlier its ban named again, so they all count.
+pub spec fn Season.may_be_partner(self, player: Text, repair: Repair) -> Bool {
+  any game in @history {
+    repair.annulled.has(game.id) and any seat in game.seats {
+      seat.player == player and seat.party is not none and any other in game.seats {
+        (repair.removed.has(other.player) or @removed.has(other.player))
+          and other.team == seat.team
+          and other.party == seat.party
+      }
+    }
+  }
+}

@@ -205,6 +205,8 @@ pub fn Season.annul(edit self, ban: Ban, formula: pure fn([Seat]) -> List<Points
   claim (fails BanError) == not (old self).is_valid(ban)
   claim if succeeds { (old self).is_recorded_in(result, ban) }
 
+  claim if succeeds { @has_applied(result, old self) }
+
   // A player who isn't reached doesn't change, and nor does a cheater.
   claim every player: Text {
     if not (old self).is_reached(player, ban)
@@ -243,6 +245,21 @@ pub fn Season.restore(edit self, repair: Repair) {
   }
 
   claim if succeeds { repair.removed.all(id => @removed.has(id)) }
+  claim if succeeds { @has_applied(repair, old self) }
+
+  // The rest hold whoever made the repair. A cheater gets nothing, and nor does anyone unless a
+  // match is newly annulled.
+  claim every player: Text {
+    if @removed.has(player) or repair.annulled.is_empty() {
+      @standings.get(player) == (old @standings).get(player)
+    }
+  }
+
+  // Only someone who queued with a removed cheater, in one of its matches, can lose a reward.
+  claim every player, was in old @standings {
+    (old self).may_be_partner(player, repair)
+      or (@standings.get(player) is some(now) and now.peak >= was.peak)
+  }
 
   if not @fits(repair) { fail Misfit { number: repair.number } }
   @commit(repair)
@@ -250,6 +267,11 @@ pub fn Season.restore(edit self, repair: Repair) {
 
 // The policy and the tiers may have changed since, so this only checks what holds under any rules.
 fn Season.fits(self, repair: Repair) -> Bool {
+  claim if result { has_no_player_twice(repair.adjustments) }
+  claim if result {
+    every each in repair.adjustments { @can_restore(each, repair) }
+  }
+
   if repair.number != @repair_count + 1 or repair.matches_played != @history.size { return false }
   if not repair.annulled.all(id => @positions.has(id) and not @annulled.has(id)) { return false }
   scope = Scope {
@@ -259,7 +281,12 @@ fn Season.fits(self, repair: Repair) -> Bool {
 
   partners = partners_in(repair.annulled.map(id => @history[@positions[id]]), scope)
   var adjusted = Set<Text>()
-  for each in repair.adjustments {
+  for index, each in repair.adjustments {
+    invariant has_no_player_twice(repair.adjustments[..index])
+    invariant every done in repair.adjustments[..index] {
+      adjusted.has(done.player) and @can_restore(done, repair)
+    }
+
     is_sound = adjusted.add(each.player)
       and not scope.cheaters.has(each.player)
       and (not each.is_partner or partners.has(each.player))
@@ -278,6 +305,18 @@ fn Season.commit(edit self, repair: Repair) {
     @standings.get(player) == (old @standings).get(player) or any adjustment in repair.adjustments {
       adjustment.player == player and @standings.get(player) == adjustment.after
     }
+  }
+
+  claim if has_no_player_twice(repair.adjustments) {
+    every adjustment in repair.adjustments { @standings.get(adjustment.player) == adjustment.after }
+  }
+
+  claim every id: Text {
+    @annulled.has(id) == ((old @annulled).has(id) or repair.annulled.has(id))
+  }
+
+  claim every name: Text {
+    @removed.has(name) == ((old @removed).has(name) or repair.removed.has(name))
   }
 
   if repair.is_empty() { return }
