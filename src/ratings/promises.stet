@@ -128,3 +128,36 @@ pub spec fn Season.may_be_partner(self, player: Text, repair: Repair) -> Bool {
     }
   }
 }
+
+// Whether a saved repair fits the season.
+pub spec fn Season.can_take(self, repair: Repair) -> Bool {
+  repair.number == @repair_count + 1
+    and repair.matches_played == @history.size
+    and every id in repair.annulled { @positions.has(id) and not @annulled.has(id) }
+    and has_no_player_twice(repair.adjustments)
+    and every adjustment in repair.adjustments { @can_take_part(adjustment, repair) }
+}
+
+spec fn Season.can_take_part(self, adjustment: Adjustment, repair: Repair) -> Bool {
+  player = adjustment.player
+  not @removed.has(player)
+    and not repair.removed.has(player)
+    and (not adjustment.is_partner or @may_be_partner(player, repair))
+    and @standings.get(player) == adjustment.before
+    and every entry in adjustment.entries { repair.annulled.has(entry.source) }
+    and @corrected_career(player, adjustment.entries) is not none
+    and not adjustment.entries.is_empty()
+    and adjustment.after.rating == adjustment.before.rating + adjustment.points
+    and adjustment.points == adjustment.entries.sum(entry => entry.points) + adjustment.waived
+    and (adjustment.waived == 0 or (adjustment.waived > 0 and adjustment.points == 0))
+    and (adjustment.is_partner
+      or (adjustment.after.peak >= adjustment.before.peak
+        and adjustment.rewards_revoked.is_empty()))
+}
+
+// The season once the repair is part of it, however it got there.
+pub spec fn Season.with_repair(self, repair: Repair) -> Season {
+  var season = self
+  season.commit(repair)
+  season
+}

@@ -4,7 +4,7 @@
 // asks a port that nothing provides, so a proof knows only that equal seats give equal answers.
 import ./matches { Points, Seat }
 import ./repairs { Ban, Repair }
-import ./season { Season }
+import ./season { Misfit, Season }
 
 pub port AnyFormula {
   points(seats: [Seat]) pure -> List<Points>
@@ -13,4 +13,22 @@ pub port AnyFormula {
 // This covers `plan` too, which `annul` calls.
 pub fn annul_with_any_formula(edit season: Season, ban: Ban) -> Repair {
   season.annul(ban, seats => AnyFormula.points(seats))
+}
+
+// The command plans a repair and saves it, and its next run restores that. It's never refused.
+pub fn a_plan_can_be_restored(edit season: Season, ban: Ban) {
+  claim never fails Misfit
+
+  repair = season.plan(ban, seats => AnyFormula.points(seats))
+  season.restore(repair)
+}
+
+// Restoring a repair gives exactly the season that annulling gave, with the same amended history.
+pub fn restoring_repeats_annulling(season: Season, ban: Ban) -> ProofOnly<Bool> {
+  claim never fails Misfit
+  claim if succeeds { result }
+
+  var annulled = copy season, restored = copy season
+  restored.restore(annulled.annul(ban, seats => AnyFormula.points(seats)))
+  proof_only(identical(restored, annulled))
 }

@@ -147,6 +147,7 @@ pub fn Season.plan(self, ban: Ban, formula: pure fn([Seat]) -> List<Points>) -> 
 
   claim if succeeds and ban.matches.all(id => @annulled.has(id)) { result.adjustments.is_empty() }
   claim if succeeds { @is_recorded_in(result, ban) }
+  claim if succeeds { @can_take(result) }
 
   @check(ban)
   named = Set.of(ban.matches)
@@ -206,6 +207,9 @@ pub fn Season.annul(edit self, ban: Ban, formula: pure fn([Seat]) -> List<Points
   claim if succeeds { (old self).is_recorded_in(result, ban) }
 
   claim if succeeds { @has_applied(result, old self) }
+  claim if succeeds {
+    (old self).can_take(result) and identical(self, (old self).with_repair(result))
+  }
 
   // A player who isn't reached doesn't change, and nor does a cheater.
   claim every player: Text {
@@ -245,7 +249,9 @@ pub fn Season.restore(edit self, repair: Repair) {
   }
 
   claim if succeeds { repair.removed.all(id => @removed.has(id)) }
+  claim succeeds == (old self).can_take(repair)
   claim if succeeds { @has_applied(repair, old self) }
+  claim if succeeds { identical(self, (old self).with_repair(repair)) }
 
   // The rest hold whoever made the repair. A cheater gets nothing, and nor does anyone unless a
   // match is newly annulled.
@@ -267,10 +273,7 @@ pub fn Season.restore(edit self, repair: Repair) {
 
 // The policy and the tiers may have changed since, so this only checks what holds under any rules.
 fn Season.fits(self, repair: Repair) -> Bool {
-  claim if result { has_no_player_twice(repair.adjustments) }
-  claim if result {
-    every each in repair.adjustments { @can_restore(each, repair) }
-  }
+  claim result == @can_take(repair)
 
   if repair.number != @repair_count + 1 or repair.matches_played != @history.size { return false }
   if not repair.annulled.all(id => @positions.has(id) and not @annulled.has(id)) { return false }
@@ -283,8 +286,12 @@ fn Season.fits(self, repair: Repair) -> Bool {
   var adjusted = Set<Text>()
   for index, each in repair.adjustments {
     invariant has_no_player_twice(repair.adjustments[..index])
+    invariant every name in adjusted {
+      any done in repair.adjustments[..index] { done.player == name }
+    }
+
     invariant every done in repair.adjustments[..index] {
-      adjusted.has(done.player) and @can_restore(done, repair)
+      adjusted.has(done.player) and @can_take_part(done, repair)
     }
 
     is_sound = adjusted.add(each.player)

@@ -11,18 +11,8 @@ spec fn Season.is_settlement(
     and adjustment.entries == account.entries
     and adjustment.is_partner == partners.has(adjustment.player)
     and @standings.get(adjustment.player) == adjustment.before
+    and @corrected_career(adjustment.player, adjustment.entries) is not none
     and adjustment.keeps(@rules)
-}
-
-spec fn Season.can_restore(self, adjustment: Adjustment, repair: Repair) -> Bool {
-  player = adjustment.player
-  not @removed.has(player)
-    and not repair.removed.has(player)
-    and not repair.annulled.is_empty()
-    and @standings.get(player) == adjustment.before
-    and adjustment.after.rating == adjustment.before.rating + adjustment.points
-    and adjustment.points == adjustment.entries.sum(entry => entry.points) + adjustment.waived
-    and (adjustment.after.peak >= adjustment.before.peak or @may_be_partner(player, repair))
 }
 
 spec fn is_partner_in(player: Text, history: [Match], scope: Scope) -> Bool {
