@@ -31,12 +31,29 @@ pub fn saved_repairs(folder: Path) -> List<Repair> {
 }
 
 // With no matches, the ban is on all that the cheaters played.
-pub fn plan(folder: Path, ban: Ban) -> Repair { plan_after(saved_repairs(folder), folder, ban) }
+pub fn plan(folder: Path, ban: Ban) -> Repair {
+  claim never uses files except [files.read]
+
+  plan_after(saved_repairs(folder), folder, ban)
+}
 
 // Saves the repair before anyone sees it, so that one that's been paid is never forgotten. Other
 // runs wait from the read of the ledger to its save.
 pub fn annul(folder: Path, ban: Ban) -> Repair {
   claim if succeeds { io.save returned _ }
+  claim if succeeds {
+    last saved_repairs returned earlier and pays_nothing_again(result, earlier)
+  }
+
+  // The ledger keeps every repair that it had, and gains this one.
+  claim if succeeds {
+    last saved_repairs returned earlier and any save_repairs(_, saved) returned _ {
+      saved == if result.is_empty() { earlier } else { earlier + [result] }
+    }
+  }
+
+  claim save_repairs.calls.size <= 1
+  claim never uses files except [files.read, io.lock, save_repairs]
 
   _lock = io.lock("{folder}/")
   var repairs = saved_repairs(folder)
@@ -44,11 +61,36 @@ pub fn annul(folder: Path, ban: Ban) -> Repair {
   if not repair.is_empty() { repairs.push(repair) }
 
   // This saves even if nothing is new, since an earlier run may have died before its save was safe.
-  io.save("{folder}/ledger.json", json.encode(Ledger { repairs }))
+  save_repairs(folder, repairs)
   repair
 }
 
+fn save_repairs(folder: Path, take repairs: List<Repair>) {
+  io.save("{folder}/ledger.json", json.encode(Ledger { repairs }))
+}
+
+// Whether the repair leaves alone each match that the earlier ones annulled, and each cheater that
+// they removed. If it annuls nothing else, it adjusts nobody.
+spec fn pays_nothing_again(repair: Repair, earlier: [Repair]) -> Bool {
+  (repair.adjustments.is_empty() or not repair.annulled.is_empty()) and every done in earlier {
+    every id in repair.annulled { not done.annulled.has(id) }
+      and every adjustment in repair.adjustments {
+        not done.removed.has(adjustment.player)
+          and every entry in adjustment.entries { not done.annulled.has(entry.match_id) }
+      }
+  }
+}
+
+spec fn remembers(season: Season, repairs: [Repair]) -> Bool {
+  every repair in repairs {
+    repair.annulled.all(id => season.annulled.has(id))
+      and repair.removed.all(name => season.removed.has(name))
+  }
+}
+
 fn plan_after(earlier: [Repair], folder: Path, ban: Ban) -> Repair {
+  claim if succeeds { pays_nothing_again(result, earlier) }
+
   rules = json.decode_strict<RulesFile>(io.read("{folder}/rules.json")) catch json.Error(e) {
     fail Invalid { message: "rules.json: {e}" }
   }
@@ -60,8 +102,12 @@ fn plan_after(earlier: [Repair], folder: Path, ban: Ban) -> Repair {
 
 // Records the history, and restores each repair at the point where it was made.
 fn load(take rules: Rules, repairs: [Repair], folder: Path) -> Season {
+  claim if succeeds { remembers(result, repairs) }
+
   var season = Season.new(rules), line_number = 0, restored = 0
   io.reader("{folder}/matches.jsonl").each_line(line => {
+    invariant 0 <= restored <= repairs.size and remembers(season, repairs[..restored])
+
     line_number += 1
     if line.trim().is_empty() { return }
 
@@ -71,6 +117,8 @@ fn load(take rules: Rules, repairs: [Repair], folder: Path) -> Season {
     }
 
     while repairs.get(restored) is some(repair) and repair.matches_played <= season.history.size {
+      invariant 0 <= restored <= repairs.size and remembers(season, repairs[..restored])
+
       season.restore(repair)
       restored += 1
     }
