@@ -1,9 +1,13 @@
 // These tests run the real main on a simulated machine.
 import json
+import random
 import server/scenarios {
   CommandResult, check_all_or_nothing, check_concurrent, read_file, run_command, write_file,
 }
+import ./ratings/generated { Formula, Game, random_events }
+import ./ratings/policy { Policy }
 import ./ratings/repairs { Repair }
+import ./ratings/samples { ladder }
 
 const rules: [u8] = embed "../demo/rules.json"
 const history: [u8] = embed "../demo/matches.jsonl"
@@ -71,11 +75,17 @@ test "wrong input is refused, with where and why" with scenarios {
     command = "plan demo --cheater vex --all-matches"
     expect run_command("plan demo --cheater vex --match m2")
       == refusal("none of the cheaters played in match m2")
+    expect run_command("plan demo --cheater vex --match m9")
+      == refusal("match m9 isn't in the history")
+    expect run_command("plan demo --cheater zed --all-matches")
+      == refusal("player zed isn't in the history")
     expect run_command("plan gone --cheater vex --all-matches")
       == refusal(`"gone": no such file or folder`)
     write_file("demo/matches.jsonl", concat([history, "\n", history]))
     expect run_command(command)
       == refusal("matches.jsonl, line 6: match m1 is already in the history")
+    write_file("demo/matches.jsonl", history.replace("pal", "sam"))
+    expect run_command(command) == refusal("matches.jsonl, line 1: player sam has two seats")
     write_file("demo/matches.jsonl", history.replace("1510", "1510.5"))
     expect run_command(command)
       == refusal(`matches.jsonl, line 1: "seats[1].after": must be a whole number`)
@@ -138,6 +148,57 @@ test "a later repair starts from the earlier ones, and the matches since" with s
       """
     expect run_command("show demo").stdout == "{demo_report}\n{second}"
     expect run_command("show demo --json").stdout.count("\n") == 2
+  })
+}
+
+test "a loss that's waived is shown" with scenarios {
+  with_demo(() => {
+    ally = `{"player":"joy","team":"red","place":1,"before":1464,"after":1485},{"player":"di",`
+    steeper = rules.replace(`"k": 40`, `"k": 40, "scale": 200`)
+    write_file("demo/rules.json", steeper)
+    write_file(
+      "demo/matches.jsonl",
+      history.replace(`"after":1485},{"player":"di",`, `"after":1485},` + ally),
+    )
+    printed = run_command(annul_vex).stdout
+    expect printed.contains(
+      "joy: 0, 1485 -> 1485\n  because of: m1\n     -1  m3 replayed, after m1\n     +1  waived\n"
+    )
+    expect run_command("show demo").stdout == printed
+  })
+}
+
+type FewHops = Int where 0 <= it <= 4
+
+// The library keeps one season in memory, and the command rebuilds it from the files in each run.
+test "the command makes the library's repairs" (seed: u32, drawn: Policy, max_hops: FewHops)
+    with scenarios {
+  var rng = random.new(seed)
+  policy = Policy { ..drawn, max_hops }
+  settings = `{"elo":{"k":32,"scale":40},"tiers":`
+    + json.encode(ladder())
+    + `,"policy":`
+    + json.encode(policy)
+    + "}"
+  scenarios.run(main, autostart: false, files: [("game/rules.json", settings.bytes)], () => {
+    var game = Game.new(policy, :team_elo), lines = "", saved = ""
+    for event in random_events(edit rng, 40) {
+      count = game.season.history.size
+      if event is :play(play) { game.play(play) }
+      for played in game.season.history[count..] { lines.add(json.encode(played) + "\n") }
+      :ban(charge) = event else continue
+      ban = game.ban_for(charge)
+      if ban.matches.is_empty() { continue }
+      write_file("game/matches.jsonl", lines)
+      options = ban.cheaters.map(name => "--cheater {name}") + ban.matches.map(id => "--match {id}")
+      repair = game.season.annul(ban, seats => Formula.team_elo.points(seats))
+      printed = json.encode(repair) + "\n"
+      expect run_command("annul game --json {options.join(" ")}")
+        == CommandResult { stdout: printed }
+      if not repair.is_empty() { saved.add(printed) }
+    }
+
+    expect run_command("show game --json") == CommandResult { stdout: saved }
   })
 }
 
