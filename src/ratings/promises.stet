@@ -94,6 +94,22 @@ pub spec fn Season.is_paid_in_full(self, repair: Repair, ban: Ban) -> Bool {
   }
 }
 
+// Whether two histories have the same matches and results, and differ only in these players'
+// ratings.
+pub spec fn only_rerates(history: [Match], earlier: [Match], players: [Text]) -> Bool {
+  history.size == earlier.size and every position in 0..earlier.size {
+    (game, was) = (history[position], earlier[position])
+    game.id == was.id and game.seats.size == was.seats.size and every index in 0..was.seats.size {
+      is_rerated(game.seats[index], was.seats[index], players)
+    }
+  }
+}
+
+spec fn is_rerated(seat: Seat, was: Seat, players: [Text]) -> Bool {
+  (seat.player, seat.team, seat.party, seat.place) == (was.player, was.team, was.party, was.place)
+    and (players.has(seat.player) or (seat.before == was.before and seat.after == was.after))
+}
+
 // Whether this is the season `earlier` with just that repair made. Each listed player's rating has
 // moved by their points, and nobody else's standing has changed.
 pub spec fn Season.has_applied(self, repair: Repair, earlier: Season) -> Bool {

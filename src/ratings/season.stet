@@ -25,6 +25,7 @@ pub type Season {
   // The indexes agree with the history, in which no two matches share an id.
   claim every position, game in @history { @positions.get(game.id) == position }
   claim every id, position in @positions { @history.get(position) is some(game) and game.id == id }
+  claim are_own_seats(@careers, @history)
 
   // No annulled match or removed cheater is ever forgotten.
   claim every method {
@@ -91,6 +92,8 @@ pub fn Season.record(edit self, take game: Match) {
   if @positions.has(game.id) { fail RecordError.recorded_twice(game.id) }
   position = @history.size
   for index, seat in game.seats {
+    invariant are_own_seats(@careers, @history + [game])
+
     peak = max(seat.before, seat.after)
     edit standing = @standings.get_or_insert(seat.player, Standing { rating: seat.after, peak })
     standing = Standing { rating: seat.after, peak: max(standing.peak, peak) }
@@ -208,6 +211,10 @@ pub fn Season.annul(edit self, ban: Ban, formula: pure fn([Seat]) -> List<Points
 
   claim if succeeds { @has_applied(result, old self) }
   claim if succeeds {
+    only_rerates(@history, old @history, result.adjustments.map(each => each.player))
+  }
+
+  claim if succeeds {
     (old self).can_take(result) and identical(self, (old self).with_repair(result))
   }
 
@@ -251,6 +258,7 @@ pub fn Season.restore(edit self, repair: Repair) {
   claim if succeeds { repair.removed.all(id => @removed.has(id)) }
   claim succeeds == (old self).can_take(repair)
   claim if succeeds { @has_applied(repair, old self) }
+  claim only_rerates(@history, old @history, repair.adjustments.map(each => each.player))
   claim if succeeds { identical(self, (old self).with_repair(repair)) }
 
   // The rest hold whoever made the repair. A cheater gets nothing, and nor does anyone unless a
@@ -326,8 +334,13 @@ fn Season.commit(edit self, repair: Repair) {
     @removed.has(name) == ((old @removed).has(name) or repair.removed.has(name))
   }
 
+  spec players = repair.adjustments.map(each => each.player)
+  claim only_rerates(@history, old @history, players)
+
   if repair.is_empty() { return }
   for adjustment in repair.adjustments {
+    invariant only_rerates(@history, old @history, players)
+
     @standings[adjustment.player] = adjustment.after
 
     // A loss that's waived never happened, so a later repair mustn't refund it.
@@ -340,8 +353,12 @@ fn Season.commit(edit self, repair: Repair) {
 }
 
 fn Season.amend(edit self, player: Str, entries: [Entry]) {
+  claim only_rerates(@history, old @history, [player])
+
   career = @corrected_career(player, entries) else panic("entries follow the history")
   for step in career {
+    invariant only_rerates(@history, old @history, [player])
+
     edit seat = @history[step.appearance.position].seats[step.appearance.seat]
     seat.before = step.before
     seat.after = step.after
@@ -421,6 +438,10 @@ data Step { appearance: Appearance, before: Int, after: Int, recorded_high: Int 
 
 // Returns none unless the entries are for the player's own matches, in the order of play.
 fn Season.corrected_career(self, player: Str, entries: [Entry]) -> List<Step>? {
+  claim if result is some(steps) {
+    every step in steps { is_seat_of(player, step.appearance, @history) }
+  }
+
   var steps = List<Step>(), offset = 0, used = 0
   for appearance in try @careers.get(player) {
     game = @history[appearance.position]

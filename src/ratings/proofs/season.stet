@@ -55,3 +55,15 @@ proof fn without_hops_all_is_undone(entries: [Entry], scope: Scope, policy: Poli
   require every entry in entries { is_in_scope(entry, scope, policy) }
   claim policy.max_hops > 0 or entries.sum(entry => entry.points) == total_undone(entries)
 }
+
+spec fn is_seat_of(player: Text, appearance: Appearance, history: [Match]) -> Bool {
+  history.get(appearance.position) is some(game)
+    and game.seats.get(appearance.seat) is some(seat)
+    and seat.player == player
+}
+
+spec fn are_own_seats(careers: Map<Text, List<Appearance>>, history: [Match]) -> Bool {
+  every player, career in careers {
+    every appearance in career { is_seat_of(player, appearance, history) }
+  }
+}
