@@ -22,6 +22,16 @@ test "each of three teams is compared with both others" {
   expect points([won("a", 1500, 0), lost("b", 1500, 0), third], usual) == [16, 0, -16]
 }
 
+test "with more teams, a result is the mean against all the others" {
+  seats =
+    List.filled_by(5, index => Seat { ..won("p{index}", 1500, 0), team: "t{index}", place: index })
+  expect points(seats, usual) == [16, 8, 0, -8, -16]
+}
+
+test "half a point is rounded away from 0" {
+  expect points([won("a", 1500, 0), lost("b", 1500, 0)], Elo { k: 33 }) == [17, -17]
+}
+
 test "a winner gains from 0 to k points, at any ratings" (a: Int, b: Int, elo: Elo) {
   change = points([won("a", a, 0), lost("b", b, 0)], elo)
   expect 0 <= change[0] <= elo.k

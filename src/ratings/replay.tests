@@ -76,6 +76,16 @@ test "cheaters get nothing from a replay, and a match that was annulled earlier 
   expect totals(history, Scope { ..scope, annulled_earlier: Set.of(["m1"]) }, 1) == "ann 8, bo 8"
 }
 
+test "a formula is shown each seat's recorded gain, also at a corrected rating" {
+  accounts = replay(
+    chain(),
+    annulling(["m0"]),
+    Policy { max_hops: 9 },
+    seats => seats.map(seat => Points(seat.after - seat.before)),
+  )
+  expect accounts.map((player, account) => (copy player, account.points)) == [("ann", 16)]
+}
+
 test "a formula that leaves out a seat is refused" {
   expect replay(chain(), annulling(["m0"]), Policy { max_hops: 1 }, _ => [
     1,

@@ -165,6 +165,24 @@ test "a reward that a repair granted isn't granted again" {
   expect ann.points == 4 and ann.rewards_earned.is_empty()
 }
 
+test "a partner loses a peak that came between matches, if their gain led to it" {
+  season = season_of(
+    [
+      played("m1", [
+        won("cheat", 1000, 1005, "p"),
+        won("pal", 1000, 1005, "p"),
+        lost("ann", 1000, 995),
+      ]),
+      played("m2", [won("bo", 1000, 1016), lost("pal", 1012, 996)]),
+    ],
+    Policy { max_hops: 0 },
+  )
+
+  pal = season.plan(ban_on(["m1"]), steep).adjustments[0]
+  expect pal.after == Standing { rating: 991, peak: 1007 }
+  expect pal.rewards_revoked == ["banner"]
+}
+
 test "a partner keeps a reward that owes nothing to the cheater that they queued with" {
   var season = season_of(
     [
