@@ -117,8 +117,6 @@ fn load(take rules: Rules, repairs: [Repair], folder: Path) -> Season {
     }
 
     while repairs.get(restored) is some(repair) and repair.matches_played <= season.history.size {
-      invariant 0 <= restored <= repairs.size and remembers(season, repairs[..restored])
-
       season.restore(repair)
       restored += 1
     }

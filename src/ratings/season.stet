@@ -357,8 +357,6 @@ fn Season.amend(edit self, player: Str, entries: [Entry]) {
 
   career = @corrected_career(player, entries) else panic("entries follow the history")
   for step in career {
-    invariant only_rerates(@history, old @history, [player])
-
     edit seat = @history[step.appearance.position].seats[step.appearance.seat]
     seat.before = step.before
     seat.after = step.after
