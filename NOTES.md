@@ -4,6 +4,7 @@
 - **May an innocent player lose points?** SPEC.md protects only their rewards. A replay can leave someone a few points lower, so by default such a loss is waived. The policy's `deduct_from_innocents` charges it.
 - **Is a reward earned by reaching a tier, or by finishing in it?** Here it's granted on reaching the tier, at any time in the season. A game that rewards the final rank should go by the promotions and demotions.
 - **Is a chosen partner innocent?** Here they aren't. They give back what they gained, and can lose a reward that they'd not have reached without it.
+- **How much of a peak does a partner lose, if an earlier repair spared them as an innocent?** Here it falls by as much as this repair lowers their highest rating in the amended history, and no more. A season keeps one peak for each player, so that can still cost a reward from another part of the season, if the spared peak was close to a tier.
 - **What if a second cheater is found in a match that's already annulled?** The match stays settled as it was, since annulling it again may give nobody more. So the second cheater's partners keep what they had from that match.
 
 ## Rules that must always hold
@@ -16,6 +17,7 @@
 
 ## Other rules
 - Everyone is innocent but the cheaters and their partners. That's decided for each repair, so a partner in one ban is innocent in the next, unless they were a partner there too.
+- Someone with a cheater on their own team is a teammate or a partner, even if the other team had one too. Only the cheaters that the ban names count for this.
 - A party is within one team. The same party name on another team is another party.
 - A match is replayed if someone brings a corrected rating to it, and is fewer than `max_hops` from an annulled match. Everyone in it then counts at their corrected rating. A player at the limit keeps their correction whole, since their later matches aren't replayed on their account.
 - A replay changes points, and never who won or who met. A bonus or decay that the formula doesn't know of is kept.
@@ -23,7 +25,6 @@
 - An entry names one source: the annulled match at the start of the shortest chain to it. Other annulled matches may have had a part. In a tie it's that of the larger correction, and a player carries their latest.
 - Everyone whose points from some match changed is listed, even if that comes to 0.
 - A player's rating is the one after their last match, plus the repairs since. They hold the reward of every tier that they've reached in the history, counting the rating that they started with.
-- A partner's peak falls by as much as this repair lowers their highest rating in the history, and no more. So they don't lose what an earlier repair spared them as an innocent.
 - A promotion or a demotion compares the rating now with the adjusted one. A reward can be earned without a promotion, by a corrected peak earlier in the season.
 - A loss that's waived is gone for good. A later repair neither collects nor refunds it.
 - A change of policy only affects later repairs.

@@ -73,18 +73,27 @@ test "a victim is refunded once" {
 `plan` returns the same repair and changes nothing. Save each repair that isn't empty. To rebuild a season, `record` its matches again, and `restore` each repair once `matches_played` of them are in.
 
 ## What's proved, and what's tested
-Proved, for every history, ban and policy, with Elo's formula, whenever a call returns:
-- A player isn't adjusted, and their rating and rewards stay as they are, unless a chain of at most `max_hops` later matches leads to them from a match that's newly annulled.
-- A player who didn't queue with a cheater in one of the ban's matches loses no reward. They lose no points either, unless the policy says that they may.
-- A season never forgets an annulled match, and annulling only such matches again adjusts nobody.
-- An adjustment is a whole number. It equals the points of its listed matches, or is 0 where those come to a loss that was waived.
+Proved of `plan` and `annul`, for every history, ban and policy, and for any formula that always gives the same points for the same seats:
+- A player isn't adjusted, and their rating, rewards and recorded matches stay as they are, unless a chain of at most `max_hops` later matches leads to them from a match that's newly annulled. No repair changes who played or who won.
+- An adjustment calls a player a partner exactly if they queued with one of the ban's cheaters in a newly annulled match. Anyone else loses no reward. They lose no points either, unless the policy says that they may.
+- A season never forgets an annulled match, and annulling only such matches again adjusts nobody. A ban that overlaps an earlier one has no entry for a match that's already annulled.
+- A player has one adjustment at most, which is a whole number. It equals the points of its entries, or is 0 where those come to an innocent's loss that was waived. Each entry is for a match that the player was in, and names a newly annulled match as its source.
+- Everyone whom the policy owes points from a newly annulled match has an entry for them, and their entries for those matches add up to exactly what's owed. By default, that's an innocent player's whole loss, and a partner's whole gain is taken back. With `max_hops` at 0 there are no other entries.
 - A cheater who is named in the ban, or was removed earlier, gets no adjustment.
-- In an annulled match, the default policy's correction gives back an opponent's or an assigned teammate's whole loss, and takes back a partner's whole gain.
+- An adjustment's promotions and demotions are exactly the tiers that its rating crosses, and its rewards are those of the tiers that its peak crosses.
+- A ban is refused as wrong exactly if it names an unknown player or match, or a match with none of its cheaters. An `annul` that fails changes nothing.
+
+Proved of saved repairs:
+- `restore` accepts a repair that was planned for the season as it is, and leaves the season exactly as `annul` would have. Each listed player gets the standing that the repair gives, and nobody else's changes.
+- The command's `annul` has no entry for a match that the ledger it read has annulled, and no adjustment for a cheater that it has removed. It saves that ledger's repairs with the new one added. The command's `plan` writes no file.
+
+The proofs are about calls that return. They don't rule out a panic, or say when a replay is refused for a formula that leaves out a seat, or for a correction that's too large.
 
 Only tested:
-- The amounts, and that everyone who's owed something is found. They're compared with playing the season again, under generated policies and over several bans, and once in Python on 50,000 matches.
-- Elo's formula, the promotions and newly earned rewards, and which annulled matches are named as the cause.
-- That a ban which overlaps an earlier one pays only for what's new.
-- The command: its files and its output, and that the ledger survives crashes, power cuts and runs at the same time.
+- The points from replayed matches, that a replay reaches everyone it should, the corrected peak (and so which rewards are earned, and how far a partner's peak falls), which annulled match is an entry's source, and the ratings in the amended history. They're compared with playing the season again, on generated seasons with up to four teams, bonuses and decay, three formulas, and overlapping bans on several cheaters. A full replay is also compared with one in Python, on 50,000 matches.
+- Elo's formula, and that a player's rating is the one after their last match.
+- The command: its files and its output, that it makes the library's repairs over a season of bans, and that the ledger survives crashes, power cuts and runs at the same time.
 
-Checked on every run: each match is well formed, and each saved repair still fits the history.
+Checked on every run:
+- Each match is well formed.
+- Each saved repair still fits the history. It's proved that one which passes, whoever wrote it, changes no removed cheater, changes nobody unless it annuls a new match, and lowers the peak only of someone who queued with a removed cheater in one of its matches. Its amounts and its hops aren't worked out again, since the rules may have changed.
