@@ -1,5 +1,4 @@
 // Generated matches and bans, and a game that records them in a season.
-import arrays
 import random
 import ./adjustments { Rules }
 import ./elo { Elo }
@@ -142,17 +141,21 @@ fn random_player(edit rng: random.Rng) -> Player { Player.all[rng.below(Player.a
 // Most are duels, since a crowded season links everyone within a hop or two.
 fn random_play(edit rng: random.Rng) -> Play {
   team_count = rng.between(2, 4)
-  Play {
-    entrants: arrays.map([0, 1, 2, 3, 4, 5], index => Entrant {
+  var entrants = [Entrant { player: :ann, team: :red, party: none, decay: 0, bonus: 0 }; 6]
+  for index, edit entrant in entrants {
+    entrant = Entrant {
       player: random_player(edit rng),
       team: Team.all[index % team_count],
       party: Party.all.get([0, 0, 1, 2][rng.below(4)]),
       decay: if rng.chance(0.2) { rng.below(10) } else { 0 },
       bonus: if rng.chance(0.2) { rng.below(10) } else { 0 },
-    }),
-    size: if rng.chance(0.6) { 2 } else { rng.between(3, 6) },
-    places: arrays.map([0; 4], _ => Place(rng.between(1, 3))),
+    }
   }
+
+  size = if rng.chance(0.6) { 2 } else { rng.between(3, 6) }
+  var places = [Place(1); 4]
+  for edit place in places { place = rng.between(1, 3) }
+  Play { entrants, size, places }
 }
 
 // Half of the bans are on someone who was in the last one, so that they overlap.
