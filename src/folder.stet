@@ -48,7 +48,8 @@ pub fn annul(folder: Path, ban: Ban) -> Repair {
   // The ledger keeps every repair that it had, and gains this one.
   claim if succeeds {
     last saved_repairs returned earlier and any save_repairs(_, saved) returned _ {
-      saved == if result.is_empty() { earlier } else { earlier + [result] }
+      is_new = result.annulled.size + result.removed.size + result.adjustments.size > 0
+      saved == if is_new { earlier + [result] } else { earlier }
     }
   }
 
