@@ -151,6 +151,20 @@ test "a later repair starts from the earlier ones, and the matches since" with s
   })
 }
 
+test "a game that applies each number once misses no repair, even if a ban is repeated"
+    with scenarios {
+  with_demo(() => {
+    var applied = Set<Int>(), paid = List<Text>()
+    for cheater in ["vex", "vex", "ed"] {
+      printed = run_command("annul demo --cheater {cheater} --all-matches --json").stdout
+      repair = json.decode_strict<Repair>(printed)
+      if applied.add(repair.number) { paid.extend(repair.adjustments.map(each => each.player)) }
+    }
+
+    expect paid.has("ann") and paid.has("flo")
+  })
+}
+
 test "a loss that's waived is shown" with scenarios {
   with_demo(() => {
     ally = `{"player":"joy","team":"red","place":1,"before":1464,"after":1485},{"player":"di",`
