@@ -27,9 +27,12 @@ pub type Season {
   claim every id, position in @positions { @history.get(position) is some(game) and game.id == id }
   claim are_own_seats(@careers, @history)
 
-  // No annulled match or removed cheater is ever forgotten.
+  // No annulled match, removed cheater or repair's number is ever forgotten.
+  claim @repair_count >= 0
   claim every method {
-    @annulled.has_all(old @annulled) and @removed.has_all(old @removed)
+    @annulled.has_all(old @annulled)
+      and @removed.has_all(old @removed)
+      and @repair_count >= old @repair_count
   }
 
 data Appearance { position: Int, seat: Int }
@@ -240,6 +243,12 @@ pub fn Season.annul(edit self, ban: Ban, formula: pure fn([Seat]) -> List<Points
 
   claim if succeeds and ban.matches.all(id => (old @annulled).has(id)) {
     result.adjustments.is_empty() and identical(@standings, old @standings)
+  }
+
+  // A repair that adjusts someone has a number that no earlier call returned.
+  claim if succeeds {
+    result.number <= @repair_count
+      and (result.adjustments.is_empty() or result.number > old @repair_count)
   }
 
   repair = @plan(ban, formula)
