@@ -41,7 +41,7 @@ The exit code is 1 if the input is refused or a file can't be used, 2 for a wron
 
 The other treatments are `undo_both` and `undo_neither`.
 
-**ledger.json** is written by `annul`, and is what stops a second payment, so keep it. Apply each repair to your game once, by its `number`, before its players play again. Then only add lines to matches.jsonl, and leave the annulled matches in it.
+**ledger.json** is written by `annul`, and is what stops a second payment, so keep it. Apply each repair to your game once, by its `number`, before its players play again. Then only add lines to matches.jsonl, and leave the annulled matches in it. A ban that only repeats earlier ones gives an empty repair, whose number is 0.
 
 ## The library
 It's in src/ratings/, and reads and writes nothing. The formula is any function from a match's seats to the points that each wins, and Elo's is provided.
@@ -77,6 +77,7 @@ Proved of `plan` and `annul`, for every history, ban and policy, and for any for
 - A player isn't adjusted, and their rating, rewards and recorded matches stay as they are, unless a chain of at most `max_hops` later matches leads to them from a match that's newly annulled. No repair changes who played or who won.
 - An adjustment calls a player a partner exactly if they queued with one of the ban's cheaters in a newly annulled match. Anyone else loses no reward. They lose no points either, unless the policy says that they may.
 - A season never forgets an annulled match, and annulling only such matches again adjusts nobody. A ban that overlaps an earlier one has no entry for a match that's already annulled.
+- A repair that adjusts someone has a number that no earlier `annul` of the season returned.
 - A player has one adjustment at most, which is a whole number. It equals the points of its entries, or is 0 where those come to an innocent's loss that was waived. Each entry is for a match that the player was in, and names a newly annulled match as its source.
 - Everyone whom the policy owes points from a newly annulled match has an entry for them, and their entries for those matches add up to exactly what's owed. By default, that's an innocent player's whole loss, and a partner's whole gain is taken back. With `max_hops` at 0 there are no other entries.
 - A cheater who is named in the ban, or was removed earlier, gets no adjustment.

@@ -147,7 +147,7 @@ pub spec fn Season.may_be_partner(self, player: Text, repair: Repair) -> Bool {
 
 // Whether a saved repair fits the season.
 pub spec fn Season.can_take(self, repair: Repair) -> Bool {
-  repair.number == @repair_count + 1
+  (repair.is_empty() or repair.number == @repair_count + 1)
     and repair.matches_played == @history.size
     and every id in repair.annulled { @positions.has(id) and not @annulled.has(id) }
     and has_no_player_twice(repair.adjustments)

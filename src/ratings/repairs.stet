@@ -6,7 +6,7 @@ import ./adjustments { Adjustment }
 pub data Ban { cheaters: List<Text>, matches: List<Text> }
 
 pub data Repair {
-  number: Int,                   // A season's first repair is 1.
+  number: Int,                   // A season's first repair is 1. An empty one has 0.
   matches_played: Int,           // How long the history was when it was made.
   removed: List<Text>,           // The cheaters that no earlier repair had removed.
   annulled: List<Text>,          // The matches that no earlier repair had annulled.
@@ -16,7 +16,7 @@ pub data Repair {
 
 pub Repair is Json
 
-// An empty repair only repeats earlier ones. It doesn't use up its number, and needn't be saved.
+// An empty repair only repeats earlier ones. It needn't be saved.
 pub fn Repair.is_empty(self) -> Bool {
   @removed.is_empty() and @annulled.is_empty() and @adjustments.is_empty()
 }

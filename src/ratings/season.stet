@@ -154,6 +154,7 @@ pub fn Season.plan(self, ban: Ban, formula: pure fn([Seat]) -> List<Points>) -> 
   claim if succeeds and ban.matches.all(id => @annulled.has(id)) { result.adjustments.is_empty() }
   claim if succeeds { @is_recorded_in(result, ban) }
   claim if succeeds { @can_take(result) }
+  claim if succeeds { (result.number == 0) == result.is_empty() }
 
   @check(ban)
   named = Set.of(ban.matches)
@@ -184,8 +185,8 @@ pub fn Season.plan(self, ban: Ban, formula: pure fn([Seat]) -> List<Points>) -> 
     without_hops_all_is_undone(adjustment.entries, scope, @rules.policy)
   }
 
-  repair = Repair {
-    number: @repair_count + 1,
+  var repair = Repair {
+    number: 0,
     matches_played: @history.size,
     removed: scope.cheaters.difference(@removed).keys(),
     annulled: scope.annulled.keys(),
@@ -193,6 +194,7 @@ pub fn Season.plan(self, ban: Ban, formula: pure fn([Seat]) -> List<Points>) -> 
     adjustments,
   }
 
+  if not repair.is_empty() { repair.number = @repair_count + 1 }
   prove every id: Text { repair.annulled.has(id) == scope.annulled.has(id) }
   proof @settling_pays(repair, ban, accounts, partners)
   repair
@@ -292,7 +294,8 @@ pub fn Season.restore(edit self, repair: Repair) {
 fn Season.fits(self, repair: Repair) -> Bool {
   claim result == @can_take(repair)
 
-  if repair.number != @repair_count + 1 or repair.matches_played != @history.size { return false }
+  if not repair.is_empty() and repair.number != @repair_count + 1 { return false }
+  if repair.matches_played != @history.size { return false }
   if not repair.annulled.all(id => @positions.has(id) and not @annulled.has(id)) { return false }
   scope = Scope {
     annulled: Set.of(repair.annulled),

@@ -95,7 +95,7 @@ test "annulling a match again gives nothing, even after more play" {
   season.record(duel("m2", "bo", "ann"))
   before = copy season
   again = season.annul(ban_on(["m1"]), steep)
-  expect again.is_empty() and again.already_annulled == ["m1"]
+  expect again.is_empty() and again.number == 0 and again.already_annulled == ["m1"]
   expect season == before
 }
 
