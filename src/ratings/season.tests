@@ -203,6 +203,39 @@ test "a partner keeps a reward that owes nothing to the cheater that they queued
   expect pal.rewards_revoked.is_empty() and pal.after.peak == 1032
 }
 
+// Pal earns the crown at 1,032 beside Ann. With Ann's refund, that win would have been 8 smaller.
+fn crowned_beside_a_victim() -> List<Match> {
+  [
+    duel("m1", "cheat", "ann"),
+    played("m2", [won("pal", 1012, 1032), won("ann", 984, 1004), lost("cy", 1000, 980)]),
+  ]
+}
+
+fn adjustment_for(player: Str, repair: Repair) -> Adjustment {
+  repair.adjustments.first_where(each => each.player == player) else panic("they're adjusted")
+}
+
+test "a partner keeps a reward from before they queued with the cheater" {
+  after = each(1016, 1048)
+  queued = played("m3", [won("cheat", 0, 0, "p"), won("pal", 1032, after, "p"), lost("ed", 0, 0)])
+  season = season_of(crowned_beside_a_victim() + [queued], Policy { max_hops: 1 })
+  pal = adjustment_for("pal", season.plan(ban_on(["m1", "m3"]), steep))
+  expect pal.is_partner and pal.rewards_revoked.is_empty() and pal.after.peak == 1032
+}
+
+test "a partner keeps a reward that an earlier repair spared, when a later peak is taken back" {
+  var season =
+    season_of(crowned_beside_a_victim(), Policy { max_hops: 1, deduct_from_innocents: true })
+  _ = season.annul(ban_on(["m1"]), steep)
+  season.record(played("m3", [
+    won("other", 0, 0, "p"),
+    won("pal", 1024, 1040, "p"),
+    lost("ed", 0, 0),
+  ]))
+  pal = adjustment_for("pal", season.annul(season.ban_all_matches(["other"]), steep))
+  expect pal.points == -16 and pal.rewards_revoked.is_empty() and pal.after.peak == 1032
+}
+
 test "a saved repair can be restored once" {
   var season = season_of([duel("m1", "cheat", "ann")])
   saved = season.plan(ban_on(["m1"]), steep)
