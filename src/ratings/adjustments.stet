@@ -1,5 +1,6 @@
 // Turns a player's corrections into the points, promotions and rewards that they get.
 import json { Json }
+import ./debts { total_taken_back }
 import ./policy { Policy }
 import ./replay { Entry }
 import ./tiers { Tier, Tiers, lists_rewards, lists_tiers, names_between, rewards_between }
@@ -64,6 +65,7 @@ pub spec fn Adjustment.keeps(self, rules: Rules) -> Bool {
     and (@waived == 0 or (@waived > 0 and @points == 0 and not may_lose))
     and (may_lose or @points >= 0)
     and (@is_partner or (@rewards_revoked.is_empty() and @after.peak >= @before.peak))
+    and @after.peak >= @before.peak - total_taken_back(@entries)
 }
 
 pub spec fn has_no_player_twice(adjustments: [Adjustment]) -> Bool {

@@ -85,6 +85,11 @@ pub spec fn total_undone(entries: [Entry]) -> Int {
   entries.sum(entry => if entry.role is none { 0 } else { entry.points })
 }
 
+// The gains that the entries take back from a player, for matches that they played as a partner.
+pub spec fn total_taken_back(entries: [Entry]) -> Int {
+  entries.sum(entry => if entry.role == :partner and entry.points < 0 { -entry.points } else { 0 })
+}
+
 // Whether the entry is for a match that the player was in, and blames one that's being annulled.
 pub spec fn is_own_entry(
   entry: Entry,

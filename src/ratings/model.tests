@@ -109,6 +109,33 @@ fn check_no_harm(events: [Event], policy: Policy, formula: Formula) {
   })
 }
 
+// Each rating that a player has had still counts for their rewards, less only the gains that they
+// had made as a partner by then.
+fn check_honest_peaks(events: [Event], policy: Policy, formula: Formula) {
+  var honest = Map<(Text, Text), (Int, Int)>()
+  run_season(events, policy, formula, (before, _, repair, game) => {
+    var tainted = Map<Text, Int>()
+    for played in before.history {
+      for seat in played.seats {
+        edit gains = tainted.get_or_insert(seat.player, 0)
+        edit ratings = honest.get_or_insert((played.id, seat.player), (seat.before, seat.after))
+        ratings.0 = max(ratings.0, seat.before) - gains
+        if entry_for(seat.player, played.id, repair) is some(entry) and entry.role == :partner {
+          gains += max(-entry.points, 0)
+        }
+
+        ratings.1 = max(ratings.1, seat.after) - gains
+        expect game.season.standings[seat.player].peak >= max(ratings.0, ratings.1)
+      }
+    }
+  })
+}
+
+fn entry_for(player: Str, match_id: Str, repair: Repair) -> Entry? {
+  adjustment = try repair.adjustments.first_where(each => each.player == player)
+  copy adjustment.entries.first_where(entry => entry.match_id == match_id)
+}
+
 // A player, as the model sees them in the season as it should have been.
 data Fair {
   rating: Int = 0,
@@ -262,6 +289,7 @@ test "a full replay is exact" (events: List<Event>, formula: Formula) {
 
 test "no policy does harm" (events: List<Event>, policy: Policy, formula: Formula) {
   check_no_harm(events, policy, formula)
+  check_honest_peaks(events, policy, formula)
 }
 
 test "a repair follows the policy" (
@@ -286,4 +314,5 @@ test "long seasons pass the same checks" (
   check_repairs(events, policy, formula)
   check_full_replay(events, formula)
   check_no_harm(events, policy, formula)
+  check_honest_peaks(events, policy, formula)
 }
