@@ -4,7 +4,6 @@
 - **May an innocent player lose points?** SPEC.md protects only their rewards. A replay can leave someone a few points lower, so by default such a loss is waived. The policy's `deduct_from_innocents` charges it.
 - **Is a reward earned by reaching a tier, or by finishing in it?** Here it's granted on reaching the tier, at any time in the season. A game that rewards the final rank should go by the promotions and demotions.
 - **Is a chosen partner innocent?** Here they aren't. They give back what they gained, and can lose a reward that they'd not have reached without it.
-- **How much of a peak does a partner lose, if an earlier repair spared them as an innocent?** Here it falls by as much as this repair lowers their highest rating in the amended history, and no more. A season keeps one peak for each player, so that can still cost a reward from another part of the season, if the spared peak was close to a tier.
 - **What if a second cheater is found in a match that's already annulled?** The match stays settled as it was, since annulling it again may give nobody more. So the second cheater's partners keep what they had from that match.
 
 ## Rules that must always hold
@@ -26,6 +25,7 @@
 - Everyone whose points from some match changed is listed, even if that comes to 0.
 - A player's rating is the one after their last match, plus the repairs since. They hold the reward of every tier that they've reached in the history, counting the rating that they started with.
 - A promotion or a demotion compares the rating now with the adjusted one. A reward can be earned without a promotion, by a corrected peak earlier in the season.
+- A rating that a partner had counts for rewards less the gains that are taken back from their matches until then, and never for less than its corrected value. Gains that later corrections had made up for by then don't count. No other correction costs anyone a reward.
 - A loss that's waived is gone for good. A later repair neither collects nor refunds it.
 - A change of policy only affects later repairs.
 - A saved repair is refused if it adjusts a removed cheater, blames a match that it doesn't annul, or takes a reward from someone who didn't queue with a removed cheater in one of its matches.

@@ -76,6 +76,7 @@ test "a victim is refunded once" {
 Proved of `plan` and `annul`, for every history, ban and policy, and for any formula that always gives the same points for the same seats:
 - A player isn't adjusted, and their rating, rewards and recorded matches stay as they are, unless a chain of at most `max_hops` later matches leads to them from a match that's newly annulled. No repair changes who played or who won.
 - An adjustment calls a player a partner exactly if they queued with one of the ban's cheaters in a newly annulled match. Anyone else loses no reward. They lose no points either, unless the policy says that they may.
+- A partner's peak, which decides their rewards, falls by no more than the gains that the repair takes back from their matches as a partner.
 - A season never forgets an annulled match, and annulling only such matches again adjusts nobody. A ban that overlaps an earlier one has no entry for a match that's already annulled.
 - A repair that adjusts someone has a number that no earlier `annul` of the season returned.
 - A player has one adjustment at most, which is a whole number. It equals the points of its entries, or is 0 where those come to an innocent's loss that was waived. Each entry is for a match that the player was in, and names a newly annulled match as its source.
@@ -91,7 +92,7 @@ Proved of saved repairs:
 The proofs are about calls that return. They don't rule out a panic, or say when a replay is refused for a formula that leaves out a seat, or for a correction that's too large.
 
 Only tested:
-- The points from replayed matches, that a replay reaches everyone it should, the corrected peak (and so which rewards are earned, and how far a partner's peak falls), which annulled match is an entry's source, and the ratings in the amended history. They're compared with playing the season again, on generated seasons with up to four teams, bonuses and decay, three formulas, and overlapping bans on several cheaters. A full replay is also compared with one in Python, on 50,000 matches.
+- The points from replayed matches, that a replay reaches everyone it should, the corrected peak (and so which rewards are earned, and that a partner's gains only count against the peaks that came after them), which annulled match is an entry's source, and the ratings in the amended history. They're compared with playing the season again, on generated seasons with up to four teams, bonuses and decay, three formulas, and overlapping bans on several cheaters. A full replay is also compared with one in Python, on 50,000 matches.
 - Elo's formula, and that a player's rating is the one after their last match.
 - The command: its files and its output, that it makes the library's repairs over a season of bans, and that the ledger survives crashes, power cuts and runs at the same time.
 

@@ -15,8 +15,8 @@ pub data Finding {
   player: Text,
   is_partner: Bool,
   standing: Standing,
-  recorded_peak: Int,  // The highest rating in the history, as earlier repairs left it.
-  corrected_peak: Int,
+  credited_peak: Int,   // The highest rating that counted for rewards before this repair.
+  corrected_peak: Int,  // The highest that counts after it.
   entries: List<Entry>,
 }
 
@@ -75,18 +75,19 @@ pub spec fn has_no_player_twice(adjustments: [Adjustment]) -> Bool {
 }
 
 pub fn settle(take finding: Finding, rules: Rules) -> Adjustment {
+  proved require finding.credited_peak - finding.corrected_peak <= total_taken_back(finding.entries)
   claim result.player == finding.player and result.is_partner == finding.is_partner
   claim result.before == finding.standing and result.entries == finding.entries
   claim result.keeps(rules)
 
-  Finding { player, is_partner, standing, recorded_peak, corrected_peak, entries } = take finding
+  Finding { player, is_partner, standing, credited_peak, corrected_peak, entries } = take finding
   total = entries.sum(entry => entry.points)
   may_lose = is_partner or rules.policy.deduct_from_innocents
   points = if may_lose { total } else { max(total, 0) }
 
-  // The peak that's held can be above the history's, if an earlier repair spared an innocent
-  // player. Being a partner now only costs what this repair takes off.
-  drop = if is_partner { max(recorded_peak - corrected_peak, 0) } else { 0 }
+  // A restored repair's peak isn't worked out again, so the standing's can differ from the credited
+  // one. Being a partner now only costs what this repair takes off.
+  drop = if is_partner { max(credited_peak - corrected_peak, 0) } else { 0 }
   after = Standing {
     rating: standing.rating + points,
     peak: max(standing.peak - drop, corrected_peak),

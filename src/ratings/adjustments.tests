@@ -12,9 +12,11 @@ fn settled(
     player: "ann",
     is_partner,
     standing: Standing { rating: 1000, peak: 1020 },
-    recorded_peak: 1020,
+    credited_peak: 1020,
     corrected_peak,
-    entries: [Entry { match_id: "m", points, source: "m" }],
+    entries: [
+      Entry { match_id: "m", points, role: if is_partner { :partner } else { none }, source: "m" },
+    ],
   }
 
   policy = Policy { max_hops: 0, deduct_from_innocents: deducts }

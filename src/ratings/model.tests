@@ -140,7 +140,6 @@ fn entry_for(player: Str, match_id: Str, repair: Repair) -> Entry? {
 data Fair {
   rating: Int = 0,
   recorded: Int = 0,  // Their rating at the same point in the season as it was.
-  peak: Int = Int.min_value(),
   chain: Chain? = none,
   is_partner: Bool = false,
   entries: List<Entry> = [],
@@ -225,7 +224,6 @@ fn fair_season(season: Season, ban: Ban, formula: Formula) -> FairSeason {
       seats[index].after = seats[index].before + gain
       fair.rating = seats[index].after
       fair.recorded = was.after
-      fair.peak = max(fair.peak, max(seats[index].before, fair.rating))
     }
 
     history.push(Match { id: game.id, seats })
@@ -242,8 +240,33 @@ fn seats_of(player: Str, history: [Match]) -> List<Seat> {
   history.flat_map(game => game.seats.filter(seat => seat.player == player))
 }
 
+// A player's rating before and after each of their matches.
+fn ratings_of(player: Str, history: [Match]) -> List<Int> {
+  seats_of(player, history).flat_map(seat => [seat.before, seat.after])
+}
+
+// Updates the player's ratings that count for rewards, for a repair that turns `history` into
+// `fair`. One only falls by the gains as a partner that the player is still behind by.
+fn recredit(edit credited: List<Int>, player: Str, history: [Match], fair: FairSeason) {
+  (recorded, corrected) = (ratings_of(player, history), ratings_of(player, fair.history))
+  games = history.filter(game => has_player(game, player))
+  credited.extend(recorded[credited.size..])
+  var behind = 0
+  for index, edit rating in credited {
+    for entry in fair.players[player].entries {
+      if index % 2 == 1 and entry.match_id == games[index / 2].id and entry.role == :partner {
+        behind += max(-entry.points, 0)
+      }
+    }
+
+    behind = (recorded[index] - corrected[index]).clamp(0, behind)
+    rating = max(rating - behind, corrected[index])
+  }
+}
+
 // Each repair agrees with playing the season again under the policy.
 fn check_repairs(events: [Event], policy: Policy, formula: Formula) {
+  var credits = Map<Text, List<Int>>()
   run_season(events, policy, formula, (before, ban, repair, game) => {
     model = fair_season(before, ban, formula)
     expect repair.adjustments.size == model.players.count((_, fair) => not fair.entries.is_empty())
@@ -251,16 +274,11 @@ fn check_repairs(events: [Event], policy: Policy, formula: Formula) {
       was = before.standings[player]
       total = fair.rating - fair.recorded
       is_waived = total < 0 and not fair.is_partner and not policy.deduct_from_innocents
-      recorded_peak =
-        seats_of(player, before.history).flat_map(seat => [seat.before, seat.after]).max()
-      kept_peak = match recorded_peak {
-        some(peak) if fair.is_partner and fair.peak < peak => fair.peak + (was.peak - peak)
-        else => max(fair.peak, was.peak)
-      }
-
+      edit credited = credits.get_or_insert(player, [])
+      recredit(edit credited, player, before.history, model)
       now = Standing {
         rating: if is_waived { was.rating } else { was.rating + total },
-        peak: kept_peak,
+        peak: credited.max() else panic("they have played"),
       }
 
       expect game.season.standings[player] == now

@@ -6,7 +6,9 @@ part promises, proofs/season
 
 import ./adjustments { Adjustment, Finding, Rules, Standing, has_no_player_twice, settle }
 import ./chains { is_linked, plays_in }
-import ./debts { is_in_scope, is_owed, is_own_entry, pays, total_owed, total_undone, true_role }
+import ./debts {
+  is_in_scope, is_owed, is_own_entry, pays, total_owed, total_taken_back, total_undone, true_role,
+}
 import ./matches { Flaw, Match, Points, Seat }
 import ./policy { Policy, role_of }
 import ./repairs { Ban, Repair }
@@ -35,7 +37,12 @@ pub type Season {
       and @repair_count >= old @repair_count
   }
 
-data Appearance { position: Int, seat: Int }
+// A player's seat in one match. The credited ratings are those that count for rewards. They're
+// above the history's where a repair has lowered those through no fault of the player's.
+data Appearance { position: Int, seat: Int, credited: Ratings }
+data Ratings { before: Int, after: Int }
+
+fn Ratings.high(self) -> Int { max(@before, @after) }
 
 pub type RecordError = flawed(Flaw) | recorded_twice(match_id: Text)
 
@@ -97,10 +104,11 @@ pub fn Season.record(edit self, take game: Match) {
   for index, seat in game.seats {
     invariant are_own_seats(@careers, @history + [game])
 
-    peak = max(seat.before, seat.after)
+    credited = Ratings { before: seat.before, after: seat.after }
+    peak = credited.high()
     edit standing = @standings.get_or_insert(seat.player, Standing { rating: seat.after, peak })
     standing = Standing { rating: seat.after, peak: max(standing.peak, peak) }
-    @careers.get_or_insert(seat.player, []).push(Appearance { position, seat: index })
+    @careers.get_or_insert(seat.player, []).push(Appearance { position, seat: index, credited })
   }
 
   @positions[game.id] = position
@@ -354,9 +362,7 @@ fn Season.commit(edit self, repair: Repair) {
     invariant only_rerates(@history, old @history, players)
 
     @standings[adjustment.player] = adjustment.after
-
-    // A loss that's waived never happened, so a later repair mustn't refund it.
-    if adjustment.waived == 0 { @amend(adjustment.player, adjustment.entries) }
+    @amend(adjustment)
   }
 
   @annulled.extend(repair.annulled)
@@ -364,14 +370,19 @@ fn Season.commit(edit self, repair: Repair) {
   @repair_count += 1
 }
 
-fn Season.amend(edit self, player: Str, entries: [Entry]) {
-  claim only_rerates(@history, old @history, [player])
+fn Season.amend(edit self, adjustment: Adjustment) {
+  claim only_rerates(@history, old @history, [adjustment.player])
 
-  career = @corrected_career(player, entries) else panic("entries follow the history")
+  career = @corrected_career(adjustment.player, adjustment.entries)
+    else panic("entries follow the history")
+  @careers[adjustment.player] = career.map(step => step.appearance)
+
+  // A loss that's waived never happened, so a later repair mustn't refund it.
+  if adjustment.waived > 0 { return }
   for step in career {
     edit seat = @history[step.appearance.position].seats[step.appearance.seat]
-    seat.before = step.before
-    seat.after = step.after
+    seat.before = step.corrected.before
+    seat.after = step.corrected.after
   }
 }
 
@@ -436,34 +447,51 @@ fn Season.finding(self, player: Str, account: Account, is_partner: Bool) -> Find
     player,
     is_partner,
     standing: @standings[player],
-    recorded_peak: career.map(step => step.recorded_high).max() else panic("they have played"),
-    corrected_peak: career.map(step => max(step.before, step.after)).max()
+    credited_peak: career.map(step => step.was_credited.high()).max()
+      else panic("they have played"),
+    corrected_peak: career.map(step => step.appearance.credited.high()).max()
       else panic("they have played"),
     entries: account.entries,
   }
 }
 
-// A player's corrected ratings around one match, and the higher of the two that were recorded.
-data Step { appearance: Appearance, before: Int, after: Int, recorded_high: Int }
+// One of a player's matches as a repair leaves it, and what it counted for until then.
+data Step { appearance: Appearance, corrected: Ratings, was_credited: Ratings }
 
 // Returns none unless the entries are for the player's own matches, in the order of play.
 fn Season.corrected_career(self, player: Str, entries: [Entry]) -> List<Step>? {
   claim if result is some(steps) {
-    every step in steps { is_seat_of(player, step.appearance, @history) }
+    every step in steps {
+      is_seat_of(player, step.appearance, @history)
+        and step.appearance.credited.high() >= step.was_credited.high() - total_taken_back(entries)
+    }
   }
 
-  var steps = List<Step>(), offset = 0, used = 0
+  // The offset is the player's correction so far. The forfeit is the part of it that takes back a
+  // partner's gains, and hasn't been made up for since. Only that can lower what's credited.
+  var steps = List<Step>(), offset = 0, forfeit = 0, used = 0
   for appearance in try @careers.get(player) {
+    invariant 0 <= used <= entries.size and 0 <= forfeit <= total_taken_back(entries[..used])
+
     game = @history[appearance.position]
     seat = game.seats[appearance.seat]
+    was_credited = appearance.credited
     before = seat.before + offset
+    credited_before = max(was_credited.before - forfeit, before)
     if entries.get(used) is some(entry) and entry.match_id == game.id {
       offset += entry.points
+      if entry.role == :partner and entry.points < 0 { forfeit -= entry.points }
+      forfeit = min(forfeit, max(-offset, 0))
       used += 1
     }
 
-    recorded_high = max(seat.before, seat.after)
-    steps.push(Step { appearance, before, after: seat.after + offset, recorded_high })
+    after = seat.after + offset
+    credited = Ratings { before: credited_before, after: max(was_credited.after - forfeit, after) }
+    steps.push(Step {
+      appearance: Appearance { ..appearance, credited },
+      corrected: Ratings { before, after },
+      was_credited,
+    })
   }
 
   if used == entries.size { steps } else { none }
