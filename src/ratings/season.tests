@@ -143,6 +143,39 @@ test "a loss that was waived isn't refunded" {
   expect season.standings["ann"].rating == 1000 and season.standings["bo"].rating == 1000
 }
 
+// Ann and Sam both lose to the cheater. Sam's refund is so large that Ann comes out behind in a
+// replay of any match in which they're on one team.
+fn two_victims() -> List<Match> {
+  [duel("m1", "cheat", "ann"), played("m2", [won("cheat", 1016, 1056), lost("sam", 1000, 960)])]
+}
+
+test "a victim of two cheaters gets both losses back, though part of a replay was waived" {
+  together = played("m3", [won("other", 2000, 2016), lost("ann", 984, 968), lost("sam", 960, 944)])
+  var season = season_of(two_victims() + [together])
+  first = adjustment_for("ann", season.annul(season.ban_all_matches(["cheat"]), steep))
+  expect (first.points, first.waived) == (0, 12)
+  _ = season.annul(season.ban_all_matches(["other"]), steep)
+  expect season.standings["ann"].rating == 1000
+}
+
+test "a victim earns the reward that two refunds add up to, though a later loss was waived" {
+  before = season_of(
+    two_victims() + [
+      played("m3", [won("other", 1000, 1016), lost("ann", 984, 968)]),
+      played("m4", [won("ann", 968, 1000), lost("bo", 1000, 968)]),
+      played("m5", [won("cy", 2000, 2016), lost("ann", 1000, 984), lost("sam", 960, 944)]),
+    ]
+  )
+
+  at_once = before.plan(before.ban_all_matches(["cheat", "other"]), steep)
+  expect adjustment_for("ann", at_once).rewards_earned == ["banner"]
+  var season = copy before
+  first = adjustment_for("ann", season.annul(season.ban_all_matches(["cheat"]), steep))
+  expect first.waived > 0 and first.rewards_earned.is_empty()
+  second = adjustment_for("ann", season.annul(season.ban_all_matches(["other"]), steep))
+  expect second.rewards_earned == ["banner"] and second.after.peak == 1016
+}
+
 test "a removed cheater gets nothing for losing to another" {
   var season = season_of([duel("m1", "cheat", "ann"), duel("m2", "other", "cheat")])
   _ = season.annul(ban_on(["m1"]), steep)
