@@ -136,6 +136,26 @@ fn entry_for(player: Str, match_id: Str, repair: Repair) -> Entry? {
   copy adjustment.entries.first_where(entry => entry.match_id == match_id)
 }
 
+// Later repairs start from the amended history, so it has to tell what each player was given. It
+// has every gain in full, no more than each loss, and no peak that wasn't earned.
+fn check_history(events: [Event], policy: Policy, formula: Formula) {
+  run_season(events, policy, formula, (before, _, repair, game) => {
+    for position, played in before.history {
+      for index, was in played.seats {
+        now = game.season.history[position].seats[index]
+        change = (now.after - now.before) - (was.after - was.before)
+        points = entry_for(was.player, played.id, repair)?.points else 0
+        expect change == points or points < change <= 0
+        expect max(now.before, now.after) <= game.season.standings[was.player].peak
+      }
+    }
+
+    for player, standing in game.season.standings {
+      expect ratings_of(player, game.season.history).last() == standing.rating
+    }
+  })
+}
+
 // A player, as the model sees them in the season as it should have been.
 data Fair {
   rating: Int = 0,
@@ -308,6 +328,7 @@ test "a full replay is exact" (events: List<Event>, formula: Formula) {
 test "no policy does harm" (events: List<Event>, policy: Policy, formula: Formula) {
   check_no_harm(events, policy, formula)
   check_honest_peaks(events, policy, formula)
+  check_history(events, policy, formula)
 }
 
 test "a repair follows the policy" (
@@ -333,4 +354,5 @@ test "long seasons pass the same checks" (
   check_full_replay(events, formula)
   check_no_harm(events, policy, formula)
   check_honest_peaks(events, policy, formula)
+  check_history(events, policy, formula)
 }
