@@ -26,7 +26,7 @@
 - A player's rating is the one after their last match, plus the repairs since. They hold the reward of every tier that they've reached in the history, counting the rating that they started with.
 - A promotion or a demotion compares the rating now with the adjusted one. A reward can be earned without a promotion, by a corrected peak earlier in the season.
 - A rating that a partner had counts for rewards less the gains that are taken back from their matches until then, and never for less than its corrected value. Gains that later corrections had made up for by then don't count. No other correction costs anyone a reward.
-- A loss that's waived is gone for good. A later repair neither collects nor refunds it.
+- A loss that's waived is gone for good. A later repair neither collects nor refunds it. It's taken off the player's latest losses in the repair, and their other corrections stand.
 - A change of policy only affects later repairs.
 - A saved repair is refused if it adjusts a removed cheater, blames a match that it doesn't annul, or takes a reward from someone who didn't queue with a removed cheater in one of its matches.
 - A ban is refused whole if it names an unknown player or match, or a match that has none of its cheaters.

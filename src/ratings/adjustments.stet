@@ -47,6 +47,19 @@ pub fn Adjustment.adds_up(self) -> Bool {
     and (@is_partner or (@after.peak >= @before.peak and @rewards_revoked.is_empty()))
 }
 
+// Returns the entries with what was waived taken off their losses, so that they come to `points`.
+// The latest losses go first. Waiving an earlier one could lift a later rating to a false peak.
+pub fn Adjustment.charged_entries(self) -> List<Entry> {
+  var entries = copy @entries, left = @waived
+  for edit entry in reverse entries {
+    waived = min(left, max(-entry.points, 0))
+    entry.points += waived
+    left -= waived
+  }
+
+  entries
+}
+
 // Whether the adjustment lists exactly the tiers that its rating crosses, and the rewards of those
 // that its peak does.
 pub spec fn Adjustment.follows(self, tiers: [Tier]) -> Bool {

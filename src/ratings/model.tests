@@ -284,6 +284,21 @@ fn recredit(edit credited: List<Int>, player: Str, history: [Match], fair: FairS
   }
 }
 
+// The seats of a player whose loss is waived. They're corrected, but never further behind than
+// their later gains make up for.
+fn seats_after_waiver(player: Str, history: [Match], fair: FairSeason) -> List<Seat> {
+  var seats = seats_of(player, history), gains_to_come = 0
+  corrected = seats_of(player, fair.history)
+  for index, edit seat in reverse seats {
+    (was, now) = (copy seat, corrected[index])
+    seat.after = max(now.after, was.after - gains_to_come)
+    gains_to_come += max((now.after - now.before) - (was.after - was.before), 0)
+    seat.before = max(now.before, was.before - gains_to_come)
+  }
+
+  seats
+}
+
 // Each repair agrees with playing the season again under the policy.
 fn check_repairs(events: [Event], policy: Policy, formula: Formula) {
   var credits = Map<Text, List<Int>>()
@@ -303,7 +318,12 @@ fn check_repairs(events: [Event], policy: Policy, formula: Formula) {
 
       expect game.season.standings[player] == now
       expect seats_of(player, game.season.history)
-        == seats_of(player, if is_waived { before.history } else { model.history })
+        == if is_waived {
+          seats_after_waiver(player, before.history, model)
+        } else {
+          seats_of(player, model.history)
+        }
+
       adjustment = repair.adjustments.first_where(each => each.player == player) else {
         expect fair.entries.is_empty()
         continue

@@ -362,7 +362,9 @@ fn Season.commit(edit self, repair: Repair) {
     invariant only_rerates(@history, old @history, players)
 
     @standings[adjustment.player] = adjustment.after
-    @amend(adjustment)
+
+    // A loss that's waived never happened, so a later repair mustn't refund it.
+    @amend(adjustment.player, adjustment.charged_entries())
   }
 
   @annulled.extend(repair.annulled)
@@ -370,20 +372,17 @@ fn Season.commit(edit self, repair: Repair) {
   @repair_count += 1
 }
 
-fn Season.amend(edit self, adjustment: Adjustment) {
-  claim only_rerates(@history, old @history, [adjustment.player])
+fn Season.amend(edit self, player: Str, entries: [Entry]) {
+  claim only_rerates(@history, old @history, [player])
 
-  career = @corrected_career(adjustment.player, adjustment.entries)
-    else panic("entries follow the history")
-  @careers[adjustment.player] = career.map(step => step.appearance)
-
-  // A loss that's waived never happened, so a later repair mustn't refund it.
-  if adjustment.waived > 0 { return }
+  career = @corrected_career(player, entries) else panic("entries follow the history")
   for step in career {
     edit seat = @history[step.appearance.position].seats[step.appearance.seat]
     seat.before = step.corrected.before
     seat.after = step.corrected.after
   }
+
+  @careers[player] = career.map(step => step.appearance)
 }
 
 fn Season.check(self, ban: Ban) {
