@@ -30,6 +30,23 @@ test "a shorter chain that comes later lets a player carry the correction on" {
   expect totals(history, annulling(["m0"]), 2) == "ann 6, bo 4, cy 3, di 3"
 }
 
+test "a correction that has run out neither carries another past the limit nor takes the blame" {
+  history = [
+    played("first", [won("cheat", 1000, 1016), lost("ann", 1000, 984), lost("sam", 1000, 984)]),
+    played("runs out", [won("cy", 2000, 2016), lost("ann", 984, 968), lost("sam", 984, 968)]),
+    duel("second", "cheat", "di"),
+    duel("one hop", "ed", "di"),
+    duel("two hops", "ann", "ed"),
+    duel("three hops", "flo", "ann"),
+  ]
+
+  scope = annulling(["first", "second"])
+  expect totals(history, annulling(["first"]), 9) == "ann 0, sam 0, cy 16"
+  expect totals(history, scope, 2) == "ann 4, sam 0, cy 16, di 8, ed 4"
+  expect replay(history, scope, Policy { max_hops: 3 }, steep)["flo"].entries
+    == [Entry { match_id: "three hops", points: 2, source: "second" }]
+}
+
 test "an account names each match, and the nearest annulled one behind it" {
   history = [
     duel("a", "cheat", "ann"),
