@@ -92,7 +92,7 @@ Proved of saved repairs:
 The proofs are about calls that return. They don't rule out a panic, or say when a replay is refused for a formula that leaves out a seat, or for a correction that's too large.
 
 Only tested:
-- The points from replayed matches, that a replay reaches everyone it should, the corrected peak (and so which rewards are earned, and that a partner's gains only count against the peaks that came after them), which annulled match is an entry's source, and the ratings in the amended history. They're compared with playing the season again, on generated seasons with up to four teams, bonuses and decay, three formulas, and overlapping bans on several cheaters. A full replay is also compared with one in Python, on 50,000 matches.
+- The points from replayed matches, that a replay reaches everyone it should, the corrected peak (and so which rewards are earned, and that a partner's gains only count against the peaks that came after them), which annulled match is an entry's source, and the ratings in the amended history. They're compared with playing the season again, on generated seasons with up to four teams, bonuses and decay, four formulas, and overlapping bans on several cheaters. A full replay is also compared with one in Python, on 50,000 matches.
 - Elo's formula, and that a player's rating is the one after their last match.
 - The command: its files and its output, that it makes the library's repairs over a season of bans, and that the ledger survives crashes, power cuts and runs at the same time.
 

@@ -45,7 +45,7 @@ pub data Charge { suspects: [Player; 3], size: CheaterCount, spared: u8 }
 pub type CheaterCount = Int where 1 <= it <= 3
 pub type Event = play(Play) | play_two(Play, Play) | ban(Charge)
 
-pub type Formula = team_elo | personal | erratic
+pub type Formula = team_elo | personal | erratic | swapping
 
 pub fn Formula.points(self, seats: [Seat]) -> List<Points> {
   match self {
@@ -63,6 +63,12 @@ pub fn Formula.points(self, seats: [Seat]) -> List<Points> {
       total = seats.sum(seat => seat.before)
       seats.map(seat => Points((total * 7 + seat.before * seat.place).floor_mod(41) - 20))
     }
+
+    // Each player takes over the next seat's rating, so a correction runs out as it's passed on.
+    :swapping => List.filled_by(seats.size, index => {
+      (seat, next) = (seats[index], seats[(index + 1) % seats.size])
+      Points(30 - 14 * seat.place + next.before - seat.before)
+    })
   }
 }
 

@@ -156,6 +156,34 @@ fn check_history(events: [Event], policy: Policy, formula: Formula) {
   })
 }
 
+// The points of each replayed match can be followed back to its source, within the limit on hops,
+// through players whose corrections hadn't run out on the way.
+fn check_sources(events: [Event], policy: Policy, formula: Formula) {
+  run_season(events, policy, formula, (before, _, repair, _) => {
+    var totals = Map<Text, Int>(), carried = Map<Text, Set<(Text, Int)>>()
+    for played in before.history {
+      var chains = Set<(Text, Int)>()
+      if repair.annulled.has(played.id) {
+        chains.add((played.id, 0))
+      } else {
+        for seat in played.seats {
+          for (source, hops) in carried.get_or_insert(seat.player, Set()) {
+            if hops < policy.max_hops { chains.add((source, hops + 1)) }
+          }
+        }
+      }
+
+      for seat in played.seats {
+        entry = entry_for(seat.player, played.id, repair) else continue
+        expect chains.any(((source, _)) => source == entry.source)
+        carried.get_or_insert(seat.player, Set()).add_all(chains)
+        totals.get_or_insert(seat.player, 0) += entry.points
+        if totals[seat.player] == 0 { carried[seat.player] = Set() }
+      }
+    }
+  })
+}
+
 // A player, as the model sees them in the season as it should have been.
 data Fair {
   rating: Int = 0,
@@ -349,6 +377,7 @@ test "no policy does harm" (events: List<Event>, policy: Policy, formula: Formul
   check_no_harm(events, policy, formula)
   check_honest_peaks(events, policy, formula)
   check_history(events, policy, formula)
+  check_sources(events, policy, formula)
 }
 
 test "a repair follows the policy" (
@@ -375,4 +404,5 @@ test "long seasons pass the same checks" (
   check_no_harm(events, policy, formula)
   check_honest_peaks(events, policy, formula)
   check_history(events, policy, formula)
+  check_sources(events, policy, formula)
 }
