@@ -19,6 +19,7 @@
 - Someone with a cheater on their own team is a teammate or a partner, even if the other team had one too. Only the cheaters that the ban names count for this.
 - A party is within one team. The same party name on another team is another party.
 - A match is replayed if someone brings a corrected rating to it, and is fewer than `max_hops` from an annulled match. Everyone in it then counts at their corrected rating. A player at the limit keeps their correction whole, since their later matches aren't replayed on their account.
+- Once a player's correction is back at 0, its chain ends. One that reaches them later goes by its own chain.
 - A replay changes points, and never who won or who met. A bonus or decay that the formula doesn't know of is kept.
 - A cheater's rating is left as it was recorded, also when their other matches are replayed.
 - An entry names one source: the annulled match at the start of the shortest chain to it. Other annulled matches may have had a part. In a tie it's that of the larger correction, and a player carries their latest.

@@ -265,7 +265,10 @@ fn fair_season(season: Season, ban: Ban, formula: Formula) -> FairSeason {
             source: cause.source,
           })
 
-          if fair.chain is not some(known) or cause.hops <= known.hops { fair.chain = cause }
+          carries = fair.rating != fair.recorded
+          if not carries or fair.chain is not some(known) or cause.hops <= known.hops {
+            fair.chain = cause
+          }
         }
       }
 

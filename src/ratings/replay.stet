@@ -248,7 +248,12 @@ fn post(edit accounts: Accounts, game: Match, changes: Changes, scope: Scope) {
     if correction.points == 0 or scope.leaves_out(seat.player) { continue }
     points = Points.of(correction.points) else fail ReplayError.too_large(seat.player)
     edit account = accounts.get_or_insert(seat.player, Account { chain: changes.chain })
-    if changes.chain.hops <= account.chain.hops { account.chain = changes.chain }
+
+    // A correction that has run out carries nothing on, however short its chain was.
+    if account.points == 0 or changes.chain.hops <= account.chain.hops {
+      account.chain = changes.chain
+    }
+
     account.points += points
     account.entries.push(Entry {
       match_id: game.id,
