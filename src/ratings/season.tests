@@ -343,3 +343,17 @@ test "a saved repair can't pay a cheater who was removed earlier, or pay for a m
   again = Adjustment { ..ann, before: ann.after, after: Standing { rating: 1016, peak: 1016 } }
   expect season.restore(Repair { ..second, adjustments: [again] }) fails Misfit { number: 2 }
 }
+
+test "a saved repair can't pay for a match again under the name of a new one" {
+  var season = season_of([duel("m1", "cheat", "ann"), duel("m2", "other", "bo")])
+  ann = season.annul(ban_on(["m1"]), steep).adjustments[0]
+  again = Adjustment {
+    ..ann,
+    before: ann.after,
+    after: Standing { rating: 1016, peak: 1016 },
+    entries: [Entry { ..ann.entries[0], source: "m2" }],
+  }
+
+  second = season.plan(season.ban_all_matches(["other"]), steep)
+  expect season.restore(Repair { ..second, adjustments: [again] }) fails Misfit { number: 2 }
+}
