@@ -288,6 +288,13 @@ pub fn Season.restore(edit self, repair: Repair) {
     }
   }
 
+  // Nobody's points from a match change once it's annulled.
+  claim if succeeds {
+    every adjustment in repair.adjustments {
+      every entry in adjustment.entries { not (old @annulled).has(entry.match_id) }
+    }
+  }
+
   // Only someone who queued with a removed cheater, in one of its matches, can lose a reward.
   claim every player, was in old @standings {
     (old self).may_be_partner(player, repair)
