@@ -29,7 +29,7 @@
 - A rating that a partner had counts for rewards less the gains that are taken back from their matches until then, and never for less than its corrected value. Gains that later corrections had made up for by then don't count. No other correction costs anyone a reward.
 - A loss that's waived is gone for good. A later repair neither collects nor refunds it. It's taken off the player's latest losses in the repair, and their other corrections stand.
 - A change of policy only affects later repairs.
-- A saved repair is refused if it adjusts a removed cheater, blames a match that it doesn't annul, or takes a reward from someone who didn't queue with a removed cheater in one of its matches.
+- A saved repair is refused if it adjusts a removed cheater, blames a match that it doesn't annul, has an entry for one that's already annulled, or takes a reward from someone who didn't queue with a removed cheater in one of its matches.
 - A ban is refused whole if it names an unknown player or match, or a match that has none of its cheaters.
 - Ratings, and the correction for one match, have to fit in 32 bits. There's no floor, so a partner's rating can go below 0.
 - Elo rates a team at its mean, and rounds half a point away from 0. With more than two teams, a team's result is the mean of its results against the others.

@@ -98,4 +98,4 @@ Only tested:
 
 Checked on every run:
 - Each match is well formed.
-- Each saved repair still fits the history. It's proved that one which passes, whoever wrote it, changes no removed cheater, changes nobody unless it annuls a new match, and lowers the peak only of someone who queued with a removed cheater in one of its matches. Its amounts and its hops aren't worked out again, since the rules may have changed.
+- Each saved repair still fits the history. It's proved that one which passes, whoever wrote it, changes no removed cheater, changes nobody unless it annuls a new match, has no entry for a match that was annulled earlier, and lowers the peak only of someone who queued with a removed cheater in one of its matches. Its amounts and its hops aren't worked out again, since the rules may have changed.

@@ -161,6 +161,7 @@ spec fn Season.can_take_part(self, adjustment: Adjustment, repair: Repair) -> Bo
     and (not adjustment.is_partner or @may_be_partner(player, repair))
     and @standings.get(player) == adjustment.before
     and every entry in adjustment.entries { repair.annulled.has(entry.source) }
+    and every entry in adjustment.entries { not @annulled.has(entry.match_id) }
     and @corrected_career(player, adjustment.entries) is not none
     and not adjustment.entries.is_empty()
     and adjustment.after.rating == adjustment.before.rating + adjustment.points

@@ -334,6 +334,7 @@ fn Season.fits(self, repair: Repair) -> Bool {
       and (not each.is_partner or partners.has(each.player))
       and @standings.get(each.player) == each.before
       and each.entries.all(entry => scope.annulled.has(entry.source))
+      and each.entries.all(entry => not @annulled.has(entry.match_id))
       and @corrected_career(each.player, each.entries) is not none
       and each.adds_up()
     if not is_sound { return false }
