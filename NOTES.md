@@ -18,7 +18,7 @@
 - Everyone is innocent but the cheaters and their partners. That's decided for each repair, so a partner in one ban is innocent in the next, unless they were a partner there too.
 - Someone with a cheater on their own team is a teammate or a partner, even if the other team had one too. Only the cheaters that the ban names count for this.
 - A party is within one team. The same party name on another team is another party.
-- A match is replayed if someone brings a corrected rating to it, and is fewer than `max_hops` from an annulled match. Everyone in it then counts at their corrected rating. A player at the limit keeps their correction whole, since their later matches aren't replayed on their account.
+- A match is replayed if someone brings a corrected rating to it, and is fewer than `max_hops` from an annulled match. Only matches that changed a player's points count as links, and one who carries several corrections goes by the shortest chain. Everyone in it then counts at their corrected rating. A player at the limit keeps their correction whole, since their later matches aren't replayed on their account.
 - Once a player's correction is back at 0, its chain ends. One that reaches them later goes by its own chain.
 - A replay changes points, and never who won or who met. A bonus or decay that the formula doesn't know of is kept.
 - A cheater's rating is left as it was recorded, also when their other matches are replayed.
@@ -32,5 +32,5 @@
 - A saved repair is refused if it adjusts a removed cheater, blames a match that it doesn't annul, has an entry for one that's already annulled, or takes a reward from someone who didn't queue with a removed cheater in one of its matches.
 - A ban is refused whole if it names an unknown player or match, or a match that has none of its cheaters.
 - Ratings, and the correction for one match, have to fit in 32 bits. There's no floor, so a partner's rating can go below 0.
-- Elo rates a team at its mean, and rounds half a point away from 0. With more than two teams, a team's result is the mean of its results against the others.
+- Elo rates a team at its mean, and rounds half a point away from 0. With more than two teams, a team's result is the mean of its results against the others. That's worked out in floating point, so there an exact half can go either way.
 - An unknown field in rules.json or matches.jsonl is refused.

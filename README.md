@@ -33,7 +33,7 @@ The exit code is 1 if the input is refused or a file can't be used, 2 for a wron
 
 | Setting | Default | Meaning |
 |-|-|-|
-| `max_hops` | required | How many later matches a correction may pass through. At 0 nothing is replayed. At 1 the later matches of those who were in an annulled one are, at 2 those of the people they met, and so on. |
+| `max_hops` | required | How many later matches a correction may pass through. At 0 nothing is replayed. At 1 the later matches of those whose points from an annulled one changed are, at 2 those of the people whose points changed in turn, and so on. |
 | `opponents` | `refund_loss` | What's undone for those who played against a cheater. |
 | `teammates` | `refund_loss` | The same, for teammates who were assigned at random. |
 | `partners` | `take_back_gain` | The same, for teammates in a cheater's party. |

@@ -30,6 +30,30 @@ test "a shorter chain that comes later lets a player carry the correction on" {
   expect totals(history, annulling(["m0"]), 2) == "ann 6, bo 4, cy 3, di 3"
 }
 
+test "hops are counted along corrections, so an annulled match that gives nothing starts none" {
+  history = [
+    played("m0", [won("cheat", 1000, 1016), won("sam", 1000, 1016), lost("ann", 1000, 984)]),
+    duel("m1", "sam", "ann"),
+    duel("m2", "bo", "sam"),
+  ]
+
+  expect totals(history, annulling(["m0"]), 1) == "ann 8, sam 8"
+  expect totals(history, annulling(["m0"]), 2) == "ann 8, sam 4, bo 4"
+}
+
+test "a correction from the limit joins a nearer one, and goes on with it" {
+  history = [
+    duel("m0", "cheat", "ann"),
+    played("m1", [won("cheat", 1000, 1040), lost("cy", 1000, 960)]),
+    duel("m2", "cy", "ann"),
+    duel("m3", "di", "ann"),
+  ]
+
+  expect totals(history, annulling(["m0"]), 1) == "ann 4, cy 8, di 4"
+  expect totals(history, annulling(["m1"]), 1) == "cy 20, ann 20"
+  expect totals(history, annulling(["m0", "m1"]), 1) == "ann 14, cy 28, di 14"
+}
+
 test "a correction that has run out neither carries another past the limit nor takes the blame" {
   history = [
     played("first", [won("cheat", 1000, 1016), lost("ann", 1000, 984), lost("sam", 1000, 984)]),
