@@ -3,8 +3,12 @@
 ## Open questions
 - **May an innocent player lose points?** SPEC.md protects only their rewards. A replay can leave someone a few points lower, so by default such a loss is waived. The policy's `deduct_from_innocents` charges it.
 - **Is a reward earned by reaching a tier, or by finishing in it?** Here it's granted on reaching the tier, at any time in the season. A game that rewards the final rank should go by the promotions and demotions.
-- **Is a chosen partner innocent?** Here they aren't. They give back what they gained, and can lose a reward that they'd not have reached without it.
-- **What if a second cheater is found in a match that's already annulled?** The match stays settled as it was, since annulling it again may give nobody more. So the second cheater's partners keep what they had from that match.
+- **Is a chosen partner innocent?** Here they aren't. They give back what they gained, and can lose a reward that they'd not have reached without it. Nor is a loss from the replay waived for them.
+- **What if a second cheater is found in a match that's already annulled?** The match stays settled as it was, since annulling it again may give nobody more. So the second cheater's partners keep what they had from that match. So do the partners of a cheater who was removed earlier, if a ban annuls their match without naming that cheater. The alternative is to settle the match again, only to take gains back.
+- **Is an empty `party` a party?** Here "" is a name like any other. So if a game writes it for solo players, a cheater's random teammates count as partners, and can lose rewards. It could be refused or read as solo, but then a ledger that already has such a partner would no longer load.
+- **Should a player be told every annulled match that had a part?** Here each entry names the nearest. Someone who meets a victim of two matches may be told of only one. A full list would have nearly every match after a wave of bans.
+- **Does the limit on hops apply to each correction, or to each player?** Here a player's corrections are one sum, which goes by its shortest chain. So one that reached them at the limit goes on if they also carry a nearer one. Keeping them apart needs a replay for each annulled match.
+- **Can the game always apply a repair before its players play again?** That's assumed, and a match at the old rating isn't noticed. Until the player's next match, a later repair then starts from a rating without the earlier one's points, so it can list the wrong promotions and rewards. To know better, the history would have to say when each repair was applied.
 
 ## Rules that must always hold
 1. If no chain of matches leads from an annulled match to me, nothing of mine changes. Nor does it if the chain is longer than the policy allows.

@@ -24,10 +24,10 @@ It undoes the annulled matches, and carries the corrections through later ones a
 
 Ann gets back the 20 points that she lost to Vex. With them she'd have been the favorite in m3, and won 2 fewer.
 
-The exit code is 1 if the input is refused or a file can't be used, 2 for a wrong command line, and 3 if the output was lost. A million matches of five against five, with 200 cheaters and two hops, took 13 seconds and 3 GB.
+The exit code is 1 if the input is refused or a file can't be used, 2 for a wrong command line, and 3 if the output was lost. A million matches of five against five, with 200 cheaters and two hops, took 14 seconds and 3.4 GB.
 
 ### A season's folder
-**matches.jsonl** has one match on each line, in the order of play. A match has an `id` and `seats`. Each seat has its `player`, `team` and `place` (lower is better, and equal is a draw), and the rating `before` and `after` as the game recorded them. Teammates who queued together share a `party`.
+**matches.jsonl** has one match on each line, in the order of play. A match has an `id` and `seats`. Each seat has its `player`, `team` and `place` (lower is better, and equal is a draw), and the rating `before` and `after` as the game recorded them. Teammates who queued together share a `party`. For a solo player, leave it out or write `null`, since any text names a party, even "".
 
 **rules.json** has `elo` (`k`, and `scale`, which is 400 unless you set it), the `tiers` from the lowest up (`name`, `from` and an optional `reward`), and the `policy`:
 
@@ -41,7 +41,7 @@ The exit code is 1 if the input is refused or a file can't be used, 2 for a wron
 
 The other treatments are `undo_both` and `undo_neither`.
 
-**ledger.json** is written by `annul`, and is what stops a second payment, so keep it. Apply each repair to your game once, by its `number`, before its players play again. Then only add lines to matches.jsonl, and leave the annulled matches in it. A ban that only repeats earlier ones gives an empty repair, whose number is 0.
+**ledger.json** is written by `annul`, and is what stops a second payment, so keep it. Apply each repair to your game once, by its `number`, before its players play again. Then only add lines to matches.jsonl, and leave the annulled matches in it. A ban that only repeats earlier ones gives an empty repair, whose number is 0. So if a run is cut off, look in `show` for what it saved. Each run reads the whole ledger, which has an entry for every match whose points changed, so one ban on many cheaters is cheaper than many bans.
 
 ## The library
 It's in src/ratings/, and reads and writes nothing. The formula is any function from a match's seats to the points that each wins, and Elo's is provided.
