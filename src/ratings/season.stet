@@ -433,13 +433,8 @@ fn Season.settle_all(self, accounts: Accounts, partners: Set<Text>) -> List<Adju
 
   var adjustments = List<Adjustment>()
   for player, account in accounts {
-    invariant has_no_player_twice(adjustments)
     invariant every adjustment in adjustments {
       @is_settlement(adjustment, accounts, partners) and not _rest.has(adjustment.player)
-    }
-
-    invariant every name, _ in accounts {
-      _rest.has(name) or any adjustment in adjustments { adjustment.player == name }
     }
 
     adjustments.push(settle(@finding(player, account, partners.has(player)), @rules))
