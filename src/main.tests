@@ -5,9 +5,10 @@ import server/scenarios {
   CommandResult, check_all_or_nothing, check_concurrent, read_file, run_command, write_file,
 }
 import ./ratings/generated { Formula, Game, random_events }
+import ./ratings/matches { Match }
 import ./ratings/policy { Policy }
 import ./ratings/repairs { Repair }
-import ./ratings/samples { ladder }
+import ./ratings/samples { ladder, lost, played, won }
 
 const rules: [u8] = embed "../demo/rules.json"
 const history: [u8] = embed "../demo/matches.jsonl"
@@ -179,6 +180,51 @@ test "a loss that's waived is shown" with scenarios {
       "joy: 0, 1485 -> 1485\n  because of: m1\n     -1  m3 replayed, after m1\n     +1  waived\n"
     )
     expect run_command("show demo").stdout == printed
+  })
+}
+
+// Runs the scene with these matches in the folder "season". `policy` has its policy's fields.
+fn with_season(games: [Match], policy: Str, scene: fn()) {
+  settings = `{"elo":{"k":40},"tiers":[{"name":"Silver","from":1400,"reward":"silver badge"},`
+    + `{"name":"Gold","from":1500,"reward":"gold banner"}],"policy":{`
+    + policy
+    + "}}"
+  lines = games.map(game => json.encode(game) + "\n").join("")
+  files: List<(Str, [u8])> = [
+    ("season/rules.json", settings.bytes),
+    ("season/matches.jsonl", lines.bytes),
+  ]
+  scenarios.run(main, autostart: false, files: files, scene)
+}
+
+const two_hops = `"max_hops":2`
+
+fn four_solo_players() -> Match {
+  played("m1", [
+    won("vex", 1490, 1510, ""),
+    won("sam", 1490, 1510, ""),
+    lost("ann", 1490, 1470, ""),
+    lost("bo", 1490, 1470, ""),
+  ])
+}
+
+test "a cheater's teammate with an empty party keeps the points and the banner" with scenarios {
+  with_season([four_solo_players()], two_hops, () => {
+    printed = """
+      Repair 1
+        removed: vex
+        annulled: m1
+
+      ann: +20, 1470 -> 1490
+        because of: m1
+          +20  m1 annulled, as opponent
+
+      bo: +20, 1470 -> 1490
+        because of: m1
+          +20  m1 annulled, as opponent
+
+      """
+    expect run_command("plan season --cheater vex --match m1") == CommandResult { stdout: printed }
   })
 }
 
