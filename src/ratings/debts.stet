@@ -5,9 +5,12 @@ import ./matches { Match, Seat }
 import ./policy { Policy, Role, Treatment }
 import ./replay { Entry, Scope }
 
+// A player who queued alone has no party, or an empty one.
+pub spec fn has_party(seat: Seat) -> Bool { seat.party is some(name) and name.size > 0 }
+
 // How a player who isn't one of the cheaters stood to them.
 pub spec fn true_role(seat: Seat, game: Match, cheaters: Set<Text>) -> Role {
-  if seat.party is not none and any other in game.seats {
+  if has_party(seat) and any other in game.seats {
     cheaters.has(other.player) and other.team == seat.team and other.party == seat.party
   } {
     return :partner

@@ -27,10 +27,16 @@ pub type Player =
   | pia
 
 pub type Team = red | blue | green | gold
-pub type Party = first | second  // Every team uses the same names.
 pub type Place = Int where 1 <= it <= 3
 pub type FewPoints = Int where 0 <= it <= 9
 pub type SeatCount = Int where 2 <= it <= 6
+
+// Every team uses the same names.
+pub table Party | written: Str {
+  first         | "first"
+  space         | " "
+  empty         | ""
+}
 
 // The game takes `decay` before the match, and adds `bonus` to its points. No formula knows of
 // them.
@@ -109,7 +115,7 @@ pub fn Game.play(edit self, drawn: Play) {
   seats = entrants.map(entrant => Seat {
     player: entrant.player.name,
     team: entrant.team.name,
-    party: entrant.party.map(party => copy party.name),
+    party: entrant.party.map(party => copy party.written),
     place: drawn.places[Int(entrant.team)],
     before: 0,
     after: 0,
@@ -152,7 +158,7 @@ fn random_play(edit rng: random.Rng) -> Play {
     entrant = Entrant {
       player: random_player(edit rng),
       team: Team.all[index % team_count],
-      party: Party.all.get([0, 0, 1, 2][rng.below(4)]),
+      party: Party.all.get([0, 0, 0, 1, 2, 3][rng.below(6)]),
       decay: if rng.chance(0.2) { rng.below(10) } else { 0 },
       bonus: if rng.chance(0.2) { rng.below(10) } else { 0 },
     }

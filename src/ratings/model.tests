@@ -103,6 +103,8 @@ fn check_no_harm(events: [Event], policy: Policy, formula: Formula) {
         == rewards_at(was.peak).difference(rewards_at(now.peak))
       expect rewards_at(now.peak).has_all(rewards_at(now.rating))
       expect adjustment.is_partner or adjustment.rewards_revoked.is_empty()
+      expect seats_of(player, before.history).any(seat => seat.party is some(name) and name != "")
+        or (not adjustment.is_partner and adjustment.entries.all(entry => entry.role != :partner))
       expect now.peak >= was.peak + adjustment.entries.sum(entry => min(entry.points, 0))
       expect adjustment.is_partner or policy.deduct_from_innocents or adjustment.points >= 0
     }
@@ -205,7 +207,7 @@ fn plain_role(seat: Seat, game: Match, ban: Ban) -> Role {
   var role = Role.opponent
   for other in game.seats {
     if other.team != seat.team or not ban.cheaters.has(other.player) { continue }
-    if seat.party is not none and seat.party == other.party { return :partner }
+    if (seat.party else "") != "" and seat.party == other.party { return :partner }
     role = :teammate
   }
 

@@ -1,5 +1,6 @@
 // What an annulled match does to each of its players, and how far corrections spread from it.
 import json { Json }
+import ./debts { has_party }
 import ./matches { Match, Seat }
 
 // How a player stood to the cheaters in an annulled match.
@@ -25,7 +26,7 @@ pub Policy is Json
 pub fn role_of(seat: Seat, game: Match, cheaters: Set<Text>) -> Role {
   // Nobody is taken for a partner unless they queued with a cheater, on the same team.
   claim (result == :partner)
-    == (not cheaters.has(seat.player) and seat.party is not none and any other in game.seats {
+    == (not cheaters.has(seat.player) and has_party(seat) and any other in game.seats {
       cheaters.has(other.player) and other.team == seat.team and other.party == seat.party
     })
 

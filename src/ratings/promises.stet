@@ -43,7 +43,7 @@ pub spec fn Season.is_reached(self, player: Text, ban: Ban) -> Bool {
 pub spec fn Season.is_partner(self, player: Text, ban: Ban) -> Bool {
   any game in @history {
     ban.matches.has(game.id) and not @annulled.has(game.id) and any seat in game.seats {
-      seat.player == player and seat.party is not none and any other in game.seats {
+      seat.player == player and has_party(seat) and any other in game.seats {
         ban.cheaters.has(other.player) and other.team == seat.team and other.party == seat.party
       }
     }

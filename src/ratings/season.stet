@@ -7,7 +7,8 @@ part promises, proofs/season
 import ./adjustments { Adjustment, Finding, Rules, Standing, has_no_player_twice, settle }
 import ./chains { is_linked, plays_in }
 import ./debts {
-  is_in_scope, is_owed, is_own_entry, pays, total_owed, total_taken_back, total_undone, true_role,
+  has_party, is_in_scope, is_owed, is_own_entry, pays, total_owed, total_taken_back, total_undone,
+  true_role,
 }
 import ./matches { Flaw, Match, Points, Seat }
 import ./policy { Policy, role_of }
@@ -155,6 +156,20 @@ pub fn Season.plan(self, ban: Ban, formula: pure fn([Seat]) -> List<Points>) -> 
             }
           }
         }
+      }
+    }
+  }
+
+  // A player who queued alone in the ban's matches isn't taken for a partner, and keeps every
+  // reward.
+  claim if succeeds {
+    every adjustment in result.adjustments {
+      if every game in @history {
+        every seat in game.seats {
+          not (ban.matches.has(game.id) and seat.player == adjustment.player and has_party(seat))
+        }
+      } {
+        not adjustment.is_partner and adjustment.rewards_revoked.is_empty()
       }
     }
   }
