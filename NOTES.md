@@ -5,7 +5,6 @@
 - **Is a reward earned by reaching a tier, or by finishing in it?** Here it's granted on reaching the tier, at any time in the season. A game that rewards the final rank should go by the promotions and demotions.
 - **Is a chosen partner innocent?** Here they aren't. They give back what they gained, and can lose a reward that they'd not have reached without it. Nor is a loss from the replay waived for them.
 - **What if a second cheater is found in a match that's already annulled?** The match stays settled as it was, since annulling it again may give nobody more. So the second cheater's partners keep what they had from that match. So do the partners of a cheater who was removed earlier, if a ban annuls their match without naming that cheater. The alternative is to settle the match again, only to take gains back.
-- **Is an empty `party` a party?** Here "" is a name like any other. So if a game writes it for solo players, a cheater's random teammates count as partners, and can lose rewards. It could be refused or read as solo, but then a ledger that already has such a partner would no longer load.
 - **Should a player be told every annulled match that had a part?** Here each entry names the nearest. Someone who meets a victim of two matches may be told of only one. A full list would have nearly every match after a wave of bans.
 - **Does the limit on hops apply to each correction, or to each player?** Here a player's corrections are one sum, which goes by its shortest chain. So one that reached them at the limit goes on if they also carry a nearer one. Keeping them apart needs a replay for each annulled match.
 - **Can the game always apply a repair before its players play again?** That's assumed, and a match at the old rating isn't noticed. Until the player's next match, a later repair then starts from a rating without the earlier one's points, so it can list the wrong promotions and rewards. To know better, the history would have to say when each repair was applied.
@@ -15,13 +14,14 @@
 2. If I'm innocent, I never lose a reward that I've been granted.
 3. Annulling the same match again gives nobody anything more.
 4. My adjustment is whole points, and the matches listed with it account for every one.
-5. If I lost to a cheater, I get those points back. If I was only put on a cheater's team, I'm not treated as their partner.
+5. If I lost to a cheater, I get those points back. If I queued alone, or was only put on a cheater's team, no new repair treats me as their partner.
 6. A removed cheater gets nothing.
 
 ## Other rules
 - Everyone is innocent but the cheaters and their partners. That's decided for each repair, so a partner in one ban is innocent in the next, unless they were a partner there too.
 - Someone with a cheater on their own team is a teammate or a partner, even if the other team had one too. Only the cheaters that the ban names count for this.
 - A party is within one team. The same party name on another team is another party.
+- A saved repair that treated a player with an empty party as a partner still loads, and stands. What it took isn't returned.
 - A match is replayed if someone brings a corrected rating to it, and is fewer than `max_hops` from an annulled match. Only matches that changed a player's points count as links, and one who carries several corrections goes by the shortest chain. Everyone in it then counts at their corrected rating. A player at the limit keeps their correction whole, since their later matches aren't replayed on their account.
 - Once a player's correction is back at 0, its chain ends. One that reaches them later goes by its own chain.
 - A replay changes points, and never who won or who met. A bonus or decay that the formula doesn't know of is kept.

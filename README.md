@@ -27,7 +27,7 @@ Ann gets back the 20 points that she lost to Vex. With them she'd have been the 
 The exit code is 1 if the input is refused or a file can't be used, 2 for a wrong command line, and 3 if the output was lost. A million matches of five against five, with 200 cheaters and two hops, took 14 seconds and 3.4 GB.
 
 ### A season's folder
-**matches.jsonl** has one match on each line, in the order of play. A match has an `id` and `seats`. Each seat has its `player`, `team` and `place` (lower is better, and equal is a draw), and the rating `before` and `after` as the game recorded them. Teammates who queued together share a `party`. For a solo player, leave it out or write `null`, since any text names a party, even "".
+**matches.jsonl** has one match on each line, in the order of play. A match has an `id` and `seats`. Each seat has its `player`, `team` and `place` (lower is better, and equal is a draw), and the rating `before` and `after` as the game recorded them. Teammates who queued together share a `party`. For a solo player, leave it out, or write `null` or `""`. Any other text names a party.
 
 **rules.json** has `elo` (`k`, and `scale`, which is 400 unless you set it), the `tiers` from the lowest up (`name`, `from` and an optional `reward`), and the `policy`:
 
@@ -75,7 +75,7 @@ test "a victim is refunded once" {
 ## What's proved, and what's tested
 Proved of `plan` and `annul`, for every history, ban and policy, and for any formula that always gives the same points for the same seats:
 - A player isn't adjusted, and their rating, rewards and recorded matches stay as they are, unless a chain of at most `max_hops` later matches leads to them from a match that's newly annulled. No repair changes who played or who won.
-- An adjustment calls a player a partner exactly if they queued with one of the ban's cheaters in a newly annulled match. Anyone else loses no reward. They lose no points either, unless the policy says that they may.
+- An adjustment calls a player a partner exactly if they queued with one of the ban's cheaters in a newly annulled match, so never if they queued alone. Anyone else loses no reward. They lose no points either, unless the policy says that they may.
 - A partner's peak, which decides their rewards, falls by no more than the gains that the repair takes back from their matches as a partner.
 - A season never forgets an annulled match, and annulling only such matches again adjusts nobody. A ban that overlaps an earlier one has no entry for a match that's already annulled.
 - A repair that adjusts someone has a number that no earlier `annul` of the season returned.
@@ -98,4 +98,4 @@ Only tested:
 
 Checked on every run:
 - Each match is well formed.
-- Each saved repair still fits the history. It's proved that one which passes, whoever wrote it, changes no removed cheater, changes nobody unless it annuls a new match, has no entry for a match that was annulled earlier, and lowers the peak only of someone who queued with a removed cheater in one of its matches. Its amounts and its hops aren't worked out again, since the rules may have changed.
+- Each saved repair still fits the history. It's proved that one which passes, whoever wrote it, changes no removed cheater, changes nobody unless it annuls a new match, has no entry for a match that was annulled earlier, and lowers the peak only of someone who queued with a removed cheater in one of its matches. There an empty party still counts as one, since older versions' repairs stand. Its amounts and its hops aren't worked out again, since the rules may have changed.

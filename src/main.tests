@@ -228,6 +228,31 @@ test "a cheater's teammate with an empty party keeps the points and the banner" 
   })
 }
 
+// An older version saved this for `four_solo_players`.
+const ledger_with_solo_partner = `{"repairs":[{"number":1,"matches_played":1,"removed":["vex"],`
+  + `"annulled":["m1"],"already_annulled":[],"adjustments":[`
+  + `{"player":"sam","is_partner":true,"points":-20,"waived":0,`
+  + `"before":{"rating":1510,"peak":1510},"after":{"rating":1490,"peak":1490},`
+  + `"promotions":[],"demotions":["Gold"],"rewards_earned":[],"rewards_revoked":["gold banner"],`
+  + `"because":["m1"],"entries":[{"match":"m1","points":-20,"role":"partner","source":"m1"}]},`
+  + `{"player":"ann","is_partner":false,"points":20,"waived":0,`
+  + `"before":{"rating":1470,"peak":1490},"after":{"rating":1490,"peak":1490},`
+  + `"promotions":[],"demotions":[],"rewards_earned":[],"rewards_revoked":[],`
+  + `"because":["m1"],"entries":[{"match":"m1","points":20,"role":"opponent","source":"m1"}]},`
+  + `{"player":"bo","is_partner":false,"points":20,"waived":0,`
+  + `"before":{"rating":1470,"peak":1490},"after":{"rating":1490,"peak":1490},`
+  + `"promotions":[],"demotions":[],"rewards_earned":[],"rewards_revoked":[],`
+  + `"because":["m1"],"entries":[{"match":"m1","points":20,"role":"opponent","source":"m1"}]}]}]}`
+
+test "a saved repair that took an empty party for a name still stands" with scenarios {
+  with_season([four_solo_players()], two_hops, () => {
+    write_file("season/ledger.json", ledger_with_solo_partner)
+    expect run_command("annul season --cheater vex --match m1")
+      == CommandResult { stdout: "Nothing to repair\n  already annulled: m1\n" }
+    expect read_file("season/ledger.json") == ledger_with_solo_partner
+  })
+}
+
 type FewHops = Int where 0 <= it <= 4
 
 // The library keeps one season in memory, and the command rebuilds it from the files in each run.

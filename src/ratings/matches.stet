@@ -8,11 +8,13 @@ pub type Points = Int where -(1 << 31) <= it < 1 << 31
 pub data Seat {
   player: Text,
   team: Text,
-  party: Text? = none,  // Teammates who queued together share one. It's none for a solo player.
+  party: Text? = none,  // Teammates who queued together share one. A solo player has none, or "".
   place: Int,           // The team's place. Lower is better, and equal places are a draw.
   before: Int,
   after: Int,
 }
+
+pub fn Seat.is_solo(self) -> Bool { @party is none or @party == "" }
 
 pub data Match { id: Text, seats: List<Seat> }
 

@@ -33,7 +33,7 @@ pub fn role_of(seat: Seat, game: Match, cheaters: Set<Text>) -> Role {
   if cheaters.has(seat.player) { return :cheater }
   beside = game.seats.filter(other => other.team == seat.team and cheaters.has(other.player))
   if beside.is_empty() { return :opponent }
-  chose = seat.party is not none and beside.any(cheater => cheater.party == seat.party)
+  chose = not seat.is_solo() and beside.any(cheater => cheater.party == seat.party)
   if chose { :partner } else { :teammate }
 }
 

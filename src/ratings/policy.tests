@@ -19,7 +19,14 @@ test "only a cheater's own party are partners" {
 }
 
 test "two solo players aren't a party" {
-  expect roles([won("cheat", 0, 0), won("solo", 0, 0)], ["cheat"]) == [:cheater, :teammate]
+  seats = [won("cheat", 0, 0, each(none, some(""))), won("solo", 0, 0, each(none, some("")))]
+  expect roles(seats, ["cheat"]) == [:cheater, :teammate]
+}
+
+test "any text but an empty one names a party" {
+  party = each(" ", "null", "0")
+  expect roles([won("cheat", 0, 0, party), won("pal", 0, 0, party)], ["cheat"])
+    == [:cheater, :partner]
 }
 
 test "each role has its own treatment" {

@@ -132,7 +132,8 @@ pub spec fn Season.has_applied(self, repair: Repair, earlier: Season) -> Bool {
 }
 
 // Whether the player queued with a cheater in one of the repair's matches. A repair doesn't say
-// which of the cheaters who were removed earlier its ban named again, so they all count.
+// which of the cheaters who were removed earlier its ban named again, so they all count. So does a
+// party of "", as it did when older repairs were saved.
 pub spec fn Season.may_be_partner(self, player: Text, repair: Repair) -> Bool {
   any game in @history {
     repair.annulled.has(game.id) and any seat in game.seats {

@@ -327,12 +327,9 @@ fn Season.fits(self, repair: Repair) -> Bool {
   if not repair.is_empty() and repair.number != @repair_count + 1 { return false }
   if repair.matches_played != @history.size { return false }
   if not repair.annulled.all(id => @positions.has(id) and not @annulled.has(id)) { return false }
-  scope = Scope {
-    annulled: Set.of(repair.annulled),
-    cheaters: @removed.union(Set.of(repair.removed)),
-  }
-
-  partners = partners_in(repair.annulled.map(id => @history[@positions[id]]), scope)
+  annulled = Set.of(repair.annulled)
+  cheaters = @removed.union(Set.of(repair.removed))
+  partners = possible_partners(repair.annulled.map(id => @history[@positions[id]]), cheaters)
   var adjusted = Set<Text>()
   for index, each in repair.adjustments {
     invariant has_no_player_twice(repair.adjustments[..index])
@@ -345,10 +342,10 @@ fn Season.fits(self, repair: Repair) -> Bool {
     }
 
     is_sound = adjusted.add(each.player)
-      and not scope.cheaters.has(each.player)
+      and not cheaters.has(each.player)
       and (not each.is_partner or partners.has(each.player))
       and @standings.get(each.player) == each.before
-      and each.entries.all(entry => scope.annulled.has(entry.source))
+      and each.entries.all(entry => annulled.has(entry.source))
       and each.entries.all(entry => not @annulled.has(entry.match_id))
       and @corrected_career(each.player, each.entries) is not none
       and each.adds_up()
@@ -356,6 +353,27 @@ fn Season.fits(self, repair: Repair) -> Bool {
   }
 
   true
+}
+
+// Returns those whom a saved repair may call partners. Unlike `role_of`, this takes "" for a party,
+// since older versions did, and their repairs stand.
+fn possible_partners(games: [Match], cheaters: Set<Text>) -> Set<Text> {
+  claim every player: Text {
+    result.has(player) == any game in games { may_be_partner_in(player, game, cheaters) }
+  }
+
+  var partners = Set<Text>()
+  for game in games {
+    for seat in game.seats {
+      if seat.party is not none and game.seats.any(other => {
+        cheaters.has(other.player) and other.team == seat.team and other.party == seat.party
+      }) {
+        partners.add(seat.player)
+      }
+    }
+  }
+
+  partners
 }
 
 fn Season.commit(edit self, repair: Repair) {

@@ -25,6 +25,14 @@ spec fn is_partner_in(player: Text, history: [Match], scope: Scope) -> Bool {
   }
 }
 
+spec fn may_be_partner_in(player: Text, game: Match, cheaters: Set<Text>) -> Bool {
+  any seat in game.seats {
+    seat.player == player and seat.party is not none and any other in game.seats {
+      cheaters.has(other.player) and other.team == seat.team and other.party == seat.party
+    }
+  }
+}
+
 proof fn Season.partners_agree(self, player: Text, ban: Ban, scope: Scope) {
   require every id: Text {
     scope.annulled.has(id) == (ban.matches.has(id) and not @annulled.has(id))
