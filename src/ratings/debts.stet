@@ -60,6 +60,14 @@ pub spec fn is_owed(seat: Seat, game: Match, scope: Scope, policy: Policy) -> Bo
     and owed(seat, true_role(seat, game, scope.cheaters), policy) != 0
 }
 
+// Whether the player has a gain from the match that the policy takes from the cheaters' partners.
+pub spec fn has_forfeit_gain(seat: Seat, game: Match, cheaters: Set<Text>, policy: Policy) -> Bool {
+  not cheaters.has(seat.player)
+    and true_role(seat, game, cheaters) == :partner
+    and seat.after > seat.before
+    and policy.partners is :take_back_gain | :undo_both
+}
+
 // All that the policy owes the player from the annulled matches, before any later one is replayed.
 pub spec fn total_owed(player: Text, history: [Match], scope: Scope, policy: Policy) -> Int {
   history.sum(game => if scope.annulled.has(game.id) {

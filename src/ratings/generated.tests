@@ -183,3 +183,16 @@ pub fn random_events(edit rng: random.Rng, count: Size) -> List<Event> {
     })
   })
 }
+
+// Every match is drawn as three against three, so most bans name one that's already annulled.
+pub fn crowded_events(edit rng: random.Rng, count: Size) -> List<Event> {
+  var events = random_events(edit rng, count)
+  for edit event in events {
+    if edit event is :play(play) {
+      play.size = 6
+      for index, edit entrant in play.entrants { entrant.team = Team.all[index % 2] }
+    }
+  }
+
+  events
+}

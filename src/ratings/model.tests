@@ -2,7 +2,9 @@
 import json
 import random
 import ./adjustments { Standing }
-import ./generated { Charge, Event, Formula, Game, has_player, random_events, starting_ratings }
+import ./generated {
+  Charge, Event, Formula, Game, crowded_events, has_player, random_events, starting_ratings,
+}
 import ./matches { Match, Seat }
 import ./policy { Policy, Role, Treatment }
 import ./repairs { Ban, Repair }
@@ -181,6 +183,26 @@ fn check_sources(events: [Event], policy: Policy, formula: Formula) {
         carried.get_or_insert(seat.player, Set()).add_all(chains)
         totals.get_or_insert(seat.player, 0) += entry.points
         if totals[seat.player] == 0 { carried[seat.player] = Set() }
+      }
+    }
+  })
+}
+
+// However the bans are split up, the policy leaves no partner a gain from a ban's matches, and
+// nobody gives one back twice.
+fn check_partners(events: [Event], policy: Policy, formula: Formula) {
+  var given_back = Set<(Text, Text)>()
+  run_season(events, policy, formula, (_, ban, repair, game) => {
+    for played in game.season.history {
+      if not ban.matches.has(played.id) { continue }
+      for seat in played.seats {
+        if game.season.removed.has(seat.player) { continue }
+        if plain_role(seat, played, ban) != :partner { continue }
+        gain = seat.after - seat.before
+        expect gain <= 0 or gain == kept_gain(gain, policy.partners)
+        if entry_for(seat.player, played.id, repair) is not none {
+          expect given_back.add((seat.player, played.id))
+        }
       }
     }
   })
@@ -383,6 +405,7 @@ test "no policy does harm" (events: List<Event>, policy: Policy, formula: Formul
   check_honest_peaks(events, policy, formula)
   check_history(events, policy, formula)
   check_sources(events, policy, formula)
+  check_partners(events, policy, formula)
 }
 
 test "a repair follows the policy" (
@@ -394,6 +417,16 @@ test "a repair follows the policy" (
   check_repairs(events, Policy { ..policy, max_hops }, formula)
 }
 
+fn check_all(events: [Event], policy: Policy, formula: Formula) {
+  check_repairs(events, policy, formula)
+  check_full_replay(events, formula)
+  check_no_harm(events, policy, formula)
+  check_honest_peaks(events, policy, formula)
+  check_history(events, policy, formula)
+  check_sources(events, policy, formula)
+  check_partners(events, policy, formula)
+}
+
 // Generated seasons are too short for a chain of three hops, or for many bans.
 test "long seasons pass the same checks" (
   seed: u32,
@@ -402,12 +435,15 @@ test "long seasons pass the same checks" (
   formula: Formula,
 ) {
   var rng = random.new(seed)
-  policy = Policy { ..drawn, max_hops }
-  events = random_events(edit rng, 60)
-  check_repairs(events, policy, formula)
-  check_full_replay(events, formula)
-  check_no_harm(events, policy, formula)
-  check_honest_peaks(events, policy, formula)
-  check_history(events, policy, formula)
-  check_sources(events, policy, formula)
+  check_all(random_events(edit rng, 60), Policy { ..drawn, max_hops }, formula)
+}
+
+test "seasons whose cheaters share matches pass them too" (
+  seed: u32,
+  drawn: Policy,
+  max_hops: FewHops,
+  formula: Formula,
+) {
+  var rng = random.new(seed)
+  check_all(crowded_events(edit rng, 30), Policy { ..drawn, max_hops }, formula)
 }

@@ -7,8 +7,8 @@ part promises, proofs/season
 import ./adjustments { Adjustment, Finding, Rules, Standing, has_no_player_twice, settle }
 import ./chains { is_linked, plays_in }
 import ./debts {
-  has_party, is_in_scope, is_owed, is_own_entry, pays, total_owed, total_taken_back, total_undone,
-  true_role,
+  has_forfeit_gain, has_party, is_in_scope, is_owed, is_own_entry, pays, total_owed,
+  total_taken_back, total_undone, true_role,
 }
 import ./matches { Flaw, Match, Points, Seat }
 import ./policy { Policy, role_of }
@@ -150,6 +150,23 @@ pub fn Season.plan(self, ban: Ban, formula: pure fn([Seat]) -> List<Points>) -> 
             and not ban.cheaters.has(seat.player)
             and not @removed.has(seat.player)
             and not @is_partner(seat.player, ban) {
+          any adjustment in result.adjustments {
+            adjustment.player == seat.player and any entry in adjustment.entries {
+              entry.match_id == game.id and seat.after + entry.points == seat.before
+            }
+          }
+        }
+      }
+    }
+  }
+
+  // No partner keeps a gain from any of the ban's matches, whichever ban annulled it first.
+  claim if succeeds {
+    every game in @history {
+      every seat in game.seats {
+        if ban.matches.has(game.id)
+            and not @removed.has(seat.player)
+            and has_forfeit_gain(seat, game, Set.of(ban.cheaters), @rules.policy) {
           any adjustment in result.adjustments {
             adjustment.player == seat.player and any entry in adjustment.entries {
               entry.match_id == game.id and seat.after + entry.points == seat.before
