@@ -41,7 +41,12 @@ The exit code is 1 if the input is refused or a file can't be used, 2 for a wron
 
 The other treatments are `undo_both` and `undo_neither`.
 
-**ledger.json** is written by `annul`, and is what stops a second payment, so keep it. Apply each repair to your game once, by its `number`, before its players play again. Then only add lines to matches.jsonl, and leave the annulled matches in it. A ban that only repeats earlier ones gives an empty repair, whose number is 0. So if a run is cut off, look in `show` for what it saved. Each run reads the whole ledger, which has an entry for every match whose points changed, so one ban on many cheaters is cheaper than many bans.
+**ledger.json** is written by `annul`, and is what stops a second payment, so keep it. Apply each repair to your game once, by its `number`, before its players play again. Then only add lines to matches.jsonl, and leave the annulled matches in it. A ban that has nothing new to do gives an empty repair, whose number is 0. So if a run is cut off, look in `show` for what it saved. Each run reads the whole ledger, which has an entry for every match whose points changed, so one ban on many cheaters is cheaper than many bans.
+
+### A match that's already annulled
+A later ban can include it again, even for a cheater who was removed earlier. Whoever queued there with one of that ban's cheaters then gives back the gain that they still have from it, if `partners` is now `take_back_gain` or `undo_both`. That makes them a partner in the repair, which has a number and is saved like any other.
+
+Nothing else in the match changes: no loss is refunded, a refund that was paid stays, and what's taken back isn't replayed through later matches. So bans in turn can still differ from one joint ban. If you know of several cheaters, ban them together.
 
 ## The library
 It's in src/ratings/, and reads and writes nothing. The formula is any function from a match's seats to the points that each wins, and Elo's is provided.
@@ -74,28 +79,29 @@ test "a victim is refunded once" {
 
 ## What's proved, and what's tested
 Proved of `plan` and `annul`, for every history, ban and policy, and for any formula that always gives the same points for the same seats:
-- A player isn't adjusted, and their rating, rewards and recorded matches stay as they are, unless a chain of at most `max_hops` later matches leads to them from a match that's newly annulled. No repair changes who played or who won.
-- An adjustment calls a player a partner exactly if they queued with one of the ban's cheaters in a newly annulled match, so never if they queued alone. Anyone else loses no reward. They lose no points either, unless the policy says that they may.
+- A player isn't adjusted, and their rating, rewards and recorded matches stay as they are, unless a chain of at most `max_hops` later matches leads to them from a match that's newly annulled, or they have a gain to give back from one that's already annulled. No repair changes who played or who won.
+- An adjustment calls a player a partner exactly if they queued with one of the ban's cheaters in a newly annulled match, or have such a gain to give back. So it never does if they queued alone. Anyone else loses no reward. They lose no points either, unless the policy says that they may.
 - A partner's peak, which decides their rewards, falls by no more than the gains that the repair takes back from their matches as a partner.
-- A season never forgets an annulled match, and annulling only such matches again adjusts nobody. A ban that overlaps an earlier one has no entry for a match that's already annulled.
+- A season never forgets an annulled match. If a ban includes one again, each partner who has to give back a gain from it has an entry for exactly the gain that the amended history shows. There's no other entry for such a match, and a ban on only such matches has no other entries at all.
 - A repair that adjusts someone has a number that no earlier `annul` of the season returned.
-- A player has one adjustment at most, which is a whole number. It equals the points of its entries, or is 0 where those come to an innocent's loss that was waived. Each entry is for a match that the player was in, and names a newly annulled match as its source.
-- Everyone whom the policy owes points from a newly annulled match has an entry for them, and their entries for those matches add up to exactly what's owed. By default, that's an innocent player's whole loss, and a partner's whole gain is taken back. With `max_hops` at 0 there are no other entries.
+- A player has one adjustment at most, which is a whole number. It equals the points of its entries, or is 0 where those come to an innocent's loss that was waived. Each entry is for a match that the player was in, and names a newly annulled match as its source, unless it's a gain that's given back, which names its own match.
+- Everyone whom the policy owes points from a newly annulled match has an entry for them, and their entries for the ban's matches add up to exactly what's owed. By default, that's an innocent player's whole loss, and a partner's whole gain is taken back. With `max_hops` at 0 there are no other entries.
 - A cheater who is named in the ban, or was removed earlier, gets no adjustment.
 - An adjustment's promotions and demotions are exactly the tiers that its rating crosses, and its rewards are those of the tiers that its peak crosses.
 - A ban is refused as wrong exactly if it names an unknown player or match, or a match with none of its cheaters. An `annul` that fails changes nothing.
 
 Proved of saved repairs:
 - `restore` accepts a repair that was planned for the season as it is, and leaves the season exactly as `annul` would have. Each listed player gets the standing that the repair gives, and nobody else's changes.
-- The command's `annul` has no entry for a match that the ledger it read has annulled, and no adjustment for a cheater that it has removed. It saves that ledger's repairs with the new one added. The command's `plan` writes no file.
+- The command's `annul` has no entry for a match that the ledger it read has annulled, except to take points from a partner, and no adjustment for a cheater that it has removed. It saves that ledger's repairs with the new one added. The command's `plan` writes no file.
 
 The proofs are about calls that return. They don't rule out a panic, or say when a replay is refused for a formula that leaves out a seat, or for a correction that's too large.
 
 Only tested:
 - The points from replayed matches, that a replay reaches everyone it should, the corrected peak (and so which rewards are earned, and that a partner's gains only count against the peaks that came after them), which annulled match is an entry's source, and the ratings in the amended history. They're compared with playing the season again, on generated seasons with up to four teams, bonuses and decay, four formulas, and overlapping bans on several cheaters. A full replay is also compared with one in Python, on 50,000 matches.
+- That a gain which is given back changes no other entry, that nobody gives one back twice, and the order in which players are listed.
 - Elo's formula, and that a player's rating is the one after their last match.
 - The command: its files and its output, that it makes the library's repairs over a season of bans, and that the ledger survives crashes, power cuts and runs at the same time.
 
 Checked on every run:
 - Each match is well formed.
-- Each saved repair still fits the history. It's proved that one which passes, whoever wrote it, changes no removed cheater, changes nobody unless it annuls a new match, has no entry for a match that was annulled earlier, and lowers the peak only of someone who queued with a removed cheater in one of its matches. There an empty party still counts as one, since older versions' repairs stand. Its amounts and its hops aren't worked out again, since the rules may have changed.
+- Each saved repair still fits the history. It's proved that one which passes, whoever wrote it, changes no removed cheater, has no entry for a match that was annulled earlier but one that takes a partner's exact gain, changes nobody else unless it annuls a new match, and lowers the peak only of someone who queued with a removed cheater in one of its matches. In a match that it annuls, an empty party still counts as one, since older versions' repairs stand. Its other amounts and its hops aren't worked out again, since the rules may have changed.

@@ -2,11 +2,12 @@
 // every repair in ledger.json. The ledger has a fixed name so that a typo can't pay anyone twice.
 import io
 import json { Json }
-import ./ratings/adjustments { Rules }
+import ./ratings/adjustments { Adjustment, Rules }
 import ./ratings/elo { Elo }
 import ./ratings/matches { Match }
 import ./ratings/policy { Policy }
 import ./ratings/repairs { Ban, Repair }
+import ./ratings/replay { Entry }
 import ./ratings/season { Misfit, Season }
 import ./ratings/tiers { Tiers }
 
@@ -70,16 +71,30 @@ fn save_repairs(folder: Path, take repairs: List<Repair>) {
   io.save("{folder}/ledger.json", json.encode(Ledger { repairs }))
 }
 
-// Whether the repair leaves alone each match that the earlier ones annulled, and each cheater that
-// they removed. If it annuls nothing else, it adjusts nobody.
+// Whether the repair only takes back partners' gains from the matches that the earlier ones
+// annulled, and leaves alone each cheater that they removed. If it annuls nothing else, that's all
+// it does.
 spec fn pays_nothing_again(repair: Repair, earlier: [Repair]) -> Bool {
-  (repair.adjustments.is_empty() or not repair.annulled.is_empty()) and every done in earlier {
-    every id in repair.annulled { not done.annulled.has(id) }
-      and every adjustment in repair.adjustments {
-        not done.removed.has(adjustment.player)
-          and every entry in adjustment.entries { not done.annulled.has(entry.match_id) }
-      }
-  }
+  (not repair.annulled.is_empty() or every adjustment in repair.adjustments {
+    not adjustment.entries.is_empty()
+      and every entry in adjustment.entries { takes_back(entry, adjustment, repair) }
+  })
+    and every done in earlier {
+      every id in repair.annulled { not done.annulled.has(id) }
+        and every adjustment in repair.adjustments {
+          not done.removed.has(adjustment.player) and every entry in adjustment.entries {
+            not done.annulled.has(entry.match_id) or takes_back(entry, adjustment, repair)
+          }
+        }
+    }
+}
+
+spec fn takes_back(entry: Entry, adjustment: Adjustment, repair: Repair) -> Bool {
+  adjustment.is_partner
+    and repair.already_annulled.has(entry.match_id)
+    and entry.source == entry.match_id
+    and entry.role == :partner
+    and entry.points < 0
 }
 
 spec fn remembers(season: Season, repairs: [Repair]) -> Bool {

@@ -22,7 +22,7 @@ pub data Finding {
 
 pub data Adjustment {
   player: Text,
-  is_partner: Bool,  // They queued with a cheater in a match that this repair annuls.
+  is_partner: Bool,  // They queued with a cheater in a newly annulled match, or give a gain back.
   points: Int,       // Add this to the player's rating. It's the entries' sum, plus `waived`.
   waived: Int,       // A loss that an innocent player is let off.
   before: Standing,

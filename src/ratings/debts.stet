@@ -68,10 +68,46 @@ pub spec fn has_forfeit_gain(seat: Seat, game: Match, cheaters: Set<Text>, polic
     and policy.partners is :take_back_gain | :undo_both
 }
 
-// All that the policy owes the player from the annulled matches, before any later one is replayed.
+// Whether the player has to give back a gain from a match that's already annulled.
+pub spec fn owes_back(seat: Seat, game: Match, scope: Scope, policy: Policy) -> Bool {
+  scope.annulled_again.has(game.id)
+    and not scope.removed_earlier.has(seat.player)
+    and has_forfeit_gain(seat, game, scope.cheaters, policy)
+}
+
+// Whether the entry takes a partner's whole gain from that seat, and blames the match itself.
+pub spec fn undoes_gain(entry: Entry, seat: Seat, game: Match) -> Bool {
+  entry.match_id == game.id
+    and entry.source == game.id
+    and entry.role == :partner
+    and entry.points < 0
+    and entry.points == seat.before - seat.after
+}
+
+// Whether the entry is a gain that the player has to give back. A match that's already annulled may
+// have no other.
+pub spec fn is_given_back(
+  entry: Entry,
+  player: Text,
+  history: [Match],
+  scope: Scope,
+  policy: Policy,
+) -> Bool {
+  any game in history {
+    any seat in game.seats {
+      seat.player == player
+        and owes_back(seat, game, scope, policy)
+        and undoes_gain(entry, seat, game)
+    }
+  }
+}
+
+// All that the policy owes the player from the ban's matches, before any later one is replayed.
 pub spec fn total_owed(player: Text, history: [Match], scope: Scope, policy: Policy) -> Int {
   history.sum(game => if scope.annulled.has(game.id) {
     owed_from(player, game.seats, game, scope.cheaters, policy)
+  } else if scope.annulled_again.has(game.id) {
+    owed_back(player, game.seats, game, scope.cheaters, policy)
   } else {
     0
   })
@@ -86,6 +122,20 @@ pub spec fn owed_from(
 ) -> Int {
   seats.sum(seat => if seat.player == player {
     owed(seat, true_role(seat, game, cheaters), policy)
+  } else {
+    0
+  })
+}
+
+pub spec fn owed_back(
+  player: Text,
+  seats: [Seat],
+  game: Match,
+  cheaters: Set<Text>,
+  policy: Policy,
+) -> Int {
+  seats.sum(seat => if seat.player == player and has_forfeit_gain(seat, game, cheaters, policy) {
+    seat.before - seat.after
   } else {
     0
   })
@@ -112,8 +162,9 @@ pub spec fn is_own_entry(
     and any game in history { game.id == entry.match_id and plays_in(player, game) }
 }
 
-// An entry undoes a match that's being annulled, or else replays one that still counts.
+// An entry undoes one of the ban's matches, or else replays one that still counts.
 pub spec fn is_in_scope(entry: Entry, scope: Scope, policy: Policy) -> Bool {
   if scope.annulled.has(entry.match_id) { return entry.role is not none }
+  if scope.annulled_again.has(entry.match_id) { return entry.role == :partner }
   entry.role is none and policy.max_hops > 0 and not scope.annulled_earlier.has(entry.match_id)
 }

@@ -76,14 +76,18 @@ fn rewards_at(peak: Int) -> Set<Text> {
 
 // Whatever the policy, innocents keep their rewards and nobody is paid twice.
 fn check_no_harm(events: [Event], policy: Policy, formula: Formula) {
-  run_season(events, policy, formula, (before, _, repair, game) => {
+  run_season(events, policy, formula, (before, ban, repair, game) => {
     after = game.season
-    expect after
-      .plan(
-        Ban { cheaters: after.removed.keys(), matches: after.annulled.keys() },
-        seats => formula.points(seats),
-      )
-      .is_empty()
+    expect after.plan(ban, seats => formula.points(seats)).is_empty()
+
+    // All of the bans as one can only take partners' gains, and only once.
+    var joined = copy after
+    joint_ban = Ban { cheaters: after.removed.keys(), matches: after.annulled.keys() }
+    for taken in joined.annul(joint_ban, seats => formula.points(seats)).adjustments {
+      expect taken.entries.all(entry => entry.role == :partner and entry.points < 0)
+    }
+
+    expect joined.plan(joint_ban, seats => formula.points(seats)).is_empty()
     var restored = copy before
     restored.restore(json.decode_strict<Repair>(json.encode(repair)))
     expect restored == after
@@ -97,8 +101,11 @@ fn check_no_harm(events: [Event], policy: Policy, formula: Formula) {
       expect not after.removed.has(player)
       expect now.rating == was.rating + adjustment.points
       expect adjustment.points == adjustment.entries.sum(entry => entry.points) + adjustment.waived
-      expect not adjustment.because.is_empty()
-        and adjustment.because.all(id => repair.annulled.has(id))
+      expect not adjustment.because.is_empty() and adjustment.because.all(id => {
+        repair.annulled.has(id)
+          or (ban.matches.has(id) and is_given_back(player, id, before, repair))
+      })
+
       expect Set.of(adjustment.rewards_earned)
         == rewards_at(now.peak).difference(rewards_at(was.peak))
       expect Set.of(adjustment.rewards_revoked)
@@ -140,6 +147,15 @@ fn entry_for(player: Str, match_id: Str, repair: Repair) -> Entry? {
   copy adjustment.entries.first_where(entry => entry.match_id == match_id)
 }
 
+// Whether the repair takes a gain from the player, as a partner in a match that's already annulled.
+fn is_given_back(player: Str, match_id: Str, before: Season, repair: Repair) -> Bool {
+  entry = entry_for(player, match_id, repair) else return false
+  before.annulled.has(match_id)
+    and entry.role == :partner
+    and entry.points < 0
+    and entry.source == match_id
+}
+
 // Later repairs start from the amended history, so it has to tell what each player was given. It
 // has every gain in full, no more than each loss, and no peak that wasn't earned.
 fn check_history(events: [Event], policy: Policy, formula: Formula) {
@@ -179,6 +195,7 @@ fn check_sources(events: [Event], policy: Policy, formula: Formula) {
 
       for seat in played.seats {
         entry = entry_for(seat.player, played.id, repair) else continue
+        if is_given_back(seat.player, played.id, before, repair) { continue }
         expect chains.any(((source, _)) => source == entry.source)
         carried.get_or_insert(seat.player, Set()).add_all(chains)
         totals.get_or_insert(seat.player, 0) += entry.points
@@ -304,7 +321,39 @@ fn fair_season(season: Season, ban: Ban, formula: Formula) -> FairSeason {
     history.push(Match { id: game.id, seats })
   }
 
-  FairSeason { history, players }
+  var fair = FairSeason { history, players }
+  take_back_old_gains(edit fair, season, ban)
+  fair
+}
+
+// Takes partners' gains from the ban's matches that were already annulled. This comes after the
+// season has been played again, so it can't change any other match's points.
+fn take_back_old_gains(edit model: FairSeason, season: Season, ban: Ban) {
+  for position, game in season.history {
+    if not ban.matches.has(game.id) or not season.annulled.has(game.id) { continue }
+    for index, seat in game.seats {
+      gain = seat.after - seat.before
+      if gain <= 0 or kept_gain(gain, season.rules.policy.partners) == gain { continue }
+      if ban.cheaters.has(seat.player) or season.removed.has(seat.player) { continue }
+      if plain_role(seat, game, ban) != :partner { continue }
+      edit fair = model.players[seat.player]
+      fair.is_partner = true
+      fair.rating -= gain
+      fair.entries.push(Entry { match_id: game.id, points: -gain, role: :partner, source: game.id })
+      fair.entries.sort_by(
+        entry => season.history.find_where(each => each.id == entry.match_id)
+          else panic("it was played")
+      )
+      model.history[position].seats[index].after -= gain
+      for edit later in model.history[position + 1..] {
+        for edit other in later.seats {
+          if other.player != seat.player { continue }
+          other.before -= gain
+          other.after -= gain
+        }
+      }
+    }
+  }
 }
 
 fn tiers_at(rating: Int) -> Set<Text> {
@@ -359,7 +408,16 @@ fn check_repairs(events: [Event], policy: Policy, formula: Formula) {
   var credits = Map<Text, List<Int>>()
   run_season(events, policy, formula, (before, ban, repair, game) => {
     model = fair_season(before, ban, formula)
-    expect repair.adjustments.size == model.players.count((_, fair) => not fair.entries.is_empty())
+    var listed = List<Text>()
+    for played in before.history {
+      for seat in played.seats {
+        if model.players[seat.player].entries.any(entry => entry.match_id == played.id) {
+          listed.push_unique(seat.player)
+        }
+      }
+    }
+
+    expect repair.adjustments.map(each => each.player) == listed
     for player, fair in model.players {
       was = before.standings[player]
       total = fair.rating - fair.recorded

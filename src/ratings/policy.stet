@@ -54,6 +54,11 @@ pub fn Policy.correction(self, role: Role, gain: Int) -> Int {
   }
 }
 
+// The same for a match that's already annulled, where all that's left to undo is a partner's gain.
+pub fn Policy.late_correction(self, role: Role, gain: Int) -> Int {
+  if role == :partner and gain > 0 { @correction(role, gain) } else { 0 }
+}
+
 // The default policy gives an innocent player all that they lost, and takes nothing from them. A
 // partner keeps no gain, and gets no refund.
 pub proof fn defaults_are_fair(max_hops: Hops, gain: Int) {

@@ -30,6 +30,7 @@ pub spec fn Season.scope_of(self, ban: Ban) -> Scope {
     annulled: @newly_annulled(ban),
     cheaters: Set.of(ban.cheaters),
     annulled_earlier: @annulled,
+    annulled_again: Set.of(ban.matches).intersection(@annulled),
     removed_earlier: @removed,
   }
 }
@@ -39,9 +40,26 @@ pub spec fn Season.is_reached(self, player: Text, ban: Ban) -> Bool {
   is_linked(player, @history, @history.size, @newly_annulled(ban), @rules.policy.max_hops)
 }
 
-// Whether the player queued with one of the ban's cheaters in a match that's newly annulled.
-pub spec fn Season.is_partner(self, player: Text, ban: Ban) -> Bool {
+// Whether the player has to give back a gain from one of the ban's matches that's already annulled.
+pub spec fn Season.gives_back(self, player: Text, ban: Ban) -> Bool {
   any game in @history {
+    any seat in game.seats {
+      seat.player == player and owes_back(seat, game, @scope_of(ban), @rules.policy)
+    }
+  }
+}
+
+// Whether the adjustment is for such a player, and has nothing but those gains.
+pub spec fn Season.is_only_given_back(self, adjustment: Adjustment, ban: Ban) -> Bool {
+  @gives_back(adjustment.player, ban) and every entry in adjustment.entries {
+    is_given_back(entry, adjustment.player, @history, @scope_of(ban), @rules.policy)
+  }
+}
+
+// Whether the player gives a gain back, or queued with one of the ban's cheaters in a match that's
+// newly annulled.
+pub spec fn Season.is_partner(self, player: Text, ban: Ban) -> Bool {
+  @gives_back(player, ban) or any game in @history {
     ban.matches.has(game.id) and not @annulled.has(game.id) and any seat in game.seats {
       seat.player == player and has_party(seat) and any other in game.seats {
         ban.cheaters.has(other.player) and other.team == seat.team and other.party == seat.party
@@ -53,7 +71,7 @@ pub spec fn Season.is_partner(self, player: Text, ban: Ban) -> Bool {
 // All that's promised of an adjustment that the ban leads to.
 pub spec fn Season.allows(self, adjustment: Adjustment, ban: Ban) -> Bool {
   player = adjustment.player
-  @is_reached(player, ban)
+  (@is_reached(player, ban) or @is_only_given_back(adjustment, ban))
     and @is_explained(adjustment, ban)
     and @undoes_what_is_owed(adjustment, ban)
     and not ban.cheaters.has(player)
@@ -67,12 +85,16 @@ pub spec fn Season.is_explained(self, adjustment: Adjustment, ban: Ban) -> Bool 
   adjustment.is_partner == @is_partner(adjustment.player, ban)
     and not adjustment.entries.is_empty()
     and every entry in adjustment.entries {
-      is_own_entry(entry, adjustment.player, @history, @newly_annulled(ban))
+      if @annulled.has(entry.match_id) {
+        is_given_back(entry, adjustment.player, @history, @scope_of(ban), @rules.policy)
+      } else {
+        is_own_entry(entry, adjustment.player, @history, @newly_annulled(ban))
+      }
     }
 }
 
-// Whether the adjustment undoes exactly what the policy owes from the newly annulled matches, and
-// takes nothing from a match that was annulled earlier. With no hops, that's all that it does.
+// Whether the adjustment undoes exactly what the policy owes from the ban's matches, and takes
+// nothing from any other that was annulled earlier. With no hops, that's all that it does.
 pub spec fn Season.undoes_what_is_owed(self, adjustment: Adjustment, ban: Ban) -> Bool {
   debt = total_owed(adjustment.player, @history, @scope_of(ban), @rules.policy)
   total_undone(adjustment.entries) == debt
@@ -88,6 +110,23 @@ pub spec fn Season.is_paid_in_full(self, repair: Repair, ban: Ban) -> Bool {
         any adjustment in repair.adjustments {
           adjustment.player == seat.player
             and pays(adjustment.entries, seat, game, @scope_of(ban).cheaters, @rules.policy)
+        }
+      }
+    }
+  }
+}
+
+// Whether each gain that the policy takes from a partner in one of the ban's matches has an entry.
+pub spec fn Season.takes_every_gain(self, repair: Repair, ban: Ban) -> Bool {
+  every game in @history {
+    every seat in game.seats {
+      if ban.matches.has(game.id)
+          and not @removed.has(seat.player)
+          and has_forfeit_gain(seat, game, @scope_of(ban).cheaters, @rules.policy) {
+        any adjustment in repair.adjustments {
+          adjustment.player == seat.player and any entry in adjustment.entries {
+            entry.match_id == game.id and seat.after + entry.points == seat.before
+          }
         }
       }
     }
@@ -137,11 +176,43 @@ pub spec fn Season.has_applied(self, repair: Repair, earlier: Season) -> Bool {
 pub spec fn Season.may_be_partner(self, player: Text, repair: Repair) -> Bool {
   any game in @history {
     repair.annulled.has(game.id) and any seat in game.seats {
-      seat.player == player and seat.party is not none and any other in game.seats {
-        (repair.removed.has(other.player) or @removed.has(other.player))
-          and other.team == seat.team
-          and other.party == seat.party
-      }
+      seat.player == player and @shares_party_with_cheater(seat, game, repair)
+    }
+  }
+}
+
+spec fn Season.shares_party_with_cheater(self, seat: Seat, game: Match, repair: Repair) -> Bool {
+  seat.party is not none and any other in game.seats {
+    (repair.removed.has(other.player) or @removed.has(other.player))
+      and other.team == seat.team
+      and other.party == seat.party
+  }
+}
+
+// Whether the repair names the match as already annulled, and the seat was a partner's.
+spec fn Season.is_late_partner(self, seat: Seat, game: Match, repair: Repair) -> Bool {
+  @annulled.has(game.id)
+    and repair.already_annulled.has(game.id)
+    and has_party(seat)
+    and @shares_party_with_cheater(seat, game, repair)
+}
+
+// Whether the player still has a gain from such a seat.
+pub spec fn Season.may_give_back(self, player: Text, repair: Repair) -> Bool {
+  any game in @history {
+    any seat in game.seats {
+      seat.player == player and seat.after > seat.before and @is_late_partner(seat, game, repair)
+    }
+  }
+}
+
+// Whether the entry takes back just that gain.
+pub spec fn Season.may_take_back(self, entry: Entry, player: Text, repair: Repair) -> Bool {
+  any game in @history {
+    any seat in game.seats {
+      seat.player == player
+        and undoes_gain(entry, seat, game)
+        and @is_late_partner(seat, game, repair)
     }
   }
 }
@@ -159,10 +230,17 @@ spec fn Season.can_take_part(self, adjustment: Adjustment, repair: Repair) -> Bo
   player = adjustment.player
   not @removed.has(player)
     and not repair.removed.has(player)
-    and (not adjustment.is_partner or @may_be_partner(player, repair))
+    and (not adjustment.is_partner
+      or @may_be_partner(player, repair)
+      or any entry in adjustment.entries { @annulled.has(entry.match_id) })
     and @standings.get(player) == adjustment.before
-    and every entry in adjustment.entries { repair.annulled.has(entry.source) }
-    and every entry in adjustment.entries { not @annulled.has(entry.match_id) }
+    and every entry in adjustment.entries {
+      if @annulled.has(entry.match_id) {
+        @may_take_back(entry, player, repair) and adjustment.is_partner and adjustment.waived == 0
+      } else {
+        repair.annulled.has(entry.source)
+      }
+    }
     and @corrected_career(player, adjustment.entries) is not none
     and not adjustment.entries.is_empty()
     and adjustment.after.rating == adjustment.before.rating + adjustment.points

@@ -10,7 +10,7 @@ pub data Repair {
   matches_played: Int,           // How long the history was when it was made.
   removed: List<Text>,           // The cheaters that no earlier repair had removed.
   annulled: List<Text>,          // The matches that no earlier repair had annulled.
-  already_annulled: List<Text>,  // The ban's other matches, which change nothing.
+  already_annulled: List<Text>,  // The ban's other matches. Only partners' gains from them change.
   adjustments: List<Adjustment>,
 }
 

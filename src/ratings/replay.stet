@@ -7,7 +7,8 @@ part proofs/replay
 import json { Json }
 import ./chains { is_linked, more_hops_reach_further, plays_in }
 import ./debts {
-  is_in_scope, is_owed, is_own_entry, owed, owed_from, pays, total_owed, total_undone, true_role,
+  has_forfeit_gain, is_given_back, is_in_scope, is_owed, is_own_entry, owed, owed_back, owed_from,
+  owes_back, pays, total_owed, total_undone, true_role,
 }
 import ./matches { Match, Points, Seat }
 import ./policy { Policy, Role, role_of }
@@ -17,6 +18,7 @@ pub data Scope {
   annulled: Set<Text>,
   cheaters: Set<Text>,                  // Roles in the annulled matches go by these players.
   annulled_earlier: Set<Text> = Set(),  // These no longer count, so they aren't replayed.
+  annulled_again: Set<Text> = Set(),    // Those of them whose partners' gains are taken back.
   removed_earlier: Set<Text> = Set(),
 }
 
@@ -38,7 +40,7 @@ pub data Chain { source: Text, hops: Int }
 // All of one player's corrections.
 pub data Account {
   chain: Chain,
-  points: Int = 0,            // The corrected rating, less the recorded one.
+  points: Int = 0,            // The correction that the player carries into later matches.
   entries: List<Entry> = [],  // These are in the order of play.
 }
 
@@ -62,34 +64,41 @@ pub fn replay(
   policy: Policy,
   formula: pure fn([Seat]) -> List<Points>,
 ) -> Accounts {
+  proved require every id in scope.annulled_again { not scope.annulled.has(id) }
   claim if succeeds {
-    every player, _ in result {
-      is_linked(player, history, history.size, scope.annulled, policy.max_hops)
+    every player, account in result {
+      only_gives_back(account, scope)
+        or is_linked(player, history, history.size, scope.annulled, policy.max_hops)
     }
   }
 
   claim if succeeds { are_well_kept(result, scope) }
   claim if succeeds { are_justified(result, history, scope, policy) }
   claim if succeeds { have_paid(result, history, scope, policy) }
+  claim if succeeds { have_taken_back(result, history, scope, policy) }
   claim if succeeds {
     every player, account in result {
       total_undone(account.entries) == total_owed(player, history, scope, policy)
     }
   }
 
-  claim if succeeds and scope.annulled.is_empty() { result.is_empty() }
+  claim if succeeds and scope.annulled.is_empty() {
+    every _, account in result { only_gives_back(account, scope) }
+  }
 
   var accounts = Accounts()
   for position, game in history {
     invariant every player, account in accounts {
-      is_linked(player, history, position, scope.annulled, account.chain.hops)
-        and 0 <= account.chain.hops <= policy.max_hops
+      only_gives_back(account, scope)
+        or (is_linked(player, history, position, scope.annulled, account.chain.hops)
+          and 0 <= account.chain.hops <= policy.max_hops
+          and scope.annulled.has(account.chain.source))
     }
 
-    invariant every _, account in accounts { scope.annulled.has(account.chain.source) }
     invariant are_well_kept(accounts, scope)
     invariant are_justified(accounts, history, scope, policy)
     invariant have_paid(accounts, history[..position], scope, policy)
+    invariant have_taken_back(accounts, history[..position], scope, policy)
     invariant every player: Text {
       scope.leaves_out(player)
         or undone_in(accounts, player) == total_owed(player, history[..position], scope, policy)
@@ -104,6 +113,15 @@ pub fn replay(
       }
 
       post(edit accounts, game, changes, scope)
+    } else if scope.annulled_again.has(game.id) {
+      changes = taking_back(game, scope, policy)
+      prove every player: Text {
+        scope.leaves_out(player)
+          or undone_by(changes, game, game.seats.size, player)
+            == owed_back(player, game.seats, game, scope.cheaters, policy)
+      }
+
+      post(edit accounts, game, changes, scope)
     } else if not scope.annulled_earlier.has(game.id) {
       if nearest_carrier(game, accounts) is some(chain) and chain.hops < policy.max_hops {
         changes = rerating(game, Chain { ..chain, hops: chain.hops + 1 }, accounts, formula)
@@ -113,11 +131,14 @@ pub fn replay(
   }
 
   prove every player, account in accounts {
-    is_linked(player, history, history.size, scope.annulled, policy.max_hops)
+    only_gives_back(account, scope)
+      or is_linked(player, history, history.size, scope.annulled, policy.max_hops)
   } by {
-    more_hops_reach_further(
-      player, history, history.size, scope.annulled, account.chain.hops, policy.max_hops,
-    )
+    if not only_gives_back(account, scope) {
+      more_hops_reach_further(
+        player, history, history.size, scope.annulled, account.chain.hops, policy.max_hops,
+      )
+    }
   }
 
   accounts
@@ -145,12 +166,31 @@ fn undoing(game: Match, scope: Scope, policy: Policy) -> Changes {
   Changes { chain: Chain { source: game.id, hops: 0 }, corrections }
 }
 
+fn taking_back(game: Match, scope: Scope, policy: Policy) -> Changes {
+  claim result.corrections.size == game.seats.size
+  claim every index, seat in game.seats {
+    correction = result.corrections[index]
+    if has_forfeit_gain(seat, game, scope.cheaters, policy) {
+      correction.role == :partner and correction.points == seat.before - seat.after
+    } else {
+      correction.points == 0
+    }
+  }
+
+  corrections = game.seats.map(seat => {
+    role = role_of(seat, game, scope.cheaters)
+    Correction { points: policy.late_correction(role, seat.after - seat.before), role }
+  })
+
+  Changes { chain: Chain { source: game.id, hops: 0 }, corrections }
+}
+
 // Returns the shortest chain of any player who brings a corrected rating to the match. In a tie,
 // it's that of the larger correction.
 fn nearest_carrier(game: Match, accounts: Accounts) -> Chain? {
   claim if result is some(chain) {
     any seat in game.seats {
-      accounts.get(seat.player) is some(account) and account.chain == chain
+      accounts.get(seat.player) is some(account) and account.points != 0 and account.chain == chain
     }
   }
 
@@ -204,17 +244,29 @@ fn rerating(
 fn post(edit accounts: Accounts, game: Match, changes: Changes, scope: Scope) {
   claim if are_well_kept(old accounts, scope) { are_well_kept(accounts, scope) }
   claim every player, account in accounts {
-    ((old accounts).get(player) is some(was) and account.chain == was.chain)
-      or (plays_in(player, game) and account.chain == changes.chain)
+    ((old accounts).get(player) is some(was)
+        and account.chain == was.chain
+        and only_gives_back(account, scope) == only_gives_back(was, scope))
+      or if scope.annulled_again.has(game.id) {
+        only_gives_back(account, scope)
+      } else {
+        plays_in(player, game) and account.chain == changes.chain
+      }
   }
 
   claim every player, account in accounts {
     every entry in account.entries {
       ((old accounts).get(player) is some(was) and was.entries.has(entry))
-        or (plays_in(player, game)
-          and entry.match_id == game.id
+        or (entry.match_id == game.id
           and entry.source == changes.chain.source
-          and any correction in changes.corrections { correction.role == entry.role })
+          and entry.points != 0
+          and not scope.leaves_out(player)
+          and any index, seat in game.seats {
+            seat.player == player
+              and changes.corrections.get(index) is some(correction)
+              and correction.role == entry.role
+              and correction.points == entry.points
+          })
     }
   }
 
@@ -249,12 +301,16 @@ fn post(edit accounts: Accounts, game: Match, changes: Changes, scope: Scope) {
     points = Points.of(correction.points) else fail ReplayError.too_large(seat.player)
     edit account = accounts.get_or_insert(seat.player, Account { chain: changes.chain })
 
-    // A correction that has run out carries nothing on, however short its chain was.
-    if account.points == 0 or changes.chain.hops <= account.chain.hops {
-      account.chain = changes.chain
+    // What's taken back from a match that's already annulled isn't replayed.
+    if not scope.annulled_again.has(game.id) {
+      // A correction that has run out carries nothing on, however short its chain was.
+      if account.points == 0 or changes.chain.hops <= account.chain.hops {
+        account.chain = changes.chain
+      }
+
+      account.points += points
     }
 
-    account.points += points
     account.entries.push(Entry {
       match_id: game.id,
       points,

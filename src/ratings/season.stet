@@ -7,13 +7,13 @@ part promises, proofs/season
 import ./adjustments { Adjustment, Finding, Rules, Standing, has_no_player_twice, settle }
 import ./chains { is_linked, plays_in }
 import ./debts {
-  has_forfeit_gain, has_party, is_in_scope, is_owed, is_own_entry, pays, total_owed,
-  total_taken_back, total_undone, true_role,
+  has_forfeit_gain, has_party, is_given_back, is_in_scope, is_owed, is_own_entry, owes_back, pays,
+  total_owed, total_taken_back, total_undone, true_role, undoes_gain,
 }
 import ./matches { Flaw, Match, Points, Seat }
 import ./policy { Policy, role_of }
 import ./repairs { Ban, Repair }
-import ./replay { Account, Accounts, Entry, Scope, have_paid, replay }
+import ./replay { Account, Accounts, Entry, Scope, have_paid, have_taken_back, replay }
 
 pub type Season {
   pub readonly rules: Rules,
@@ -161,21 +161,7 @@ pub fn Season.plan(self, ban: Ban, formula: pure fn([Seat]) -> List<Points>) -> 
   }
 
   // No partner keeps a gain from any of the ban's matches, whichever ban annulled it first.
-  claim if succeeds {
-    every game in @history {
-      every seat in game.seats {
-        if ban.matches.has(game.id)
-            and not @removed.has(seat.player)
-            and has_forfeit_gain(seat, game, Set.of(ban.cheaters), @rules.policy) {
-          any adjustment in result.adjustments {
-            adjustment.player == seat.player and any entry in adjustment.entries {
-              entry.match_id == game.id and seat.after + entry.points == seat.before
-            }
-          }
-        }
-      }
-    }
-  }
+  claim if succeeds { @takes_every_gain(result, ban) }
 
   // A player who queued alone in the ban's matches isn't taken for a partner, and keeps every
   // reward.
@@ -191,7 +177,10 @@ pub fn Season.plan(self, ban: Ban, formula: pure fn([Seat]) -> List<Points>) -> 
     }
   }
 
-  claim if succeeds and ban.matches.all(id => @annulled.has(id)) { result.adjustments.is_empty() }
+  claim if succeeds and ban.matches.all(id => @annulled.has(id)) {
+    every adjustment in result.adjustments { @is_only_given_back(adjustment, ban) }
+  }
+
   claim if succeeds { @is_recorded_in(result, ban) }
   claim if succeeds { @can_take(result) }
   claim if succeeds { (result.number == 0) == result.is_empty() }
@@ -202,16 +191,12 @@ pub fn Season.plan(self, ban: Ban, formula: pure fn([Seat]) -> List<Points>) -> 
     annulled: named.difference(@annulled),
     cheaters: Set.of(ban.cheaters),
     annulled_earlier: @annulled,
+    annulled_again: named.intersection(@annulled),
     removed_earlier: @removed,
   }
 
-  prove identical(scope, @scope_of(ban))
-  prove if ban.matches.all(id => @annulled.has(id)) { scope.annulled.is_empty() }
-  prove every id: Text {
-    scope.annulled.has(id) == (ban.matches.has(id) and not @annulled.has(id))
-  }
-
-  partners = partners_in(@history, scope)
+  prove @is_scope_of(scope, ban)
+  partners = partners_in(@history, scope, @rules.policy)
   accounts = replay(@history, scope, @rules.policy, formula)
   adjustments = @settle_all(accounts, partners)
   prove every adjustment in adjustments {
@@ -221,6 +206,13 @@ pub fn Season.plan(self, ban: Ban, formula: pure fn([Seat]) -> List<Points>) -> 
   }
 
   prove every adjustment in adjustments { @is_explained(adjustment, ban) }
+  prove every adjustment in adjustments {
+    @is_only_given_back(adjustment, ban)
+      or (@is_reached(adjustment.player, ban) and not ban.matches.all(id => @annulled.has(id)))
+  } by {
+    @old_matches_only_take(adjustment, ban, scope)
+  }
+
   prove every adjustment in adjustments { @undoes_what_is_owed(adjustment, ban) } by {
     without_hops_all_is_undone(adjustment.entries, scope, @rules.policy)
   }
@@ -230,13 +222,20 @@ pub fn Season.plan(self, ban: Ban, formula: pure fn([Seat]) -> List<Points>) -> 
     matches_played: @history.size,
     removed: scope.cheaters.difference(@removed).keys(),
     annulled: scope.annulled.keys(),
-    already_annulled: named.intersection(@annulled).keys(),
+    already_annulled: scope.annulled_again.keys(),
     adjustments,
   }
 
   if not repair.is_empty() { repair.number = @repair_count + 1 }
   prove every id: Text { repair.annulled.has(id) == scope.annulled.has(id) }
-  proof @settling_pays(repair, ban, accounts, partners)
+  prove every id in scope.annulled_again { repair.already_annulled.has(id) }
+  prove @is_recorded_in(repair, ban)
+  prove every adjustment in repair.adjustments { @can_take_part(adjustment, repair) } by {
+    @a_planned_part_fits(adjustment, repair, ban, scope, accounts, partners)
+  }
+
+  prove @can_take(repair)
+  proof @settling_pays(repair, ban, scope, accounts, partners)
   repair
 }
 
@@ -263,9 +262,9 @@ pub fn Season.annul(edit self, ban: Ban, formula: pure fn([Seat]) -> List<Points
     (old self).can_take(result) and identical(self, (old self).with_repair(result))
   }
 
-  // A player who isn't reached doesn't change, and nor does a cheater.
+  // A player who isn't reached and has no gain to give back doesn't change, and nor does a cheater.
   claim every player: Text {
-    if not (old self).is_reached(player, ban)
+    if not ((old self).is_reached(player, ban) or (old self).gives_back(player, ban))
         or ban.cheaters.has(player)
         or (old @removed).has(player) {
       @standings.get(player) == (old @standings).get(player)
@@ -278,13 +277,14 @@ pub fn Season.annul(edit self, ban: Ban, formula: pure fn([Seat]) -> List<Points
       or (@standings.get(player) is some(now) and now.peak >= was.peak)
   }
 
-  // The ban is remembered, and annulling its matches again changes nobody's standing.
+  // The ban is remembered, and annulling its matches again can only take back partners' gains.
   claim if succeeds {
     ban.matches.all(id => @annulled.has(id)) and ban.cheaters.all(id => @removed.has(id))
   }
 
   claim if succeeds and ban.matches.all(id => (old @annulled).has(id)) {
-    result.adjustments.is_empty() and identical(@standings, old @standings)
+    every adjustment in result.adjustments { (old self).is_only_given_back(adjustment, ban) }
+      and (not result.adjustments.is_empty() or identical(@standings, old @standings))
   }
 
   // A repair that adjusts someone has a number that no earlier call returned.
@@ -312,24 +312,29 @@ pub fn Season.restore(edit self, repair: Repair) {
   claim only_rerates(@history, old @history, repair.adjustments.map(each => each.player))
   claim if succeeds { identical(self, (old self).with_repair(repair)) }
 
-  // The rest hold whoever made the repair. A cheater gets nothing, and nor does anyone unless a
-  // match is newly annulled.
+  // The rest hold whoever made the repair. A cheater gets nothing. Unless a match is newly
+  // annulled, nobody changes but a partner who has a gain to give back.
   claim every player: Text {
-    if @removed.has(player) or repair.annulled.is_empty() {
+    if @removed.has(player)
+        or (repair.annulled.is_empty() and not (old self).may_give_back(player, repair)) {
       @standings.get(player) == (old @standings).get(player)
     }
   }
 
-  // Nobody's points from a match change once it's annulled.
+  // Once a match is annulled, nobody's points from it change, but for a partner's gain.
   claim if succeeds {
     every adjustment in repair.adjustments {
-      every entry in adjustment.entries { not (old @annulled).has(entry.match_id) }
+      every entry in adjustment.entries {
+        not (old @annulled).has(entry.match_id)
+          or (old self).may_take_back(entry, adjustment.player, repair)
+      }
     }
   }
 
   // Only someone who queued with a removed cheater, in one of its matches, can lose a reward.
   claim every player, was in old @standings {
     (old self).may_be_partner(player, repair)
+      or (old self).may_give_back(player, repair)
       or (@standings.get(player) is some(now) and now.peak >= was.peak)
   }
 
@@ -344,7 +349,7 @@ fn Season.fits(self, repair: Repair) -> Bool {
   if not repair.is_empty() and repair.number != @repair_count + 1 { return false }
   if repair.matches_played != @history.size { return false }
   if not repair.annulled.all(id => @positions.has(id) and not @annulled.has(id)) { return false }
-  annulled = Set.of(repair.annulled)
+  (annulled, named_again) = (Set.of(repair.annulled), Set.of(repair.already_annulled))
   cheaters = @removed.union(Set.of(repair.removed))
   partners = possible_partners(repair.annulled.map(id => @history[@positions[id]]), cheaters)
   var adjusted = Set<Text>()
@@ -358,18 +363,50 @@ fn Season.fits(self, repair: Repair) -> Bool {
       adjusted.has(done.player) and @can_take_part(done, repair)
     }
 
+    gives_back = each.entries.any(entry => @annulled.has(entry.match_id))
     is_sound = adjusted.add(each.player)
       and not cheaters.has(each.player)
-      and (not each.is_partner or partners.has(each.player))
+      and (not each.is_partner or partners.has(each.player) or gives_back)
+      and (not gives_back or (each.is_partner and each.waived == 0))
       and @standings.get(each.player) == each.before
-      and each.entries.all(entry => annulled.has(entry.source))
-      and each.entries.all(entry => not @annulled.has(entry.match_id))
+      and each.entries.all(entry => if @annulled.has(entry.match_id) {
+        named_again.has(entry.match_id) and @is_partners_gain(entry, each.player, cheaters)
+      } else {
+        annulled.has(entry.source)
+      })
       and @corrected_career(each.player, each.entries) is not none
       and each.adds_up()
     if not is_sound { return false }
+    prove every entry in each.entries {
+      not @annulled.has(entry.match_id) or @may_take_back(entry, each.player, repair)
+    }
+
+    prove @can_take_part(each, repair)
   }
 
   true
+}
+
+// Whether the entry takes back just the gain that the player still has from a match as a partner.
+fn Season.is_partners_gain(self, entry: Entry, player: Str, cheaters: Set<Text>) -> Bool {
+  claim result == any game in @history {
+    any seat in game.seats {
+      seat.player == player
+        and not cheaters.has(player)
+        and true_role(seat, game, cheaters) == :partner
+        and undoes_gain(entry, seat, game)
+    }
+  }
+
+  game = @history[@positions.get(entry.match_id) else return false]
+  entry.role == :partner
+    and entry.source == game.id
+    and entry.points < 0
+    and game.seats.any(seat => {
+      seat.player == player
+        and entry.points == seat.before - seat.after
+        and role_of(seat, game, cheaters) == :partner
+    })
 }
 
 // Returns those whom a saved repair may call partners. Unlike `role_of`, this takes "" for a party,
@@ -459,14 +496,33 @@ fn Season.check(self, ban: Ban) {
   }
 }
 
-fn partners_in(history: [Match], scope: Scope) -> Set<Text> {
-  claim every player: Text { result.has(player) == is_partner_in(player, history, scope) }
+// A match that's already annulled only makes a partner of someone who has a gain to give back.
+fn partners_in(history: [Match], scope: Scope, policy: Policy) -> Set<Text> {
+  claim every player: Text {
+    result.has(player) == is_partner_in(player, history, scope, policy)
+  }
 
   var partners = Set<Text>()
-  for game in history {
-    if not scope.annulled.has(game.id) { continue }
-    for seat in game.seats {
-      if role_of(seat, game, scope.cheaters) == :partner { partners.add(seat.player) }
+  for position, game in history {
+    invariant every player: Text {
+      partners.has(player) == is_partner_in(player, history[..position], scope, policy)
+    }
+
+    is_new = scope.annulled.has(game.id)
+    if not is_new and not scope.annulled_again.has(game.id) { continue }
+    for index, seat in game.seats {
+      invariant every player: Text {
+        partners.has(player)
+          == (is_partner_in(player, history[..position], scope, policy)
+            or any done in game.seats[..index] {
+              done.player == player and makes_partner(done, game, scope, policy)
+            })
+      }
+
+      if role_of(seat, game, scope.cheaters) != :partner { continue }
+      if is_new or policy.late_correction(:partner, seat.after - seat.before) != 0 {
+        partners.add(seat.player)
+      }
     }
   }
 

@@ -1,4 +1,4 @@
-import ./policy { Policy }
+import ./policy { Policy, Role, Treatment }
 import ./samples { duel, ladder, lost, played, steep, won }
 
 fn season_of(history: [Match], policy: Policy = Policy { max_hops: 2 }) -> Season {
@@ -356,4 +356,104 @@ test "a saved repair can't pay for a match again under the name of a new one" {
 
   second = season.plan(season.ban_all_matches(["other"]), steep)
   expect season.restore(Repair { ..second, adjustments: [again] }) fails Misfit { number: 2 }
+}
+
+// Pal queued with the cheater, and won beside another one, who is banned first.
+fn shared_win() -> Match {
+  played("m1", [
+    won("other", 1000, 1016),
+    won("cheat", 1000, 1016, "p"),
+    won("pal", 1000, 1016, "p"),
+    won("solo", 1000, 1016),
+    lost("ann", 1000, 984),
+  ])
+}
+
+fn after_other_is_banned(history: [Match], policy: Policy = Policy { max_hops: 2 }) -> Season {
+  var season = season_of(history, policy)
+  _ = season.annul(season.ban_all_matches(["other"]), steep)
+  season
+}
+
+test "a partner gives back a gain that a waiver let them keep" {
+  season = after_other_is_banned([shared_win()], Policy { max_hops: 2, teammates: :undo_both })
+  expect season.standings["pal"].rating == 1016
+  repair = season.plan(ban_on(["m1"]), steep)
+  expect points_of(repair) == "pal -16"
+  expect repair.adjustments[0].demotions == ["Gold"]
+  expect repair.adjustments[0].rewards_revoked == ["banner"]
+}
+
+test "a partner whose gain is already gone isn't a partner again, and keeps the reward" {
+  var season = after_other_is_banned([shared_win(), duel("m2", "cheat", "pal")], Policy {
+    max_hops: 0,
+    teammates: :undo_both,
+    deduct_from_innocents: true,
+  })
+
+  pal = adjustment_for("pal", season.annul(ban_on(["m1", "m2"]), steep))
+  expect (pal.is_partner, pal.points, pal.after.peak) == (false, 16, 1016)
+}
+
+test "today's policy says whether a partner gives a gain back" {
+  first = season_of([shared_win()], Policy { max_hops: 2, partners: :undo_neither })
+  treatment = each(Treatment.all)
+  var season = season_of([shared_win()], Policy { max_hops: 2, partners: treatment })
+  season.restore(first.plan(ban_on(["m1"]), steep))
+  expect points_of(season.annul(ban_on(["m1"]), steep))
+    == if treatment is :take_back_gain | :undo_both { "pal -16" } else { "" }
+}
+
+test "a partner who is removed gives nothing back" {
+  var season = after_other_is_banned([shared_win(), duel("m2", "pal", "bo")])
+  expect points_of(season.plan(Ban { cheaters: ["cheat", "pal"], matches: ["m1"] }, steep)) == ""
+  _ = season.annul(Ban { cheaters: ["pal"], matches: ["m2"] }, steep)
+  expect points_of(season.plan(ban_on(["m1"]), steep)) == ""
+}
+
+// Replaces the adjustment's entries, and makes its points agree with them.
+fn with_entries(adjustment: Adjustment, entries: [Entry]) -> Adjustment {
+  points = entries.sum(entry => entry.points)
+  after = Standing { ..adjustment.before, rating: adjustment.before.rating + points }
+  Adjustment { ..adjustment, points, after, rewards_revoked: [], entries: copy entries }
+}
+
+test "a saved repair can take a partner's gain from an annulled match, and nothing else" {
+  var season =
+    after_other_is_banned([shared_win(), duel("m2", "cheat", "bo"), duel("m3", "cy", "pal")])
+  planned = season.plan(ban_on(["m1", "m2"]), steep)
+  pal = adjustment_for("pal", planned)
+  taken = Entry { match_id: "m1", points: -16, role: :partner, source: "m1" }
+  expect pal.entries == [taken]
+  var repair = copy planned
+  edit forged = repair.adjustments[0]
+  match each(0..12) {
+    0 => forged = with_entries(pal, [Entry { ..taken, points: each(-17, -15, 0, 16) }])
+    1 => forged = with_entries(pal, [Entry { ..taken, role: each(none, some(Role.teammate)) }])
+    2 => forged = with_entries(pal, [Entry { ..taken, source: "m2" }])
+    3 => forged = with_entries(pal, [taken, taken])
+    4 => forged = with_entries(pal, [taken, Entry { match_id: "m3", points: 8, source: "m1" }])
+    5 => forged = Adjustment { ..with_entries(pal, [taken]), is_partner: false }
+    6 => forged = Adjustment { ..pal, points: 0, waived: 16, after: pal.before }
+    7 => forged =
+      with_entries(Adjustment { ..pal, player: "solo", before: season.standings["solo"] }, [taken])
+    8 => repair.already_annulled = []
+    9 => repair = Repair { ..planned, removed: [] }
+    10 => repair.removed.push("pal")
+    else => {
+      season.restore(planned)
+      again = with_entries(Adjustment { ..pal, before: pal.after }, [taken])
+      repair = Repair { ..planned, number: 3, removed: [], annulled: [], adjustments: [again] }
+    }
+  }
+
+  expect season.restore(repair) fails Misfit { .. }
+}
+
+test "a saved repair can't take a gain from an annulled match for an empty party" {
+  repair = after_other_is_banned([shared_win()]).plan(ban_on(["m1"]), steep)
+  var game = shared_win()
+  for edit seat in game.seats { seat.party = "" }
+  var season = after_other_is_banned([game])
+  expect season.restore(repair) fails Misfit { number: 2 }
 }

@@ -1,13 +1,19 @@
 // Terms for the proof of `replay`.
 part of replay
 
-// No cheater has an account, and each one is the sum of one or more entries.
+// No cheater has an account, and each one has one or more entries. It carries all of their points
+// but those from matches that were already annulled.
 pub spec fn are_well_kept(accounts: Accounts, scope: Scope) -> Bool {
   every player, account in accounts {
     not scope.cheaters.has(player)
       and not scope.removed_earlier.has(player)
       and not account.entries.is_empty()
-      and account.points == account.entries.sum(entry => entry.points)
+      and account.points
+        == account.entries.sum(entry => if scope.annulled_again.has(entry.match_id) {
+          0
+        } else {
+          entry.points
+        })
   }
 }
 
@@ -20,7 +26,12 @@ pub spec fn are_justified(
 ) -> Bool {
   every player, account in accounts {
     every entry in account.entries {
-      is_own_entry(entry, player, history, scope.annulled) and is_in_scope(entry, scope, policy)
+      is_in_scope(entry, scope, policy)
+        and if scope.annulled_again.has(entry.match_id) {
+          is_given_back(entry, player, history, scope, policy)
+        } else {
+          is_own_entry(entry, player, history, scope.annulled)
+        }
     }
   }
 }
@@ -35,6 +46,30 @@ pub spec fn have_paid(accounts: Accounts, games: [Match], scope: Scope, policy: 
       }
     }
   }
+}
+
+// Each gain that has to be given back from these matches is in an account.
+pub spec fn have_taken_back(
+  accounts: Accounts,
+  games: [Match],
+  scope: Scope,
+  policy: Policy,
+) -> Bool {
+  every game in games {
+    every seat in game.seats {
+      if owes_back(seat, game, scope, policy) {
+        accounts.get(seat.player) is some(account) and any entry in account.entries {
+          entry.match_id == game.id and seat.after + entry.points == seat.before
+        }
+      }
+    }
+  }
+}
+
+// No correction has reached the player, who only has gains to give back.
+pub spec fn only_gives_back(account: Account, scope: Scope) -> Bool {
+  account.points == 0
+    and every entry in account.entries { scope.annulled_again.has(entry.match_id) }
 }
 
 spec fn undone_in(accounts: Accounts, player: Text) -> Int {

@@ -15,14 +15,20 @@ spec fn Season.is_settlement(
     and adjustment.keeps(@rules)
 }
 
-spec fn is_partner_in(player: Text, history: [Match], scope: Scope) -> Bool {
+spec fn is_partner_in(player: Text, history: [Match], scope: Scope, policy: Policy) -> Bool {
   any game in history {
-    scope.annulled.has(game.id) and any seat in game.seats {
-      seat.player == player
-        and not scope.cheaters.has(player)
-        and true_role(seat, game, scope.cheaters) == :partner
+    any seat in game.seats {
+      seat.player == player and makes_partner(seat, game, scope, policy)
     }
   }
+}
+
+spec fn makes_partner(seat: Seat, game: Match, scope: Scope, policy: Policy) -> Bool {
+  if scope.annulled.has(game.id) {
+    return not scope.cheaters.has(seat.player) and true_role(seat, game, scope.cheaters) == :partner
+  }
+
+  scope.annulled_again.has(game.id) and has_forfeit_gain(seat, game, scope.cheaters, policy)
 }
 
 spec fn may_be_partner_in(player: Text, game: Match, cheaters: Set<Text>) -> Bool {
@@ -33,30 +39,86 @@ spec fn may_be_partner_in(player: Text, game: Match, cheaters: Set<Text>) -> Boo
   }
 }
 
-proof fn Season.partners_agree(self, player: Text, ban: Ban, scope: Scope) {
-  require every id: Text {
-    scope.annulled.has(id) == (ban.matches.has(id) and not @annulled.has(id))
-  }
+// The lemmas take the scope as a value, since a proof knows little of a Set that a spec builds.
+spec fn Season.is_scope_of(self, scope: Scope, ban: Ban) -> Bool {
+  identical(scope, @scope_of(ban))
+    and identical(scope.annulled, @newly_annulled(ban))
+    and identical(scope.removed_earlier, @removed)
+    and every id: Text {
+      scope.annulled.has(id) == (ban.matches.has(id) and not @annulled.has(id))
+    }
+    and every id: Text {
+      scope.annulled_again.has(id) == (ban.matches.has(id) and @annulled.has(id))
+    }
+    and every name: Text { scope.cheaters.has(name) == ban.cheaters.has(name) }
+}
 
-  require every name: Text { scope.cheaters.has(name) == ban.cheaters.has(name) }
+proof fn Season.partners_agree(self, player: Text, ban: Ban, scope: Scope) {
+  require @is_scope_of(scope, ban)
   claim ban.cheaters.has(player)
-    or is_partner_in(player, @history, scope) == @is_partner(player, ban)
+    or @removed.has(player)
+    or is_partner_in(player, @history, scope, @rules.policy) == @is_partner(player, ban)
 }
 
 proof fn Season.settling_pays(
   self,
   repair: Repair,
   ban: Ban,
+  scope: Scope,
   accounts: Accounts,
   partners: Set<Text>,
 ) {
-  require have_paid(accounts, @history, @scope_of(ban), @rules.policy)
+  require @is_scope_of(scope, ban)
+  require have_paid(accounts, @history, scope, @rules.policy)
+  require have_taken_back(accounts, @history, scope, @rules.policy)
   require every adjustment in repair.adjustments { @is_settlement(adjustment, accounts, partners) }
   require every player, _ in accounts {
     any adjustment in repair.adjustments { adjustment.player == player }
   }
 
   claim @is_paid_in_full(repair, ban)
+  claim @takes_every_gain(repair, ban)
+}
+
+proof fn Season.a_planned_part_fits(
+  self,
+  adjustment: Adjustment,
+  repair: Repair,
+  ban: Ban,
+  scope: Scope,
+  accounts: Accounts,
+  partners: Set<Text>,
+) {
+  require @is_scope_of(scope, ban), @is_recorded_in(repair, ban)
+  require every id in scope.annulled_again { repair.already_annulled.has(id) }
+  require have_taken_back(accounts, @history, scope, @rules.policy)
+  require @is_settlement(adjustment, accounts, partners), @is_explained(adjustment, ban)
+  require not ban.cheaters.has(adjustment.player), not @removed.has(adjustment.player)
+  claim @can_take_part(adjustment, repair)
+
+  prove if @gives_back(adjustment.player, ban) {
+    any entry in adjustment.entries { @annulled.has(entry.match_id) }
+  }
+
+  prove if adjustment.is_partner and not @gives_back(adjustment.player, ban) {
+    @may_be_partner(adjustment.player, repair)
+  }
+
+  prove every entry in adjustment.entries {
+    if @annulled.has(entry.match_id) { @may_take_back(entry, adjustment.player, repair) }
+  }
+
+  prove every entry in adjustment.entries {
+    if @annulled.has(entry.match_id) { @gives_back(adjustment.player, ban) }
+  }
+}
+
+proof fn Season.old_matches_only_take(self, adjustment: Adjustment, ban: Ban, scope: Scope) {
+  require @is_scope_of(scope, ban), @is_explained(adjustment, ban)
+  claim if ban.matches.all(id => @annulled.has(id))
+      or every entry in adjustment.entries { scope.annulled_again.has(entry.match_id) } {
+    @is_only_given_back(adjustment, ban)
+  }
 }
 
 proof fn without_hops_all_is_undone(entries: [Entry], scope: Scope, policy: Policy) {
