@@ -457,3 +457,26 @@ test "a saved repair can't take a gain from an annulled match for an empty party
   var season = after_other_is_banned([game])
   expect season.restore(repair) fails Misfit { number: 2 }
 }
+
+test "giving a gain back earns no reward, even if an older repair left the peak too low" {
+  var season = season_of(
+    [
+      played("m0", [won("other", 1000, 1016, "q"), won("pal", 1030, 1031, "q"), lost("bo", 0, 0)]),
+      shared_win(),
+    ],
+    Policy { max_hops: 0 },
+  )
+
+  var older = season.plan(season.ban_all_matches(["other"]), steep)
+  older.adjustments[0].after.peak = 1029
+  season.restore(older)
+  pal = adjustment_for("pal", season.annul(ban_on(["m1"]), steep))
+  expect (pal.points, pal.after.peak) == (-16, 1029) and pal.rewards_earned.is_empty()
+}
+
+test "a saved repair can't raise the peak of someone who only gives a gain back" {
+  var season = after_other_is_banned([shared_win()])
+  var repair = season.plan(ban_on(["m1"]), steep)
+  repair.adjustments[0].after.peak = 1030
+  expect season.restore(repair) fails Misfit { number: 2 }
+}
