@@ -170,6 +170,13 @@ pub spec fn Season.has_applied(self, repair: Repair, earlier: Season) -> Bool {
     }
 }
 
+// Whether nobody has more points, or a higher peak, than in the season `earlier`.
+pub spec fn Season.raises_nobody(self, earlier: Season) -> Bool {
+  every player, was in earlier.standings {
+    @standings.get(player) is some(now) and now.rating <= was.rating and now.peak <= was.peak
+  }
+}
+
 // Whether the player queued with a cheater in one of the repair's matches. A repair doesn't say
 // which of the cheaters who were removed earlier its ban named again, so they all count. So does a
 // party of "", as it did when older repairs were saved.

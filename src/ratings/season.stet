@@ -287,6 +287,8 @@ pub fn Season.annul(edit self, ban: Ban, formula: pure fn([Seat]) -> List<Points
       and (not result.adjustments.is_empty() or identical(@standings, old @standings))
   }
 
+  claim if ban.matches.all(id => (old @annulled).has(id)) { @raises_nobody(old self) }
+
   // A repair that adjusts someone has a number that no earlier call returned.
   claim if succeeds {
     result.number <= @repair_count
@@ -320,6 +322,8 @@ pub fn Season.restore(edit self, repair: Repair) {
       @standings.get(player) == (old @standings).get(player)
     }
   }
+
+  claim if repair.annulled.is_empty() { @raises_nobody(old self) }
 
   // Once a match is annulled, nobody's points from it change, but for a partner's gain.
   claim if succeeds {
