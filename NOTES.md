@@ -22,6 +22,7 @@
 - A party is within one team. The same party name on another team is another party.
 - A saved repair that treated a player with an empty party as a partner still loads, and stands. What it took isn't returned.
 - The gain that a partner still has from an annulled match is their points from it as earlier repairs left them, including any that a waiver let them keep. Its entry has the role partner and that match as its source, and stands among their entries in the order of play.
+- Someone whose only entries give gains back earns no reward in that repair, even one that an older version wrongly withheld. A saved repair that says otherwise is refused.
 - A match is replayed if someone brings a corrected rating to it, and is fewer than `max_hops` from an annulled match. Only matches that changed a player's points count as links, and one who carries several corrections goes by the shortest chain. Everyone in it then counts at their corrected rating. A player at the limit keeps their correction whole, since their later matches aren't replayed on their account.
 - Once a player's correction is back at 0, its chain ends. One that reaches them later goes by its own chain.
 - A replay changes points, and never who won or who met. A bonus or decay that the formula doesn't know of is kept.

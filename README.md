@@ -82,7 +82,7 @@ Proved of `plan` and `annul`, for every history, ban and policy, and for any for
 - A player isn't adjusted, and their rating, rewards and recorded matches stay as they are, unless a chain of at most `max_hops` later matches leads to them from a match that's newly annulled, or they have a gain to give back from one that's already annulled. No repair changes who played or who won.
 - An adjustment calls a player a partner exactly if they queued with one of the ban's cheaters in a newly annulled match, or have such a gain to give back. So it never does if they queued alone. Anyone else loses no reward. They lose no points either, unless the policy says that they may.
 - A partner's peak, which decides their rewards, falls by no more than the gains that the repair takes back from their matches as a partner.
-- A season never forgets an annulled match. If a ban includes one again, each partner who has to give back a gain from it has an entry for exactly the gain that the amended history shows. There's no other entry for such a match, and a ban on only such matches has no other entries at all.
+- A season never forgets an annulled match. If a ban includes one again, each partner who has to give back a gain from it has an entry for exactly the gain that the amended history shows. There's no other entry for such a match, and a ban on only such matches has no other entries at all, and raises nobody's rating or peak.
 - A repair that adjusts someone has a number that no earlier `annul` of the season returned.
 - A player has one adjustment at most, which is a whole number. It equals the points of its entries, or is 0 where those come to an innocent's loss that was waived. Each entry is for a match that the player was in, and names a newly annulled match as its source, unless it's a gain that's given back, which names its own match.
 - Everyone whom the policy owes points from a newly annulled match has an entry for them, and their entries for the ban's matches add up to exactly what's owed. By default, that's an innocent player's whole loss, and a partner's whole gain is taken back. With `max_hops` at 0 there are no other entries.
@@ -104,4 +104,4 @@ Only tested:
 
 Checked on every run:
 - Each match is well formed.
-- Each saved repair still fits the history. It's proved that one which passes, whoever wrote it, changes no removed cheater, has no entry for a match that was annulled earlier but one that takes a partner's exact gain, changes nobody else unless it annuls a new match, and lowers the peak only of someone who queued with a removed cheater in one of its matches. In a match that it annuls, an empty party still counts as one, since older versions' repairs stand. Its other amounts and its hops aren't worked out again, since the rules may have changed.
+- Each saved repair still fits the history. It's proved that one which passes, whoever wrote it, changes no removed cheater, has no entry for a match that was annulled earlier but one that takes a partner's exact gain, neither changes anyone else nor raises a rating or a peak unless it annuls a new match, and lowers the peak only of someone who queued with a removed cheater in one of its matches. In a match that it annuls, an empty party still counts as one, since older versions' repairs stand. Its other amounts and its hops aren't worked out again, since the rules may have changed.

@@ -14,6 +14,7 @@ pub data Standing { rating: Int, peak: Int }
 pub data Finding {
   player: Text,
   is_partner: Bool,
+  only_gives_back: Bool = false,  // Every entry is for a match that was already annulled.
   standing: Standing,
   credited_peak: Int,   // The highest rating that counted for rewards before this repair.
   corrected_peak: Int,  // The highest that counts after it.
@@ -81,6 +82,10 @@ pub spec fn Adjustment.keeps(self, rules: Rules) -> Bool {
     and @after.peak >= @before.peak - total_taken_back(@entries)
 }
 
+pub spec fn Adjustment.earns_nothing(self) -> Bool {
+  @after.peak <= @before.peak and @rewards_earned.is_empty()
+}
+
 pub spec fn has_no_player_twice(adjustments: [Adjustment]) -> Bool {
   every j in 0..adjustments.size {
     every i in 0..j { adjustments[i].player != adjustments[j].player }
@@ -92,18 +97,30 @@ pub fn settle(take finding: Finding, rules: Rules) -> Adjustment {
   claim result.player == finding.player and result.is_partner == finding.is_partner
   claim result.before == finding.standing and result.entries == finding.entries
   claim result.keeps(rules)
+  claim if finding.only_gives_back { result.earns_nothing() }
 
-  Finding { player, is_partner, standing, credited_peak, corrected_peak, entries } = take finding
+  Finding {
+    player,
+    is_partner,
+    only_gives_back,
+    standing,
+    credited_peak,
+    corrected_peak,
+    entries,
+  } = take finding
+
   total = entries.sum(entry => entry.points)
   may_lose = is_partner or rules.policy.deduct_from_innocents
   points = if may_lose { total } else { max(total, 0) }
 
   // A restored repair's peak isn't worked out again, so the standing's can differ from the credited
-  // one. Being a partner now only costs what this repair takes off.
+  // one. Being a partner now only costs what this repair takes off, and annulling a match again
+  // earns nothing.
   drop = if is_partner { max(credited_peak - corrected_peak, 0) } else { 0 }
+  peak = max(standing.peak - drop, corrected_peak)
   after = Standing {
     rating: standing.rating + points,
-    peak: max(standing.peak - drop, corrected_peak),
+    peak: if only_gives_back { min(peak, standing.peak) } else { peak },
   }
 
   Adjustment {

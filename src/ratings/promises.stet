@@ -224,6 +224,11 @@ pub spec fn Season.may_take_back(self, entry: Entry, player: Text, repair: Repai
   }
 }
 
+spec fn Season.earns_only_from_new_matches(self, adjustment: Adjustment) -> Bool {
+  adjustment.earns_nothing()
+    or any entry in adjustment.entries { not @annulled.has(entry.match_id) }
+}
+
 // Whether a saved repair fits the season.
 pub spec fn Season.can_take(self, repair: Repair) -> Bool {
   (repair.is_empty() or repair.number == @repair_count + 1)
@@ -248,6 +253,7 @@ spec fn Season.can_take_part(self, adjustment: Adjustment, repair: Repair) -> Bo
         repair.annulled.has(entry.source)
       }
     }
+    and @earns_only_from_new_matches(adjustment)
     and @corrected_career(player, adjustment.entries) is not none
     and not adjustment.entries.is_empty()
     and adjustment.after.rating == adjustment.before.rating + adjustment.points

@@ -284,9 +284,9 @@ pub fn Season.annul(edit self, ban: Ban, formula: pure fn([Seat]) -> List<Points
 
   claim if succeeds and ban.matches.all(id => (old @annulled).has(id)) {
     every adjustment in result.adjustments { (old self).is_only_given_back(adjustment, ban) }
-      and (not result.adjustments.is_empty() or identical(@standings, old @standings))
   }
 
+  claim if succeeds and result.adjustments.is_empty() { identical(@standings, old @standings) }
   claim if ban.matches.all(id => (old @annulled).has(id)) { @raises_nobody(old self) }
 
   // A repair that adjusts someone has a number that no earlier call returned.
@@ -296,6 +296,9 @@ pub fn Season.annul(edit self, ban: Ban, formula: pure fn([Seat]) -> List<Points
   }
 
   repair = @plan(ban, formula)
+  prove repair.number == if repair.is_empty() { 0 } else { @repair_count + 1 }
+  proof @without_new_matches_nobody_gains(repair)
+  prove if ban.matches.all(id => @annulled.has(id)) { repair.annulled.is_empty() }
   @commit(repair)
   repair
 }
@@ -343,6 +346,7 @@ pub fn Season.restore(edit self, repair: Repair) {
   }
 
   if not @fits(repair) { fail Misfit { number: repair.number } }
+  proof @without_new_matches_nobody_gains(repair)
   @commit(repair)
 }
 
@@ -372,6 +376,8 @@ fn Season.fits(self, repair: Repair) -> Bool {
       and not cheaters.has(each.player)
       and (not each.is_partner or partners.has(each.player) or gives_back)
       and (not gives_back or (each.is_partner and each.waived == 0))
+      and (each.entries.any(entry => not @annulled.has(entry.match_id))
+        or (each.after.peak <= each.before.peak and each.rewards_earned.is_empty()))
       and @standings.get(each.player) == each.before
       and each.entries.all(entry => if @annulled.has(entry.match_id) {
         named_again.has(entry.match_id) and @is_partners_gain(entry, each.player, cheaters)
@@ -441,6 +447,8 @@ fn Season.commit(edit self, repair: Repair) {
     }
   }
 
+  claim if repair.adjustments.is_empty() { identical(@standings, old @standings) }
+  claim @repair_count == old @repair_count + if repair.is_empty() { 0 } else { 1 }
   claim if has_no_player_twice(repair.adjustments) {
     every adjustment in repair.adjustments { @standings.get(adjustment.player) == adjustment.after }
   }
@@ -558,6 +566,7 @@ fn Season.finding(self, player: Str, account: Account, is_partner: Bool) -> Find
   Finding {
     player,
     is_partner,
+    only_gives_back: account.entries.all(entry => @annulled.has(entry.match_id)),
     standing: @standings[player],
     credited_peak: career.map(step => step.was_credited.high()).max()
       else panic("they have played"),

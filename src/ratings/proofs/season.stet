@@ -13,6 +13,7 @@ spec fn Season.is_settlement(
     and @standings.get(adjustment.player) == adjustment.before
     and @corrected_career(adjustment.player, adjustment.entries) is not none
     and adjustment.keeps(@rules)
+    and @earns_only_from_new_matches(adjustment)
 }
 
 spec fn is_partner_in(player: Text, history: [Match], scope: Scope, policy: Policy) -> Bool {
@@ -118,6 +119,18 @@ proof fn Season.old_matches_only_take(self, adjustment: Adjustment, ban: Ban, sc
   claim if ban.matches.all(id => @annulled.has(id))
       or every entry in adjustment.entries { scope.annulled_again.has(entry.match_id) } {
     @is_only_given_back(adjustment, ban)
+  }
+}
+
+proof fn Season.without_new_matches_nobody_gains(self, repair: Repair) {
+  require @can_take(repair)
+  claim every adjustment in repair.adjustments {
+    if repair.annulled.is_empty() { adjustment.points <= 0 and adjustment.earns_nothing() }
+  } by {
+    if repair.annulled.is_empty() {
+      prove every entry in adjustment.entries { @annulled.has(entry.match_id) and entry.points < 0 }
+      prove adjustment.waived == 0
+    }
   }
 }
 
