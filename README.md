@@ -83,6 +83,7 @@ Proved of `plan` and `annul`, for every history, ban and policy, and for any for
 - An adjustment calls a player a partner exactly if they queued with one of the ban's cheaters in a newly annulled match, or have such a gain to give back. So it never does if they queued alone. Anyone else loses no reward. They lose no points either, unless the policy says that they may.
 - A partner's peak, which decides their rewards, falls by no more than the gains that the repair takes back from their matches as a partner.
 - A season never forgets an annulled match. If a ban includes one again, each partner who has to give back a gain from it has an entry for exactly the gain that the amended history shows. There's no other entry for such a match, and a ban on only such matches has no other entries at all, and raises nobody's rating or peak.
+- Nobody gives back the same gain twice. Once it's taken, the amended history shows 0 for it, and no later repair brings it back.
 - A repair that adjusts someone has a number that no earlier `annul` of the season returned.
 - A player has one adjustment at most, which is a whole number. It equals the points of its entries, or is 0 where those come to an innocent's loss that was waived. Each entry is for a match that the player was in, and names a newly annulled match as its source, unless it's a gain that's given back, which names its own match.
 - Everyone whom the policy owes points from a newly annulled match has an entry for them, and their entries for the ban's matches add up to exactly what's owed. By default, that's an innocent player's whole loss, and a partner's whole gain is taken back. With `max_hops` at 0 there are no other entries.
@@ -98,7 +99,7 @@ The proofs are about calls that return. They don't rule out a panic, or say when
 
 Only tested:
 - The points from replayed matches, that a replay reaches everyone it should, the corrected peak (and so which rewards are earned, and that a partner's gains only count against the peaks that came after them), which annulled match is an entry's source, and the ratings in the amended history. They're compared with playing the season again, on generated seasons with up to four teams, bonuses and decay, four formulas, and overlapping bans on several cheaters. A full replay is also compared with one in Python, on 50,000 matches.
-- That a gain which is given back changes no other entry, that nobody gives one back twice, and the order in which players are listed.
+- That a gain which is given back changes no other entry, that repeating a ban under the same policy gives an empty repair, and the order in which players are listed.
 - Elo's formula, and that a player's rating is the one after their last match.
 - The command: its files and its output, that it makes the library's repairs over a season of bans, and that the ledger survives crashes, power cuts and runs at the same time.
 

@@ -51,6 +51,11 @@ pub fn Adjustment.adds_up(self) -> Bool {
 // Returns the entries with what was waived taken off their losses, so that they come to `points`.
 // The latest losses go first. Waiving an earlier one could lift a later rating to a false peak.
 pub fn Adjustment.charged_entries(self) -> List<Entry> {
+  claim result.size == @entries.size
+  claim every index, entry in @entries {
+    result[index].match_id == entry.match_id and (@waived != 0 or result[index] == entry)
+  }
+
   var entries = copy @entries, left = @waived
   for edit entry in reverse entries {
     waived = min(left, max(-entry.points, 0))

@@ -38,7 +38,15 @@ pub Flaw is Shown {
   }
 }
 
+pub spec fn Match.seats_nobody_twice(self) -> Bool {
+  every j in 0..@seats.size {
+    every i in 0..j { @seats[i].player != @seats[j].player }
+  }
+}
+
 pub fn Match.flaw(self) -> Flaw? {
+  claim if result is none { @seats_nobody_twice() }
+
   var players = Set<Text>(), places = Map<Text, Int>()
   for seat in @seats {
     if not players.add(seat.player) { return :seated_twice(seat.player) }

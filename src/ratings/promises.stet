@@ -116,7 +116,8 @@ pub spec fn Season.is_paid_in_full(self, repair: Repair, ban: Ban) -> Bool {
   }
 }
 
-// Whether each gain that the policy takes from a partner in one of the ban's matches has an entry.
+// Whether each gain that the policy takes from a partner in one of the ban's matches has an entry,
+// which isn't waived.
 pub spec fn Season.takes_every_gain(self, repair: Repair, ban: Ban) -> Bool {
   every game in @history {
     every seat in game.seats {
@@ -124,9 +125,11 @@ pub spec fn Season.takes_every_gain(self, repair: Repair, ban: Ban) -> Bool {
           and not @removed.has(seat.player)
           and has_forfeit_gain(seat, game, @scope_of(ban).cheaters, @rules.policy) {
         any adjustment in repair.adjustments {
-          adjustment.player == seat.player and any entry in adjustment.entries {
-            entry.match_id == game.id and seat.after + entry.points == seat.before
-          }
+          adjustment.player == seat.player
+            and adjustment.waived == 0
+            and any entry in adjustment.entries {
+              entry.match_id == game.id and seat.after + entry.points == seat.before
+            }
         }
       }
     }
@@ -168,6 +171,36 @@ pub spec fn Season.has_applied(self, repair: Repair, earlier: Season) -> Bool {
     and every name: Text {
       @removed.has(name) == (earlier.removed.has(name) or repair.removed.has(name))
     }
+}
+
+spec fn gain_at(history: [Match], position: Int, index: Int) -> Int {
+  game = history.get(position) else return 0
+  seat = game.seats.get(index) else return 0
+  seat.after - seat.before
+}
+
+// Whether each gain that the ban had to take from a partner in the season `earlier` is now gone.
+pub spec fn Season.shows_gains_gone(self, earlier: Season, ban: Ban) -> Bool {
+  every position, game in earlier.history {
+    every index, seat in game.seats {
+      if ban.matches.has(game.id)
+          and not earlier.removed.has(seat.player)
+          and has_forfeit_gain(seat, game, earlier.scope_of(ban).cheaters, earlier.rules.policy) {
+        gain_at(@history, position, index) == 0
+      }
+    }
+  }
+}
+
+// Whether the points from each match that was annulled in the season `earlier` are the same, but
+// for gains that are now 0.
+pub spec fn Season.only_clears_gains(self, earlier: Season) -> Bool {
+  every position, game in earlier.history {
+    every index, seat in game.seats {
+      (was, now) = (seat.after - seat.before, gain_at(@history, position, index))
+      not earlier.annulled.has(game.id) or now == was or (was > 0 and now == 0)
+    }
+  }
 }
 
 // Whether nobody has more points, or a higher peak, than in the season `earlier`.

@@ -29,6 +29,8 @@ pub type Season {
   claim every position, game in @history { @positions.get(game.id) == position }
   claim every id, position in @positions { @history.get(position) is some(game) and game.id == id }
   claim are_own_seats(@careers, @history)
+  claim every _, career in @careers { is_in_order(career) }
+  claim every game in @history { game.seats_nobody_twice() }
 
   // No annulled match, removed cheater or repair's number is ever forgotten.
   claim @repair_count >= 0
@@ -104,6 +106,11 @@ pub fn Season.record(edit self, take game: Match) {
   position = @history.size
   for index, seat in game.seats {
     invariant are_own_seats(@careers, @history + [game])
+    invariant every _, career in @careers {
+      is_in_order(career) and every each in career {
+        each.position < position or (each.position == position and each.seat < index)
+      }
+    }
 
     credited = Ratings { before: seat.before, after: seat.after }
     peak = credited.high()
@@ -289,6 +296,10 @@ pub fn Season.annul(edit self, ban: Ban, formula: pure fn([Seat]) -> List<Points
   claim if succeeds and result.adjustments.is_empty() { identical(@standings, old @standings) }
   claim if ban.matches.all(id => (old @annulled).has(id)) { @raises_nobody(old self) }
 
+  // Nobody gives back a gain twice: the history then shows none, and it never comes back.
+  claim if succeeds { @shows_gains_gone(old self, ban) }
+  claim @only_clears_gains(old self)
+
   // A repair that adjusts someone has a number that no earlier call returned.
   claim if succeeds {
     result.number <= @repair_count
@@ -299,7 +310,10 @@ pub fn Season.annul(edit self, ban: Ban, formula: pure fn([Seat]) -> List<Points
   prove repair.number == if repair.is_empty() { 0 } else { @repair_count + 1 }
   proof @without_new_matches_nobody_gains(repair)
   prove if ban.matches.all(id => @annulled.has(id)) { repair.annulled.is_empty() }
+  spec earlier = self
   @commit(repair)
+  proof @annulled_gains_only_clear(earlier, repair)
+  proof @taken_gains_are_gone(earlier, repair, ban)
   repair
 }
 
@@ -338,6 +352,8 @@ pub fn Season.restore(edit self, repair: Repair) {
     }
   }
 
+  claim @only_clears_gains(old self)
+
   // Only someone who queued with a removed cheater, in one of its matches, can lose a reward.
   claim every player, was in old @standings {
     (old self).may_be_partner(player, repair)
@@ -347,7 +363,9 @@ pub fn Season.restore(edit self, repair: Repair) {
 
   if not @fits(repair) { fail Misfit { number: repair.number } }
   proof @without_new_matches_nobody_gains(repair)
+  spec earlier = self
   @commit(repair)
+  proof @annulled_gains_only_clear(earlier, repair)
 }
 
 // The policy and the tiers may have changed since, so this only checks what holds under any rules.
@@ -463,10 +481,16 @@ fn Season.commit(edit self, repair: Repair) {
 
   spec players = repair.adjustments.map(each => each.player)
   claim only_rerates(@history, old @history, players)
+  claim if has_no_player_twice(repair.adjustments) {
+    shows_entries(@history, old @history, repair.adjustments)
+  }
 
   if repair.is_empty() { return }
-  for adjustment in repair.adjustments {
+  for done, adjustment in repair.adjustments {
     invariant only_rerates(@history, old @history, players)
+    invariant if has_no_player_twice(repair.adjustments) {
+      shows_entries(@history, old @history, repair.adjustments[..done])
+    }
 
     @standings[adjustment.player] = adjustment.after
 
@@ -481,9 +505,25 @@ fn Season.commit(edit self, repair: Repair) {
 
 fn Season.amend(edit self, player: Str, entries: [Entry]) {
   claim only_rerates(@history, old @history, [player])
+  claim has_booked(@history, old @history, player, entries)
 
   career = @corrected_career(player, entries) else panic("entries follow the history")
-  for step in career {
+  for done, step in career {
+    invariant only_rerates(@history, old @history, [player])
+    invariant every each in career[..done] {
+      gain_at(@history, each.appearance.position, each.appearance.seat)
+        == each.corrected.after - each.corrected.before
+    }
+
+    invariant every position, game in old @history {
+      every index, _ in game.seats {
+        gain_at(@history, position, index) == gain_at(old @history, position, index)
+          or any each in career[..done] {
+            each.appearance.position == position and each.appearance.seat == index
+          }
+      }
+    }
+
     edit seat = @history[step.appearance.position].seats[step.appearance.seat]
     seat.before = step.corrected.before
     seat.after = step.corrected.after
@@ -588,11 +628,36 @@ fn Season.corrected_career(self, player: Str, entries: [Entry]) -> List<Step>? {
     }
   }
 
+  claim if result is some(steps) {
+    @careers.get(player) is some(career) and follows_career(steps, career)
+  }
+
+  claim if result is some(steps) {
+    every entry in entries {
+      any step in steps { books(step, entry, @history) }
+    }
+  }
+
+  claim if result is some(steps) {
+    every step in steps {
+      keeps_gain(step, @history) or any entry in entries { books(step, entry, @history) }
+    }
+  }
+
   // The offset is the player's correction so far. The forfeit is the part of it that takes back a
   // partner's gains, and hasn't been made up for since. Only that can lower what's credited.
   var steps = List<Step>(), offset = 0, forfeit = 0, used = 0
-  for appearance in try @careers.get(player) {
+  career = try @careers.get(player)
+  for done, appearance in career {
     invariant 0 <= used <= entries.size and 0 <= forfeit <= total_taken_back(entries[..used])
+    invariant follows_career(steps, career[..done])
+    invariant every entry in entries[..used] {
+      any step in steps { books(step, entry, @history) }
+    }
+
+    invariant every step in steps {
+      keeps_gain(step, @history) or any entry in entries { books(step, entry, @history) }
+    }
 
     game = @history[appearance.position]
     seat = game.seats[appearance.seat]

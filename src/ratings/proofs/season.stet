@@ -73,6 +73,10 @@ proof fn Season.settling_pays(
   require have_paid(accounts, @history, scope, @rules.policy)
   require have_taken_back(accounts, @history, scope, @rules.policy)
   require every adjustment in repair.adjustments { @is_settlement(adjustment, accounts, partners) }
+  require every adjustment in repair.adjustments {
+    adjustment.is_partner == @is_partner(adjustment.player, ban)
+  }
+
   require every player, _ in accounts {
     any adjustment in repair.adjustments { adjustment.player == player }
   }
@@ -149,4 +153,70 @@ spec fn are_own_seats(careers: Map<Text, List<Appearance>>, history: [Match]) ->
   every player, career in careers {
     every appearance in career { is_seat_of(player, appearance, history) }
   }
+}
+
+spec fn is_in_order(career: [Appearance]) -> Bool {
+  every j in 0..career.size {
+    every i in 0..j { career[i].position < career[j].position }
+  }
+}
+
+spec fn follows_career(steps: [Step], career: [Appearance]) -> Bool {
+  steps.size == career.size
+    and every index in 0..steps.size { steps[index].appearance.position == career[index].position }
+}
+
+// How much the step adds to the player's points from its match.
+spec fn change_in(step: Step, history: [Match]) -> Int {
+  step.corrected.after
+    - step.corrected.before
+    - gain_at(history, step.appearance.position, step.appearance.seat)
+}
+
+spec fn keeps_gain(step: Step, history: [Match]) -> Bool { change_in(step, history) == 0 }
+
+spec fn books(step: Step, entry: Entry, history: [Match]) -> Bool {
+  history.get(step.appearance.position) is some(game)
+    and game.id == entry.match_id
+    and change_in(step, history) == entry.points
+}
+
+// Whether the player's points from each match have changed by just their entry for it, if any.
+spec fn has_booked(history: [Match], earlier: [Match], player: Text, entries: [Entry]) -> Bool {
+  every position, game in earlier {
+    every index, seat in game.seats {
+      change = gain_at(history, position, index) - gain_at(earlier, position, index)
+      seat.player != player
+        or (every entry in entries { entry.match_id != game.id or change == entry.points }
+          and (change == 0 or any entry in entries { entry.match_id == game.id }))
+    }
+  }
+}
+
+// The same for every player, though the size of a change is left open if they had a loss waived.
+spec fn shows_entries(history: [Match], earlier: [Match], adjustments: [Adjustment]) -> Bool {
+  every position, game in earlier {
+    every index, seat in game.seats {
+      change = gain_at(history, position, index) - gain_at(earlier, position, index)
+      (change == 0 or any each in adjustments {
+        each.player == seat.player and any entry in each.entries { entry.match_id == game.id }
+      })
+        and every each in adjustments {
+          if each.player == seat.player and each.waived == 0 {
+            every entry in each.entries { entry.match_id != game.id or change == entry.points }
+          }
+        }
+    }
+  }
+}
+
+proof fn Season.annulled_gains_only_clear(self, earlier: Season, repair: Repair) {
+  require earlier.can_take(repair), shows_entries(@history, earlier.history, repair.adjustments)
+  claim @only_clears_gains(earlier)
+}
+
+proof fn Season.taken_gains_are_gone(self, earlier: Season, repair: Repair, ban: Ban) {
+  require earlier.takes_every_gain(repair, ban)
+  require shows_entries(@history, earlier.history, repair.adjustments)
+  claim @shows_gains_gone(earlier, ban)
 }
