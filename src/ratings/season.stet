@@ -185,12 +185,15 @@ pub fn Season.plan(self, ban: Ban, formula: pure fn([Seat]) -> List<Points>) -> 
   }
 
   claim if succeeds and ban.matches.all(id => @annulled.has(id)) {
-    every adjustment in result.adjustments { @is_only_given_back(adjustment, ban) }
+    result.annulled.is_empty()
+      and every adjustment in result.adjustments { @is_only_given_back(adjustment, ban) }
   }
 
   claim if succeeds { @is_recorded_in(result, ban) }
   claim if succeeds { @can_take(result) }
-  claim if succeeds { (result.number == 0) == result.is_empty() }
+  claim if succeeds {
+    result.number == if result.is_empty() { 0 } else { @repair_count + 1 }
+  }
 
   @check(ban)
   named = Set.of(ban.matches)
@@ -307,9 +310,7 @@ pub fn Season.annul(edit self, ban: Ban, formula: pure fn([Seat]) -> List<Points
   }
 
   repair = @plan(ban, formula)
-  prove repair.number == if repair.is_empty() { 0 } else { @repair_count + 1 }
   proof @without_new_matches_nobody_gains(repair)
-  prove if ban.matches.all(id => @annulled.has(id)) { repair.annulled.is_empty() }
   spec earlier = self
   @commit(repair)
   proof @annulled_gains_only_clear(earlier, repair)

@@ -105,16 +105,8 @@ proof fn Season.a_planned_part_fits(
     any entry in adjustment.entries { @annulled.has(entry.match_id) }
   }
 
-  prove if adjustment.is_partner and not @gives_back(adjustment.player, ban) {
-    @may_be_partner(adjustment.player, repair)
-  }
-
   prove every entry in adjustment.entries {
     if @annulled.has(entry.match_id) { @may_take_back(entry, adjustment.player, repair) }
-  }
-
-  prove every entry in adjustment.entries {
-    if @annulled.has(entry.match_id) { @gives_back(adjustment.player, ban) }
   }
 }
 
@@ -133,7 +125,6 @@ proof fn Season.without_new_matches_nobody_gains(self, repair: Repair) {
   } by {
     if repair.annulled.is_empty() {
       prove every entry in adjustment.entries { @annulled.has(entry.match_id) and entry.points < 0 }
-      prove adjustment.waived == 0
     }
   }
 }
