@@ -1,12 +1,7 @@
 # Notes
 
 ## Open questions
-- **May an innocent player lose points?** SPEC.md protects only their rewards. A replay can leave someone a few points lower, so by default such a loss is waived. The policy's `deduct_from_innocents` charges it.
-- **Is a reward earned by reaching a tier, or by finishing in it?** Here it's granted on reaching the tier, at any time in the season. A game that rewards the final rank should go by the promotions and demotions.
-- **Is a chosen partner innocent?** Here they aren't. They give back what they gained, and can lose a reward that they'd not have reached without it. Nor is a loss from the replay waived for them.
-- **Should a player be told every annulled match that had a part?** Here each entry names the nearest. Someone who meets a victim of two matches may be told of only one. A full list would have nearly every match after a wave of bans.
-- **Does the limit on hops apply to each correction, or to each player?** Here a player's corrections are one sum, which goes by its shortest chain. So one that reached them at the limit goes on if they also carry a nearer one. Keeping them apart needs a replay for each annulled match.
-- **Can the game always apply a repair before its players play again?** That's assumed, and a match at the old rating isn't noticed. Until the player's next match, a later repair then starts from a rating without the earlier one's points, so it can list the wrong promotions and rewards. To know better, the history would have to say when each repair was applied.
+None.
 
 ## Rules that must always hold
 1. If no chain of matches leads from an annulled match to me, nothing of mine changes. Nor does it if the chain is longer than the policy allows.
@@ -17,6 +12,11 @@
 6. A removed cheater gets nothing.
 
 ## Other rules
+- An innocent player's net loss is waived, unless the policy's `deduct_from_innocents` charges it.
+- A reward is earned by reaching its tier at any time in the season, and not by finishing in it.
+- A chosen partner isn't innocent. They can lose a reward that they'd not have reached without their gains, and a loss from the replay isn't waived for them.
+- The limit on hops applies to a player's summed correction. So one that reached them at the limit goes on if they also carry a nearer one.
+- A game applies each repair before its players play again. README.md says what can go wrong if it doesn't.
 - Everyone is innocent but the cheaters and their partners. That's decided for each repair, so a partner in one ban is innocent in the next, unless they were a partner there too. A match that's already annulled only makes a partner of someone who gives a gain back from it.
 - Someone with a cheater on their own team is a teammate or a partner, even if the other team had one too. Only the cheaters that the ban names count for this.
 - A party is within one team. The same party name on another team is another party.
@@ -27,13 +27,13 @@
 - Once a player's correction is back at 0, its chain ends. One that reaches them later goes by its own chain.
 - A replay changes points, and never who won or who met. A bonus or decay that the formula doesn't know of is kept.
 - A cheater's rating is left as it was recorded, also when their other matches are replayed.
-- An entry names one source: the annulled match at the start of the shortest chain to it. Other annulled matches may have had a part. In a tie it's that of the larger correction, and a player carries their latest.
+- An entry names only its nearest source: the annulled match at the start of the shortest chain to it. Other annulled matches may have had a part. In a tie it's that of the larger correction, and a player carries their latest.
 - Everyone whose points from some match changed is listed, even if that comes to 0, in the order of their first entries.
 - A player's rating is the one after their last match, plus the repairs since. They hold the reward of every tier that they've reached in the history, counting the rating that they started with.
 - A promotion or a demotion compares the rating now with the adjusted one. A reward can be earned without a promotion, by a corrected peak earlier in the season.
 - A rating that a partner had counts for rewards less the gains that are taken back from their matches until then, and never for less than its corrected value. Gains that later corrections had made up for by then don't count. No other correction costs anyone a reward.
-- A loss that's waived is gone for good. A later repair neither collects nor refunds it. It's taken off the player's latest losses in the repair, and their other corrections stand.
-- A change of policy only affects later repairs.
+- A later repair never refunds a loss that's waived, and only collects it as a partner's gain from an annulled match. It's taken off the player's latest losses in the repair, and their other corrections stand.
+- A change of policy only affects later repairs. So repeating a ban takes back the partners' gains that the old policy left them, if the new one takes gains.
 - A saved repair is refused if it adjusts a removed cheater, or takes a reward from someone who didn't queue with a removed cheater in one of its matches. So is one that blames a match that it doesn't annul, or has an entry for one that's already annulled, unless that entry takes back exactly the gain that a partner still has from it.
 - A ban is refused whole if it names an unknown player or match, or a match that has none of its cheaters.
 - Ratings, and the correction for one match, have to fit in 32 bits. There's no floor, so a partner's rating can go below 0.

@@ -43,6 +43,8 @@ The other treatments are `undo_both` and `undo_neither`.
 
 **ledger.json** is written by `annul`, and is what stops a second payment, so keep it. Apply each repair to your game once, by its `number`, before its players play again. Then only add lines to matches.jsonl, and leave the annulled matches in it. A ban that has nothing new to do gives an empty repair, whose number is 0. So if a run is cut off, look in `show` for what it saved. Each run reads the whole ledger, which has an entry for every match whose points changed, so one ban on many cheaters is cheaper than many bans.
 
+If someone plays before their repair is applied, that match is recorded at their old rating, and nothing notices. A later repair then starts from a rating without the earlier one's points, until a match that has them is recorded. So it can list the wrong ratings, promotions and rewards.
+
 ### A match that's already annulled
 A later ban can include it again, even for a cheater who was removed earlier. Whoever queued there with one of that ban's cheaters then gives back the gain that they still have from it, if `partners` is now `take_back_gain` or `undo_both`. That makes them a partner in the repair, which has a number and is saved like any other.
 
