@@ -10,6 +10,7 @@ import ./debts {
   has_forfeit_gain, has_party, is_given_back, is_in_scope, is_owed, is_own_entry, owes_back, pays,
   total_owed, total_taken_back, total_undone, true_role, undoes_gain,
 }
+import ./gains { TakenGains }
 import ./matches { Flaw, Match, Points, Seat }
 import ./policy { Policy, role_of }
 import ./repairs { Ban, Repair }
@@ -21,6 +22,7 @@ pub type Season {
   pub readonly standings: Map<Text, Standing> = Map(),
   pub readonly annulled: Set<Text> = Set(),
   pub readonly removed: Set<Text> = Set(),
+  pub readonly taken: TakenGains = TakenGains.new(),
   repair_count: Int = 0,
   positions: Map<Text, Int> = Map(),             // Where each match is in the history.
   careers: Map<Text, List<Appearance>> = Map(),  // Each player's seats, in the order of play.
@@ -496,7 +498,9 @@ fn Season.commit(edit self, repair: Repair) {
     @standings[adjustment.player] = adjustment.after
 
     // A loss that's waived never happened, so a later repair mustn't refund it.
-    @amend(adjustment.player, adjustment.charged_entries())
+    entries = adjustment.charged_entries()
+    @amend(adjustment.player, entries)
+    @taken.add(adjustment.player, entries, @annulled)
   }
 
   @annulled.extend(repair.annulled)

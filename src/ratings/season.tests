@@ -1,3 +1,4 @@
+import ./gains { TakenGain }
 import ./policy { Policy, Role, Treatment }
 import ./samples { duel, ladder, lost, played, steep, won }
 
@@ -402,6 +403,14 @@ test "today's policy says whether a partner gives a gain back" {
   season.restore(first.plan(ban_on(["m1"]), steep))
   expect points_of(season.annul(ban_on(["m1"]), steep))
     == if treatment is :take_back_gain | :undo_both { "pal -16" } else { "" }
+}
+
+test "a season remembers a partner's gain, and whether taking it was replayed" {
+  var at_once = season_of([shared_win()]), in_turn = after_other_is_banned([shared_win()])
+  _ = at_once.annul(ban_on(["m1"]), steep)
+  in_turn.restore(in_turn.plan(ban_on(["m1"]), steep))
+  expect at_once.taken.get("pal", "m1") == TakenGain { points: 16, replayed: 16 }
+  expect in_turn.taken.get("pal", "m1") == TakenGain { points: 16, replayed: 0 }
 }
 
 test "a partner who is removed gives nothing back" {

@@ -1,0 +1,40 @@
+// The gains that bans have taken from partners, and that no appeal has returned yet.
+//
+// The amended history only shows 0 for them, so an appeal couldn't work them out from that.
+import ./replay { Entry }
+
+pub data TakenGain {
+  points: Int = 0,
+  replayed: Int = 0,  // The part that was taken as its match was annulled, and so was replayed.
+}
+
+// These are by player, and then by match.
+pub type TakenGains { by_player: Map<Text, Map<Text, TakenGain>> = Map() }
+
+pub fn TakenGains.new() -> TakenGains { TakenGains {} }
+
+pub fn TakenGains.get(self, player: Str, match_id: Str) -> TakenGain? {
+  (try @by_player.get(player)).get(match_id)
+}
+
+// Adds what a ban's entries take from the player as a partner.
+pub fn TakenGains.add(edit self, player: Str, entries: [Entry], annulled_earlier: Set<Text>) {
+  for entry in entries {
+    if entry.role != :partner or entry.points >= 0 { continue }
+    edit gain = @by_player.get_or_insert(player, Map()).get_or_insert(entry.match_id, TakenGain {})
+    gain.points -= entry.points
+    if not annulled_earlier.has(entry.match_id) { gain.replayed -= entry.points }
+  }
+}
+
+// Forgets the gains that an appeal's entries return to the player.
+pub fn TakenGains.remove(edit self, player: Str, entries: [Entry]) {
+  edit gains = @by_player.get(player) else return
+  for entry in entries {
+    if returns_one_of(gains, entry) { gains.swap_remove(entry.match_id) }
+  }
+}
+
+fn returns_one_of(gains: Map<Text, TakenGain>, entry: Entry) -> Bool {
+  entry.role == :partner and gains.get(entry.match_id) is some(gain) and gain.points == entry.points
+}
