@@ -1,0 +1,42 @@
+// What an appeal returns to a player from a match that stays annulled.
+import ./gains { TakenGains }
+import ./matches { Match, Seat }
+import ./policy { Policy, Role, role_of }
+
+// How an appeal divides the players who were removed.
+pub data Clearing { cleared: Set<Text>, still_removed: Set<Text> }
+
+// `replayed` is the part of the points that's carried into later matches.
+pub data Return { points: Int, replayed: Int, role: Role }
+
+pub fn Clearing.return_for(
+  self,
+  seat: Seat,
+  game: Match,
+  taken: TakenGains,
+  policy: Policy,
+) -> Return? {
+  if @still_removed.has(seat.player) { return none }
+
+  // Older versions punished a party of "", so it counts for a gain that they took.
+  if taken.get(seat.player, game.id) is some(gain)
+      and party_has_any(seat, game, @cleared)
+      and not party_has_any(seat, game, @still_removed) {
+    return Return { points: gain.points, replayed: gain.replayed, role: :partner }
+  }
+
+  loss = seat.before - seat.after
+  if loss <= 0 or role_of(seat, game, @cleared) is :teammate | :opponent { return none }
+  if not game.seats.any(other => @still_removed.has(other.player)) { return none }
+  role = role_of(seat, game, @still_removed)
+  if policy.correction(role, -loss) == 0 { return none }
+  Return { points: loss, replayed: loss, role }
+}
+
+// Whether the seat, or one on its team with the same party, belongs to one of the players.
+fn party_has_any(seat: Seat, game: Match, players: Set<Text>) -> Bool {
+  players.has(seat.player)
+    or (seat.party is not none and game.seats.any(other => {
+      players.has(other.player) and other.team == seat.team and other.party == seat.party
+    }))
+}
