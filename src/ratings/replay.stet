@@ -10,8 +10,10 @@ import ./debts {
   has_forfeit_gain, is_given_back, is_in_scope, is_owed, is_own_entry, owed, owed_back, owed_from,
   owes_back, pays, total_owed, total_undone, true_role,
 }
+import ./gains { TakenGains }
 import ./matches { Match, Points, Seat }
 import ./policy { Policy, Role, role_of }
+import ./returns { Clearing }
 
 // What to annul, and whom to leave out.
 pub data Scope {
@@ -138,6 +140,39 @@ pub fn replay(
       more_hops_reach_further(
         player, history, history.size, scope.annulled, account.chain.hops, policy.max_hops,
       )
+    }
+  }
+
+  accounts
+}
+
+// Returns an account for each player who gets points back on appeal. Nobody else has one, since a
+// replayed match only changes the points of those who bring a correction to it.
+pub fn replay_returns(
+  history: [Match],
+  annulled: Set<Text>,
+  clearing: Clearing,
+  taken: TakenGains,
+  policy: Policy,
+  formula: pure fn([Seat]) -> List<Points>,
+) -> Accounts {
+  var accounts = Accounts()
+  for game in history {
+    if annulled.has(game.id) {
+      chain = Chain { source: game.id, hops: 0 }
+      for seat in game.seats {
+        due = clearing.return_for(seat, game, taken, policy) else continue
+        correction = Correction { points: due.points, role: due.role }
+        book(edit accounts, seat.player, game.id, correction, chain, due.replayed)
+      }
+    } else if nearest_carrier(game, accounts) is some(chain) and chain.hops < policy.max_hops {
+      changes = rerating(game, Chain { ..chain, hops: chain.hops + 1 }, accounts, formula)
+      for index, seat in game.seats {
+        correction = changes.corrections[index]
+        is_carrier = accounts.get(seat.player) is some(account) and account.points != 0
+        if correction.points == 0 or not is_carrier { continue }
+        book(edit accounts, seat.player, game.id, correction, changes.chain, correction.points)
+      }
     }
   }
 
@@ -298,26 +333,31 @@ fn post(edit accounts: Accounts, game: Match, changes: Changes, scope: Scope) {
 
     correction = changes.corrections[index]
     if correction.points == 0 or scope.leaves_out(seat.player) { continue }
-    points = Points.of(correction.points) else fail ReplayError.too_large(seat.player)
-    edit account = accounts.get_or_insert(seat.player, Account { chain: changes.chain })
 
     // What's taken back from a match that's already annulled isn't replayed.
-    if not scope.annulled_again.has(game.id) {
-      // A correction that has run out carries nothing on, however short its chain was.
-      if account.points == 0 or changes.chain.hops <= account.chain.hops {
-        account.chain = changes.chain
-      }
-
-      account.points += points
-    }
-
-    account.entries.push(Entry {
-      match_id: game.id,
-      points,
-      role: correction.role,
-      source: changes.chain.source,
-    })
+    carried = if scope.annulled_again.has(game.id) { 0 } else { correction.points }
+    book(edit accounts, seat.player, game.id, correction, changes.chain, carried)
   }
+}
+
+// Adds an entry to the player's account. They bring `carried` of its points to later matches.
+fn book(
+  edit accounts: Accounts,
+  player: Str,
+  match_id: Str,
+  correction: Correction,
+  chain: Chain,
+  carried: Int,
+) {
+  points = Points.of(correction.points) else fail ReplayError.too_large(player)
+  edit account = accounts.get_or_insert(player, Account { chain })
+  if carried != 0 {
+    // A correction that has run out carries nothing on, however short its chain was.
+    if account.points == 0 or chain.hops <= account.chain.hops { account.chain = chain }
+    account.points += carried
+  }
+
+  account.entries.push(Entry { match_id, points, role: correction.role, source: chain.source })
 }
 
 fn Scope.leaves_out(self, player: Str) -> Bool {
