@@ -1,4 +1,4 @@
-// A request to annul matches, and the answer to it.
+// A request to annul matches, and the answer to it or to an appeal.
 import json { Json }
 import ./adjustments { Adjustment }
 
@@ -8,7 +8,8 @@ pub data Ban { cheaters: List<Text>, matches: List<Text> }
 pub data Repair {
   number: Int,                   // A season's first repair is 1. An empty one has 0.
   matches_played: Int,           // How long the history was when it was made.
-  removed: List<Text>,           // The cheaters that no earlier repair had removed.
+  removed: List<Text>,           // The cheaters who weren't removed already.
+  cleared: List<Text> = [],      // The players whose bans an appeal lifts.
   annulled: List<Text>,          // The matches that no earlier repair had annulled.
   already_annulled: List<Text>,  // The ban's other matches. Only partners' gains from them change.
   adjustments: List<Adjustment>,
@@ -18,5 +19,7 @@ pub Repair is Json
 
 // An empty repair only repeats earlier ones. It needn't be saved.
 pub fn Repair.is_empty(self) -> Bool {
-  @removed.is_empty() and @annulled.is_empty() and @adjustments.is_empty()
+  not @is_appeal() and @removed.is_empty() and @annulled.is_empty() and @adjustments.is_empty()
 }
+
+pub fn Repair.is_appeal(self) -> Bool { not @cleared.is_empty() }

@@ -2,7 +2,7 @@
 //
 // A repair amends the history to what it should have been. So a later repair starts from the
 // corrected ratings, and only has to follow its own matches.
-part promises, proofs/season
+part appeals, promises, proofs/season
 
 import ./adjustments { Adjustment, Finding, Rules, Standing, has_no_player_twice, settle }
 import ./chains { is_linked, plays_in }
@@ -14,7 +14,10 @@ import ./gains { TakenGains }
 import ./matches { Flaw, Match, Points, Seat }
 import ./policy { Policy, role_of }
 import ./repairs { Ban, Repair }
-import ./replay { Account, Accounts, Entry, Scope, have_paid, have_taken_back, replay }
+import ./replay {
+  Account, Accounts, Entry, Scope, have_paid, have_taken_back, replay, replay_returns,
+}
+import ./returns { Clearing }
 
 pub type Season {
   pub readonly rules: Rules,
@@ -34,13 +37,14 @@ pub type Season {
   claim every _, career in @careers { is_in_order(career) }
   claim every game in @history { game.seats_nobody_twice() }
 
-  // No annulled match, removed cheater or repair's number is ever forgotten.
+  // No annulled match or repair's number is ever forgotten.
   claim @repair_count >= 0
   claim every method {
-    @annulled.has_all(old @annulled)
-      and @removed.has_all(old @removed)
-      and @repair_count >= old @repair_count
+    @annulled.has_all(old @annulled) and @repair_count >= old @repair_count
   }
+
+  // Nor is a removed cheater. The methods that can apply an appeal each say whom it clears.
+  claim every method except [appeal, commit] { @removed.has_all(old @removed) }
 
 // A player's seat in one match. The credited ratings are those that count for rewards. They're
 // above the history's where a repair has lowered those through no fault of the player's.
@@ -376,7 +380,7 @@ fn Season.fits(self, repair: Repair) -> Bool {
   claim result == @can_take(repair)
 
   if not repair.is_empty() and repair.number != @repair_count + 1 { return false }
-  if repair.matches_played != @history.size { return false }
+  if repair.matches_played != @history.size or repair.is_appeal() { return false }
   if not repair.annulled.all(id => @positions.has(id) and not @annulled.has(id)) { return false }
   (annulled, named_again) = (Set.of(repair.annulled), Set.of(repair.already_annulled))
   cheaters = @removed.union(Set.of(repair.removed))
@@ -479,7 +483,8 @@ fn Season.commit(edit self, repair: Repair) {
   }
 
   claim every name: Text {
-    @removed.has(name) == ((old @removed).has(name) or repair.removed.has(name))
+    @removed.has(name)
+      == (((old @removed).has(name) or repair.removed.has(name)) and not repair.cleared.has(name))
   }
 
   spec players = repair.adjustments.map(each => each.player)
@@ -500,11 +505,16 @@ fn Season.commit(edit self, repair: Repair) {
     // A loss that's waived never happened, so a later repair mustn't refund it.
     entries = adjustment.charged_entries()
     @amend(adjustment.player, entries)
-    @taken.add(adjustment.player, entries, @annulled)
+    if repair.is_appeal() {
+      @taken.remove(adjustment.player, entries)
+    } else {
+      @taken.add(adjustment.player, entries, @annulled)
+    }
   }
 
   @annulled.extend(repair.annulled)
   @removed.extend(repair.removed)
+  @removed.remove_all(Set.of(repair.cleared))
   @repair_count += 1
 }
 
