@@ -1,9 +1,10 @@
-import ./adjustments { Rules, Standing }
+import ./adjustments { Adjustment, Rules, Standing }
 import ./matches { Match }
 import ./policy { Policy }
 import ./repairs { Repair }
+import ./replay { Entry }
 import ./samples { duel, ladder, lost, played, steep, won }
-import ./season { BanError, Season }
+import ./season { BanError, Misfit, Season }
 
 fn ban(edit season: Season, cheaters: [Text]) -> Text {
   points_of(season.annul(season.ban_all_matches(cheaters), steep))
@@ -105,4 +106,113 @@ test "a cleared player is refunded by a later ban like anyone else" {
   _ = season.appeal(["vex"], steep)
   season.record(duel("m2", "zed", "vex"))
   expect ban(edit season, ["zed"]) == "vex 16"
+}
+
+// Clearing Vex returns Pal's gain from m1, and the loss that both of them had to Zed in m2.
+fn two_returns() -> List<Match> {
+  [
+    win_with("m1", "vex"),
+    played("m2", [
+      won("zed", 1000, 1016),
+      lost("vex", 1016, 1000, "p"),
+      lost("pal", 1016, 1000, "p"),
+      lost("sam", 1000, 984),
+    ]),
+    duel("m3", "pal", "bo"),
+  ]
+}
+
+test "a saved appeal can be restored once, whatever the policy is now" {
+  planned_under = Policy { max_hops: 1, opponents: :undo_both, partners: :take_back_gain }
+  var season = after_ban(two_returns(), [], planned_under)
+  ledger = [
+    season.annul(season.ban_all_matches(["vex", "zed"]), steep),
+    season.appeal(["vex"], steep),
+  ]
+
+  var restored = after_ban(two_returns(), [], Policy { max_hops: 0, opponents: :undo_neither })
+  for repair in ledger { restored.restore(repair) }
+  expect points_of(ledger[1]) == "pal 16, vex 16"
+  expect restored.standings == season.standings and restored.history == season.history
+  expect restored.removed == Set.of(["zed"])
+  expect restored.restore(ledger[1]) fails Misfit { number: 2 }
+}
+
+// An adjustment that adds up, and leaves the player's peak as it is.
+fn forged(season: Season, player: Str, entries: [Entry]) -> Adjustment {
+  (before, points) = (season.standings[player], entries.sum(entry => entry.points))
+  Adjustment {
+    player,
+    is_partner: false,
+    points,
+    waived: 0,
+    before,
+    after: Standing { ..before, rating: before.rating + points },
+    promotions: [],
+    demotions: [],
+    rewards_earned: [],
+    rewards_revoked: [],
+    because: Set.of(entries.map(entry => entry.source)).keys(),
+    entries: copy entries,
+  }
+}
+
+const gain = Entry { match_id: "m1", points: 16, role: :partner, source: "m1" }
+const loss = Entry { match_id: "m2", points: 16, role: :opponent, source: "m2" }
+const replayed = Entry { match_id: "m3", points: -8, source: "m1" }
+
+test "a saved appeal is refused if it does more than clear removed players and give" {
+  before = after_ban(two_returns(), ["vex", "zed"])
+  var season = copy before, repair = before.plan_appeal(["vex"], steep)
+  match each(0..13) {
+    0 => repair.cleared.push(each("ann", "ghost"))
+    1 => repair.cleared = []
+    2 => repair.removed = [each("vex", "bo")]
+    3 => repair.annulled = ["m3"]
+    4 => repair.already_annulled = ["m1"]
+    5 => repair.number = each(0, 1, 3)
+    6 => repair.matches_played = 2
+    7 => repair.adjustments += repair.adjustments
+    8 => repair.adjustments[0].is_partner = true
+    9 => repair.adjustments[0].after.peak = repair.adjustments[0].before.peak - 1
+    10 => repair.adjustments[0].rewards_revoked = ["banner"]
+    11 => repair.adjustments[0].before.peak -= 1
+    else => repair.adjustments = [forged(before, "pal", [gain, Entry { ..replayed, points: -17 }])]
+  }
+
+  expect season.restore(repair) fails Misfit { .. }
+  expect season == before
+}
+
+test "a saved appeal is refused unless each player gets back exactly a gain or a loss" {
+  var season =
+    after_ban(two_returns(), ["vex", "zed"], Policy { max_hops: 0, opponents: :undo_neither })
+  planned = season.plan_appeal(["vex"], steep)
+  adjustment = match each(0..11) {
+    0 => forged(season, "pal", [Entry { ..each(gain, loss), points: each(0, 15, 17) }])
+    1 => forged(season, "pal", [Entry { ..each(gain, loss), role: each(none, some(:teammate)) }])
+    2 => forged(season, "pal", [Entry { ..gain, source: "m2" }])
+    3 => forged(season, "pal", [gain, gain])
+    4 => forged(season, "pal", [gain, Entry { ..replayed, role: :partner }])
+    5 => forged(season, "pal", [gain, Entry { ..replayed, source: "m3" }])
+    6 => forged(season, each("pal", "bo"), [Entry { ..replayed, points: 8 }])
+    7 => forged(season, each("sam", "zed"), [loss])
+    8 => forged(season, "vex", [gain])
+    9 => forged(season, "ann", [Entry { ..gain, role: :opponent }])
+    else => {
+      // This is accepted, and then none of it is due again.
+      season.restore(Repair {
+        ..planned,
+        adjustments: [forged(season, "pal", [gain, loss, replayed])],
+      })
+
+      var again = season.plan(season.ban_all_matches(["vex"]), steep)
+      again.adjustments = []
+      season.restore(again)
+      forged(season, "pal", [each(gain, loss)])
+    }
+  }
+
+  repair = Repair { ..season.plan_appeal(["vex"], steep), adjustments: [adjustment] }
+  expect season.restore(repair) fails Misfit { .. }
 }

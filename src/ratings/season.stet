@@ -44,7 +44,7 @@ pub type Season {
   }
 
   // Nor is a removed cheater. The methods that can apply an appeal each say whom it clears.
-  claim every method except [appeal, commit] { @removed.has_all(old @removed) }
+  claim every method except [appeal, restore, commit] { @removed.has_all(old @removed) }
 
 // A player's seat in one match. The credited ratings are those that count for rewards. They're
 // above the history's where a repair has lowered those through no fault of the player's.
@@ -333,24 +333,27 @@ pub fn Season.restore(edit self, repair: Repair) {
   }
 
   claim if succeeds { repair.removed.all(id => @removed.has(id)) }
+  claim every name in old @removed { @removed.has(name) or repair.cleared.has(name) }
   claim succeeds == (old self).can_take(repair)
   claim if succeeds { @has_applied(repair, old self) }
   claim only_rerates(@history, old @history, repair.adjustments.map(each => each.player))
   claim if succeeds { identical(self, (old self).with_repair(repair)) }
 
-  // The rest hold whoever made the repair. A cheater gets nothing. Unless a match is newly
-  // annulled, nobody changes but a partner who has a gain to give back.
+  // The rest hold whoever made the repair. A cheater gets nothing. Unless a ban newly annuls a
+  // match, it changes nobody but a partner who has a gain to give back.
   claim every player: Text {
     if @removed.has(player)
-        or (repair.annulled.is_empty() and not (old self).may_give_back(player, repair)) {
+        or (repair.annulled.is_empty()
+          and not repair.is_appeal()
+          and not (old self).may_give_back(player, repair)) {
       @standings.get(player) == (old @standings).get(player)
     }
   }
 
-  claim if repair.annulled.is_empty() { @raises_nobody(old self) }
+  claim if repair.annulled.is_empty() and not repair.is_appeal() { @raises_nobody(old self) }
 
-  // Once a match is annulled, nobody's points from it change, but for a partner's gain.
-  claim if succeeds {
+  // Once a match is annulled, no ban changes anyone's points from it, but for a partner's gain.
+  claim if succeeds and not repair.is_appeal() {
     every adjustment in repair.adjustments {
       every entry in adjustment.entries {
         not (old @annulled).has(entry.match_id)
@@ -359,7 +362,7 @@ pub fn Season.restore(edit self, repair: Repair) {
     }
   }
 
-  claim @only_clears_gains(old self)
+  claim repair.is_appeal() or @only_clears_gains(old self)
 
   // Only someone who queued with a removed cheater, in one of its matches, can lose a reward.
   claim every player, was in old @standings {
@@ -380,7 +383,8 @@ fn Season.fits(self, repair: Repair) -> Bool {
   claim result == @can_take(repair)
 
   if not repair.is_empty() and repair.number != @repair_count + 1 { return false }
-  if repair.matches_played != @history.size or repair.is_appeal() { return false }
+  if repair.matches_played != @history.size { return false }
+  if repair.is_appeal() { return @appeal_fits(repair) }
   if not repair.annulled.all(id => @positions.has(id) and not @annulled.has(id)) { return false }
   (annulled, named_again) = (Set.of(repair.annulled), Set.of(repair.already_annulled))
   cheaters = @removed.union(Set.of(repair.removed))
