@@ -108,6 +108,50 @@ test "a cleared player is refunded by a later ban like anyone else" {
   expect ban(edit season, ["zed"]) == "vex 16"
 }
 
+// Pal earns the crown at 1,032. The ban's formula leaves m2 as it is, but the appeal's takes 8
+// points off it. So getting the 16 back only leads to 1,024.
+fn crowned_then_banned() -> Season {
+  history = [win_with("m1", "vex"), played("m2", [won("pal", 1016, 1032), lost("bo", 1000, 984)])]
+  var season = after_ban(history, [], Policy { max_hops: 1 })
+  _ = season.annul(season.ban_all_matches(["vex"]), seats => seats.map(_ => 0))
+  season
+}
+
+test "the last gain to come back brings the highest peak with it" {
+  var season = crowned_then_banned()
+  pal = season.appeal(["vex"], steep).adjustments[0]
+  expect pal.after == Standing { rating: 1024, peak: 1032 } and pal.rewards_earned == ["crown"]
+  expect ban(edit season, ["vex"]) == "pal -16" and season.standings["pal"].peak == 1016
+  expect season.appeal(["vex"], steep).adjustments[0].after == pal.after
+}
+
+test "the highest peak doesn't come back while another gain is still taken" {
+  var season = crowned_then_banned()
+  season.record(win_with("m3", "zed", 1016, 1017))
+  _ = ban(edit season, ["zed"])
+  expect season.appeal(["vex"], steep).adjustments[0].after.peak == 1024
+  expect season.appeal(["zed"], steep).adjustments[0].after.peak == 1032
+}
+
+test "a loss that comes back doesn't bring the highest peak" {
+  var season = crowned_then_banned()
+  season.record(played("m3", [
+    won("zed", 0, 0),
+    lost("kit", 0, 0, "p"),
+    lost("pal", 1016, 1015, "p"),
+  ]))
+  _ = ban(edit season, ["zed", "kit"])
+  expect season.appeal(["kit"], steep).adjustments[0].after == Standing { rating: 1016, peak: 1016 }
+}
+
+test "a reward that came back outlasts a ban for a later gain" {
+  var season = crowned_then_banned()
+  _ = season.appeal(["vex"], steep)
+  season.record(win_with("m3", "zed", 1024, 1040))
+  expect ban(edit season, ["zed"]) == "pal -16, ann 16"
+  expect season.standings["pal"] == Standing { rating: 1024, peak: 1032 }
+}
+
 // Clearing Vex returns Pal's gain from m1, and the loss that both of them had to Zed in m2.
 fn two_returns() -> List<Match> {
   [

@@ -35,6 +35,12 @@ pub fn TakenGains.remove(edit self, player: Str, entries: [Entry]) {
   }
 }
 
+// Whether the player has gains to get back, and an appeal's entries return them all.
+pub fn TakenGains.are_all_returned(self, player: Str, entries: [Entry]) -> Bool {
+  gains = @by_player.get(player) else return false
+  not gains.is_empty() and entries.count(entry => returns_one_of(gains, entry)) == gains.size
+}
+
 fn returns_one_of(gains: Map<Text, TakenGain>, entry: Entry) -> Bool {
   entry.role == :partner and gains.get(entry.match_id) is some(gain) and gain.points == entry.points
 }

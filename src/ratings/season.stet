@@ -29,6 +29,7 @@ pub type Season {
   repair_count: Int = 0,
   positions: Map<Text, Int> = Map(),             // Where each match is in the history.
   careers: Map<Text, List<Appearance>> = Map(),  // Each player's seats, in the order of play.
+  heights: Map<Text, Heights> = Map(),           // Only those who have been partners have these.
 }
   // The indexes agree with the history, in which no two matches share an id.
   claim every position, game in @history { @positions.get(game.id) == position }
@@ -52,6 +53,11 @@ data Appearance { position: Int, seat: Int, credited: Ratings }
 data Ratings { before: Int, after: Int }
 
 fn Ratings.high(self) -> Int { max(@before, @after) }
+
+fn Ratings.raise_to(edit self, other: Ratings) {
+  @before = max(@before, other.before)
+  @after = max(@after, other.after)
+}
 
 pub type RecordError = flawed(Flaw) | recorded_twice(match_id: Text)
 
@@ -508,12 +514,15 @@ fn Season.commit(edit self, repair: Repair) {
 
     // A loss that's waived never happened, so a later repair mustn't refund it.
     entries = adjustment.charged_entries()
-    @amend(adjustment.player, entries)
     if repair.is_appeal() {
+      if @taken.are_all_returned(adjustment.player, entries) { @regain_heights(adjustment.player) }
       @taken.remove(adjustment.player, entries)
     } else {
+      if adjustment.is_partner { @note_heights(adjustment.player, adjustment.before.peak) }
       @taken.add(adjustment.player, entries, @annulled)
     }
+
+    @amend(adjustment.player, entries)
   }
 
   @annulled.extend(repair.annulled)
