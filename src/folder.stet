@@ -17,6 +17,9 @@ data Ledger { repairs: List<Repair> }
 RulesFile is Json
 Ledger is Json { is_saved = true }
 
+// With no matches, a ban is on all that the cheaters played.
+pub type Request = ban(Ban) | appeal(players: List<Text>)
+
 // A file whose contents are wrong. The message says where and why.
 pub data Invalid { message: Text }
 
@@ -31,26 +34,25 @@ pub fn saved_repairs(folder: Path) -> List<Repair> {
   ledger.repairs
 }
 
-// With no matches, the ban is on all that the cheaters played.
-pub fn plan(folder: Path, ban: Ban) -> Repair {
+pub fn plan(folder: Path, request: Request) -> Repair {
   claim never uses files except [files.read]
 
-  plan_after(saved_repairs(folder), folder, ban)
+  plan_after(saved_repairs(folder), folder, request)
 }
 
 // Saves the repair before anyone sees it, so that one that's been paid is never forgotten. Other
 // runs wait from the read of the ledger to its save.
-pub fn annul(folder: Path, ban: Ban) -> Repair {
+pub fn carry_out(folder: Path, request: Request) -> Repair {
   claim if succeeds { io.save returned _ }
   claim if succeeds {
-    last saved_repairs returned earlier and pays_nothing_again(result, earlier)
+    last saved_repairs returned earlier and respects_ledger(result, request, earlier)
   }
 
   // The ledger keeps every repair that it had, and gains this one.
   claim if succeeds {
     last saved_repairs returned earlier and any save_repairs(_, saved) returned _ {
-      is_new = result.annulled.size + result.removed.size + result.adjustments.size > 0
-      saved == if is_new { earlier + [result] } else { earlier }
+      named = result.annulled.size + result.removed.size + result.cleared.size
+      saved == if named + result.adjustments.size > 0 { earlier + [result] } else { earlier }
     }
   }
 
@@ -59,7 +61,7 @@ pub fn annul(folder: Path, ban: Ban) -> Repair {
 
   _lock = io.lock("{folder}/")
   var repairs = saved_repairs(folder)
-  repair = plan_after(repairs, folder, ban)
+  repair = plan_after(repairs, folder, request)
   if not repair.is_empty() { repairs.push(repair) }
 
   // This saves even if nothing is new, since an earlier run may have died before its save was safe.
@@ -71,9 +73,26 @@ fn save_repairs(folder: Path, take repairs: List<Repair>) {
   io.save("{folder}/ledger.json", json.encode(Ledger { repairs }))
 }
 
+// Whether one of the repairs removed the player, and no later one cleared them.
+spec fn is_removed(player: Text, repairs: [Repair]) -> Bool {
+  latest = repairs.last() else return false
+  not latest.cleared.has(player)
+    and (latest.removed.has(player) or is_removed(player, repairs[..repairs.size - 1]))
+}
+
+// Whether the repair leaves alone each cheater who is still removed, and a ban pays nothing again.
+spec fn respects_ledger(repair: Repair, request: Request, earlier: [Repair]) -> Bool {
+  every adjustment in repair.adjustments {
+    not is_removed(adjustment.player, earlier) or repair.cleared.has(adjustment.player)
+  }
+    and match request {
+      :ban(_) => repair.cleared.is_empty() and pays_nothing_again(repair, earlier)
+      :appeal(players) => every name in repair.cleared { players.has(name) }
+    }
+}
+
 // Whether the repair only takes back partners' gains from the matches that the earlier ones
-// annulled, and leaves alone each cheater that they removed. If it annuls nothing else, that's all
-// it does.
+// annulled. If it annuls nothing else, that's all it does.
 spec fn pays_nothing_again(repair: Repair, earlier: [Repair]) -> Bool {
   (not repair.annulled.is_empty() or every adjustment in repair.adjustments {
     not adjustment.entries.is_empty()
@@ -82,7 +101,7 @@ spec fn pays_nothing_again(repair: Repair, earlier: [Repair]) -> Bool {
     and every done in earlier {
       every id in repair.annulled { not done.annulled.has(id) }
         and every adjustment in repair.adjustments {
-          not done.removed.has(adjustment.player) and every entry in adjustment.entries {
+          every entry in adjustment.entries {
             not done.annulled.has(entry.match_id) or takes_back(entry, adjustment, repair)
           }
         }
@@ -98,22 +117,25 @@ spec fn takes_back(entry: Entry, adjustment: Adjustment, repair: Repair) -> Bool
 }
 
 spec fn remembers(season: Season, repairs: [Repair]) -> Bool {
-  every repair in repairs {
-    repair.annulled.all(id => season.annulled.has(id))
-      and repair.removed.all(name => season.removed.has(name))
-  }
+  every repair in repairs { repair.annulled.all(id => season.annulled.has(id)) }
+    and every name: Text { season.removed.has(name) == is_removed(name, repairs) }
 }
 
-fn plan_after(earlier: [Repair], folder: Path, ban: Ban) -> Repair {
-  claim if succeeds { pays_nothing_again(result, earlier) }
+fn plan_after(earlier: [Repair], folder: Path, request: Request) -> Repair {
+  claim if succeeds { respects_ledger(result, request, earlier) }
 
   rules = json.decode_strict<RulesFile>(io.read("{folder}/rules.json")) catch json.Error(e) {
     fail Invalid { message: "rules.json: {e}" }
   }
 
   season = load(Rules { tiers: rules.tiers, policy: rules.policy }, earlier, folder)
-  full_ban = if ban.matches.is_empty() { season.ban_all_matches(ban.cheaters) } else { ban }
-  season.plan(full_ban, seats => elo.points(seats, rules.elo))
+  match request {
+    :ban(ban) => {
+      full_ban = if ban.matches.is_empty() { season.ban_all_matches(ban.cheaters) } else { ban }
+      season.plan(full_ban, seats => elo.points(seats, rules.elo))
+    }
+    :appeal(players) => season.plan_appeal(players, seats => elo.points(seats, rules.elo))
+  }
 }
 
 // Records the history, and restores each repair at the point where it was made.

@@ -3,7 +3,7 @@ import cli
 import io
 import json
 import system
-import ./folder
+import ./folder { Request }
 import ./ratings/repairs { Ban, Repair }
 import ./report
 
@@ -14,27 +14,36 @@ data Options {
 }
 
 type Command =
-  | plan(season: cli.File, BanOptions)   // print what annulling would do, and save nothing
+  | plan(season: cli.File, BanOptions)  // print what annulling would do, and save nothing
   | annul(season: cli.File, BanOptions)  // save the repair in the season's ledger, and print it
-  | show(season: cli.File)               // print the repairs in the ledger
+  | plan_appeal(season: cli.File, AppealOptions)  // print what an appeal would do, and save nothing
+  | appeal(season: cli.File, AppealOptions)  // lift the players' bans, save the repair and print it
+  | show(season: cli.File)  // print the repairs in the ledger
 
 data BanOptions {
-  cheaters: Cheaters,   // a player to remove
+  cheaters: Players,    // a player to remove
   matches: List<Text>,  // a match to annul
   all_matches: Bool,    // annul every match that the cheaters played
 } where all_matches == matches.is_empty(), "give either --match or --all-matches"
 
-type Cheaters = List<Text> where it.size > 0, "is needed"
+data AppealOptions {
+  players: Players,  // a player to clear
+}
+
+type Players = List<Text> where it.size > 0, "is needed"
 
 Options is cli.Cli { as_json as "--json", command as "COMMAND" }
 BanOptions is cli.Cli { cheaters as "--cheater PLAYER", matches as "--match ID" }
+AppealOptions is cli.Cli { players as "--player PLAYER" }
 
-fn BanOptions.ban(self) -> Ban { Ban { cheaters: @cheaters, matches: @matches } }
+fn BanOptions.request(self) -> Request { :ban(Ban { cheaters: @cheaters, matches: @matches }) }
 
 fn run(command: Command) -> List<Repair> {
   match command {
-    :plan(season, request) => [folder.plan(season.path(), request.ban())]
-    :annul(season, request) => [folder.annul(season.path(), request.ban())]
+    :plan(season, ban) => [folder.plan(season.path(), ban.request())]
+    :annul(season, ban) => [folder.carry_out(season.path(), ban.request())]
+    :plan_appeal(season, appeal) => [folder.plan(season.path(), :appeal(appeal.players))]
+    :appeal(season, appeal) => [folder.carry_out(season.path(), :appeal(appeal.players))]
     :show(season) => folder.saved_repairs(season.path())
   }
 }

@@ -403,6 +403,173 @@ test "a repair that only takes back a gain is saved, though its cheater was remo
   })
 }
 
+const clear_vex = "appeal season --player vex"
+
+// Pal wins beside Vex when everyone is at `start`, and then beats Di.
+fn two_wins(start: Int) -> List<Match> {
+  [
+    played("m1", [
+      won("vex", start, start + 20, "pals"),
+      won("pal", start, start + 20, "pals"),
+      lost("ann", start, start - 20),
+      lost("bo", start, start - 20),
+    ]),
+    played("m2", [won("pal", start + 20, start + 40), lost("di", start + 20, start)]),
+  ]
+}
+
+// Saves the ban as a version from before appeals did, with no list of cleared players.
+fn ban_with_older_version(command: Str) {
+  expect run_command(command).exit_code == 0
+  ledger = read_file("season/ledger.json") else panic("it was saved")
+  expect ledger.contains(`"cleared":[],`)
+  write_file("season/ledger.json", ledger.replace(`"cleared":[],`, ""))
+}
+
+test "a ban is lifted, made again and lifted again" with scenarios {
+  with_season(two_wins(1490), two_hops, () => {
+    ban_with_older_version(ban_vex)
+    ledger = read_file("season/ledger.json")
+    lifted = """
+      Repair 2
+        cleared: vex
+
+      pal: +19, 1511 -> 1530
+        because of: m1
+          +20  m1 returned, as partner
+           -1  m2 replayed, after m1
+
+      """
+    banned_again = """
+      Repair 3
+        removed: vex
+        already annulled: m1
+
+      pal (partner): -20, 1530 -> 1510
+        because of: m1
+          -20  m1 annulled, as partner
+
+      """
+    lifted_again = """
+      Repair 4
+        cleared: vex
+
+      pal: +20, 1510 -> 1530
+        because of: m1
+          +20  m1 returned, as partner
+
+      """
+    expect run_command("plan-appeal season --player vex") == CommandResult { stdout: lifted }
+    expect run_command("{clear_vex} --player ghost") == refusal("player ghost isn't in the history")
+    expect read_file("season/ledger.json") == ledger
+    expect run_command("appeal season --player ann --player vex")
+      == CommandResult { stdout: lifted }
+    expect run_command(ban_vex) == CommandResult { stdout: banned_again }
+    expect run_command(clear_vex) == CommandResult { stdout: lifted_again }
+    expect run_command(clear_vex) == CommandResult { stdout: "Nothing to repair\n" }
+    expect run_command("show season").stdout.ends_with("{lifted}\n{banned_again}\n{lifted_again}")
+  })
+}
+
+test "an appeal gives back a reward that the replay falls short of" with scenarios {
+  no_hops = `"max_hops":0`
+  with_season(two_wins(1460), no_hops, () => {
+    ban_with_older_version(ban_vex)
+    settings = read_file("season/rules.json") else panic("it's there")
+    write_file("season/rules.json", settings.replace(no_hops, two_hops))
+    printed = """
+      Repair 2
+        cleared: vex
+
+      pal: +19, 1480 -> 1499
+        earns: gold banner
+        because of: m1
+          +20  m1 returned, as partner
+           -1  m2 replayed, after m1
+
+      """
+    expect run_command(clear_vex) == CommandResult { stdout: printed }
+  })
+}
+
+test "an appeal refunds losses to a cheater who is still removed, but no gain made with them"
+    with scenarios {
+  games = [
+    played("m1", [
+      won("zed", 1470, 1490),
+      won("sam", 1470, 1490),
+      lost("vex", 1470, 1450, "pals"),
+      lost("pal", 1470, 1450, "pals"),
+    ]),
+    played("m2", [
+      won("vex", 1450, 1470, "pals"),
+      won("zed", 1490, 1510, "pals"),
+      won("pal", 1450, 1470, "pals"),
+      lost("ann", 1470, 1450),
+      lost("bo", 1470, 1450),
+      lost("cy", 1470, 1450),
+    ]),
+    played("m3", [
+      won("vex", 1470, 1490, "pals"),
+      won("pal", 1470, 1490, "pals"),
+      lost("di", 1470, 1450),
+      lost("ed", 1470, 1450),
+    ]),
+  ]
+
+  with_season(games, two_hops, () => {
+    ban_with_older_version("{ban_vex} --cheater zed")
+    printed = """
+      Repair 2
+        cleared: vex
+
+      vex: +20, 1490 -> 1510
+        promoted to: Gold
+        earns: gold banner
+        because of: m1
+          +20  m1 returned, as opponent
+
+      pal: +40, 1450 -> 1490
+        because of: m1, m3
+          +20  m1 returned, as opponent
+          +20  m3 returned, as partner
+
+      """
+    expect run_command(clear_vex) == CommandResult { stdout: printed }
+  })
+}
+
+test "an appeal returns what an older version took for an empty party, for good" with scenarios {
+  with_season([four_solo_players()], two_hops, () => {
+    write_file("season/ledger.json", ledger_with_solo_partner)
+    printed = """
+      Repair 2
+        cleared: vex
+
+      sam: +20, 1490 -> 1510
+        promoted to: Gold
+        earns: gold banner
+        because of: m1
+          +20  m1 returned, as partner
+
+      """
+    expect run_command(clear_vex) == CommandResult { stdout: printed }
+    expect run_command(ban_vex)
+      == CommandResult { stdout: "Repair 3\n  removed: vex\n  already annulled: m1\n" }
+    expect run_command(clear_vex) == CommandResult { stdout: "Repair 4\n  cleared: vex\n" }
+  })
+}
+
+test "an appeal has to name its players, and lists those it clears in JSON" with scenarios {
+  with_demo(() => {
+    command = each("appeal", "plan-appeal")
+    expect run_command("{command} demo").exit_code == 2
+    expect run_command("{annul_vex} --cheater ed --json").stdout.contains(`"cleared":[]`)
+    expect run_command("{command} demo --player ed --player vex --json").stdout
+      .contains(`"removed":[],"cleared":["ed","vex"]`)
+  })
+}
+
 type FewHops = Int where 0 <= it <= 4
 
 // The library keeps one season in memory, and the command rebuilds it from the files in each run.
@@ -470,4 +637,21 @@ test "two bans at once act as if one came after the other" with scenarios {
 
 test "whatever fails, a repair is saved whole or not at all" with scenarios {
   with_demo(() => check_all_or_nothing(annul_vex, reads: ["show demo"]))
+}
+
+const appeal_vex = "appeal demo --player vex"
+
+test "an appeal and another run at once act as if one came after the other" with scenarios {
+  other = each(appeal_vex, annul_vex, "annul demo --cheater ed --all-matches")
+  with_demo(() => {
+    _ = run_command(annul_vex)
+    check_concurrent(appeal_vex, other, reads: ["show demo"])
+  })
+}
+
+test "whatever fails, an appeal is saved whole or not at all" with scenarios {
+  with_demo(() => {
+    _ = run_command(annul_vex)
+    check_all_or_nothing(appeal_vex, reads: ["show demo"])
+  })
 }

@@ -8,15 +8,18 @@ pub fn describe(repair: Repair) -> Text {
     if repair.is_empty() { "Nothing to repair" } else { "Repair {repair.number}" },
   ]
   add_list(edit lines, "removed", repair.removed)
+  add_list(edit lines, "cleared", repair.cleared)
   add_list(edit lines, "annulled", repair.annulled)
   add_list(edit lines, "already annulled", repair.already_annulled)
-  for adjustment in repair.adjustments { add_adjustment(edit lines, adjustment) }
+  verb = if repair.is_appeal() { "returned" } else { "annulled" }
+  for adjustment in repair.adjustments { add_adjustment(edit lines, adjustment, verb) }
 
   // Players choose their own names, so one mustn't be able to forge a line.
   lines.map(line => printf.replace_control_chars(line) + "\n").join("")
 }
 
-fn add_adjustment(edit lines: List<Text>, adjustment: Adjustment) {
+// `verb` says what an entry for an annulled match does.
+fn add_adjustment(edit lines: List<Text>, adjustment: Adjustment, verb: Str) {
   label = if adjustment.is_partner { " (partner)" } else { "" }
   ratings = "{adjustment.before.rating} -> {adjustment.after.rating}"
   lines.push("")
@@ -28,7 +31,7 @@ fn add_adjustment(edit lines: List<Text>, adjustment: Adjustment) {
   add_list(edit lines, "because of", adjustment.because)
   for entry in adjustment.entries {
     cause = if entry.role is some(role) {
-      "annulled, as {role.name}"
+      "{verb}, as {role.name}"
     } else {
       "replayed, after {entry.source}"
     }
