@@ -4,7 +4,7 @@ import random
 import server/scenarios {
   CommandResult, check_all_or_nothing, check_concurrent, read_file, run_command, write_file,
 }
-import ./ratings/generated { Formula, Game, random_events }
+import ./ratings/generated { Formula, Game, random_events, with_appeals }
 import ./ratings/matches { Match }
 import ./ratings/policy { Policy }
 import ./ratings/repairs { Repair }
@@ -584,18 +584,31 @@ test "the command makes the library's repairs" (seed: u32, drawn: Policy, max_ho
     + "}"
   scenarios.run(main, autostart: false, files: [("game/rules.json", settings.bytes)], () => {
     var game = Game.new(policy, :team_elo), lines = "", saved = ""
-    for event in random_events(edit rng, 40) {
+    events = random_events(edit rng, 40)
+    for event in with_appeals(edit rng, events) {
       count = game.season.history.size
       if event is :play(play) { game.play(play) }
       for played in game.season.history[count..] { lines.add(json.encode(played) + "\n") }
-      :ban(charge) = event else continue
-      ban = game.ban_for(charge)
-      if ban.matches.is_empty() { continue }
+      (command, options, repair) = match event {
+        :ban(charge) => {
+          ban = game.ban_for(charge)
+          if ban.matches.is_empty() { continue }
+          named =
+            ban.cheaters.map(name => "--cheater {name}") + ban.matches.map(id => "--match {id}")
+          ("annul", named, game.season.annul(ban, seats => Formula.team_elo.points(seats)))
+        }
+        :appeal(drawn_players) => {
+          players = game.appeal_for(drawn_players)
+          if players.is_empty() { continue }
+          named = players.map(name => "--player {name}")
+          ("appeal", named, game.season.appeal(players, seats => Formula.team_elo.points(seats)))
+        }
+        else => continue
+      }
+
       write_file("game/matches.jsonl", lines)
-      options = ban.cheaters.map(name => "--cheater {name}") + ban.matches.map(id => "--match {id}")
-      repair = game.season.annul(ban, seats => Formula.team_elo.points(seats))
       printed = json.encode(repair) + "\n"
-      expect run_command("annul game --json {options.join(" ")}")
+      expect run_command("{command} game --json {options.join(" ")}")
         == CommandResult { stdout: printed }
       if not repair.is_empty() { saved.add(printed) }
     }

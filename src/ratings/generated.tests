@@ -49,7 +49,7 @@ pub data Play { entrants: [Entrant; 6], size: SeatCount, places: [Place; 4] }
 pub data Charge { suspects: [Player; 3], size: CheaterCount, spared: u8 }
 
 pub type CheaterCount = Int where 1 <= it <= 3
-pub type Event = play(Play) | play_two(Play, Play) | ban(Charge)
+pub type Event = play(Play) | play_two(Play, Play) | ban(Charge) | appeal(List<Player>)
 
 pub type Formula = team_elo | personal | erratic | swapping
 
@@ -144,6 +144,11 @@ pub fn Game.ban_for(self, charge: Charge) -> Ban {
   Ban { cheaters, matches }
 }
 
+// The appeal may repeat a player, or name one who isn't removed.
+pub fn Game.appeal_for(self, players: [Player]) -> List<Text> {
+  players.map(player => copy player.name).filter(name => @season.standings.has(name))
+}
+
 pub fn has_player(game: Match, player: Str) -> Bool {
   game.seats.any(seat => seat.player == player)
 }
@@ -195,4 +200,24 @@ pub fn crowded_events(edit rng: random.Rng, count: Size) -> List<Event> {
   }
 
   events
+}
+
+// Adds appeals for some of those who were accused so far, and now and then repeats an earlier ban.
+pub fn with_appeals(edit rng: random.Rng, events: [Event]) -> List<Event> {
+  var mixed = List<Event>(), charges = List<Charge>()
+  for event in events {
+    mixed.push(event)
+    if event is :ban(charge) { charges.push(charge) }
+    while rng.chance(0.3) and rng.choice(charges) is some(charge) {
+      mixed.push(
+        if rng.chance(0.3) {
+          :ban(charge)
+        } else {
+          :appeal(charge.suspects[..charge.size].filter(_ => rng.chance(0.6)))
+        }
+      )
+    }
+  }
+
+  mixed
 }

@@ -4,6 +4,7 @@ import random
 import ./adjustments { Standing }
 import ./generated {
   Charge, Event, Formula, Game, crowded_events, has_player, random_events, starting_ratings,
+  with_appeals,
 }
 import ./matches { Match, Seat }
 import ./policy { Policy, Role, Treatment }
@@ -12,12 +13,14 @@ import ./replay { Chain, Entry }
 import ./samples { ladder }
 import ./season { Season }
 
-// Calls `check` with each ban and its repair, the season before them and the game after.
-fn run_season(
+type Request = ban(Ban) | appeal(List<Text>)
+
+// Calls `check` with each request and its repair, the season before them and the game after.
+fn run_requests(
   events: [Event],
   policy: Policy,
   formula: Formula,
-  check: fn(Season, Ban, Repair, Game),
+  check: fn(Season, Request, Repair, Game),
 ) {
   var game = Game.new(policy, formula)
   for event in events {
@@ -33,10 +36,28 @@ fn run_season(
         expect charge.spared != 0
           or Set.of(ban.matches).keys() == before.ban_all_matches(ban.cheaters).matches
         repair = game.season.annul(ban, seats => formula.points(seats))
-        check(before, ban, repair, game)
+        check(before, :ban(ban), repair, game)
+      }
+      :appeal(named) => {
+        before = copy game.season
+        players = game.appeal_for(named)
+        repair = game.season.appeal(players, seats => formula.points(seats))
+        check(before, :appeal(players), repair, game)
       }
     }
   }
+}
+
+// The same, for a check that's only about bans.
+fn run_season(
+  events: [Event],
+  policy: Policy,
+  formula: Formula,
+  check: fn(Season, Ban, Repair, Game),
+) {
+  run_requests(events, policy, formula, (before, request, repair, game) => {
+    if request is :ban(ban) { check(before, ban, repair, game) }
+  })
 }
 
 // With no limit and no mercy, ratings are as if the cheaters had never played.
@@ -49,7 +70,8 @@ fn check_full_replay(events: [Event], formula: Formula) {
     deduct_from_innocents: true,
   }
 
-  unsparing = events.map(event => {
+  // An appeal doesn't put the season back as it was.
+  unsparing = events.filter(event => event is not :appeal(_)).map(event => {
     if event is :ban(charge) { Event.ban(Charge { ..charge, spared: 0 }) } else { event }
   })
 
@@ -82,7 +104,12 @@ fn check_no_harm(events: [Event], policy: Policy, formula: Formula) {
 
     // All of the bans as one can only take partners' gains, and only once.
     var joined = copy after
-    joint_ban = Ban { cheaters: after.removed.keys(), matches: after.annulled.keys() }
+    joint_ban = Ban {
+      cheaters: after.removed.keys(),
+      matches: after.ban_all_matches(after.removed.keys()).matches
+        .filter(id => after.annulled.has(id)),
+    }
+
     for taken in joined.annul(joint_ban, seats => formula.points(seats)).adjustments {
       expect taken.entries.all(entry => entry.role == :partner and entry.points < 0)
     }
@@ -159,7 +186,7 @@ fn is_given_back(player: Str, match_id: Str, before: Season, repair: Repair) -> 
 // Later repairs start from the amended history, so it has to tell what each player was given. It
 // has every gain in full, no more than each loss, and no peak that wasn't earned.
 fn check_history(events: [Event], policy: Policy, formula: Formula) {
-  run_season(events, policy, formula, (before, _, repair, game) => {
+  run_requests(events, policy, formula, (before, _, repair, game) => {
     for position, played in before.history {
       for index, was in played.seats {
         now = game.season.history[position].seats[index]
@@ -206,10 +233,15 @@ fn check_sources(events: [Event], policy: Policy, formula: Formula) {
 }
 
 // However the bans are split up, the policy leaves no partner a gain from a ban's matches, and
-// nobody gives one back twice.
+// nobody gives one back twice, unless it was returned in between.
 fn check_partners(events: [Event], policy: Policy, formula: Formula) {
   var given_back = Set<(Text, Text)>()
-  run_season(events, policy, formula, (_, ban, repair, game) => {
+  run_requests(events, policy, formula, (_, request, repair, game) => {
+    :ban(ban) = request else {
+      given_back.retain(((player, id)) => entry_for(player, id, repair) is none)
+      return
+    }
+
     for played in game.season.history {
       if not ban.matches.has(played.id) { continue }
       for seat in played.seats {
@@ -220,6 +252,62 @@ fn check_partners(events: [Event], policy: Policy, formula: Formula) {
         if entry_for(seat.player, played.id, repair) is not none {
           expect given_back.add((seat.player, played.id))
         }
+      }
+    }
+  })
+}
+
+fn queued_together(seat: Seat, other: Seat) -> Bool {
+  other.player == seat.player
+    or ((seat.party else "") != "" and other.team == seat.team and other.party == seat.party)
+}
+
+// An appeal costs nobody anything, stays within the cleared players' parties, and can be restored.
+fn check_appeals(events: [Event], policy: Policy, formula: Formula) {
+  run_requests(events, policy, formula, (before, request, repair, game) => {
+    :appeal(players) = request else return
+    after = game.season
+    expect repair.cleared == Set.of(players.filter(name => before.removed.has(name))).keys()
+    expect after.removed == before.removed.difference(Set.of(players))
+    expect after.annulled == before.annulled
+    expect after.plan_appeal(players, seats => formula.points(seats)).is_empty()
+    var restored = copy before
+    restored.restore(json.decode_strict<Repair>(json.encode(repair)))
+    expect restored == after
+
+    var concerned = Set<Text>()
+    for played in before.history.filter(each => before.annulled.has(each.id)) {
+      for seat in played.seats.filter(each => repair.cleared.has(each.player)) {
+        concerned.extend(
+          played.seats.filter(each => queued_together(seat, each)).map(each => each.player)
+        )
+      }
+    }
+
+    for player, was in before.standings {
+      now = after.standings[player]
+      expect now.rating >= was.rating and now.peak >= was.peak
+      expect (concerned.has(player) and not after.removed.has(player))
+        or (now == was and seats_of(player, after.history) == seats_of(player, before.history))
+    }
+  })
+}
+
+// Adds up all that each player is given for an annulled match. It never comes to more than their
+// loss there, or to anything at all if they had a gain.
+fn check_totals(events: [Event], policy: Policy, formula: Formula) {
+  var room = Map<(Text, Text), Int>()
+  run_requests(events, policy, formula, (before, _, repair, game) => {
+    for position, played in before.history {
+      if not game.season.annulled.has(played.id) { continue }
+      for index, was in played.seats {
+        now = game.season.history[position].seats[index]
+        edit left = room.get_or_insert((was.player, played.id), max(was.before - was.after, 0))
+        left -= (now.after - now.before) - (was.after - was.before)
+        expect left >= 0
+        expect not repair.is_appeal()
+          or (entry_for(was.player, played.id, repair)?.points else 0)
+            == (now.after - now.before) - (was.after - was.before)
       }
     }
   })
@@ -356,6 +444,95 @@ fn take_back_old_gains(edit model: FairSeason, season: Season, ban: Ban) {
   }
 }
 
+// Each gain that a partner hasn't had back, by player and match, and whether it was taken late.
+type Taken = Map<(Text, Text), (Int, Bool)>
+
+fn note_taken_gains(edit taken: Taken, before: Season, model: FairSeason) {
+  for player, fair in model.players {
+    for entry in fair.entries.filter(each => each.role == :partner and each.points < 0) {
+      taken[(player, entry.match_id)] = (-entry.points, before.annulled.has(entry.match_id))
+    }
+  }
+}
+
+// Returns what the seat gets back from an annulled match, its role, and whether it's replayed.
+fn due_on_appeal(
+  seat: Seat,
+  game: Match,
+  season: Season,
+  players: [Text],
+  edit taken: Taken,
+) -> (Int, Role, Bool)? {
+  still = Ban { cheaters: season.removed.keys().filter(name => not players.has(name)), matches: [] }
+  party = game.seats.filter(other => queued_together(seat, other)).map(other => other.player)
+  if still.cheaters.has(seat.player) { return none }
+  if not party.any(name => players.has(name) and season.removed.has(name)) { return none }
+  if not party.any(name => still.cheaters.has(name))
+      and taken.swap_remove((seat.player, game.id)) is some((gain, was_late)) {
+    return (gain, :partner, not was_late)
+  }
+
+  role = plain_role(seat, game, still)
+  treatment = match role {
+    :partner => season.rules.policy.partners
+    :teammate => season.rules.policy.teammates
+    else => season.rules.policy.opponents
+  }
+
+  gain = seat.after - seat.before
+  is_refunded =
+    kept_gain(gain, treatment) > gain and still.cheaters.any(name => has_player(game, name))
+  if is_refunded { (-gain, role, true) } else { none }
+}
+
+// Plays the season again from the start, with what the appeal returns.
+fn season_on_appeal(
+  season: Season,
+  named: [Text],
+  edit taken: Taken,
+  formula: Formula,
+) -> FairSeason {
+  var history = List<Match>()
+  var players = Map.of_pairs(season.standings.map((name, _) => (copy name, Fair {})))
+  var unreplayed = Map.of_pairs(season.standings.map((name, _) => (copy name, 0)))
+  for game in season.history {
+    ahead = game.seats.map(seat => players[seat.player].rating - players[seat.player].recorded)
+    brought = List.filled_by(ahead.size, at => ahead[at] - unreplayed[game.seats[at].player])
+    largest = game.seats[brought.find_min_by(points => -points.abs()) else panic("it has seats")]
+    source = (copy players[largest.player].chain?.source) else copy game.id
+    var seats = copy game.seats
+    for index, edit seat in seats { seat.before += brought[index] }
+    (as_played, as_replayed) = (formula.points(game.seats), formula.points(seats))
+    for index, was in game.seats {
+      edit fair = players[was.player]
+      var entry = Entry { match_id: game.id, points: 0, source }
+      if not season.annulled.has(game.id) {
+        if brought[index] != 0 and season.rules.policy.max_hops > 0 {
+          entry.points = as_replayed[index] - as_played[index]
+        }
+      } else if due_on_appeal(was, game, season, named, edit taken)
+          is some((points, role, is_replayed)) {
+        entry = Entry { match_id: game.id, points, role, source: game.id }
+        if is_replayed {
+          fair.chain = Chain { source: game.id, hops: 0 }
+        } else {
+          unreplayed[was.player] += points
+        }
+      }
+
+      seats[index].before = was.before + ahead[index]
+      seats[index].after = was.after + ahead[index] + entry.points
+      fair.rating = seats[index].after
+      fair.recorded = was.after
+      if entry.points != 0 { fair.entries.push(entry) }
+    }
+
+    history.push(Match { id: game.id, seats })
+  }
+
+  FairSeason { history, players }
+}
+
 fn tiers_at(rating: Int) -> Set<Text> {
   Set.of(ladder().filter(tier => rating >= tier.from).map(tier => tier.name))
 }
@@ -374,7 +551,6 @@ fn ratings_of(player: Str, history: [Match]) -> List<Int> {
 fn recredit(edit credited: List<Int>, player: Str, history: [Match], fair: FairSeason) {
   (recorded, corrected) = (ratings_of(player, history), ratings_of(player, fair.history))
   games = history.filter(game => has_player(game, player))
-  credited.extend(recorded[credited.size..])
   var behind = 0
   for index, edit rating in credited {
     for entry in fair.players[player].entries {
@@ -406,8 +582,15 @@ fn seats_after_waiver(player: Str, history: [Match], fair: FairSeason) -> List<S
 // Each repair agrees with playing the season again under the policy.
 fn check_repairs(events: [Event], policy: Policy, formula: Formula) {
   var credits = Map<Text, List<Int>>()
-  run_season(events, policy, formula, (before, ban, repair, game) => {
-    model = fair_season(before, ban, formula)
+  var highest_credits = Map<Text, List<Int>>(), highest_peaks = Map<Text, Int>(), taken = Taken()
+  run_requests(events, policy, formula, (before, request, repair, game) => {
+    was_punished = Set.of(taken.keys().map(((player, _)) => copy player))
+    model = match request {
+      :ban(ban) => fair_season(before, ban, formula)
+      :appeal(players) => season_on_appeal(before, players, edit taken, formula)
+    }
+
+    note_taken_gains(edit taken, before, model)
     var listed = List<Text>()
     for played in before.history {
       for seat in played.seats {
@@ -421,8 +604,16 @@ fn check_repairs(events: [Event], policy: Policy, formula: Formula) {
     for player, fair in model.players {
       was = before.standings[player]
       total = fair.rating - fair.recorded
-      is_waived = total < 0 and not fair.is_partner and not policy.deduct_from_innocents
+      is_waived = total < 0
+        and (request is :appeal(_) or (not fair.is_partner and not policy.deduct_from_innocents))
       edit credited = credits.get_or_insert(player, [])
+      credited.extend(ratings_of(player, before.history)[credited.size..])
+      edit highest = highest_credits.get_or_insert(player, [])
+      highest =
+        List.filled_by(credited.size, at => max(credited[at], highest.get(at) else credited[at]))
+      highest_peaks[player] = max(highest_peaks.get(player) else was.peak, was.peak)
+      is_made_whole = was_punished.has(player) and not taken.any((key, _) => key.0 == player)
+      if is_made_whole { credited = copy highest }
       recredit(edit credited, player, before.history, model)
       now = Standing {
         rating: if is_waived { was.rating } else { was.rating + total },
@@ -430,6 +621,7 @@ fn check_repairs(events: [Event], policy: Policy, formula: Formula) {
       }
 
       expect game.season.standings[player] == now
+      expect not is_made_whole or now.peak >= highest_peaks[player]
       expect seats_of(player, game.season.history)
         == if is_waived {
           seats_after_waiver(player, before.history, model)
@@ -464,6 +656,8 @@ test "no policy does harm" (events: List<Event>, policy: Policy, formula: Formul
   check_history(events, policy, formula)
   check_sources(events, policy, formula)
   check_partners(events, policy, formula)
+  check_appeals(events, policy, formula)
+  check_totals(events, policy, formula)
 }
 
 test "a repair follows the policy" (
@@ -483,6 +677,8 @@ fn check_all(events: [Event], policy: Policy, formula: Formula) {
   check_history(events, policy, formula)
   check_sources(events, policy, formula)
   check_partners(events, policy, formula)
+  check_appeals(events, policy, formula)
+  check_totals(events, policy, formula)
 }
 
 // Generated seasons are too short for a chain of three hops, or for many bans.
@@ -504,4 +700,15 @@ test "seasons whose cheaters share matches pass them too" (
 ) {
   var rng = random.new(seed)
   check_all(crowded_events(edit rng, 30), Policy { ..drawn, max_hops }, formula)
+}
+
+test "seasons in which bans and appeals alternate pass them too" (
+  seed: u32,
+  drawn: Policy,
+  max_hops: FewHops,
+  formula: Formula,
+) {
+  var rng = random.new(seed)
+  events = crowded_events(edit rng, 30)
+  check_all(with_appeals(edit rng, events), Policy { ..drawn, max_hops }, formula)
 }
