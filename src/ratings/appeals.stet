@@ -12,21 +12,45 @@ pub fn Season.plan_appeal(
   players: [Text],
   formula: pure fn([Seat]) -> List<Points>,
 ) -> Repair {
+  claim (fails BanError) == any player in players { not @standings.has(player) }
+  claim if succeeds {
+    every name: Text {
+      result.cleared.has(name) == (players.has(name) and @removed.has(name))
+    }
+  }
+
+  claim if succeeds { result.removed.is_empty() and result.annulled.is_empty() }
+  claim if succeeds { @returns_what_is_due(result) and @stays_in_parties(result) }
+  claim if succeeds { @can_take(result) }
+  claim if succeeds {
+    if result.cleared.is_empty() {
+      result.is_empty() and result.number == 0
+    } else {
+      result.number == @repair_count + 1
+    }
+  }
+
   for player in players {
     if not @standings.has(player) { fail BanError.unknown_player(player) }
   }
 
-  clearing = @clearing(players.filter(player => @removed.has(player)))
+  cleared = Set.of(players.filter(player => @removed.has(player))).keys()
+  clearing = @clearing(cleared)
   accounts = replay_returns(@history, @annulled, clearing, @taken, @rules.policy, formula)
-  Repair {
-    number: if clearing.cleared.is_empty() { 0 } else { @repair_count + 1 },
+  repair = Repair {
+    number: if cleared.is_empty() { 0 } else { @repair_count + 1 },
     matches_played: @history.size,
     removed: [],
-    cleared: clearing.cleared.keys(),
+    cleared,
     annulled: [],
     already_annulled: [],
     adjustments: @settle_returns(accounts),
   }
+
+  prove identical(clearing, @clearing_of(repair))
+  proof @settling_returns(repair, clearing, accounts)
+  proof @only_the_concerned_get_anything(repair, clearing)
+  repair
 }
 
 // Plans the appeal, and makes it part of the season. One that's refused changes nothing.
@@ -35,7 +59,36 @@ pub fn Season.appeal(
   players: [Text],
   formula: pure fn([Seat]) -> List<Points>,
 ) -> Repair {
-  claim every name in old @removed { @removed.has(name) or players.has(name) }
+  claim if fails { identical(self, old self) }
+  claim (fails BanError) == any player in players { not (old @standings).has(player) }
+  claim if succeeds {
+    every name: Text {
+      @removed.has(name) == ((old @removed).has(name) and not players.has(name))
+    }
+  }
+
+  claim if succeeds {
+    (old self).returns_what_is_due(result) and @has_applied(result, old self)
+  }
+
+  claim if succeeds {
+    only_rerates(@history, old @history, result.adjustments.map(each => each.player))
+  }
+
+  claim if succeeds {
+    (old self).can_take(result) and identical(self, (old self).with_repair(result))
+  }
+
+  // An appeal costs nobody a point or a reward.
+  claim @lowers_nobody(old self)
+
+  // It changes only the cleared players and their parties, and never someone still removed.
+  claim if succeeds {
+    every player: Text {
+      ((old self).is_concerned(player, result.cleared) and not @removed.has(player))
+        or @standings.get(player) == (old @standings).get(player)
+    }
+  }
 
   repair = @plan_appeal(players, formula)
   @commit(repair)
@@ -49,9 +102,19 @@ fn Season.clearing(self, players: [Text]) -> Clearing {
 
 // Returns one adjustment for each account. Everyone is innocent, and is let off a net loss.
 fn Season.settle_returns(self, accounts: Accounts) -> List<Adjustment> {
+  claim has_no_player_twice(result)
+  claim every adjustment in result { @is_lenient_settlement(adjustment, accounts) }
+  claim every player, _ in accounts {
+    any adjustment in result { adjustment.player == player }
+  }
+
   lenient = Rules { ..@rules, policy: Policy { ..@rules.policy, deduct_from_innocents: false } }
   var adjustments = List<Adjustment>()
   for player, account in accounts {
+    invariant every adjustment in adjustments {
+      @is_lenient_settlement(adjustment, accounts) and not _rest.has(adjustment.player)
+    }
+
     var finding = Finding { ..@finding(player, account, is_partner: false), only_gives_back: false }
     if @taken.are_all_returned(player, account.entries) and @heights.get(player) is some(heights) {
       finding.corrected_peak = max(finding.corrected_peak, heights.peak)
@@ -82,18 +145,31 @@ fn Season.regain_heights(edit self, player: Str) {
 
 // Whether a saved appeal only gives what some policy would. Replays aren't worked out again.
 fn Season.appeal_fits(self, repair: Repair) -> Bool {
+  claim result == (has_no_player_twice(repair.adjustments) and @can_take_appeal(repair))
+  claim if result { @stays_in_parties(repair) }
+
   if not repair.cleared.all(player => @removed.has(player)) { return false }
   if repair.removed.size + repair.annulled.size + repair.already_annulled.size > 0 { return false }
   clearing = @clearing(repair.cleared)
+  proof @only_the_concerned_get_anything(repair, clearing)
   var adjusted = Set<Text>()
-  for each in repair.adjustments {
+  for index, each in repair.adjustments {
+    invariant has_no_player_twice(repair.adjustments[..index])
+    invariant every name in adjusted {
+      any done in repair.adjustments[..index] { done.player == name }
+    }
+
+    invariant every done in repair.adjustments[..index] {
+      adjusted.has(done.player) and @only_gives(done, clearing)
+    }
+
     is_sound = adjusted.add(each.player)
       and not each.is_partner
       and each.points >= 0
       and @standings.get(each.player) == each.before
       and each.entries.any(entry => @annulled.has(entry.match_id))
       and each.entries.all(entry => if @annulled.has(entry.match_id) {
-        @is_return(entry, each.player, clearing)
+        @may_return(entry, each.player, clearing)
       } else {
         entry.role is none and @annulled.has(entry.source)
       })
@@ -106,7 +182,9 @@ fn Season.appeal_fits(self, repair: Repair) -> Bool {
 }
 
 // Whether the entry is exactly what a policy that refunds every role's losses would return.
-fn Season.is_return(self, entry: Entry, player: Str, clearing: Clearing) -> Bool {
+fn Season.may_return(self, entry: Entry, player: Str, clearing: Clearing) -> Bool {
+  claim result == is_return(entry, player, @history, clearing, @taken)
+
   game = @history[@positions.get(entry.match_id) else return false]
   refunding = Policy { max_hops: 0, partners: :refund_loss }
   entry.source == game.id and game.seats.any(seat => {

@@ -10,11 +10,24 @@ pub data TakenGain {
 
 // These are by player, and then by match.
 pub type TakenGains { by_player: Map<Text, Map<Text, TakenGain>> = Map() }
+  claim every _, gains in @by_player {
+    every _, gain in gains { gain.points > 0 }
+  }
 
 pub fn TakenGains.new() -> TakenGains { TakenGains {} }
 
 pub fn TakenGains.get(self, player: Str, match_id: Str) -> TakenGain? {
+  claim (result?.points else 0) == @points(player, match_id)
+  claim if result is some(gain) { gain.points > 0 }
+
   (try @by_player.get(player)).get(match_id)
+}
+
+// This is 0 if there's nothing to return.
+pub spec fn TakenGains.points(self, player: Text, match_id: Text) -> Int {
+  gains = @by_player.get(player) else return 0
+  gain = gains.get(match_id) else return 0
+  gain.points
 }
 
 // Adds what a ban's entries take from the player as a partner.

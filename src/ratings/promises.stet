@@ -12,9 +12,10 @@ pub spec fn Season.is_valid(self, ban: Ban) -> Bool {
 
 // Whether the repair annuls and removes all that's new in the ban, and nothing else.
 pub spec fn Season.is_recorded_in(self, repair: Repair, ban: Ban) -> Bool {
-  every id: Text {
-    repair.annulled.has(id) == (ban.matches.has(id) and not @annulled.has(id))
-  }
+  repair.cleared.is_empty()
+    and every id: Text {
+      repair.annulled.has(id) == (ban.matches.has(id) and not @annulled.has(id))
+    }
     and every name: Text {
       repair.removed.has(name) == (ban.cheaters.has(name) and not @removed.has(name))
     }
@@ -169,7 +170,9 @@ pub spec fn Season.has_applied(self, repair: Repair, earlier: Season) -> Bool {
       @annulled.has(id) == (earlier.annulled.has(id) or repair.annulled.has(id))
     }
     and every name: Text {
-      @removed.has(name) == (earlier.removed.has(name) or repair.removed.has(name))
+      @removed.has(name)
+        == ((earlier.removed.has(name) or repair.removed.has(name))
+          and not repair.cleared.has(name))
     }
 }
 
@@ -268,7 +271,99 @@ pub spec fn Season.can_take(self, repair: Repair) -> Bool {
     and repair.matches_played == @history.size
     and every id in repair.annulled { @positions.has(id) and not @annulled.has(id) }
     and has_no_player_twice(repair.adjustments)
-    and every adjustment in repair.adjustments { @can_take_part(adjustment, repair) }
+    and if repair.cleared.is_empty() {
+      every adjustment in repair.adjustments { @can_take_part(adjustment, repair) }
+    } else {
+      @can_take_appeal(repair)
+    }
+}
+
+pub spec fn Season.clearing_of(self, repair: Repair) -> Clearing {
+  Clearing {
+    cleared: Set.of(repair.cleared),
+    still_removed: @removed.difference(Set.of(repair.cleared)),
+  }
+}
+
+// Whether the appeal gives everyone exactly what today's policy returns to them, with the tiers and
+// the rewards that follow.
+pub spec fn Season.returns_what_is_due(self, repair: Repair) -> Bool {
+  clearing = @clearing_of(repair)
+  every each in repair.adjustments {
+    each.follows(@rules.tiers)
+      and are_due(each.entries, each.player, @history, @annulled, clearing, @taken, @rules.policy)
+  }
+    and every game in @history {
+      every seat in game.seats {
+        if @annulled.has(game.id) and is_due(seat, game, clearing, @taken, @rules.policy) {
+          any adjustment in repair.adjustments {
+            adjustment.player == seat.player and any entry in adjustment.entries {
+              returns_to(entry, seat, game, clearing, @taken)
+            }
+          }
+        }
+      }
+    }
+}
+
+// Whether the player is one of `cleared` or queued with one in an annulled match, and isn't still
+// removed. A party of "" only counts where a gain was taken from them.
+pub spec fn Season.is_concerned(self, player: Text, cleared: [Text]) -> Bool {
+  cleared.has(player)
+    or (not @removed.has(player) and any game in @history {
+      @annulled.has(game.id) and any seat in game.seats {
+        seat.player == player
+          and (has_party(seat) or (seat.party == "" and @taken.points(player, game.id) > 0))
+          and any other in game.seats {
+            cleared.has(other.player) and other.team == seat.team and other.party == seat.party
+          }
+      }
+    })
+}
+
+pub spec fn Season.stays_in_parties(self, repair: Repair) -> Bool {
+  every adjustment in repair.adjustments { @is_concerned(adjustment.player, repair.cleared) }
+}
+
+// Whether nobody has fewer points, or a lower peak, than in the season `earlier`.
+pub spec fn Season.lowers_nobody(self, earlier: Season) -> Bool {
+  every player, was in earlier.standings {
+    @standings.get(player) is some(now) and now.rating >= was.rating and now.peak >= was.peak
+  }
+}
+
+spec fn Season.can_take_appeal(self, repair: Repair) -> Bool {
+  every name in repair.cleared { @removed.has(name) }
+    and repair.removed.is_empty()
+    and repair.annulled.is_empty()
+    and repair.already_annulled.is_empty()
+    and every adjustment in repair.adjustments { @only_gives(adjustment, @clearing_of(repair)) }
+}
+
+// Whether the adjustment has one or more exact returns, and only replays besides.
+spec fn Season.only_gives(self, adjustment: Adjustment, clearing: Clearing) -> Bool {
+  @is_harmless(adjustment)
+    and any entry in adjustment.entries { @annulled.has(entry.match_id) }
+    and every entry in adjustment.entries {
+      if @annulled.has(entry.match_id) {
+        is_return(entry, adjustment.player, @history, clearing, @taken)
+      } else {
+        entry.role is none and @annulled.has(entry.source)
+      }
+    }
+}
+
+// Whether the adjustment fits its player and adds up, and costs them nothing.
+spec fn Season.is_harmless(self, adjustment: Adjustment) -> Bool {
+  @standings.get(adjustment.player) == adjustment.before
+    and @corrected_career(adjustment.player, adjustment.entries) is not none
+    and adjustment.after.rating == adjustment.before.rating + adjustment.points
+    and adjustment.points == adjustment.entries.sum(entry => entry.points) + adjustment.waived
+    and (adjustment.waived == 0 or (adjustment.waived > 0 and adjustment.points == 0))
+    and not adjustment.is_partner
+    and adjustment.points >= 0
+    and adjustment.after.peak >= adjustment.before.peak
+    and adjustment.rewards_revoked.is_empty()
 }
 
 spec fn Season.can_take_part(self, adjustment: Adjustment, repair: Repair) -> Bool {

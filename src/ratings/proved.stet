@@ -32,3 +32,20 @@ pub fn restoring_repeats_annulling(season: Season, ban: Ban) -> ProofOnly<Bool> 
   restored.restore(annulled.annul(ban, seats => AnyFormula.points(seats)))
   proof_only(identical(restored, annulled))
 }
+
+// The same two for an appeal, which covers `plan_appeal` too.
+pub fn a_planned_appeal_can_be_restored(edit season: Season, players: [Text]) {
+  claim never fails Misfit
+
+  repair = season.plan_appeal(players, seats => AnyFormula.points(seats))
+  season.restore(repair)
+}
+
+pub fn restoring_repeats_appealing(season: Season, players: [Text]) -> ProofOnly<Bool> {
+  claim never fails Misfit
+  claim if succeeds { result }
+
+  var appealed = copy season, restored = copy season
+  restored.restore(appealed.appeal(players, seats => AnyFormula.points(seats)))
+  proof_only(identical(restored, appealed))
+}

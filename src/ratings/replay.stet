@@ -10,6 +10,7 @@ import ./debts {
   has_forfeit_gain, is_given_back, is_in_scope, is_owed, is_own_entry, owed, owed_back, owed_from,
   owes_back, pays, total_owed, total_undone, true_role,
 }
+import ./dues { are_due, is_due, returns_to }
 import ./gains { TakenGains }
 import ./matches { Match, Points, Seat }
 import ./policy { Policy, Role, role_of }
@@ -156,11 +157,28 @@ pub fn replay_returns(
   policy: Policy,
   formula: pure fn([Seat]) -> List<Points>,
 ) -> Accounts {
+  claim if succeeds {
+    hold_only_dues(result, history, annulled, clearing, taken, policy)
+  }
+
+  claim if succeeds {
+    have_returned(result, history, annulled, clearing, taken, policy)
+  }
+
   var accounts = Accounts()
-  for game in history {
+  for position, game in history {
+    invariant hold_only_dues(accounts, history, annulled, clearing, taken, policy)
+    invariant have_returned(accounts, history[..position], annulled, clearing, taken, policy)
+
     if annulled.has(game.id) {
       chain = Chain { source: game.id, hops: 0 }
-      for seat in game.seats {
+      for index, seat in game.seats {
+        invariant hold_only_dues(accounts, history, annulled, clearing, taken, policy)
+        invariant have_returned(accounts, history[..position], annulled, clearing, taken, policy)
+        invariant every done in game.seats[..index] {
+          has_returned(accounts, done, game, clearing, taken, policy)
+        }
+
         due = clearing.return_for(seat, game, taken, policy) else continue
         correction = Correction { points: due.points, role: due.role }
         book(edit accounts, seat.player, game.id, correction, chain, due.replayed)
@@ -168,6 +186,9 @@ pub fn replay_returns(
     } else if nearest_carrier(game, accounts) is some(chain) and chain.hops < policy.max_hops {
       changes = rerating(game, Chain { ..chain, hops: chain.hops + 1 }, accounts, formula)
       for index, seat in game.seats {
+        invariant hold_only_dues(accounts, history, annulled, clearing, taken, policy)
+        invariant have_returned(accounts, history[..position], annulled, clearing, taken, policy)
+
         correction = changes.corrections[index]
         is_carrier = accounts.get(seat.player) is some(account) and account.points != 0
         if correction.points == 0 or not is_carrier { continue }

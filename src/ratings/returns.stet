@@ -1,4 +1,6 @@
 // What an appeal returns to a player from a match that stays annulled.
+import ./debts { true_role }
+import ./dues { is_due, is_gain_due }
 import ./gains { TakenGains }
 import ./matches { Match, Seat }
 import ./policy { Policy, Role, role_of }
@@ -16,6 +18,15 @@ pub fn Clearing.return_for(
   taken: TakenGains,
   policy: Policy,
 ) -> Return? {
+  claim (result is not none) == is_due(seat, game, self, taken, policy)
+  claim if result is some(due) {
+    if is_gain_due(seat, game, self, taken) {
+      due.role == :partner and due.points == taken.points(seat.player, game.id)
+    } else {
+      due.role == true_role(seat, game, @still_removed) and due.points == seat.before - seat.after
+    }
+  }
+
   if @still_removed.has(seat.player) { return none }
 
   // Older versions punished a party of "", so it counts for a gain that they took.

@@ -10,12 +10,14 @@ import ./debts {
   has_forfeit_gain, has_party, is_given_back, is_in_scope, is_owed, is_own_entry, owes_back, pays,
   total_owed, total_taken_back, total_undone, true_role, undoes_gain,
 }
+import ./dues { are_due, is_due, is_return, returns_to }
 import ./gains { TakenGains }
 import ./matches { Flaw, Match, Points, Seat }
 import ./policy { Policy, role_of }
 import ./repairs { Ban, Repair }
 import ./replay {
-  Account, Accounts, Entry, Scope, have_paid, have_taken_back, replay, replay_returns,
+  Account, Accounts, Entry, Scope, have_paid, have_returned, have_taken_back, hold_only_dues,
+  replay, replay_returns,
 }
 import ./returns { Clearing }
 
@@ -370,6 +372,14 @@ pub fn Season.restore(edit self, repair: Repair) {
 
   claim repair.is_appeal() or @only_clears_gains(old self)
 
+  // An appeal costs nobody anything, and changes only the cleared players and their parties.
+  claim if repair.is_appeal() {
+    @lowers_nobody(old self) and every player: Text {
+      (old self).is_concerned(player, repair.cleared)
+        or @standings.get(player) == (old @standings).get(player)
+    }
+  }
+
   // Only someone who queued with a removed cheater, in one of its matches, can lose a reward.
   claim every player, was in old @standings {
     (old self).may_be_partner(player, repair)
@@ -387,6 +397,7 @@ pub fn Season.restore(edit self, repair: Repair) {
 // The policy and the tiers may have changed since, so this only checks what holds under any rules.
 fn Season.fits(self, repair: Repair) -> Bool {
   claim result == @can_take(repair)
+  claim if result and repair.is_appeal() { @stays_in_parties(repair) }
 
   if not repair.is_empty() and repair.number != @repair_count + 1 { return false }
   if repair.matches_played != @history.size { return false }

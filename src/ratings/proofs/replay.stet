@@ -107,3 +107,48 @@ spec fn is_posted(
       and entry.points == correction.points
   }
 }
+
+// Each account has only what an appeal returns, and what follows from that.
+pub spec fn hold_only_dues(
+  accounts: Accounts,
+  history: [Match],
+  annulled: Set<Text>,
+  clearing: Clearing,
+  taken: TakenGains,
+  policy: Policy,
+) -> Bool {
+  every player, account in accounts {
+    annulled.has(account.chain.source)
+      and account.chain.hops >= 0
+      and are_due(account.entries, player, history, annulled, clearing, taken, policy)
+  }
+}
+
+// Whatever an appeal returns from these matches is in an account.
+pub spec fn have_returned(
+  accounts: Accounts,
+  games: [Match],
+  annulled: Set<Text>,
+  clearing: Clearing,
+  taken: TakenGains,
+  policy: Policy,
+) -> Bool {
+  every game in games {
+    every seat in game.seats {
+      not annulled.has(game.id) or has_returned(accounts, seat, game, clearing, taken, policy)
+    }
+  }
+}
+
+spec fn has_returned(
+  accounts: Accounts,
+  seat: Seat,
+  game: Match,
+  clearing: Clearing,
+  taken: TakenGains,
+  policy: Policy,
+) -> Bool {
+  not is_due(seat, game, clearing, taken, policy)
+    or (accounts.get(seat.player) is some(account)
+      and any entry in account.entries { returns_to(entry, seat, game, clearing, taken) })
+}

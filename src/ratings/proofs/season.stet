@@ -121,9 +121,11 @@ proof fn Season.old_matches_only_take(self, adjustment: Adjustment, ban: Ban, sc
 proof fn Season.without_new_matches_nobody_gains(self, repair: Repair) {
   require @can_take(repair)
   claim every adjustment in repair.adjustments {
-    if repair.annulled.is_empty() { adjustment.points <= 0 and adjustment.earns_nothing() }
+    if repair.annulled.is_empty() and not repair.is_appeal() {
+      adjustment.points <= 0 and adjustment.earns_nothing()
+    }
   } by {
-    if repair.annulled.is_empty() {
+    if repair.annulled.is_empty() and not repair.is_appeal() {
       prove every entry in adjustment.entries { @annulled.has(entry.match_id) and entry.points < 0 }
     }
   }
@@ -203,11 +205,49 @@ spec fn shows_entries(history: [Match], earlier: [Match], adjustments: [Adjustme
 
 proof fn Season.annulled_gains_only_clear(self, earlier: Season, repair: Repair) {
   require earlier.can_take(repair), shows_entries(@history, earlier.history, repair.adjustments)
-  claim @only_clears_gains(earlier)
+  claim repair.is_appeal() or @only_clears_gains(earlier)
 }
 
 proof fn Season.taken_gains_are_gone(self, earlier: Season, repair: Repair, ban: Ban) {
   require earlier.takes_every_gain(repair, ban)
   require shows_entries(@history, earlier.history, repair.adjustments)
   claim @shows_gains_gone(earlier, ban)
+}
+
+spec fn Season.is_lenient_settlement(self, adjustment: Adjustment, accounts: Accounts) -> Bool {
+  accounts.get(adjustment.player) is some(account)
+    and adjustment.entries == account.entries
+    and @is_harmless(adjustment)
+    and adjustment.follows(@rules.tiers)
+}
+
+proof fn Season.settling_returns(self, repair: Repair, clearing: Clearing, accounts: Accounts) {
+  require identical(clearing, @clearing_of(repair))
+  require hold_only_dues(accounts, @history, @annulled, clearing, @taken, @rules.policy)
+  require have_returned(accounts, @history, @annulled, clearing, @taken, @rules.policy)
+  require every adjustment in repair.adjustments { @is_lenient_settlement(adjustment, accounts) }
+  require every player, _ in accounts {
+    any adjustment in repair.adjustments { adjustment.player == player }
+  }
+
+  claim @returns_what_is_due(repair)
+  claim every adjustment in repair.adjustments { @only_gives(adjustment, clearing) }
+}
+
+spec fn Season.is_clearing_of(self, clearing: Clearing, cleared: [Text]) -> Bool {
+  every name: Text { clearing.cleared.has(name) == cleared.has(name) } and every name: Text {
+    clearing.still_removed.has(name) == (@removed.has(name) and not cleared.has(name))
+  }
+}
+
+proof fn Season.only_the_concerned_get_anything(self, repair: Repair, clearing: Clearing) {
+  require @is_clearing_of(clearing, repair.cleared)
+  claim every adjustment in repair.adjustments {
+    every entry in adjustment.entries {
+      if @annulled.has(entry.match_id)
+          and is_return(entry, adjustment.player, @history, clearing, @taken) {
+        @is_concerned(adjustment.player, repair.cleared) and not repair.cleared.is_empty()
+      }
+    }
+  }
 }
