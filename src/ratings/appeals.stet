@@ -79,6 +79,8 @@ pub fn Season.appeal(
     (old self).can_take(result) and identical(self, (old self).with_repair(result))
   }
 
+  claim if succeeds { @keeps_count(old self, result.adjustments, is_appeal: true) }
+
   // An appeal costs nobody a point or a reward.
   claim @lowers_nobody(old self)
 
@@ -91,7 +93,9 @@ pub fn Season.appeal(
   }
 
   repair = @plan_appeal(players, formula)
+  spec earlier = self
   @commit(repair)
+  proof @counting_prevents_overpaying(earlier, repair)
   repair
 }
 

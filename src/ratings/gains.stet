@@ -30,9 +30,21 @@ pub spec fn TakenGains.points(self, player: Text, match_id: Text) -> Int {
   gain.points
 }
 
+pub spec fn has_no_match_twice(entries: [Entry]) -> Bool {
+  every j in 0..entries.size {
+    every i in 0..j { entries[i].match_id != entries[j].match_id }
+  }
+}
+
 // Adds what a ban's entries take from the player as a partner.
 pub fn TakenGains.add(edit self, player: Str, entries: [Entry], annulled_earlier: Set<Text>) {
-  for entry in entries {
+  claim @only_changes(old self, player, entries)
+  claim if has_no_match_twice(entries) { @has_added(old self, player, entries) }
+
+  for done, entry in entries {
+    invariant @only_changes(old self, player, entries[..done])
+    invariant if has_no_match_twice(entries) { @has_added(old self, player, entries[..done]) }
+
     if entry.role != :partner or entry.points >= 0 { continue }
     edit gain = @by_player.get_or_insert(player, Map()).get_or_insert(entry.match_id, TakenGain {})
     gain.points -= entry.points
@@ -42,9 +54,14 @@ pub fn TakenGains.add(edit self, player: Str, entries: [Entry], annulled_earlier
 
 // Forgets the gains that an appeal's entries return to the player.
 pub fn TakenGains.remove(edit self, player: Str, entries: [Entry]) {
-  edit gains = @by_player.get(player) else return
-  for entry in entries {
-    if returns_one_of(gains, entry) { gains.swap_remove(entry.match_id) }
+  claim @has_removed(old self, player, entries)
+
+  for done, entry in entries {
+    invariant @has_removed(old self, player, entries[..done])
+
+    if edit @by_player.get(player) is some(gains) and returns_one_of(gains, entry) {
+      gains.swap_remove(entry.match_id)
+    }
   }
 }
 
@@ -56,4 +73,32 @@ pub fn TakenGains.are_all_returned(self, player: Str, entries: [Entry]) -> Bool 
 
 fn returns_one_of(gains: Map<Text, TakenGain>, entry: Entry) -> Bool {
   entry.role == :partner and gains.get(entry.match_id) is some(gain) and gain.points == entry.points
+}
+
+spec fn TakenGains.only_changes(self, earlier: TakenGains, player: Text, entries: [Entry]) -> Bool {
+  every name: Text {
+    every id: Text {
+      @points(name, id) == earlier.points(name, id)
+        or (name == player and any entry in entries { entry.match_id == id })
+    }
+  }
+}
+
+spec fn TakenGains.has_added(self, earlier: TakenGains, player: Text, entries: [Entry]) -> Bool {
+  every entry in entries {
+    added = if entry.role == :partner and entry.points < 0 { -entry.points } else { 0 }
+    @points(player, entry.match_id) == earlier.points(player, entry.match_id) + added
+  }
+}
+
+spec fn TakenGains.has_removed(self, earlier: TakenGains, player: Text, entries: [Entry]) -> Bool {
+  every name: Text {
+    every id: Text {
+      is_returned = name == player and any entry in entries {
+        entry.match_id == id and entry.role == :partner and entry.points == earlier.points(name, id)
+      }
+
+      @points(name, id) == if is_returned { 0 } else { earlier.points(name, id) }
+    }
+  }
 }

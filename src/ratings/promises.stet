@@ -206,6 +206,56 @@ pub spec fn Season.only_clears_gains(self, earlier: Season) -> Bool {
   }
 }
 
+// Whether the season keeps count of what the repair paid and took. The history shows every refund
+// and returned gain. What's held for an appeal rises just by the partners' gains that the history
+// loses, and falls only to 0, as the history gets it all back.
+pub spec fn Season.keeps_count(
+  self,
+  earlier: Season,
+  adjustments: [Adjustment],
+  is_appeal: Bool,
+) -> Bool {
+  every position, game in earlier.history {
+    every index, seat in game.seats {
+      change = gain_at(@history, position, index) - gain_at(earlier.history, position, index)
+      was_held = earlier.taken.points(seat.player, game.id)
+      held = @taken.points(seat.player, game.id)
+      (held == was_held
+          or (held == was_held - change
+            and if is_appeal { held == 0 } else { held > was_held }
+            and any each in adjustments { each.player == seat.player }))
+        and every each in adjustments {
+          every entry in each.entries {
+            if each.player == seat.player and entry.match_id == game.id and each.waived >= 0 {
+              (entry.points < 0 or change == entry.points)
+                and (entry.role != :partner
+                  or if is_appeal {
+                    entry.points != was_held or held == 0
+                  } else {
+                    entry.points >= 0 or each.waived > 0 or held == was_held - entry.points
+                  })
+            }
+          }
+        }
+    }
+  }
+}
+
+// Whether each player's points from a match that was annulled in the season `earlier` are the same,
+// counting the gain that's held for an appeal, unless they were a loss that's now 0.
+pub spec fn Season.pays_only_losses(self, earlier: Season) -> Bool {
+  every position, game in earlier.history {
+    every index, seat in game.seats {
+      (was, now) = (seat.after - seat.before, gain_at(@history, position, index))
+      was_held = earlier.taken.points(seat.player, game.id)
+      held = @taken.points(seat.player, game.id)
+      not earlier.annulled.has(game.id)
+        or now + held == was + was_held
+        or (was < 0 and now == 0 and held == was_held)
+    }
+  }
+}
+
 // Whether nobody has more points, or a higher peak, than in the season `earlier`.
 pub spec fn Season.raises_nobody(self, earlier: Season) -> Bool {
   every player, was in earlier.standings {

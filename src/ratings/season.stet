@@ -11,7 +11,7 @@ import ./debts {
   total_owed, total_taken_back, total_undone, true_role, undoes_gain,
 }
 import ./dues { are_due, is_due, is_return, returns_to }
-import ./gains { TakenGains }
+import ./gains { TakenGains, has_no_match_twice }
 import ./matches { Flaw, Match, Points, Seat }
 import ./policy { Policy, role_of }
 import ./repairs { Ban, Repair }
@@ -48,6 +48,10 @@ pub type Season {
 
   // Nor is a removed cheater. The methods that can apply an appeal each say whom it clears.
   claim every method except [appeal, restore, commit] { @removed.has_all(old @removed) }
+
+  // However bans and appeals alternate, no loss is refunded twice, and no more of a gain is
+  // returned than was taken.
+  claim every pub method { @pays_only_losses(old self) }
 
 // A player's seat in one match. The credited ratings are those that count for rewards. They're
 // above the history's where a repair has lowered those through no fault of the player's.
@@ -316,6 +320,7 @@ pub fn Season.annul(edit self, ban: Ban, formula: pure fn([Seat]) -> List<Points
   // Nobody gives back a gain twice: the history then shows none, and it never comes back.
   claim if succeeds { @shows_gains_gone(old self, ban) }
   claim @only_clears_gains(old self)
+  claim if succeeds { @keeps_count(old self, result.adjustments, is_appeal: false) }
 
   // A repair that adjusts someone has a number that no earlier call returned.
   claim if succeeds {
@@ -328,6 +333,7 @@ pub fn Season.annul(edit self, ban: Ban, formula: pure fn([Seat]) -> List<Points
   spec earlier = self
   @commit(repair)
   proof @annulled_gains_only_clear(earlier, repair)
+  proof @counting_prevents_overpaying(earlier, repair)
   proof @taken_gains_are_gone(earlier, repair, ban)
   repair
 }
@@ -371,6 +377,9 @@ pub fn Season.restore(edit self, repair: Repair) {
   }
 
   claim repair.is_appeal() or @only_clears_gains(old self)
+  claim if succeeds {
+    @keeps_count(old self, repair.adjustments, repair.is_appeal())
+  }
 
   // An appeal costs nobody anything, and changes only the cleared players and their parties.
   claim if repair.is_appeal() {
@@ -392,6 +401,7 @@ pub fn Season.restore(edit self, repair: Repair) {
   spec earlier = self
   @commit(repair)
   proof @annulled_gains_only_clear(earlier, repair)
+  proof @counting_prevents_overpaying(earlier, repair)
 }
 
 // The policy and the tiers may have changed since, so this only checks what holds under any rules.
@@ -514,11 +524,19 @@ fn Season.commit(edit self, repair: Repair) {
     shows_entries(@history, old @history, repair.adjustments)
   }
 
+  claim if has_no_player_twice(repair.adjustments) {
+    @keeps_count(old self, repair.adjustments, repair.is_appeal())
+  }
+
   if repair.is_empty() { return }
   for done, adjustment in repair.adjustments {
     invariant only_rerates(@history, old @history, players)
     invariant if has_no_player_twice(repair.adjustments) {
       shows_entries(@history, old @history, repair.adjustments[..done])
+    }
+
+    invariant if has_no_player_twice(repair.adjustments) {
+      @keeps_count(old self, repair.adjustments[..done], repair.is_appeal())
     }
 
     @standings[adjustment.player] = adjustment.after
@@ -545,6 +563,7 @@ fn Season.commit(edit self, repair: Repair) {
 fn Season.amend(edit self, player: Str, entries: [Entry]) {
   claim only_rerates(@history, old @history, [player])
   claim has_booked(@history, old @history, player, entries)
+  claim has_no_match_twice(entries)
 
   career = @corrected_career(player, entries) else panic("entries follow the history")
   for done, step in career {
@@ -660,6 +679,7 @@ data Step { appearance: Appearance, corrected: Ratings, was_credited: Ratings }
 
 // Returns none unless the entries are for the player's own matches, in the order of play.
 fn Season.corrected_career(self, player: Str, entries: [Entry]) -> List<Step>? {
+  claim result is none or has_no_match_twice(entries)
   claim if result is some(steps) {
     every step in steps {
       is_seat_of(player, step.appearance, @history)
@@ -690,6 +710,7 @@ fn Season.corrected_career(self, player: Str, entries: [Entry]) -> List<Step>? {
   for done, appearance in career {
     invariant 0 <= used <= entries.size and 0 <= forfeit <= total_taken_back(entries[..used])
     invariant follows_career(steps, career[..done])
+    invariant has_no_match_twice(entries[..used])
     invariant every entry in entries[..used] {
       any step in steps { books(step, entry, @history) }
     }

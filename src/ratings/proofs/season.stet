@@ -251,3 +251,9 @@ proof fn Season.only_the_concerned_get_anything(self, repair: Repair, clearing: 
     }
   }
 }
+
+proof fn Season.counting_prevents_overpaying(self, earlier: Season, repair: Repair) {
+  require earlier.can_take(repair), shows_entries(@history, earlier.history, repair.adjustments)
+  require @keeps_count(earlier, repair.adjustments, repair.is_appeal())
+  claim @pays_only_losses(earlier)
+}
