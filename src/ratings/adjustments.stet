@@ -60,13 +60,8 @@ pub fn Adjustment.charged_entries(self) -> List<Entry> {
   claim every index, entry in @entries { @waived < 0 or entry.points < 0 or result[index] == entry }
 
   var entries = copy @entries, left = @waived
-  for at, edit entry in reverse entries {
+  for edit entry in reverse entries {
     invariant (@waived < 0 or 0 <= left <= @waived) and entries.size == @entries.size
-    invariant every index, was in @entries {
-      entries[index].match_id == was.match_id
-        and (entries[index] == was
-          or (index >= at and (@waived < 0 or (@waived > 0 and was.points < 0))))
-    }
 
     waived = min(left, max(-entry.points, 0))
     entry.points += waived

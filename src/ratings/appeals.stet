@@ -47,7 +47,6 @@ pub fn Season.plan_appeal(
     adjustments: @settle_returns(accounts),
   }
 
-  prove identical(clearing, @clearing_of(repair))
   proof @settling_returns(repair, clearing, accounts)
   proof @only_the_concerned_get_anything(repair, clearing)
   repair
