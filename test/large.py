@@ -1,7 +1,8 @@
 #!/usr/bin/env python3
 # Runs the built program, $PROGRAM, on a large season of five against five, in the current folder.
 # With no limit on hops and every result undone, two bans have to give exactly the ratings of the
-# season played again without those matches. An argument sets the number of matches.
+# season played again without those matches. An appeal for all of the cheaters then has to return
+# exactly the partners' gains. An argument sets the number of matches.
 import json
 import os
 import random
@@ -23,13 +24,28 @@ def play(players, ratings):
         ratings[player] += gain if index < 5 else -gain
         team, place = ("red", 1) if index < 5 else ("blue", 2)
         seats.append(dict(player=player, team=team, place=place, before=before, after=ratings[player]))
+        if index % 5 < 2:
+            seats[-1]["party"] = "duo"
     return seats
 
 
-def annul(cheaters):
-    options = [word for cheater in cheaters for word in ("--cheater", cheater)]
-    command = [os.environ["PROGRAM"], "annul", ".", "--all-matches", "--json", *options]
+def run(*words):
+    command = [os.environ["PROGRAM"], *words, ".", "--json"]
     return json.loads(subprocess.run(command, check=True, stdout=subprocess.PIPE).stdout)
+
+
+def annul(cheaters):
+    return run("annul", "--all-matches", *(f"--cheater={cheater}" for cheater in cheaters))
+
+
+# The points of each entry that has the role partner, by player and match.
+def as_partners(repair):
+    return {
+        (adjustment["player"], entry["match"]): entry["points"]
+        for adjustment in repair["adjustments"]
+        for entry in adjustment["entries"]
+        if entry.get("role") == "partner"
+    }
 
 
 policy = dict.fromkeys(["opponents", "teammates", "partners"], "undo_both")
@@ -48,10 +64,20 @@ with open("matches.jsonl", "w") as file:
             play(players, fair)
 
 assert live != fair
+taken = {}
 for ban in BANS:
-    for adjustment in annul(ban)["adjustments"]:
+    repair = annul(ban)
+    taken.update((seat, -points) for seat, points in as_partners(repair).items() if points < 0)
+    for adjustment in repair["adjustments"]:
         live[adjustment["player"]] += adjustment["points"]
 
 wrong = [player for player in PLAYERS if player not in cheaters and live[player] != fair[player]]
 assert not wrong, f"{len(wrong)} ratings are wrong, such as that of {wrong[0]}"
 assert annul(sorted(cheaters))["adjustments"] == []
+
+appeal = run("appeal", *(f"--player={cheater}" for cheater in cheaters))
+assert taken and as_partners(appeal) == taken
+assert {each["player"] for each in appeal["adjustments"]} == {player for player, _ in taken}
+assert all(each["points"] >= 0 for each in appeal["adjustments"])
+again = as_partners(annul(sorted(cheaters)))
+assert again == {seat: -points for seat, points in taken.items() if seat[0] not in cheaters}
