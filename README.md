@@ -2,7 +2,7 @@
 
 A library that repairs a game's rankings and season rewards after a cheater's matches are annulled, and a small command that drives it.
 
-It undoes the annulled matches, and carries the corrections through later ones as far as your policy allows. For each player it returns a whole-point adjustment, the promotions and rewards that follow, and the matches responsible.
+It undoes the annulled matches, and carries the corrections through later ones as far as your policy allows. For each player it returns a whole-point adjustment, the promotions and rewards that follow, and the matches responsible. A mistaken ban can be lifted on appeal.
 
 ## The command
 
@@ -11,9 +11,11 @@ It undoes the annulled matches, and carries the corrections through later ones a
     tmp/main plan tmp/season --cheater vex --match m1      # prints the repair, and saves nothing
     tmp/main annul tmp/season --cheater vex --all-matches  # saves it, and prints it
     tmp/main annul tmp/season --cheater vex --all-matches  # "Nothing to repair"
+    tmp/main plan-appeal tmp/season --player vex           # prints an appeal, and saves nothing
+    tmp/main appeal tmp/season --player vex                # lifts the ban, saves that and prints it
     tmp/main show tmp/season --json                        # prints every saved repair again
 
-`--cheater` and `--match` can be repeated, and `--json` works with each command. One player's part of the repair reads:
+`--cheater`, `--match` and `--player` can be repeated, and `--json` works with each command. One player's part of the repair reads:
 
     ann: +18, 1485 -> 1503
       promoted to: Gold
@@ -24,7 +26,7 @@ It undoes the annulled matches, and carries the corrections through later ones a
 
 Ann gets back the 20 points that she lost to Vex. With them she'd have been the favorite in m3, and won 2 fewer.
 
-The exit code is 1 if the input is refused or a file can't be used, 2 for a wrong command line, and 3 if the output was lost. A million matches of five against five, with 200 cheaters and two hops, took 14 seconds and 3.4 GB.
+The exit code is 1 if the input is refused or a file can't be used, 2 for a wrong command line, and 3 if the output was lost. A million matches of five against five, with 200 cheaters and two hops, took 10 seconds and 3.6 GB. An appeal for 100 of them took 8 seconds and 3.4 GB.
 
 ### A season's folder
 **matches.jsonl** has one match on each line, in the order of play. A match has an `id` and `seats`. Each seat has its `player`, `team` and `place` (lower is better, and equal is a draw), and the rating `before` and `after` as the game recorded them. Teammates who queued together share a `party`. For a solo player, leave it out, or write `null` or `""`. Any other text names a party.
@@ -41,7 +43,7 @@ The exit code is 1 if the input is refused or a file can't be used, 2 for a wron
 
 The other treatments are `undo_both` and `undo_neither`.
 
-**ledger.json** is written by `annul`, and is what stops a second payment, so keep it. Apply each repair to your game once, by its `number`, before its players play again. Then only add lines to matches.jsonl, and leave the annulled matches in it. A ban that has nothing new to do gives an empty repair, whose number is 0. So if a run is cut off, look in `show` for what it saved. Each run reads the whole ledger, which has an entry for every match whose points changed, so one ban on many cheaters is cheaper than many bans.
+**ledger.json** is written by `annul` and `appeal`, and is what stops a second payment, so keep it. Apply each repair to your game once, by its `number`, before its players play again. Then only add lines to matches.jsonl, and leave the annulled matches in it. A ban that has nothing new to do, or an appeal that clears nobody, gives an empty repair, whose number is 0. So if a run is cut off, look in `show` for what it saved. Each run reads the whole ledger, which has an entry for every match whose points changed, so one ban on many cheaters is cheaper than many bans.
 
 If someone plays before their repair is applied, that match is recorded at their old rating, and nothing notices. A later repair then starts from a rating without the earlier one's points, until a match that has them is recorded. So it can list the wrong ratings, promotions and rewards.
 
@@ -49,6 +51,21 @@ If someone plays before their repair is applied, that match is recorded at their
 A later ban can include it again, even for a cheater who was removed earlier. Whoever queued there with one of that ban's cheaters then gives back the gain that they still have from it, if `partners` is now `take_back_gain` or `undo_both`. That makes them a partner in the repair, which has a number and is saved like any other.
 
 Nothing else in the match changes: no loss is refunded, a refund that was paid stays, and what's taken back isn't replayed through later matches. So bans in turn can still differ from one joint ban. If you know of several cheaters, ban them together.
+
+### An appeal
+`appeal` clears each named player who is removed, and they're then treated like anyone else. It's a numbered repair that lists them as `cleared`, and in JSON a ban has that list too, empty. Annulled matches stay annulled, and paid refunds stay. In each of those matches, the cleared players and whoever queued there with one get back:
+- The gain that was taken from them as a partner, once nobody in that party is still removed.
+- The loss that they still have, if someone still removed played in it, and today's policy refunds losses for their role beside those still removed.
+
+Such an entry reads `+20  m1 returned, as partner`. The points are replayed through the player's later matches, unless `max_hops` is 0 or the gain was taken when its match was already annulled. Nobody else's points change, nobody still removed gets anything, and a net loss is always waived. Whoever gets back the last of the gains that were taken from them also gets back their highest peak, and its rewards.
+
+A cleared player can be banned again. Their old matches are already annulled, so nobody is refunded, and partners give back the returned gains.
+
+There are two limits:
+- **An appeal doesn't put the season back as it was.** The refunds and the replay of the ban stand, and the appeal's own replay needn't undo them, so a partner may end a few points from where they were.
+- **Appeals in turn can differ from a joint one.** If Vex lost to Zed and is cleared first, that loss is refunded. If they're cleared together, it isn't.
+
+Once a ledger has an appeal, don't use a version from before appeals on it. That either refuses the ledger or forgets who was cleared.
 
 ## The library
 It's in src/ratings/, and reads and writes nothing. The formula is any function from a match's seats to the points that each wins, and Elo's is provided.
@@ -77,7 +94,7 @@ test "a victim is refunded once" {
 }
 ```
 
-`plan` returns the same repair and changes nothing. Save each repair that isn't empty. To rebuild a season, `record` its matches again, and `restore` each repair once `matches_played` of them are in.
+`season.appeal(["vex"], formula)` lifts the ban. `plan` and `plan_appeal` return the same repairs, and change nothing. Save each repair that isn't empty. To rebuild a season, `record` its matches again, and `restore` each repair once `matches_played` of them are in.
 
 ## What's proved, and what's tested
 Proved of `plan` and `annul`, for every history, ban and policy, and for any formula that always gives the same points for the same seats:
@@ -85,26 +102,39 @@ Proved of `plan` and `annul`, for every history, ban and policy, and for any for
 - An adjustment calls a player a partner exactly if they queued with one of the ban's cheaters in a newly annulled match, or have such a gain to give back. So it never does if they queued alone. Anyone else loses no reward. They lose no points either, unless the policy says that they may.
 - A partner's peak, which decides their rewards, falls by no more than the gains that the repair takes back from their matches as a partner.
 - A season never forgets an annulled match. If a ban includes one again, each partner who has to give back a gain from it has an entry for exactly the gain that the amended history shows. There's no other entry for such a match, and a ban on only such matches has no other entries at all, and raises nobody's rating or peak.
-- Nobody gives back the same gain twice. Once it's taken, the amended history shows 0 for it, and no later repair brings it back.
+- Nobody gives back the same gain twice, unless it was returned in between. Once it's taken, the amended history shows 0 for it, and no later ban brings it back.
 - A repair that adjusts someone has a number that no earlier `annul` of the season returned.
 - A player has one adjustment at most, which is a whole number. It equals the points of its entries, or is 0 where those come to an innocent's loss that was waived. Each entry is for a match that the player was in, and names a newly annulled match as its source, unless it's a gain that's given back, which names its own match.
 - Everyone whom the policy owes points from a newly annulled match has an entry for them, and their entries for the ban's matches add up to exactly what's owed. By default, that's an innocent player's whole loss, and a partner's whole gain is taken back. With `max_hops` at 0 there are no other entries.
-- A cheater who is named in the ban, or was removed earlier, gets no adjustment.
+- A cheater who is named in the ban, or is still removed, gets no adjustment. A ban clears nobody.
 - An adjustment's promotions and demotions are exactly the tiers that its rating crosses, and its rewards are those of the tiers that its peak crosses.
 - A ban is refused as wrong exactly if it names an unknown player or match, or a match with none of its cheaters. An `annul` that fails changes nothing.
 
+Proved of `plan_appeal` and `appeal`, in the same way:
+- An appeal clears exactly the named players who are removed, and removes and annuls nothing. If it clears nobody, it's empty. It's refused as wrong exactly if it names an unknown player, and an `appeal` that fails changes nothing.
+- It lowers nobody's rating or peak, and revokes no reward.
+- It changes only the cleared players and those who queued with one in an annulled match, and never someone still removed. An empty party only counts where a gain was taken.
+- Everyone who is due a gain or a loss, as described above, has an entry for exactly that, with their role. There's no other entry for an annulled match, and nobody is adjusted without one. With `max_hops` at 0 there are no other entries at all.
+- An adjustment equals the points of its entries, or is 0 where a loss was waived. Its promotions and rewards are those of the tiers that its rating and its peak cross.
+
+Proved of any series of matches, bans, appeals and restored repairs:
+- No loss is refunded twice, and no more of a gain is returned than was taken. The season holds each gain that's taken from a partner, and the amended history shows each refund and return. Once a match is annulled, a player's points from it plus what's held never change, except for a loss that becomes 0.
+- A removed player stays removed until an appeal clears them.
+
 Proved of saved repairs:
-- `restore` accepts a repair that was planned for the season as it is, and leaves the season exactly as `annul` would have. Each listed player gets the standing that the repair gives, and nobody else's changes.
-- The command's `annul` has no entry for a match that the ledger it read has annulled, except to take points from a partner, and no adjustment for a cheater that it has removed. It saves that ledger's repairs with the new one added. The command's `plan` writes no file.
+- `restore` accepts a repair that was planned for the season as it is, and leaves the season exactly as `annul` or `appeal` would have. Each listed player gets the standing that the repair gives, and nobody else's changes.
+- The command's `annul` has no entry for a match that the ledger it read has annulled, except to take points from a partner. Neither it nor `appeal` adjusts a cheater whom that ledger leaves removed, unless the appeal names and clears them. Both save that ledger's repairs with the new one added. The command's `plan` and `plan-appeal` write no file.
 
 The proofs are about calls that return. They don't rule out a panic, or say when a replay is refused for a formula that leaves out a seat, or for a correction that's too large.
 
 Only tested:
 - The points from replayed matches, that a replay reaches everyone it should, the corrected peak (and so which rewards are earned, and that a partner's gains only count against the peaks that came after them), which annulled match is an entry's source, and the ratings in the amended history. They're compared with playing the season again, on generated seasons with up to four teams, bonuses and decay, four formulas, and overlapping bans on several cheaters. A full replay is also compared with one in Python, on 50,000 matches.
 - That a gain which is given back changes no other entry, that repeating a ban under the same policy gives an empty repair, and the order in which players are listed.
+- An appeal's replay, that a gain which was taken late isn't replayed, the peak that an appeal gives (the highest one included), and the order of the cleared players. They're compared with a plain model, on generated seasons in which bans and appeals alternate.
 - Elo's formula, and that a player's rating is the one after their last match.
-- The command: its files and its output, that it makes the library's repairs over a season of bans, and that the ledger survives crashes, power cuts and runs at the same time.
+- The command: its files and its output, that it makes the library's repairs over a season of bans and appeals, and that the ledger survives crashes, power cuts and runs at the same time.
 
 Checked on every run:
 - Each match is well formed.
-- Each saved repair still fits the history. It's proved that one which passes, whoever wrote it, changes no removed cheater, has no entry for a match that was annulled earlier but one that takes a partner's exact gain, neither changes anyone else nor raises a rating or a peak unless it annuls a new match, and lowers the peak only of someone who queued with a removed cheater in one of its matches. In a match that it annuls, an empty party still counts as one, since older versions' repairs stand. Its other amounts and its hops aren't worked out again, since the rules may have changed.
+- Each saved repair still fits the history. It's proved that a ban which passes, whoever wrote it, changes no removed cheater, has no entry for a match that was annulled earlier but one that takes a partner's exact gain, neither changes anyone else nor raises a rating or a peak unless it annuls a new match, and lowers the peak only of someone who queued with a removed cheater in one of its matches. In a match that it annuls, an empty party still counts as one, since older versions' repairs stand. Its other amounts and its hops aren't worked out again, since the rules may have changed.
+- A saved appeal fits too. It's proved that one which passes clears only removed players, removes and annuls nothing, lowers no rating or peak, and adjusts only players who get back exactly a gain or a loss that some policy would return. It has no other entry for an annulled match. Its replays and peaks aren't worked out again.
