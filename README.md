@@ -62,7 +62,7 @@ Such an entry reads `+20  m1 returned, as partner`. The points are replayed thro
 A cleared player can be banned again. Their old matches are already annulled, so nobody is refunded, and partners give back the returned gains.
 
 There are two limits:
-- **An appeal doesn't put the season back as it was.** The refunds and the replay of the ban stand, and the appeal's own replay needn't undo them, so a partner may end a few points from where they were.
+- **An appeal doesn't put the season back as it was.** The refunds and the replay of the ban stand, and the appeal's own replay needn't undo them, so a partner's rating may not end where it was.
 - **Appeals in turn can differ from a joint one.** If Vex lost to Zed and is cleared first, that loss is refunded. If they're cleared together, it isn't.
 
 Once a ledger has an appeal, don't use a version from before appeals on it. That either refuses the ledger or forgets who was cleared.
