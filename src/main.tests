@@ -576,7 +576,7 @@ type FewHops = Int where 0 <= it <= 4
 test "the command makes the library's repairs" (seed: u32, drawn: Policy, max_hops: FewHops)
     with scenarios {
   var rng = random.new(seed)
-  policy = Policy { ..drawn, max_hops }
+  policy = Policy { ..drawn, max_hops, min_points: each(0, drawn.min_points) }
   settings = `{"elo":{"k":32,"scale":40},"tiers":`
     + json.encode(ladder())
     + `,"policy":`

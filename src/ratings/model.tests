@@ -203,10 +203,28 @@ fn check_history(events: [Event], policy: Policy, formula: Formula) {
   })
 }
 
+// A chain can pass through a player who is left out. Their entries are the model's, by match.
+fn left_out_entries(
+  before: Season,
+  ban: Ban,
+  repair: Repair,
+  formula: Formula,
+) -> Map<(Text, Text), Entry> {
+  var entries = Map<(Text, Text), Entry>()
+  if before.rules.policy.min_points == 0 { return entries }
+  for player, fair in fair_season(before, ban, formula).players {
+    if repair.adjustments.any(each => each.player == player) { continue }
+    for entry in fair.entries { entries[(player, entry.match_id)] = entry }
+  }
+
+  entries
+}
+
 // The points of each replayed match can be followed back to its source, within the limit on hops,
 // through players whose corrections hadn't run out on the way.
 fn check_sources(events: [Event], policy: Policy, formula: Formula) {
-  run_season(events, policy, formula, (before, _, repair, _) => {
+  run_season(events, policy, formula, (before, ban, repair, _) => {
+    left_out = left_out_entries(before, ban, repair, formula)
     var totals = Map<Text, Int>(), carried = Map<Text, Set<(Text, Int)>>()
     for played in before.history {
       var chains = Set<(Text, Int)>()
@@ -221,7 +239,9 @@ fn check_sources(events: [Event], policy: Policy, formula: Formula) {
       }
 
       for seat in played.seats {
-        entry = entry_for(seat.player, played.id, repair) else continue
+        found =
+          entry_for(seat.player, played.id, repair) else left_out.get((seat.player, played.id))
+        entry = found else continue
         if is_given_back(seat.player, played.id, before, repair) { continue }
         expect chains.any(((source, _)) => source == entry.source)
         carried.get_or_insert(seat.player, Set()).add_all(chains)
@@ -579,6 +599,29 @@ fn seats_after_waiver(player: Str, history: [Match], fair: FairSeason) -> List<S
   seats
 }
 
+// Whether the player gets back points that they lost in a match against a cheater.
+fn is_victim(player: Str, fair: Fair, season: Season, ban: Ban) -> Bool {
+  cheaters = ban.cheaters + season.removed.keys()
+  season.history.any(game => {
+    ban.matches.has(game.id)
+      and fair.entries.any(entry => entry.match_id == game.id and entry.points > 0)
+      and game.seats.any(seat => {
+        seat.player == player
+          and game.seats.any(other => other.team != seat.team and cheaters.has(other.player))
+      })
+  })
+}
+
+// Whether a ban leaves out the player, who would otherwise have the standing `now`.
+fn is_left_out(player: Str, fair: Fair, now: Standing, season: Season, ban: Ban) -> Bool {
+  (was, least) = (season.standings[player], season.rules.policy.min_points)
+  -least < now.rating - was.rating < least
+    and not fair.is_partner
+    and tiers_at(now.rating) == tiers_at(was.rating)
+    and rewards_at(now.peak) == rewards_at(was.peak)
+    and not is_victim(player, fair, season, ban)
+}
+
 // Each repair agrees with playing the season again under the policy.
 fn check_repairs(events: [Event], policy: Policy, formula: Formula) {
   var credits = Map<Text, List<Int>>()
@@ -600,7 +643,6 @@ fn check_repairs(events: [Event], policy: Policy, formula: Formula) {
       }
     }
 
-    expect repair.adjustments.map(each => each.player) == listed
     for player, fair in model.players {
       was = before.standings[player]
       total = fair.rating - fair.recorded
@@ -614,12 +656,21 @@ fn check_repairs(events: [Event], policy: Policy, formula: Formula) {
       highest_peaks[player] = max(highest_peaks.get(player) else was.peak, was.peak)
       is_made_whole = was_punished.has(player) and not taken.any((key, _) => key.0 == player)
       if is_made_whole { credited = copy highest }
-      recredit(edit credited, player, before.history, model)
+      var recredited = copy credited
+      recredit(edit recredited, player, before.history, model)
       now = Standing {
         rating: if is_waived { was.rating } else { was.rating + total },
-        peak: credited.max() else panic("they have played"),
+        peak: recredited.max() else panic("they have played"),
       }
 
+      if request is :ban(ban) and is_left_out(player, fair, now, before, ban) {
+        expect game.season.standings[player] == was
+        expect seats_of(player, game.season.history) == seats_of(player, before.history)
+        listed.retain(name => name != player)
+        continue
+      }
+
+      credited = recredited
       expect game.season.standings[player] == now
       expect not is_made_whole or now.peak >= highest_peaks[player]
       expect seats_of(player, game.season.history)
@@ -641,6 +692,8 @@ fn check_repairs(events: [Event], policy: Policy, formula: Formula) {
       expect Set.of(adjustment.promotions) == tiers_at(now.rating).difference(tiers_at(was.rating))
       expect Set.of(adjustment.demotions) == tiers_at(was.rating).difference(tiers_at(now.rating))
     }
+
+    expect repair.adjustments.map(each => each.player) == listed
   })
 }
 
@@ -650,7 +703,8 @@ test "a full replay is exact" (events: List<Event>, formula: Formula) {
   check_full_replay(events, formula)
 }
 
-test "no policy does harm" (events: List<Event>, policy: Policy, formula: Formula) {
+test "no policy does harm" (events: List<Event>, drawn: Policy, formula: Formula) {
+  policy = Policy { ..drawn, min_points: each(0, drawn.min_points) }
   check_no_harm(events, policy, formula)
   check_honest_peaks(events, policy, formula)
   check_history(events, policy, formula)
@@ -666,7 +720,11 @@ test "a repair follows the policy" (
   max_hops: FewHops,
   formula: Formula,
 ) {
-  check_repairs(events, Policy { ..policy, max_hops }, formula)
+  check_repairs(
+    events,
+    Policy { ..policy, max_hops, min_points: each(0, policy.min_points) },
+    formula,
+  )
 }
 
 fn check_all(events: [Event], policy: Policy, formula: Formula) {
@@ -689,7 +747,7 @@ test "long seasons pass the same checks" (
   formula: Formula,
 ) {
   var rng = random.new(seed)
-  check_all(random_events(edit rng, 60), Policy { ..drawn, max_hops }, formula)
+  check_all(random_events(edit rng, 60), Policy { ..drawn, max_hops, min_points: 0 }, formula)
 }
 
 test "seasons whose cheaters share matches pass them too" (
@@ -699,7 +757,7 @@ test "seasons whose cheaters share matches pass them too" (
   formula: Formula,
 ) {
   var rng = random.new(seed)
-  check_all(crowded_events(edit rng, 30), Policy { ..drawn, max_hops }, formula)
+  check_all(crowded_events(edit rng, 30), Policy { ..drawn, max_hops, min_points: 0 }, formula)
 }
 
 test "seasons in which bans and appeals alternate pass them too" (
@@ -710,5 +768,17 @@ test "seasons in which bans and appeals alternate pass them too" (
 ) {
   var rng = random.new(seed)
   events = crowded_events(edit rng, 30)
-  check_all(with_appeals(edit rng, events), Policy { ..drawn, max_hops }, formula)
+  check_all(with_appeals(edit rng, events), Policy { ..drawn, max_hops, min_points: 0 }, formula)
+}
+
+test "seasons whose bans leave players out pass them too" (
+  seed: u32,
+  drawn: Policy,
+  max_hops: FewHops,
+  formula: Formula,
+) {
+  var rng = random.new(seed)
+  events = if rng.chance(0.5) { random_events(edit rng, 40) } else { crowded_events(edit rng, 30) }
+  policy = Policy { ..drawn, max_hops, min_points: rng.between(1, 40) }
+  check_all(with_appeals(edit rng, events), policy, formula)
 }

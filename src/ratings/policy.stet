@@ -17,9 +17,12 @@ pub data Policy {
   partners: Treatment = :take_back_gain,
   // If this is false, an innocent player whose corrections add up to a loss is let off it.
   deduct_from_innocents: Bool = false,
+  // A ban leaves out an adjustment of fewer points than this, up or down, unless more is at stake.
+  min_points: MinPoints = 0,
 }
 
 pub type Hops = Int where it >= 0
+pub type MinPoints = Int where it >= 0
 
 pub Policy is Json
 

@@ -254,6 +254,7 @@ pub fn Season.plan(self, ban: Ban, formula: pure fn([Seat]) -> List<Points>) -> 
     adjustments,
   }
 
+  repair.adjustments.retain(each => @is_worth_listing(each, ban))
   if not repair.is_empty() { repair.number = @repair_count + 1 }
   prove every id: Text { repair.annulled.has(id) == scope.annulled.has(id) }
   prove every id in scope.annulled_again { repair.already_annulled.has(id) }
@@ -265,6 +266,26 @@ pub fn Season.plan(self, ban: Ban, formula: pure fn([Seat]) -> List<Points>) -> 
   prove @can_take(repair)
   proof @settling_pays(repair, ban, scope, accounts, partners)
   repair
+}
+
+// Whether a ban makes the adjustment, or leaves it out as noise.
+fn Season.is_worth_listing(self, adjustment: Adjustment, ban: Ban) -> Bool {
+  adjustment.points.abs() >= @rules.policy.min_points
+    or adjustment.is_partner
+    or not adjustment.promotions.is_empty()
+    or not adjustment.demotions.is_empty()
+    or not adjustment.rewards_earned.is_empty()
+    or adjustment.entries.any(entry => @refunds_loss_to_cheater(entry, adjustment.player, ban))
+}
+
+// The role alone doesn't tell, since one cheater's teammate can lose to another.
+fn Season.refunds_loss_to_cheater(self, entry: Entry, player: Str, ban: Ban) -> Bool {
+  if entry.role is none or entry.points <= 0 { return false }
+  seats = @history[@positions[entry.match_id]].seats
+  own = seats.first_where(seat => seat.player == player) else panic("entries follow the history")
+  seats.any(other => {
+    other.team != own.team and (ban.cheaters.has(other.player) or @removed.has(other.player))
+  })
 }
 
 // Plans the repair, and makes it part of the season. A ban that's refused changes nothing.

@@ -489,3 +489,78 @@ test "a saved repair can't raise the peak of someone who only gives a gain back"
   repair.adjustments[0].after.peak = 1030
   expect season.restore(repair) fails Misfit { number: 2 }
 }
+
+const three_points = Policy { max_hops: 0, min_points: 3 }
+
+// Solo's points change by `gain` on the cheater's team, and Ann's don't change.
+fn beside_cheat(gain: Int, start: Int = 1000) -> Match {
+  played("m", [won("cheat", 1000, 1016), won("solo", start, start + gain), lost("ann", 1000, 1000)])
+}
+
+test "an adjustment of fewer than min_points is left out, up or down" {
+  policy = Policy { ..three_points, teammates: :undo_both, deduct_from_innocents: true }
+  listed = [-3, -2, -1, 1, 2, 3].map(gain => {
+    points_of(season_of([beside_cheat(gain)], policy).plan(ban_on(["m"]), steep))
+  })
+
+  expect listed == ["solo 3", "", "", "", "", "solo -3"]
+}
+
+test "min_points goes by the adjustment after its waiver" {
+  (min_points, expected) = each((0, "solo 0"), (1, ""))
+  policy = Policy { max_hops: 0, teammates: :undo_both, min_points }
+  expect points_of(season_of([beside_cheat(9)], policy).plan(ban_on(["m"]), steep)) == expected
+}
+
+test "a tiny adjustment stays if it promotes or demotes" {
+  policy = Policy { ..three_points, teammates: :undo_both, deduct_from_innocents: true }
+  (gain, start, expected) = each((-1, 990, "solo 1"), (1, 989, "solo -1"))
+  season = season_of([beside_cheat(gain, start)], policy)
+  expect points_of(season.plan(ban_on(["m"]), steep)) == expected
+}
+
+test "a ban that lists nobody is numbered, and holds nothing over" {
+  before = season_of([beside_cheat(-2)], three_points)
+  var season = copy before
+  repair = season.annul(ban_on(["m"]), steep)
+  expect (repair.number, repair.annulled, points_of(repair)) == (1, ["m"], "")
+  expect season.standings == before.standings and season.history == before.history
+
+  var lowered = season_of([beside_cheat(-2)])
+  lowered.restore(repair)
+  expect lowered.plan(ban_on(["m"]), steep).is_empty()
+}
+
+test "whoever lost to a cheater gets the points back, whatever min_points is" {
+  policy = Policy { max_hops: 0, min_points: each(3, Int.max_value()) }
+  season = season_of([played("m", [won("cheat", 1000, 1001), lost("ann", 1000, 999)])], policy)
+  expect points_of(season.plan(ban_on(["m"]), steep)) == "ann 1"
+}
+
+// If she were left out, the second ban would refund 4 of the 6 points that she lost.
+test "a refund stays though the replay cancels it, since a later ban builds on it" {
+  history = [
+    played("m1", [won("cheat", 1000, 1002), lost("ann", 1000, 998)]),
+    played("m2", [won("other", 1000, 1004), lost("ann", 998, 994)]),
+  ]
+
+  var season = season_of(history, Policy { max_hops: 1, min_points: 3 })
+  expect points_of(season.annul(ban_on(["m1"]), doubly_steep)) == "ann 0"
+  expect points_of(season.annul(season.ban_all_matches(["other"]), doubly_steep)) == "ann 6"
+}
+
+fn doubly_steep(seats: [Seat]) -> List<Points> { steep(seats).map(points => Points(2 * points)) }
+
+test "one cheater's teammate stays if they lost to another, who is named or still removed" {
+  history = [
+    duel("m0", "other", "bo"),
+    played("m", [won("other", 1016, 1018), lost("cheat", 1000, 998), lost("solo", 1000, 998)]),
+  ]
+
+  var season = season_of(history, three_points)
+  expect points_of(season.plan(ban_on(["m"]), steep)) == ""
+  expect points_of(season.plan(Ban { cheaters: ["cheat", "other"], matches: ["m"] }, steep))
+    == "solo 2"
+  _ = season.annul(Ban { cheaters: ["other"], matches: ["m0"] }, steep)
+  expect points_of(season.plan(ban_on(["m"]), steep)) == "solo 2"
+}
