@@ -161,10 +161,16 @@ pub fn Season.plan(self, ban: Ban, formula: pure fn([Seat]) -> List<Points>) -> 
   }
 
   claim if succeeds {
-    has_no_player_twice(result.adjustments) and @is_paid_in_full(result, ban)
+    has_no_player_twice(result.adjustments) and @pays_all_it_must(result, ban)
+  }
+
+  // `min_points` only leaves adjustments out, and exactly those that needn't be listed.
+  claim if succeeds {
+    @plan_in_full(ban, formula) returns full and @is_shortened(result, full, ban)
   }
 
   // Under the default policy, an innocent player gets back all that they lost in an annulled match.
+  // If they lost it to a cheater, that's so whatever `min_points` is.
   claim if succeeds
       and @rules.policy.opponents == :refund_loss
       and @rules.policy.teammates == :refund_loss {
@@ -172,6 +178,7 @@ pub fn Season.plan(self, ban: Ban, formula: pure fn([Seat]) -> List<Points>) -> 
       every seat in game.seats {
         if result.annulled.has(game.id)
             and seat.after < seat.before
+            and (@rules.policy.min_points == 0 or @faced_cheater(seat, game, ban))
             and not ban.cheaters.has(seat.player)
             and not @removed.has(seat.player)
             and not @is_partner(seat.player, ban) {
@@ -209,6 +216,31 @@ pub fn Season.plan(self, ban: Ban, formula: pure fn([Seat]) -> List<Points>) -> 
 
   claim if succeeds { @is_recorded_in(result, ban) }
   claim if succeeds { @can_take(result) }
+  claim if succeeds {
+    result.number == if result.is_empty() { 0 } else { @repair_count + 1 }
+  }
+
+  var repair = @plan_in_full(ban, formula)
+  repair.adjustments.retain(each => @is_worth_listing(each, ban))
+  repair
+}
+
+// The repair before `min_points` leaves anyone out.
+fn Season.plan_in_full(self, ban: Ban, formula: pure fn([Seat]) -> List<Points>) -> Repair {
+  claim (fails BanError) == not @is_valid(ban)
+  claim if succeeds {
+    every adjustment in result.adjustments { @allows(adjustment, ban) }
+  }
+
+  claim if succeeds {
+    @is_paid_in_full(result, ban) and @takes_every_gain(result, ban)
+  }
+
+  claim if succeeds and ban.matches.all(id => @annulled.has(id)) {
+    every adjustment in result.adjustments { @is_only_given_back(adjustment, ban) }
+  }
+
+  claim if succeeds { @is_recorded_in(result, ban) and @can_take(result) }
   claim if succeeds {
     result.number == if result.is_empty() { 0 } else { @repair_count + 1 }
   }
@@ -254,7 +286,6 @@ pub fn Season.plan(self, ban: Ban, formula: pure fn([Seat]) -> List<Points>) -> 
     adjustments,
   }
 
-  repair.adjustments.retain(each => @is_worth_listing(each, ban))
   if not repair.is_empty() { repair.number = @repair_count + 1 }
   prove every id: Text { repair.annulled.has(id) == scope.annulled.has(id) }
   prove every id in scope.annulled_again { repair.already_annulled.has(id) }
@@ -270,6 +301,8 @@ pub fn Season.plan(self, ban: Ban, formula: pure fn([Seat]) -> List<Points>) -> 
 
 // Whether a ban makes the adjustment, or leaves it out as noise.
 fn Season.is_worth_listing(self, adjustment: Adjustment, ban: Ban) -> Bool {
+  claim result == @must_list(adjustment, ban)
+
   adjustment.points.abs() >= @rules.policy.min_points
     or adjustment.is_partner
     or not adjustment.promotions.is_empty()
@@ -280,6 +313,8 @@ fn Season.is_worth_listing(self, adjustment: Adjustment, ban: Ban) -> Bool {
 
 // The role alone doesn't tell, since one cheater's teammate can lose to another.
 fn Season.refunds_loss_to_cheater(self, entry: Entry, player: Str, ban: Ban) -> Bool {
+  claim result == @is_victims_refund(entry, player, ban)
+
   if entry.role is none or entry.points <= 0 { return false }
   seats = @history[@positions[entry.match_id]].seats
   own = seats.first_where(seat => seat.player == player) else panic("entries follow the history")
@@ -296,7 +331,7 @@ pub fn Season.annul(edit self, ban: Ban, formula: pure fn([Seat]) -> List<Points
   }
 
   claim if succeeds {
-    has_no_player_twice(result.adjustments) and (old self).is_paid_in_full(result, ban)
+    has_no_player_twice(result.adjustments) and (old self).pays_all_it_must(result, ban)
   }
 
   claim (fails BanError) == not (old self).is_valid(ban)
