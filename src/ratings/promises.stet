@@ -496,3 +496,14 @@ pub spec fn Season.with_repair(self, repair: Repair) -> Season {
   season.commit(repair)
   season
 }
+
+// Compared with the same ban at 0, `min_points` changes no listed player's adjustment, and costs
+// nobody a promotion or a reward. Nor does it change the repair's number, or what it annuls.
+spec fn only_drops_noise(repair: Repair, at_zero: Repair) -> Bool {
+  repair == Repair { ..at_zero, adjustments: repair.adjustments }
+    and every each in repair.adjustments { at_zero.adjustments.has(each) }
+    and every each in at_zero.adjustments {
+      repair.adjustments.has(each)
+        or (each.promotions.is_empty() and each.rewards_earned.is_empty())
+    }
+}

@@ -49,3 +49,8 @@ pub fn restoring_repeats_appealing(season: Season, players: [Text]) -> ProofOnly
   restored.restore(appealed.appeal(players, seats => AnyFormula.points(seats)))
   proof_only(identical(restored, appealed))
 }
+
+// `min_points` changes no listed player's adjustment, and costs nobody a promotion or a reward.
+pub fn compare_with_any_formula(season: Season, ban: Ban) -> (Repair, Repair) {
+  season.compare_with_zero(ban, seats => AnyFormula.points(seats))
+}

@@ -16,8 +16,8 @@ import ./matches { Flaw, Match, Points, Seat }
 import ./policy { Policy, role_of }
 import ./repairs { Ban, Repair }
 import ./replay {
-  Account, Accounts, Entry, Scope, have_paid, have_returned, have_taken_back, hold_only_dues,
-  replay, replay_returns,
+  Account, Accounts, Entry, Scope, are_justified, have_paid, have_returned, have_taken_back,
+  hold_only_dues, replay, replay_returns,
 }
 import ./returns { Clearing }
 
@@ -225,7 +225,7 @@ pub fn Season.plan(self, ban: Ban, formula: pure fn([Seat]) -> List<Points>) -> 
   repair
 }
 
-// The repair before `min_points` leaves anyone out.
+// The repair with `min_points` at 0, which leaves nobody out.
 fn Season.plan_in_full(self, ban: Ban, formula: pure fn([Seat]) -> List<Points>) -> Repair {
   claim (fails BanError) == not @is_valid(ban)
   claim if succeeds {
@@ -256,8 +256,10 @@ fn Season.plan_in_full(self, ban: Ban, formula: pure fn([Seat]) -> List<Points>)
   }
 
   prove @is_scope_of(scope, ban)
-  partners = partners_in(@history, scope, @rules.policy)
-  accounts = replay(@history, scope, @rules.policy, formula)
+  policy = Policy { ..@rules.policy, min_points: 0 }
+  partners = partners_in(@history, scope, policy)
+  accounts = replay(@history, scope, policy, formula)
+  proof debts_ignore_min_points(accounts, @history, scope, @rules.policy)
   adjustments = @settle_all(accounts, partners)
   prove every adjustment in adjustments {
     adjustment.is_partner == @is_partner(adjustment.player, ban)
@@ -265,7 +267,10 @@ fn Season.plan_in_full(self, ban: Ban, formula: pure fn([Seat]) -> List<Points>)
     @partners_agree(adjustment.player, ban, scope)
   }
 
-  prove every adjustment in adjustments { @is_explained(adjustment, ban) }
+  prove every adjustment in adjustments { @is_explained(adjustment, ban) } by {
+    @a_settlement_is_explained(adjustment, ban, scope, accounts)
+  }
+
   prove every adjustment in adjustments {
     @is_only_given_back(adjustment, ban)
       or (@is_reached(adjustment.player, ban) and not ban.matches.all(id => @annulled.has(id)))

@@ -257,3 +257,66 @@ proof fn Season.counting_prevents_overpaying(self, earlier: Season, repair: Repa
   require @keeps_count(earlier, repair.adjustments, repair.is_appeal())
   claim @pays_only_losses(earlier)
 }
+
+// The same season, with `min_points` at 0.
+fn Season.at_zero(self) -> Season {
+  Season { ..self, rules: Rules { ..@rules, policy: Policy { ..@rules.policy, min_points: 0 } } }
+}
+
+// A lemma can't line up two runs of a loop, so this shows that `plan_in_full` ignores the setting.
+fn Season.plan_in_full_at_zero(self, ban: Ban, formula: pure fn([Seat]) -> List<Points>) -> Repair {
+  claim same as Season.plan_in_full
+
+  @at_zero().plan_in_full(ban, formula)
+}
+
+// Returns the ban's repair, and the one that it would have with `min_points` at 0.
+internal fn Season.compare_with_zero(
+  self,
+  ban: Ban,
+  formula: pure fn([Seat]) -> List<Points>,
+) -> (Repair, Repair) {
+  claim if succeeds { only_drops_noise(result.0, result.1) }
+
+  repair = @plan(ban, formula)
+  in_full = @plan_in_full(ban, formula)
+  in_full_at_zero = @plan_in_full_at_zero(ban, formula)
+  at_zero = @at_zero().plan(ban, formula)
+  prove @is_shortened(repair, in_full, ban)
+  prove in_full == in_full_at_zero
+  prove @at_zero().is_shortened(at_zero, in_full_at_zero, ban)
+  (repair, at_zero)
+}
+
+proof fn debts_ignore_min_points(
+  accounts: Accounts,
+  history: [Match],
+  scope: Scope,
+  policy: Policy,
+) {
+  spec zero = Policy { ..policy, min_points: 0 }
+
+  require are_justified(accounts, history, scope, zero)
+  require have_paid(accounts, history, scope, zero), have_taken_back(accounts, history, scope, zero)
+
+  claim are_justified(accounts, history, scope, policy)
+  claim have_paid(accounts, history, scope, policy)
+  claim have_taken_back(accounts, history, scope, policy)
+  claim every player: Text {
+    total_owed(player, history, scope, policy) == total_owed(player, history, scope, zero)
+  }
+}
+
+proof fn Season.a_settlement_is_explained(
+  self,
+  adjustment: Adjustment,
+  ban: Ban,
+  scope: Scope,
+  accounts: Accounts,
+) {
+  require @is_scope_of(scope, ban), are_justified(accounts, @history, scope, @rules.policy)
+  require accounts.get(adjustment.player) is some(account) and adjustment.entries == account.entries
+  require adjustment.is_partner == @is_partner(adjustment.player, ban)
+  require not adjustment.entries.is_empty()
+  claim @is_explained(adjustment, ban)
+}
