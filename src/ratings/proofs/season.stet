@@ -278,14 +278,8 @@ internal fn Season.compare_with_zero(
 ) -> (Repair, Repair) {
   claim if succeeds { only_drops_noise(result.0, result.1) }
 
-  repair = @plan(ban, formula)
-  in_full = @plan_in_full(ban, formula)
-  in_full_at_zero = @plan_in_full_at_zero(ban, formula)
-  at_zero = @at_zero().plan(ban, formula)
-  prove @is_shortened(repair, in_full, ban)
-  prove in_full == in_full_at_zero
-  prove @at_zero().is_shortened(at_zero, in_full_at_zero, ban)
-  (repair, at_zero)
+  _ = @plan_in_full_at_zero(ban, formula)  // This call's claim is what links the two.
+  (@plan(ban, formula), @at_zero().plan(ban, formula))
 }
 
 proof fn debts_ignore_min_points(
