@@ -2,7 +2,8 @@
 # Runs the built program, $PROGRAM, on a large season of five against five, in the current folder.
 # With no limit on hops and every result undone, two bans have to give exactly the ratings of the
 # season played again without those matches. An appeal for all of the cheaters then has to return
-# exactly the partners' gains. An argument sets the number of matches.
+# exactly the partners' gains. The first ban is also planned with min_points, which has to leave out
+# just the noise. An argument sets the number of matches.
 import json
 import os
 import random
@@ -34,8 +35,8 @@ def run(*words):
     return json.loads(subprocess.run(command, check=True, stdout=subprocess.PIPE).stdout)
 
 
-def annul(cheaters):
-    return run("annul", "--all-matches", *(f"--cheater={cheater}" for cheater in cheaters))
+def annul(cheaters, command="annul"):
+    return run(command, "--all-matches", *(f"--cheater={cheater}" for cheater in cheaters))
 
 
 # The points of each entry that has the role partner, by player and match.
@@ -48,25 +49,39 @@ def as_partners(repair):
     }
 
 
-policy = dict.fromkeys(["opponents", "teammates", "partners"], "undo_both")
-policy.update(max_hops=MATCHES, deduct_from_innocents=True)
-with open("rules.json", "w") as file:
-    json.dump(dict(elo=dict(k=32), tiers=[], policy=policy), file)
+def write_rules(**settings):
+    policy = dict.fromkeys(["opponents", "teammates", "partners"], "undo_both")
+    policy.update(max_hops=MATCHES, deduct_from_innocents=True, **settings)
+    with open("rules.json", "w") as file:
+        json.dump(dict(elo=dict(k=32), tiers=[], policy=policy), file)
+
 
 rng = random.Random(1)
 cheaters = set(BANS[0] + BANS[1])
 live, fair = dict.fromkeys(PLAYERS, 1500), dict.fromkeys(PLAYERS, 1500)
+victims = set()  # They lost to one of the first ban's cheaters.
 with open("matches.jsonl", "w") as file:
     for number in range(MATCHES):
         players = rng.sample(PLAYERS, 10)
         print(json.dumps(dict(id=f"m{number}", seats=play(players, live))), file=file)
         if cheaters.isdisjoint(players):
             play(players, fair)
+        elif any(winner in BANS[0] for winner in players[:5]):
+            victims.update(players[5:])
 
 assert live != fair
+write_rules(min_points=3)
+shortened = annul(BANS[0], "plan")["adjustments"]
+write_rules()
 taken = {}
 for ban in BANS:
     repair = annul(ban)
+    if ban == BANS[0]:
+        assert len(shortened) < len(repair["adjustments"]) and shortened == [
+            each
+            for each in repair["adjustments"]
+            if abs(each["points"]) >= 3 or each["is_partner"] or each["player"] in victims
+        ]
     taken.update((seat, -points) for seat, points in as_partners(repair).items() if points < 0)
     for adjustment in repair["adjustments"]:
         live[adjustment["player"]] += adjustment["points"]
