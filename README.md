@@ -40,12 +40,21 @@ The exit code is 1 if the input is refused or a file can't be used, 2 for a wron
 | `teammates` | `refund_loss` | The same, for teammates who were assigned at random. |
 | `partners` | `take_back_gain` | The same, for teammates in a cheater's party. |
 | `deduct_from_innocents` | `false` | Whether anyone but a partner can lose points overall. |
+| `min_points` | `0` | A whole number, 0 or more. A ban leaves out each player whose adjustment, after any waiver, is fewer points than this, up or down. At 3, those at -2 to +2 go. Some players always stay, as described below. |
 
 The other treatments are `undo_both` and `undo_neither`.
 
 **ledger.json** is written by `annul` and `appeal`, and is what stops a second payment, so keep it. Apply each repair to your game once, by its `number`, before its players play again. Then only add lines to matches.jsonl, and leave the annulled matches in it. A ban that has nothing new to do, or an appeal that clears nobody, gives an empty repair, whose number is 0. So if a run is cut off, look in `show` for what it saved. Each run reads the whole ledger, which has an entry for every match whose points changed, so one ban on many cheaters is cheaper than many bans.
 
 If someone plays before their repair is applied, that match is recorded at their old rating, and nothing notices. A later repair then starts from a rating without the earlier one's points, until a match that has them is recorded. So it can list the wrong ratings, promotions and rewards.
+
+### Tiny adjustments
+Whatever `min_points` is, a player stays in a ban if:
+- They're a partner in it.
+- Their adjustment promotes or demotes them, or earns them a reward.
+- It refunds points that they lost to a cheater, even if the replay cancels the refund. That means a match where another team had a cheater whom the ban names, or who is still removed. So a cheater's assigned teammate who lost to anyone else can be left out, and isn't refunded if that opponent is banned later.
+
+Someone who is left out isn't in the text, the JSON or the ledger. Their rating, peak and recorded matches stay as they were, and nothing is held over. Their correction still counts in that ban's replay, so it can reach other players. A ban that removes or annuls something is numbered and saved even if it lists nobody. Appeals ignore the setting, and saved repairs stand when it changes.
 
 ### A match that's already annulled
 A later ban can include it again, even for a cheater who was removed earlier. Whoever queued there with one of that ban's cheaters then gives back the gain that they still have from it, if `partners` is now `take_back_gain` or `undo_both`. That makes them a partner in the repair, which has a number and is saved like any other.
@@ -105,7 +114,8 @@ Proved of `plan` and `annul`, for every history, ban and policy, and for any for
 - Nobody gives back the same gain twice, unless it was returned in between. Once it's taken, the amended history shows 0 for it, and no later ban brings it back.
 - A repair that adjusts someone has a number that no earlier `annul` of the season returned.
 - A player has one adjustment at most, which is a whole number. It equals the points of its entries, or is 0 where those come to an innocent's loss that was waived. Each entry is for a match that the player was in, and names a newly annulled match as its source, unless it's a gain that's given back, which names its own match.
-- Everyone whom the policy owes points from a newly annulled match has an entry for them, and their entries for the ban's matches add up to exactly what's owed. By default, that's an innocent player's whole loss, and a partner's whole gain is taken back. With `max_hops` at 0 there are no other entries.
+- Everyone whom the policy owes points from a newly annulled match has an entry for them, unless `min_points` leaves them out. It never leaves out a partner, or anyone who is owed points that they lost to a cheater. A listed player's entries for the ban's matches add up to exactly what's owed. By default, that's an innocent player's whole loss, and a partner's whole gain is taken back. With `max_hops` at 0 there are no other entries.
+- `min_points` leaves out exactly the players described above, and their ratings, peaks and recorded matches don't change. Everyone who is listed gets exactly the adjustment that the same ban would give them at 0, and everyone whom that ban would promote or reward is listed.
 - A cheater who is named in the ban, or is still removed, gets no adjustment. A ban clears nobody.
 - An adjustment's promotions and demotions are exactly the tiers that its rating crosses, and its rewards are those of the tiers that its peak crosses.
 - A ban is refused as wrong exactly if it names an unknown player or match, or a match with none of its cheaters. An `annul` that fails changes nothing.
