@@ -106,45 +106,76 @@ test "a victim is refunded once" {
 `season.appeal(["vex"], formula)` lifts the ban. `plan` and `plan_appeal` return the same repairs, and change nothing. Save each repair that isn't empty. To rebuild a season, `record` its matches again, and `restore` each repair once `matches_played` of them are in.
 
 ## What's proved, and what's tested
-Proved of `plan` and `annul`, for every history, ban and policy, and for any formula that always gives the same points for the same seats:
-- A player isn't adjusted, and their rating, rewards and recorded matches stay as they are, unless a chain of at most `max_hops` later matches leads to them from a match that's newly annulled, or they have a gain to give back from one that's already annulled. No repair changes who played or who won.
-- An adjustment calls a player a partner exactly if they queued with one of the ban's cheaters in a newly annulled match, or have such a gain to give back. So it never does if they queued alone. Anyone else loses no reward. They lose no points either, unless the policy says that they may.
-- A partner's peak, which decides their rewards, falls by no more than the gains that the repair takes back from their matches as a partner.
-- A season never forgets an annulled match. If a ban includes one again, each partner who has to give back a gain from it has an entry for exactly the gain that the amended history shows. There's no other entry for such a match, and a ban on only such matches has no other entries at all, and raises nobody's rating or peak.
-- Nobody gives back the same gain twice, unless it was returned in between. Once it's taken, the amended history shows 0 for it, and no later ban brings it back.
-- A repair that adjusts someone has a number that no earlier `annul` of the season returned.
-- A player has one adjustment at most, which is a whole number. It equals the points of its entries, or is 0 where those come to an innocent's loss that was waived. Each entry is for a match that the player was in, and names a newly annulled match as its source, unless it's a gain that's given back, which names its own match.
-- Everyone whom the policy owes points from a newly annulled match has an entry for them, unless `min_points` leaves them out. It never leaves out a partner, or anyone who is owed points that they lost to a cheater. A listed player's entries for the ban's matches add up to exactly what's owed. By default, that's an innocent player's whole loss, and a partner's whole gain is taken back. With `max_hops` at 0 there are no other entries.
-- `min_points` leaves out exactly the players described above, and their ratings, peaks and recorded matches don't change. Everyone who is listed gets exactly the adjustment that the same ban would give them at 0, and everyone whom that ban would promote or reward is listed.
+The proofs hold for every history and policy, and for any formula that always gives the same points for the same seats. They have three limits:
+- **They don't cover the points from replayed matches, or the exact new peak.** A player's peak is the highest rating that counts for their rewards. So it's proved that an innocent player loses no reward, but only tested that everyone earns the rewards that they should.
+- **They don't say that `annul` returns the same repair as `plan`,** or `appeal` the same as `plan_appeal`. That's only tested. Each rule below is proved of both, unless it names one.
+- **They're about calls that return.** They don't rule out a panic, or say when a replay is refused because the formula leaves out a seat or a correction is too large.
+
+### Proved of a ban
+Who changes:
+- Nothing of a player's changes unless a chain of at most `max_hops` later matches leads to them from a newly annulled match, or they give back a gain from one that's already annulled.
 - A cheater who is named in the ban, or is still removed, gets no adjustment. A ban clears nobody.
-- An adjustment's promotions and demotions are exactly the tiers that its rating crosses, and its rewards are those of the tiers that its peak crosses.
-- A ban is refused as wrong exactly if it names an unknown player or match, or a match with none of its cheaters. An `annul` that fails changes nothing.
+- A listed player is called a partner exactly if they queued with one of the ban's cheaters in a newly annulled match, or give back a gain. Someone who queued alone never is.
+- Only a partner can lose a reward. Only a partner can lose points overall, unless the policy deducts from innocents.
+- No repair changes who played or who won.
 
-Proved of `plan_appeal` and `appeal`, in the same way:
-- An appeal clears exactly the named players who are removed, and removes and annuls nothing. If it clears nobody, it's empty. It's refused as wrong exactly if it names an unknown player, and an `appeal` that fails changes nothing.
+What they get:
+- A player has one adjustment at most, in whole points. It's the sum of its entries, or 0 if that's an innocent's loss that was waived.
+- Each entry is for a match that the player was in. Its source is a newly annulled match, except that a gain given back names its own match.
+- A listed player's entries for the ban's matches add up to exactly what the policy owes. By default, an innocent player gets back each whole loss, and a partner gives back each whole gain. With `max_hops` at 0 there are no other entries.
+- A partner's peak falls by no more than the gains that the repair takes from them as a partner.
+- The promotions and demotions are exactly the tiers that the rating crosses. The rewards are those of the tiers that the peak crosses.
+
+Who is listed:
+- With `min_points` at 0, everyone whom the policy owes points is listed. At any setting, so is a partner whose gain the policy takes, and anyone who is owed points that they lost to a cheater.
+- `plan` leaves out exactly the players that "Tiny adjustments" describes. Everyone it lists gets the same adjustment as at 0, and it leaves out nobody who would be promoted or earn a reward. For the library's `annul`, this is only tested.
+- Someone who isn't listed keeps their rating, peak and recorded matches.
+
+Banning again:
+- An annulled match stays annulled. If a ban includes it again, its only entries take back exactly the gains that partners still have from it, where the policy takes gains.
+- A ban on only such matches has no other entries, and raises nobody's rating or peak.
+- Nobody gives back the same gain twice, unless it was returned in between.
+- A repair that adjusts someone has a number that no earlier `annul` of the season returned.
+
+A ban is refused as wrong exactly if it names an unknown player or match, or a match with none of its cheaters. An `annul` that fails changes nothing.
+
+### Proved of an appeal
+- It clears exactly the named players who are removed, and removes and annuls nothing. If it clears nobody, `plan_appeal` returns an empty repair.
 - It lowers nobody's rating or peak, and revokes no reward.
-- It changes only the cleared players and those who queued with one in an annulled match, and never someone still removed. An empty party only counts where a gain was taken.
-- Everyone who is due a gain or a loss, as described above, has an entry for exactly that, with their role. There's no other entry for an annulled match, and nobody is adjusted without one. With `max_hops` at 0 there are no other entries at all.
-- An adjustment equals the points of its entries, or is 0 where a loss was waived. Its promotions and rewards are those of the tiers that its rating and its peak cross.
+- It changes only the cleared players and those who queued with one in an annulled match, and never someone still removed. A party of `""` only counts where a gain was taken.
+- Everyone who is due a gain or a loss, as "An appeal" describes, has an entry for exactly that, with their role. Nobody else is adjusted. Any other entry is a replay, and with `max_hops` at 0 there are none.
+- An adjustment is the sum of its entries, or 0 if a loss was waived. Its promotions and rewards are those of the tiers that the rating and the peak cross.
+- It's refused as wrong exactly if it names an unknown player. An `appeal` that fails changes nothing.
 
-Proved of any series of matches, bans, appeals and restored repairs:
-- No loss is refunded twice, and no more of a gain is returned than was taken. The season holds each gain that's taken from a partner, and the amended history shows each refund and return. Once a match is annulled, a player's points from it plus what's held never change, except for a loss that becomes 0.
+### Proved of a whole season
+- However matches, bans, appeals and restored repairs alternate, no loss is refunded twice, and no more of a gain is returned than was taken.
 - A removed player stays removed until an appeal clears them.
+- `restore` accepts a repair that was planned for the season as it is. Restoring what `annul` or `appeal` returned gives exactly the season that they left.
+- A restored repair gives each listed player the rating and peak that it says, and changes nobody else's.
 
-Proved of saved repairs:
-- `restore` accepts a repair that was planned for the season as it is, and leaves the season exactly as `annul` or `appeal` would have. Each listed player gets the standing that the repair gives, and nobody else's changes.
-- The command's `annul` has no entry for a match that the ledger it read has annulled, except to take points from a partner. Neither it nor `appeal` adjusts a cheater whom that ledger leaves removed, unless the appeal names and clears them. Both save that ledger's repairs with the new one added. The command's `plan` and `plan-appeal` write no file.
+### Proved of the command
+- Making a repair adds it to the repairs that were read from the ledger, unless it's empty, and drops none of them. Planning one writes no file.
+- A ban pays nothing more for a match that those repairs annulled. It can only take points from a partner there.
+- A cheater whom those repairs leave removed gets no adjustment, except from an appeal that names and clears them.
 
-The proofs are about calls that return. They don't rule out a panic, or say when a replay is refused for a formula that leaves out a seat, or for a correction that's too large.
+Reading and writing the ledger's file, and that each command runs the right step, are only tested.
 
-Only tested:
-- The points from replayed matches, that a replay reaches everyone it should, the corrected peak (and so which rewards are earned, and that a partner's gains only count against the peaks that came after them), which annulled match is an entry's source, and the ratings in the amended history. They're compared with playing the season again, on generated seasons with up to four teams, bonuses and decay, four formulas, and overlapping bans on several cheaters. A full replay is also compared with one in Python, on 50,000 matches.
-- That a gain which is given back changes no other entry, that repeating a ban under the same policy gives an empty repair, and the order in which players are listed.
-- An appeal's replay, that a gain which was taken late isn't replayed, the peak that an appeal gives (the highest one included), and the order of the cleared players. They're compared with a plain model, on generated seasons in which bans and appeals alternate.
+### Checked when a season is loaded
+Every command but `show` checks that each match is well formed, and that each saved repair fits: it has the next number, its points add up, and the players that it lists had the ratings and peaks that it starts from. Its replays, peaks and rewards aren't worked out again, since the rules may have changed, and nor are a ban's amounts for the matches that it annuls. So an edit to the ledger or to an old match can go unnoticed.
+
+Whoever wrote a saved repair, it's proved that if it passes:
+- A ban changes no removed cheater.
+- A ban's only entries for a match that was annulled earlier take back a partner's exact gain. If it annuls nothing new, it changes nobody else, and raises no rating or peak.
+- A ban only lowers the peak of someone who queued with a removed cheater in one of its matches. In a match that it annuls, a party of `""` counts for this, since older versions' repairs stand.
+- An appeal clears only removed players, removes and annuls nothing, and lowers no rating or peak.
+- An appeal only adjusts players who get back exactly a gain or a loss that some policy would return. Its other entries are replays.
+
+### Only tested
+- **A ban's replay:** its points, that it reaches everyone it should, which annulled matches it blames ("because of"), and the ratings that it leaves in the history.
+- **The new peak,** and that a partner's gains only count against the peaks that came after them.
+- **An appeal's replay and peak,** including the return of the highest peak, and that a gain taken from a match that was already annulled isn't replayed.
+- That giving back a gain changes no other entry, that repeating a ban under the same policy gives an empty repair, and the order in which players are listed.
 - Elo's formula, and that a player's rating is the one after their last match.
-- The command: its files and its output, that it makes the library's repairs over a season of bans and appeals, and that the ledger survives crashes, power cuts and runs at the same time.
+- The command's files and output, that it makes the library's repairs, and that the ledger survives crashes, power cuts and runs at the same time.
 
-Checked on every run:
-- Each match is well formed.
-- Each saved repair still fits the history. It's proved that a ban which passes, whoever wrote it, changes no removed cheater, has no entry for a match that was annulled earlier but one that takes a partner's exact gain, neither changes anyone else nor raises a rating or a peak unless it annuls a new match, and lowers the peak only of someone who queued with a removed cheater in one of its matches. In a match that it annuls, an empty party still counts as one, since older versions' repairs stand. Its other amounts and its hops aren't worked out again, since the rules may have changed.
-- A saved appeal fits too. It's proved that one which passes clears only removed players, removes and annuls nothing, lowers no rating or peak, and adjusts only players who get back exactly a gain or a loss that some policy would return. It has no other entry for an annulled match. Its replays and peaks aren't worked out again.
+Bans are compared with playing the season again, on generated seasons with up to four teams, bonuses and decay, four formulas, and overlapping bans on several cheaters. A full replay is also compared with one in Python, on 50,000 matches. Appeals are compared with a plain model, on generated seasons in which bans and appeals alternate.
