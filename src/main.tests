@@ -5,7 +5,7 @@ import server/scenarios {
   CommandResult, check_all_or_nothing, check_concurrent, read_file, run_command, write_file,
 }
 import ./ratings/generated { Formula, Game, random_events, with_appeals }
-import ./ratings/matches { Match }
+import ./ratings/matches { Match, Seat }
 import ./ratings/policy { Policy }
 import ./ratings/repairs { Repair }
 import ./ratings/samples { ladder, lost, played, won }
@@ -779,6 +779,55 @@ test "min_points has to be a whole number, 0 or more" with scenarios {
     expect result.stderr.starts_with("ratings: rules.json: ")
     expect result.stderr.contains("min_points")
     expect read_file("season/ledger.json") is none
+  })
+}
+
+// Ann loses 17 points to Vex, and then draws with Bo, who is at `rating`.
+fn loss_then_draw(rating: Int) -> List<Match> {
+  [
+    played("m1", [won("vex", 1486, 1503), lost("ann", 1486, 1469)]),
+    played("m2", [won("ann", 1469, 1483), Seat { ..lost("bo", rating, rating - 14), place: 1 }]),
+  ]
+}
+
+test "a draw that's worth 13.5 at the corrected rating gives 14" with scenarios {
+  printed = """
+    Repair 1
+      removed: vex
+      annulled: m1
+
+    ann: +17, 1483 -> 1500
+      promoted to: Gold
+      earns: gold banner
+      because of: m1
+        +17  m1 annulled, as opponent
+
+    """
+  with_season(loss_then_draw(1886), `"max_hops":1`, () => {
+    change_rules(`"k":40`, `"k":33`)
+    expect run_command(plan_vex) == CommandResult { stdout: printed }
+  })
+}
+
+test "a draw that's worth 13.5 at the recorded rating gives 14" with scenarios {
+  printed = """
+    Repair 1
+      removed: vex
+      annulled: m1
+
+    ann: +16, 1483 -> 1499
+      because of: m1
+        +17  m1 annulled, as opponent
+         -1  m2 replayed, after m1
+
+    bo: +1, 1855 -> 1856
+      because of: m1
+         +1  m2 replayed, after m1
+
+    """
+  with_season(loss_then_draw(1869), `"max_hops":1`, () => {
+    change_rules(`"k":40`, `"k":33`)
+    expect run_command(plan_vex) == CommandResult { stdout: printed }
   })
 }
 
