@@ -1,3 +1,4 @@
+import random
 import ./samples { lost, won }
 
 const usual = Elo { k: 32 }
@@ -30,6 +31,30 @@ test "with more teams, a result is the mean against all the others" {
 
 test "half a point is rounded away from 0" {
   expect points([won("a", 1500, 0), lost("b", 1500, 0)], Elo { k: 33 }) == [17, -17]
+}
+
+type Scales = Int where 0 <= it <= 9
+
+// Only then are the odds a fraction, so only then can the points be an exact half.
+test "two teams a whole number of scales apart are rounded exactly" (seed: u32, scales: Scales) {
+  var rng = random.new(seed)
+  odds = Int(10).pow(scales)
+  most = ((1 << 31) - 1) / (odds + 1)
+  k = if rng.chance(0.8) { (odds + 1) * rng.between(1, min(most, 99)) } else { rng.between(1, 199) }
+  elo = Elo { k, scale: rng.between(1, 999) }
+
+  // The teams can differ in size, and their means needn't be whole.
+  ratings = List.filled_by(rng.between(1, 7), _ => rng.between(-3000, 3000))
+  (place, twice_the_score) = each((0, 2), (1, 1), (2, 0))
+  weaker = ratings.map(rating => Seat { ..lost("weak", rating, 0), place })
+  stronger = ratings.map(rating => won("strong", rating + scales * elo.scale, 0))
+  change = points(weaker + stronger + if rng.chance(0.5) { stronger } else { [] }, elo)
+
+  // The weaker team is expected to score 1 / (odds + 1), and half a point is `odds + 1` here.
+  exact = k * (twice_the_score * (odds + 1) - 2)
+  overshoot = (change[0] * 2 * (odds + 1)).abs() - exact.abs()
+  expect -(odds + 1) < overshoot <= odds + 1 and change[0] * exact.sign() >= 0
+  expect change.last() == -change[0]
 }
 
 test "a winner gains from 0 to k points, at any ratings" (a: Int, b: Int, elo: Elo) {
