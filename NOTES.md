@@ -51,5 +51,5 @@
 - A saved appeal is refused if it clears someone who isn't removed, removes or annuls anything, lists a match as already annulled, calls anyone a partner, or lowers a rating or a peak. Each player in it has to get a gain or a loss back, exactly as some policy would return it, and their other entries have to be replays that blame an annulled match.
 - A ban is refused whole if it names an unknown player or match, or a match that has none of its cheaters.
 - Ratings, and the correction for one match, have to fit in 32 bits. There's no floor, so a partner's rating can go below 0.
-- Elo rates a team at its mean, and rounds half a point away from 0. With more than two teams, a team's result is the mean of its results against the others. That's worked out in floating point, so there an exact half can go either way.
+- Elo rates a team at its mean. With two teams, an exact half point always rounds away from 0. With more, a team's result is the mean of its results against the others. That's worked out in floating point, so there an exact half can go either way.
 - An unknown field in rules.json or matches.jsonl is refused.
