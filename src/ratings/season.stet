@@ -4,6 +4,7 @@
 // corrected ratings, and only has to follow its own matches.
 part appeals, promises, proofs/season
 
+import cost
 import ./adjustments { Adjustment, Finding, Rules, Standing, has_no_player_twice, settle }
 import ./chains { is_linked, plays_in }
 import ./debts {
@@ -307,6 +308,9 @@ fn Season.plan_in_full(self, ban: Ban, formula: pure fn([Seat]) -> List<Points>)
 // Whether a ban makes the adjustment, or leaves it out as noise.
 fn Season.is_worth_listing(self, adjustment: Adjustment, ban: Ban) -> Bool {
   claim result == @must_list(adjustment, ban)
+
+  // This is asked of every player, so its work mustn't grow with the ban or the season.
+  claim cost.steps() <= adjustment.entries.size
 
   adjustment.points.abs() >= @rules.policy.min_points
     or adjustment.is_partner
