@@ -761,6 +761,33 @@ test "a partner's tiny adjustment stays, and an appeal returns it" with scenario
   })
 }
 
+test "a teammate's tiny refund is paid, since a later ban on the winner couldn't" with scenarios {
+  games = [
+    played("m1", [
+      won("zed", 1900, 1902),
+      won("bo", 1900, 1902),
+      lost("vex", 1430, 1428),
+      lost("ann", 1430, 1428),
+    ]),
+  ]
+
+  printed = """
+    Repair 1
+      removed: vex
+      annulled: m1
+
+    ann: +2, 1428 -> 1430
+      because of: m1
+         +2  m1 annulled, as teammate
+
+    """
+  with_season(games, `"max_hops":0,"min_points":3`, () => {
+    expect run_command(ban_vex) == CommandResult { stdout: printed }
+    expect run_command(ban_zed)
+      == CommandResult { stdout: "Repair 2\n  removed: zed\n  already annulled: m1\n" }
+  })
+}
+
 test "a saved repair stands when min_points is raised" with scenarios {
   with_demo(() => {
     _ = run_command(annul_vex)
