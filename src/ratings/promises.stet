@@ -125,14 +125,14 @@ pub spec fn Season.faced_cheater(self, seat: Seat, game: Match, ban: Ban) -> Boo
 }
 
 // The same as `is_paid_in_full`, except that a `min_points` above 0 may leave someone out
-// altogether. It never does a partner, or anyone who is owed points that they lost to a cheater.
+// altogether. It never does a partner, or anyone who is owed points that they lost.
 pub spec fn Season.pays_all_it_must(self, repair: Repair, ban: Ban) -> Bool {
   every game in @history {
     every seat in game.seats {
       if is_owed(seat, game, @scope_of(ban), @rules.policy)
           and (@rules.policy.min_points == 0
             or @is_partner(seat.player, ban)
-            or (seat.after < seat.before and @faced_cheater(seat, game, ban))
+            or seat.after < seat.before
             or any listed in repair.adjustments { listed.player == seat.player }) {
         any adjustment in repair.adjustments {
           adjustment.player == seat.player
@@ -498,12 +498,17 @@ pub spec fn Season.with_repair(self, repair: Repair) -> Season {
 }
 
 // Compared with the same ban at 0, `min_points` changes no listed player's adjustment, and costs
-// nobody a promotion or a reward. Nor does it change the repair's number, or what it annuls.
+// nobody a promotion, a reward or a refund. Nor does it change the repair's number, or what it
+// annuls.
 spec fn only_drops_noise(repair: Repair, at_zero: Repair) -> Bool {
   repair == Repair { ..at_zero, adjustments: repair.adjustments }
     and every each in repair.adjustments { at_zero.adjustments.has(each) }
     and every each in at_zero.adjustments {
       repair.adjustments.has(each)
-        or (each.promotions.is_empty() and each.rewards_earned.is_empty())
+        or (each.promotions.is_empty()
+          and each.rewards_earned.is_empty()
+          and every entry in each.entries {
+            not repair.annulled.has(entry.match_id) or entry.points <= 0
+          })
     }
 }

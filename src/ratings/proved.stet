@@ -50,7 +50,8 @@ pub fn restoring_repeats_appealing(season: Season, players: [Text]) -> ProofOnly
   proof_only(identical(restored, appealed))
 }
 
-// `min_points` changes no listed player's adjustment, and costs nobody a promotion or a reward.
+// `min_points` changes no listed player's adjustment, and costs nobody a promotion, a reward or a
+// refund.
 pub fn compare_with_any_formula(season: Season, ban: Ban) -> (Repair, Repair) {
   season.compare_with_zero(ban, seats => AnyFormula.points(seats))
 }

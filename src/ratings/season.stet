@@ -170,8 +170,8 @@ pub fn Season.plan(self, ban: Ban, formula: pure fn([Seat]) -> List<Points>) -> 
     @plan_in_full(ban, formula) returns full and @is_shortened(result, full, ban)
   }
 
-  // Under the default policy, an innocent player gets back all that they lost in an annulled match.
-  // If they lost it to a cheater, that's so whatever `min_points` is.
+  // Under the default policy, an innocent player gets back all that they lost in an annulled match,
+  // whatever `min_points` is.
   claim if succeeds
       and @rules.policy.opponents == :refund_loss
       and @rules.policy.teammates == :refund_loss {
@@ -179,7 +179,6 @@ pub fn Season.plan(self, ban: Ban, formula: pure fn([Seat]) -> List<Points>) -> 
       every seat in game.seats {
         if result.annulled.has(game.id)
             and seat.after < seat.before
-            and (@rules.policy.min_points == 0 or @faced_cheater(seat, game, ban))
             and not ban.cheaters.has(seat.player)
             and not @removed.has(seat.player)
             and not @is_partner(seat.player, ban) {
