@@ -1,20 +1,16 @@
 # Notes
 
-## Open questions
-- **Should `min_points` leave out someone who lost to a cheater?** Its ticket makes no exception for them, but rule 5 says that they get those points back, and the ticket doesn't name that rule. So the rule is kept: they stay in the ban, however small their adjustment is.
-- **Should a cheater's assigned teammate stay too, if their loss is refunded?** For now, only if a known cheater was on another team. So if one of their opponents is only banned later, a tiny refund that was left out is never paid, since the match is already annulled.
-
 ## Rules that must always hold
 1. If no chain of matches leads from an annulled match to me, nothing of mine changes. Nor does it if the chain is longer than the policy allows.
 2. If I'm innocent, I never lose a reward that I've been granted.
 3. Annulling the same match again gives nobody anything more, and nobody gives back the same gain twice, unless it was returned in between.
 4. My adjustment is whole points, and the matches listed with it account for every one.
-5. If I lost to a cheater, I get those points back. If I queued alone, or was only put on a cheater's team, no new ban treats me as their partner.
+5. If I lost to a cheater, I get those points back from the ban that annuls the match. A match that's already annulled refunds nothing in a ban, and nor by default does a partner's loss. If I queued alone, or was only put on a cheater's team, no new ban treats me as their partner.
 6. A removed cheater gets nothing, and stays removed unless an appeal clears them.
 7. An appeal costs nobody a point or a reward.
 8. An appeal changes only the cleared players and those who queued with them in an annulled match, and never someone still removed. An empty party that an old repair punished counts, but only to return what it took.
 9. However bans and appeals alternate, no loss is refunded twice, and no more of a gain is returned than was taken.
-10. `min_points` never costs me a promotion or a reward in that ban.
+10. `min_points` never costs me a refund, or a promotion or a reward in that ban.
 11. If a ban lists me, I get exactly the adjustment that it would give me with `min_points` at 0.
 
 ## Other rules
@@ -35,8 +31,7 @@
 - A cheater's rating is left as it was recorded, also when their other matches are replayed.
 - An entry names only its nearest source: the annulled match at the start of the shortest chain to it. Other annulled matches may have had a part. In a tie it's that of the larger correction, and a player carries their latest.
 - Everyone whose points from some match changed is listed, even if that comes to 0, in the order of their first entries. But a ban leaves out those whose adjustment, after any waiver, is fewer than `min_points` up or down. An appeal leaves nobody out.
-- A player stays in a ban whatever `min_points` is if they're a partner in it, if it promotes or demotes them or earns them a reward, or if it refunds a loss to a cheater. That's a loss of points in a match where another team had a cheater whom the ban names, or who is still removed. They stay even if the replay cancels the refund.
-- Someone who is left out keeps their rating, peak and recorded matches, and nothing is held over. Their correction still counts in that ban's replay. Later repairs go by their matches as recorded, so an appeal can refund a loss that they still have.
+- Someone who is left out keeps their rating, peak and recorded matches, and nothing is held over. Their correction still counts in that ban's replay. Later repairs go by their matches as recorded. So an appeal can refund a loss that an older version left out.
 - A player's rating is the one after their last match, plus the repairs since. They hold the reward of every tier that they've reached in the history, counting the rating that they started with.
 - A promotion or a demotion compares the rating now with the adjusted one. A reward can be earned without a promotion, by a corrected peak earlier in the season.
 - A rating that a partner had counts for rewards less the gains that are taken back from their matches until then, and never for less than its corrected value. Gains that later corrections had made up for by then don't count. No other correction costs anyone a reward.

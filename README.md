@@ -52,7 +52,7 @@ If someone plays before their repair is applied, that match is recorded at their
 Whatever `min_points` is, a player stays in a ban if:
 - They're a partner in it.
 - Their adjustment promotes or demotes them, or earns them a reward.
-- It refunds points that they lost to a cheater, even if the replay cancels the refund. That means a match where another team had a cheater whom the ban names, or who is still removed. So a cheater's assigned teammate who lost to anyone else can be left out, and isn't refunded if that opponent is banned later.
+- It refunds a loss from a newly annulled match, whatever their role, and even if the replay cancels the refund.
 
 Someone who is left out isn't in the text, the JSON or the ledger. Their rating, peak and recorded matches stay as they were, and nothing is held over. Their correction still counts in that ban's replay, so it can reach other players. A ban that removes or annuls something is numbered and saved even if it lists nobody. Appeals ignore the setting, and saved repairs stand when it changes.
 
@@ -127,8 +127,8 @@ What they get:
 - The promotions and demotions are exactly the tiers that the rating crosses. The rewards are those of the tiers that the peak crosses.
 
 Who is listed:
-- With `min_points` at 0, everyone whom the policy owes points is listed. At any setting, so is a partner whose gain the policy takes, and anyone who is owed points that they lost to a cheater.
-- `plan` leaves out exactly the players that "Tiny adjustments" describes. Everyone it lists gets the same adjustment as at 0, and it leaves out nobody who would be promoted or earn a reward. For the library's `annul`, this is only tested.
+- With `min_points` at 0, everyone whom the policy owes points is listed. At any setting, so is a partner whose gain the policy takes, and anyone who is owed a loss from a newly annulled match.
+- `plan` leaves out exactly the players that "Tiny adjustments" describes. Everyone it lists gets the same adjustment as at 0, and it leaves out nobody who would be promoted, earn a reward or be refunded. For the library's `annul`, this is only tested.
 - Someone who isn't listed keeps their rating, peak and recorded matches.
 
 Banning again:

@@ -59,15 +59,15 @@ def write_rules(**settings):
 rng = random.Random(1)
 cheaters = set(BANS[0] + BANS[1])
 live, fair = dict.fromkeys(PLAYERS, 1500), dict.fromkeys(PLAYERS, 1500)
-victims = set()  # They lost to one of the first ban's cheaters.
+refunded = set()  # They lost a match that had one of the first ban's cheaters.
 with open("matches.jsonl", "w") as file:
     for number in range(MATCHES):
         players = rng.sample(PLAYERS, 10)
         print(json.dumps(dict(id=f"m{number}", seats=play(players, live))), file=file)
         if cheaters.isdisjoint(players):
             play(players, fair)
-        elif any(winner in BANS[0] for winner in players[:5]):
-            victims.update(players[5:])
+        elif any(player in BANS[0] for player in players):
+            refunded.update(players[5:])
 
 assert live != fair
 write_rules(min_points=3)
@@ -80,7 +80,7 @@ for ban in BANS:
         assert len(shortened) < len(repair["adjustments"]) and shortened == [
             each
             for each in repair["adjustments"]
-            if abs(each["points"]) >= 3 or each["is_partner"] or each["player"] in victims
+            if abs(each["points"]) >= 3 or each["is_partner"] or each["player"] in refunded
         ]
     taken.update((seat, -points) for seat, points in as_partners(repair).items() if points < 0)
     for adjustment in repair["adjustments"]:

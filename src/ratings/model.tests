@@ -599,19 +599,6 @@ fn seats_after_waiver(player: Str, history: [Match], fair: FairSeason) -> List<S
   seats
 }
 
-// Whether the player gets back points that they lost in a match against a cheater.
-fn is_victim(player: Str, fair: Fair, season: Season, ban: Ban) -> Bool {
-  cheaters = ban.cheaters + season.removed.keys()
-  season.history.any(game => {
-    ban.matches.has(game.id)
-      and fair.entries.any(entry => entry.match_id == game.id and entry.points > 0)
-      and game.seats.any(seat => {
-        seat.player == player
-          and game.seats.any(other => other.team != seat.team and cheaters.has(other.player))
-      })
-  })
-}
-
 // Whether a ban leaves out the player, who would otherwise have the standing `now`.
 fn is_left_out(player: Str, fair: Fair, now: Standing, season: Season, ban: Ban) -> Bool {
   (was, least) = (season.standings[player], season.rules.policy.min_points)
@@ -619,7 +606,7 @@ fn is_left_out(player: Str, fair: Fair, now: Standing, season: Season, ban: Ban)
     and not fair.is_partner
     and tiers_at(now.rating) == tiers_at(was.rating)
     and rewards_at(now.peak) == rewards_at(was.peak)
-    and not is_victim(player, fair, season, ban)
+    and not fair.entries.any(entry => ban.matches.has(entry.match_id) and entry.points > 0)
 }
 
 // Each repair agrees with playing the season again under the policy.

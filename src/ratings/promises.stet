@@ -117,13 +117,6 @@ pub spec fn Season.is_paid_in_full(self, repair: Repair, ban: Ban) -> Bool {
   }
 }
 
-// Whether another team had a cheater whom the ban names, or who is still removed.
-pub spec fn Season.faced_cheater(self, seat: Seat, game: Match, ban: Ban) -> Bool {
-  any other in game.seats {
-    other.team != seat.team and (ban.cheaters.has(other.player) or @removed.has(other.player))
-  }
-}
-
 // The same as `is_paid_in_full`, except that a `min_points` above 0 may leave someone out
 // altogether. It never does a partner, or anyone who is owed points that they lost.
 pub spec fn Season.pays_all_it_must(self, repair: Repair, ban: Ban) -> Bool {
@@ -143,26 +136,19 @@ pub spec fn Season.pays_all_it_must(self, repair: Repair, ban: Ban) -> Bool {
   }
 }
 
-spec fn Season.is_victims_refund(self, entry: Entry, player: Text, ban: Ban) -> Bool {
-  entry.role is not none and entry.points > 0 and any game in @history {
-    game.id == entry.match_id
-      and any seat in game.seats { seat.player == player and @faced_cheater(seat, game, ban) }
-  }
-}
-
-pub spec fn Season.must_list(self, adjustment: Adjustment, ban: Ban) -> Bool {
+pub spec fn Season.must_list(self, adjustment: Adjustment) -> Bool {
   least = @rules.policy.min_points
   not (-least < adjustment.points < least)
     or adjustment.is_partner
     or adjustment.promotions.size + adjustment.demotions.size + adjustment.rewards_earned.size > 0
-    or any entry in adjustment.entries { @is_victims_refund(entry, adjustment.player, ban) }
+    or any entry in adjustment.entries { entry.role is not none and entry.points > 0 }
 }
 
 // Whether the repair is `full` with just the adjustments that must be listed.
-pub spec fn Season.is_shortened(self, repair: Repair, full: Repair, ban: Ban) -> Bool {
+pub spec fn Season.is_shortened(self, repair: Repair, full: Repair) -> Bool {
   repair == Repair { ..full, adjustments: repair.adjustments }
-    and every each in repair.adjustments { full.adjustments.has(each) and @must_list(each, ban) }
-    and every each in full.adjustments { repair.adjustments.has(each) or not @must_list(each, ban) }
+    and every each in repair.adjustments { full.adjustments.has(each) and @must_list(each) }
+    and every each in full.adjustments { repair.adjustments.has(each) or not @must_list(each) }
 }
 
 // Whether each gain that the policy takes from a partner in one of the ban's matches has an entry,

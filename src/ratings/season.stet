@@ -167,7 +167,7 @@ pub fn Season.plan(self, ban: Ban, formula: pure fn([Seat]) -> List<Points>) -> 
 
   // `min_points` only leaves adjustments out, and exactly those that needn't be listed.
   claim if succeeds {
-    @plan_in_full(ban, formula) returns full and @is_shortened(result, full, ban)
+    @plan_in_full(ban, formula) returns full and @is_shortened(result, full)
   }
 
   // Under the default policy, an innocent player gets back all that they lost in an annulled match,
@@ -221,7 +221,7 @@ pub fn Season.plan(self, ban: Ban, formula: pure fn([Seat]) -> List<Points>) -> 
   }
 
   var repair = @plan_in_full(ban, formula)
-  repair.adjustments.retain(each => @is_worth_listing(each, ban))
+  repair.adjustments.retain(each => @is_worth_listing(each))
   repair
 }
 
@@ -305,8 +305,8 @@ fn Season.plan_in_full(self, ban: Ban, formula: pure fn([Seat]) -> List<Points>)
 }
 
 // Whether a ban makes the adjustment, or leaves it out as noise.
-fn Season.is_worth_listing(self, adjustment: Adjustment, ban: Ban) -> Bool {
-  claim result == @must_list(adjustment, ban)
+fn Season.is_worth_listing(self, adjustment: Adjustment) -> Bool {
+  claim result == @must_list(adjustment)
 
   // This is asked of every player, so its work mustn't grow with the ban or the season.
   claim cost.steps() <= adjustment.entries.size
@@ -316,19 +316,7 @@ fn Season.is_worth_listing(self, adjustment: Adjustment, ban: Ban) -> Bool {
     or not adjustment.promotions.is_empty()
     or not adjustment.demotions.is_empty()
     or not adjustment.rewards_earned.is_empty()
-    or adjustment.entries.any(entry => @refunds_loss_to_cheater(entry, adjustment.player, ban))
-}
-
-// The role alone doesn't tell, since one cheater's teammate can lose to another.
-fn Season.refunds_loss_to_cheater(self, entry: Entry, player: Str, ban: Ban) -> Bool {
-  claim result == @is_victims_refund(entry, player, ban)
-
-  if entry.role is none or entry.points <= 0 { return false }
-  seats = @history[@positions[entry.match_id]].seats
-  own = seats.first_where(seat => seat.player == player) else panic("entries follow the history")
-  seats.any(other => {
-    other.team != own.team and (ban.cheaters.has(other.player) or @removed.has(other.player))
-  })
+    or adjustment.entries.any(entry => entry.role is not none and entry.points > 0)
 }
 
 // Plans the repair, and makes it part of the season. A ban that's refused changes nothing.

@@ -498,12 +498,26 @@ fn beside_cheat(gain: Int, start: Int = 1000) -> Match {
 }
 
 test "an adjustment of fewer than min_points is left out, up or down" {
+  policy = Policy { ..three_points, max_hops: 1, deduct_from_innocents: true }
+  season = season_of([duel("m1", "cheat", "ann"), duel("m2", "ann", "bo")], policy)
+  listed = [3, 2, 1, -1, -2, -3].map(points => {
+    // In the replay, Bo gets `points` more and Ann gets the same.
+    points_of(season.plan(ban_on(["m1"]), seats => [
+      0,
+      if seats[0].before > 1000 { points } else { 0 },
+    ]))
+  })
+
+  expect listed == ["ann 16, bo 3", "ann 16", "ann 16", "ann 16", "ann 16", "ann 16, bo -3"]
+}
+
+test "a tiny refund stays, and a tiny gain that's taken from a teammate is left out" {
   policy = Policy { ..three_points, teammates: :undo_both, deduct_from_innocents: true }
   listed = [-3, -2, -1, 1, 2, 3].map(gain => {
     points_of(season_of([beside_cheat(gain)], policy).plan(ban_on(["m"]), steep))
   })
 
-  expect listed == ["solo 3", "", "", "", "", "solo -3"]
+  expect listed == ["solo 3", "solo 2", "solo 1", "", "", "solo -3"]
 }
 
 test "min_points goes by the adjustment after its waiver" {
@@ -520,13 +534,14 @@ test "a tiny adjustment stays if it promotes or demotes" {
 }
 
 test "a ban that lists nobody is numbered, and holds nothing over" {
-  before = season_of([beside_cheat(-2)], three_points)
+  policy = Policy { ..three_points, teammates: :undo_both, deduct_from_innocents: true }
+  before = season_of([beside_cheat(2)], policy)
   var season = copy before
   repair = season.annul(ban_on(["m"]), steep)
   expect (repair.number, repair.annulled, points_of(repair)) == (1, ["m"], "")
   expect season.standings == before.standings and season.history == before.history
 
-  var lowered = season_of([beside_cheat(-2)])
+  var lowered = season_of([beside_cheat(2)], Policy { ..policy, min_points: 0 })
   lowered.restore(repair)
   expect lowered.plan(ban_on(["m"]), steep).is_empty()
 }
@@ -551,14 +566,14 @@ test "a refund stays though the replay cancels it, since a later ban builds on i
 
 fn doubly_steep(seats: [Seat]) -> List<Points> { steep(seats).map(points => Points(2 * points)) }
 
-test "one cheater's teammate stays if they lost to another, who is named or still removed" {
+test "a cheater's teammate is refunded, whether or not the winner is a known cheater" {
   history = [
     duel("m0", "other", "bo"),
     played("m", [won("other", 1016, 1018), lost("cheat", 1000, 998), lost("solo", 1000, 998)]),
   ]
 
   var season = season_of(history, three_points)
-  expect points_of(season.plan(ban_on(["m"]), steep)) == ""
+  expect points_of(season.plan(ban_on(["m"]), steep)) == "solo 2"
   expect points_of(season.plan(Ban { cheaters: ["cheat", "other"], matches: ["m"] }, steep))
     == "solo 2"
   _ = season.annul(Ban { cheaters: ["other"], matches: ["m0"] }, steep)
