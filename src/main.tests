@@ -858,6 +858,51 @@ test "a draw that's worth 13.5 at the recorded rating gives 14" with scenarios {
   })
 }
 
+fn late_warning(count: Int, player: Str, match_id: Str) -> Text {
+  seats = if count == 1 { "1 seat starts" } else { "{count} seats start" }
+  "ratings: warning: {seats} at a rating from before a repair, so ratings and rewards may be wrong."
+    + " The first is player {player} in match {match_id}.\n"
+}
+
+// Vex is banned after m1, which leaves Pal at 1490. But Pal's m2 is recorded at 1506.
+fn with_late_seat(scene: fn()) {
+  first = played("m1", [
+    won("vex", 1490, 1506, "pals"),
+    won("pal", 1490, 1506, "pals"),
+    lost("ann", 1490, 1474),
+    lost("bo", 1490, 1474),
+  ])
+
+  later = [
+    played("m2", [won("cy", 1506, 1522), lost("pal", 1506, 1490)]),
+    played("m3", [won("di", 1474, 1490), lost("pal", 1474, 1458)]),
+  ]
+
+  with_season([first], `"max_hops":0`, () => {
+    expect run_command(ban_vex).stderr == ""
+    lines = [json.encode(first)] + later.map(game => json.encode(game))
+    write_file("season/matches.jsonl", lines.join("\n"))
+    scene()
+  })
+}
+
+test "a match that's played before a repair is applied gets a warning" with scenarios {
+  stdout = """
+    Repair 2
+      cleared: vex
+
+    pal: +16, 1458 -> 1474
+      because of: m1
+        +16  m1 returned, as partner
+
+    """
+  with_late_seat(() => {
+    expect run_command(each("plan-appeal season --player vex", clear_vex))
+      == CommandResult { stdout, stderr: late_warning(1, "pal", "m2") }
+    expect run_command("show season").stderr == ""
+  })
+}
+
 type FewHops = Int where 0 <= it <= 4
 
 // The library keeps one season in memory, and the command rebuilds it from the files in each run.
