@@ -4,7 +4,9 @@ import random
 import server/scenarios {
   CommandResult, check_all_or_nothing, check_concurrent, read_file, run_command, write_file,
 }
-import ./ratings/generated { Formula, Game, random_events, with_appeals }
+import ./ratings/generated {
+  Formula, Game, Ratings, crowded_events, has_player, random_events, with_appeals,
+}
 import ./ratings/matches { Match, Seat }
 import ./ratings/policy { Policy }
 import ./ratings/repairs { Repair }
@@ -904,6 +906,74 @@ test "a match that's played before a repair is applied gets a warning" with scen
 }
 
 type FewHops = Int where 0 <= it <= 4
+
+// Players often start at a rating that they had before some repair, which may be a very old one.
+test "every command but show warns of exactly the late seats" (
+  seed: u32,
+  drawn: Policy,
+  max_hops: FewHops,
+) with scenarios {
+  var rng = random.new(seed), game = Game.new(Policy { ..drawn, max_hops }, :team_elo)
+  var recorded = List<Match>(), ledger = List<Repair>(), late = List<(Text, Text)>()
+  var before_repairs = List<(Int, Ratings)>()  // Each has the number of matches by then.
+  events = crowded_events(edit rng, 40)
+  for event in with_appeals(edit rng, events) {
+    ratings = Map.of_pairs(game.season.standings.map((name, now) => (copy name, now.rating)))
+    repair = match event {
+      :ban(charge) =>
+        game.season.annul(game.ban_for(charge), seats => Formula.team_elo.points(seats))
+      :appeal(players) =>
+        game.season.appeal(game.appeal_for(players), seats => Formula.team_elo.points(seats))
+      :play(play) | :play_two(play, _) => {
+        stale = if rng.chance(0.4) and rng.choice(before_repairs) is some((_, old_ratings)) {
+          copy old_ratings
+        } else {
+          Ratings()
+        }
+
+        game.play(play, stale)
+        latest = game.season.history.get(recorded.size) else continue
+        for seat in latest.seats {
+          previous = recorded.find_last_where(each => has_player(each, seat.player)) else continue
+          if seat.before != ratings[seat.player] and before_repairs.any(((count, then)) => {
+            count > previous and then[seat.player] == seat.before
+          }) {
+            late.push((seat.player, latest.id))
+          }
+        }
+
+        recorded.push(latest)
+        continue
+      }
+    }
+
+    if repair.is_empty() { continue }
+    ledger.push(repair)
+    before_repairs.push((recorded.size, ratings))
+  }
+
+  warning = if late.first() is some((player, id)) {
+    late_warning(late.size, player, id)
+  } else {
+    ""
+  }
+
+  someone = recorded[0].seats[0].player
+  with_season(recorded, two_hops, () => {
+    write_file("season/ledger.json", `{"repairs":` + json.encode(ledger) + "}")
+    for command in [
+      "plan season --cheater {someone} --all-matches",
+      "annul season --cheater {someone} --all-matches",
+      "plan-appeal season --player {someone}",
+      "appeal season --player {someone} --json",
+    ] {
+      result = run_command(command)
+      expect (result.exit_code, result.stderr) == (0, warning)
+    }
+
+    expect run_command("show season").stderr == ""
+  })
+}
 
 // The library keeps one season in memory, and the command rebuilds it from the files in each run.
 test "the command makes the library's repairs" (seed: u32, drawn: Policy, max_hops: FewHops)

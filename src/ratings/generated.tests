@@ -104,7 +104,8 @@ pub fn Game.new(policy: Policy, formula: Formula) -> Game {
 }
 
 // Plays a match at the season's current ratings, without the cheaters that it has removed.
-pub fn Game.play(edit self, drawn: Play) {
+// Anyone in `stale` plays at that rating instead.
+pub fn Game.play(edit self, drawn: Play, stale: Ratings = Map()) {
   var entrants = List<Entrant>()
   for entrant in drawn.entrants[..drawn.size] {
     is_seated = entrants.any(other => other.player == entrant.player)
@@ -123,6 +124,7 @@ pub fn Game.play(edit self, drawn: Play) {
 
   var ratings = starting_ratings()
   for player, standing in @season.standings { ratings[player] = standing.rating }
+  for player, rating in stale { ratings[player] = rating }
   fixture = Fixture { game: Match { id: "m{@fixtures.size}", seats }, entrants }
   @season.record(fixture.rated(ratings, @formula))
   @fixtures.push(fixture)
