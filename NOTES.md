@@ -18,7 +18,7 @@
 - A reward is earned by reaching its tier at any time in the season, and not by finishing in it.
 - A chosen partner isn't innocent. They can lose a reward that they'd not have reached without their gains, and a loss from the replay isn't waived for them.
 - The limit on hops applies to a player's summed correction. So one that reached them at the limit goes on if they also carry a nearer one.
-- A game applies each repair before its players play again. README.md says what can go wrong if it doesn't.
+- A game applies each repair before its players play again. README.md says what can go wrong if it doesn't, and when the command warns of it. The warning comes once the season has loaded, so a request that's then refused gets it too.
 - Everyone is innocent but the cheaters and their partners. That's decided for each repair, so a partner in one ban is innocent in the next, unless they were a partner there too. A match that's already annulled only makes a partner of someone who gives a gain back from it.
 - Someone with a cheater on their own team is a teammate or a partner, even if the other team had one too. Only the cheaters that the ban names count for this.
 - A party is within one team. The same party name on another team is another party.

@@ -46,7 +46,17 @@ The other treatments are `undo_both` and `undo_neither`.
 
 **ledger.json** is written by `annul` and `appeal`, and is what stops a second payment, so keep it. Apply each repair to your game once, by its `number`, before its players play again. Then only add lines to matches.jsonl, and leave the annulled matches in it. A ban that has nothing new to do, or an appeal that clears nobody, gives an empty repair, whose number is 0. So if a run is cut off, look in `show` for what it saved. Each run reads the whole ledger, which has an entry for every match whose points changed, so one ban on many cheaters is cheaper than many bans.
 
-If someone plays before their repair is applied, that match is recorded at their old rating, and nothing notices. A later repair then starts from a rating without the earlier one's points, until a match that has them is recorded. So it can list the wrong ratings, promotions and rewards.
+### A match that's played too soon
+If someone plays before their repair is applied, that match is recorded at their old rating. A later repair then starts from a rating without the earlier one's points, so it can list the wrong ratings, promotions and rewards.
+
+A seat is *late* if it's the player's first since one or more repairs, and starts at a rating that they had just before one of those, and not at their repaired rating. If there are any, every command but `show` prints one warning on standard error, with their number, and the player and match of the first. Its output, exit code and ledger are the same.
+
+The history can't settle what the ratings should have been, so the warning has limits:
+- It misses a seat whose old rating was changed by anything else before the match, such as decay or a bonus, and a repair that was applied twice, in part or out of turn.
+- It only counts a player's first seat, however many more they played before the repair was applied.
+- It's a false alarm if decay or a bonus happens to bring a repaired rating back to the old one.
+
+The rating comes right once a match that has the repair's points is recorded. **But a wrong peak stays, and so does the warning, until the match's ratings are corrected** in matches.jsonl. Correct them before you save another repair for that player. One that was made from the wrong ratings may no longer fit afterwards, and then the ledger is refused.
 
 ### Tiny adjustments
 Whatever `min_points` is, a player stays in a ban if:
@@ -103,7 +113,7 @@ test "a victim is refunded once" {
 }
 ```
 
-`season.appeal(["vex"], formula)` lifts the ban. `plan` and `plan_appeal` return the same repairs, and change nothing. Save each repair that isn't empty. To rebuild a season, `record` its matches again, and `restore` each repair once `matches_played` of them are in.
+`season.appeal(["vex"], formula)` lifts the ban. `plan` and `plan_appeal` return the same repairs, and change nothing. Save each repair that isn't empty. To rebuild a season, `record` its matches again, and `restore` each repair once `matches_played` of them are in. `season.late_seats` lists the late seats, in the order of play.
 
 ## What's proved, and what's tested
 The proofs hold for every history and policy, and for any formula that always gives the same points for the same seats. They have three limits:
@@ -175,7 +185,8 @@ Whoever wrote a saved repair, it's proved that if it passes:
 - **The new peak,** and that a partner's gains only count against the peaks that came after them.
 - **An appeal's replay and peak,** including the return of the highest peak, and that a gain taken from a match that was already annulled isn't replayed.
 - That giving back a gain changes no other entry, that repeating a ban under the same policy gives an empty repair, and the order in which players are listed.
-- Elo's formula, and that a player's rating is the one after their last match.
+- Which seats are late, and the warning about them.
+- Elo's formula and its rounding, and that a player's rating is the one after their last match.
 - The command's files and output, that it makes the library's repairs, and that the ledger survives crashes, power cuts and runs at the same time.
 
 Bans are compared with playing the season again, on generated seasons with up to four teams, bonuses and decay, four formulas, and overlapping bans on several cheaters. A full replay is also compared with one in Python, on 50,000 matches. Appeals are compared with a plain model, on generated seasons in which bans and appeals alternate.

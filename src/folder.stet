@@ -8,7 +8,7 @@ import ./ratings/matches { Match }
 import ./ratings/policy { Policy }
 import ./ratings/repairs { Ban, Repair }
 import ./ratings/replay { Entry }
-import ./ratings/season { Misfit, Season }
+import ./ratings/season { LateSeat, Misfit, Season }
 import ./ratings/tiers { Tiers }
 
 data RulesFile { elo: Elo, tiers: Tiers, policy: Policy }
@@ -129,6 +129,7 @@ fn plan_after(earlier: [Repair], folder: Path, request: Request) -> Repair {
   }
 
   season = load(Rules { tiers: rules.tiers, policy: rules.policy }, earlier, folder)
+  warn_of(season.late_seats)
   match request {
     :ban(ban) => {
       full_ban = if ban.matches.is_empty() { season.ban_all_matches(ban.cheaters) } else { ban }
@@ -136,6 +137,14 @@ fn plan_after(earlier: [Repair], folder: Path, request: Request) -> Repair {
     }
     :appeal(players) => season.plan_appeal(players, seats => elo.points(seats, rules.elo))
   }
+}
+
+fn warn_of(late: [LateSeat]) {
+  first = late.first() else return
+  seats: LogLine = if late.size == 1 { "1 seat starts" } else { "{late.size} seats start" }
+  problem: LogLine = "{seats} at a rating from before a repair, so ratings and rewards may be wrong"
+  place: LogLine = "player {first.player} in match {first.match_id}"
+  Log.line("ratings: warning: {problem}. The first is {place}.")
 }
 
 // Records the history, and restores each repair at the point where it was made.

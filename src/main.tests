@@ -905,6 +905,21 @@ test "a match that's played before a repair is applied gets a warning" with scen
   })
 }
 
+test "a refused request gets the warning too, and a name can't forge a line of it" with scenarios {
+  with_late_seat(() => {
+    for name in ["matches.jsonl", "ledger.json"] {
+      text = read_file("season/{name}") else panic("it's there")
+      write_file("season/{name}", text.replace(`"pal"`, `"pal\nx"`))
+    }
+
+    warning = late_warning(1, `"pal\x0ax"`, "m2")
+    expect run_command("appeal season --player ghost") == CommandResult {
+      exit_code: 1,
+      stderr: "{warning}ratings: player ghost isn't in the history\n",
+    }
+  })
+}
+
 type FewHops = Int where 0 <= it <= 4
 
 // Players often start at a rating that they had before some repair, which may be a very old one.

@@ -29,10 +29,14 @@ pub type Season {
   pub readonly annulled: Set<Text> = Set(),
   pub readonly removed: Set<Text> = Set(),
   pub readonly taken: TakenGains = TakenGains.new(),
+  pub readonly late_seats: List<LateSeat> = [],  // These are in the order of play.
   repair_count: Int = 0,
   positions: Map<Text, Int> = Map(),             // Where each match is in the history.
   careers: Map<Text, List<Appearance>> = Map(),  // Each player's seats, in the order of play.
   heights: Map<Text, Heights> = Map(),           // Only those who have been partners have these.
+
+  // A player's rating just before each repair that has listed them since their last match.
+  stale_ratings: Map<Text, List<Int>> = Map(),
 }
   // The indexes agree with the history, in which no two matches share an id.
   claim every position, game in @history { @positions.get(game.id) == position }
@@ -53,6 +57,10 @@ pub type Season {
   // However bans and appeals alternate, no loss is refunded twice, and no more of a gain is
   // returned than was taken.
   claim every pub method { @pays_only_losses(old self) }
+
+// A player's first seat since one or more repairs, if it starts at a rating that they had just
+// before one of those, and not at their repaired rating.
+pub data LateSeat { player: Text, match_id: Text }
 
 // A player's seat in one match. The credited ratings are those that count for rewards. They're
 // above the history's where a repair has lowered those through no fault of the player's.
@@ -134,6 +142,11 @@ pub fn Season.record(edit self, take game: Match) {
     credited = Ratings { before: seat.before, after: seat.after }
     peak = credited.high()
     edit standing = @standings.get_or_insert(seat.player, Standing { rating: seat.after, peak })
+    stale = @stale_ratings.swap_remove(seat.player)
+    if stale is some(ratings) and ratings.has(seat.before) and seat.before != standing.rating {
+      @late_seats.push(LateSeat { player: seat.player, match_id: game.id })
+    }
+
     standing = Standing { rating: seat.after, peak: max(standing.peak, peak) }
     @careers.get_or_insert(seat.player, []).push(Appearance { position, seat: index, credited })
   }
@@ -592,6 +605,7 @@ fn Season.commit(edit self, repair: Repair) {
     }
 
     @standings[adjustment.player] = adjustment.after
+    @stale_ratings.get_or_insert(adjustment.player, []).push(adjustment.before.rating)
 
     // A loss that's waived never happened, so a later repair mustn't refund it.
     entries = adjustment.charged_entries()

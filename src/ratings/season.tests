@@ -579,3 +579,37 @@ test "a cheater's teammate is refunded, whether or not the winner is a known che
   _ = season.annul(Ban { cheaters: ["other"], matches: ["m0"] }, steep)
   expect points_of(season.plan(ban_on(["m"]), steep)) == "solo 2"
 }
+
+// Two bans take Ann from 968 to 984, and then to 1,000.
+fn twice_refunded() -> Season {
+  history = [duel("m1", "cheat", "ann"), played("m2", [won("other", 0, 0), lost("ann", 984, 968)])]
+  var season = season_of(history, Policy { max_hops: 0 })
+  for cheater in ["cheat", "other"] { _ = season.annul(season.ban_all_matches([cheater]), steep) }
+  season
+}
+
+fn ann_plays_at(id: Str, rating: Int) -> Match {
+  played(id, [won("bo", 0, 0), lost("ann", rating, rating)])
+}
+
+test "a seat is late if it starts at the rating from before any repair since the last match" {
+  var season = twice_refunded()
+  season.record(ann_plays_at("m3", each(968, 984)))
+  season.record(ann_plays_at("m4", each(968, 984)))
+  expect season.late_seats == [LateSeat { player: "ann", match_id: "m3" }]
+}
+
+test "a seat isn't late at the repaired rating or after decay, and nor is the next one" {
+  var season = twice_refunded()
+  season.record(ann_plays_at("m3", each(1000, 967)))
+  season.record(ann_plays_at("m4", 968))
+  expect season.late_seats.is_empty()
+}
+
+test "a seat isn't late if the repairs cancel out" {
+  var season = season_of([shared_win()])
+  _ = season.annul(ban_on(["m1"]), steep)
+  _ = season.appeal(["cheat"], steep)
+  season.record(played("m2", [won("pal", 1016, 1032), lost("bo", 1000, 984)]))
+  expect season.late_seats.is_empty()
+}
