@@ -111,7 +111,18 @@ fn check_no_harm(events: [Event], policy: Policy, formula: Formula) {
     }
 
     for taken in joined.annul(joint_ban, seats => formula.points(seats)).adjustments {
-      expect taken.entries.all(entry => entry.role == :partner and entry.points < 0)
+      expect taken.entries.any(entry => entry.role == :partner)
+      expect taken.entries.all(entry => if after.annulled.has(entry.match_id) {
+        entry.role == :partner and entry.points < 0
+      } else {
+        entry.role is none
+      })
+    }
+
+    for player, was in after.standings {
+      expect joined.standings[player].peak <= was.peak
+      (then, now) = (ratings_of(player, after.history), ratings_of(player, joined.history))
+      for index, rating in now { expect rating <= then[index] }
     }
 
     expect joined.plan(joint_ban, seats => formula.points(seats)).is_empty()
@@ -130,7 +141,9 @@ fn check_no_harm(events: [Event], policy: Policy, formula: Formula) {
       expect adjustment.points == adjustment.entries.sum(entry => entry.points) + adjustment.waived
       expect not adjustment.because.is_empty() and adjustment.because.all(id => {
         repair.annulled.has(id)
-          or (ban.matches.has(id) and is_given_back(player, id, before, repair))
+          or (ban.matches.has(id)
+            and before.annulled.any(each => is_given_back(player, each, before, repair))
+            and repair.adjustments.any(each => is_given_back(each.player, id, before, repair)))
       })
 
       expect Set.of(adjustment.rewards_earned)
@@ -212,7 +225,7 @@ fn left_out_entries(
 ) -> Map<(Text, Text), Entry> {
   var entries = Map<(Text, Text), Entry>()
   if before.rules.policy.min_points == 0 { return entries }
-  for player, fair in fair_season(before, ban, formula).players {
+  for player, fair in fair_season(before, ban, Retakes(), formula).players {
     if repair.adjustments.any(each => each.player == player) { continue }
     for entry in fair.entries { entries[(player, entry.match_id)] = entry }
   }
@@ -221,9 +234,13 @@ fn left_out_entries(
 }
 
 // The points of each replayed match can be followed back to its source, within the limit on hops,
-// through players whose corrections hadn't run out on the way.
+// through players whose corrections hadn't run out on the way. A retaken gain's replay is set
+// aside.
 fn check_sources(events: [Event], policy: Policy, formula: Formula) {
+  var prompt = Prompt()
   run_season(events, policy, formula, (before, ban, repair, _) => {
+    retakes = replay_retaken_gains(before, ban, prompt, formula)
+    note_prompt_gains(edit prompt, repair)
     left_out = left_out_entries(before, ban, repair, formula)
     var totals = Map<Text, Int>(), carried = Map<Text, Set<(Text, Int)>>()
     for played in before.history {
@@ -241,11 +258,13 @@ fn check_sources(events: [Event], policy: Policy, formula: Formula) {
       for seat in played.seats {
         found =
           entry_for(seat.player, played.id, repair) else left_out.get((seat.player, played.id))
-        entry = found else continue
+        retake = retakes.get((seat.player, played.id))
+        points = (found?.points else 0) - (retake?.points else 0)
         if is_given_back(seat.player, played.id, before, repair) { continue }
-        expect chains.any(((source, _)) => source == entry.source)
+        if points == 0 and found == retake { continue }
+        expect chains.any(((source, _)) => found is not some(entry) or source == entry.source)
         carried.get_or_insert(seat.player, Set()).add_all(chains)
-        totals.get_or_insert(seat.player, 0) += entry.points
+        totals.get_or_insert(seat.player, 0) += points
         if totals[seat.player] == 0 { carried[seat.player] = Set() }
       }
     }
@@ -362,7 +381,7 @@ fn plain_role(seat: Seat, game: Match, ban: Ban) -> Role {
 }
 
 // Plays the season again from the start, with the ban's new matches annulled.
-fn fair_season(season: Season, ban: Ban, formula: Formula) -> FairSeason {
+fn fair_season(season: Season, ban: Ban, retakes: Retakes, formula: Formula) -> FairSeason {
   policy = season.rules.policy
   var history = List<Match>()
   var players = Map.of_pairs(season.standings.map((name, _) => (copy name, Fair {})))
@@ -430,47 +449,117 @@ fn fair_season(season: Season, ban: Ban, formula: Formula) -> FairSeason {
   }
 
   var fair = FairSeason { history, players }
-  take_back_old_gains(edit fair, season, ban)
+  for position, game in season.history {
+    for index, seat in game.seats {
+      gain = old_gain(seat, game, season, ban)
+      if gain > 0 {
+        fair.players[seat.player].is_partner = true
+        taken = Entry { match_id: game.id, points: -gain, role: :partner, source: game.id }
+        add_on(edit fair, position, index, taken)
+      }
+
+      if retakes.get((seat.player, game.id)) is some(entry) {
+        add_on(edit fair, position, index, entry)
+      }
+    }
+  }
+
   fair
 }
 
-// Takes partners' gains from the ban's matches that were already annulled. This comes after the
-// season has been played again, so it can't change any other match's points.
-fn take_back_old_gains(edit model: FairSeason, season: Season, ban: Ban) {
-  for position, game in season.history {
-    if not ban.matches.has(game.id) or not season.annulled.has(game.id) { continue }
-    for index, seat in game.seats {
-      gain = seat.after - seat.before
-      if gain <= 0 or kept_gain(gain, season.rules.policy.partners) == gain { continue }
-      if ban.cheaters.has(seat.player) or season.removed.has(seat.player) { continue }
-      if plain_role(seat, game, ban) != :partner { continue }
-      edit fair = model.players[seat.player]
-      fair.is_partner = true
-      fair.rating -= gain
-      fair.entries.push(Entry { match_id: game.id, points: -gain, role: :partner, source: game.id })
-      fair.entries.sort_by(
-        entry => season.history.find_where(each => each.id == entry.match_id)
-          else panic("it was played")
-      )
-      model.history[position].seats[index].after -= gain
-      for edit later in model.history[position + 1..] {
-        for edit other in later.seats {
-          if other.player != seat.player { continue }
-          other.before -= gain
-          other.after -= gain
-        }
+// The gain that the seat gives back as a partner, if the ban names its match again. Otherwise 0.
+fn old_gain(seat: Seat, game: Match, season: Season, ban: Ban) -> Int {
+  gain = seat.after - seat.before
+  if not ban.matches.has(game.id) or not season.annulled.has(game.id) { return 0 }
+  if gain <= 0 or kept_gain(gain, season.rules.policy.partners) == gain { return 0 }
+  if ban.cheaters.has(seat.player) or season.removed.has(seat.player) { return 0 }
+  if plain_role(seat, game, ban) == :partner { gain } else { 0 }
+}
+
+// Adds the entry to one seat of a season that has been played again. So it can't change any other
+// match's points.
+fn add_on(edit model: FairSeason, position: Int, index: Int, entry: Entry) {
+  player = copy model.history[position].seats[index].player
+  edit fair = model.players[player]
+  fair.rating += entry.points
+  if edit fair.entries.first_where(each => each.match_id == entry.match_id) is some(same) {
+    same.points += entry.points
+  } else {
+    fair.entries.push(entry)
+  }
+
+  fair.entries.retain(each => each.points != 0)
+  fair.entries.sort_by(
+    each => model.history.find_where(game => game.id == each.match_id) else panic("it was played")
+  )
+  model.history[position].seats[index].after += entry.points
+  for edit later in model.history[position + 1..] {
+    for edit other in later.seats {
+      if other.player != player { continue }
+      other.before += entry.points
+      other.after += entry.points
+    }
+  }
+}
+
+// Each gain that was first taken as its match was annulled, by player and match.
+type Prompt = Set<(Text, Text)>
+
+fn note_prompt_gains(edit prompt: Prompt, repair: Repair) {
+  for each in repair.adjustments {
+    for entry in each.entries {
+      if repair.annulled.has(entry.match_id) and entry.role == :partner and entry.points < 0 {
+        prompt.add((each.player, entry.match_id))
       }
     }
   }
 }
 
-// Each gain that a partner hasn't had back, by player and match, and whether it was taken late.
+// What the replay of a ban's retaken gains changes, by player and match.
+type Retakes = Map<(Text, Text), Entry>
+
+// Plays the season again with nothing changed but the gains that the ban retakes.
+fn replay_retaken_gains(season: Season, ban: Ban, prompt: Prompt, formula: Formula) -> Retakes {
+  var retakes = Retakes(), latest = Map<Text, Text>()
+  var behind = Map.of_pairs(season.standings.map((name, _) => (copy name, 0)))
+  for game in season.history {
+    for seat in game.seats {
+      gain = old_gain(seat, game, season, ban)
+      if gain == 0 or not prompt.has((seat.player, game.id)) { continue }
+      behind[seat.player] += gain
+      latest[seat.player] = game.id
+    }
+
+    if season.rules.policy.max_hops == 0 { continue }
+    if season.annulled.has(game.id) or ban.matches.has(game.id) { continue }
+    furthest = game.seats.min_by(seat => -behind[seat.player]) else panic("it has seats")
+    seats = game.seats.map(seat => Seat { ..seat, before: seat.before - behind[seat.player] })
+    (as_played, as_replayed) = (formula.points(game.seats), formula.points(seats))
+    for index, seat in game.seats {
+      was = behind[seat.player]
+      if was == 0 { continue }
+      now = max(was - (as_replayed[index] - as_played[index]), 0)
+      behind[seat.player] = now
+      if now == was { continue }
+      retakes[(seat.player, game.id)] = Entry {
+        match_id: game.id,
+        points: was - now,
+        source: latest[furthest.player],
+      }
+    }
+  }
+
+  retakes
+}
+
+// Each gain that a partner hasn't had back, by player and match, and whether it was first taken
+// late.
 type Taken = Map<(Text, Text), (Int, Bool)>
 
-fn note_taken_gains(edit taken: Taken, before: Season, model: FairSeason) {
+fn note_taken_gains(edit taken: Taken, prompt: Prompt, model: FairSeason) {
   for player, fair in model.players {
     for entry in fair.entries.filter(each => each.role == :partner and each.points < 0) {
-      taken[(player, entry.match_id)] = (-entry.points, before.annulled.has(entry.match_id))
+      taken[(player, entry.match_id)] = (-entry.points, not prompt.has((player, entry.match_id)))
     }
   }
 }
@@ -611,16 +700,18 @@ fn is_left_out(player: Str, fair: Fair, now: Standing, season: Season, ban: Ban)
 
 // Each repair agrees with playing the season again under the policy.
 fn check_repairs(events: [Event], policy: Policy, formula: Formula) {
-  var credits = Map<Text, List<Int>>()
+  var credits = Map<Text, List<Int>>(), prompt = Prompt()
   var highest_credits = Map<Text, List<Int>>(), highest_peaks = Map<Text, Int>(), taken = Taken()
   run_requests(events, policy, formula, (before, request, repair, game) => {
     was_punished = Set.of(taken.keys().map(((player, _)) => copy player))
     model = match request {
-      :ban(ban) => fair_season(before, ban, formula)
+      :ban(ban) =>
+        fair_season(before, ban, replay_retaken_gains(before, ban, prompt, formula), formula)
       :appeal(players) => season_on_appeal(before, players, edit taken, formula)
     }
 
-    note_taken_gains(edit taken, before, model)
+    note_prompt_gains(edit prompt, repair)
+    note_taken_gains(edit taken, prompt, model)
     var listed = List<Text>()
     for played in before.history {
       for seat in played.seats {
@@ -756,6 +847,34 @@ test "seasons in which bans and appeals alternate pass them too" (
   var rng = random.new(seed)
   events = crowded_events(edit rng, 30)
   check_all(with_appeals(edit rng, events), Policy { ..drawn, max_hops, min_points: 0 }, formula)
+}
+
+// Everyone has a party, and the matches go on between a ban, its appeal and the next ban.
+test "seasons whose bans are lifted and made again pass them too" (
+  seed: u32,
+  drawn: Policy,
+  max_hops: FewHops,
+  formula: Formula,
+) {
+  var rng = random.new(seed), events = List<Event>(), charges = List<Charge>()
+  for event in crowded_events(edit rng, 30) {
+    match event {
+      :play(play) => {
+        var in_parties = play
+        for edit entrant in in_parties.entrants { entrant.party = :first }
+        events.push(:play(in_parties))
+      }
+      :ban(charge) => {
+        charges.push(charge)
+        events.extend(charges.map(each => Event.ban(each)))
+        events.push(:appeal(charges.flat_map(each => copy each.suspects[..each.size])))
+      }
+      else => {}
+    }
+  }
+
+  partners = if rng.chance(0.5) { Treatment.take_back_gain } else { :undo_both }
+  check_all(events, Policy { ..drawn, max_hops, partners, min_points: 0 }, formula)
 }
 
 test "seasons whose bans leave players out pass them too" (
