@@ -3,7 +3,7 @@
 ## Rules that must always hold
 1. If no chain of matches leads from an annulled match to me, nothing of mine changes. Nor does it if the chain is longer than the policy allows.
 2. If I'm innocent, I never lose a reward that I've been granted.
-3. Annulling the same match again gives nobody anything more, and nobody gives back the same gain twice, unless it was returned in between.
+3. Annulling the same match again gives nobody anything more. It raises nobody's rating or peak, and changes only partners who give a gain back. Nobody gives back the same gain twice, unless it was returned in between.
 4. My adjustment is whole points, and the matches listed with it account for every one.
 5. If I lost to a cheater, I get those points back from the ban that annuls the match. A match that's already annulled refunds nothing in a ban, and nor by default does a partner's loss. If I queued alone, or was only put on a cheater's team, no new ban treats me as their partner.
 6. A removed cheater gets nothing, and stays removed unless an appeal clears them.
@@ -24,7 +24,7 @@
 - A party is within one team. The same party name on another team is another party.
 - A saved repair that treated a player with an empty party as a partner still loads, and stands. Only an appeal returns what it took, and a later ban doesn't take that again.
 - The gain that a partner still has from an annulled match is their points from it as earlier repairs left them, including any that a waiver let them keep. Its entry has the role partner and that match as its source, and stands among their entries in the order of play.
-- Someone whose only entries give gains back earns no reward in that repair, even one that an older version wrongly withheld. A saved repair that says otherwise is refused.
+- Someone who only gives gains back, with or without a replay, earns no reward in that repair, even one that an older version wrongly withheld.
 - A match is replayed if someone brings a corrected rating to it, and is fewer than `max_hops` from an annulled match. Only matches that changed a player's points count as links, and one who carries several corrections goes by the shortest chain. Everyone in it then counts at their corrected rating. A player at the limit keeps their correction whole, since their later matches aren't replayed on their account.
 - Once a player's correction is back at 0, its chain ends. One that reaches them later goes by its own chain.
 - A replay changes points, and never who won or who met. A bonus or decay that the formula doesn't know of is kept.
@@ -37,12 +37,14 @@
 - A rating that a partner had counts for rewards less the gains that are taken back from their matches until then, and never for less than its corrected value. Gains that later corrections had made up for by then don't count. No other correction costs anyone a reward.
 - A later repair never refunds a loss that's waived, and only collects it as a partner's gain from an annulled match. It's taken off the player's latest losses in the repair, and their other corrections stand.
 - A change of policy only affects later repairs. So repeating a ban takes back the partners' gains that the old policy left them, if the new one takes gains.
-- A saved ban is refused if it adjusts a removed cheater, or takes a reward from someone who didn't queue with a removed cheater in one of its matches. So is one that blames a match that it doesn't annul, or has an entry for one that's already annulled, unless that entry takes back exactly the gain that a partner still has from it.
+- A saved ban is refused if it adjusts a removed cheater, or takes a reward from someone who didn't queue with a removed cheater in one of its matches. So is one that blames a match that it doesn't annul, or has an entry for one that's already annulled, unless that entry takes back exactly the gain that a partner still has from it. Such a partner's replays may blame an already annulled match, if the ban has `replays_retakes`. It's also refused if it raises anyone's rating, peak or rewards when it annuls nothing new, or when their only entries give gains back.
 - An appeal clears each named player who is removed, and passes over other known players. It's empty if it clears nobody, and refused whole if it names an unknown player. Annulled matches stay annulled, and paid refunds stay.
 - In each annulled match, an appeal considers its cleared players and whoever queued there with one, except those still removed. Each gets the gain that was taken from them there as a partner, if it hasn't been returned and nobody in that party is still removed. Or they get the loss that they still have there, if someone still removed played in it and today's policy refunds their role, with everyone still removed as a cheater.
-- What an appeal returns is replayed as a ban's points are, but only changes the points of those who bring a correction to a match. So any `max_hops` above 0 replays all of their later matches. A gain that was taken when its match was already annulled isn't replayed.
+- What an appeal returns is replayed as a ban's points are, but only changes the points of those who bring a correction to a match. So any `max_hops` above 0 replays all of their later matches. A gain isn't replayed if it was first taken when its match was already annulled, or if an older version has just retaken it with no replay.
 - Whoever gets back the last of the gains taken from them as a partner has their peak raised to the highest that it has ever been. Each of their ratings then counts for rewards as much as it ever did, so a later ban only costs them a reward that owed something to its own gains.
 - A cleared player can be banned again. Their old matches count as already annulled, so nobody is refunded, and partners give back the returned gains.
+- A retaken gain is replayed if it was first taken as its match was annulled, whatever `max_hops` was then, and even if an older version has since retaken it with no replay. Partners who bring such a correction to one match all count at their corrected ratings. The source is the latest retaken match of whoever is furthest behind, who may be another partner.
+- Where the replay of a retaken gain and the rest of the ban cancel out in a match, that match has no entry.
 - A saved appeal is refused if it clears someone who isn't removed, removes or annuls anything, lists a match as already annulled, calls anyone a partner, or lowers a rating or a peak. Each player in it has to get a gain or a loss back, exactly as some policy would return it, and their other entries have to be replays that blame an annulled match.
 - A ban is refused whole if it names an unknown player or match, or a match that has none of its cheaters.
 - Ratings, and the correction for one match, have to fit in 32 bits. There's no floor, so a partner's rating can go below 0.

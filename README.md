@@ -69,22 +69,25 @@ Someone who is left out isn't in the text, the JSON or the ledger. Their rating,
 ### A match that's already annulled
 A later ban can include it again, even for a cheater who was removed earlier. Whoever queued there with one of that ban's cheaters then gives back the gain that they still have from it, if `partners` is now `take_back_gain` or `undo_both`. That makes them a partner in the repair, which has a number and is saved like any other.
 
-Nothing else in the match changes: no loss is refunded, a refund that was paid stays, and what's taken back isn't replayed through later matches. So bans in turn can still differ from one joint ban. If you know of several cheaters, ban them together.
+Nothing else in the match changes: no loss is refunded, a refund that was paid stays, and what's taken back isn't replayed through later matches, except as "Banning a cleared player again" describes. So bans in turn can still differ from one joint ban. If you know of several cheaters, ban them together.
 
 ### An appeal
 `appeal` clears each named player who is removed, and they're then treated like anyone else. It's a numbered repair that lists them as `cleared`, and in JSON a ban has that list too, empty. Annulled matches stay annulled, and paid refunds stay. In each of those matches, the cleared players and whoever queued there with one get back:
 - The gain that was taken from them as a partner, once nobody in that party is still removed.
 - The loss that they still have, if someone still removed played in it, and today's policy refunds losses for their role beside those still removed.
 
-Such an entry reads `+20  m1 returned, as partner`. The points are replayed through the player's later matches, unless `max_hops` is 0 or the gain was taken when its match was already annulled. Nobody else's points change, nobody still removed gets anything, and a net loss is always waived. Whoever gets back the last of the gains that were taken from them also gets back their highest peak, and its rewards.
-
-A cleared player can be banned again. Their old matches are already annulled, so nobody is refunded, and partners give back the returned gains.
+Such an entry reads `+20  m1 returned, as partner`. The points are replayed through the player's later matches, unless `max_hops` is 0 or the gain was first taken when its match was already annulled. Nobody else's points change, nobody still removed gets anything, and a net loss is always waived. Whoever gets back the last of the gains that were taken from them also gets back their highest peak, and its rewards.
 
 There are two limits:
 - **An appeal doesn't put the season back as it was.** The refunds and the replay of the ban stand, and the appeal's own replay needn't undo them, so a partner's rating may not end where it was.
 - **Appeals in turn can differ from a joint one.** If Vex lost to Zed and is cleared first, that loss is refunded. If they're cleared together, it isn't.
 
 Once a ledger has an appeal, don't use a version from before appeals on it. That either refuses the ledger or forgets who was cleared.
+
+### Banning a cleared player again
+Their old matches are already annulled, so nobody is refunded, and partners give back the returned gains. If a gain was first taken as its match was annulled, retaking it is replayed as its return was: unless `max_hops` is 0, through the partner's later matches that aren't annulled, changing nobody else's points. That correction stops at 0, and never goes above it. The rest of the ban is worked out separately, and the two are added into one entry for each match, which keeps the rest's source.
+
+A later appeal replays the gain's return too, unless an older version retook it with no replay. To tell them apart, a ban that retakes such a gain has `"replays_retakes": true` in the ledger, though not in what's printed. So don't use an older version on that ledger, since it would refuse it or drop the field.
 
 ## The library
 It's in src/ratings/, and reads and writes nothing. The formula is any function from a match's seats to the points that each wins, and Elo's is provided.
@@ -113,7 +116,7 @@ test "a victim is refunded once" {
 }
 ```
 
-`season.appeal(["vex"], formula)` lifts the ban. `plan` and `plan_appeal` return the same repairs, and change nothing. Save each repair that isn't empty. To rebuild a season, `record` its matches again, and `restore` each repair once `matches_played` of them are in. `season.late_seats` lists the late seats, in the order of play.
+`season.appeal(["vex"], formula)` lifts the ban. `plan` and `plan_appeal` return the same repairs, and change nothing. Save each repair that isn't empty, with all of its fields. To rebuild a season, `record` its matches again, and `restore` each repair once `matches_played` of them are in. `season.late_seats` lists the late seats, in the order of play.
 
 ## What's proved, and what's tested
 The proofs hold for every history and policy, and for any formula that always gives the same points for the same seats. They have three limits:

@@ -50,11 +50,13 @@ fn run(command: Command) -> List<Repair> {
 
 fn main() -> u8 {
   options = cli.read<Options>("ratings") catch e { return cli.report(e) }
-  repairs = run(options.command) catch e {
+  var repairs = run(options.command) catch e {
     return io.report(1, "ratings: {system.unquoted_line("{e}")}")
   }
 
   output = if options.as_json {
+    // Only the ledger needs `replays_retakes`.
+    for edit repair in repairs { repair.replays_retakes = none }
     repairs.map(repair => json.encode(repair) + "\n").join("")
   } else {
     repairs.map(report.describe).join("\n")

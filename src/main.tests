@@ -635,6 +635,17 @@ test "a second ban takes what the first did, and a second appeal returns that" w
   })
 }
 
+test "only the ledger says that a ban replayed what it retook" with scenarios {
+  with_cleared_ban(() => {
+    for command in [plan_vex, ban_vex, "show season"] {
+      printed = run_command("{command} --json").stdout
+      expect printed.contains(`"points":-33`) and not printed.contains("replays_retakes")
+    }
+
+    expect (read_file("season/ledger.json") else panic("it's there")).count("replays_retakes") == 1
+  })
+}
+
 fn add_matches(games: [Match]) {
   lines = read_file("season/matches.jsonl") else panic("it's there")
   write_file("season/matches.jsonl", lines + games.map(game => json.encode(game) + "\n").join(""))
@@ -1158,7 +1169,7 @@ test "the command makes the library's repairs" (seed: u32, drawn: Policy, max_ho
       }
 
       write_file("game/matches.jsonl", lines)
-      printed = json.encode(repair) + "\n"
+      printed = json.encode(Repair { ..repair, replays_retakes: none }) + "\n"
       expect run_command("{command} game --json {options.join(" ")}")
         == CommandResult { stdout: printed }
       if not repair.is_empty() { saved.add(printed) }

@@ -2,8 +2,9 @@
 # Runs the built program, $PROGRAM, on a large season of five against five, in the current folder.
 # With no limit on hops and every result undone, two bans have to give exactly the ratings of the
 # season played again without those matches. An appeal for all of the cheaters then has to return
-# exactly the partners' gains. The first ban is also planned with min_points, which has to leave out
-# just the noise. An argument sets the number of matches.
+# exactly the partners' gains, and banning them again has to retake those, with a replay. The first
+# ban is also planned with min_points, which has to leave out just the noise. An argument sets the
+# number of matches.
 import json
 import os
 import random
@@ -94,5 +95,13 @@ appeal = run("appeal", *(f"--player={cheater}" for cheater in cheaters))
 assert taken and as_partners(appeal) == taken
 assert {each["player"] for each in appeal["adjustments"]} == {player for player, _ in taken}
 assert all(each["points"] >= 0 for each in appeal["adjustments"])
-again = as_partners(annul(sorted(cheaters)))
-assert again == {seat: -points for seat, points in taken.items() if seat[0] not in cheaters}
+again = annul(sorted(cheaters))
+retaken = {seat: points for seat, points in taken.items() if seat[0] not in cheaters}
+assert as_partners(again) == {seat: -points for seat, points in retaken.items()}
+assert {each["player"] for each in again["adjustments"]} == {player for player, _ in retaken}
+assert all(each["points"] <= 0 for each in again["adjustments"])
+
+# The replay makes up for much of each gain, so the ban takes about what the appeal gave.
+given = sum(each["points"] for each in appeal["adjustments"] if each["player"] not in cheaters)
+charged = -sum(each["points"] for each in again["adjustments"])
+assert abs(charged - given) < given / 10

@@ -14,7 +14,7 @@ pub data Standing { rating: Int, peak: Int }
 pub data Finding {
   player: Text,
   is_partner: Bool,
-  only_gives_back: Bool = false,  // Every entry is for a match that was already annulled.
+  only_gives_back: Bool = false,  // No newly annulled match has changed their points.
   standing: Standing,
   credited_peak: Int,   // The highest rating that counted for rewards before this repair.
   corrected_peak: Int,  // The highest that counts after it.

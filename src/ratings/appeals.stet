@@ -118,7 +118,7 @@ fn Season.settle_returns(self, accounts: Accounts) -> List<Adjustment> {
       @is_lenient_settlement(adjustment, accounts) and not _rest.has(adjustment.player)
     }
 
-    var finding = Finding { ..@finding(player, account, is_partner: false), only_gives_back: false }
+    var finding = @finding(player, account.entries, is_partner: false)
     if @taken.are_all_returned(player, account.entries) and @heights.get(player) is some(heights) {
       finding.corrected_peak = max(finding.corrected_peak, heights.peak)
     }

@@ -121,7 +121,7 @@ test "the last gain to come back brings the highest peak with it" {
   var season = crowned_then_banned()
   pal = season.appeal(["vex"], steep).adjustments[0]
   expect pal.after == Standing { rating: 1024, peak: 1032 } and pal.rewards_earned == ["crown"]
-  expect ban(edit season, ["vex"]) == "pal -16" and season.standings["pal"].peak == 1016
+  expect ban(edit season, ["vex"]) == "pal -8" and season.standings["pal"].peak == 1024
   expect season.appeal(["vex"], steep).adjustments[0].after == pal.after
 }
 
@@ -150,6 +150,62 @@ test "a reward that came back outlasts a ban for a later gain" {
   season.record(win_with("m3", "zed", 1024, 1040))
   expect ban(edit season, ["zed"]) == "pal -16, ann 16"
   expect season.standings["pal"] == Standing { rating: 1024, peak: 1032 }
+}
+
+// Vex was banned and cleared after m1, so the next ban retakes Pal's 16 points from it.
+fn cleared_before(later: [Match], max_hops: Size = 1) -> Season {
+  var season = after_ban([win_with("m1", "vex")], ["vex"], Policy { max_hops })
+  _ = season.appeal(["vex"], steep)
+  for game in later { season.record(game) }
+  season
+}
+
+fn entries_of(repair: Repair) -> Text {
+  repair.adjustments
+    .map(each => {
+      "{each.player}: " + each.entries.map(entry => "{entry.match_id} {entry.points}").join(", ")
+    })
+    .join("; ")
+}
+
+fn ban_vex_again(season: Season) -> Repair { season.plan(season.ban_all_matches(["vex"]), steep) }
+
+test "a retaken gain is replayed unless max_hops is 0, and changes nobody else" {
+  later = [duel("m2", "pal", "bo"), duel("m3", "bo", "cy"), duel("m4", "cy", "pal")]
+  expect entries_of(ban_vex_again(cleared_before(later, 0))) == "pal: m1 -16"
+  expect entries_of(ban_vex_again(cleared_before(later, each(1, 99)))) == "pal: m1 -16, m2 8, m4 4"
+}
+
+test "a retaken gain's correction stops at 0" {
+  season = cleared_before([duel("m2", "pal", "bo"), duel("m3", "pal", "bo")])
+  repair = season.plan(
+    season.ban_all_matches(["vex"]),
+    seats => seats.map(seat => 3 * (1000 - seat.before)),
+  )
+  expect entries_of(repair) == "pal: m1 -16, m2 16"
+  expect repair.adjustments[0].after == season.standings["pal"]
+}
+
+test "a match has no entry where a retaken gain's replay and the rest's cancel out" {
+  var season = cleared_before([duel("m2", "vex", "pal"), duel("m3", "pal", "bo")])
+  repair = season.annul(season.ban_all_matches(["vex"]), steep)
+  expect entries_of(repair) == "pal: m1 -16, m2 16; bo: m3 8"
+}
+
+test "a gain's return is replayed through matches that came after it was retaken" {
+  var season = cleared_before([])
+  season.restore(ban_vex_again(season))
+  season.record(duel("m2", "pal", "bo"))
+  expect entries_of(season.plan_appeal(["vex"], steep)) == "pal: m1 16, m2 -8"
+}
+
+test "a gain that was first taken late isn't replayed when it's retaken" {
+  first = played("m1", win_with("m1", "vex").seats + [lost("zed", 900, 884)])
+  var season = after_ban([first, duel("m2", "pal", "bo")], ["zed"], Policy { max_hops: 1 })
+  for _ in 0..2 {
+    expect entries_of(season.annul(season.ban_all_matches(["vex"]), steep)) == "pal: m1 -16"
+    expect entries_of(season.appeal(["vex"], steep)) == "pal: m1 16"
+  }
 }
 
 // Clearing Vex returns Pal's gain from m1, and the loss that both of them had to Zed in m2.
@@ -258,5 +314,27 @@ test "a saved appeal is refused unless each player gets back exactly a gain or a
   }
 
   repair = Repair { ..season.plan_appeal(["vex"], steep), adjustments: [adjustment] }
+  expect season.restore(repair) fails Misfit { .. }
+}
+
+test "a saved ban can replay a retaken gain, but only for its partner and never to a gain" {
+  var season = cleared_before([duel("m2", "cy", "di"), duel("m3", "pal", "bo")])
+  var repair = ban_vex_again(season)
+  (retaken, replay) = (Entry { ..gain, points: -16 }, Entry { ..replayed, points: 8 })
+  expect repair.adjustments[0].entries == [retaken, replay]
+  edit pal = repair.adjustments[0]
+  match each(0..7) {
+    0 => pal.entries[1].role = :partner
+    1 => pal.entries[1].source = "m2"
+    2 => pal.after.peak = pal.before.peak + 1
+    3 => pal = Adjustment {
+      ..forged(season, "pal", [retaken, Entry { ..replay, points: 17 }]),
+      is_partner: true,
+    }
+    4 => pal = forged(season, each("pal", "bo"), [Entry { ..replay, points: -8 }])
+    5 => repair.already_annulled = []
+    else => repair.replays_retakes = none
+  }
+
   expect season.restore(repair) fails Misfit { .. }
 }

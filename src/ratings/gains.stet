@@ -5,11 +5,14 @@ import ./replay { Entry }
 
 pub data TakenGain {
   points: Int = 0,
-  replayed: Int = 0,  // The part that was taken as its match was annulled, and so was replayed.
+  replayed: Int = 0,  // The part that was taken with a replay, so that its return has one too.
 }
 
 // These are by player, and then by match.
-pub type TakenGains { by_player: Map<Text, Map<Text, TakenGain>> = Map() }
+pub type TakenGains {
+  by_player: Map<Text, Map<Text, TakenGain>> = Map(),
+  returned: Map<Text, Map<Text, Int>> = Map(),  // The `replayed` part of each that has come back.
+}
   claim every _, gains in @by_player {
     every _, gain in gains { gain.points > 0 }
   }
@@ -21,6 +24,13 @@ pub fn TakenGains.get(self, player: Str, match_id: Str) -> TakenGain? {
   claim if result is some(gain) { gain.points > 0 }
 
   (try @by_player.get(player)).get(match_id)
+}
+
+// How much of a gain is replayed if a ban retakes it. That's the part that was first taken as its
+// match was annulled, once an appeal has returned it.
+pub fn TakenGains.replayable(self, player: Str, match_id: Str) -> Int {
+  gains = @returned.get(player) else return 0
+  gains.get(match_id) else 0
 }
 
 // This is 0 if there's nothing to return.
@@ -37,7 +47,13 @@ pub spec fn has_no_match_twice(entries: [Entry]) -> Bool {
 }
 
 // Adds what a ban's entries take from the player as a partner.
-pub fn TakenGains.add(edit self, player: Str, entries: [Entry], annulled_earlier: Set<Text>) {
+pub fn TakenGains.add(
+  edit self,
+  player: Str,
+  entries: [Entry],
+  annulled_earlier: Set<Text>,
+  replays_retakes: Bool = false,
+) {
   claim @only_changes(old self, player, entries)
   claim if has_no_match_twice(entries) { @has_added(old self, player, entries) }
 
@@ -46,13 +62,15 @@ pub fn TakenGains.add(edit self, player: Str, entries: [Entry], annulled_earlier
     invariant if has_no_match_twice(entries) { @has_added(old self, player, entries[..done]) }
 
     if entry.role != :partner or entry.points >= 0 { continue }
+    replayable = if replays_retakes { @replayable(player, entry.match_id) } else { 0 }
     edit gain = @by_player.get_or_insert(player, Map()).get_or_insert(entry.match_id, TakenGain {})
     gain.points -= entry.points
-    if not annulled_earlier.has(entry.match_id) { gain.replayed -= entry.points }
+    is_late = annulled_earlier.has(entry.match_id)
+    gain.replayed += if is_late { min(-entry.points, replayable) } else { -entry.points }
   }
 }
 
-// Forgets the gains that an appeal's entries return to the player.
+// Stops holding the gains that an appeal's entries return to the player.
 pub fn TakenGains.remove(edit self, player: Str, entries: [Entry]) {
   claim @has_removed(old self, player, entries)
 
@@ -60,6 +78,9 @@ pub fn TakenGains.remove(edit self, player: Str, entries: [Entry]) {
     invariant @has_removed(old self, player, entries[..done])
 
     if edit @by_player.get(player) is some(gains) and returns_one_of(gains, entry) {
+      // This never falls, though an older version may have retaken the gain with no replay.
+      edit replayable = @returned.get_or_insert(player, Map()).get_or_insert(entry.match_id, 0)
+      replayable = max(replayable, gains[entry.match_id].replayed)
       gains.swap_remove(entry.match_id)
     }
   }

@@ -31,3 +31,16 @@ test "a gain is forgotten once it's returned" {
   expect taken.get("pal", "m1") is none
   expect taken.get("pal", "m2") == TakenGain { points: 9, replayed: 9 }
 }
+
+test "only the part that was first taken as its match was annulled is replayed when it's retaken" {
+  var taken = TakenGains.new()
+  annulled: Set<Text> = Set.of(["m"])
+  taken.add("pal", [entry("m", -12)], Set())
+  taken.add("pal", [entry("m", -8)], annulled, replays_retakes: true)
+  for replays_retakes in [true, false, true] {
+    taken.remove("pal", [entry("m", 20)])
+    taken.add("pal", [entry("m", -20)], annulled, replays_retakes)
+    expect taken.get("pal", "m")
+      == TakenGain { points: 20, replayed: if replays_retakes { 12 } else { 0 } }
+  }
+}

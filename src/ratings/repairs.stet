@@ -13,6 +13,10 @@ pub data Repair {
   annulled: List<Text>,          // The matches that no earlier repair had annulled.
   already_annulled: List<Text>,  // The ban's other matches. Only partners' gains from them change.
   adjustments: List<Adjustment>,
+
+  // It's true if the ban retakes a gain whose next return has to be replayed. Otherwise it's none,
+  // as it is where an older version retook one with no replay.
+  replays_retakes: Bool? = none,
 }
 
 pub Repair is Json

@@ -2,7 +2,7 @@
 //
 // Only differences are worked out: a later match is rated twice, at the corrected ratings and at
 // the recorded ones. So whatever the formula doesn't know of, such as a bonus or decay, is kept.
-part proofs/replay
+part retakes, proofs/replay
 
 import json { Json }
 import ./chains { is_linked, more_hops_reach_further, plays_in }
@@ -355,7 +355,7 @@ fn post(edit accounts: Accounts, game: Match, changes: Changes, scope: Scope) {
     correction = changes.corrections[index]
     if correction.points == 0 or scope.leaves_out(seat.player) { continue }
 
-    // What's taken back from a match that's already annulled isn't replayed.
+    // What's taken back from a match that's already annulled has no part in this replay.
     carried = if scope.annulled_again.has(game.id) { 0 } else { correction.points }
     book(edit accounts, seat.player, game.id, correction, changes.chain, carried)
   }

@@ -18,7 +18,7 @@ import ./policy { Policy, role_of }
 import ./repairs { Ban, Repair }
 import ./replay {
   Account, Accounts, Entry, Scope, are_justified, have_paid, have_returned, have_taken_back,
-  hold_only_dues, replay, replay_returns,
+  combined, hold_only_dues, replay, replay_retakes, replay_returns,
 }
 import ./returns { Clearing }
 
@@ -273,7 +273,8 @@ fn Season.plan_in_full(self, ban: Ban, formula: pure fn([Seat]) -> List<Points>)
   partners = partners_in(@history, scope, policy)
   accounts = replay(@history, scope, policy, formula)
   proof debts_ignore_min_points(accounts, @history, scope, @rules.policy)
-  adjustments = @settle_all(accounts, partners)
+  retakes = replay_retakes(@history, scope, @taken, policy, formula)
+  adjustments = @settle_all(accounts, retakes, partners)
   prove every adjustment in adjustments {
     adjustment.is_partner == @is_partner(adjustment.player, ban)
   } by {
@@ -302,6 +303,7 @@ fn Season.plan_in_full(self, ban: Ban, formula: pure fn([Seat]) -> List<Points>)
     annulled: scope.annulled.keys(),
     already_annulled: scope.annulled_again.keys(),
     adjustments,
+    replays_retakes: if retakes.is_empty() { none } else { true },
   }
 
   if not repair.is_empty() { repair.number = @repair_count + 1 }
@@ -493,17 +495,25 @@ fn Season.fits(self, repair: Repair) -> Bool {
     }
 
     gives_back = each.entries.any(entry => @annulled.has(entry.match_id))
+    may_gain = not repair.annulled.is_empty() and not @are_all_annulled(each.entries)
+    may_retake = gives_back and repair.replays_retakes == true
     is_sound = adjusted.add(each.player)
       and not cheaters.has(each.player)
       and (not each.is_partner or partners.has(each.player) or gives_back)
       and (not gives_back or (each.is_partner and each.waived == 0))
-      and (each.entries.any(entry => not @annulled.has(entry.match_id))
-        or (each.after.peak <= each.before.peak and each.rewards_earned.is_empty()))
+      and (may_gain
+        or (each.points <= 0
+          and each.after.peak <= each.before.peak
+          and each.rewards_earned.is_empty()))
       and @standings.get(each.player) == each.before
       and each.entries.all(entry => if @annulled.has(entry.match_id) {
         named_again.has(entry.match_id) and @is_partners_gain(entry, each.player, cheaters)
       } else {
         annulled.has(entry.source)
+          or (may_retake
+            and entry.role is none
+            and named_again.has(entry.source)
+            and @annulled.has(entry.source))
       })
       and @corrected_career(each.player, each.entries) is not none
       and each.adds_up()
@@ -614,7 +624,7 @@ fn Season.commit(edit self, repair: Repair) {
       @taken.remove(adjustment.player, entries)
     } else {
       if adjustment.is_partner { @note_heights(adjustment.player, adjustment.before.peak) }
-      @taken.add(adjustment.player, entries, @annulled)
+      @taken.add(adjustment.player, entries, @annulled, repair.replays_retakes == true)
     }
 
     @amend(adjustment.player, entries)
@@ -705,12 +715,22 @@ fn partners_in(history: [Match], scope: Scope, policy: Policy) -> Set<Text> {
   partners
 }
 
-// Returns one adjustment for each account.
-fn Season.settle_all(self, accounts: Accounts, partners: Set<Text>) -> List<Adjustment> {
-  claim has_no_player_twice(result)
-  claim every adjustment in result { @is_settlement(adjustment, accounts, partners) }
-  claim every player, _ in accounts {
-    any adjustment in result { adjustment.player == player }
+// Returns one adjustment for each account, with the replay of the player's retaken gains added.
+fn Season.settle_all(
+  self,
+  accounts: Accounts,
+  retakes: Accounts,
+  partners: Set<Text>,
+) -> List<Adjustment> {
+  claim if succeeds { has_no_player_twice(result) }
+  claim if succeeds {
+    every adjustment in result { @is_settlement(adjustment, accounts, partners) }
+  }
+
+  claim if succeeds {
+    every player, _ in accounts {
+      any adjustment in result { adjustment.player == player }
+    }
   }
 
   var adjustments = List<Adjustment>()
@@ -719,24 +739,36 @@ fn Season.settle_all(self, accounts: Accounts, partners: Set<Text>) -> List<Adju
       @is_settlement(adjustment, accounts, partners) and not _rest.has(adjustment.player)
     }
 
-    adjustments.push(settle(@finding(player, account, partners.has(player)), @rules))
+    entries = if retakes.get(player) is some(retake) {
+      combined(player, account.entries, retake.entries, @positions)
+    } else {
+      copy account.entries
+    }
+
+    // The second test is for a player whose replays all cancel out.
+    only_gives_back = @are_all_annulled(account.entries) or @are_all_annulled(entries)
+    finding = Finding { ..@finding(player, entries, partners.has(player)), only_gives_back }
+    adjustments.push(settle(finding, @rules))
   }
 
   adjustments
 }
 
-fn Season.finding(self, player: Str, account: Account, is_partner: Bool) -> Finding {
-  career = @corrected_career(player, account.entries) else panic("entries follow the history")
+fn Season.are_all_annulled(self, entries: [Entry]) -> Bool {
+  entries.all(entry => @annulled.has(entry.match_id))
+}
+
+fn Season.finding(self, player: Str, take entries: List<Entry>, is_partner: Bool) -> Finding {
+  career = @corrected_career(player, entries) else panic("entries follow the history")
   Finding {
     player,
     is_partner,
-    only_gives_back: account.entries.all(entry => @annulled.has(entry.match_id)),
     standing: @standings[player],
     credited_peak: career.map(step => step.was_credited.high()).max()
       else panic("they have played"),
     corrected_peak: career.map(step => step.appearance.credited.high()).max()
       else panic("they have played"),
-    entries: account.entries,
+    entries,
   }
 }
 

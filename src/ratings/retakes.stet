@@ -1,0 +1,73 @@
+// Replays the gains that a ban takes again, after an appeal returned them.
+//
+// The appeal replayed their return, so taking them with no replay would cost a partner more than
+// the first ban did. This is worked out apart from the rest of the ban, and then added to it.
+part of replay
+
+// Returns an account for each partner whose gain is retaken. It has only the entries of the replay,
+// since the rest of the ban has those for the gains themselves.
+pub fn replay_retakes(
+  history: [Match],
+  scope: Scope,
+  taken: TakenGains,
+  policy: Policy,
+  formula: pure fn([Seat]) -> List<Points>,
+) -> Accounts {
+  var accounts = Accounts()
+  if scope.annulled_again.is_empty() { return accounts }
+  for game in history {
+    if scope.annulled_again.has(game.id) {
+      changes = taking_back(game, scope, policy)
+      for index, seat in game.seats {
+        retaken = min(-changes.corrections[index].points, taken.replayable(seat.player, game.id))
+        if retaken <= 0 or scope.leaves_out(seat.player) { continue }
+        edit account = accounts.get_or_insert(seat.player, Account { chain: changes.chain })
+        account.chain = changes.chain
+        account.points -= retaken
+      }
+    } else if not scope.annulled.has(game.id) and not scope.annulled_earlier.has(game.id) {
+      chain = nearest_carrier(game, accounts) else continue
+      if chain.hops >= policy.max_hops { continue }
+      changes = rerating(game, Chain { ..chain, hops: chain.hops + 1 }, accounts, formula)
+      for index, seat in game.seats {
+        behind = -(accounts.get(seat.player)?.points else 0)
+
+        // The correction stops at 0, or annulling a match again could raise a rating.
+        points = min(changes.corrections[index].points, behind)
+        if behind == 0 or points == 0 { continue }
+        correction = Correction { points, role: none }
+        book(edit accounts, seat.player, game.id, correction, changes.chain, points)
+      }
+    }
+  }
+
+  accounts
+}
+
+// Adds a player's entries from `replay_retakes` to those from the rest of the ban. Where both have
+// one for a match, the sum keeps the rest's source, and is left out if it's 0.
+pub fn combined(
+  player: Str,
+  rest: [Entry],
+  replays: [Entry],
+  positions: Map<Text, Int>,
+) -> List<Entry> {
+  var entries = List<Entry>(), used = 0
+  for entry in rest {
+    while replays.get(used) is some(next) and positions[next.match_id] < positions[entry.match_id] {
+      entries.push(next)
+      used += 1
+    }
+
+    if replays.get(used) is some(next) and next.match_id == entry.match_id {
+      points = Points.of(entry.points + next.points) else fail ReplayError.too_large(player)
+      if points != 0 { entries.push(Entry { ..entry, points }) }
+      used += 1
+    } else {
+      entries.push(entry)
+    }
+  }
+
+  entries.extend(replays[used..])
+  entries
+}
