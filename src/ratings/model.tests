@@ -877,6 +877,33 @@ test "seasons whose bans are lifted and made again pass them too" (
   check_all(events, Policy { ..drawn, max_hops, partners, min_points: 0 }, formula)
 }
 
+// This doesn't use the model. It holds unless the appeal's replay outweighs a gain at some point,
+// since the second ban's would then have to go above 0.
+test "a second ban puts everyone back where the first one did" (
+  seed: u32,
+  max_hops: FewHops,
+  formula: Formula,
+) {
+  var rng = random.new(seed), game = Game.new(Policy { max_hops }, formula)
+  for event in crowded_events(edit rng, 30) {
+    if event is :play(play) { game.play(play) }
+  }
+
+  ban = game.season.ban_all_matches(game.season.standings.keys()[..rng.between(1, 3)])
+  _ = game.season.annul(ban, seats => formula.points(seats))
+  banned = copy game.season.history
+  for _ in 0..2 {
+    for each in game.season.appeal(ban.cheaters, seats => formula.points(seats)).adjustments {
+      for count in 1..=each.entries.size {
+        if each.entries[..count].sum(entry => entry.points) < 0 { return }
+      }
+    }
+
+    _ = game.season.annul(ban, seats => formula.points(seats))
+    expect game.season.history == banned
+  }
+}
+
 test "seasons whose bans leave players out pass them too" (
   seed: u32,
   drawn: Policy,
