@@ -134,7 +134,7 @@ Who changes:
 
 What they get:
 - A player has one adjustment at most, in whole points. It's the sum of its entries, or 0 if that's an innocent's loss that was waived.
-- Each entry is for a match that the player was in. Its source is a newly annulled match, except that a gain given back names its own match.
+- Each entry is for a match that the player was in. Its source is a newly annulled match, except that a gain given back names its own match, and the replay of a retaken gain names one that the ban annuls again. Only someone whose gain is retaken has such a replay.
 - A listed player's entries for the ban's matches add up to exactly what the policy owes. By default, an innocent player gets back each whole loss, and a partner gives back each whole gain. With `max_hops` at 0 there are no other entries.
 - A partner's peak falls by no more than the gains that the repair takes from them as a partner.
 - The promotions and demotions are exactly the tiers that the rating crosses. The rewards are those of the tiers that the peak crosses.
@@ -143,10 +143,12 @@ Who is listed:
 - With `min_points` at 0, everyone whom the policy owes points is listed. At any setting, so is a partner whose gain the policy takes, and anyone who is owed a loss from a newly annulled match.
 - `plan` leaves out exactly the players that "Tiny adjustments" describes. Everyone it lists gets the same adjustment as at 0, and it leaves out nobody who would be promoted, earn a reward or be refunded. For the library's `annul`, this is only tested.
 - Someone who isn't listed keeps their rating, peak and recorded matches.
+- Deciding whether to list a player takes at most a step for each of their entries.
 
 Banning again:
 - An annulled match stays annulled. If a ban includes it again, its only entries take back exactly the gains that partners still have from it, where the policy takes gains.
-- A ban on only such matches has no other entries, and raises nobody's rating or peak.
+- A ban on only such matches changes only partners who give a gain back, and raises nobody's rating or peak. Its only other entries replay retaken gains.
+- In any ban, someone whom no chain from a newly annulled match reaches gets no higher rating or peak.
 - Nobody gives back the same gain twice, unless it was returned in between.
 - A repair that adjusts someone has a number that no earlier `annul` of the season returned.
 
@@ -168,7 +170,7 @@ A ban is refused as wrong exactly if it names an unknown player or match, or a m
 
 ### Proved of the command
 - Making a repair adds it to the repairs that were read from the ledger, unless it's empty, and drops none of them. Planning one writes no file.
-- A ban pays nothing more for a match that those repairs annulled. It can only take points from a partner there.
+- A ban pays nothing more for a match that those repairs annulled. It can only take points from a partner there, and if it annuls nothing new, nobody's rating rises.
 - A cheater whom those repairs leave removed gets no adjustment, except from an appeal that names and clears them.
 
 Reading and writing the ledger's file, and that each command runs the right step, are only tested.
@@ -185,11 +187,12 @@ Whoever wrote a saved repair, it's proved that if it passes:
 
 ### Only tested
 - **A ban's replay:** its points, that it reaches everyone it should, which annulled matches it blames ("because of"), and the ratings that it leaves in the history.
+- **The replay of a retaken gain:** its points and sources, that it's never above 0 along the way, how it's added to the rest, and which gains the season remembers as first taken with their match.
 - **The new peak,** and that a partner's gains only count against the peaks that came after them.
-- **An appeal's replay and peak,** including the return of the highest peak, and that a gain taken from a match that was already annulled isn't replayed.
-- That giving back a gain changes no other entry, that repeating a ban under the same policy gives an empty repair, and the order in which players are listed.
+- **An appeal's replay and peak,** including the return of the highest peak, and which gains' returns are replayed.
+- That giving back a gain changes nobody else's entries, that repeating a ban under the same policy gives an empty repair, and the order in which players are listed.
 - Which seats are late, and the warning about them.
 - Elo's formula and its rounding, and that a player's rating is the one after their last match.
 - The command's files and output, that it makes the library's repairs, and that the ledger survives crashes, power cuts and runs at the same time.
 
-Bans are compared with playing the season again, on generated seasons with up to four teams, bonuses and decay, four formulas, and overlapping bans on several cheaters. A full replay is also compared with one in Python, on 50,000 matches. Appeals are compared with a plain model, on generated seasons in which bans and appeals alternate.
+Bans are compared with playing the season again, on generated seasons with up to four teams, bonuses and decay, four formulas, and overlapping bans on several cheaters. A full replay is also compared with one in Python, on 50,000 matches. Appeals are compared with a plain model, on generated seasons in which bans and appeals alternate. A ban on 30,000 cheaters is timed with `min_points` at 0 and above.

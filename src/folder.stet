@@ -92,11 +92,15 @@ spec fn respects_ledger(repair: Repair, request: Request, earlier: [Repair]) -> 
 }
 
 // Whether the repair only takes back partners' gains from the matches that the earlier ones
-// annulled. If it annuls nothing else, that's all it does.
+// annulled. If it annuls nothing else, it only adds replays for those partners, and nobody gains.
 spec fn pays_nothing_again(repair: Repair, earlier: [Repair]) -> Bool {
   (not repair.annulled.is_empty() or every adjustment in repair.adjustments {
-    not adjustment.entries.is_empty()
-      and every entry in adjustment.entries { takes_back(entry, adjustment, repair) }
+    adjustment.points <= 0
+      and any entry in adjustment.entries { takes_back(entry, adjustment, repair) }
+      and every entry in adjustment.entries {
+        takes_back(entry, adjustment, repair)
+          or (entry.role is none and repair.already_annulled.has(entry.source))
+      }
   })
     and every done in earlier {
       every id in repair.annulled { not done.annulled.has(id) }

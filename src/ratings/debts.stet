@@ -1,6 +1,7 @@
 // What annulling a match owes each of its players, and what an entry may say. Only claims use this.
 // It shares no code with the policy's own methods, so that one slip can't change both.
 import ./chains { plays_in }
+import ./gains { TakenGains }
 import ./matches { Match, Seat }
 import ./policy { Policy, Role, Treatment }
 import ./replay { Entry, Scope }
@@ -100,6 +101,49 @@ pub spec fn is_given_back(
         and undoes_gain(entry, seat, game)
     }
   }
+}
+
+// Whether the player has to give back a gain whose retaking is replayed.
+pub spec fn has_retaken_gain(
+  player: Text,
+  history: [Match],
+  scope: Scope,
+  taken: TakenGains,
+  policy: Policy,
+) -> Bool {
+  any game in history {
+    any seat in game.seats {
+      seat.player == player
+        and owes_back(seat, game, scope, policy)
+        and taken.replayable(player, game.id) > 0
+    }
+  }
+}
+
+// Whether the entry replays a match of the player's that still counts, and blames one that the ban
+// annuls again.
+pub spec fn is_retake_replay(
+  entry: Entry,
+  player: Text,
+  history: [Match],
+  scope: Scope,
+  policy: Policy,
+) -> Bool {
+  entry.role is none
+    and policy.max_hops > 0
+    and not scope.annulled.has(entry.match_id)
+    and not scope.annulled_again.has(entry.match_id)
+    and not scope.annulled_earlier.has(entry.match_id)
+    and is_own_entry(entry, player, history, scope.annulled_again)
+}
+
+// The gains that the player has to give back from matches that are already annulled. It's negative.
+pub spec fn total_owed_back(player: Text, history: [Match], scope: Scope, policy: Policy) -> Int {
+  history.sum(game => if scope.annulled_again.has(game.id) {
+    owed_back(player, game.seats, game, scope.cheaters, policy)
+  } else {
+    0
+  })
 }
 
 // All that the policy owes the player from the ban's matches, before any later one is replayed.

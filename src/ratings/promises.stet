@@ -50,11 +50,22 @@ pub spec fn Season.gives_back(self, player: Text, ban: Ban) -> Bool {
   }
 }
 
-// Whether the adjustment is for such a player, and has nothing but those gains.
+// Whether the player has a gain retaken, and the entry is from the replay of such gains.
+pub spec fn Season.replays_retake(self, entry: Entry, player: Text, ban: Ban) -> Bool {
+  has_retaken_gain(player, @history, @scope_of(ban), @taken, @rules.policy)
+    and is_retake_replay(entry, player, @history, @scope_of(ban), @rules.policy)
+}
+
+// Whether the adjustment is for someone who gives gains back, has nothing but those and the replay
+// of the retaken ones, and raises neither their rating nor their peak.
 pub spec fn Season.is_only_given_back(self, adjustment: Adjustment, ban: Ban) -> Bool {
-  @gives_back(adjustment.player, ban) and every entry in adjustment.entries {
-    is_given_back(entry, adjustment.player, @history, @scope_of(ban), @rules.policy)
-  }
+  @gives_back(adjustment.player, ban)
+    and adjustment.points <= 0
+    and adjustment.earns_nothing()
+    and every entry in adjustment.entries {
+      is_given_back(entry, adjustment.player, @history, @scope_of(ban), @rules.policy)
+        or @replays_retake(entry, adjustment.player, ban)
+    }
 }
 
 // Whether the player gives a gain back, or queued with one of the ban's cheaters in a match that's
@@ -90,6 +101,7 @@ pub spec fn Season.is_explained(self, adjustment: Adjustment, ban: Ban) -> Bool 
         is_given_back(entry, adjustment.player, @history, @scope_of(ban), @rules.policy)
       } else {
         is_own_entry(entry, adjustment.player, @history, @newly_annulled(ban))
+          or @replays_retake(entry, adjustment.player, ban)
       }
     }
 }
@@ -344,9 +356,19 @@ pub spec fn Season.may_take_back(self, entry: Entry, player: Text, repair: Repai
   }
 }
 
-spec fn Season.earns_only_from_new_matches(self, adjustment: Adjustment) -> Bool {
-  adjustment.earns_nothing()
-    or any entry in adjustment.entries { not @annulled.has(entry.match_id) }
+// Whether the entry is a replay for someone who gives a gain back, and blames a match that the
+// repair names as already annulled.
+spec fn Season.may_replay_retake(
+  self,
+  entry: Entry,
+  adjustment: Adjustment,
+  repair: Repair,
+) -> Bool {
+  repair.replays_retakes == true
+    and entry.role is none
+    and @annulled.has(entry.source)
+    and repair.already_annulled.has(entry.source)
+    and any other in adjustment.entries { @annulled.has(other.match_id) }
 }
 
 // Whether a saved repair fits the season.
@@ -462,10 +484,12 @@ spec fn Season.can_take_part(self, adjustment: Adjustment, repair: Repair) -> Bo
       if @annulled.has(entry.match_id) {
         @may_take_back(entry, player, repair) and adjustment.is_partner and adjustment.waived == 0
       } else {
-        repair.annulled.has(entry.source)
+        repair.annulled.has(entry.source) or @may_replay_retake(entry, adjustment, repair)
       }
     }
-    and @earns_only_from_new_matches(adjustment)
+    and ((adjustment.points <= 0 and adjustment.earns_nothing())
+      or (not repair.annulled.is_empty()
+        and any entry in adjustment.entries { not @annulled.has(entry.match_id) }))
     and @corrected_career(player, adjustment.entries) is not none
     and not adjustment.entries.is_empty()
     and adjustment.after.rating == adjustment.before.rating + adjustment.points

@@ -8,7 +8,8 @@ import json { Json }
 import ./chains { is_linked, more_hops_reach_further, plays_in }
 import ./debts {
   has_forfeit_gain, is_given_back, is_in_scope, is_owed, is_own_entry, owed, owed_back, owed_from,
-  owes_back, pays, total_owed, total_undone, true_role,
+  has_retaken_gain, is_retake_replay, owes_back, pays, total_owed, total_owed_back, total_undone,
+  true_role,
 }
 import ./dues { are_due, is_due, returns_to }
 import ./gains { TakenGains }

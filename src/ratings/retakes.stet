@@ -13,12 +13,33 @@ pub fn replay_retakes(
   policy: Policy,
   formula: pure fn([Seat]) -> List<Points>,
 ) -> Accounts {
+  claim if succeeds { hold_only_retakes(result, history, scope, taken, policy) }
+
+  // The replay never makes up for more than the gains that the player gives back.
+  claim if succeeds {
+    every player, _ in result {
+      retaken_from(result, player) <= -total_owed_back(player, history, scope, policy)
+    }
+  }
+
   var accounts = Accounts()
   if scope.annulled_again.is_empty() { return accounts }
-  for game in history {
+  for position, game in history {
+    invariant hold_only_retakes(accounts, history, scope, taken, policy)
+    invariant every player: Text {
+      retaken_from(accounts, player) <= -total_owed_back(player, history[..position], scope, policy)
+    }
+
     if scope.annulled_again.has(game.id) {
       changes = taking_back(game, scope, policy)
       for index, seat in game.seats {
+        invariant hold_only_retakes(accounts, history, scope, taken, policy)
+        invariant every player: Text {
+          retaken_from(accounts, player)
+            <= -total_owed_back(player, history[..position], scope, policy)
+              - owed_back(player, game.seats[..index], game, scope.cheaters, policy)
+        }
+
         retaken = min(-changes.corrections[index].points, taken.replayable(seat.player, game.id))
         if retaken <= 0 or scope.leaves_out(seat.player) { continue }
         edit account = accounts.get_or_insert(seat.player, Account { chain: changes.chain })
@@ -30,6 +51,12 @@ pub fn replay_retakes(
       if chain.hops >= policy.max_hops { continue }
       changes = rerating(game, Chain { ..chain, hops: chain.hops + 1 }, accounts, formula)
       for index, seat in game.seats {
+        invariant hold_only_retakes(accounts, history, scope, taken, policy)
+        invariant every player: Text {
+          retaken_from(accounts, player)
+            <= -total_owed_back(player, history[..position], scope, policy)
+        }
+
         behind = -(accounts.get(seat.player)?.points else 0)
 
         // The correction stops at 0, or annulling a match again could raise a rating.
@@ -52,9 +79,16 @@ pub fn combined(
   replays: [Entry],
   positions: Map<Text, Int>,
 ) -> List<Entry> {
+  proved require only_meet_in_replays(rest, replays)
+  claim if succeeds { is_combination(result, rest, replays) }
+
   var entries = List<Entry>(), used = 0
-  for entry in rest {
+  for done, entry in rest {
+    invariant 0 <= used <= replays.size and is_combination(entries, rest[..done], replays[..used])
+
     while replays.get(used) is some(next) and positions[next.match_id] < positions[entry.match_id] {
+      invariant 0 <= used <= replays.size and is_combination(entries, rest[..done], replays[..used])
+
       entries.push(next)
       used += 1
     }

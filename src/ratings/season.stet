@@ -8,8 +8,9 @@ import cost
 import ./adjustments { Adjustment, Finding, Rules, Standing, has_no_player_twice, settle }
 import ./chains { is_linked, plays_in }
 import ./debts {
-  has_forfeit_gain, has_party, is_given_back, is_in_scope, is_owed, is_own_entry, owes_back, pays,
-  total_owed, total_taken_back, total_undone, true_role, undoes_gain,
+  has_forfeit_gain, has_party, has_retaken_gain, is_given_back, is_in_scope, is_owed, is_own_entry,
+  is_retake_replay, owed_back, owed_from, owes_back, pays, total_owed, total_owed_back,
+  total_taken_back, total_undone, true_role, undoes_gain,
 }
 import ./dues { are_due, is_due, is_return, returns_to }
 import ./gains { TakenGains, has_no_match_twice }
@@ -17,8 +18,9 @@ import ./matches { Flaw, Match, Points, Seat }
 import ./policy { Policy, role_of }
 import ./repairs { Ban, Repair }
 import ./replay {
-  Account, Accounts, Entry, Scope, are_justified, have_paid, have_returned, have_taken_back,
-  combined, hold_only_dues, replay, replay_retakes, replay_returns,
+  Account, Accounts, Entry, Scope, are_justified, combined, have_paid, have_returned,
+  have_taken_back, hold_only_dues, hold_only_retakes, is_combination, only_meet_in_replays, replay,
+  replay_retakes, replay_returns, retaken_from,
 }
 import ./returns { Clearing }
 
@@ -234,7 +236,12 @@ pub fn Season.plan(self, ban: Ban, formula: pure fn([Seat]) -> List<Points>) -> 
   }
 
   var repair = @plan_in_full(ban, formula)
+  spec full = repair
   repair.adjustments.retain(each => @is_worth_listing(each))
+  prove every each in repair.adjustments { @can_take_part(each, repair) } by {
+    @a_part_fits_without_the_others(each, full, repair)
+  }
+
   repair
 }
 
@@ -250,7 +257,8 @@ fn Season.plan_in_full(self, ban: Ban, formula: pure fn([Seat]) -> List<Points>)
   }
 
   claim if succeeds and ban.matches.all(id => @annulled.has(id)) {
-    every adjustment in result.adjustments { @is_only_given_back(adjustment, ban) }
+    result.annulled.is_empty()
+      and every adjustment in result.adjustments { @is_only_given_back(adjustment, ban) }
   }
 
   claim if succeeds { @is_recorded_in(result, ban) and @can_take(result) }
@@ -272,8 +280,8 @@ fn Season.plan_in_full(self, ban: Ban, formula: pure fn([Seat]) -> List<Points>)
   policy = Policy { ..@rules.policy, min_points: 0 }
   partners = partners_in(@history, scope, policy)
   accounts = replay(@history, scope, policy, formula)
-  proof debts_ignore_min_points(accounts, @history, scope, @rules.policy)
   retakes = replay_retakes(@history, scope, @taken, policy, formula)
+  proof debts_ignore_min_points(accounts, retakes, @history, scope, @taken, @rules.policy)
   adjustments = @settle_all(accounts, retakes, partners)
   prove every adjustment in adjustments {
     adjustment.is_partner == @is_partner(adjustment.player, ban)
@@ -282,17 +290,18 @@ fn Season.plan_in_full(self, ban: Ban, formula: pure fn([Seat]) -> List<Points>)
   }
 
   prove every adjustment in adjustments { @is_explained(adjustment, ban) } by {
-    @a_settlement_is_explained(adjustment, ban, scope, accounts)
+    @a_settlement_is_explained(adjustment, ban, scope, accounts, retakes, partners)
   }
 
   prove every adjustment in adjustments {
     @is_only_given_back(adjustment, ban)
       or (@is_reached(adjustment.player, ban) and not ban.matches.all(id => @annulled.has(id)))
   } by {
-    @old_matches_only_take(adjustment, ban, scope)
+    @old_matches_only_take(adjustment, ban, scope, accounts, retakes, partners)
   }
 
   prove every adjustment in adjustments { @undoes_what_is_owed(adjustment, ban) } by {
+    @a_settlement_is_explained(adjustment, ban, scope, accounts, retakes, partners)
     without_hops_all_is_undone(adjustment.entries, scope, @rules.policy)
   }
 
@@ -311,11 +320,11 @@ fn Season.plan_in_full(self, ban: Ban, formula: pure fn([Seat]) -> List<Points>)
   prove every id in scope.annulled_again { repair.already_annulled.has(id) }
   prove @is_recorded_in(repair, ban)
   prove every adjustment in repair.adjustments { @can_take_part(adjustment, repair) } by {
-    @a_planned_part_fits(adjustment, repair, ban, scope, accounts, partners)
+    @a_planned_part_fits(adjustment, repair, ban, scope, accounts, retakes, partners)
   }
 
   prove @can_take(repair)
-  proof @settling_pays(repair, ban, scope, accounts, partners)
+  proof @settling_pays(repair, ban, scope, accounts, retakes, partners)
   repair
 }
 
@@ -396,7 +405,6 @@ pub fn Season.annul(edit self, ban: Ban, formula: pure fn([Seat]) -> List<Points
   }
 
   repair = @plan(ban, formula)
-  proof @without_new_matches_nobody_gains(repair)
   spec earlier = self
   @commit(repair)
   proof @annulled_gains_only_clear(earlier, repair)
@@ -464,7 +472,6 @@ pub fn Season.restore(edit self, repair: Repair) {
   }
 
   if not @fits(repair) { fail Misfit { number: repair.number } }
-  proof @without_new_matches_nobody_gains(repair)
   spec earlier = self
   @commit(repair)
   proof @annulled_gains_only_clear(earlier, repair)
@@ -480,9 +487,15 @@ fn Season.fits(self, repair: Repair) -> Bool {
   if repair.matches_played != @history.size { return false }
   if repair.is_appeal() { return @appeal_fits(repair) }
   if not repair.annulled.all(id => @positions.has(id) and not @annulled.has(id)) { return false }
-  (annulled, named_again) = (Set.of(repair.annulled), Set.of(repair.already_annulled))
   cheaters = @removed.union(Set.of(repair.removed))
-  partners = possible_partners(repair.annulled.map(id => @history[@positions[id]]), cheaters)
+  sets = SavedBan {
+    annulled: Set.of(repair.annulled),
+    named_again: Set.of(repair.already_annulled),
+    partners: possible_partners(repair.annulled.map(id => @history[@positions[id]]), cheaters),
+    cheaters,
+  }
+
+  prove @has_sets_of(sets, repair)
   var adjusted = Set<Text>()
   for index, each in repair.adjustments {
     invariant has_no_player_twice(repair.adjustments[..index])
@@ -494,50 +507,59 @@ fn Season.fits(self, repair: Repair) -> Bool {
       adjusted.has(done.player) and @can_take_part(done, repair)
     }
 
-    gives_back = each.entries.any(entry => @annulled.has(entry.match_id))
-    may_gain = not repair.annulled.is_empty() and not @are_all_annulled(each.entries)
-    may_retake = gives_back and repair.replays_retakes == true
-    is_sound = adjusted.add(each.player)
-      and not cheaters.has(each.player)
-      and (not each.is_partner or partners.has(each.player) or gives_back)
-      and (not gives_back or (each.is_partner and each.waived == 0))
-      and (may_gain
-        or (each.points <= 0
-          and each.after.peak <= each.before.peak
-          and each.rewards_earned.is_empty()))
-      and @standings.get(each.player) == each.before
-      and each.entries.all(entry => if @annulled.has(entry.match_id) {
-        named_again.has(entry.match_id) and @is_partners_gain(entry, each.player, cheaters)
-      } else {
-        annulled.has(entry.source)
-          or (may_retake
-            and entry.role is none
-            and named_again.has(entry.source)
-            and @annulled.has(entry.source))
-      })
-      and @corrected_career(each.player, each.entries) is not none
-      and each.adds_up()
-    if not is_sound { return false }
-    prove every entry in each.entries {
-      not @annulled.has(entry.match_id) or @may_take_back(entry, each.player, repair)
-    }
-
-    prove @can_take_part(each, repair)
+    if not adjusted.add(each.player) or not @part_fits(each, repair, sets) { return false }
   }
 
   true
 }
 
-// Whether the entry takes back just the gain that the player still has from a match as a partner.
-fn Season.is_partners_gain(self, entry: Entry, player: Str, cheaters: Set<Text>) -> Bool {
-  claim result == any game in @history {
-    any seat in game.seats {
-      seat.player == player
-        and not cheaters.has(player)
-        and true_role(seat, game, cheaters) == :partner
-        and undoes_gain(entry, seat, game)
+// The matches and players that a saved ban's adjustments are checked against.
+data SavedBan {
+  annulled: Set<Text>,
+  named_again: Set<Text>,
+  cheaters: Set<Text>,
+  partners: Set<Text>,
+}
+
+fn Season.part_fits(self, each: Adjustment, repair: Repair, sets: SavedBan) -> Bool {
+  proved require @has_sets_of(sets, repair)
+  claim result == @can_take_part(each, repair)
+
+  prove every entry in each.entries {
+    if @annulled.has(entry.match_id) and not sets.cheaters.has(each.player) {
+      @may_take_back(entry, each.player, repair)
+        == (sets.named_again.has(entry.match_id)
+          and undoes_partners_gain(entry, each.player, @history, sets.cheaters))
     }
   }
+
+  gives_back = each.entries.any(entry => @annulled.has(entry.match_id))
+  may_gain = not repair.annulled.is_empty() and not @are_all_annulled(each.entries)
+  may_retake = gives_back and repair.replays_retakes == true
+  not sets.cheaters.has(each.player)
+    and (not each.is_partner or sets.partners.has(each.player) or gives_back)
+    and (not gives_back or (each.is_partner and each.waived == 0))
+    and (may_gain
+      or (each.points <= 0
+        and each.after.peak <= each.before.peak
+        and each.rewards_earned.is_empty()))
+    and @standings.get(each.player) == each.before
+    and each.entries.all(entry => if @annulled.has(entry.match_id) {
+      sets.named_again.has(entry.match_id) and @is_partners_gain(entry, each.player, sets.cheaters)
+    } else {
+      sets.annulled.has(entry.source)
+        or (may_retake
+          and entry.role is none
+          and sets.named_again.has(entry.source)
+          and @annulled.has(entry.source))
+    })
+    and @corrected_career(each.player, each.entries) is not none
+    and each.adds_up()
+}
+
+// Whether the entry takes back just the gain that the player still has from a match as a partner.
+fn Season.is_partners_gain(self, entry: Entry, player: Str, cheaters: Set<Text>) -> Bool {
+  claim result == undoes_partners_gain(entry, player, @history, cheaters)
 
   game = @history[@positions.get(entry.match_id) else return false]
   entry.role == :partner
@@ -722,9 +744,13 @@ fn Season.settle_all(
   retakes: Accounts,
   partners: Set<Text>,
 ) -> List<Adjustment> {
+  proved require every player, account in accounts {
+    only_meet_in_replays(account.entries, entries_in(retakes, player))
+  }
+
   claim if succeeds { has_no_player_twice(result) }
   claim if succeeds {
-    every adjustment in result { @is_settlement(adjustment, accounts, partners) }
+    every adjustment in result { @is_settlement(adjustment, accounts, retakes, partners) }
   }
 
   claim if succeeds {
@@ -736,7 +762,7 @@ fn Season.settle_all(
   var adjustments = List<Adjustment>()
   for player, account in accounts {
     invariant every adjustment in adjustments {
-      @is_settlement(adjustment, accounts, partners) and not _rest.has(adjustment.player)
+      @is_settlement(adjustment, accounts, retakes, partners) and not _rest.has(adjustment.player)
     }
 
     entries = if retakes.get(player) is some(retake) {

@@ -152,3 +152,51 @@ spec fn has_returned(
     or (accounts.get(seat.player) is some(account)
       and any entry in account.entries { returns_to(entry, seat, game, clearing, taken) })
 }
+
+// Each account is for a partner whose gain is retaken, and has only replays.
+pub spec fn hold_only_retakes(
+  accounts: Accounts,
+  history: [Match],
+  scope: Scope,
+  taken: TakenGains,
+  policy: Policy,
+) -> Bool {
+  every player, account in accounts {
+    scope.annulled_again.has(account.chain.source)
+      and account.chain.hops >= 0
+      and account.points <= 0
+      and has_retaken_gain(player, history, scope, taken, policy)
+      and every entry in account.entries { is_retake_replay(entry, player, history, scope, policy) }
+  }
+}
+
+// How much of the player's gains has been retaken: what they're still behind by, and what the
+// replay has made up.
+pub spec fn retaken_from(accounts: Accounts, player: Text) -> Int {
+  account = accounts.get(player) else return 0
+  account.entries.sum(entry => entry.points) - account.points
+}
+
+// Whether the entries are those of `rest` and `replays` together, and only replays are added up.
+pub spec fn is_combination(entries: [Entry], rest: [Entry], replays: [Entry]) -> Bool {
+  entries.sum(entry => entry.points)
+      == rest.sum(entry => entry.points) + replays.sum(entry => entry.points)
+    and total_undone(entries) == total_undone(rest)
+    and every entry in rest { entry.role is none or entries.has(entry) }
+    and every entry in entries {
+      rest.has(entry) or replays.has(entry) or any part in rest {
+        part.role is none
+          and entry.role is none
+          and part.match_id == entry.match_id
+          and part.source == entry.source
+      }
+    }
+}
+
+// Whether `replays` has only replays, and none for a match that `rest` undoes.
+pub spec fn only_meet_in_replays(rest: [Entry], replays: [Entry]) -> Bool {
+  every replayed in replays {
+    replayed.role is none
+      and every entry in rest { entry.role is none or entry.match_id != replayed.match_id }
+  }
+}

@@ -1,19 +1,28 @@
 // Terms and lemmas for the proofs of a season's methods.
 part of season
 
+spec fn entries_in(accounts: Accounts, player: Text) -> [Entry] {
+  account = accounts.get(player) else return []
+  account.entries
+}
+
 spec fn Season.is_settlement(
   self,
   adjustment: Adjustment,
   accounts: Accounts,
+  retakes: Accounts,
   partners: Set<Text>,
 ) -> Bool {
   accounts.get(adjustment.player) is some(account)
-    and adjustment.entries == account.entries
+    and is_combination(adjustment.entries, account.entries, entries_in(retakes, adjustment.player))
+    and (retakes.has(adjustment.player) or adjustment.entries == account.entries)
     and adjustment.is_partner == partners.has(adjustment.player)
     and @standings.get(adjustment.player) == adjustment.before
     and @corrected_career(adjustment.player, adjustment.entries) is not none
     and adjustment.keeps(@rules)
-    and @earns_only_from_new_matches(adjustment)
+    and (adjustment.earns_nothing()
+      or (any entry in account.entries { not @annulled.has(entry.match_id) }
+        and any entry in adjustment.entries { not @annulled.has(entry.match_id) }))
 }
 
 spec fn is_partner_in(player: Text, history: [Match], scope: Scope, policy: Policy) -> Bool {
@@ -38,6 +47,31 @@ spec fn may_be_partner_in(player: Text, game: Match, cheaters: Set<Text>) -> Boo
       cheaters.has(other.player) and other.team == seat.team and other.party == seat.party
     }
   }
+}
+
+spec fn undoes_partners_gain(
+  entry: Entry,
+  player: Text,
+  history: [Match],
+  cheaters: Set<Text>,
+) -> Bool {
+  any game in history {
+    any seat in game.seats {
+      seat.player == player
+        and not cheaters.has(player)
+        and true_role(seat, game, cheaters) == :partner
+        and undoes_gain(entry, seat, game)
+    }
+  }
+}
+
+spec fn Season.has_sets_of(self, sets: SavedBan, repair: Repair) -> Bool {
+  every id: Text { sets.annulled.has(id) == repair.annulled.has(id) }
+    and every id: Text { sets.named_again.has(id) == repair.already_annulled.has(id) }
+    and every name: Text {
+      sets.cheaters.has(name) == (@removed.has(name) or repair.removed.has(name))
+    }
+    and every name: Text { sets.partners.has(name) == @may_be_partner(name, repair) }
 }
 
 // The lemmas take the scope as a value, since a proof knows little of a Set that a spec builds.
@@ -67,12 +101,17 @@ proof fn Season.settling_pays(
   ban: Ban,
   scope: Scope,
   accounts: Accounts,
+  retakes: Accounts,
   partners: Set<Text>,
 ) {
   require @is_scope_of(scope, ban)
+  require are_justified(accounts, @history, scope, @rules.policy)
   require have_paid(accounts, @history, scope, @rules.policy)
   require have_taken_back(accounts, @history, scope, @rules.policy)
-  require every adjustment in repair.adjustments { @is_settlement(adjustment, accounts, partners) }
+  require every adjustment in repair.adjustments {
+    @is_settlement(adjustment, accounts, retakes, partners)
+  }
+
   require every adjustment in repair.adjustments {
     adjustment.is_partner == @is_partner(adjustment.player, ban)
   }
@@ -83,6 +122,22 @@ proof fn Season.settling_pays(
 
   claim @is_paid_in_full(repair, ban)
   claim @takes_every_gain(repair, ban)
+
+  prove every adjustment in repair.adjustments {
+    every entry in entries_in(accounts, adjustment.player) {
+      (entry.role is none and not ban.matches.has(entry.match_id)) or adjustment.entries.has(entry)
+    }
+  }
+}
+
+proof fn Season.a_part_fits_without_the_others(
+  self,
+  part: Adjustment,
+  full: Repair,
+  repair: Repair,
+) {
+  require @can_take_part(part, full), repair == Repair { ..full, adjustments: repair.adjustments }
+  claim @can_take_part(part, repair)
 }
 
 proof fn Season.a_planned_part_fits(
@@ -92,13 +147,17 @@ proof fn Season.a_planned_part_fits(
   ban: Ban,
   scope: Scope,
   accounts: Accounts,
+  retakes: Accounts,
   partners: Set<Text>,
 ) {
   require @is_scope_of(scope, ban), @is_recorded_in(repair, ban)
   require every id in scope.annulled_again { repair.already_annulled.has(id) }
   require have_taken_back(accounts, @history, scope, @rules.policy)
-  require @is_settlement(adjustment, accounts, partners), @is_explained(adjustment, ban)
+  require @is_settlement(adjustment, accounts, retakes, partners), @is_explained(adjustment, ban)
   require not ban.cheaters.has(adjustment.player), not @removed.has(adjustment.player)
+  require not repair.annulled.is_empty() or @is_only_given_back(adjustment, ban)
+  require are_justified(accounts, @history, scope, @rules.policy)
+  require repair.replays_retakes == true or not retakes.has(adjustment.player)
   claim @can_take_part(adjustment, repair)
 
   prove if @gives_back(adjustment.player, ban) {
@@ -110,24 +169,62 @@ proof fn Season.a_planned_part_fits(
   }
 }
 
-proof fn Season.old_matches_only_take(self, adjustment: Adjustment, ban: Ban, scope: Scope) {
-  require @is_scope_of(scope, ban), @is_explained(adjustment, ban)
-  claim if ban.matches.all(id => @annulled.has(id))
-      or every entry in adjustment.entries { scope.annulled_again.has(entry.match_id) } {
+proof fn Season.old_matches_only_take(
+  self,
+  adjustment: Adjustment,
+  ban: Ban,
+  scope: Scope,
+  accounts: Accounts,
+  retakes: Accounts,
+  partners: Set<Text>,
+) {
+  spec player = adjustment.player
+  spec rest = entries_in(accounts, player)
+  spec is_only_old = every entry in rest { scope.annulled_again.has(entry.match_id) }
+
+  require @is_scope_of(scope, ban), @is_settlement(adjustment, accounts, retakes, partners)
+  require are_justified(accounts, @history, scope, @rules.policy)
+  require have_paid(accounts, @history, scope, @rules.policy)
+  require hold_only_retakes(retakes, @history, scope, @taken, @rules.policy)
+  require not ban.cheaters.has(player), not @removed.has(player), not rest.is_empty()
+  require total_undone(rest) == total_owed(player, @history, scope, @rules.policy)
+  require not retakes.has(player)
+    or retaken_from(retakes, player) <= -total_owed_back(player, @history, scope, @rules.policy)
+
+  claim if is_only_old or ban.matches.all(id => @annulled.has(id)) {
     @is_only_given_back(adjustment, ban)
+  }
+
+  prove if ban.matches.all(id => @annulled.has(id)) { is_only_old }
+  if is_only_old {
+    prove every entry in rest { entry.role == :partner and entry.points < 0 }
+    prove rest.sum(entry => entry.points) == total_undone(rest)
+    prove every game in @history {
+      every seat in game.seats {
+        seat.player != player or not is_owed(seat, game, scope, @rules.policy)
+      }
+    }
+
+    nothing_new_is_owed(player, @history, scope, @rules.policy)
+    prove adjustment.entries.sum(entry => entry.points) <= 0
   }
 }
 
-proof fn Season.without_new_matches_nobody_gains(self, repair: Repair) {
-  require @can_take(repair)
-  claim every adjustment in repair.adjustments {
-    if repair.annulled.is_empty() and not repair.is_appeal() {
-      adjustment.points <= 0 and adjustment.earns_nothing()
+proof fn nothing_new_is_owed(player: Text, history: [Match], scope: Scope, policy: Policy) {
+  require not scope.cheaters.has(player), not scope.removed_earlier.has(player)
+  require every id in scope.annulled_again { not scope.annulled.has(id) }
+  require every game in history {
+    every seat in game.seats {
+      seat.player != player or not is_owed(seat, game, scope, policy)
     }
-  } by {
-    if repair.annulled.is_empty() and not repair.is_appeal() {
-      prove every entry in adjustment.entries { @annulled.has(entry.match_id) and entry.points < 0 }
-    }
+  }
+
+  claim total_owed(player, history, scope, policy)
+    == total_owed_back(player, history, scope, policy)
+
+  prove every game in history {
+    not scope.annulled.has(game.id)
+      or owed_from(player, game.seats, game, scope.cheaters, policy) == 0
   }
 }
 
@@ -278,26 +375,43 @@ internal fn Season.compare_with_zero(
 ) -> (Repair, Repair) {
   claim if succeeds { only_drops_noise(result.0, result.1) }
 
-  _ = @plan_in_full_at_zero(ban, formula)  // This call's claim is what links the two.
-  (@plan(ban, formula), @at_zero().plan(ban, formula))
+  full = @plan_in_full_at_zero(ban, formula)  // This call's claim is what links the two.
+  (repair, at_zero) = (@plan(ban, formula), @at_zero().plan(ban, formula))
+  prove @is_shortened(repair, full)
+  prove @at_zero().is_shortened(at_zero, full)
+  prove every each in at_zero.adjustments {
+    every entry in each.entries {
+      not full.annulled.has(entry.match_id) or entry.role is not none
+    }
+  }
+
+  (repair, at_zero)
 }
 
 proof fn debts_ignore_min_points(
   accounts: Accounts,
+  retakes: Accounts,
   history: [Match],
   scope: Scope,
+  taken: TakenGains,
   policy: Policy,
 ) {
   spec zero = Policy { ..policy, min_points: 0 }
 
   require are_justified(accounts, history, scope, zero)
   require have_paid(accounts, history, scope, zero), have_taken_back(accounts, history, scope, zero)
+  require hold_only_retakes(retakes, history, scope, taken, zero)
 
   claim are_justified(accounts, history, scope, policy)
   claim have_paid(accounts, history, scope, policy)
   claim have_taken_back(accounts, history, scope, policy)
   claim every player: Text {
     total_owed(player, history, scope, policy) == total_owed(player, history, scope, zero)
+  }
+
+  claim hold_only_retakes(retakes, history, scope, taken, policy)
+  claim every player: Text {
+    total_owed_back(player, history, scope, policy) == total_owed_back(player, history, scope, zero)
   }
 }
 
@@ -307,10 +421,15 @@ proof fn Season.a_settlement_is_explained(
   ban: Ban,
   scope: Scope,
   accounts: Accounts,
+  retakes: Accounts,
+  partners: Set<Text>,
 ) {
   require @is_scope_of(scope, ban), are_justified(accounts, @history, scope, @rules.policy)
-  require accounts.get(adjustment.player) is some(account) and adjustment.entries == account.entries
+  require have_taken_back(accounts, @history, scope, @rules.policy)
+  require hold_only_retakes(retakes, @history, scope, @taken, @rules.policy)
+  require @is_settlement(adjustment, accounts, retakes, partners)
   require adjustment.is_partner == @is_partner(adjustment.player, ban)
-  require not adjustment.entries.is_empty()
+  require not entries_in(accounts, adjustment.player).is_empty()
   claim @is_explained(adjustment, ban)
+  claim every entry in adjustment.entries { is_in_scope(entry, scope, @rules.policy) }
 }
