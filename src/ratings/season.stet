@@ -9,8 +9,8 @@ import ./adjustments { Adjustment, Finding, Rules, Standing, has_no_player_twice
 import ./chains { is_linked, plays_in }
 import ./debts {
   has_forfeit_gain, has_party, has_retaken_gain, is_given_back, is_in_scope, is_owed, is_own_entry,
-  is_retake_replay, owed_back, owed_from, owes_back, pays, total_owed, total_owed_back,
-  total_taken_back, total_undone, true_role, undoes_gain,
+  is_retake_replay, owes_back, pays, total_owed, total_owed_back, total_taken_back, total_undone,
+  true_role, undoes_gain,
 }
 import ./dues { are_due, is_due, is_return, returns_to }
 import ./gains { TakenGains, has_no_match_twice }

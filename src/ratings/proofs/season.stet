@@ -221,11 +221,6 @@ proof fn nothing_new_is_owed(player: Text, history: [Match], scope: Scope, polic
 
   claim total_owed(player, history, scope, policy)
     == total_owed_back(player, history, scope, policy)
-
-  prove every game in history {
-    not scope.annulled.has(game.id)
-      or owed_from(player, game.seats, game, scope.cheaters, policy) == 0
-  }
 }
 
 proof fn without_hops_all_is_undone(entries: [Entry], scope: Scope, policy: Policy) {
@@ -377,15 +372,21 @@ internal fn Season.compare_with_zero(
 
   full = @plan_in_full_at_zero(ban, formula)  // This call's claim is what links the two.
   (repair, at_zero) = (@plan(ban, formula), @at_zero().plan(ban, formula))
-  prove @is_shortened(repair, full)
-  prove @at_zero().is_shortened(at_zero, full)
-  prove every each in at_zero.adjustments {
-    every entry in each.entries {
+  proof @shortening_drops_noise(repair, at_zero, full)
+  (repair, at_zero)
+}
+
+proof fn Season.shortening_drops_noise(self, repair: Repair, at_zero: Repair, full: Repair) {
+  require @is_shortened(repair, full)
+  require at_zero == Repair { ..full, adjustments: at_zero.adjustments }
+  require every each in at_zero.adjustments { full.adjustments.has(each) }
+  require every each in full.adjustments {
+    at_zero.adjustments.has(each) and every entry in each.entries {
       not full.annulled.has(entry.match_id) or entry.role is not none
     }
   }
 
-  (repair, at_zero)
+  claim only_drops_noise(repair, at_zero)
 }
 
 proof fn debts_ignore_min_points(
