@@ -1170,8 +1170,22 @@ test "the command makes the library's repairs" (seed: u32, drawn: Policy, max_ho
 
       write_file("game/matches.jsonl", lines)
       printed = json.encode(Repair { ..repair, replays_retakes: none }) + "\n"
+
+      // Decay can happen to bring a player back to their rating from before a repair.
+      late = game.season.late_seats
+      expect late.all(seat => game.fixtures.any(fixture => {
+        fixture.game.id == seat.match_id
+          and fixture.entrants.any(each => each.player.name == seat.player and each.decay > 0)
+      }))
+
+      stderr = if late.first() is some(seat) {
+        late_warning(late.size, seat.player, seat.match_id)
+      } else {
+        ""
+      }
+
       expect run_command("{command} game --json {options.join(" ")}")
-        == CommandResult { stdout: printed }
+        == CommandResult { stdout: printed, stderr }
       if not repair.is_empty() { saved.add(printed) }
     }
 
