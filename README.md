@@ -143,7 +143,6 @@ Who is listed:
 - With `min_points` at 0, everyone whom the policy owes points is listed. At any setting, so is a partner whose gain the policy takes, and anyone who is owed a loss from a newly annulled match.
 - `plan` leaves out exactly the players that "Tiny adjustments" describes. Everyone it lists gets the same adjustment as at 0, and it leaves out nobody who would be promoted, earn a reward or be refunded. For the library's `annul`, this is only tested.
 - Someone who isn't listed keeps their rating, peak and recorded matches.
-- Deciding whether to list a player takes at most a step for each of their entries.
 
 Banning again:
 - An annulled match stays annulled. If a ban includes it again, its only entries take back exactly the gains that partners still have from it, where the policy takes gains.

@@ -1,7 +1,7 @@
 // Turns a player's corrections into the points, promotions and rewards that they get.
 import json { Json }
 import ./debts { total_taken_back }
-import ./policy { Policy }
+import ./policy { MinPoints, Policy }
 import ./replay { Entry }
 import ./tiers { Tier, Tiers, lists_rewards, lists_tiers, names_between, rewards_between }
 
@@ -46,6 +46,17 @@ pub fn Adjustment.adds_up(self) -> Bool {
     and (@waived == 0 or (@waived > 0 and @points == 0))
     and @before.rating.checked_add(@points) == @after.rating
     and (@is_partner or (@after.peak >= @before.peak and @rewards_revoked.is_empty()))
+}
+
+// Whether a ban makes the adjustment, or leaves it out as noise. This is asked of every player, so
+// it isn't given the ban or the season to search.
+pub fn Adjustment.is_worth_listing(self, min_points: MinPoints) -> Bool {
+  @points.abs() >= min_points
+    or @is_partner
+    or not @promotions.is_empty()
+    or not @demotions.is_empty()
+    or not @rewards_earned.is_empty()
+    or @entries.any(entry => entry.role is not none and entry.points > 0)
 }
 
 // Returns the entries with what was waived taken off their losses, so that they come to `points`.

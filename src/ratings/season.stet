@@ -4,7 +4,6 @@
 // corrected ratings, and only has to follow its own matches.
 part appeals, promises, proofs/season
 
-import cost
 import ./adjustments { Adjustment, Finding, Rules, Standing, has_no_player_twice, settle }
 import ./chains { is_linked, plays_in }
 import ./debts {
@@ -237,7 +236,7 @@ pub fn Season.plan(self, ban: Ban, formula: pure fn([Seat]) -> List<Points>) -> 
 
   var repair = @plan_in_full(ban, formula)
   spec full = repair
-  repair.adjustments.retain(each => @is_worth_listing(each))
+  repair.adjustments.retain(each => each.is_worth_listing(@rules.policy.min_points))
   prove every each in repair.adjustments { @can_take_part(each, repair) } by {
     @a_part_fits_without_the_others(each, full, repair)
   }
@@ -326,21 +325,6 @@ fn Season.plan_in_full(self, ban: Ban, formula: pure fn([Seat]) -> List<Points>)
   prove @can_take(repair)
   proof @settling_pays(repair, ban, scope, accounts, retakes, partners)
   repair
-}
-
-// Whether a ban makes the adjustment, or leaves it out as noise.
-fn Season.is_worth_listing(self, adjustment: Adjustment) -> Bool {
-  claim result == @must_list(adjustment)
-
-  // This is asked of every player, so its work mustn't grow with the ban or the season.
-  claim cost.steps() <= adjustment.entries.size
-
-  adjustment.points.abs() >= @rules.policy.min_points
-    or adjustment.is_partner
-    or not adjustment.promotions.is_empty()
-    or not adjustment.demotions.is_empty()
-    or not adjustment.rewards_earned.is_empty()
-    or adjustment.entries.any(entry => entry.role is not none and entry.points > 0)
 }
 
 // Plans the repair, and makes it part of the season. A ban that's refused changes nothing.
