@@ -4,6 +4,7 @@ import random
 import server/scenarios {
   CommandResult, check_all_or_nothing, check_concurrent, read_file, run_command, write_file,
 }
+import ./ratings/elo { Elo, Positive }
 import ./ratings/generated {
   Formula, Game, Ratings, crowded_events, has_player, random_events, with_appeals,
 }
@@ -12,13 +13,44 @@ import ./ratings/policy { Policy }
 import ./ratings/repairs { Repair }
 import ./ratings/samples { ladder, lost, played, won }
 
-const rules: [u8] = embed "../demo/rules.json"
-const history: [u8] = embed "../demo/matches.jsonl"
+const demo_rules: [u8] = embed "../demo/rules.json"
+const demo_history: [u8] = embed "../demo/matches.jsonl"
 
-fn with_demo(scene: fn()) {
-  files: List<(Str, [u8])> = [("demo/rules.json", rules), ("demo/matches.jsonl", history)]
+const plan_vex = "plan season --cheater vex --all-matches"
+const ban_vex = "annul season --cheater vex --all-matches"
+const ban_zed = "annul season --cheater zed --all-matches"
+const clear_vex = "appeal season --player vex"
+
+// Runs the scene with these two files in the folder "season".
+fn with_files(rules: [u8], history: [u8], scene: fn()) {
+  files: List<(Str, [u8])> = [("season/rules.json", rules), ("season/matches.jsonl", history)]
   scenarios.run(main, autostart: false, files: files, scene)
 }
+
+fn with_demo(scene: fn()) { with_files(demo_rules, demo_history, scene) }
+
+fn with_season(games: [Match], rules: Str, scene: fn()) {
+  with_files(rules, lines_of(games), scene)
+}
+
+// The text of a rules.json with the demo's tiers. `policy` has its policy's fields.
+fn rules_with(policy: Str, k: Positive = 40, scale: Positive? = none) -> Text {
+  elo = if scale is some(points) { json.encode(Elo { k, scale: points }) } else { "\{\"k\":{k}}" }
+  `{"elo":`
+    + elo
+    + `,"tiers":[{"name":"Silver","from":1400,"reward":"silver badge"},`
+    + `{"name":"Gold","from":1500,"reward":"gold banner"}],"policy":{`
+    + policy
+    + "}}"
+}
+
+const two_hops = rules_with(`"max_hops":2`)
+
+fn change_rules(rules: Str) { write_file("season/rules.json", rules) }
+
+fn lines_of(games: [Match]) -> Text { games.map(game => json.encode(game) + "\n").join("") }
+
+fn saved_ledger() -> Text { read_file("season/ledger.json") else panic("it was saved") }
 
 const demo_report = """
   Repair 1
@@ -59,9 +91,9 @@ fn refusal(message: Str) -> CommandResult {
 
 test "a plan is printed as text or as JSON" with scenarios {
   with_demo(() => {
-    expect run_command("plan demo --cheater vex --match m1")
+    expect run_command("plan season --cheater vex --match m1")
       == CommandResult { stdout: demo_report }
-    printed = run_command("plan demo --cheater vex --all-matches --json").stdout
+    printed = run_command("plan season --cheater vex --all-matches --json").stdout
     expect report.describe(json.decode_strict<Repair>(printed)) == demo_report
   })
 }
@@ -69,35 +101,34 @@ test "a plan is printed as text or as JSON" with scenarios {
 test "a ban has to name its cheaters and its matches" with scenarios {
   with_demo(() => {
     options = each("--match m1", "--cheater vex", "--cheater vex --match m1 --all-matches")
-    expect run_command("plan demo {options}").exit_code == 2
+    expect run_command("plan season {options}").exit_code == 2
   })
 }
 
 test "wrong input is refused, with where and why" with scenarios {
   with_demo(() => {
-    command = "plan demo --cheater vex --all-matches"
-    expect run_command("plan demo --cheater vex --match m2")
+    expect run_command("plan season --cheater vex --match m2")
       == refusal("none of the cheaters played in match m2")
-    expect run_command("plan demo --cheater vex --match m9")
+    expect run_command("plan season --cheater vex --match m9")
       == refusal("match m9 isn't in the history")
-    expect run_command("plan demo --cheater zed --all-matches")
+    expect run_command("plan season --cheater zed --all-matches")
       == refusal("player zed isn't in the history")
     expect run_command("plan gone --cheater vex --all-matches")
       == refusal(`"gone": no such file or folder`)
-    write_file("demo/matches.jsonl", concat([history, "\n", history]))
-    expect run_command(command)
+    write_file("season/matches.jsonl", concat([demo_history, "\n", demo_history]))
+    expect run_command(plan_vex)
       == refusal("matches.jsonl, line 6: match m1 is already in the history")
-    write_file("demo/matches.jsonl", history.replace("pal", "sam"))
-    expect run_command(command) == refusal("matches.jsonl, line 1: player sam has two seats")
-    write_file("demo/matches.jsonl", history.replace("1510", "1510.5"))
-    expect run_command(command)
+    write_file("season/matches.jsonl", demo_history.replace("pal", "sam"))
+    expect run_command(plan_vex) == refusal("matches.jsonl, line 1: player sam has two seats")
+    write_file("season/matches.jsonl", demo_history.replace("1510", "1510.5"))
+    expect run_command(plan_vex)
       == refusal(`matches.jsonl, line 1: "seats[1].after": must be a whole number`)
-    write_file("demo/matches.jsonl", history.replace("party", "parti"))
-    expect run_command(command) == refusal(
+    write_file("season/matches.jsonl", demo_history.replace("party", "parti"))
+    expect run_command(plan_vex) == refusal(
       `matches.jsonl, line 1: "seats[0]": line 1: parti isn't allowed here. Did you mean party?`
     )
-    write_file("demo/rules.json", rules.replace("1400", "1600"))
-    expect run_command(command) == refusal(
+    write_file("season/rules.json", demo_rules.replace("1400", "1600"))
+    expect run_command(plan_vex) == refusal(
       `rules.json: "tiers": must be listed from the lowest up, each at a different rating`
     )
   })
@@ -105,12 +136,10 @@ test "wrong input is refused, with where and why" with scenarios {
 
 test "a player's name can't forge a line of the report" with scenarios {
   with_demo(() => {
-    write_file("demo/matches.jsonl", history.replace(`"bo"`, `"bo\nx"`))
-    expect run_command("plan demo --cheater vex --all-matches").stdout.contains("bo\u{fffd}x: +20")
+    write_file("season/matches.jsonl", demo_history.replace(`"bo"`, `"bo\nx"`))
+    expect run_command(plan_vex).stdout.contains("bo\u{fffd}x: +20")
   })
 }
-
-const annul_vex = "annul demo --cheater vex --all-matches"
 
 const next_match = `{"id":"m5","seats":[`
   + `{"player":"di","team":"red","place":1,"before":1475,"after":1497},`
@@ -118,26 +147,26 @@ const next_match = `{"id":"m5","seats":[`
 
 test "a repair is saved, and never paid again" with scenarios {
   with_demo(() => {
-    _ = run_command("plan demo --cheater vex --all-matches")
-    expect run_command("show demo") == CommandResult {}
-    expect run_command(annul_vex) == CommandResult { stdout: demo_report }
-    ledger = read_file("demo/ledger.json")
+    _ = run_command(plan_vex)
+    expect run_command("show season") == CommandResult {}
+    expect run_command(ban_vex) == CommandResult { stdout: demo_report }
+    ledger = read_file("season/ledger.json")
     nothing = CommandResult { stdout: "Nothing to repair\n  already annulled: m1\n" }
-    expect run_command(annul_vex) == nothing
-    write_file("demo/matches.jsonl", concat([history, next_match]))
-    write_file("demo/rules.json", rules.replace(`"max_hops": 2`, `"max_hops": 9`))
-    expect run_command(annul_vex) == nothing
-    expect run_command("plan demo --cheater vex --match m1") == nothing
-    expect read_file("demo/ledger.json") == ledger
-    expect run_command("show demo") == CommandResult { stdout: demo_report }
+    expect run_command(ban_vex) == nothing
+    write_file("season/matches.jsonl", concat([demo_history, next_match]))
+    change_rules(rules_with(`"max_hops":9`))
+    expect run_command(ban_vex) == nothing
+    expect run_command("plan season --cheater vex --match m1") == nothing
+    expect read_file("season/ledger.json") == ledger
+    expect run_command("show season") == CommandResult { stdout: demo_report }
   })
 }
 
 test "a later repair starts from the earlier ones, and the matches since" with scenarios {
   with_demo(() => {
-    _ = run_command(annul_vex)
-    write_file("demo/matches.jsonl", concat([history, next_match]))
-    second = run_command("annul demo --cheater di --match m5").stdout
+    _ = run_command(ban_vex)
+    write_file("season/matches.jsonl", concat([demo_history, next_match]))
+    second = run_command("annul season --cheater di --match m5").stdout
     expect second == """
       Repair 2
         removed: di
@@ -149,8 +178,8 @@ test "a later repair starts from the earlier ones, and the matches since" with s
           +22  m5 annulled, as opponent
 
       """
-    expect run_command("show demo").stdout == "{demo_report}\n{second}"
-    expect run_command("show demo --json").stdout.count("\n") == 2
+    expect run_command("show season").stdout == "{demo_report}\n{second}"
+    expect run_command("show season --json").stdout.count("\n") == 2
   })
 }
 
@@ -159,7 +188,7 @@ test "a game that applies each number once misses no repair, even if a ban is re
   with_demo(() => {
     var applied = Set<Int>(), paid = List<Text>()
     for cheater in ["vex", "vex", "ed"] {
-      printed = run_command("annul demo --cheater {cheater} --all-matches --json").stdout
+      printed = run_command("annul season --cheater {cheater} --all-matches --json").stdout
       repair = json.decode_strict<Repair>(printed)
       if applied.add(repair.number) { paid.extend(repair.adjustments.map(each => each.player)) }
     }
@@ -171,40 +200,18 @@ test "a game that applies each number once misses no repair, even if a ban is re
 test "a loss that's waived is shown" with scenarios {
   with_demo(() => {
     ally = `{"player":"joy","team":"red","place":1,"before":1464,"after":1485},{"player":"di",`
-    steeper = rules.replace(`"k": 40`, `"k": 40, "scale": 200`)
-    write_file("demo/rules.json", steeper)
+    change_rules(rules_with(`"max_hops":2`, scale: 200))
     write_file(
-      "demo/matches.jsonl",
-      history.replace(`"after":1485},{"player":"di",`, `"after":1485},` + ally),
+      "season/matches.jsonl",
+      demo_history.replace(`"after":1485},{"player":"di",`, `"after":1485},` + ally),
     )
-    printed = run_command(annul_vex).stdout
+    printed = run_command(ban_vex).stdout
     expect printed.contains(
       "joy: 0, 1485 -> 1485\n  because of: m1\n     -1  m3 replayed, after m1\n     +1  waived\n"
     )
-    expect run_command("show demo").stdout == printed
+    expect run_command("show season").stdout == printed
   })
 }
-
-// Runs the scene with these matches in the folder "season". `policy` has its policy's fields.
-fn with_season(games: [Match], policy: Str, scene: fn()) {
-  settings = `{"elo":{"k":40},"tiers":[{"name":"Silver","from":1400,"reward":"silver badge"},`
-    + `{"name":"Gold","from":1500,"reward":"gold banner"}],"policy":{`
-    + policy
-    + "}}"
-  lines = games.map(game => json.encode(game) + "\n").join("")
-  files: List<(Str, [u8])> = [
-    ("season/rules.json", settings.bytes),
-    ("season/matches.jsonl", lines.bytes),
-  ]
-  scenarios.run(main, autostart: false, files: files, scene)
-}
-
-fn change_rules(setting: Str, replacement: Str) {
-  settings = read_file("season/rules.json") else panic("it's there")
-  write_file("season/rules.json", settings.replace(setting, replacement))
-}
-
-const two_hops = `"max_hops":2`
 
 fn four_solo_players() -> Match {
   played("m1", [
@@ -260,9 +267,6 @@ test "a saved repair that took an empty party for a name still stands" with scen
       == ledger_with_solo_partner.replace(`["vex"],`, `["vex"],"cleared":[],`)
   })
 }
-
-const ban_vex = "annul season --cheater vex --all-matches"
-const ban_zed = "annul season --cheater zed --all-matches"
 
 test "a partner gives back a win once, though another cheater in it was banned first"
     with scenarios {
@@ -372,11 +376,15 @@ test "a match that's already annulled refunds no partner's loss, and takes back 
     ]),
   ]
 
-  with_season(games, `"max_hops":2,"teammates":"undo_neither","partners":"undo_both"`, () => {
-    expect run_command(ban_vex).stdout.contains("pal: +20, 1410 -> 1430\n")
-    expect run_command(ban_zed)
-      == CommandResult { stdout: "Repair 2\n  removed: zed\n  already annulled: m1, m2\n" }
-  })
+  with_season(
+    games,
+    rules_with(`"max_hops":2,"teammates":"undo_neither","partners":"undo_both"`),
+    () => {
+      expect run_command(ban_vex).stdout.contains("pal: +20, 1410 -> 1430\n")
+      expect run_command(ban_zed)
+        == CommandResult { stdout: "Repair 2\n  removed: zed\n  already annulled: m1, m2\n" }
+    },
+  )
 }
 
 test "a repair that only takes back a gain is saved, though its cheater was removed earlier"
@@ -410,8 +418,6 @@ test "a repair that only takes back a gain is saved, though its cheater was remo
   })
 }
 
-const clear_vex = "appeal season --player vex"
-
 // Pal wins beside Vex when everyone is at `start`, and then beats Di.
 fn two_wins(start: Int) -> List<Match> {
   [
@@ -428,7 +434,7 @@ fn two_wins(start: Int) -> List<Match> {
 // Saves the ban as a version from before appeals did, with no list of cleared players.
 fn ban_with_older_version(command: Str) {
   expect run_command(command).exit_code == 0
-  ledger = read_file("season/ledger.json") else panic("it was saved")
+  ledger = saved_ledger()
   expect ledger.contains(`"cleared":[],`)
   write_file("season/ledger.json", ledger.replace(`"cleared":[],`, ""))
 }
@@ -481,10 +487,9 @@ test "a ban is lifted, made again and lifted again" with scenarios {
 }
 
 test "an appeal gives back a reward that the replay falls short of" with scenarios {
-  no_hops = `"max_hops":0`
-  with_season(two_wins(1460), no_hops, () => {
+  with_season(two_wins(1460), rules_with(`"max_hops":0`), () => {
     ban_with_older_version(ban_vex)
-    change_rules(no_hops, two_hops)
+    change_rules(two_hops)
     printed = """
       Repair 2
         cleared: vex
@@ -571,14 +576,12 @@ test "an appeal returns what an older version took for an empty party, for good"
 test "an appeal has to name its players, and lists those it clears in JSON" with scenarios {
   with_demo(() => {
     command = each("appeal", "plan-appeal")
-    expect run_command("{command} demo").exit_code == 2
-    expect run_command("{annul_vex} --cheater ed --json").stdout.contains(`"cleared":[]`)
-    expect run_command("{command} demo --player ed --player vex --json").stdout
+    expect run_command("{command} season").exit_code == 2
+    expect run_command("{ban_vex} --cheater ed --json").stdout.contains(`"cleared":[]`)
+    expect run_command("{command} season --player ed --player vex --json").stdout
       .contains(`"removed":[],"cleared":["ed","vex"]`)
   })
 }
-
-const plan_vex = "plan season --cheater vex --all-matches"
 
 // Pal wins 50 points beside Vex, and plays three more matches. Vex is then banned and cleared.
 fn with_cleared_ban(scene: fn()) {
@@ -594,8 +597,7 @@ fn with_cleared_ban(scene: fn()) {
     played("m4", [won("ed", 1760, 1784), lost("pal", 1560, 1536)]),
   ]
 
-  with_season(games, `"max_hops":1`, () => {
-    change_rules(`"k":40`, `"k":100`)
+  with_season(games, rules_with(`"max_hops":1`, k: 100), () => {
     expect run_command(ban_vex).stdout.contains("pal (partner): -33, 1536 -> 1503\n")
     expect run_command(clear_vex).stdout.contains("pal: +33, 1503 -> 1536\n")
     scene()
@@ -642,13 +644,13 @@ test "only the ledger says that a ban replayed what it retook" with scenarios {
       expect printed.contains(`"points":-33`) and not printed.contains("replays_retakes")
     }
 
-    expect (read_file("season/ledger.json") else panic("it's there")).count("replays_retakes") == 1
+    expect saved_ledger().count("replays_retakes") == 1
   })
 }
 
 fn add_matches(games: [Match]) {
   lines = read_file("season/matches.jsonl") else panic("it's there")
-  write_file("season/matches.jsonl", lines + games.map(game => json.encode(game) + "\n").join(""))
+  write_file("season/matches.jsonl", lines + lines_of(games))
 }
 
 test "a retaken gain and the rest of the ban are replayed apart, and then added" with scenarios {
@@ -716,7 +718,7 @@ test "a gain that an older version retook comes back without a replay, but only 
 
     """
   with_cleared_ban(() => {
-    ledger = read_file("season/ledger.json") else panic("it was saved")
+    ledger = saved_ledger()
     write_file("season/ledger.json", ledger.trim_suffix("]}") + "," + retaken_without_replay + "]}")
     expect run_command(clear_vex) == CommandResult { stdout: lifted }
     expect run_command(ban_vex).stdout == second_ban.replace("Repair 3", "Repair 5")
@@ -753,11 +755,11 @@ test "a tiny adjustment is left out of the ledger, and isn't held over" with sce
         +20  m3 annulled, as opponent
 
     """
-  with_season(games, `"max_hops":1,"min_points":3`, () => {
+  with_season(games, rules_with(`"max_hops":1,"min_points":3`), () => {
     expect run_command(plan_vex) == CommandResult { stdout: first }
     expect run_command(ban_vex) == CommandResult { stdout: first }
-    expect not (read_file("season/ledger.json") else panic("it was saved")).contains(`"di"`)
-    if each(false, true) { change_rules(`"min_points":3`, `"min_points":0`) }
+    expect not saved_ledger().contains(`"di"`)
+    if each(false, true) { change_rules(rules_with(`"max_hops":1,"min_points":0`)) }
     expect run_command(ban_zed) == CommandResult { stdout: second }
     expect run_command("show season").stdout == "{first}\n{second}"
   })
@@ -793,7 +795,7 @@ test "an adjustment of exactly min_points stays" with scenarios {
          +2  m2 replayed, after m1
 
     """
-  with_season(games, `"max_hops":1,"min_points":2`, () => {
+  with_season(games, rules_with(`"max_hops":1,"min_points":2`), () => {
     expect run_command(plan_vex) == CommandResult { stdout: printed }
   })
 }
@@ -832,7 +834,7 @@ test "a single point stays if it promotes, or earns a reward" with scenarios {
          +1  m3 replayed, after m1
 
     """
-  with_season(games, `"max_hops":1,"min_points":5`, () => {
+  with_season(games, rules_with(`"max_hops":1,"min_points":5`), () => {
     expect run_command(plan_vex) == CommandResult { stdout: printed }
   })
 }
@@ -859,8 +861,7 @@ test "a correction reaches others through a player who is left out" with scenari
         +12  m3 replayed, after m1
 
     """
-  with_season(games, `"max_hops":2,"min_points":5`, () => {
-    change_rules(`"k":40`, `"k":40,"scale":25`)
+  with_season(games, rules_with(`"max_hops":2,"min_points":5`, scale: 25), () => {
     expect run_command(plan_vex) == CommandResult { stdout: printed }
   })
 }
@@ -902,7 +903,7 @@ test "a partner's tiny adjustment stays, and an appeal returns it" with scenario
          +2  m1 returned, as partner
 
     """
-  with_season(games, `"max_hops":1,"min_points":3`, () => {
+  with_season(games, rules_with(`"max_hops":1,"min_points":3`), () => {
     expect run_command(ban_vex) == CommandResult { stdout: banned }
     expect run_command(clear_vex) == CommandResult { stdout: lifted }
   })
@@ -928,7 +929,7 @@ test "a teammate's tiny refund is paid, since a later ban on the winner couldn't
          +2  m1 annulled, as teammate
 
     """
-  with_season(games, `"max_hops":0,"min_points":3`, () => {
+  with_season(games, rules_with(`"max_hops":0,"min_points":3`), () => {
     expect run_command(ban_vex) == CommandResult { stdout: printed }
     expect run_command(ban_zed)
       == CommandResult { stdout: "Repair 2\n  removed: zed\n  already annulled: m1\n" }
@@ -937,17 +938,17 @@ test "a teammate's tiny refund is paid, since a later ban on the winner couldn't
 
 test "a saved repair stands when min_points is raised" with scenarios {
   with_demo(() => {
-    _ = run_command(annul_vex)
-    write_file("demo/rules.json", rules.replace(`"max_hops"`, `"min_points": 50, "max_hops"`))
-    expect run_command(annul_vex)
+    _ = run_command(ban_vex)
+    change_rules(rules_with(`"max_hops":2,"min_points":50`))
+    expect run_command(ban_vex)
       == CommandResult { stdout: "Nothing to repair\n  already annulled: m1\n" }
-    expect run_command("show demo").stdout == demo_report
+    expect run_command("show season").stdout == demo_report
   })
 }
 
 test "min_points has to be a whole number, 0 or more" with scenarios {
   value = each("-1", "2.5", `"3"`, "true", "null", "[3]")
-  with_season(two_wins(1490), `"max_hops":1,"min_points":` + value, () => {
+  with_season(two_wins(1490), rules_with(`"max_hops":1,"min_points":` + value), () => {
     result = run_command(each(plan_vex, ban_vex, clear_vex))
     expect (result.exit_code, result.stdout) == (1, "")
     expect result.stderr.starts_with("ratings: rules.json: ")
@@ -977,8 +978,7 @@ test "a draw that's worth 13.5 at the corrected rating gives 14" with scenarios 
         +17  m1 annulled, as opponent
 
     """
-  with_season(loss_then_draw(1886), `"max_hops":1`, () => {
-    change_rules(`"k":40`, `"k":33`)
+  with_season(loss_then_draw(1886), rules_with(`"max_hops":1`, k: 33), () => {
     expect run_command(plan_vex) == CommandResult { stdout: printed }
   })
 }
@@ -999,8 +999,7 @@ test "a draw that's worth 13.5 at the recorded rating gives 14" with scenarios {
          +1  m2 replayed, after m1
 
     """
-  with_season(loss_then_draw(1869), `"max_hops":1`, () => {
-    change_rules(`"k":40`, `"k":33`)
+  with_season(loss_then_draw(1869), rules_with(`"max_hops":1`, k: 33), () => {
     expect run_command(plan_vex) == CommandResult { stdout: printed }
   })
 }
@@ -1025,7 +1024,7 @@ fn with_late_seat(scene: fn()) {
     played("m3", [won("di", 1474, 1490), lost("pal", 1474, 1458)]),
   ]
 
-  with_season([first], `"max_hops":0`, () => {
+  with_season([first], rules_with(`"max_hops":0`), () => {
     expect run_command(ban_vex).stderr == ""
     add_matches(later)
     scene()
@@ -1195,16 +1194,16 @@ test "the command makes the library's repairs" (seed: u32, drawn: Policy, max_ho
 
 test "a history that no longer fits the ledger is refused" with scenarios {
   with_demo(() => {
-    _ = run_command(annul_vex)
-    lines = history.split('\n').list()
+    _ = run_command(ban_vex)
+    lines = demo_history.split('\n').list()
     changed = match each(0..3) {
       0 => lines[..3].join("\n".bytes)
-      1 => history.replace(`"m1"`, `"renamed"`)
-      else => history.replace("1485", "1486")
+      1 => demo_history.replace(`"m1"`, `"renamed"`)
+      else => demo_history.replace("1485", "1486")
     }
 
-    write_file("demo/matches.jsonl", changed)
-    expect run_command(annul_vex)
+    write_file("season/matches.jsonl", changed)
+    expect run_command(ban_vex)
       == refusal("repair 1 doesn't fit the history and the repairs before it")
   })
 }
@@ -1212,35 +1211,33 @@ test "a history that no longer fits the ledger is refused" with scenarios {
 test "a damaged ledger is refused, and left as it is" with scenarios {
   with_demo(() => {
     damaged = each("", "\{}", `{"repairs":[`)
-    write_file("demo/ledger.json", damaged)
-    result = run_command(annul_vex)
+    write_file("season/ledger.json", damaged)
+    result = run_command(ban_vex)
     expect result.exit_code == 1 and result.stderr.starts_with("ratings: ledger.json: ")
-    expect read_file("demo/ledger.json") == damaged
+    expect read_file("season/ledger.json") == damaged
   })
 }
 
 test "two bans at once act as if one came after the other" with scenarios {
-  other = each(annul_vex, "annul demo --cheater ed --all-matches", "show demo")
-  with_demo(() => check_concurrent(annul_vex, other, reads: ["show demo"]))
+  other = each(ban_vex, "annul season --cheater ed --all-matches", "show season")
+  with_demo(() => check_concurrent(ban_vex, other, reads: ["show season"]))
 }
 
 test "whatever fails, a repair is saved whole or not at all" with scenarios {
-  with_demo(() => check_all_or_nothing(annul_vex, reads: ["show demo"]))
+  with_demo(() => check_all_or_nothing(ban_vex, reads: ["show season"]))
 }
 
-const appeal_vex = "appeal demo --player vex"
-
 test "an appeal and another run at once act as if one came after the other" with scenarios {
-  other = each(appeal_vex, annul_vex, "annul demo --cheater ed --all-matches")
+  other = each(clear_vex, ban_vex, "annul season --cheater ed --all-matches")
   with_demo(() => {
-    _ = run_command(annul_vex)
-    check_concurrent(appeal_vex, other, reads: ["show demo"])
+    _ = run_command(ban_vex)
+    check_concurrent(clear_vex, other, reads: ["show season"])
   })
 }
 
 test "whatever fails, an appeal is saved whole or not at all" with scenarios {
   with_demo(() => {
-    _ = run_command(annul_vex)
-    check_all_or_nothing(appeal_vex, reads: ["show demo"])
+    _ = run_command(ban_vex)
+    check_all_or_nothing(clear_vex, reads: ["show season"])
   })
 }
