@@ -6,7 +6,7 @@ import server/scenarios {
 }
 import ./ratings/elo { Elo, Positive }
 import ./ratings/generated {
-  Formula, Game, Ratings, crowded_events, has_player, random_events, with_appeals,
+  FewHops, Game, Ratings, crowded_events, has_player, random_events, with_appeals,
 }
 import ./ratings/matches { Match, Seat }
 import ./ratings/policy { Policy }
@@ -1063,8 +1063,6 @@ test "a refused request gets the warning too, and a name can't forge a line of i
   })
 }
 
-type FewHops = Int where 0 <= it <= 4
-
 // Players often start at a rating that they had before some repair, which may be a very old one.
 test "every command but show warns of exactly the late seats" (
   seed: u32,
@@ -1072,42 +1070,33 @@ test "every command but show warns of exactly the late seats" (
   max_hops: FewHops,
 ) with scenarios {
   var rng = random.new(seed), game = Game.new(Policy { ..drawn, max_hops }, :team_elo)
-  var recorded = List<Match>(), ledger = List<Repair>(), late = List<(Text, Text)>()
+  var ledger = List<Repair>(), late = List<(Text, Text)>()
   var before_repairs = List<(Int, Ratings)>()  // Each has the number of matches by then.
   events = crowded_events(edit rng, 40)
   for event in with_appeals(edit rng, events) {
     ratings = Map.of_pairs(game.season.standings.map((name, now) => (copy name, now.rating)))
-    repair = match event {
-      :ban(charge) =>
-        game.season.annul(game.ban_for(charge), seats => Formula.team_elo.points(seats))
-      :appeal(players) =>
-        game.season.appeal(game.appeal_for(players), seats => Formula.team_elo.points(seats))
-      :play(play) | :play_two(play, _) => {
-        stale = if rng.chance(0.4) and rng.choice(before_repairs) is some((_, old_ratings)) {
-          copy old_ratings
-        } else {
-          Ratings()
-        }
-
-        game.play(play, stale)
-        latest = game.season.history.get(recorded.size) else continue
-        for seat in latest.seats {
-          previous = recorded.find_last_where(each => has_player(each, seat.player)) else continue
-          if seat.before != ratings[seat.player] and before_repairs.any(((count, then)) => {
-            count > previous and then[seat.player] == seat.before
-          }) {
-            late.push((seat.player, latest.id))
-          }
-        }
-
-        recorded.push(latest)
-        continue
-      }
+    stale = if rng.chance(0.4) and rng.choice(before_repairs) is some((_, old_ratings)) {
+      copy old_ratings
+    } else {
+      Ratings()
     }
 
-    if repair.is_empty() { continue }
-    ledger.push(repair)
-    before_repairs.push((recorded.size, ratings))
+    earlier = copy game.recorded
+    if game.advance(event, stale) is some(request) {
+      repair = game.carry_out(request)
+      if repair.is_empty() { continue }
+      ledger.push(repair)
+      before_repairs.push((earlier.size, ratings))
+    } else if game.recorded.get(earlier.size) is some(latest) {
+      for seat in latest.seats {
+        previous = earlier.find_last_where(each => has_player(each, seat.player)) else continue
+        if seat.before != ratings[seat.player] and before_repairs.any(((count, then)) => {
+          count > previous and then[seat.player] == seat.before
+        }) {
+          late.push((seat.player, latest.id))
+        }
+      }
+    }
   }
 
   warning = if late.first() is some((player, id)) {
@@ -1116,8 +1105,8 @@ test "every command but show warns of exactly the late seats" (
     ""
   }
 
-  someone = recorded[0].seats[0].player
-  with_season(recorded, two_hops, () => {
+  someone = game.recorded[0].seats[0].player
+  with_season(game.recorded, two_hops, () => {
     write_file("season/ledger.json", `{"repairs":` + json.encode(ledger) + "}")
     for command in [
       "plan season --cheater {someone} --all-matches",
@@ -1133,41 +1122,39 @@ test "every command but show warns of exactly the late seats" (
   })
 }
 
+// Returns none for a ban on no matches, or an appeal for nobody, which the command can't be given.
+fn command_for(request: generated.Request) -> Text? {
+  match request {
+    :ban(ban) => {
+      if ban.matches.is_empty() { return none }
+      named = ban.cheaters.map(name => "--cheater {name}") + ban.matches.map(id => "--match {id}")
+      "annul season " + named.join(" ")
+    }
+    :appeal(players) => {
+      if players.is_empty() { return none }
+      "appeal season " + players.map(name => "--player {name}").join(" ")
+    }
+  }
+}
+
 // The library keeps one season in memory, and the command rebuilds it from the files in each run.
 test "the command makes the library's repairs" (seed: u32, drawn: Policy, max_hops: FewHops)
     with scenarios {
   var rng = random.new(seed)
   policy = Policy { ..drawn, max_hops, min_points: each(0, drawn.min_points) }
-  settings = `{"elo":{"k":32,"scale":40},"tiers":`
+  rules = `{"elo":{"k":32,"scale":40},"tiers":`
     + json.encode(ladder())
     + `,"policy":`
     + json.encode(policy)
     + "}"
-  scenarios.run(main, autostart: false, files: [("game/rules.json", settings.bytes)], () => {
-    var game = Game.new(policy, :team_elo), lines = "", saved = ""
+  with_season([], rules, () => {
+    var game = Game.new(policy, :team_elo), saved = ""
     events = random_events(edit rng, 40)
     for event in with_appeals(edit rng, events) {
-      count = game.season.history.size
-      if event is :play(play) { game.play(play) }
-      for played in game.season.history[count..] { lines.add(json.encode(played) + "\n") }
-      (command, options, repair) = match event {
-        :ban(charge) => {
-          ban = game.ban_for(charge)
-          if ban.matches.is_empty() { continue }
-          named =
-            ban.cheaters.map(name => "--cheater {name}") + ban.matches.map(id => "--match {id}")
-          ("annul", named, game.season.annul(ban, seats => Formula.team_elo.points(seats)))
-        }
-        :appeal(drawn_players) => {
-          players = game.appeal_for(drawn_players)
-          if players.is_empty() { continue }
-          named = players.map(name => "--player {name}")
-          ("appeal", named, game.season.appeal(players, seats => Formula.team_elo.points(seats)))
-        }
-        else => continue
-      }
-
-      write_file("game/matches.jsonl", lines)
+      request = game.advance(event) else continue
+      command = command_for(request) else continue
+      repair = game.carry_out(request)
+      write_file("season/matches.jsonl", lines_of(game.recorded))
       printed = json.encode(Repair { ..repair, replays_retakes: none }) + "\n"
 
       // Decay can happen to bring a player back to their rating from before a repair.
@@ -1183,12 +1170,11 @@ test "the command makes the library's repairs" (seed: u32, drawn: Policy, max_ho
         ""
       }
 
-      expect run_command("{command} game --json {options.join(" ")}")
-        == CommandResult { stdout: printed, stderr }
+      expect run_command("{command} --json") == CommandResult { stdout: printed, stderr }
       if not repair.is_empty() { saved.add(printed) }
     }
 
-    expect run_command("show game --json") == CommandResult { stdout: saved }
+    expect run_command("show season --json") == CommandResult { stdout: saved }
   })
 }
 

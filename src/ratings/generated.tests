@@ -4,7 +4,7 @@ import ./adjustments { Rules }
 import ./elo { Elo }
 import ./matches { Match, Points, Seat }
 import ./policy { Policy }
-import ./repairs { Ban }
+import ./repairs { Ban, Repair }
 import ./samples { ladder }
 import ./season { Season }
 
@@ -28,6 +28,7 @@ pub type Player =
 
 pub type Team = red | blue | green | gold
 pub type Place = Int where 1 <= it <= 3
+pub type FewHops = Int where 0 <= it <= 4
 pub type FewPoints = Int where 0 <= it <= 9
 pub type SeatCount = Int where 2 <= it <= 6
 
@@ -97,14 +98,44 @@ pub fn Fixture.rated(self, ratings: Ratings, formula: Formula) -> Match {
   Match { id: @game.id, seats }
 }
 
-pub data Game { season: Season, formula: Formula, fixtures: List<Fixture> = [] }
+pub data Game {
+  season: Season,
+  formula: Formula,
+  fixtures: List<Fixture> = [],
+  recorded: List<Match> = [],  // The matches as they were played, before a repair amended them.
+}
+
+pub type Request = ban(Ban) | appeal(List<Text>)
 
 pub fn Game.new(policy: Policy, formula: Formula) -> Game {
   Game { season: Season.new(Rules { tiers: ladder(), policy }), formula }
 }
 
-// Plays a match at the season's current ratings, without the cheaters that it has removed.
-// Anyone in `stale` plays at that rating instead.
+// Plays the event's matches, or else returns the request that it stands for. Anyone in `stale`
+// plays at that rating, and not at their current one.
+pub fn Game.advance(edit self, event: Event, stale: Ratings = Map()) -> Request? {
+  match event {
+    :play(drawn) => @play(drawn, stale)
+    :play_two(first, second) => {
+      @play(first, stale)
+      @play(second, stale)
+    }
+    :ban(charge) => return :ban(@ban_for(charge))
+    :appeal(players) => return :appeal(@appeal_for(players))
+  }
+
+  none
+}
+
+pub fn Game.carry_out(edit self, request: Request) -> Repair {
+  formula = @formula
+  match request {
+    :ban(ban) => @season.annul(ban, seats => formula.points(seats))
+    :appeal(players) => @season.appeal(players, seats => formula.points(seats))
+  }
+}
+
+// Plays a match without the cheaters that the season has removed.
 pub fn Game.play(edit self, drawn: Play, stale: Ratings = Map()) {
   var entrants = List<Entrant>()
   for entrant in drawn.entrants[..drawn.size] {
@@ -126,12 +157,14 @@ pub fn Game.play(edit self, drawn: Play, stale: Ratings = Map()) {
   for player, standing in @season.standings { ratings[player] = standing.rating }
   for player, rating in stale { ratings[player] = rating }
   fixture = Fixture { game: Match { id: "m{@fixtures.size}", seats }, entrants }
-  @season.record(fixture.rated(ratings, @formula))
+  game = fixture.rated(ratings, @formula)
+  @season.record(game)
+  @recorded.push(game)
   @fixtures.push(fixture)
 }
 
 // The ban may repeat a cheater or a match, from itself or from an earlier one.
-pub fn Game.ban_for(self, charge: Charge) -> Ban {
+fn Game.ban_for(self, charge: Charge) -> Ban {
   cheaters = charge.suspects[..charge.size]
     .map(suspect => copy suspect.name)
     .filter(name => @season.standings.has(name))
@@ -147,7 +180,7 @@ pub fn Game.ban_for(self, charge: Charge) -> Ban {
 }
 
 // The appeal may repeat a player, or name one who isn't removed.
-pub fn Game.appeal_for(self, players: [Player]) -> List<Text> {
+fn Game.appeal_for(self, players: [Player]) -> List<Text> {
   players.map(player => copy player.name).filter(name => @season.standings.has(name))
 }
 

@@ -3,8 +3,8 @@ import json
 import random
 import ./adjustments { Standing }
 import ./generated {
-  Charge, Event, Formula, Game, crowded_events, has_player, random_events, starting_ratings,
-  with_appeals,
+  Charge, Event, FewHops, Formula, Game, Request, crowded_events, has_player, random_events,
+  starting_ratings, with_appeals,
 }
 import ./matches { Match, Seat }
 import ./policy { Policy, Role, Treatment }
@@ -12,8 +12,6 @@ import ./repairs { Ban, Repair }
 import ./replay { Chain, Entry }
 import ./samples { ladder }
 import ./season { Season }
-
-type Request = ban(Ban) | appeal(List<Text>)
 
 // Calls `check` with each request and its repair, the season before them and the game after.
 fn run_requests(
@@ -24,27 +22,14 @@ fn run_requests(
 ) {
   var game = Game.new(policy, formula)
   for event in events {
-    match event {
-      :play(drawn) => game.play(drawn)
-      :play_two(first, second) => {
-        game.play(first)
-        game.play(second)
-      }
-      :ban(charge) => {
-        before = copy game.season
-        ban = game.ban_for(charge)
-        expect charge.spared != 0
-          or Set.of(ban.matches).keys() == before.ban_all_matches(ban.cheaters).matches
-        repair = game.season.annul(ban, seats => formula.points(seats))
-        check(before, :ban(ban), repair, game)
-      }
-      :appeal(named) => {
-        before = copy game.season
-        players = game.appeal_for(named)
-        repair = game.season.appeal(players, seats => formula.points(seats))
-        check(before, :appeal(players), repair, game)
-      }
+    request = game.advance(event) else continue
+    before = copy game.season
+    if event is :ban(charge) and charge.spared == 0 and request is :ban(ban) {
+      expect Set.of(ban.matches).keys() == before.ban_all_matches(ban.cheaters).matches
     }
+
+    repair = game.carry_out(request)
+    check(before, request, repair, game)
   }
 }
 
@@ -774,8 +759,6 @@ fn check_repairs(events: [Event], policy: Policy, formula: Formula) {
     expect repair.adjustments.map(each => each.player) == listed
   })
 }
-
-type FewHops = Int where 0 <= it <= 4
 
 test "a full replay is exact" (events: List<Event>, formula: Formula) {
   check_full_replay(events, formula)
