@@ -46,6 +46,24 @@ test "a match that's played before a repair is applied gets a warning" with scen
   })
 }
 
+test "the warning counts each late seat, even if there's nothing to repair" with scenarios {
+  first = played("m1", [
+    won("vex", 1450, 1470),
+    won("sam", 1450, 1470),
+    lost("ann", 1450, 1430),
+    lost("bo", 1450, 1430),
+  ])
+
+  with_season([first], rules_with(`"max_hops":1`), () => {
+    expect run_command(ban_vex).exit_code == 0
+    add_matches([played("m2", [won("bo", 1430, 1450), lost("ann", 1430, 1410)])])
+    expect run_command(ban_vex) == CommandResult {
+      stdout: "Nothing to repair\n  already annulled: m1\n",
+      stderr: late_warning(2, "bo", "m2"),
+    }
+  })
+}
+
 test "a refused request gets the warning too, and a name can't forge a line of it" with scenarios {
   with_late_seat(() => {
     for name in ["matches.jsonl", "ledger.json"] {

@@ -2,17 +2,22 @@
 import server/scenarios { CommandResult, run_command, write_file }
 import ../main { add_matches, ban_vex, clear_vex, plan_vex, rules_with, saved_ledger, with_season }
 import ../ratings/repairs { Repair }
+import ../ratings/matches { Match }
 import ../ratings/samples { lost, played, won }
+
+fn win_with_vex() -> Match {
+  played("m1", [
+    won("vex", 1510, 1560, "pals"),
+    won("pal", 1510, 1560, "pals"),
+    lost("ann", 1510, 1460),
+    lost("bo", 1510, 1460),
+  ])
+}
 
 // Pal wins 50 points beside Vex, and plays three more matches. Vex is then banned and cleared.
 fn with_cleared_ban(scene: fn()) {
   games = [
-    played("m1", [
-      won("vex", 1510, 1560, "pals"),
-      won("pal", 1510, 1560, "pals"),
-      lost("ann", 1510, 1460),
-      lost("bo", 1510, 1460),
-    ]),
+    win_with_vex(),
     played("m2", [won("cy", 1560, 1610), lost("pal", 1560, 1510)]),
     played("m3", [won("pal", 1510, 1560), lost("di", 1510, 1460)]),
     played("m4", [won("ed", 1760, 1784), lost("pal", 1560, 1536)]),
@@ -110,6 +115,33 @@ test "a retaken gain and the rest of the ban are replayed apart, and then added"
       played("m6", [won("pal", 1586, 1638), lost("hal", 1600, 1548)]),
     ])
     expect run_command(plan_vex) == CommandResult { stdout: printed }
+  })
+}
+
+test "a partner is listed though a retaken gain and a refund cancel out" with scenarios {
+  printed = """
+    Repair 3
+      removed: vex
+      annulled: m2
+      already annulled: m1
+
+    pal (partner): 0, 1560 -> 1560
+      because of: m1, m2
+        -50  m1 annulled, as partner
+        +50  m2 annulled, as opponent
+
+    cy: +7, 1460 -> 1467
+      because of: m2
+         +7  m3 replayed, after m2
+
+    """
+  with_season([win_with_vex()], rules_with(`"max_hops":1`, k: 100), () => {
+    for command in [ban_vex, clear_vex] { expect run_command(command).exit_code == 0 }
+    add_matches([
+      played("m2", [won("vex", 1560, 1610), lost("pal", 1560, 1510)]),
+      played("m3", [won("pal", 1510, 1560), lost("cy", 1510, 1460)]),
+    ])
+    expect run_command(ban_vex) == CommandResult { stdout: printed }
   })
 }
 
