@@ -1,9 +1,9 @@
-import ./adjustments { Adjustment, Rules, Standing }
+import ./adjustments { Adjustment, Standing }
 import ./matches { Match }
 import ./policy { Policy }
 import ./repairs { Repair }
 import ./replay { Entry }
-import ./samples { duel, ladder, lost, played, steep, won }
+import ./samples { duel, lost, played, points_of, season_of, steep, won }
 import ./season { BanError, Misfit, Season }
 
 fn ban(edit season: Season, cheaters: [Text]) -> Text {
@@ -16,14 +16,9 @@ fn after_ban(
   cheaters: [Text],
   policy: Policy = Policy { max_hops: 0 },
 ) -> Season {
-  var season = Season.new(Rules { tiers: ladder(), policy })
-  for game in history { season.record(game) }
+  var season = season_of(history, policy)
   _ = ban(edit season, cheaters)
   season
-}
-
-fn points_of(repair: Repair) -> Text {
-  repair.adjustments.map(each => "{each.player} {each.points}").join(", ")
 }
 
 // Pal goes from `before` to `after` in the cheater's party.
@@ -112,7 +107,7 @@ test "a cleared player is refunded by a later ban like anyone else" {
 // points off it. So getting the 16 back only leads to 1,024.
 fn crowned_then_banned() -> Season {
   history = [win_with("m1", "vex"), played("m2", [won("pal", 1016, 1032), lost("bo", 1000, 984)])]
-  var season = after_ban(history, [], Policy { max_hops: 1 })
+  var season = season_of(history, Policy { max_hops: 1 })
   _ = season.annul(season.ban_all_matches(["vex"]), seats => seats.map(_ => 0))
   season
 }
@@ -224,13 +219,13 @@ fn two_returns() -> List<Match> {
 
 test "a saved appeal can be restored once, whatever the policy is now" {
   planned_under = Policy { max_hops: 1, opponents: :undo_both, partners: :take_back_gain }
-  var season = after_ban(two_returns(), [], planned_under)
+  var season = season_of(two_returns(), planned_under)
   ledger = [
     season.annul(season.ban_all_matches(["vex", "zed"]), steep),
     season.appeal(["vex"], steep),
   ]
 
-  var restored = after_ban(two_returns(), [], Policy { max_hops: 0, opponents: :undo_neither })
+  var restored = season_of(two_returns(), Policy { max_hops: 0, opponents: :undo_neither })
   for repair in ledger { restored.restore(repair) }
   expect points_of(ledger[1]) == "pal 16, vex 16"
   expect restored.standings == season.standings and restored.history == season.history

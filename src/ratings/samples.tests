@@ -1,5 +1,9 @@
-// Short ways for tests to write matches and rules.
+// Short ways for tests to write matches, rules and seasons, and to read repairs.
+import ./adjustments { Rules }
 import ./matches { Match, Points, Seat }
+import ./policy { Policy }
+import ./repairs { Repair }
+import ./season { Season }
 import ./tiers { Tier }
 
 pub fn won(player: Str, before: Int, after: Int, party: Text? = none) -> Seat {
@@ -32,4 +36,15 @@ pub fn ladder() -> List<Tier> {
     Tier { name: "Gold", from: 1010, reward: "banner" },
     Tier { name: "Master", from: 1030, reward: "crown" },
   ]
+}
+
+pub fn season_of(history: [Match], policy: Policy = Policy { max_hops: 2 }) -> Season {
+  var season = Season.new(Rules { tiers: ladder(), policy })
+  for game in history { season.record(game) }
+  season
+}
+
+// Each listed player and their points, as in "ann 8, bo -4".
+pub fn points_of(repair: Repair) -> Text {
+  repair.adjustments.map(each => "{each.player} {each.points}").join(", ")
 }

@@ -1,12 +1,6 @@
 import ./gains { TakenGain }
 import ./policy { Policy, Role, Treatment }
-import ./samples { duel, ladder, lost, played, steep, won }
-
-fn season_of(history: [Match], policy: Policy = Policy { max_hops: 2 }) -> Season {
-  var season = Season.new(Rules { tiers: ladder(), policy })
-  for game in history { season.record(game) }
-  season
-}
+import ./samples { duel, lost, played, points_of, season_of, steep, won }
 
 fn ban_on(matches: [Text]) -> Ban { Ban { cheaters: ["cheat"], matches: copy matches } }
 
@@ -83,10 +77,6 @@ test "a match that's refused changes nothing" {
   expect season.record(duel("a", "cy", "di")) fails RecordError.recorded_twice("a")
   expect season.record(duel("b", "cy", "cy")) fails RecordError.flawed(:seated_twice("cy"))
   expect season == before
-}
-
-fn points_of(repair: Repair) -> Text {
-  repair.adjustments.map(each => "{each.player} {each.points}").join(", ")
 }
 
 test "annulling a match again gives nothing, even after more play" {
