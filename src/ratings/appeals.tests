@@ -194,7 +194,7 @@ test "a gain's return is replayed through matches that came after it was retaken
   expect entries_of(season.plan_appeal(["vex"], steep)) == "pal: m1 16, m2 -8"
 }
 
-test "a gain that was first taken late isn't replayed when it's retaken" {
+test "a gain that was first taken from an already annulled match isn't replayed when it's retaken" {
   first = played("m1", win_with("m1", "vex").seats + [lost("zed", 900, 884)])
   var season = after_ban([first, duel("m2", "pal", "bo")], ["zed"], Policy { max_hops: 1 })
   for _ in 0..2 {

@@ -55,7 +55,7 @@ pub spec fn pays(
 }
 
 pub spec fn is_owed(seat: Seat, game: Match, scope: Scope, policy: Policy) -> Bool {
-  scope.annulled.has(game.id)
+  scope.newly_annulled.has(game.id)
     and not scope.cheaters.has(seat.player)
     and not scope.removed_earlier.has(seat.player)
     and owed(seat, true_role(seat, game, scope.cheaters), policy) != 0
@@ -71,7 +71,7 @@ pub spec fn has_forfeit_gain(seat: Seat, game: Match, cheaters: Set<Text>, polic
 
 // Whether the player has to give back a gain from a match that's already annulled.
 pub spec fn owes_back(seat: Seat, game: Match, scope: Scope, policy: Policy) -> Bool {
-  scope.annulled_again.has(game.id)
+  scope.already_annulled.has(game.id)
     and not scope.removed_earlier.has(seat.player)
     and has_forfeit_gain(seat, game, scope.cheaters, policy)
 }
@@ -120,8 +120,8 @@ pub spec fn has_retaken_gain(
   }
 }
 
-// Whether the entry replays a match of the player's that still counts, and blames one that the ban
-// annuls again.
+// Whether the entry replays a match of the player's that still counts, and blames one of the ban's
+// that's already annulled.
 pub spec fn is_retake_replay(
   entry: Entry,
   player: Text,
@@ -131,15 +131,15 @@ pub spec fn is_retake_replay(
 ) -> Bool {
   entry.role is none
     and policy.max_hops > 0
-    and not scope.annulled.has(entry.match_id)
-    and not scope.annulled_again.has(entry.match_id)
+    and not scope.newly_annulled.has(entry.match_id)
+    and not scope.already_annulled.has(entry.match_id)
     and not scope.annulled_earlier.has(entry.match_id)
-    and is_own_entry(entry, player, history, scope.annulled_again)
+    and is_own_entry(entry, player, history, scope.already_annulled)
 }
 
 // The gains that the player has to give back from matches that are already annulled. It's negative.
 pub spec fn total_owed_back(player: Text, history: [Match], scope: Scope, policy: Policy) -> Int {
-  history.sum(game => if scope.annulled_again.has(game.id) {
+  history.sum(game => if scope.already_annulled.has(game.id) {
     owed_back(player, game.seats, game, scope.cheaters, policy)
   } else {
     0
@@ -148,9 +148,9 @@ pub spec fn total_owed_back(player: Text, history: [Match], scope: Scope, policy
 
 // All that the policy owes the player from the ban's matches, before any later one is replayed.
 pub spec fn total_owed(player: Text, history: [Match], scope: Scope, policy: Policy) -> Int {
-  history.sum(game => if scope.annulled.has(game.id) {
+  history.sum(game => if scope.newly_annulled.has(game.id) {
     owed_from(player, game.seats, game, scope.cheaters, policy)
-  } else if scope.annulled_again.has(game.id) {
+  } else if scope.already_annulled.has(game.id) {
     owed_back(player, game.seats, game, scope.cheaters, policy)
   } else {
     0
@@ -208,7 +208,7 @@ pub spec fn is_own_entry(
 
 // An entry undoes one of the ban's matches, or else replays one that still counts.
 pub spec fn is_in_scope(entry: Entry, scope: Scope, policy: Policy) -> Bool {
-  if scope.annulled.has(entry.match_id) { return entry.role is not none }
-  if scope.annulled_again.has(entry.match_id) { return entry.role == :partner }
+  if scope.newly_annulled.has(entry.match_id) { return entry.role is not none }
+  if scope.already_annulled.has(entry.match_id) { return entry.role == :partner }
   entry.role is none and policy.max_hops > 0 and not scope.annulled_earlier.has(entry.match_id)
 }

@@ -65,8 +65,12 @@ pub fn TakenGains.add(
     replayable = if replays_retakes { @replayable(player, entry.match_id) } else { 0 }
     edit gain = @by_player.get_or_insert(player, Map()).get_or_insert(entry.match_id, TakenGain {})
     gain.points -= entry.points
-    is_late = annulled_earlier.has(entry.match_id)
-    gain.replayed += if is_late { min(-entry.points, replayable) } else { -entry.points }
+    is_already_annulled = annulled_earlier.has(entry.match_id)
+    gain.replayed += if is_already_annulled {
+      min(-entry.points, replayable)
+    } else {
+      -entry.points
+    }
   }
 }
 

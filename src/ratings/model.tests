@@ -231,14 +231,14 @@ pub fn replay_retaken_gains(season: Season, ban: Ban, prompt: Prompt, formula: F
   retakes
 }
 
-// Each gain that a partner hasn't had back, by player and match, and whether it was first taken
-// late.
+// Each gain that a partner hasn't had back, by player and match, and whether its return is
+// replayed.
 pub type Taken = Map<(Text, Text), (Int, Bool)>
 
 pub fn note_taken_gains(edit taken: Taken, prompt: Prompt, model: FairSeason) {
   for player, fair in model.players {
     for entry in fair.entries.filter(each => each.role == :partner and each.points < 0) {
-      taken[(player, entry.match_id)] = (-entry.points, not prompt.has((player, entry.match_id)))
+      taken[(player, entry.match_id)] = (-entry.points, prompt.has((player, entry.match_id)))
     }
   }
 }
@@ -256,8 +256,8 @@ fn due_on_appeal(
   if still.cheaters.has(seat.player) { return none }
   if not party.any(name => players.has(name) and season.removed.has(name)) { return none }
   if not party.any(name => still.cheaters.has(name))
-      and taken.swap_remove((seat.player, game.id)) is some((gain, was_late)) {
-    return (gain, :partner, not was_late)
+      and taken.swap_remove((seat.player, game.id)) is some((gain, is_replayed)) {
+    return (gain, :partner, is_replayed)
   }
 
   role = plain_role(seat, game, still)

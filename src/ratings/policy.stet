@@ -58,7 +58,7 @@ pub fn Policy.correction(self, role: Role, gain: Int) -> Int {
 }
 
 // The same for a match that's already annulled, where all that's left to undo is a partner's gain.
-pub fn Policy.late_correction(self, role: Role, gain: Int) -> Int {
+pub fn Policy.already_annulled_correction(self, role: Role, gain: Int) -> Int {
   if role == :partner and gain > 0 { @correction(role, gain) } else { 0 }
 }
 

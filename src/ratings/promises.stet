@@ -28,10 +28,10 @@ pub spec fn Season.newly_annulled(self, ban: Ban) -> Set<Text> {
 
 pub spec fn Season.scope_of(self, ban: Ban) -> Scope {
   Scope {
-    annulled: @newly_annulled(ban),
+    newly_annulled: @newly_annulled(ban),
     cheaters: Set.of(ban.cheaters),
     annulled_earlier: @annulled,
-    annulled_again: Set.of(ban.matches).intersection(@annulled),
+    already_annulled: Set.of(ban.matches).intersection(@annulled),
     removed_earlier: @removed,
   }
 }
@@ -329,7 +329,12 @@ spec fn Season.shares_party_with_cheater(self, seat: Seat, game: Match, repair: 
 }
 
 // Whether the repair names the match as already annulled, and the seat was a partner's.
-spec fn Season.is_late_partner(self, seat: Seat, game: Match, repair: Repair) -> Bool {
+spec fn Season.is_partner_in_already_annulled(
+  self,
+  seat: Seat,
+  game: Match,
+  repair: Repair,
+) -> Bool {
   @annulled.has(game.id)
     and repair.already_annulled.has(game.id)
     and has_party(seat)
@@ -340,7 +345,9 @@ spec fn Season.is_late_partner(self, seat: Seat, game: Match, repair: Repair) ->
 pub spec fn Season.may_give_back(self, player: Text, repair: Repair) -> Bool {
   any game in @history {
     any seat in game.seats {
-      seat.player == player and seat.after > seat.before and @is_late_partner(seat, game, repair)
+      seat.player == player
+        and seat.after > seat.before
+        and @is_partner_in_already_annulled(seat, game, repair)
     }
   }
 }
@@ -351,7 +358,7 @@ pub spec fn Season.may_take_back(self, entry: Entry, player: Text, repair: Repai
     any seat in game.seats {
       seat.player == player
         and undoes_gain(entry, seat, game)
-        and @is_late_partner(seat, game, repair)
+        and @is_partner_in_already_annulled(seat, game, repair)
     }
   }
 }

@@ -17,12 +17,12 @@ import ./matches { Match, Points, Seat }
 import ./policy { Policy, Role, role_of }
 import ./returns { Clearing }
 
-// What to annul, and whom to leave out.
+// A ban, and what the repairs before it did. Each of its matches is newly or already annulled.
 pub data Scope {
-  annulled: Set<Text>,
-  cheaters: Set<Text>,                  // Roles in the annulled matches go by these players.
-  annulled_earlier: Set<Text> = Set(),  // These no longer count, so they aren't replayed.
-  annulled_again: Set<Text> = Set(),    // Those of them whose partners' gains are taken back.
+  cheaters: Set<Text>,                  // Roles in the ban's matches go by these players.
+  newly_annulled: Set<Text>,            // These are undone for everyone, as the policy says.
+  already_annulled: Set<Text> = Set(),  // Only partners' gains are taken back from these.
+  annulled_earlier: Set<Text> = Set(),  // No match that an earlier repair annulled is replayed.
   removed_earlier: Set<Text> = Set(),
 }
 
@@ -68,11 +68,11 @@ pub fn replay(
   policy: Policy,
   formula: pure fn([Seat]) -> List<Points>,
 ) -> Accounts {
-  proved require every id in scope.annulled_again { not scope.annulled.has(id) }
+  proved require every id in scope.already_annulled { not scope.newly_annulled.has(id) }
   claim if succeeds {
     every player, account in result {
       only_gives_back(account, scope)
-        or is_linked(player, history, history.size, scope.annulled, policy.max_hops)
+        or is_linked(player, history, history.size, scope.newly_annulled, policy.max_hops)
     }
   }
 
@@ -86,7 +86,7 @@ pub fn replay(
     }
   }
 
-  claim if succeeds and scope.annulled.is_empty() {
+  claim if succeeds and scope.newly_annulled.is_empty() {
     every _, account in result { only_gives_back(account, scope) }
   }
 
@@ -94,9 +94,9 @@ pub fn replay(
   for position, game in history {
     invariant every player, account in accounts {
       only_gives_back(account, scope)
-        or (is_linked(player, history, position, scope.annulled, account.chain.hops)
+        or (is_linked(player, history, position, scope.newly_annulled, account.chain.hops)
           and 0 <= account.chain.hops <= policy.max_hops
-          and scope.annulled.has(account.chain.source))
+          and scope.newly_annulled.has(account.chain.source))
     }
 
     invariant are_well_kept(accounts, scope)
@@ -108,7 +108,7 @@ pub fn replay(
         or undone_in(accounts, player) == total_owed(player, history[..position], scope, policy)
     }
 
-    if scope.annulled.has(game.id) {
+    if scope.newly_annulled.has(game.id) {
       changes = undoing(game, scope, policy)
       prove every player: Text {
         scope.leaves_out(player)
@@ -117,7 +117,7 @@ pub fn replay(
       }
 
       post(edit accounts, game, changes, scope)
-    } else if scope.annulled_again.has(game.id) {
+    } else if scope.already_annulled.has(game.id) {
       changes = taking_back(game, scope, policy)
       prove every player: Text {
         scope.leaves_out(player)
@@ -136,11 +136,11 @@ pub fn replay(
 
   prove every player, account in accounts {
     only_gives_back(account, scope)
-      or is_linked(player, history, history.size, scope.annulled, policy.max_hops)
+      or is_linked(player, history, history.size, scope.newly_annulled, policy.max_hops)
   } by {
     if not only_gives_back(account, scope) {
       more_hops_reach_further(
-        player, history, history.size, scope.annulled, account.chain.hops, policy.max_hops,
+        player, history, history.size, scope.newly_annulled, account.chain.hops, policy.max_hops,
       )
     }
   }
@@ -236,7 +236,7 @@ fn taking_back(game: Match, scope: Scope, policy: Policy) -> Changes {
 
   corrections = game.seats.map(seat => {
     role = role_of(seat, game, scope.cheaters)
-    Correction { points: policy.late_correction(role, seat.after - seat.before), role }
+    Correction { points: policy.already_annulled_correction(role, seat.after - seat.before), role }
   })
 
   Changes { chain: Chain { source: game.id, hops: 0 }, corrections }
@@ -304,7 +304,7 @@ fn post(edit accounts: Accounts, game: Match, changes: Changes, scope: Scope) {
     ((old accounts).get(player) is some(was)
         and account.chain == was.chain
         and only_gives_back(account, scope) == only_gives_back(was, scope))
-      or if scope.annulled_again.has(game.id) {
+      or if scope.already_annulled.has(game.id) {
         only_gives_back(account, scope)
       } else {
         plays_in(player, game) and account.chain == changes.chain
@@ -357,7 +357,7 @@ fn post(edit accounts: Accounts, game: Match, changes: Changes, scope: Scope) {
     if correction.points == 0 or scope.leaves_out(seat.player) { continue }
 
     // What's taken back from a match that's already annulled has no part in this replay.
-    carried = if scope.annulled_again.has(game.id) { 0 } else { correction.points }
+    carried = if scope.already_annulled.has(game.id) { 0 } else { correction.points }
     book(edit accounts, seat.player, game.id, correction, changes.chain, carried)
   }
 }

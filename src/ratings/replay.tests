@@ -1,6 +1,8 @@
 import ./samples { duel, lost, played, steep, won }
 
-fn annulling(ids: [Text]) -> Scope { Scope { annulled: Set.of(ids), cheaters: Set.of(["cheat"]) } }
+fn annulling(ids: [Text]) -> Scope {
+  Scope { newly_annulled: Set.of(ids), cheaters: Set.of(["cheat"]) }
+}
 
 fn totals(history: [Match], scope: Scope, max_hops: Size) -> Text {
   accounts = replay(history, scope, Policy { max_hops }, steep)
@@ -139,12 +141,11 @@ test "a correction that's too large is refused" {
 }
 
 // The cheater is cleared, and a ban took 16 points from Pal in each match that they won together.
-// Those in `late` were already annulled by then.
-fn returns(history: [Match], max_hops: Size, late: [Text] = []) -> Text {
+fn returns(history: [Match], max_hops: Size, already_annulled: [Text] = []) -> Text {
   annulled = history.filter(game => game.seats[0].player == "cheat").map(game => game.id)
   var taken = TakenGains.new()
   entries = annulled.map(id => Entry { match_id: id, points: -16, role: :partner, source: id })
-  taken.add("pal", entries, Set.of(late))
+  taken.add("pal", entries, Set.of(already_annulled))
   clearing = Clearing { cleared: Set.of(["cheat"]), still_removed: Set() }
   replay_returns(history, Set.of(annulled), clearing, taken, Policy { max_hops }, steep)
     .map((player, account) => {
@@ -168,7 +169,7 @@ test "a returned gain is replayed through its player's later matches, and change
   expect returns(history, each(1, 99)) == "pal: m0 16, m1 -8, m3 -4"
 }
 
-test "a gain that was taken late is returned without replay, and changes no other entry" {
+test "a gain from an already annulled match is returned without replay, and changes no other entry" {
   history = [
     won_together("m0"),
     duel("m1", "pal", "bo"),

@@ -23,14 +23,14 @@ pub fn replay_retakes(
   }
 
   var accounts = Accounts()
-  if scope.annulled_again.is_empty() { return accounts }
+  if scope.already_annulled.is_empty() { return accounts }
   for position, game in history {
     invariant hold_only_retakes(accounts, history, scope, taken, policy)
     invariant every player: Text {
       retaken_from(accounts, player) <= -total_owed_back(player, history[..position], scope, policy)
     }
 
-    if scope.annulled_again.has(game.id) {
+    if scope.already_annulled.has(game.id) {
       changes = taking_back(game, scope, policy)
       for index, seat in game.seats {
         invariant hold_only_retakes(accounts, history, scope, taken, policy)
@@ -46,7 +46,7 @@ pub fn replay_retakes(
         account.chain = changes.chain
         account.points -= retaken
       }
-    } else if not scope.annulled.has(game.id) and not scope.annulled_earlier.has(game.id) {
+    } else if not scope.newly_annulled.has(game.id) and not scope.annulled_earlier.has(game.id) {
       chain = nearest_carrier(game, accounts) else continue
       if chain.hops >= policy.max_hops { continue }
       changes = rerating(game, Chain { ..chain, hops: chain.hops + 1 }, accounts, formula)

@@ -268,10 +268,10 @@ fn Season.plan_in_full(self, ban: Ban, formula: pure fn([Seat]) -> List<Points>)
   @check(ban)
   named = Set.of(ban.matches)
   scope = Scope {
-    annulled: named.difference(@annulled),
+    newly_annulled: named.difference(@annulled),
     cheaters: Set.of(ban.cheaters),
     annulled_earlier: @annulled,
-    annulled_again: named.intersection(@annulled),
+    already_annulled: named.intersection(@annulled),
     removed_earlier: @removed,
   }
 
@@ -308,15 +308,15 @@ fn Season.plan_in_full(self, ban: Ban, formula: pure fn([Seat]) -> List<Points>)
     number: 0,
     matches_played: @history.size,
     removed: scope.cheaters.difference(@removed).keys(),
-    annulled: scope.annulled.keys(),
-    already_annulled: scope.annulled_again.keys(),
+    annulled: scope.newly_annulled.keys(),
+    already_annulled: scope.already_annulled.keys(),
     adjustments,
     replays_retakes: if retakes.is_empty() { none } else { true },
   }
 
   if not repair.is_empty() { repair.number = @repair_count + 1 }
-  prove every id: Text { repair.annulled.has(id) == scope.annulled.has(id) }
-  prove every id in scope.annulled_again { repair.already_annulled.has(id) }
+  prove every id: Text { repair.annulled.has(id) == scope.newly_annulled.has(id) }
+  prove every id in scope.already_annulled { repair.already_annulled.has(id) }
   prove @is_recorded_in(repair, ban)
   prove every adjustment in repair.adjustments { @can_take_part(adjustment, repair) } by {
     @a_planned_part_fits(adjustment, repair, ban, scope, accounts, retakes, partners)
@@ -473,8 +473,8 @@ fn Season.fits(self, repair: Repair) -> Bool {
   if not repair.annulled.all(id => @positions.has(id) and not @annulled.has(id)) { return false }
   cheaters = @removed.union(Set.of(repair.removed))
   sets = SavedBan {
-    annulled: Set.of(repair.annulled),
-    named_again: Set.of(repair.already_annulled),
+    newly_annulled: Set.of(repair.annulled),
+    already_annulled: Set.of(repair.already_annulled),
     partners: possible_partners(repair.annulled.map(id => @history[@positions[id]]), cheaters),
     cheaters,
   }
@@ -499,8 +499,8 @@ fn Season.fits(self, repair: Repair) -> Bool {
 
 // The matches and players that a saved ban's adjustments are checked against.
 data SavedBan {
-  annulled: Set<Text>,
-  named_again: Set<Text>,
+  newly_annulled: Set<Text>,
+  already_annulled: Set<Text>,
   cheaters: Set<Text>,
   partners: Set<Text>,
 }
@@ -512,7 +512,7 @@ fn Season.part_fits(self, each: Adjustment, repair: Repair, sets: SavedBan) -> B
   prove every entry in each.entries {
     if @annulled.has(entry.match_id) and not sets.cheaters.has(each.player) {
       @may_take_back(entry, each.player, repair)
-        == (sets.named_again.has(entry.match_id)
+        == (sets.already_annulled.has(entry.match_id)
           and undoes_partners_gain(entry, each.player, @history, sets.cheaters))
     }
   }
@@ -529,12 +529,13 @@ fn Season.part_fits(self, each: Adjustment, repair: Repair, sets: SavedBan) -> B
         and each.rewards_earned.is_empty()))
     and @standings.get(each.player) == each.before
     and each.entries.all(entry => if @annulled.has(entry.match_id) {
-      sets.named_again.has(entry.match_id) and @is_partners_gain(entry, each.player, sets.cheaters)
+      sets.already_annulled.has(entry.match_id)
+        and @is_partners_gain(entry, each.player, sets.cheaters)
     } else {
-      sets.annulled.has(entry.source)
+      sets.newly_annulled.has(entry.source)
         or (may_retake
           and entry.role is none
-          and sets.named_again.has(entry.source)
+          and sets.already_annulled.has(entry.source)
           and @annulled.has(entry.source))
     })
     and @corrected_career(each.player, each.entries) is not none
@@ -700,8 +701,8 @@ fn partners_in(history: [Match], scope: Scope, policy: Policy) -> Set<Text> {
       partners.has(player) == is_partner_in(player, history[..position], scope, policy)
     }
 
-    is_new = scope.annulled.has(game.id)
-    if not is_new and not scope.annulled_again.has(game.id) { continue }
+    is_new = scope.newly_annulled.has(game.id)
+    if not is_new and not scope.already_annulled.has(game.id) { continue }
     for index, seat in game.seats {
       invariant every player: Text {
         partners.has(player)
@@ -712,7 +713,7 @@ fn partners_in(history: [Match], scope: Scope, policy: Policy) -> Set<Text> {
       }
 
       if role_of(seat, game, scope.cheaters) != :partner { continue }
-      if is_new or policy.late_correction(:partner, seat.after - seat.before) != 0 {
+      if is_new or policy.already_annulled_correction(:partner, seat.after - seat.before) != 0 {
         partners.add(seat.player)
       }
     }

@@ -9,7 +9,7 @@ pub spec fn are_well_kept(accounts: Accounts, scope: Scope) -> Bool {
       and not scope.removed_earlier.has(player)
       and not account.entries.is_empty()
       and account.points
-        == account.entries.sum(entry => if scope.annulled_again.has(entry.match_id) {
+        == account.entries.sum(entry => if scope.already_annulled.has(entry.match_id) {
           0
         } else {
           entry.points
@@ -27,10 +27,10 @@ pub spec fn are_justified(
   every player, account in accounts {
     every entry in account.entries {
       is_in_scope(entry, scope, policy)
-        and if scope.annulled_again.has(entry.match_id) {
+        and if scope.already_annulled.has(entry.match_id) {
           is_given_back(entry, player, history, scope, policy)
         } else {
-          is_own_entry(entry, player, history, scope.annulled)
+          is_own_entry(entry, player, history, scope.newly_annulled)
         }
     }
   }
@@ -69,7 +69,7 @@ pub spec fn have_taken_back(
 // No correction has reached the player, who only has gains to give back.
 pub spec fn only_gives_back(account: Account, scope: Scope) -> Bool {
   account.points == 0
-    and every entry in account.entries { scope.annulled_again.has(entry.match_id) }
+    and every entry in account.entries { scope.already_annulled.has(entry.match_id) }
 }
 
 spec fn undone_in(accounts: Accounts, player: Text) -> Int {
@@ -162,7 +162,7 @@ pub spec fn hold_only_retakes(
   policy: Policy,
 ) -> Bool {
   every player, account in accounts {
-    scope.annulled_again.has(account.chain.source)
+    scope.already_annulled.has(account.chain.source)
       and account.chain.hops >= 0
       and account.points <= 0
       and has_retaken_gain(player, history, scope, taken, policy)

@@ -34,11 +34,11 @@ spec fn is_partner_in(player: Text, history: [Match], scope: Scope, policy: Poli
 }
 
 spec fn makes_partner(seat: Seat, game: Match, scope: Scope, policy: Policy) -> Bool {
-  if scope.annulled.has(game.id) {
+  if scope.newly_annulled.has(game.id) {
     return not scope.cheaters.has(seat.player) and true_role(seat, game, scope.cheaters) == :partner
   }
 
-  scope.annulled_again.has(game.id) and has_forfeit_gain(seat, game, scope.cheaters, policy)
+  scope.already_annulled.has(game.id) and has_forfeit_gain(seat, game, scope.cheaters, policy)
 }
 
 spec fn may_be_partner_in(player: Text, game: Match, cheaters: Set<Text>) -> Bool {
@@ -66,8 +66,10 @@ spec fn undoes_partners_gain(
 }
 
 spec fn Season.has_sets_of(self, sets: SavedBan, repair: Repair) -> Bool {
-  every id: Text { sets.annulled.has(id) == repair.annulled.has(id) }
-    and every id: Text { sets.named_again.has(id) == repair.already_annulled.has(id) }
+  every id: Text { sets.newly_annulled.has(id) == repair.annulled.has(id) }
+    and every id: Text {
+      sets.already_annulled.has(id) == repair.already_annulled.has(id)
+    }
     and every name: Text {
       sets.cheaters.has(name) == (@removed.has(name) or repair.removed.has(name))
     }
@@ -77,13 +79,13 @@ spec fn Season.has_sets_of(self, sets: SavedBan, repair: Repair) -> Bool {
 // The lemmas take the scope as a value, since a proof knows little of a Set that a spec builds.
 spec fn Season.is_scope_of(self, scope: Scope, ban: Ban) -> Bool {
   identical(scope, @scope_of(ban))
-    and identical(scope.annulled, @newly_annulled(ban))
+    and identical(scope.newly_annulled, @newly_annulled(ban))
     and identical(scope.removed_earlier, @removed)
     and every id: Text {
-      scope.annulled.has(id) == (ban.matches.has(id) and not @annulled.has(id))
+      scope.newly_annulled.has(id) == (ban.matches.has(id) and not @annulled.has(id))
     }
     and every id: Text {
-      scope.annulled_again.has(id) == (ban.matches.has(id) and @annulled.has(id))
+      scope.already_annulled.has(id) == (ban.matches.has(id) and @annulled.has(id))
     }
     and every name: Text { scope.cheaters.has(name) == ban.cheaters.has(name) }
 }
@@ -151,7 +153,7 @@ proof fn Season.a_planned_part_fits(
   partners: Set<Text>,
 ) {
   require @is_scope_of(scope, ban), @is_recorded_in(repair, ban)
-  require every id in scope.annulled_again { repair.already_annulled.has(id) }
+  require every id in scope.already_annulled { repair.already_annulled.has(id) }
   require have_taken_back(accounts, @history, scope, @rules.policy)
   require @is_settlement(adjustment, accounts, retakes, partners), @is_explained(adjustment, ban)
   require not ban.cheaters.has(adjustment.player), not @removed.has(adjustment.player)
@@ -180,7 +182,7 @@ proof fn Season.old_matches_only_take(
 ) {
   spec player = adjustment.player
   spec rest = entries_in(accounts, player)
-  spec is_only_old = every entry in rest { scope.annulled_again.has(entry.match_id) }
+  spec is_only_old = every entry in rest { scope.already_annulled.has(entry.match_id) }
 
   require @is_scope_of(scope, ban), @is_settlement(adjustment, accounts, retakes, partners)
   require are_justified(accounts, @history, scope, @rules.policy)
@@ -212,7 +214,7 @@ proof fn Season.old_matches_only_take(
 
 proof fn nothing_new_is_owed(player: Text, history: [Match], scope: Scope, policy: Policy) {
   require not scope.cheaters.has(player), not scope.removed_earlier.has(player)
-  require every id in scope.annulled_again { not scope.annulled.has(id) }
+  require every id in scope.already_annulled { not scope.newly_annulled.has(id) }
   require every game in history {
     every seat in game.seats {
       seat.player != player or not is_owed(seat, game, scope, policy)
