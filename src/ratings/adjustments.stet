@@ -14,7 +14,7 @@ pub data Standing { rating: Int, peak: Int }
 pub data Finding {
   player: Text,
   is_partner: Bool,
-  only_gives_back: Bool = false,  // No newly annulled match has changed their points.
+  may_not_earn: Bool = false,  // They only give gains back, so their peak can't rise.
   standing: Standing,
   credited_peak: Int,   // The highest rating that counted for rewards before this repair.
   corrected_peak: Int,  // The highest that counts after it.
@@ -118,17 +118,10 @@ pub fn settle(take finding: Finding, rules: Rules) -> Adjustment {
   claim result.player == finding.player and result.is_partner == finding.is_partner
   claim result.before == finding.standing and result.entries == finding.entries
   claim result.keeps(rules)
-  claim if finding.only_gives_back { result.earns_nothing() }
+  claim if finding.may_not_earn { result.earns_nothing() }
 
-  Finding {
-    player,
-    is_partner,
-    only_gives_back,
-    standing,
-    credited_peak,
-    corrected_peak,
-    entries,
-  } = take finding
+  Finding { player, is_partner, may_not_earn, standing, credited_peak, corrected_peak, entries } =
+    take finding
 
   total = entries.sum(entry => entry.points)
   may_lose = is_partner or rules.policy.deduct_from_innocents
@@ -141,7 +134,7 @@ pub fn settle(take finding: Finding, rules: Rules) -> Adjustment {
   peak = max(standing.peak - drop, corrected_peak)
   after = Standing {
     rating: standing.rating + points,
-    peak: if only_gives_back { min(peak, standing.peak) } else { peak },
+    peak: if may_not_earn { min(peak, standing.peak) } else { peak },
   }
 
   Adjustment {

@@ -163,7 +163,7 @@ fn Season.appeal_fits(self, repair: Repair) -> Bool {
     }
 
     invariant every done in repair.adjustments[..index] {
-      adjusted.has(done.player) and @only_gives(done, clearing)
+      adjusted.has(done.player) and @can_take_in_appeal(done, clearing)
     }
 
     is_sound = adjusted.add(each.player)

@@ -46,7 +46,7 @@ pub data Entrant { player: Player, team: Team, party: Party?, decay: FewPoints, 
 // The first `size` entrants play. Whoever is drawn twice keeps the first seat.
 pub data Play { entrants: [Entrant; 6], size: SeatCount, places: [Place; 4] }
 
-// A ban on the first `size` suspects. It leaves out each match whose bit is set in `spared`.
+// A ban on the first `size` suspects. It skips each match whose bit is set in `spared`.
 pub data Charge { suspects: [Player; 3], size: CheaterCount, spared: u8 }
 
 pub type CheaterCount = Int where 1 <= it <= 3

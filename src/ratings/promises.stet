@@ -58,7 +58,7 @@ pub spec fn Season.replays_retake(self, entry: Entry, player: Text, ban: Ban) ->
 
 // Whether the adjustment is for someone who gives gains back, has nothing but those and the replay
 // of the retaken ones, and raises neither their rating nor their peak.
-pub spec fn Season.is_only_given_back(self, adjustment: Adjustment, ban: Ban) -> Bool {
+pub spec fn Season.only_takes_back(self, adjustment: Adjustment, ban: Ban) -> Bool {
   @gives_back(adjustment.player, ban)
     and adjustment.points <= 0
     and adjustment.earns_nothing()
@@ -83,7 +83,7 @@ pub spec fn Season.is_partner(self, player: Text, ban: Ban) -> Bool {
 // All that's promised of an adjustment that the ban leads to.
 pub spec fn Season.allows(self, adjustment: Adjustment, ban: Ban) -> Bool {
   player = adjustment.player
-  (@is_reached(player, ban) or @is_only_given_back(adjustment, ban))
+  (@is_reached(player, ban) or @only_takes_back(adjustment, ban))
     and @is_explained(adjustment, ban)
     and @undoes_what_is_owed(adjustment, ban)
     and not ban.cheaters.has(player)
@@ -385,7 +385,7 @@ pub spec fn Season.can_take(self, repair: Repair) -> Bool {
     and every id in repair.annulled { @positions.has(id) and not @annulled.has(id) }
     and has_no_player_twice(repair.adjustments)
     and if repair.cleared.is_empty() {
-      every adjustment in repair.adjustments { @can_take_part(adjustment, repair) }
+      every adjustment in repair.adjustments { @can_take_in_ban(adjustment, repair) }
     } else {
       @can_take_appeal(repair)
     }
@@ -450,11 +450,13 @@ spec fn Season.can_take_appeal(self, repair: Repair) -> Bool {
     and repair.removed.is_empty()
     and repair.annulled.is_empty()
     and repair.already_annulled.is_empty()
-    and every adjustment in repair.adjustments { @only_gives(adjustment, @clearing_of(repair)) }
+    and every adjustment in repair.adjustments {
+      @can_take_in_appeal(adjustment, @clearing_of(repair))
+    }
 }
 
 // Whether the adjustment has one or more exact returns, and only replays besides.
-spec fn Season.only_gives(self, adjustment: Adjustment, clearing: Clearing) -> Bool {
+spec fn Season.can_take_in_appeal(self, adjustment: Adjustment, clearing: Clearing) -> Bool {
   @is_harmless(adjustment)
     and any entry in adjustment.entries { @annulled.has(entry.match_id) }
     and every entry in adjustment.entries {
@@ -479,7 +481,7 @@ spec fn Season.is_harmless(self, adjustment: Adjustment) -> Bool {
     and adjustment.rewards_revoked.is_empty()
 }
 
-spec fn Season.can_take_part(self, adjustment: Adjustment, repair: Repair) -> Bool {
+spec fn Season.can_take_in_ban(self, adjustment: Adjustment, repair: Repair) -> Bool {
   player = adjustment.player
   not @removed.has(player)
     and not repair.removed.has(player)

@@ -71,7 +71,7 @@ pub fn replay(
   proved require every id in scope.already_annulled { not scope.newly_annulled.has(id) }
   claim if succeeds {
     every player, account in result {
-      only_gives_back(account, scope)
+      is_unreached(account, scope)
         or is_linked(player, history, history.size, scope.newly_annulled, policy.max_hops)
     }
   }
@@ -87,13 +87,13 @@ pub fn replay(
   }
 
   claim if succeeds and scope.newly_annulled.is_empty() {
-    every _, account in result { only_gives_back(account, scope) }
+    every _, account in result { is_unreached(account, scope) }
   }
 
   var accounts = Accounts()
   for position, game in history {
     invariant every player, account in accounts {
-      only_gives_back(account, scope)
+      is_unreached(account, scope)
         or (is_linked(player, history, position, scope.newly_annulled, account.chain.hops)
           and 0 <= account.chain.hops <= policy.max_hops
           and scope.newly_annulled.has(account.chain.source))
@@ -104,14 +104,14 @@ pub fn replay(
     invariant have_paid(accounts, history[..position], scope, policy)
     invariant have_taken_back(accounts, history[..position], scope, policy)
     invariant every player: Text {
-      scope.leaves_out(player)
+      scope.is_removed(player)
         or undone_in(accounts, player) == total_owed(player, history[..position], scope, policy)
     }
 
     if scope.newly_annulled.has(game.id) {
       changes = undoing(game, scope, policy)
       prove every player: Text {
-        scope.leaves_out(player)
+        scope.is_removed(player)
           or undone_by(changes, game, game.seats.size, player)
             == owed_from(player, game.seats, game, scope.cheaters, policy)
       }
@@ -120,7 +120,7 @@ pub fn replay(
     } else if scope.already_annulled.has(game.id) {
       changes = taking_back(game, scope, policy)
       prove every player: Text {
-        scope.leaves_out(player)
+        scope.is_removed(player)
           or undone_by(changes, game, game.seats.size, player)
             == owed_back(player, game.seats, game, scope.cheaters, policy)
       }
@@ -135,10 +135,10 @@ pub fn replay(
   }
 
   prove every player, account in accounts {
-    only_gives_back(account, scope)
+    is_unreached(account, scope)
       or is_linked(player, history, history.size, scope.newly_annulled, policy.max_hops)
   } by {
-    if not only_gives_back(account, scope) {
+    if not is_unreached(account, scope) {
       more_hops_reach_further(
         player, history, history.size, scope.newly_annulled, account.chain.hops, policy.max_hops,
       )
@@ -303,9 +303,9 @@ fn post(edit accounts: Accounts, game: Match, changes: Changes, scope: Scope) {
   claim every player, account in accounts {
     ((old accounts).get(player) is some(was)
         and account.chain == was.chain
-        and only_gives_back(account, scope) == only_gives_back(was, scope))
+        and is_unreached(account, scope) == is_unreached(was, scope))
       or if scope.already_annulled.has(game.id) {
-        only_gives_back(account, scope)
+        is_unreached(account, scope)
       } else {
         plays_in(player, game) and account.chain == changes.chain
       }
@@ -317,7 +317,7 @@ fn post(edit accounts: Accounts, game: Match, changes: Changes, scope: Scope) {
         or (entry.match_id == game.id
           and entry.source == changes.chain.source
           and entry.points != 0
-          and not scope.leaves_out(player)
+          and not scope.is_removed(player)
           and any index, seat in game.seats {
             seat.player == player
               and changes.corrections.get(index) is some(correction)
@@ -338,7 +338,7 @@ fn post(edit accounts: Accounts, game: Match, changes: Changes, scope: Scope) {
 
   claim if succeeds {
     every player: Text {
-      scope.leaves_out(player)
+      scope.is_removed(player)
         or undone_in(accounts, player)
           == undone_in(old accounts, player) + undone_by(changes, game, game.seats.size, player)
     }
@@ -346,7 +346,7 @@ fn post(edit accounts: Accounts, game: Match, changes: Changes, scope: Scope) {
 
   for index, seat in game.seats {
     invariant every player: Text {
-      scope.leaves_out(player)
+      scope.is_removed(player)
         or undone_in(accounts, player)
           == undone_in(old accounts, player) + undone_by(changes, game, index, player)
     }
@@ -354,7 +354,7 @@ fn post(edit accounts: Accounts, game: Match, changes: Changes, scope: Scope) {
     invariant every at in 0..index { is_posted(accounts, game, changes, at, scope) }
 
     correction = changes.corrections[index]
-    if correction.points == 0 or scope.leaves_out(seat.player) { continue }
+    if correction.points == 0 or scope.is_removed(seat.player) { continue }
 
     // What's taken back from a match that's already annulled has no part in this replay.
     carried = if scope.already_annulled.has(game.id) { 0 } else { correction.points }
@@ -382,6 +382,7 @@ fn book(
   account.entries.push(Entry { match_id, points, role: correction.role, source: chain.source })
 }
 
-fn Scope.leaves_out(self, player: Str) -> Bool {
+// Whether this ban or an earlier one removes the player, who then gets no correction.
+fn Scope.is_removed(self, player: Str) -> Bool {
   @cheaters.has(player) or @removed_earlier.has(player)
 }

@@ -129,7 +129,7 @@ test "a formula is shown each seat's recorded gain, also at a corrected rating" 
   expect accounts.map((player, account) => (copy player, account.points)) == [("ann", 16)]
 }
 
-test "a formula that leaves out a seat is refused" {
+test "a formula that misses a seat is refused" {
   expect replay(chain(), annulling(["m0"]), Policy { max_hops: 1 }, _ => [
     1,
   ]) fails ReplayError.wrong_formula("m1")

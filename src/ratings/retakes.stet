@@ -41,7 +41,7 @@ pub fn replay_retakes(
         }
 
         retaken = min(-changes.corrections[index].points, taken.replayable(seat.player, game.id))
-        if retaken <= 0 or scope.leaves_out(seat.player) { continue }
+        if retaken <= 0 or scope.is_removed(seat.player) { continue }
         edit account = accounts.get_or_insert(seat.player, Account { chain: changes.chain })
         account.chain = changes.chain
         account.points -= retaken
@@ -72,7 +72,7 @@ pub fn replay_retakes(
 }
 
 // Adds a player's entries from `replay_retakes` to those from the rest of the ban. Where both have
-// one for a match, the sum keeps the rest's source, and is left out if it's 0.
+// one for a match, the sum keeps the rest's source, or has no entry if it's 0.
 pub fn combined(
   player: Str,
   rest: [Entry],

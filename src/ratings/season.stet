@@ -225,7 +225,7 @@ pub fn Season.plan(self, ban: Ban, formula: pure fn([Seat]) -> List<Points>) -> 
 
   claim if succeeds and ban.matches.all(id => @annulled.has(id)) {
     result.annulled.is_empty()
-      and every adjustment in result.adjustments { @is_only_given_back(adjustment, ban) }
+      and every adjustment in result.adjustments { @only_takes_back(adjustment, ban) }
   }
 
   claim if succeeds { @is_recorded_in(result, ban) }
@@ -237,7 +237,7 @@ pub fn Season.plan(self, ban: Ban, formula: pure fn([Seat]) -> List<Points>) -> 
   var repair = @plan_in_full(ban, formula)
   spec full = repair
   repair.adjustments.retain(each => each.is_worth_listing(@rules.policy.min_points))
-  prove every each in repair.adjustments { @can_take_part(each, repair) } by {
+  prove every each in repair.adjustments { @can_take_in_ban(each, repair) } by {
     @a_part_fits_without_the_others(each, full, repair)
   }
 
@@ -257,7 +257,7 @@ fn Season.plan_in_full(self, ban: Ban, formula: pure fn([Seat]) -> List<Points>)
 
   claim if succeeds and ban.matches.all(id => @annulled.has(id)) {
     result.annulled.is_empty()
-      and every adjustment in result.adjustments { @is_only_given_back(adjustment, ban) }
+      and every adjustment in result.adjustments { @only_takes_back(adjustment, ban) }
   }
 
   claim if succeeds { @is_recorded_in(result, ban) and @can_take(result) }
@@ -293,7 +293,7 @@ fn Season.plan_in_full(self, ban: Ban, formula: pure fn([Seat]) -> List<Points>)
   }
 
   prove every adjustment in adjustments {
-    @is_only_given_back(adjustment, ban)
+    @only_takes_back(adjustment, ban)
       or (@is_reached(adjustment.player, ban) and not ban.matches.all(id => @annulled.has(id)))
   } by {
     @old_matches_only_take(adjustment, ban, scope, accounts, retakes, partners)
@@ -318,7 +318,7 @@ fn Season.plan_in_full(self, ban: Ban, formula: pure fn([Seat]) -> List<Points>)
   prove every id: Text { repair.annulled.has(id) == scope.newly_annulled.has(id) }
   prove every id in scope.already_annulled { repair.already_annulled.has(id) }
   prove @is_recorded_in(repair, ban)
-  prove every adjustment in repair.adjustments { @can_take_part(adjustment, repair) } by {
+  prove every adjustment in repair.adjustments { @can_take_in_ban(adjustment, repair) } by {
     @a_planned_part_fits(adjustment, repair, ban, scope, accounts, retakes, partners)
   }
 
@@ -371,7 +371,7 @@ pub fn Season.annul(edit self, ban: Ban, formula: pure fn([Seat]) -> List<Points
   }
 
   claim if succeeds and ban.matches.all(id => (old @annulled).has(id)) {
-    every adjustment in result.adjustments { (old self).is_only_given_back(adjustment, ban) }
+    every adjustment in result.adjustments { (old self).only_takes_back(adjustment, ban) }
   }
 
   claim if succeeds and result.adjustments.is_empty() { identical(@standings, old @standings) }
@@ -488,7 +488,7 @@ fn Season.fits(self, repair: Repair) -> Bool {
     }
 
     invariant every done in repair.adjustments[..index] {
-      adjusted.has(done.player) and @can_take_part(done, repair)
+      adjusted.has(done.player) and @can_take_in_ban(done, repair)
     }
 
     if not adjusted.add(each.player) or not @part_fits(each, repair, sets) { return false }
@@ -507,7 +507,7 @@ data SavedBan {
 
 fn Season.part_fits(self, each: Adjustment, repair: Repair, sets: SavedBan) -> Bool {
   proved require @has_sets_of(sets, repair)
-  claim result == @can_take_part(each, repair)
+  claim result == @can_take_in_ban(each, repair)
 
   prove every entry in each.entries {
     if @annulled.has(entry.match_id) and not sets.cheaters.has(each.player) {
@@ -757,8 +757,8 @@ fn Season.settle_all(
     }
 
     // The second test is for a player whose replays all cancel out.
-    only_gives_back = @are_all_annulled(account.entries) or @are_all_annulled(entries)
-    finding = Finding { ..@finding(player, entries, partners.has(player)), only_gives_back }
+    may_not_earn = @are_all_annulled(account.entries) or @are_all_annulled(entries)
+    finding = Finding { ..@finding(player, entries, partners.has(player)), may_not_earn }
     adjustments.push(settle(finding, @rules))
   }
 

@@ -67,7 +67,7 @@ pub spec fn have_taken_back(
 }
 
 // No correction has reached the player, who only has gains to give back.
-pub spec fn only_gives_back(account: Account, scope: Scope) -> Bool {
+pub spec fn is_unreached(account: Account, scope: Scope) -> Bool {
   account.points == 0
     and every entry in account.entries { scope.already_annulled.has(entry.match_id) }
 }
@@ -100,7 +100,7 @@ spec fn is_posted(
 ) -> Bool {
   seat = game.seats.get(index) else return false
   correction = changes.corrections.get(index) else return false
-  if correction.points == 0 or scope.leaves_out(seat.player) { return true }
+  if correction.points == 0 or scope.is_removed(seat.player) { return true }
   accounts.get(seat.player) is some(account) and any entry in account.entries {
     entry.match_id == game.id
       and entry.role == correction.role

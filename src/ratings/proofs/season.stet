@@ -138,8 +138,8 @@ proof fn Season.a_part_fits_without_the_others(
   full: Repair,
   repair: Repair,
 ) {
-  require @can_take_part(part, full), repair == Repair { ..full, adjustments: repair.adjustments }
-  claim @can_take_part(part, repair)
+  require @can_take_in_ban(part, full), repair == Repair { ..full, adjustments: repair.adjustments }
+  claim @can_take_in_ban(part, repair)
 }
 
 proof fn Season.a_planned_part_fits(
@@ -157,10 +157,10 @@ proof fn Season.a_planned_part_fits(
   require have_taken_back(accounts, @history, scope, @rules.policy)
   require @is_settlement(adjustment, accounts, retakes, partners), @is_explained(adjustment, ban)
   require not ban.cheaters.has(adjustment.player), not @removed.has(adjustment.player)
-  require not repair.annulled.is_empty() or @is_only_given_back(adjustment, ban)
+  require not repair.annulled.is_empty() or @only_takes_back(adjustment, ban)
   require are_justified(accounts, @history, scope, @rules.policy)
   require repair.replays_retakes == true or not retakes.has(adjustment.player)
-  claim @can_take_part(adjustment, repair)
+  claim @can_take_in_ban(adjustment, repair)
 
   prove if @gives_back(adjustment.player, ban) {
     any entry in adjustment.entries { @annulled.has(entry.match_id) }
@@ -194,7 +194,7 @@ proof fn Season.old_matches_only_take(
     or retaken_from(retakes, player) <= -total_owed_back(player, @history, scope, @rules.policy)
 
   claim if is_only_old or ban.matches.all(id => @annulled.has(id)) {
-    @is_only_given_back(adjustment, ban)
+    @only_takes_back(adjustment, ban)
   }
 
   prove if ban.matches.all(id => @annulled.has(id)) { is_only_old }
@@ -325,7 +325,7 @@ proof fn Season.settling_returns(self, repair: Repair, clearing: Clearing, accou
   }
 
   claim @returns_what_is_due(repair)
-  claim every adjustment in repair.adjustments { @only_gives(adjustment, clearing) }
+  claim every adjustment in repair.adjustments { @can_take_in_appeal(adjustment, clearing) }
 }
 
 spec fn Season.is_clearing_of(self, clearing: Clearing, cleared: [Text]) -> Bool {
