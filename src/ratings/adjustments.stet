@@ -1,8 +1,8 @@
 // Turns a player's corrections into the points, promotions and rewards that they get.
 import json { Json }
-import ./debts { total_taken_back }
 import ./policy { MinPoints, Policy }
 import ./replay { Entry }
+import ./specs/owed_by_bans { total_taken_back }
 import ./tiers { Tier, Tiers, lists_rewards, lists_tiers, names_between, rewards_between }
 
 pub data Rules { tiers: Tiers, policy: Policy }

@@ -1,7 +1,7 @@
 // What an annulled match does to each of its players, and how far corrections spread from it.
 import json { Json }
-import ./debts { has_party }
 import ./matches { Match, Seat }
+import ./specs/owed_by_bans { has_party }
 
 // How a player stood to the cheaters in an annulled match.
 pub type Role = cheater | partner | teammate | opponent

@@ -5,17 +5,17 @@
 part retakes, proofs/replay
 
 import json { Json }
-import ./chains { is_linked, more_hops_reach_further, plays_in }
-import ./debts {
-  has_forfeit_gain, is_given_back, is_in_scope, is_owed, is_own_entry, owed, owed_back, owed_from,
-  has_retaken_gain, is_retake_replay, owes_back, pays, total_owed, total_owed_back, total_undone,
-  true_role,
-}
-import ./dues { are_due, is_due, returns_to }
 import ./gains { TakenGains }
 import ./matches { Match, Points, Seat }
 import ./policy { Policy, Role, role_of }
 import ./returns { Clearing }
+import ./specs/chains { is_linked, more_hops_reach_further, plays_in }
+import ./specs/owed_by_appeals { are_due, is_due, returns_to }
+import ./specs/owed_by_bans {
+  has_forfeit_gain, has_retaken_gain, is_given_back, is_in_scope, is_owed, is_own_entry,
+  is_retake_replay, owed, owed_back, owed_from, owes_back, pays, total_owed, total_owed_back,
+  total_undone, true_role,
+}
 
 // A ban, and what the repairs before it did. Each of its matches is newly or already annulled.
 pub data Scope {

@@ -1,9 +1,9 @@
 // What an appeal returns to a player from a match that stays annulled.
-import ./debts { true_role }
-import ./dues { is_due, is_gain_due }
 import ./gains { TakenGains }
 import ./matches { Match, Seat }
 import ./policy { Policy, Role, role_of }
+import ./specs/owed_by_appeals { is_due, is_gain_due }
+import ./specs/owed_by_bans { true_role }
 
 // How an appeal divides the players who were removed.
 pub data Clearing { cleared: Set<Text>, still_removed: Set<Text> }

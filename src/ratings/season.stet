@@ -2,16 +2,9 @@
 //
 // A repair amends the history to what it should have been. So a later repair starts from the
 // corrected ratings, and only has to follow its own matches.
-part appeals, promises, proofs/season
+part appeals, specs/promises, proofs/season
 
 import ./adjustments { Adjustment, Finding, Rules, Standing, has_no_player_twice, settle }
-import ./chains { is_linked, plays_in }
-import ./debts {
-  has_forfeit_gain, has_party, has_retaken_gain, is_given_back, is_in_scope, is_owed, is_own_entry,
-  is_retake_replay, owes_back, pays, total_owed, total_owed_back, total_taken_back, total_undone,
-  true_role, undoes_gain,
-}
-import ./dues { are_due, is_due, is_return, returns_to }
 import ./gains { TakenGains, has_no_match_twice }
 import ./matches { Flaw, Match, Points, Seat }
 import ./policy { Policy, role_of }
@@ -22,6 +15,13 @@ import ./replay {
   replay_retakes, replay_returns, retaken_from,
 }
 import ./returns { Clearing }
+import ./specs/chains { is_linked, plays_in }
+import ./specs/owed_by_appeals { are_due, is_due, is_return, returns_to }
+import ./specs/owed_by_bans {
+  has_forfeit_gain, has_party, has_retaken_gain, is_given_back, is_in_scope, is_owed, is_own_entry,
+  is_retake_replay, owes_back, pays, total_owed, total_owed_back, total_taken_back, total_undone,
+  true_role, undoes_gain,
+}
 
 pub type Season {
   pub readonly rules: Rules,

@@ -1,11 +1,11 @@
 // What an appeal owes a player from an annulled match. Only claims use this. It shares no code with
 // returns.stet, so that one slip can't change both.
-import ./debts { owed, true_role }
-import ./gains { TakenGains }
-import ./matches { Match, Seat }
-import ./policy { Policy }
-import ./replay { Entry }
-import ./returns { Clearing }
+import ../gains { TakenGains }
+import ../matches { Match, Seat }
+import ../policy { Policy }
+import ../replay { Entry }
+import ../returns { Clearing }
+import ./owed_by_bans { owed, true_role }
 
 // Whether the seat is one of the players', or in their party. Here "" is a party.
 spec fn is_in_party_of(players: Set<Text>, seat: Seat, game: Match) -> Bool {

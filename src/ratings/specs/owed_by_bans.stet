@@ -1,10 +1,10 @@
 // What annulling a match owes each of its players, and what an entry may say. Only claims use this.
 // It shares no code with the policy's own methods, so that one slip can't change both.
+import ../gains { TakenGains }
+import ../matches { Match, Seat }
+import ../policy { Policy, Role, Treatment }
+import ../replay { Entry, Scope }
 import ./chains { plays_in }
-import ./gains { TakenGains }
-import ./matches { Match, Seat }
-import ./policy { Policy, Role, Treatment }
-import ./replay { Entry, Scope }
 
 // A player who queued alone has no party, or an empty one.
 pub spec fn has_party(seat: Seat) -> Bool { seat.party is some(name) and name.size > 0 }

@@ -1,5 +1,5 @@
 // What "a chain of matches leading from an annulled one" means. Only claims use this.
-import ./matches { Match }
+import ../matches { Match }
 
 pub spec fn plays_in(player: Text, game: Match) -> Bool {
   any seat in game.seats { seat.player == player }
