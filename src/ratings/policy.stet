@@ -40,6 +40,15 @@ pub fn role_of(seat: Seat, game: Match, cheaters: Set<Text>) -> Role {
   if chose { :partner } else { :teammate }
 }
 
+// Whether the seat's team has one of the players in a party of the same name. Unlike `role_of`,
+// this takes "" for a party, since older versions did. So it's only for their saved repairs, which
+// stand, and for returning the gains that they took.
+pub fn shares_party_name(seat: Seat, game: Match, players: Set<Text>) -> Bool {
+  seat.party is not none and game.seats.any(other => {
+    players.has(other.player) and other.team == seat.team and other.party == seat.party
+  })
+}
+
 // Returns what annulling a match adds to the rating of a player who gained `gain` points in it.
 pub fn Policy.correction(self, role: Role, gain: Int) -> Int {
   treatment = match role {

@@ -1,7 +1,7 @@
 // What an appeal returns to a player from a match that stays annulled.
 import ./gains { TakenGains }
 import ./matches { Match, Seat }
-import ./policy { Policy, Role, role_of }
+import ./policy { Policy, Role, role_of, shares_party_name }
 import ./specs/owed_by_appeals { is_due, is_gain_due }
 import ./specs/owed_by_bans { true_role }
 
@@ -29,7 +29,6 @@ pub fn Clearing.return_for(
 
   if @still_removed.has(seat.player) { return none }
 
-  // Older versions punished a party of "", so it counts for a gain that they took.
   if taken.get(seat.player, game.id) is some(gain)
       and party_has_any(seat, game, @cleared)
       and not party_has_any(seat, game, @still_removed) {
@@ -44,10 +43,7 @@ pub fn Clearing.return_for(
   Return { points: loss, replayed: loss, role }
 }
 
-// Whether the seat, or one on its team with the same party, belongs to one of the players.
+// Whether the seat, or another in its party, belongs to one of the players.
 fn party_has_any(seat: Seat, game: Match, players: Set<Text>) -> Bool {
-  players.has(seat.player)
-    or (seat.party is not none and game.seats.any(other => {
-      players.has(other.player) and other.team == seat.team and other.party == seat.party
-    }))
+  players.has(seat.player) or shares_party_name(seat, game, players)
 }

@@ -7,7 +7,7 @@ part appeals, specs/promises, proofs/season
 import ./adjustments { Adjustment, Finding, Rules, Standing, has_no_player_twice, settle }
 import ./gains { TakenGains, has_no_match_twice }
 import ./matches { Flaw, Match, Points, Seat }
-import ./policy { Policy, role_of }
+import ./policy { Policy, role_of, shares_party_name }
 import ./repairs { Ban, Repair }
 import ./replay {
   Account, Accounts, Entry, Scope, are_justified, combined, have_paid, have_returned,
@@ -557,8 +557,7 @@ fn Season.is_partners_gain(self, entry: Entry, player: Str, cheaters: Set<Text>)
     })
 }
 
-// Returns those whom a saved repair may call partners. Unlike `role_of`, this takes "" for a party,
-// since older versions did, and their repairs stand.
+// Returns those whom a saved repair may call partners.
 fn possible_partners(games: [Match], cheaters: Set<Text>) -> Set<Text> {
   claim every player: Text {
     result.has(player) == any game in games { may_be_partner_in(player, game, cheaters) }
@@ -567,11 +566,7 @@ fn possible_partners(games: [Match], cheaters: Set<Text>) -> Set<Text> {
   var partners = Set<Text>()
   for game in games {
     for seat in game.seats {
-      if seat.party is not none and game.seats.any(other => {
-        cheaters.has(other.player) and other.team == seat.team and other.party == seat.party
-      }) {
-        partners.add(seat.player)
-      }
+      if shares_party_name(seat, game, cheaters) { partners.add(seat.player) }
     }
   }
 
