@@ -17,8 +17,7 @@ data Ledger { repairs: List<Repair> }
 RulesFile is Json
 Ledger is Json { is_saved = true }
 
-// With no matches, a ban is on all that the cheaters played.
-pub type Request = ban(Ban) | appeal(players: List<Text>)
+pub type Request = ban(Ban) | ban_all_matches(cheaters: List<Text>) | appeal(players: List<Text>)
 
 // A file whose contents are wrong. The message says where and why.
 pub data Invalid { message: Text }
@@ -86,7 +85,8 @@ spec fn respects_ledger(repair: Repair, request: Request, earlier: [Repair]) -> 
     not is_removed(adjustment.player, earlier) or repair.cleared.has(adjustment.player)
   }
     and match request {
-      :ban(_) => repair.cleared.is_empty() and pays_nothing_again(repair, earlier)
+      :ban(_) | :ban_all_matches(_) =>
+        repair.cleared.is_empty() and pays_nothing_again(repair, earlier)
       :appeal(players) => every name in repair.cleared { players.has(name) }
     }
 }
@@ -135,10 +135,9 @@ fn plan_after(earlier: [Repair], folder: Path, request: Request) -> Repair {
   season = load(Rules { tiers: rules.tiers, policy: rules.policy }, earlier, folder)
   warn_of(season.late_seats)
   match request {
-    :ban(ban) => {
-      full_ban = if ban.matches.is_empty() { season.ban_all_matches(ban.cheaters) } else { ban }
-      season.plan(full_ban, seats => elo.points(seats, rules.elo))
-    }
+    :ban(ban) => season.plan(ban, seats => elo.points(seats, rules.elo))
+    :ban_all_matches(cheaters) =>
+      season.plan(season.ban_all_matches(cheaters), seats => elo.points(seats, rules.elo))
     :appeal(players) => season.plan_appeal(players, seats => elo.points(seats, rules.elo))
   }
 }

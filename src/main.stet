@@ -36,7 +36,10 @@ Options is cli.Cli { as_json as "--json", command as "COMMAND" }
 BanOptions is cli.Cli { cheaters as "--cheater PLAYER", matches as "--match ID" }
 AppealOptions is cli.Cli { players as "--player PLAYER" }
 
-fn BanOptions.request(self) -> Request { :ban(Ban { cheaters: @cheaters, matches: @matches }) }
+fn BanOptions.request(self) -> Request {
+  if @all_matches { return :ban_all_matches(@cheaters) }
+  :ban(Ban { cheaters: @cheaters, matches: @matches })
+}
 
 fn run(command: Command) -> List<Repair> {
   match command {
