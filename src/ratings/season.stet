@@ -10,11 +10,10 @@ import ./matches { Flaw, Match, Points, Seat }
 import ./policy { Policy, role_of, shares_party_name }
 import ./repairs { Ban, Repair }
 import ./replay {
-  Account, Accounts, Entry, Scope, are_justified, combined, have_paid, have_returned,
-  have_taken_back, hold_only_dues, hold_only_retakes, is_combination, only_meet_in_replays, replay,
-  replay_retakes, replay_returns, retaken_from,
+  Account, Accounts, Clearing, Entry, Scope, are_justified, combined, have_paid, have_returned,
+  have_taken_back, hold_only_dues, hold_only_retakes, is_combination, only_meet_in_replays,
+  replay_annulments, replay_retakes, replay_returns, retaken_from,
 }
-import ./returns { Clearing }
 import ./specs/chains { is_linked, plays_in }
 import ./specs/owed_by_appeals { are_due, is_due, is_return, returns_to }
 import ./specs/owed_by_bans {
@@ -278,7 +277,7 @@ fn Season.plan_in_full(self, ban: Ban, formula: pure fn([Seat]) -> List<Points>)
   prove @is_scope_of(scope, ban)
   policy = Policy { ..@rules.policy, min_points: 0 }
   partners = partners_in(@history, scope, policy)
-  accounts = replay(@history, scope, policy, formula)
+  accounts = replay_annulments(@history, scope, policy, formula)
   retakes = replay_retakes(@history, scope, @taken, policy, formula)
   proof debts_ignore_min_points(accounts, retakes, @history, scope, @taken, @rules.policy)
   adjustments = @settle_all(accounts, retakes, partners)

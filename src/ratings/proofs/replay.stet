@@ -1,4 +1,4 @@
-// Terms for the proof of `replay`.
+// Terms for the proofs of the replays.
 part of replay
 
 // No cheater has an account, and each one has one or more entries. It carries all of their points

@@ -1,10 +1,9 @@
 // What an appeal owes a player from an annulled match. Only claims use this. It shares no code with
-// returns.stet, so that one slip can't change both.
+// replay/returns.stet, so that one slip can't change both.
 import ../gains { TakenGains }
 import ../matches { Match, Seat }
 import ../policy { Policy }
-import ../replay { Entry }
-import ../returns { Clearing }
+import ../replay { Clearing, Entry }
 import ./owed_by_bans { owed, true_role }
 
 // Whether the seat is one of the players', or in their party. Here "" is a party.

@@ -1,11 +1,11 @@
-import ./samples { duel, lost, played, steep, won }
+import ../samples { duel, lost, played, steep, won }
 
 fn annulling(ids: [Text]) -> Scope {
   Scope { newly_annulled: Set.of(ids), cheaters: Set.of(["cheat"]) }
 }
 
 fn totals(history: [Match], scope: Scope, max_hops: Size) -> Text {
-  accounts = replay(history, scope, Policy { max_hops }, steep)
+  accounts = replay_annulments(history, scope, Policy { max_hops }, steep)
   accounts.map((player, account) => "{player} {account.points}").join(", ")
 }
 
@@ -69,7 +69,7 @@ test "a correction that has run out neither carries another past the limit nor t
   scope = annulling(["first", "second"])
   expect totals(history, annulling(["first"]), 9) == "ann 0, sam 0, cy 16"
   expect totals(history, scope, 2) == "ann 4, sam 0, cy 16, di 8, ed 4"
-  expect replay(history, scope, Policy { max_hops: 3 }, steep)["flo"].entries
+  expect replay_annulments(history, scope, Policy { max_hops: 3 }, steep)["flo"].entries
     == [Entry { match_id: "three hops", points: 2, source: "second" }]
 }
 
@@ -81,7 +81,7 @@ test "an account names each match, and the nearest annulled one behind it" {
     duel("c", "cheat", "ann"),
   ]
 
-  accounts = replay(history, annulling(["a", "b", "c"]), Policy { max_hops: 1 }, steep)
+  accounts = replay_annulments(history, annulling(["a", "b", "c"]), Policy { max_hops: 1 }, steep)
   expect accounts["bo"].entries == [Entry { match_id: "later", points: 16, source: "b" }]
   expect accounts["ann"].entries == [
     Entry { match_id: "a", points: 16, role: :opponent, source: "a" },
@@ -101,7 +101,8 @@ test "where two chains meet, the shorter is the source, or else the larger corre
     duel("meeting", "cy", "di"),
   ]
 
-  accounts = replay(history, annulling(["small", "large", "near"]), Policy { max_hops: 9 }, steep)
+  accounts =
+    replay_annulments(history, annulling(["small", "large", "near"]), Policy { max_hops: 9 }, steep)
   expect accounts["ann"].entries.map(entry => entry.source) == ["small", "large"]
   expect accounts["cy"].entries.map(entry => entry.source) == ["large", "near"]
 }
@@ -120,7 +121,7 @@ test "cheaters get nothing from a replay, and a match that was annulled earlier 
 }
 
 test "a formula is shown each seat's recorded gain, also at a corrected rating" {
-  accounts = replay(
+  accounts = replay_annulments(
     chain(),
     annulling(["m0"]),
     Policy { max_hops: 9 },
@@ -130,7 +131,7 @@ test "a formula is shown each seat's recorded gain, also at a corrected rating" 
 }
 
 test "a formula that misses a seat is refused" {
-  expect replay(chain(), annulling(["m0"]), Policy { max_hops: 1 }, _ => [
+  expect replay_annulments(chain(), annulling(["m0"]), Policy { max_hops: 1 }, _ => [
     1,
   ]) fails ReplayError.wrong_formula("m1")
 }
@@ -138,45 +139,4 @@ test "a formula that misses a seat is refused" {
 test "a correction that's too large is refused" {
   history = [played("m", [won("cheat", 0, 0), lost("ann", 2_000_000_000, -2_000_000_000)])]
   expect totals(history, annulling(["m"]), 0) fails ReplayError.too_large("ann")
-}
-
-// The cheater is cleared, and a ban took 16 points from Pal in each match that they won together.
-fn returns(history: [Match], max_hops: Size, already_annulled: [Text] = []) -> Text {
-  annulled = history.filter(game => game.seats[0].player == "cheat").map(game => game.id)
-  var taken = TakenGains.new()
-  entries = annulled.map(id => Entry { match_id: id, points: -16, role: :partner, source: id })
-  taken.add("pal", entries, Set.of(already_annulled))
-  clearing = Clearing { cleared: Set.of(["cheat"]), still_removed: Set() }
-  replay_returns(history, Set.of(annulled), clearing, taken, Policy { max_hops }, steep)
-    .map((player, account) => {
-      "{player}: " + account.entries.map(each => "{each.match_id} {each.points}").join(", ")
-    })
-    .join("; ")
-}
-
-fn won_together(id: Str) -> Match {
-  played(id, [won("cheat", 1000, 1016, "p"), won("pal", 1000, 1000, "p"), lost("ann", 1000, 1000)])
-}
-
-test "a returned gain is replayed through its player's later matches, and changes nobody else" {
-  history = [
-    won_together("m0"),
-    duel("m1", "pal", "bo"),
-    duel("m2", "bo", "cy"),
-    duel("m3", "cy", "pal"),
-  ]
-  expect returns(history, 0) == "pal: m0 16"
-  expect returns(history, each(1, 99)) == "pal: m0 16, m1 -8, m3 -4"
-}
-
-test "a gain from an already annulled match is returned without replay, and changes no other entry" {
-  history = [
-    won_together("m0"),
-    duel("m1", "pal", "bo"),
-    won_together("m2"),
-    duel("m3", "pal", "bo"),
-  ]
-  expect returns(history, 2) == "pal: m0 16, m1 -8, m2 16, m3 -12"
-  expect returns(history, 2, ["m0"]) == "pal: m0 16, m2 16, m3 -8"
-  expect returns(history, 2, ["m2"]) == "pal: m0 16, m1 -8, m2 16, m3 -4"
 }

@@ -1,6 +1,5 @@
-import ./policy { Treatment }
-import ./replay { Entry }
-import ./samples { lost, played, won }
+import ../policy { Treatment }
+import ../samples { duel, lost, played, steep, won }
 
 // Vex is cleared, Zed is still removed, and a ban took 16 points from each of the `punished`.
 fn returned(seats: [Seat], punished: [Str] = [], policy: Policy = Policy { max_hops: 1 }) -> Text {
@@ -66,4 +65,45 @@ test "a loss goes by the policy for the player's role beside those still removed
   expect returned([lost("vex", 9, 0, "p"), zed], policy: policy)
     == if treatment is :refund_loss | :undo_both { "vex 9 {role.name}" } else { "" }
   expect returned([lost("vex", 0, 9, "p"), zed], policy: policy) == ""
+}
+
+// The cheater is cleared, and a ban took 16 points from Pal in each match that they won together.
+fn returns(history: [Match], max_hops: Size, already_annulled: [Text] = []) -> Text {
+  annulled = history.filter(game => game.seats[0].player == "cheat").map(game => game.id)
+  var taken = TakenGains.new()
+  entries = annulled.map(id => Entry { match_id: id, points: -16, role: :partner, source: id })
+  taken.add("pal", entries, Set.of(already_annulled))
+  clearing = Clearing { cleared: Set.of(["cheat"]), still_removed: Set() }
+  replay_returns(history, Set.of(annulled), clearing, taken, Policy { max_hops }, steep)
+    .map((player, account) => {
+      "{player}: " + account.entries.map(each => "{each.match_id} {each.points}").join(", ")
+    })
+    .join("; ")
+}
+
+fn won_together(id: Str) -> Match {
+  played(id, [won("cheat", 1000, 1016, "p"), won("pal", 1000, 1000, "p"), lost("ann", 1000, 1000)])
+}
+
+test "a returned gain is replayed through its player's later matches, and changes nobody else" {
+  history = [
+    won_together("m0"),
+    duel("m1", "pal", "bo"),
+    duel("m2", "bo", "cy"),
+    duel("m3", "cy", "pal"),
+  ]
+  expect returns(history, 0) == "pal: m0 16"
+  expect returns(history, each(1, 99)) == "pal: m0 16, m1 -8, m3 -4"
+}
+
+test "a gain from an already annulled match is returned without replay, and changes no other entry" {
+  history = [
+    won_together("m0"),
+    duel("m1", "pal", "bo"),
+    won_together("m2"),
+    duel("m3", "pal", "bo"),
+  ]
+  expect returns(history, 2) == "pal: m0 16, m1 -8, m2 16, m3 -12"
+  expect returns(history, 2, ["m0"]) == "pal: m0 16, m2 16, m3 -8"
+  expect returns(history, 2, ["m2"]) == "pal: m0 16, m1 -8, m2 16, m3 -4"
 }
