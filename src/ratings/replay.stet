@@ -2,6 +2,13 @@
 //
 // Only differences are worked out: a later match is rated twice, at the corrected ratings and at
 // the recorded ones. So whatever the formula doesn't know of, such as a bonus or decay, is kept.
+//
+// There are three replays. Each starts its corrections in annulled matches, and asks `rerating`
+// about every match that still counts. They differ in where they start, and in whom they change:
+//
+//   annulments  What a ban undoes.            Everyone in a replayed match who isn't removed.
+//   returns     What an appeal gives back.    Only those who bring a correction to it.
+//   retakes     Returned gains, taken again.  The same, and their correction stops at 0.
 part replay/annulments, replay/returns, replay/retakes, proofs/replay
 
 import json { Json }
@@ -80,16 +87,27 @@ fn nearest_carrier(game: Match, accounts: Accounts) -> Chain? {
   nearest
 }
 
+// Rates the match again at the corrected ratings. Returns none unless someone brings a correction
+// to it from fewer than `max_hops` away.
 fn rerating(
   game: Match,
-  take chain: Chain,
   accounts: Accounts,
+  max_hops: Int,
   formula: pure fn([Seat]) -> List<Points>,
-) -> Changes {
-  claim if succeeds {
-    result.chain == chain and every correction in result.corrections { correction.role is none }
+) -> Changes? {
+  claim if succeeds and result is some(changes) {
+    changes.chain.hops <= max_hops
+      and every correction in changes.corrections { correction.role is none }
+      and any seat in game.seats {
+        accounts.get(seat.player) is some(account)
+          and account.points != 0
+          and account.chain.source == changes.chain.source
+          and account.chain.hops + 1 == changes.chain.hops
+      }
   }
 
+  nearest = try nearest_carrier(game, accounts)
+  if nearest.hops >= max_hops { return none }
   var seats = copy game.seats
   for edit seat in seats {
     account = accounts.get(seat.player) else continue
@@ -108,7 +126,24 @@ fn rerating(
     role: none,
   })
 
-  Changes { chain, corrections }
+  Changes { chain: Chain { ..nearest, hops: nearest.hops + 1 }, corrections }
+}
+
+// Books a replayed match for only the players who bring a correction to it. With `stops_at_zero`,
+// it takes nobody's correction above 0.
+fn post_to_carriers(edit accounts: Accounts, game: Match, changes: Changes, stops_at_zero: Bool) {
+  claim only_replays_for_carriers(accounts, old accounts, game, changes.chain, stops_at_zero)
+
+  for index, seat in game.seats {
+    invariant only_replays_for_carriers(accounts, old accounts, game, changes.chain, stops_at_zero)
+
+    carried = accounts.get(seat.player)?.points else continue
+    change = changes.corrections[index].points
+    points = if stops_at_zero { min(change, -carried) } else { change }
+    if carried == 0 or points == 0 { continue }
+    correction = Correction { points, role: none }
+    book(edit accounts, seat.player, game.id, correction, changes.chain, points)
+  }
 }
 
 // Adds an entry to the player's account. They bring `carried` of its points to later matches.

@@ -108,6 +108,33 @@ spec fn is_posted(
   }
 }
 
+// Whether the accounts are the `earlier` ones, with nothing added but replays of this match.
+spec fn only_replays_for_carriers(
+  accounts: Accounts,
+  earlier: Accounts,
+  game: Match,
+  chain: Chain,
+  stops_at_zero: Bool,
+) -> Bool {
+  every player: Text {
+    accounts.has(player) == earlier.has(player)
+      and retaken_from(accounts, player) == retaken_from(earlier, player)
+  }
+    and every player, account in accounts {
+      earlier.get(player) is some(was)
+        and (account.chain == was.chain or account.chain == chain)
+        and (not stops_at_zero or was.points > 0 or account.points <= 0)
+        and every entry in was.entries { account.entries.has(entry) }
+        and every entry in account.entries {
+          was.entries.has(entry)
+            or (entry.match_id == game.id
+              and entry.source == chain.source
+              and entry.role is none
+              and plays_in(player, game))
+        }
+    }
+}
+
 // Each account has only what an appeal returns, and what follows from that.
 pub spec fn hold_only_dues(
   accounts: Accounts,

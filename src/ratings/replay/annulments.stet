@@ -70,7 +70,7 @@ pub fn replay_annulments(
             == owed_from(player, game.seats, game, scope.cheaters, policy)
       }
 
-      post(edit accounts, game, changes, scope)
+      post_to_everyone(edit accounts, game, changes, scope)
     } else if scope.already_annulled.has(game.id) {
       changes = taking_back(game, scope, policy)
       prove every player: Text {
@@ -79,12 +79,10 @@ pub fn replay_annulments(
             == owed_back(player, game.seats, game, scope.cheaters, policy)
       }
 
-      post(edit accounts, game, changes, scope)
+      post_to_everyone(edit accounts, game, changes, scope)
     } else if not scope.annulled_earlier.has(game.id) {
-      if nearest_carrier(game, accounts) is some(chain) and chain.hops < policy.max_hops {
-        changes = rerating(game, Chain { ..chain, hops: chain.hops + 1 }, accounts, formula)
-        post(edit accounts, game, changes, scope)
-      }
+      changes = rerating(game, accounts, policy.max_hops, formula) else continue
+      post_to_everyone(edit accounts, game, changes, scope)
     }
   }
 
@@ -139,7 +137,8 @@ fn taking_back(game: Match, scope: Scope, policy: Policy) -> Changes {
   Changes { chain: Chain { source: game.id, hops: 0 }, corrections }
 }
 
-fn post(edit accounts: Accounts, game: Match, changes: Changes, scope: Scope) {
+// Books the changes for everyone in the match who isn't removed.
+fn post_to_everyone(edit accounts: Accounts, game: Match, changes: Changes, scope: Scope) {
   claim if are_well_kept(old accounts, scope) { are_well_kept(accounts, scope) }
   claim every player, account in accounts {
     ((old accounts).get(player) is some(was)

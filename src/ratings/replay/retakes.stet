@@ -47,24 +47,10 @@ pub fn replay_retakes(
         account.points -= retaken
       }
     } else if not scope.newly_annulled.has(game.id) and not scope.annulled_earlier.has(game.id) {
-      chain = nearest_carrier(game, accounts) else continue
-      if chain.hops >= policy.max_hops { continue }
-      changes = rerating(game, Chain { ..chain, hops: chain.hops + 1 }, accounts, formula)
-      for index, seat in game.seats {
-        invariant hold_only_retakes(accounts, history, scope, taken, policy)
-        invariant every player: Text {
-          retaken_from(accounts, player)
-            <= -total_owed_back(player, history[..position], scope, policy)
-        }
+      changes = rerating(game, accounts, policy.max_hops, formula) else continue
 
-        behind = -(accounts.get(seat.player)?.points else 0)
-
-        // The correction stops at 0, or annulling a match again could raise a rating.
-        points = min(changes.corrections[index].points, behind)
-        if behind == 0 or points == 0 { continue }
-        correction = Correction { points, role: none }
-        book(edit accounts, seat.player, game.id, correction, changes.chain, points)
-      }
+      // The correction stops at 0, or annulling a match again could raise a rating.
+      post_to_carriers(edit accounts, game, changes, stops_at_zero: true)
     }
   }
 

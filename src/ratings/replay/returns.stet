@@ -80,17 +80,9 @@ pub fn replay_returns(
         correction = Correction { points: due.points, role: due.role }
         book(edit accounts, seat.player, game.id, correction, chain, due.replayed)
       }
-    } else if nearest_carrier(game, accounts) is some(chain) and chain.hops < policy.max_hops {
-      changes = rerating(game, Chain { ..chain, hops: chain.hops + 1 }, accounts, formula)
-      for index, seat in game.seats {
-        invariant hold_only_dues(accounts, history, annulled, clearing, taken, policy)
-        invariant have_returned(accounts, history[..position], annulled, clearing, taken, policy)
-
-        correction = changes.corrections[index]
-        is_carrier = accounts.get(seat.player) is some(account) and account.points != 0
-        if correction.points == 0 or not is_carrier { continue }
-        book(edit accounts, seat.player, game.id, correction, changes.chain, correction.points)
-      }
+    } else {
+      changes = rerating(game, accounts, policy.max_hops, formula) else continue
+      post_to_carriers(edit accounts, game, changes, stops_at_zero: false)
     }
   }
 
