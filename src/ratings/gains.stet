@@ -1,6 +1,7 @@
-// The gains that bans have taken from partners, and that no appeal has returned yet.
+// The gains that bans have taken from partners: those that are still held for an appeal, and what a
+// later ban needs to know of those that were returned.
 //
-// The amended history only shows 0 for them, so an appeal couldn't work them out from that.
+// The amended history only shows 0 for a gain that's held, and doesn't show how one was taken.
 import ./replay { Entry }
 
 pub data TakenGain {
@@ -8,22 +9,23 @@ pub data TakenGain {
   replayed: Int = 0,  // The part that was taken with a replay, so that its return has one too.
 }
 
-// These are by player, and then by match.
+// Both maps are by player, and then by match.
 pub type TakenGains {
-  by_player: Map<Text, Map<Text, TakenGain>> = Map(),
-  returned: Map<Text, Map<Text, Int>> = Map(),  // The `replayed` part of each that has come back.
+  held: Map<Text, Map<Text, TakenGain>> = Map(),  // The gains that an appeal could return now.
+  returned: Map<Text, Map<Text, Int>> = Map(),    // The `replayed` part of each that has come back.
 }
-  claim every _, gains in @by_player {
+  claim every _, gains in @held {
     every _, gain in gains { gain.points > 0 }
   }
 
 pub fn TakenGains.new() -> TakenGains { TakenGains {} }
 
+// Returns none unless the gain is held.
 pub fn TakenGains.get(self, player: Str, match_id: Str) -> TakenGain? {
   claim (result?.points else 0) == @points(player, match_id)
   claim if result is some(gain) { gain.points > 0 }
 
-  (try @by_player.get(player)).get(match_id)
+  (try @held.get(player)).get(match_id)
 }
 
 // How much of a gain is replayed if a ban retakes it. That's the part that was first taken as its
@@ -35,7 +37,7 @@ pub fn TakenGains.replayable(self, player: Str, match_id: Str) -> Int {
 
 // This is 0 if there's nothing to return.
 pub spec fn TakenGains.points(self, player: Text, match_id: Text) -> Int {
-  gains = @by_player.get(player) else return 0
+  gains = @held.get(player) else return 0
   gain = gains.get(match_id) else return 0
   gain.points
 }
@@ -63,7 +65,7 @@ pub fn TakenGains.add(
 
     if entry.role != :partner or entry.points >= 0 { continue }
     replayable = if replays_retakes { @replayable(player, entry.match_id) } else { 0 }
-    edit gain = @by_player.get_or_insert(player, Map()).get_or_insert(entry.match_id, TakenGain {})
+    edit gain = @held.get_or_insert(player, Map()).get_or_insert(entry.match_id, TakenGain {})
     gain.points -= entry.points
     is_already_annulled = annulled_earlier.has(entry.match_id)
     gain.replayed += if is_already_annulled {
@@ -74,14 +76,14 @@ pub fn TakenGains.add(
   }
 }
 
-// Stops holding the gains that an appeal's entries return to the player.
+// Moves the gains that an appeal's entries give the player from `held` to `returned`.
 pub fn TakenGains.remove(edit self, player: Str, entries: [Entry]) {
   claim @has_removed(old self, player, entries)
 
   for done, entry in entries {
     invariant @has_removed(old self, player, entries[..done])
 
-    if edit @by_player.get(player) is some(gains) and returns_one_of(gains, entry) {
+    if edit @held.get(player) is some(gains) and returns_one_of(gains, entry) {
       // This never falls, though an older version may have retaken the gain with no replay.
       edit replayable = @returned.get_or_insert(player, Map()).get_or_insert(entry.match_id, 0)
       replayable = max(replayable, gains[entry.match_id].replayed)
@@ -92,7 +94,7 @@ pub fn TakenGains.remove(edit self, player: Str, entries: [Entry]) {
 
 // Whether the player has gains to get back, and an appeal's entries return them all.
 pub fn TakenGains.are_all_returned(self, player: Str, entries: [Entry]) -> Bool {
-  gains = @by_player.get(player) else return false
+  gains = @held.get(player) else return false
   not gains.is_empty() and entries.count(entry => returns_one_of(gains, entry)) == gains.size
 }
 

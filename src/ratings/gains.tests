@@ -23,7 +23,7 @@ test "a gain that's taken in two parts is kept whole" {
   expect taken.get("pal", "m") == TakenGain { points: 20, replayed: 12 }
 }
 
-test "a gain is forgotten once it's returned" {
+test "a gain is no longer held once it's returned" {
   var taken = TakenGains.new()
   taken.add("pal", [entry("m1", -20), entry("m2", -9)], Set())
   taken.remove("ann", [entry("m2", 9)])
