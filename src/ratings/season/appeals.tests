@@ -1,10 +1,10 @@
-import ./adjustments { Adjustment, Standing }
-import ./matches { Match }
-import ./policy { Policy }
-import ./repairs { Repair }
-import ./replay { Entry }
-import ./samples { duel, lost, played, points_of, season_of, steep, won }
-import ./season { BanError, Misfit, Season }
+import ../adjustments { Adjustment, Standing }
+import ../matches { Match }
+import ../policy { Policy }
+import ../repairs { Repair }
+import ../replay { Entry }
+import ../samples { duel, lost, played, points_of, season_of, steep, won }
+import ../season { BanError, Misfit, Season }
 
 fn ban(edit season: Season, cheaters: [Text]) -> Text {
   points_of(season.annul(season.ban_all_matches(cheaters), steep))

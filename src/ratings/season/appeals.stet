@@ -145,55 +145,3 @@ fn Season.regain_heights(edit self, player: Str) {
   edit career = @careers[player]
   for index, highest in heights.credited { career[index].credited.raise_to(highest) }
 }
-
-// Whether a saved appeal only gives what some policy would. Replays aren't worked out again.
-fn Season.appeal_fits(self, repair: Repair) -> Bool {
-  claim result == (has_no_player_twice(repair.adjustments) and @can_take_appeal(repair))
-  claim if result { @stays_in_parties(repair) }
-
-  if not repair.cleared.all(player => @removed.has(player)) { return false }
-  if repair.removed.size + repair.annulled.size + repair.already_annulled.size > 0 { return false }
-  clearing = @clearing(repair.cleared)
-  proof @only_the_concerned_get_anything(repair, clearing)
-  var adjusted = Set<Text>()
-  for index, each in repair.adjustments {
-    invariant has_no_player_twice(repair.adjustments[..index])
-    invariant every name in adjusted {
-      any done in repair.adjustments[..index] { done.player == name }
-    }
-
-    invariant every done in repair.adjustments[..index] {
-      adjusted.has(done.player) and @can_take_in_appeal(done, clearing)
-    }
-
-    is_sound = adjusted.add(each.player)
-      and not each.is_partner
-      and each.points >= 0
-      and @standings.get(each.player) == each.before
-      and each.entries.any(entry => @annulled.has(entry.match_id))
-      and each.entries.all(entry => if @annulled.has(entry.match_id) {
-        @may_return(entry, each.player, clearing)
-      } else {
-        entry.role is none and @annulled.has(entry.source)
-      })
-      and @corrected_career(each.player, each.entries) is not none
-      and each.adds_up()
-    if not is_sound { return false }
-  }
-
-  true
-}
-
-// Whether the entry is exactly what a policy that refunds every role's losses would return.
-fn Season.may_return(self, entry: Entry, player: Str, clearing: Clearing) -> Bool {
-  claim result == is_return(entry, player, @history, clearing, @taken)
-
-  game = @history[@positions.get(entry.match_id) else return false]
-  refunding = Policy { max_hops: 0, partners: :refund_loss }
-  entry.source == game.id and game.seats.any(seat => {
-    seat.player == player
-      and clearing.return_for(seat, game, @taken, refunding) is some(due)
-      and due.points == entry.points
-      and due.role == entry.role
-  })
-}

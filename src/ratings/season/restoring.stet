@@ -1,0 +1,238 @@
+// Restoring a saved repair, once it's been checked against the season.
+part of season
+
+pub data Misfit { number: Int }
+
+pub Misfit is Shown {
+  fn text(self) -> Text {
+    "repair {@number} doesn't fit the history and the repairs before it"
+  }
+}
+
+// Makes a saved repair part of the season. Call this when the history is as long as it was for that
+// repair. One that doesn't fit, or is already part of the season, is refused and changes nothing.
+pub fn Season.restore(edit self, repair: Repair) {
+  claim if fails { identical(self, old self) }
+  claim if succeeds {
+    repair.annulled.all(id => @annulled.has(id) and not (old @annulled).has(id))
+  }
+
+  claim if succeeds { repair.removed.all(id => @removed.has(id)) }
+  claim every name in old @removed { @removed.has(name) or repair.cleared.has(name) }
+  claim succeeds == (old self).can_take(repair)
+  claim if succeeds { @has_applied(repair, old self) }
+  claim only_rerates(@history, old @history, repair.adjustments.map(each => each.player))
+  claim if succeeds { identical(self, (old self).with_repair(repair)) }
+
+  // The rest hold whoever made the repair. A cheater gets nothing. Unless a ban newly annuls a
+  // match, it changes nobody but a partner who has a gain to give back.
+  claim every player: Text {
+    if @removed.has(player)
+        or (repair.annulled.is_empty()
+          and not repair.is_appeal()
+          and not (old self).may_give_back(player, repair)) {
+      @standings.get(player) == (old @standings).get(player)
+    }
+  }
+
+  claim if repair.annulled.is_empty() and not repair.is_appeal() { @raises_nobody(old self) }
+
+  // Once a match is annulled, no ban changes anyone's points from it, but for a partner's gain.
+  claim if succeeds and not repair.is_appeal() {
+    every adjustment in repair.adjustments {
+      every entry in adjustment.entries {
+        not (old @annulled).has(entry.match_id)
+          or (old self).may_take_back(entry, adjustment.player, repair)
+      }
+    }
+  }
+
+  claim repair.is_appeal() or @only_clears_gains(old self)
+  claim if succeeds {
+    @keeps_count(old self, repair.adjustments, repair.is_appeal())
+  }
+
+  // An appeal costs nobody anything, and changes only the cleared players and their parties.
+  claim if repair.is_appeal() {
+    @lowers_nobody(old self) and every player: Text {
+      (old self).is_concerned(player, repair.cleared)
+        or @standings.get(player) == (old @standings).get(player)
+    }
+  }
+
+  // Only someone who queued with a removed cheater, in one of its matches, can lose a reward.
+  claim every player, was in old @standings {
+    (old self).may_be_partner(player, repair)
+      or (old self).may_give_back(player, repair)
+      or (@standings.get(player) is some(now) and now.peak >= was.peak)
+  }
+
+  if not @fits(repair) { fail Misfit { number: repair.number } }
+  spec earlier = self
+  @commit(repair)
+  proof @annulled_gains_only_clear(earlier, repair)
+  proof @counting_prevents_overpaying(earlier, repair)
+}
+
+// The policy and the tiers may have changed since, so this only checks what holds under any rules.
+fn Season.fits(self, repair: Repair) -> Bool {
+  claim result == @can_take(repair)
+  claim if result and repair.is_appeal() { @stays_in_parties(repair) }
+
+  if not repair.is_empty() and repair.number != @repair_count + 1 { return false }
+  if repair.matches_played != @history.size { return false }
+  if repair.is_appeal() { return @appeal_fits(repair) }
+  if not repair.annulled.all(id => @positions.has(id) and not @annulled.has(id)) { return false }
+  cheaters = @removed.union(Set.of(repair.removed))
+  sets = SavedBan {
+    newly_annulled: Set.of(repair.annulled),
+    already_annulled: Set.of(repair.already_annulled),
+    partners: possible_partners(repair.annulled.map(id => @history[@positions[id]]), cheaters),
+    cheaters,
+  }
+
+  prove @has_sets_of(sets, repair)
+  var adjusted = Set<Text>()
+  for index, each in repair.adjustments {
+    invariant has_no_player_twice(repair.adjustments[..index])
+    invariant every name in adjusted {
+      any done in repair.adjustments[..index] { done.player == name }
+    }
+
+    invariant every done in repair.adjustments[..index] {
+      adjusted.has(done.player) and @can_take_in_ban(done, repair)
+    }
+
+    if not adjusted.add(each.player) or not @part_fits(each, repair, sets) { return false }
+  }
+
+  true
+}
+
+// The matches and players that a saved ban's adjustments are checked against.
+data SavedBan {
+  newly_annulled: Set<Text>,
+  already_annulled: Set<Text>,
+  cheaters: Set<Text>,
+  partners: Set<Text>,
+}
+
+fn Season.part_fits(self, each: Adjustment, repair: Repair, sets: SavedBan) -> Bool {
+  proved require @has_sets_of(sets, repair)
+  claim result == @can_take_in_ban(each, repair)
+
+  prove every entry in each.entries {
+    if @annulled.has(entry.match_id) and not sets.cheaters.has(each.player) {
+      @may_take_back(entry, each.player, repair)
+        == (sets.already_annulled.has(entry.match_id)
+          and undoes_partners_gain(entry, each.player, @history, sets.cheaters))
+    }
+  }
+
+  gives_back = each.entries.any(entry => @annulled.has(entry.match_id))
+  may_gain = not repair.annulled.is_empty() and not @are_all_annulled(each.entries)
+  may_retake = gives_back and repair.replays_retakes == true
+  not sets.cheaters.has(each.player)
+    and (not each.is_partner or sets.partners.has(each.player) or gives_back)
+    and (not gives_back or (each.is_partner and each.waived == 0))
+    and (may_gain
+      or (each.points <= 0
+        and each.after.peak <= each.before.peak
+        and each.rewards_earned.is_empty()))
+    and @standings.get(each.player) == each.before
+    and each.entries.all(entry => if @annulled.has(entry.match_id) {
+      sets.already_annulled.has(entry.match_id)
+        and @is_partners_gain(entry, each.player, sets.cheaters)
+    } else {
+      sets.newly_annulled.has(entry.source)
+        or (may_retake
+          and entry.role is none
+          and sets.already_annulled.has(entry.source)
+          and @annulled.has(entry.source))
+    })
+    and @corrected_career(each.player, each.entries) is not none
+    and each.adds_up()
+}
+
+// Whether the entry takes back just the gain that the player still has from a match as a partner.
+fn Season.is_partners_gain(self, entry: Entry, player: Str, cheaters: Set<Text>) -> Bool {
+  claim result == undoes_partners_gain(entry, player, @history, cheaters)
+
+  game = @history[@positions.get(entry.match_id) else return false]
+  entry.role == :partner
+    and entry.source == game.id
+    and entry.points < 0
+    and game.seats.any(seat => {
+      seat.player == player
+        and entry.points == seat.before - seat.after
+        and role_of(seat, game, cheaters) == :partner
+    })
+}
+
+// Returns those whom a saved repair may call partners.
+fn possible_partners(games: [Match], cheaters: Set<Text>) -> Set<Text> {
+  claim every player: Text {
+    result.has(player) == any game in games { may_be_partner_in(player, game, cheaters) }
+  }
+
+  var partners = Set<Text>()
+  for game in games {
+    for seat in game.seats {
+      if shares_party_name(seat, game, cheaters) { partners.add(seat.player) }
+    }
+  }
+
+  partners
+}
+
+// Whether a saved appeal only gives what some policy would. Replays aren't worked out again.
+fn Season.appeal_fits(self, repair: Repair) -> Bool {
+  claim result == (has_no_player_twice(repair.adjustments) and @can_take_appeal(repair))
+  claim if result { @stays_in_parties(repair) }
+
+  if not repair.cleared.all(player => @removed.has(player)) { return false }
+  if repair.removed.size + repair.annulled.size + repair.already_annulled.size > 0 { return false }
+  clearing = @clearing(repair.cleared)
+  proof @only_the_concerned_get_anything(repair, clearing)
+  var adjusted = Set<Text>()
+  for index, each in repair.adjustments {
+    invariant has_no_player_twice(repair.adjustments[..index])
+    invariant every name in adjusted {
+      any done in repair.adjustments[..index] { done.player == name }
+    }
+
+    invariant every done in repair.adjustments[..index] {
+      adjusted.has(done.player) and @can_take_in_appeal(done, clearing)
+    }
+
+    is_sound = adjusted.add(each.player)
+      and not each.is_partner
+      and each.points >= 0
+      and @standings.get(each.player) == each.before
+      and each.entries.any(entry => @annulled.has(entry.match_id))
+      and each.entries.all(entry => if @annulled.has(entry.match_id) {
+        @may_return(entry, each.player, clearing)
+      } else {
+        entry.role is none and @annulled.has(entry.source)
+      })
+      and @corrected_career(each.player, each.entries) is not none
+      and each.adds_up()
+    if not is_sound { return false }
+  }
+
+  true
+}
+
+// Whether the entry is exactly what a policy that refunds every role's losses would return.
+fn Season.may_return(self, entry: Entry, player: Str, clearing: Clearing) -> Bool {
+  claim result == is_return(entry, player, @history, clearing, @taken)
+
+  game = @history[@positions.get(entry.match_id) else return false]
+  refunding = Policy { max_hops: 0, partners: :refund_loss }
+  entry.source == game.id and game.seats.any(seat => {
+    seat.player == player
+      and clearing.return_for(seat, game, @taken, refunding) is some(due)
+      and due.points == entry.points
+      and due.role == entry.role
+  })
+}
