@@ -10,14 +10,12 @@ pub data Rules { tiers: Tiers, policy: Policy }
 // A player holds the reward of every tier that `peak` reaches.
 pub data Standing { rating: Int, peak: Int }
 
-// What the replay found for one player.
+// What a repair found for one player.
 pub data Finding {
   player: Text,
   is_partner: Bool,
-  may_not_earn: Bool = false,  // They only give gains back, so their peak can't rise.
   standing: Standing,
-  credited_peak: Int,   // The highest rating that counted for rewards before this repair.
-  corrected_peak: Int,  // The highest that counts after it.
+  peak: Int,  // Their peak after the repair.
   entries: List<Entry>,
 }
 
@@ -114,29 +112,18 @@ pub spec fn has_no_player_twice(adjustments: [Adjustment]) -> Bool {
 }
 
 pub fn settle(take finding: Finding, rules: Rules) -> Adjustment {
-  proved require finding.credited_peak - finding.corrected_peak <= total_taken_back(finding.entries)
+  proved require finding.peak >= finding.standing.peak - total_taken_back(finding.entries)
+  proved require finding.is_partner or finding.peak >= finding.standing.peak
   claim result.player == finding.player and result.is_partner == finding.is_partner
   claim result.before == finding.standing and result.entries == finding.entries
-  claim result.keeps(rules)
-  claim if finding.may_not_earn { result.earns_nothing() }
+  claim result.after.peak == finding.peak and result.keeps(rules)
+  claim if finding.peak <= finding.standing.peak { result.earns_nothing() }
 
-  Finding { player, is_partner, may_not_earn, standing, credited_peak, corrected_peak, entries } =
-    take finding
-
+  Finding { player, is_partner, standing, peak, entries } = take finding
   total = entries.sum(entry => entry.points)
   may_lose = is_partner or rules.policy.deduct_from_innocents
   points = if may_lose { total } else { max(total, 0) }
-
-  // A restored repair's peak isn't worked out again, so the standing's can differ from the credited
-  // one. Being a partner now only costs what this repair takes off, and annulling a match again
-  // earns nothing.
-  drop = if is_partner { max(credited_peak - corrected_peak, 0) } else { 0 }
-  peak = max(standing.peak - drop, corrected_peak)
-  after = Standing {
-    rating: standing.rating + points,
-    peak: if may_not_earn { min(peak, standing.peak) } else { peak },
-  }
-
+  after = Standing { rating: standing.rating + points, peak }
   Adjustment {
     player,
     is_partner,

@@ -1,10 +1,11 @@
 import ./matches { Points }
 import ./samples { ladder }
 
-// The player is at 1,000, and has the banner from a peak of 1,020.
+// The player is at 1,000, and has the banner from a peak of 1,020. The repair leaves that at
+// `peak`.
 fn settled(
   points: Points,
-  corrected_peak: Int,
+  peak: Int,
   is_partner: Bool = false,
   deducts: Bool = false,
 ) -> Adjustment {
@@ -12,8 +13,7 @@ fn settled(
     player: "ann",
     is_partner,
     standing: Standing { rating: 1000, peak: 1020 },
-    credited_peak: 1020,
-    corrected_peak,
+    peak,
     entries: [
       Entry { match_id: "m", points, role: if is_partner { :partner } else { none }, source: "m" },
     ],
@@ -37,13 +37,13 @@ test "a higher peak earns a reward, even without a promotion" {
 }
 
 test "an innocent player is let off a loss" {
-  adjustment = settled(-20, 1000)
+  adjustment = settled(-20, 1020)
   expect (adjustment.points, adjustment.waived) == (0, 20)
   expect adjustment.after == adjustment.before
 }
 
 test "an innocent player who is charged a loss keeps the reward" {
-  adjustment = settled(-20, 1000, deducts: true)
+  adjustment = settled(-20, 1020, deducts: true)
   expect (adjustment.points, adjustment.waived) == (-20, 0)
   expect adjustment.demotions == ["Silver"]
   expect adjustment.rewards_revoked.is_empty()

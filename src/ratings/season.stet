@@ -3,7 +3,8 @@
 //
 // A repair amends the history to what it should have been. So a later repair starts from the
 // corrected ratings, and only has to follow its own matches.
-part season/bans, season/appeals, season/restoring, season/careers, specs/promises, proofs/season
+part season/bans, season/appeals, season/restoring, season/careers, season/peaks
+part specs/promises, proofs/season
 
 import ./adjustments { Adjustment, Finding, Rules, Standing, has_no_player_twice, settle }
 import ./gains { TakenGains, has_no_match_twice }
@@ -121,14 +122,14 @@ pub fn Season.record(edit self, take game: Match) {
     }
 
     credited = Ratings { before: seat.before, after: seat.after }
-    peak = credited.high()
-    edit standing = @standings.get_or_insert(seat.player, Standing { rating: seat.after, peak })
+    first = Standing { rating: seat.before, peak: seat.before }
+    edit standing = @standings.get_or_insert(seat.player, first)
     stale = @stale_ratings.swap_remove(seat.player)
     if stale is some(ratings) and ratings.has(seat.before) and seat.before != standing.rating {
       @late_seats.push(LateSeat { player: seat.player, match_id: game.id })
     }
 
-    standing = Standing { rating: seat.after, peak: max(standing.peak, peak) }
+    standing = Standing { rating: seat.after, peak: peak_after_match(standing.peak, credited) }
     @careers.get_or_insert(seat.player, []).push(Appearance { position, seat: index, credited })
   }
 
@@ -185,10 +186,10 @@ fn Season.commit(edit self, repair: Repair) {
     // A loss that's waived never happened, so a later repair mustn't refund it.
     entries = adjustment.charged_entries()
     if repair.is_appeal() {
-      if @taken.are_all_returned(adjustment.player, entries) { @regain_heights(adjustment.player) }
+      @regain_heights(adjustment.player, entries)
       @taken.remove(adjustment.player, entries)
     } else {
-      if adjustment.is_partner { @note_heights(adjustment.player, adjustment.before.peak) }
+      @note_heights(adjustment)
       @taken.add(adjustment.player, entries, @annulled, repair.replays_retakes == true)
     }
 

@@ -1,10 +1,6 @@
 // Lifting a ban. An appeal is a repair too, but its matches stay annulled and it only gives.
 part of season
 
-// The highest that a player's peak, and the credited ratings of each of their matches, stood before
-// a ban took them for a partner. Nothing else lowers those.
-data Heights { peak: Int, credited: List<Ratings> = [] }
-
 // Works out what clearing the players would do, and changes nothing. Those who aren't removed are
 // passed over.
 pub fn Season.plan_appeal(
@@ -118,30 +114,16 @@ fn Season.settle_returns(self, accounts: Accounts) -> List<Adjustment> {
       @is_lenient_settlement(adjustment, accounts) and not _rest.has(adjustment.player)
     }
 
-    var finding = @finding(player, account.entries, is_partner: false)
-    if @taken.are_all_returned(player, account.entries) and @heights.get(player) is some(heights) {
-      finding.corrected_peak = max(finding.corrected_peak, heights.peak)
+    finding = Finding {
+      player,
+      is_partner: false,
+      standing: @standings[player],
+      peak: @peak_after_appeal(player, account.entries),
+      entries: account.entries,
     }
 
     adjustments.push(settle(finding, lenient))
   }
 
   adjustments
-}
-
-fn Season.note_heights(edit self, player: Str, peak: Int) {
-  edit heights = @heights.get_or_insert(player, Heights { peak })
-  heights.peak = max(heights.peak, peak)
-  for index, appearance in @careers[player] {
-    if index == heights.credited.size { heights.credited.push(appearance.credited) }
-    heights.credited[index].raise_to(appearance.credited)
-  }
-}
-
-// Raising only the peak wouldn't do. A later ban goes by the credited ratings, and would take the
-// reward away again even if its gains had nothing to do with it.
-fn Season.regain_heights(edit self, player: Str) {
-  heights = @heights.get(player) else return
-  edit career = @careers[player]
-  for index, highest in heights.credited { career[index].credited.raise_to(highest) }
 }

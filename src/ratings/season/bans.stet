@@ -326,9 +326,10 @@ fn Season.settle_all(
     }
 
     // The second test is for a player whose replays all cancel out.
-    may_not_earn = @are_all_annulled(account.entries) or @are_all_annulled(entries)
-    finding = Finding { ..@finding(player, entries, partners.has(player)), may_not_earn }
-    adjustments.push(settle(finding, @rules))
+    may_earn = not @are_all_annulled(account.entries) and not @are_all_annulled(entries)
+    (standing, is_partner) = (@standings[player], partners.has(player))
+    peak = peak_after_ban(standing.peak, @recount(player, entries), is_partner, may_earn)
+    adjustments.push(settle(Finding { player, is_partner, standing, peak, entries }, @rules))
   }
 
   adjustments

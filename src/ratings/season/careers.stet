@@ -1,17 +1,9 @@
 // A player's career is their seats in the order of play. A repair's entries amend it.
 part of season
 
-// A player's seat in one match. The credited ratings are those that count for rewards. They're
-// above the history's where a repair has lowered those through no fault of the player's.
+// A player's seat in one match. The credited ratings are those that count for rewards, as
+// peaks.stet describes.
 data Appearance { position: Int, seat: Int, credited: Ratings }
-data Ratings { before: Int, after: Int }
-
-fn Ratings.high(self) -> Int { max(@before, @after) }
-
-fn Ratings.raise_to(edit self, other: Ratings) {
-  @before = max(@before, other.before)
-  @after = max(@after, other.after)
-}
 
 // One of a player's matches as a repair leaves it, and what it counted for until then.
 data Step { appearance: Appearance, corrected: Ratings, was_credited: Ratings }
@@ -42,8 +34,7 @@ fn Season.corrected_career(self, player: Str, entries: [Entry]) -> List<Step>? {
     }
   }
 
-  // The offset is the player's correction so far. The forfeit is the part of it that takes back a
-  // partner's gains, and hasn't been made up for since. Only that can lower what's credited.
+  // The offset is the player's correction so far.
   var steps = List<Step>(), offset = 0, forfeit = 0, used = 0
   career = try @careers.get(player)
   for done, appearance in career {
@@ -62,16 +53,16 @@ fn Season.corrected_career(self, player: Str, entries: [Entry]) -> List<Step>? {
     seat = game.seats[appearance.seat]
     was_credited = appearance.credited
     before = seat.before + offset
-    credited_before = max(was_credited.before - forfeit, before)
+    credited_before = recredited(was_credited.before, before, forfeit)
     if entries.get(used) is some(entry) and entry.match_id == game.id {
       offset += entry.points
-      if entry.role == :partner and entry.points < 0 { forfeit -= entry.points }
-      forfeit = min(forfeit, max(-offset, 0))
+      forfeit = forfeit_after(forfeit, entry, offset)
       used += 1
     }
 
     after = seat.after + offset
-    credited = Ratings { before: credited_before, after: max(was_credited.after - forfeit, after) }
+    credited_after = recredited(was_credited.after, after, forfeit)
+    credited = Ratings { before: credited_before, after: credited_after }
     steps.push(Step {
       appearance: Appearance { ..appearance, credited },
       corrected: Ratings { before, after },
@@ -80,20 +71,6 @@ fn Season.corrected_career(self, player: Str, entries: [Entry]) -> List<Step>? {
   }
 
   if used == entries.size { steps } else { none }
-}
-
-fn Season.finding(self, player: Str, take entries: List<Entry>, is_partner: Bool) -> Finding {
-  career = @corrected_career(player, entries) else panic("entries follow the history")
-  Finding {
-    player,
-    is_partner,
-    standing: @standings[player],
-    credited_peak: career.map(step => step.was_credited.high()).max()
-      else panic("they have played"),
-    corrected_peak: career.map(step => step.appearance.credited.high()).max()
-      else panic("they have played"),
-    entries,
-  }
 }
 
 fn Season.amend(edit self, player: Str, entries: [Entry]) {
