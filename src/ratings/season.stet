@@ -205,3 +205,7 @@ fn Season.commit(edit self, repair: Repair) {
 fn Season.are_all_annulled(self, entries: [Entry]) -> Bool {
   entries.all(entry => @annulled.has(entry.match_id))
 }
+
+fn Season.is_any_annulled(self, entries: [Entry]) -> Bool {
+  entries.any(entry => @annulled.has(entry.match_id))
+}
