@@ -63,18 +63,8 @@ pub fn Season.appeal(
   }
 
   claim if succeeds {
-    (old self).returns_what_is_due(result) and @has_applied(result, old self)
+    (old self).returns_what_is_due(result) and @has_committed(result, old self)
   }
-
-  claim if succeeds {
-    only_rerates(@history, old @history, result.adjustments.map(each => each.player))
-  }
-
-  claim if succeeds {
-    (old self).can_take(result) and identical(self, (old self).with_repair(result))
-  }
-
-  claim if succeeds { @keeps_count(old self, result.adjustments, is_appeal: true) }
 
   // An appeal costs nobody a point or a reward.
   claim @lowers_nobody(old self)

@@ -16,67 +16,19 @@ pub fn Season.ban_all_matches(self, cheaters: [Text]) -> Ban {
 // of a match wins, going by the seats' `before` ratings.
 pub fn Season.plan(self, ban: Ban, formula: pure fn([Seat]) -> List<Points>) -> Repair {
   claim (fails BanError) == not @is_valid(ban)
-  claim if succeeds {
-    every adjustment in result.adjustments { @allows(adjustment, ban) }
-  }
+  claim if succeeds { @is_repair_for(result, ban) and @is_numbered(result) }
 
-  claim if succeeds {
-    has_no_player_twice(result.adjustments) and @pays_all_it_must(result, ban)
-  }
+  // No partner keeps a gain from any of the ban's matches, whichever ban annulled it first.
+  claim if succeeds { @takes_every_gain(result, ban) }
 
   // `min_points` only leaves adjustments out, and exactly those that needn't be listed.
   claim if succeeds {
     @plan_in_full(ban, formula) returns full and @is_shortened(result, full)
   }
 
-  // Under the default policy, an innocent player gets back all that they lost in an annulled match,
-  // whatever `min_points` is.
-  claim if succeeds
-      and @rules.policy.opponents == :refund_loss
-      and @rules.policy.teammates == :refund_loss {
-    every game in @history {
-      every seat in game.seats {
-        if result.annulled.has(game.id)
-            and seat.after < seat.before
-            and not ban.cheaters.has(seat.player)
-            and not @removed.has(seat.player)
-            and not @is_partner(seat.player, ban) {
-          any adjustment in result.adjustments {
-            adjustment.player == seat.player and any entry in adjustment.entries {
-              entry.match_id == game.id and seat.after + entry.points == seat.before
-            }
-          }
-        }
-      }
-    }
-  }
-
-  // No partner keeps a gain from any of the ban's matches, whichever ban annulled it first.
-  claim if succeeds { @takes_every_gain(result, ban) }
-
-  // A player who queued alone in the ban's matches isn't taken for a partner, and keeps every
-  // reward.
+  // The harm that no ban may do.
   claim if succeeds {
-    every adjustment in result.adjustments {
-      if every game in @history {
-        every seat in game.seats {
-          not (ban.matches.has(game.id) and seat.player == adjustment.player and has_party(seat))
-        }
-      } {
-        not adjustment.is_partner and adjustment.rewards_revoked.is_empty()
-      }
-    }
-  }
-
-  claim if succeeds and ban.matches.all(id => @annulled.has(id)) {
-    result.annulled.is_empty()
-      and every adjustment in result.adjustments { @only_takes_back(adjustment, ban) }
-  }
-
-  claim if succeeds { @is_recorded_in(result, ban) }
-  claim if succeeds { @can_take(result) }
-  claim if succeeds {
-    result.number == if result.is_empty() { 0 } else { @repair_count + 1 }
+    @refunds_the_innocent(result, ban) and @spares_solo_players(result, ban)
   }
 
   var repair = @plan_in_full(ban, formula)
@@ -91,64 +43,21 @@ pub fn Season.plan(self, ban: Ban, formula: pure fn([Seat]) -> List<Points>) -> 
 
 // Plans the repair, and makes it part of the season. A ban that's refused changes nothing.
 pub fn Season.annul(edit self, ban: Ban, formula: pure fn([Seat]) -> List<Points>) -> Repair {
+  claim (fails BanError) == not (old self).is_valid(ban)
   claim if fails { identical(self, old self) }
   claim if succeeds {
-    every adjustment in result.adjustments { (old self).allows(adjustment, ban) }
+    (old self).is_repair_for(result, ban) and @has_committed(result, old self)
   }
 
-  claim if succeeds {
-    has_no_player_twice(result.adjustments) and (old self).pays_all_it_must(result, ban)
-  }
+  claim if succeeds { @has_given_new_number(result, old self) }
 
-  claim (fails BanError) == not (old self).is_valid(ban)
-  claim if succeeds { (old self).is_recorded_in(result, ban) }
-
-  claim if succeeds { @has_applied(result, old self) }
-  claim if succeeds {
-    only_rerates(@history, old @history, result.adjustments.map(each => each.player))
-  }
-
-  claim if succeeds {
-    (old self).can_take(result) and identical(self, (old self).with_repair(result))
-  }
-
-  // A player who isn't reached and has no gain to give back doesn't change, and nor does a cheater.
-  claim every player: Text {
-    if not ((old self).is_reached(player, ban) or (old self).gives_back(player, ban))
-        or ban.cheaters.has(player)
-        or (old @removed).has(player) {
-      @standings.get(player) == (old @standings).get(player)
-    }
-  }
-
-  // An innocent player keeps every reward.
-  claim every player, was in old @standings {
-    (old self).is_partner(player, ban)
-      or (@standings.get(player) is some(now) and now.peak >= was.peak)
-  }
-
-  // The ban is remembered, and annulling its matches again can only take back partners' gains.
-  claim if succeeds {
-    ban.matches.all(id => @annulled.has(id)) and ban.cheaters.all(id => @removed.has(id))
-  }
-
-  claim if succeeds and ban.matches.all(id => (old @annulled).has(id)) {
-    every adjustment in result.adjustments { (old self).only_takes_back(adjustment, ban) }
-  }
-
-  claim if succeeds and result.adjustments.is_empty() { identical(@standings, old @standings) }
-  claim if ban.matches.all(id => (old @annulled).has(id)) { @raises_nobody(old self) }
+  // The harm that no ban may do.
+  claim @changes_only_the_affected(old self, ban) and @keeps_innocents_rewards(old self, ban)
+  claim if (old self).annuls_nothing_new(ban) { @raises_nobody(old self) }
 
   // Nobody gives back a gain twice: the history then shows none, and it never comes back.
   claim if succeeds { @shows_gains_gone(old self, ban) }
   claim @only_clears_gains(old self)
-  claim if succeeds { @keeps_count(old self, result.adjustments, is_appeal: false) }
-
-  // A repair that adjusts someone has a number that no earlier call returned.
-  claim if succeeds {
-    result.number <= @repair_count
-      and (result.adjustments.is_empty() or result.number > old @repair_count)
-  }
 
   repair = @plan(ban, formula)
   spec earlier = self
@@ -162,22 +71,9 @@ pub fn Season.annul(edit self, ban: Ban, formula: pure fn([Seat]) -> List<Points
 // The repair with `min_points` at 0, which leaves nobody out.
 fn Season.plan_in_full(self, ban: Ban, formula: pure fn([Seat]) -> List<Points>) -> Repair {
   claim (fails BanError) == not @is_valid(ban)
-  claim if succeeds {
-    every adjustment in result.adjustments { @allows(adjustment, ban) }
-  }
-
+  claim if succeeds { @is_repair_for(result, ban) and @is_numbered(result) }
   claim if succeeds {
     @is_paid_in_full(result, ban) and @takes_every_gain(result, ban)
-  }
-
-  claim if succeeds and ban.matches.all(id => @annulled.has(id)) {
-    result.annulled.is_empty()
-      and every adjustment in result.adjustments { @only_takes_back(adjustment, ban) }
-  }
-
-  claim if succeeds { @is_recorded_in(result, ban) and @can_take(result) }
-  claim if succeeds {
-    result.number == if result.is_empty() { 0 } else { @repair_count + 1 }
   }
 
   @check(ban)

@@ -12,60 +12,19 @@ pub Misfit is Shown {
 // Makes a saved repair part of the season. Call this when the history is as long as it was for that
 // repair. One that doesn't fit, or is already part of the season, is refused and changes nothing.
 pub fn Season.restore(edit self, repair: Repair) {
-  claim if fails { identical(self, old self) }
-  claim if succeeds {
-    repair.annulled.all(id => @annulled.has(id) and not (old @annulled).has(id))
-  }
-
-  claim if succeeds { repair.removed.all(id => @removed.has(id)) }
-  claim every name in old @removed { @removed.has(name) or repair.cleared.has(name) }
   claim succeeds == (old self).can_take(repair)
-  claim if succeeds { @has_applied(repair, old self) }
-  claim only_rerates(@history, old @history, repair.adjustments.map(each => each.player))
-  claim if succeeds { identical(self, (old self).with_repair(repair)) }
+  claim if fails { identical(self, old self) }
+  claim if succeeds { @has_committed(repair, old self) }
 
-  // The rest hold whoever made the repair. A cheater gets nothing. Unless a ban newly annuls a
-  // match, it changes nobody but a partner who has a gain to give back.
-  claim every player: Text {
-    if @removed.has(player)
-        or (repair.annulled.is_empty()
-          and not repair.is_appeal()
-          and not (old self).may_give_back(player, repair)) {
-      @standings.get(player) == (old @standings).get(player)
-    }
-  }
-
-  claim if repair.annulled.is_empty() and not repair.is_appeal() { @raises_nobody(old self) }
-
-  // Once a match is annulled, no ban changes anyone's points from it, but for a partner's gain.
-  claim if succeeds and not repair.is_appeal() {
-    every adjustment in repair.adjustments {
-      every entry in adjustment.entries {
-        not (old @annulled).has(entry.match_id)
-          or (old self).may_take_back(entry, adjustment.player, repair)
-      }
-    }
-  }
-
-  claim repair.is_appeal() or @only_clears_gains(old self)
-  claim if succeeds {
-    @keeps_count(old self, repair.adjustments, repair.is_appeal())
-  }
-
-  // An appeal costs nobody anything, and changes only the cleared players and their parties.
+  // The harm that no saved repair may do, whoever wrote it.
+  claim @gives_cheaters_nothing(old self) and @revokes_only_from_partners(old self, repair)
   claim if repair.is_appeal() {
-    @lowers_nobody(old self) and every player: Text {
-      (old self).is_concerned(player, repair.cleared)
-        or @standings.get(player) == (old @standings).get(player)
-    }
+    @lowers_nobody(old self) and @changes_only_the_concerned(old self, repair)
+  } else {
+    @only_clears_gains(old self) and @needs_a_new_match_to_give(old self, repair)
   }
 
-  // Only someone who queued with a removed cheater, in one of its matches, can lose a reward.
-  claim every player, was in old @standings {
-    (old self).may_be_partner(player, repair)
-      or (old self).may_give_back(player, repair)
-      or (@standings.get(player) is some(now) and now.peak >= was.peak)
-  }
+  claim if succeeds and not repair.is_appeal() { (old self).pays_no_match_again(repair) }
 
   if not @fits(repair) { fail Misfit { number: repair.number } }
   spec earlier = self

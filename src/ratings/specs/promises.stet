@@ -1,6 +1,26 @@
 // What a season promises of a repair. Only claims use this.
 part of season
 
+// The rules for a ban's repair, which `plan` and `annul` both claim.
+pub spec fn Season.is_repair_for(self, repair: Repair, ban: Ban) -> Bool {
+  @is_recorded_in(repair, ban)
+    and every adjustment in repair.adjustments { @allows(adjustment, ban) }
+    and @pays_all_it_must(repair, ban)
+    and (not @annuls_nothing_new(ban)
+      or every adjustment in repair.adjustments { @only_takes_back(adjustment, ban) })
+    and @can_take(repair)
+}
+
+// Whether this is the season `earlier` once it has taken the repair, and nothing else. `annul`,
+// `appeal` and `restore` all claim it.
+pub spec fn Season.has_committed(self, repair: Repair, earlier: Season) -> Bool {
+  earlier.can_take(repair)
+    and identical(self, earlier.with_repair(repair))
+    and @has_applied(repair, earlier)
+    and only_rerates(@history, earlier.history, repair.adjustments.map(each => each.player))
+    and @keeps_count(earlier, repair.adjustments, repair.is_appeal())
+}
+
 // Whether the ban names only players and matches that are known, and a cheater was in each match.
 pub spec fn Season.is_valid(self, ban: Ban) -> Bool {
   every cheater in ban.cheaters { @standings.has(cheater) } and every id in ban.matches {
@@ -19,6 +39,20 @@ pub spec fn Season.is_recorded_in(self, repair: Repair, ban: Ban) -> Bool {
     and every name: Text {
       repair.removed.has(name) == (ban.cheaters.has(name) and not @removed.has(name))
     }
+}
+
+pub spec fn Season.is_numbered(self, repair: Repair) -> Bool {
+  repair.number == if repair.is_empty() { 0 } else { @repair_count + 1 }
+}
+
+// Whether a repair that adjusts someone has a number that the season `earlier` hadn't given out.
+pub spec fn Season.has_given_new_number(self, repair: Repair, earlier: Season) -> Bool {
+  repair.number <= @repair_count
+    and (repair.adjustments.is_empty() or repair.number > earlier.repair_count)
+}
+
+pub spec fn Season.annuls_nothing_new(self, ban: Ban) -> Bool {
+  ban.matches.all(id => @annulled.has(id))
 }
 
 // The ban's matches that no earlier repair annulled.
@@ -164,7 +198,7 @@ pub spec fn Season.is_shortened(self, repair: Repair, full: Repair) -> Bool {
 }
 
 // Whether each gain that the policy takes from a partner in one of the ban's matches has an entry,
-// which isn't waived.
+// in an adjustment that calls them a partner and waives nothing.
 pub spec fn Season.takes_every_gain(self, repair: Repair, ban: Ban) -> Bool {
   every game in @history {
     every seat in game.seats {
@@ -173,6 +207,7 @@ pub spec fn Season.takes_every_gain(self, repair: Repair, ban: Ban) -> Bool {
           and has_forfeit_gain(seat, game, @scope_of(ban).cheaters, @rules.policy) {
         any adjustment in repair.adjustments {
           adjustment.player == seat.player
+            and adjustment.is_partner
             and adjustment.waived == 0
             and any entry in adjustment.entries {
               entry.match_id == game.id and seat.after + entry.points == seat.before
@@ -180,6 +215,61 @@ pub spec fn Season.takes_every_gain(self, repair: Repair, ban: Ban) -> Bool {
         }
       }
     }
+  }
+}
+
+// Under the default policy, an innocent player gets back all that they lost in a newly annulled
+// match, whatever `min_points` is.
+pub spec fn Season.refunds_the_innocent(self, repair: Repair, ban: Ban) -> Bool {
+  if @rules.policy.opponents != :refund_loss or @rules.policy.teammates != :refund_loss {
+    return true
+  }
+
+  every game in @history {
+    every seat in game.seats {
+      if repair.annulled.has(game.id)
+          and seat.after < seat.before
+          and not ban.cheaters.has(seat.player)
+          and not @removed.has(seat.player)
+          and not @is_partner(seat.player, ban) {
+        any adjustment in repair.adjustments {
+          adjustment.player == seat.player and any entry in adjustment.entries {
+            entry.match_id == game.id and seat.after + entry.points == seat.before
+          }
+        }
+      }
+    }
+  }
+}
+
+// A player who queued alone in the ban's matches isn't taken for a partner, and keeps every reward.
+pub spec fn Season.spares_solo_players(self, repair: Repair, ban: Ban) -> Bool {
+  every adjustment in repair.adjustments {
+    if every game in @history {
+      every seat in game.seats {
+        not (ban.matches.has(game.id) and seat.player == adjustment.player and has_party(seat))
+      }
+    } {
+      not adjustment.is_partner and adjustment.rewards_revoked.is_empty()
+    }
+  }
+}
+
+// A player who isn't reached and has no gain to give back doesn't change, and nor does a cheater.
+pub spec fn Season.changes_only_the_affected(self, earlier: Season, ban: Ban) -> Bool {
+  every player: Text {
+    if not (earlier.is_reached(player, ban) or earlier.gives_back(player, ban))
+        or ban.cheaters.has(player)
+        or earlier.removed.has(player) {
+      @standings.get(player) == earlier.standings.get(player)
+    }
+  }
+}
+
+pub spec fn Season.keeps_innocents_rewards(self, earlier: Season, ban: Ban) -> Bool {
+  every player, was in earlier.standings {
+    earlier.is_partner(player, ban)
+      or (@standings.get(player) is some(now) and now.peak >= was.peak)
   }
 }
 
@@ -378,6 +468,38 @@ spec fn Season.may_replay_retake(
     and any other in adjustment.entries { @annulled.has(other.match_id) }
 }
 
+pub spec fn Season.gives_cheaters_nothing(self, earlier: Season) -> Bool {
+  every player in @removed { @standings.get(player) == earlier.standings.get(player) }
+}
+
+// Only someone who queued with a removed cheater, in one of the repair's matches, loses a reward.
+pub spec fn Season.revokes_only_from_partners(self, earlier: Season, repair: Repair) -> Bool {
+  every player, was in earlier.standings {
+    earlier.may_be_partner(player, repair)
+      or earlier.may_give_back(player, repair)
+      or (@standings.get(player) is some(now) and now.peak >= was.peak)
+  }
+}
+
+// Unless a ban newly annuls a match, it raises nobody, and changes only partners who have a gain to
+// give back.
+pub spec fn Season.needs_a_new_match_to_give(self, earlier: Season, repair: Repair) -> Bool {
+  not repair.annulled.is_empty()
+    or (@raises_nobody(earlier) and every player: Text {
+      earlier.may_give_back(player, repair)
+        or @standings.get(player) == earlier.standings.get(player)
+    })
+}
+
+// Once a match is annulled, no ban changes anyone's points from it, but for a partner's gain.
+pub spec fn Season.pays_no_match_again(self, repair: Repair) -> Bool {
+  every adjustment in repair.adjustments {
+    every entry in adjustment.entries {
+      not @annulled.has(entry.match_id) or @may_take_back(entry, adjustment.player, repair)
+    }
+  }
+}
+
 // Whether a saved repair fits the season.
 pub spec fn Season.can_take(self, repair: Repair) -> Bool {
   (repair.is_empty() or repair.number == @repair_count + 1)
@@ -436,6 +558,13 @@ pub spec fn Season.is_concerned(self, player: Text, cleared: [Text]) -> Bool {
 
 pub spec fn Season.stays_in_parties(self, repair: Repair) -> Bool {
   every adjustment in repair.adjustments { @is_concerned(adjustment.player, repair.cleared) }
+}
+
+pub spec fn Season.changes_only_the_concerned(self, earlier: Season, repair: Repair) -> Bool {
+  every player: Text {
+    earlier.is_concerned(player, repair.cleared)
+      or @standings.get(player) == earlier.standings.get(player)
+  }
 }
 
 // Whether nobody has fewer points, or a lower peak, than in the season `earlier`.
