@@ -14,39 +14,29 @@
 11. If a ban lists me, I get exactly the adjustment that it would give me with `min_points` at 0.
 
 ## Other rules
-- An innocent player's net loss is waived, unless the policy's `deduct_from_innocents` charges it. In an appeal it's always waived.
-- A reward is earned by reaching its tier at any time in the season, and not by finishing in it.
-- A chosen partner isn't innocent. They can lose a reward that they'd not have reached without their gains, and a loss from the replay isn't waived for them.
-- The limit on hops applies to a player's summed correction. So one that reached them at the limit goes on if they also carry a nearer one.
-- A game applies each repair before its players play again. README.md says what can go wrong if it doesn't, and when the command warns of it. The warning comes once the season has loaded, so a request that's then refused gets it too.
-- Everyone is innocent but the cheaters and their partners. That's decided for each repair, so a partner in one ban is innocent in the next, unless they were a partner there too. A match that's already annulled only makes a partner of someone who gives a gain back from it.
-- Someone with a cheater on their own team is a teammate or a partner, even if the other team had one too. Only the cheaters that the ban names count for this.
-- A party is within one team. The same party name on another team is another party.
-- A saved repair that treated a player with an empty party as a partner still loads, and stands. Only an appeal returns what it took, and a later ban doesn't take that again.
-- The gain that a partner still has from an annulled match is their points from it as earlier repairs left them, including any that a waiver let them keep. Its entry has the role partner and that match as its source, and stands among their entries in the order of play.
-- Someone who only gives gains back, with or without a replay, earns no reward in that repair, even one that an older version wrongly withheld.
-- A match is replayed if someone brings a corrected rating to it, and is fewer than `max_hops` from an annulled match. Only matches that changed a player's points count as links, and one who carries several corrections goes by the shortest chain. Everyone in it then counts at their corrected rating. A player at the limit keeps their correction whole, since their later matches aren't replayed on their account.
-- Once a player's correction is back at 0, its chain ends. One that reaches them later goes by its own chain.
-- A replay changes points, and never who won or who met. A bonus or decay that the formula doesn't know of is kept.
-- A cheater's rating is left as it was recorded, also when their other matches are replayed.
-- An entry names only its nearest source: the annulled match at the start of the shortest chain to it. Other annulled matches may have had a part. In a tie it's that of the larger correction, and a player carries their latest.
-- Everyone whose points from some match changed is listed, even if that comes to 0, in the order of their first entries. But a ban leaves out those whose adjustment, after any waiver, is fewer than `min_points` up or down. An appeal leaves nobody out.
-- Someone who is left out keeps their rating, peak and recorded matches, and nothing is held over. Their correction still counts in that ban's replay. Later repairs go by their matches as recorded. So an appeal can refund a loss that an older version left out.
-- A player's rating is the one after their last match, plus the repairs since. They hold the reward of every tier that they've reached in the history, counting the rating that they started with.
-- A promotion or a demotion compares the rating now with the adjusted one. A reward can be earned without a promotion, by a corrected peak earlier in the season.
-- A rating that a partner had counts for rewards less the gains that are taken back from their matches until then, and never for less than its corrected value. Gains that later corrections had made up for by then don't count. No other correction costs anyone a reward.
-- A later repair never refunds a loss that's waived, and only collects it as a partner's gain from an annulled match. It's taken off the player's latest losses in the repair, and their other corrections stand.
-- A change of policy only affects later repairs. So repeating a ban takes back the partners' gains that the old policy left them, if the new one takes gains.
-- A saved ban is refused if it adjusts a removed cheater, or takes a reward from someone who didn't queue with a removed cheater in one of its matches. So is one that blames a match that it doesn't annul, or has an entry for one that's already annulled, unless that entry takes back exactly the gain that a partner still has from it. Such a partner's replays may blame an already annulled match, if the ban has `replays_retakes`. It's also refused if it raises anyone's rating, peak or rewards when it annuls nothing new, or when their only entries give gains back.
-- An appeal clears each named player who is removed, and passes over other known players. It's empty if it clears nobody, and refused whole if it names an unknown player. Annulled matches stay annulled, and paid refunds stay.
-- In each annulled match, an appeal considers its cleared players and whoever queued there with one, except those still removed. Each gets the gain that was taken from them there as a partner, if it hasn't been returned and nobody in that party is still removed. Or they get the loss that they still have there, if someone still removed played in it and today's policy refunds their role, with everyone still removed as a cheater.
-- What an appeal returns is replayed as a ban's points are, but only changes the points of those who bring a correction to a match. So any `max_hops` above 0 replays all of their later matches. A gain isn't replayed if it was first taken when its match was already annulled, or if an older version has just retaken it with no replay.
-- Whoever gets back the last of the gains taken from them as a partner has their peak raised to the highest that it has ever been. Each of their ratings then counts for rewards as much as it ever did, so a later ban only costs them a reward that owed something to its own gains.
-- A cleared player can be banned again. Their old matches count as already annulled, so nobody is refunded, and partners give back the returned gains.
-- A retaken gain is replayed if it was first taken as its match was annulled, whatever `max_hops` was then, and even if an older version has since retaken it with no replay. Partners who bring such a correction to one match all count at their corrected ratings. The source is the latest retaken match of whoever is furthest behind, who may be another partner.
-- Where the replay of a retaken gain and the rest of the ban cancel out in a match, that match has no entry.
-- A saved appeal is refused if it clears someone who isn't removed, removes or annuls anything, lists a match as already annulled, calls anyone a partner, or lowers a rating or a peak. Each player in it has to get a gain or a loss back, exactly as some policy would return it, and their other entries have to be replays that blame an annulled match.
-- A ban is refused whole if it names an unknown player or match, or a match that has none of its cheaters.
+### Roles
+- Roles are decided for each repair, by the cheaters that its ban names. So a partner in one ban is innocent in the next, unless they're a partner there too. A match that's already annulled only makes a partner of someone who gives a gain back from it.
+- Someone with a cheater on their own team is a teammate or a partner, even if the other team had one too. The same party name on another team is another party.
+
+### Replays
+- A match is replayed if someone brings a correction to it from fewer than `max_hops` away, and everyone in it then counts at their corrected rating. A bonus or decay that the formula doesn't know of is kept. Only matches that changed a player's points count as links. A player's summed correction goes by its shortest chain, which ends once the correction is back at 0. A player at the limit keeps their correction whole.
+- An entry's source is the annulled match at the start of the shortest chain to it, though others may have had a part. In a tie it's that of the larger correction, and a player carries their latest. A gain that's given back or returned is its own source.
+- A repair lists everyone whose points from some match changed, even if that comes to 0, in the order of their first entries. Entries are in the order of play. The correction of someone whom `min_points` leaves out still counts in that ban's replay, and a ban that removes or annuls something is numbered and saved even if it lists nobody.
+- A waiver comes off the player's latest losses in the repair. A later repair goes by the points as earlier ones left them, so it never refunds a waived loss, and only collects one as a partner's gain from an annulled match.
+- What an appeal returns is replayed through all of the player's later matches that aren't annulled, unless `max_hops` is 0. A gain that was first taken from an already annulled match is never replayed, whether it's taken, returned or retaken.
+- The replay of a retaken gain stops at 0, and never goes above it. It doesn't matter what `max_hops` was when the gain was first taken. Partners who bring such corrections to one match all count at their corrected ratings, and the source is the latest retaken match of whoever is furthest behind. The rest of the ban is replayed separately, and the two are added into one entry for each match, which keeps the rest's source. If they cancel out, there's no entry.
+
+### Ratings and rewards
+- A player's rating is the one after their last match, plus the repairs since, and promotions and demotions go by that. Their peak counts the rating that they started with. A corrected peak earlier in the season can earn a reward without a promotion.
+- A rating that a partner had counts for their peak less the gains that are taken back from their matches until then, and never for less than its corrected value. Gains that later corrections had made up for by then don't count. Someone who only gives gains back earns no reward in that repair, even one that an older version wrongly withheld.
+- Once a partner has all of their gains back, each of their ratings counts as much as it ever did. So a later ban only costs them a reward that owed something to its own gains.
 - Ratings, and the correction for one match, have to fit in 32 bits. There's no floor, so a partner's rating can go below 0.
 - Elo rates a team at its mean. With two teams, an exact half point always rounds away from 0. With more, a team's result is the mean of its results against the others. That's worked out in floating point, so there an exact half can go either way.
-- An unknown field in rules.json or matches.jsonl is refused.
+- A seat is late if it's the player's first since one or more repairs, and starts at a rating that they had just before one of those, and not at their repaired rating. A request that's refused after the season has loaded gets the warning too.
+
+### Saved repairs
+- A saved repair has to have the next number, list each player once, start from their rating and peak, and add up. Only a partner's peak may fall, and only a partner may lose a reward. Its replays, peaks and rewards aren't worked out again, since the rules may have changed, and nor are a ban's amounts for the matches that it newly annuls.
+- A saved ban may not adjust a removed cheater, or call someone a partner who didn't queue with one in its matches. An entry for an already annulled match has to take back exactly a partner's gain, and any other has to blame a newly annulled match, or be the replay of a retaken gain. Nobody's rating, peak or rewards may rise if the ban annuls nothing new, or if their only entries give gains back.
+- A saved appeal may only clear removed players, and may not remove anyone, name any match as annulled or already annulled, call anyone a partner or lower a rating. Each player in it has to get a gain or a loss back, exactly as some policy would return it, and their other entries have to be replays that blame an annulled match.
+- A ban that retakes a gain with a replay has `"replays_retakes": true` in the ledger, though not in what's printed. Without it, the ban may have no such replay, and the gain's next return isn't replayed either. A later ban still replays retaking it.
+- An older version's repair stands, even if it took an empty party for a partner's or left out a refund. Only an appeal can return those points, and a later ban doesn't take them again.

@@ -1,21 +1,27 @@
 # Ratings After Annulled Matches
 
-A library that repairs a game's rankings and season rewards after a cheater's matches are annulled, and a small command that drives it.
+When a game removes a cheater, it owes something to the people who lost to them. This library works out what it owes, and a small command drives it.
 
-It undoes the annulled matches, and carries the corrections through later ones as far as your policy allows. For each player it returns a whole-point adjustment, the promotions and rewards that follow, and the matches responsible. A mistaken ban can be lifted on appeal.
+You give it a season's matches, and name the cheaters and the matches to annul. It undoes those matches, and replays later ones at the corrected ratings, as far as your policy allows. It then tells you how many points each player gains or loses, which promotions and rewards follow, and which matches are responsible. A mistaken ban can be lifted on appeal.
 
-## The command
+## Banning a cheater
+The folder demo/ holds a season of four matches, and Vex cheated in the first. To ban Vex in a copy of it, run this from the project's top:
 
     stet build
     cp -r demo tmp/season
-    tmp/main plan tmp/season --cheater vex --match m1      # prints the repair, and saves nothing
-    tmp/main annul tmp/season --cheater vex --all-matches  # saves it, and prints it
-    tmp/main annul tmp/season --cheater vex --all-matches  # "Nothing to repair"
-    tmp/main plan-appeal tmp/season --player vex           # prints an appeal, and saves nothing
-    tmp/main appeal tmp/season --player vex                # lifts the ban, saves that and prints it
-    tmp/main show tmp/season --json                        # prints every saved repair again
+    tmp/main annul tmp/season --cheater vex --all-matches
 
-`--cheater`, `--match` and `--player` can be repeated, and `--json` works with each command. One player's part of the repair reads:
+The last command prints:
+
+    Repair 1
+      removed: vex
+      annulled: m1
+
+    pal (partner): -20, 1510 -> 1490
+      demoted from: Gold
+      loses: gold banner
+      because of: m1
+        -20  m1 annulled, as partner
 
     ann: +18, 1485 -> 1503
       promoted to: Gold
@@ -24,73 +30,60 @@ It undoes the annulled matches, and carries the corrections through later ones a
         +20  m1 annulled, as opponent
          -2  m3 replayed, after m1
 
-Ann gets back the 20 points that she lost to Vex. With them she'd have been the favorite in m3, and won 2 fewer.
+    bo: +20, 1430 -> 1450
+      because of: m1
+        +20  m1 annulled, as opponent
 
-The exit code is 1 if the input is refused or a file can't be used, 2 for a wrong command line, and 3 if the output was lost. A million matches of five against five, with 200 cheaters and two hops, took 10 seconds and 3.6 GB. An appeal for 100 of them took 8 seconds and 3.4 GB.
+    cy: +20, 1486 -> 1506
+      promoted to: Gold
+      because of: m1
+        +20  m1 annulled, as opponent
+
+    di: +2, 1473 -> 1475
+      because of: m1
+         +2  m3 replayed, after m1
+
+This whole answer is a *repair*. Each player's part of it is their *adjustment*, which has an *entry* for each match whose points changed. Ann gets back the 20 points that she lost to Vex. With them she'd have been the favorite in m3, so she wins 2 fewer there, and Di loses 2 fewer. A replay only changes points, and never who won.
+
+Pal chose to queue with Vex, which makes Pal a *partner*, and a partner gives back their gain. Sam was put on Vex's team at random, and keeps the points. Vex's own rating doesn't change. Everyone but the cheaters and their partners is *innocent*. If an innocent player's entries add up to a loss, it's *waived*, which means that their adjustment is 0.
+
+A player's *peak* is the highest rating that counts for their rewards, and they hold the reward of every tier that it reaches. A partner can lose a reward that they only reached through their gains, as Pal does. An innocent player never loses one.
+
+The repair is saved in the season's folder, so if you run the same ban again, it prints "Nothing to repair".
+
+### The commands
+Each command takes a season's folder, and prints JSON if you add `--json`. You can repeat `--cheater`, `--match` and `--player`.
+
+| Command | What it does |
+|-|-|
+| `annul FOLDER --cheater NAME --match ID` | It bans the cheaters, saves the repair and prints it. With `--all-matches` in place of `--match`, it annuls all that they played. |
+| `plan`, with the same options | It prints that repair, and saves nothing. |
+| `appeal FOLDER --player NAME` | It lifts the players' bans, saves that as a repair and prints it. |
+| `plan-appeal`, with the same options | It prints that repair, and saves nothing. |
+| `show FOLDER` | It prints every saved repair again, which helps if a run was cut off. |
+
+The exit code is 1 if the input is refused or a file can't be used, 2 for a wrong command line, and 3 if the output was lost. A request is refused whole if it names an unknown player or match, or a match that has none of its cheaters.
 
 ### A season's folder
-**matches.jsonl** has one match on each line, in the order of play. A match has an `id` and `seats`. Each seat has its `player`, `team` and `place` (lower is better, and equal is a draw), and the rating `before` and `after` as the game recorded them. Teammates who queued together share a `party`. For a solo player, leave it out, or write `null` or `""`. Any other text names a party.
+You write the first two of these files, and demo/ has an example of each. An unknown field in either is refused.
 
-**rules.json** has `elo` (`k`, and `scale`, which is 400 unless you set it), the `tiers` from the lowest up (`name`, `from` and an optional `reward`), and the `policy`:
+**matches.jsonl** has one match on each line, in the order of play. A match has an `id` and `seats`. Each seat has its `player`, `team` and `place` (lower is better, and equal is a draw), and the rating `before` and `after` as the game recorded them. Teammates who queued together share a `party`. For a solo player, omit it, or write `null` or `""`. Any other text names a party.
 
-| Setting | Default | Meaning |
+**rules.json** has the settings of the `elo` formula (`k`, and `scale`, which is 400 unless you set it), the `tiers` from the lowest up (`name`, `from` and an optional `reward`), and the `policy`. A change to it only affects later repairs.
+
+| Policy setting | Default | Meaning |
 |-|-|-|
-| `max_hops` | required | How many later matches a correction may pass through. At 0 nothing is replayed. At 1 the later matches of those whose points from an annulled one changed are, at 2 those of the people whose points changed in turn, and so on. |
-| `opponents` | `refund_loss` | What's undone for those who played against a cheater. |
-| `teammates` | `refund_loss` | The same, for teammates who were assigned at random. |
-| `partners` | `take_back_gain` | The same, for teammates in a cheater's party. |
-| `deduct_from_innocents` | `false` | Whether anyone but a partner can lose points overall. |
-| `min_points` | `0` | A whole number, 0 or more. A ban leaves out each player whose adjustment, after any waiver, is fewer points than this, up or down. At 3, those at -2 to +2 go. Some players always stay, as described below. |
+| `max_hops` | required | This limits how far a correction spreads. At 0 nothing is replayed. At 1, the later matches of those whose points from an annulled match changed are replayed. At 2, so are those of the people whose points changed in turn, and so on. |
+| `opponents` | `refund_loss` | This is what's undone for those who played against a cheater. It can also be `take_back_gain`, `undo_both` or `undo_neither`. |
+| `teammates` | `refund_loss` | This is the same, for teammates who were assigned at random. |
+| `partners` | `take_back_gain` | This is the same, for teammates in a cheater's party. |
+| `deduct_from_innocents` | `false` | If this is true, a ban charges an innocent player's loss, and doesn't waive it. |
+| `min_points` | `0` | A ban leaves out an adjustment of fewer points than this, as "Tiny adjustments" describes. It's a whole number, 0 or more. |
 
-The other treatments are `undo_both` and `undo_neither`.
+**ledger.json** is where the command saves its repairs. It's what stops a second payment, so keep it. Apply each repair to your game once, by its `number`, before its players play again. A request with nothing new to do gives an empty repair, whose number is 0. Once there's a ledger, only add lines to matches.jsonl, and keep the annulled matches in it. Every command but `show` refuses a match that isn't well formed, and a ledger that doesn't fit the history.
 
-**ledger.json** is written by `annul` and `appeal`, and is what stops a second payment, so keep it. Apply each repair to your game once, by its `number`, before its players play again. Then only add lines to matches.jsonl, and leave the annulled matches in it. A ban that has nothing new to do, or an appeal that clears nobody, gives an empty repair, whose number is 0. So if a run is cut off, look in `show` for what it saved. Each run reads the whole ledger, which has an entry for every match whose points changed, so one ban on many cheaters is cheaper than many bans.
-
-### A match that's played too soon
-If someone plays before their repair is applied, that match is recorded at their old rating. A later repair then starts from a rating without the earlier one's points, so it can list the wrong ratings, promotions and rewards.
-
-A seat is *late* if it's the player's first since one or more repairs, and starts at a rating that they had just before one of those, and not at their repaired rating. If there are any, every command but `show` prints one warning on standard error, with their number, and the player and match of the first. Its output, exit code and ledger are the same.
-
-The history can't settle what the ratings should have been, so the warning has limits:
-- It misses a seat whose old rating was changed by anything else before the match, such as decay or a bonus, and a repair that was applied twice, in part or out of turn.
-- It only counts a player's first seat, however many more they played before the repair was applied.
-- It's a false alarm if decay or a bonus happens to bring a repaired rating back to the old one.
-
-The rating comes right once a match that has the repair's points is recorded. **But a wrong peak stays, and so does the warning, until the match's ratings are corrected** in matches.jsonl. Correct them before you save another repair for that player. One that was made from the wrong ratings may no longer fit afterwards, and then the ledger is refused.
-
-### Tiny adjustments
-Whatever `min_points` is, a player stays in a ban if:
-- They're a partner in it.
-- Their adjustment promotes or demotes them, or earns them a reward.
-- It refunds a loss from a newly annulled match, whatever their role, and even if the replay cancels the refund.
-
-Someone who is left out isn't in the text, the JSON or the ledger. Their rating, peak and recorded matches stay as they were, and nothing is held over. Their correction still counts in that ban's replay, so it can reach other players. A ban that removes or annuls something is numbered and saved even if it lists nobody. Appeals ignore the setting, and saved repairs stand when it changes.
-
-### A match that's already annulled
-A later ban can include it again, even for a cheater who was removed earlier. Whoever queued there with one of that ban's cheaters then gives back the gain that they still have from it, if `partners` is now `take_back_gain` or `undo_both`. That makes them a partner in the repair, which has a number and is saved like any other.
-
-Nothing else in the match changes: no loss is refunded, a refund that was paid stays, and what's taken back isn't replayed through later matches, except as "Banning a cleared player again" describes. So bans in turn can still differ from one joint ban. If you know of several cheaters, ban them together.
-
-### An appeal
-`appeal` clears each named player who is removed, and they're then treated like anyone else. It's a numbered repair that lists them as `cleared`, and in JSON a ban has that list too, empty. Annulled matches stay annulled, and paid refunds stay. In each of those matches, the cleared players and whoever queued there with one get back:
-- The gain that was taken from them as a partner, once nobody in that party is still removed.
-- The loss that they still have, if someone still removed played in it, and today's policy refunds losses for their role beside those still removed.
-
-Such an entry reads `+20  m1 returned, as partner`. The points are replayed through the player's later matches, unless `max_hops` is 0 or the gain was first taken when its match was already annulled. Nobody else's points change, nobody still removed gets anything, and a net loss is always waived. Whoever gets back the last of the gains that were taken from them also gets back their highest peak, and its rewards.
-
-There are two limits:
-- **An appeal doesn't put the season back as it was.** The refunds and the replay of the ban stand, and the appeal's own replay needn't undo them, so a partner's rating may not end where it was.
-- **Appeals in turn can differ from a joint one.** If Vex lost to Zed and is cleared first, that loss is refunded. If they're cleared together, it isn't.
-
-Once a ledger has an appeal, don't use a version from before appeals on it. That either refuses the ledger or forgets who was cleared.
-
-### Banning a cleared player again
-Their old matches are already annulled, so nobody is refunded, and partners give back the returned gains. If a gain was first taken as its match was annulled, retaking it is replayed as its return was: unless `max_hops` is 0, through the partner's later matches that aren't annulled, changing nobody else's points. That correction stops at 0, and never goes above it. The rest of the ban is worked out separately, and the two are added into one entry for each match, which keeps the rest's source.
-
-A later appeal replays the gain's return too, unless an older version retook it with no replay. To tell them apart, a ban that retakes such a gain has `"replays_retakes": true` in the ledger, though not in what's printed. So don't use an older version on that ledger, since it would refuse it or drop the field.
-
-## The library
-It's in src/ratings/, and reads and writes nothing. The formula is any function from a match's seats to the points that each wins, and Elo's is provided.
+## Using the library
+The library is in src/ratings/, and reads and writes nothing. Its rating formula is any function from a match's seats to the points that each wins, and Elo's is provided.
 
 ```stet
 import ./ratings/adjustments { Rules }
@@ -116,82 +109,60 @@ test "a victim is refunded once" {
 }
 ```
 
-`season.appeal(["vex"], formula)` lifts the ban. `plan` and `plan_appeal` return the same repairs, and change nothing. Save each repair that isn't empty, with all of its fields. To rebuild a season, `record` its matches again, and `restore` each repair once `matches_played` of them are in. `season.late_seats` lists the late seats, in the order of play.
+`season.appeal(["vex"], formula)` lifts the ban. `plan` and `plan_appeal` return the same repairs as `annul` and `appeal`, and change nothing. Save each repair that isn't empty, with all of its fields. To rebuild a season, `record` its matches again, and `restore` each repair once `matches_played` of them are in.
 
-## What's proved, and what's tested
-The proofs hold for every history and policy, and for any formula that always gives the same points for the same seats. They have three limits:
-- **They don't cover the points from replayed matches, or the exact new peak.** A player's peak is the highest rating that counts for their rewards. So it's proved that an innocent player loses no reward, but only tested that everyone earns the rewards that they should.
-- **They don't say that `annul` returns the same repair as `plan`,** or `appeal` the same as `plan_appeal`. That's only tested. Each rule below is proved of both, unless it names one.
-- **They're about calls that return.** They don't rule out a panic, or say when a replay is refused because the formula leaves out a seat or a correction is too large.
+## Rarer cases
+NOTES.md has the finer points of these.
 
-### Proved of a ban
-Who changes:
-- Nothing of a player's changes unless a chain of at most `max_hops` later matches leads to them from a newly annulled match, or they give back a gain from one that's already annulled.
-- A cheater who is named in the ban, or is still removed, gets no adjustment. A ban clears nobody.
-- A listed player is called a partner exactly if they queued with one of the ban's cheaters in a newly annulled match, or give back a gain. Someone who queued alone never is.
-- Only a partner can lose a reward. Only a partner can lose points overall, unless the policy deducts from innocents.
-- No repair changes who played or who won.
+### Lifting a ban
+An appeal clears each named player who is removed, and they're then treated like anyone else. Its repair lists them as `cleared`. Annulled matches stay annulled, and paid refunds stay. In each of those matches, the cleared players and whoever queued there with one get back two things, unless they're still removed themselves:
+- They get the gain that was taken from them as a partner, once nobody in that party is still removed.
+- They get the loss that they still have, if someone still removed played in the match, and today's policy refunds losses for their role beside those still removed.
 
-What they get:
-- A player has one adjustment at most, in whole points. It's the sum of its entries, or 0 if that's an innocent's loss that was waived.
-- Each entry is for a match that the player was in. Its source is a newly annulled match, except that a gain given back names its own match, and the replay of a retaken gain names one that the ban annuls again. Only someone whose gain is retaken has such a replay.
-- A listed player's entries for the ban's matches add up to exactly what the policy owes. By default, an innocent player gets back each whole loss, and a partner gives back each whole gain. With `max_hops` at 0 there are no other entries.
-- A partner's peak falls by no more than the gains that the repair takes from them as a partner.
-- The promotions and demotions are exactly the tiers that the rating crosses. The rewards are those of the tiers that the peak crosses.
+Such an entry reads `+20  m1 returned, as partner`. The points are replayed through the player's own later matches, and nobody else's points change. A net loss is always waived. Whoever gets back the last of their gains also gets back their highest peak, and its rewards.
 
-Who is listed:
-- With `min_points` at 0, everyone whom the policy owes points is listed. At any setting, so is a partner whose gain the policy takes, and anyone who is owed a loss from a newly annulled match.
-- `plan` leaves out exactly the players that "Tiny adjustments" describes. Everyone it lists gets the same adjustment as at 0, and it leaves out nobody who would be promoted, earn a reward or be refunded. For the library's `annul`, this is only tested.
-- Someone who isn't listed keeps their rating, peak and recorded matches.
+### A match that's already annulled
+A later ban can name the match again, even for a cheater who was removed earlier. Whoever queued there with one of that ban's cheaters then gives back the gain that they still have from it, if today's policy takes partners' gains. Nobody is refunded, a refund that was paid stays, and the gain isn't replayed through later matches.
 
-Banning again:
-- An annulled match stays annulled. If a ban includes it again, its only entries take back exactly the gains that partners still have from it, where the policy takes gains.
-- A ban on only such matches changes only partners who give a gain back, and raises nobody's rating or peak. Its only other entries replay retaken gains.
-- In any ban, someone whom no chain from a newly annulled match reaches gets no higher rating or peak.
-- Nobody gives back the same gain twice, unless it was returned in between.
-- A repair that adjusts someone has a number that no earlier `annul` of the season returned.
+Banning a cleared player again works in the same way, so their partners give back the gains that the appeal returned. But if such a gain was first taken as its match was annulled, retaking it is replayed as its return was.
 
-A ban is refused as wrong exactly if it names an unknown player or match, or a match with none of its cheaters. An `annul` that fails changes nothing.
+### Tiny adjustments
+With `min_points` at 3, a ban leaves out each player whose adjustment, after any waiver, is from -2 to +2. It always keeps a partner, anyone who is promoted, demoted or earns a reward, and anyone who is refunded for a newly annulled match, even if the replay cancels the refund. Someone who is left out isn't printed or saved, nothing of theirs changes, and nothing is held over. Appeals ignore the setting.
 
-### Proved of an appeal
-- It clears exactly the named players who are removed, and removes and annuls nothing. If it clears nobody, `plan_appeal` returns an empty repair.
-- It lowers nobody's rating or peak, and revokes no reward.
-- It changes only the cleared players and those who queued with one in an annulled match, and never someone still removed. A party of `""` only counts where a gain was taken.
-- Everyone who is due a gain or a loss, as "An appeal" describes, has an entry for exactly that, with their role. Nobody else is adjusted. Any other entry is a replay, and with `max_hops` at 0 there are none.
-- An adjustment is the sum of its entries, or 0 if a loss was waived. Its promotions and rewards are those of the tiers that the rating and the peak cross.
-- It's refused as wrong exactly if it names an unknown player. An `appeal` that fails changes nothing.
+### A match that's played too soon
+If someone plays before their repair is applied, that match is recorded at their old rating, and later repairs can list the wrong ratings, promotions and rewards. Such a seat is *late*. Every command but `show` then prints one warning on standard error, with the number of late seats and the first of them, and otherwise runs as usual. The library lists them in `season.late_seats`.
 
-### Proved of a whole season
-- However matches, bans, appeals and restored repairs alternate, no loss is refunded twice, and no more of a gain is returned than was taken.
-- A removed player stays removed until an appeal clears them.
-- `restore` accepts a repair that was planned for the season as it is. Restoring what `annul` or `appeal` returned gives exactly the season that they left.
-- A restored repair gives each listed player the rating and peak that it says, and changes nobody else's.
+The rating comes right once a match that has the repair's points is recorded. But a wrong peak stays, and so does the warning, until you correct the late match's ratings in matches.jsonl. Do that before you save another repair for that player, or the ledger may no longer fit.
 
-### Proved of the command
-- Making a repair adds it to the repairs that were read from the ledger, unless it's empty, and drops none of them. Planning one writes no file.
-- A ban pays nothing more for a match that those repairs annulled. It can only take points from a partner there, and if it annuls nothing new, nobody's rating rises.
-- A cheater whom those repairs leave removed gets no adjustment, except from an appeal that names and clears them.
+## Limits
+- A history in the wrong order gives wrong answers, with no warning. An edit to the ledger or to an old match can go unnoticed too.
+- Changing `max_hops` between a ban and its appeal can leave a partner off by most of the gain. Raising a tier in mid-season can cost a partner an honest reward.
+- An appeal doesn't put the season back as it was. For example, it doesn't return what a partner lost in the ban's replay of other people's refunds.
+- A cleared player keeps a gain from a real cheater's party until that cheater's ban is repeated. A later ban doesn't refund their loss in a match that's already annulled.
+- Bans or appeals in turn can differ from one joint one. If you know of several cheaters, ban them together.
+- The warning misses a late seat whose rating also had decay or a bonus, and a repair that was applied twice, in part or out of turn. It's a false alarm if decay or a bonus brings a repaired rating back to the old one.
+- Loading takes time in the square of the number of bans, and holds the whole season in memory. A ban on 200 cheaters in a million matches of five against five, at two hops, took 10 seconds and 3.6 GB.
+- A season's file that links out of its folder is refused.
+- Don't use an older version of the program on a newer ledger. It may refuse it, or forget who was cleared or how a gain was retaken.
 
-Reading and writing the ledger's file, and that each command runs the right step, are only tested.
+## What's proved, and what's only tested
+The following is proved for every history and policy, and for any formula that always gives the same points for the same seats. The proofs are about calls that return, so they don't rule out a panic.
+- A ban only changes someone if a chain of at most `max_hops` later matches leads to them from a newly annulled match, or if they give back a gain. A removed cheater gets nothing, unless an appeal clears them.
+- Only a partner can lose a reward in a ban, and only a partner can lose points overall, unless the policy deducts from innocents. A new ban never takes someone who queued alone for a partner.
+- A ban lists everyone whom the policy owes a refund, and every partner whose gain it takes. A listed player's entries for the ban's matches come to exactly what the policy says.
+- An adjustment is the sum of its entries, or 0 if a loss is waived. Its promotions and rewards are those of the tiers that the rating and the peak cross.
+- A ban on matches that are already annulled raises nobody's rating or peak. However bans and appeals alternate, no loss is refunded twice, and no more of a gain is returned than was taken.
+- In a planned ban, `min_points` changes no listed adjustment, and costs nobody a refund, a promotion or a reward.
+- An appeal returns exactly the gains and losses that "Lifting a ban" lists, changes only the cleared players and those who queued with them, and lowers nobody's rating or peak.
+- A refused request leaves the season as it was, and restoring a repair gives exactly the season that making it did.
+- Whoever wrote a saved ban, it's only accepted if it changes no removed cheater, and pays for no annulled match again.
+- The command keeps every repair that it read from the ledger, and planning writes no file.
 
-### Checked when a season is loaded
-Every command but `show` checks that each match is well formed, and that each saved repair fits: it has the next number, its points add up, and the players that it lists had the ratings and peaks that it starts from. Its replays, peaks and rewards aren't worked out again, since the rules may have changed, and nor are a ban's amounts for the matches that it annuls. So an edit to the ledger or to an old match can go unnoticed.
+The rest is only tested, and this is the most important of it:
+- A replay gives the right points, reaches everyone it should, and blames the right annulled matches.
+- Each new peak is exact, so that everyone earns the rewards that they should.
+- `annul` returns the same repair as `plan`, and `appeal` the same as `plan_appeal`.
+- Elo's formula, the warning about late seats and the command's output are right.
+- The ledger survives crashes, power cuts and runs at the same time.
 
-Whoever wrote a saved repair, it's proved that if it passes:
-- A ban changes no removed cheater.
-- A ban's only entries for a match that was annulled earlier take back a partner's exact gain. If it annuls nothing new, it changes nobody else, and raises no rating or peak.
-- A ban only lowers the peak of someone who queued with a removed cheater in one of its matches. In a match that it annuls, a party of `""` counts for this, since older versions' repairs stand.
-- An appeal clears only removed players, removes and annuls nothing, and lowers no rating or peak.
-- An appeal only adjusts players who get back exactly a gain or a loss that some policy would return. Its other entries are replays.
-
-### Only tested
-- **A ban's replay:** its points, that it reaches everyone it should, which annulled matches it blames ("because of"), and the ratings that it leaves in the history.
-- **The replay of a retaken gain:** its points and sources, that it's never above 0 along the way, how it's added to the rest, and which gains the season remembers as first taken with their match.
-- **The new peak,** and that a partner's gains only count against the peaks that came after them.
-- **An appeal's replay and peak,** including the return of the highest peak, and which gains' returns are replayed.
-- That giving back a gain changes nobody else's entries, that repeating a ban under the same policy gives an empty repair, and the order in which players are listed.
-- Which seats are late, and the warning about them.
-- Elo's formula and its rounding, and that a player's rating is the one after their last match.
-- The command's files and output, that it makes the library's repairs, and that the ledger survives crashes, power cuts and runs at the same time.
-
-Bans are compared with playing the season again, on generated seasons with up to four teams, bonuses and decay, four formulas, and overlapping bans on several cheaters. A full replay is also compared with one in Python, on 50,000 matches. Appeals are compared with a plain model, on generated seasons in which bans and appeals alternate. A ban on 30,000 cheaters is timed with `min_points` at 0 and above.
+The tests compare bans and appeals with a plain model on generated seasons, and a full replay with one in Python on 50,000 matches. To check it all, run `stet prove --thorough` and `stet test --thorough --scripts`.
