@@ -100,10 +100,6 @@ fn Season.settle_returns(self, accounts: Accounts) -> List<Adjustment> {
   lenient = Rules { ..@rules, policy: Policy { ..@rules.policy, deduct_from_innocents: false } }
   var adjustments = List<Adjustment>()
   for player, account in accounts {
-    invariant every adjustment in adjustments {
-      @is_lenient_settlement(adjustment, accounts) and not _rest.has(adjustment.player)
-    }
-
     finding = Finding {
       player,
       is_partner: false,

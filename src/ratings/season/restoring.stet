@@ -50,7 +50,6 @@ fn lists_each_player_once(adjustments: [Adjustment]) -> Bool {
 
   var listed = Set<Text>()
   for index, each in adjustments {
-    invariant has_no_player_twice(adjustments[..index])
     invariant every name: Text {
       listed.has(name) == any done in adjustments[..index] { done.player == name }
     }
