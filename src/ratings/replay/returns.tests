@@ -96,7 +96,7 @@ test "a returned gain is replayed through its player's later matches, and change
   expect returns(history, each(1, 99)) == "pal: m0 16, m1 -8, m3 -4"
 }
 
-test "a gain from an already annulled match is returned without replay, and changes no other entry" {
+test "a gain from an already annulled match returns with no replay, and changes no other entry" {
   history = [
     won_together("m0"),
     duel("m1", "pal", "bo"),
